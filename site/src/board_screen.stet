@@ -1,13 +1,12 @@
 // The first screen.
 import ../../src/tanks
-import ./layout { Layout }
+import ./layout { Shell }
 
-view BoardScreen() at "/" in Layout {
+view BoardScreen() at "/" in Shell {
   live board = await Server.tanks.list()
 
   <h1>"Tanks"</h1>
   <ul class="list">
     for tank in @board { <li>{tank.listing.name}</li> }
   </ul>
-  <button on.click={Server.sign_out("/")}>"Sign out"</button>
 }
