@@ -31,3 +31,10 @@
 .sign-in-again > .row { order: -1 }
 .sign-in-again::backdrop { background: var(--background) }
 fieldset[name=code] { display: contents }
+
+/* Forms */
+.field-row { display: grid; grid-template-columns: repeat(auto-fill, minmax(10rem, 1fr)); gap: 1rem; align-items: start }
+.field-row + small { margin-top: -0.5rem }
+
+/* A tank's page */
+.description { max-width: 46rem; white-space: pre-line; overflow-wrap: anywhere }

@@ -5,12 +5,16 @@ import server/saved_state
 import server/store
 import ../share/listing { Listing }
 import ./roles { Role }
+import ./rules
 
 // A form shows the message that follows each `where`.
 pub type UserName = Text
   where not it.is_blank() and it.char_count() <= 100, "Enter a name of up to 100 characters."
 
-pub data Tank { listing: Listing }
+pub type TankStatus = listed | taken_off
+
+// `revision` goes up whenever the tank's size changes.
+pub data Tank { listing: Listing, revision: Int = 1, status: TankStatus = :listed }
 
 pub type State {
   // By user id. A winery's account goes by the winery's name.
@@ -50,5 +54,13 @@ pub State is saved_state.Stored {
     by_staff = tanks.all_changes(before.tanks, (_, _, _) => is_staff)
     kept_by_staff = tx.keeps_rule("only staff can list or change a tank", by_staff)
     proved require kept_by_staff
+
+    is_final = tanks.all_changes(before.tanks, (_, was, now) => rules.tank_may_change(was, now))
+    kept_final = tx.keeps_rule("a tank that has left the board never changes", is_final)
+    proved require kept_final
+
+    is_counted = tanks.all_changes(before.tanks, (_, was, now) => rules.tank_is_revised(was, now))
+    kept_counted = tx.keeps_rule("each change to a tank's size is counted", is_counted)
+    proved require kept_counted
   }
 }

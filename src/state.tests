@@ -2,11 +2,12 @@
 // would notice if a rule were weakened or removed.
 import ./fixtures { slim_tank, wide_tank }
 
-// Returns whether the rules let `user_id` make this edit, starting from a State that has one
-// tank.
+// Returns whether the rules let `user_id` make this edit, starting from a State that has tank
+// 1 on the board, and another that was taken off.
 fn is_allowed(user_id: Str, role: Int = 0, make_edit: fn(edit State)) -> Bool {
   var before = State {}
   before.tanks.insert("1", Tank { listing: slim_tank() })
+  before.tanks.insert("gone", Tank { listing: slim_tank(), status: :taken_off })
   var after = copy before, tx = saved_state.fake_tx(user_id, Moment.epoch(), role)
   make_edit(edit after)
   saved_state.run_rules(before, after, edit tx)
@@ -20,7 +21,22 @@ test "only staff can set someone else's name" {
 }
 
 test "only staff can list or change a tank" {
-  tank = Tank { listing: wide_tank() }
+  tank = Tank { listing: wide_tank(), revision: 2 }
   expect is_allowed("sam", Role.staff.rank(), current => current.tanks.put(each("1", "2"), tank))
   expect not is_allowed("ann", current => current.tanks.put(each("1", "2"), tank))
+}
+
+test "a tank that has left the board never changes" {
+  relisted = Tank { listing: slim_tank() }
+  expect not is_allowed("sam", Role.staff.rank(), current => current.tanks.put("gone", relisted))
+  expect not is_allowed(
+    "sam",
+    Role.staff.rank(),
+    current => current.tanks.remove(each("1", "gone")),
+  )
+}
+
+test "each change to a tank's size is counted" {
+  tank = each(Tank { listing: wide_tank() }, Tank { listing: slim_tank(), revision: 0 })
+  expect not is_allowed("sam", Role.staff.rank(), current => current.tanks.put("1", tank))
 }

@@ -1,17 +1,56 @@
 // The board of tanks, which the builder's staff keep.
+import calls { Edit, Seen }
 import server/backend { Staff, Tx, User }
 import ../share/listing { Listing }
 import ./access
 import ./state { State }
 
-pub data Tank { key id: Text, listing: Listing }
+pub type Availability = for_sale | taken_off
+
+pub data Tank { key id: Text, listing: Listing, availability: Availability }
+
+pub fn shown(id: Str, saved: state.Tank) -> Tank {
+  availability: Availability = match saved.status {
+    :listed => :for_sale
+    :taken_off => :taken_off
+  }
+
+  Tank { id, listing: saved.listing, availability }
+}
 
 export query list(user: User, db: State) -> List<Tank> {
-  access.tanks(db, user).map(((id, saved)) => Tank { id, listing: saved.listing })
+  access.tanks(db, user).map(((id, saved)) => shown(id, saved))
 }
+
+export query one(_: User, db: State, id: Text) -> Tank { shown(id, access.tank(db, id)) }
 
 export mutation add(_: Staff, edit db: State, edit tx: Tx, listing: Listing) -> Text {
   id = tx.new_id()
   db.tanks.insert(id, state.Tank { listing })
   id
+}
+
+export mutation update(_: Staff, edit db: State, id: Text, change: Edit<Listing>) -> Listing {
+  var tank = still_listed(db, id)
+  listing = change.over(tank.listing)
+  if listing.size != tank.listing.size { tank.revision += 1 }
+  tank.listing = copy listing
+  db.tanks.put(id, tank)
+  listing
+}
+
+// For a tank that was scrapped, or sold some other way.
+export mutation take_off(_: Staff, edit db: State, seen: Seen<Tank>) {
+  id = seen.value.id
+  tank = still_listed(db, id)
+  seen.check_unchanged(shown(id, tank))
+  db.tanks.put(id, state.Tank { ..tank, status: :taken_off })
+}
+
+fn still_listed(db: State, id: Str) -> state.Tank {
+  tank = access.tank(db, id)
+  match tank.status {
+    :listed => tank
+    :taken_off => fail calls.invalid("This tank has been taken off the board.")
+  }
 }

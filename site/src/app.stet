@@ -6,6 +6,8 @@ import ./account_screen
 import ./board_screen
 import ./people_screen
 import ./reset_screens
+import ./tank_forms
+import ./tank_screen
 import ./sign_in { SignInForm }
 
 const config = site.Config {}

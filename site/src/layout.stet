@@ -36,7 +36,7 @@ pub view Shell(children: view()) in Layout {
     <header>
       <a class="brand" href="/"><Icon name={icons.cylinder}/>"Will the Tank Go In"</a>
       <nav>
-        <a href="/" aria-current={page_if_in(["", "tanks"])}>
+        <a href="/" aria-current={page_if_in(["", "tanks", "new-tank"])}>
           <Icon name={icons.layout_grid}/>
           "Tanks"
         </a>
@@ -51,6 +51,13 @@ pub view Shell(children: view()) in Layout {
     </header>
     <main class="flow">children()</main>
   </div>
+}
+
+// Saves a winery from filling in a form that the server would refuse.
+pub view StaffOnly(children: view()) in Shell {
+  live is_staff = await Server.account.is_staff()
+
+  if @is_staff { children() } else { <p class="empty">"This page is for the builder's staff."</p> }
 }
 
 fn page_if_in(sections: [Str]) -> Literal? {
@@ -71,3 +78,15 @@ view AccountMenu(name: Str) {
 // An input and its label. If what's typed is refused, Stet puts the reason after the label, inside
 // the div.
 pub view Field(label: Str, ...input) {<div><label>{label} <input .../></label></div>}
+
+pub view NumberField(label: Str, unit: Str, ...input) {
+  <div>
+    <label>
+      {label}
+      <span class="input">
+        <input inputmode="numeric" autocomplete="off" required .../>
+        <span aria-hidden="true">{unit}</span>
+      </span>
+    </label>
+  </div>
+}
