@@ -3,7 +3,7 @@
 ## Open questions
 The brief is silent on these. Each has the answer that the app gives today.
 
-- **Is an exact fit a fit?** No. A tank has to be smaller than the opening, by a millimeter or more.
+- **Is an exact fit a fit?** No. A tank has to be smaller than the opening.
 - **Can a tank be tipped over between two doorways?** No. Nobody has measured the room there, so it
   travels upright all the way, or on its side all the way.
 - **Which way does a tank on its side point?** Whichever is narrower. A tall tank goes end first, and

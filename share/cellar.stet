@@ -1,0 +1,15 @@
+// A winery's cellar, and the way into it.
+import ./measures { Millimeters }
+
+pub const max_doorways = 12
+
+pub type DoorwayName = Text
+  where not it.is_blank() and it.char_count() <= 40, "Name the doorway, in up to 40 characters."
+
+// The id only tells one row of the form from another.
+pub data Doorway { key id: Int, name: DoorwayName, width: Millimeters, height: Millimeters }
+
+pub type Doorways = List<Doorway> where 1 <= it.size <= max_doorways, "Enter from 1 to 12 doorways."
+
+// The doorways are in the order that a tank would meet them.
+pub data Cellar { doorways: Doorways, ceiling: Millimeters }

@@ -1,0 +1,127 @@
+// Whether a tank goes into a cellar. The page shows these answers, and the server holds offers to
+// them.
+import ./cellar { Cellar, Doorway }
+import ./measures { Millimeters, TankSize }
+
+pub type Pose = upright | on_side
+
+// A doorway is given by its position in the cellar's list.
+pub type Obstacle = doorway(Int) | ceiling
+
+pub type Verdict = goes_in(Pose) | blocked(upright: Obstacle, on_side: Obstacle)
+
+// What a tank looks like from the doorway that it's coming to.
+pub data Outline { width: Millimeters, height: Millimeters }
+
+// On its side, a tall tank goes end first, and a squat one goes through like a wheel.
+pub fn outline(size: TankSize, pose: Pose) -> Outline {
+  match pose {
+    :upright => Outline { width: size.diameter, height: size.height }
+    :on_side => Outline { width: min(size.diameter, size.height), height: size.diameter }
+  }
+}
+
+// This is rounded down, which never changes whether it's lower than a ceiling.
+pub fn diagonal(size: TankSize) -> Int {
+  spec squared = size.height * size.height + size.diameter * size.diameter
+  claim 0 <= result and result * result <= squared < (result + 1) * (result + 1)
+
+  (size.height * size.height + size.diameter * size.diameter).isqrt()
+}
+
+// The highest that a tank reaches in the cellar. One that's being stood up turns on the edge of its
+// base, so its top corner swings as high as its diagonal.
+pub fn reach(size: TankSize, pose: Pose) -> Int {
+  if pose is :upright { size.height } else { diagonal(size) }
+}
+
+// The room that's left at a doorway, across it or overhead, whichever is less. A tank needs some.
+pub fn doorway_room(size: TankSize, pose: Pose, doorway: Doorway) -> Int {
+  shape = outline(size, pose)
+  min(doorway.width - shape.width, doorway.height - shape.height)
+}
+
+pub fn ceiling_room(size: TankSize, pose: Pose, cellar: Cellar) -> Int {
+  cellar.ceiling - reach(size, pose)
+}
+
+// The room that's left at the tightest place on the way.
+pub fn least_room(size: TankSize, pose: Pose, cellar: Cellar) -> Int {
+  var least = ceiling_room(size, pose, cellar)
+  for doorway in cellar.doorways { least = min(least, doorway_room(size, pose, doorway)) }
+  least
+}
+
+pub fn first_obstacle(size: TankSize, pose: Pose, cellar: Cellar) -> Obstacle? {
+  claim (result is none) == can_travel(size, pose, cellar)
+  claim if result is some(obstacle) { stops_first(obstacle, size, pose, cellar) }
+
+  if cellar.doorways.find_where(it => doorway_room(size, pose, it) <= 0) is some(position) {
+    return :doorway(position)
+  }
+
+  if ceiling_room(size, pose, cellar) <= 0 { :ceiling } else { none }
+}
+
+pub fn verdict(size: TankSize, cellar: Cellar) -> Verdict {
+  claim match result {
+    :goes_in(:upright) => can_travel(size, :upright, cellar)
+    :goes_in(:on_side) =>
+      can_travel(size, :on_side, cellar) and not can_travel(size, :upright, cellar)
+    :blocked(upright, on_side) =>
+      stops_first(upright, size, :upright, cellar) and stops_first(on_side, size, :on_side, cellar)
+  }
+
+  upright = first_obstacle(size, :upright, cellar) else return :goes_in(:upright)
+  on_side = first_obstacle(size, :on_side, cellar) else return :goes_in(:on_side)
+  :blocked(upright, on_side)
+}
+
+pub fn goes_in(size: TankSize, cellar: Cellar) -> Bool {
+  claim result == (can_travel(size, :upright, cellar) or can_travel(size, :on_side, cellar))
+
+  // However it travels, nobody is sold a tank that can't stand in their cellar, or that's too big
+  // for one of their doorways whichever way it's turned.
+  claim if result { size.height < cellar.ceiling }
+  claim if result {
+    every doorway in cellar.doorways {
+      size.diameter < max(doorway.width, doorway.height)
+        and min(size.diameter, size.height) < min(doorway.width, doorway.height)
+    }
+  }
+
+  verdict(size, cellar) is :goes_in(_)
+}
+
+// ## The rules as NOTES.md gives them
+// The claims above compare the code with these, which share nothing with it.
+
+spec fn gets_through(size: TankSize, pose: Pose, doorway: Doorway) -> Bool {
+  match pose {
+    :upright => size.diameter < doorway.width and size.height < doorway.height
+    :on_side => size.diameter < doorway.height
+      and (size.diameter < doorway.width or size.height < doorway.width)
+  }
+}
+
+spec fn can_stand(size: TankSize, pose: Pose, ceiling: Int) -> Bool {
+  match pose {
+    :upright => size.height < ceiling
+    :on_side => size.height * size.height + size.diameter * size.diameter < ceiling * ceiling
+  }
+}
+
+spec fn can_travel(size: TankSize, pose: Pose, cellar: Cellar) -> Bool {
+  can_stand(size, pose, cellar.ceiling)
+    and every doorway in cellar.doorways { gets_through(size, pose, doorway) }
+}
+
+spec fn stops_first(obstacle: Obstacle, size: TankSize, pose: Pose, cellar: Cellar) -> Bool {
+  match obstacle {
+    :doorway(position) => 0 <= position < cellar.doorways.size
+      and not gets_through(size, pose, cellar.doorways[position])
+      and every earlier in 0..position { gets_through(size, pose, cellar.doorways[earlier]) }
+    :ceiling => not can_stand(size, pose, cellar.ceiling)
+      and every doorway in cellar.doorways { gets_through(size, pose, doorway) }
+  }
+}

@@ -1,0 +1,54 @@
+// Each answer here was worked out by hand.
+
+fn tank(height: Int, diameter: Int) -> TankSize { TankSize { capacity: 1, height, diameter } }
+
+// Each opening is a width and a height.
+fn cellar_with(openings: [(Int, Int)], ceiling: Int) -> Cellar {
+  doorways = openings.map(((width, height)) => Doorway { id: 0, name: "Door", width, height })
+  Cellar { doorways, ceiling }
+}
+
+test "a tank that can go in upright does, even if it couldn't be stood up there" {
+  expect verdict(tank(2_400, 1_800), cellar_with([(1_900, 2_500)], 2_401)) == :goes_in(:upright)
+}
+
+test "a tank on its side needs a ceiling that's higher than its diagonal" {
+  size = tank(2_400, 1_800)
+  expect diagonal(size) == 3_000
+  expect verdict(size, cellar_with([(1_900, 2_000)], 3_001)) == :goes_in(:on_side)
+  expect verdict(size, cellar_with([(1_900, 2_000)], 3_000)) == :blocked(:doorway(0), :ceiling)
+}
+
+test "a diagonal that isn't a whole number is compared exactly" {
+  size = tank(2_400, 1_200)  // 2,683.28 mm
+  expect goes_in(size, cellar_with([(1_300, 2_000)], 2_684))
+  expect not goes_in(size, cellar_with([(1_300, 2_000)], 2_683))
+}
+
+test "an exact fit doesn't pass" {
+  size = tank(2_000, 1_000)
+  expect verdict(size, cellar_with([(1_001, 2_001)], 2_001)) == :goes_in(:upright)
+  expect verdict(size, cellar_with([(1_000, 2_001)], 9_000)) == :blocked(:doorway(0), :doorway(0))
+  expect verdict(size, cellar_with([(1_001, 2_000)], 9_000)) == :goes_in(:on_side)
+  expect verdict(size, cellar_with([(1_001, 2_001)], 2_000)) == :blocked(:ceiling, :ceiling)
+}
+
+test "each pose names the first opening that stops it" {
+  cellar = cellar_with([(3_000, 3_000), (1_500, 2_000), (1_100, 2_000), (900, 900)], 2_000)
+  expect verdict(tank(2_400, 1_200), cellar) == :blocked(:doorway(1), :doorway(2))
+}
+
+test "a squat tank rolls through a door that's narrower than its diameter" {
+  expect verdict(tank(1_000, 1_600), cellar_with([(1_100, 2_000)], 2_500)) == :goes_in(:on_side)
+}
+
+test "a tank isn't tipped over between a narrow door and a low one" {
+  cellar = cellar_with([(1_100, 2_000), (2_000, 1_100)], 5_000)
+  expect verdict(tank(1_000, 1_600), cellar) == :blocked(:doorway(0), :doorway(1))
+}
+
+test "the least room is at the tightest doorway, or under the ceiling" {
+  cellar = cellar_with([(2_000, 2_700), (1_830, 2_600)], 3_010)
+  expect least_room(tank(2_400, 1_800), :upright, cellar) == 30
+  expect least_room(tank(2_400, 1_800), :on_side, cellar) == 10
+}
