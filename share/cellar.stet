@@ -13,3 +13,23 @@ pub type Doorways = List<Doorway> where 1 <= it.size <= max_doorways, "Enter fro
 
 // The doorways are in the order that a tank would meet them.
 pub data Cellar { doorways: Doorways, ceiling: Millimeters }
+
+// Renaming a doorway doesn't change a measurement, but adding, removing or moving one does.
+pub fn Cellar.measures_same_as(self, other: Cellar) -> Bool {
+  claim result
+    == (@ceiling == other.ceiling
+      and @doorways.size == other.doorways.size
+      and every i in 0..@doorways.size {
+        @doorways[i].width == other.doorways[i].width
+          and @doorways[i].height == other.doorways[i].height
+      })
+
+  if @ceiling != other.ceiling or @doorways.size != other.doorways.size { return false }
+  for i, doorway in @doorways {
+    if doorway.width != other.doorways[i].width or doorway.height != other.doorways[i].height {
+      return false
+    }
+  }
+
+  true
+}

@@ -38,3 +38,21 @@ fieldset[name=code] { display: contents }
 
 /* A tank's page */
 .description { max-width: 46rem; white-space: pre-line; overflow-wrap: anywhere }
+
+/* A wide column, with a card beside it that stays in view */
+.with-aside { display: grid; grid-template-columns: minmax(0, 1fr); gap: 1.5rem; align-items: start }
+.big-number { display: block; font: 600 1.75rem/1.2 var(--font-heading) }
+
+@media (width >= 60rem) {
+  .with-aside { grid-template-columns: minmax(0, 1fr) 22rem }
+  .with-aside > aside { position: sticky; top: 5rem }
+}
+
+/* The cellar's form */
+.doorway-fields { display: grid; flex: 1; grid-template-columns: 2fr 1fr 1fr auto; gap: 0.75rem; align-items: start }
+.doorway-fields > button { margin-top: 1.6rem }
+
+@media (width < 40rem) {
+  .doorway-fields { grid-template-columns: 1fr 1fr auto }
+  .doorway-fields > :first-child { grid-column: 1 / -1 }
+}

@@ -2,10 +2,24 @@
 // test the user themselves.
 import calls
 import server/backend { User }
+import server/private_rows { Private }
 import ./roles { Role }
-import ./state { State, Tank }
+import ./state { SavedCellar, State, Tank }
 
 fn is_staff(user: User) -> Bool { user.role >= Role.staff.rank() }
+
+pub fn check_is_winery(user: User) {
+  if is_staff(user) { fail calls.forbidden("Only a winery can do that.") }
+}
+
+// Returns none if the row is another winery's.
+pub fn open<T>(user: User, row: Private<T>) -> read T? {
+  from row
+
+  claim (result is not none) == (row.owner == user.id or user.role >= Role.staff.rank())
+
+  row.read(private_rows.read_as(if is_staff(user) { row.owner } else { user.id }))
+}
 
 // ## Tanks
 
@@ -17,4 +31,13 @@ pub fn tanks(db: State, user: User) -> List<(Text, Tank)> {
 // Anyone who is signed in may open a tank, so that an old link says what became of it.
 pub fn tank(db: State, id: Str) -> Tank {
   db.tanks.get(id) else fail calls.not_found("There's no such tank.")
+}
+
+// ## Cellars
+
+// Returns none if the winery hasn't entered its cellar yet.
+pub fn cellar(db: State, user: User, winery_id: Str) -> SavedCellar? {
+  if winery_id != user.id and not is_staff(user) { fail calls.not_found() }
+  row = try db.cellars.get(winery_id)
+  open(user, row) else panic("a cellar is saved under its owner's id")
 }

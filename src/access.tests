@@ -2,7 +2,7 @@ import server/access_test { Customer }
 import server/scenarios { anonymous }
 import server/two_worlds
 import ./account { joined, signed_in }
-import ./fixtures { list_tank, slim_tank }
+import ./fixtures { cellar_of, door, list_tank, measure, old_cellar, slim_tank }
 import ./main { play }
 import ./people { invited }
 
@@ -31,6 +31,7 @@ test "only staff can tell what a member's email address is" with scenarios {
       () => admin.post_call(Server.people.invite("Ann", "ann@example.com", :winery)),
       () => admin.post_call(Server.people.invite("Ann", "amy@example.com", :winery)),
     )
+    measure(bo, old_cellar())
   })
 }
 
@@ -48,6 +49,7 @@ fn set_up_users(name: Str) -> Customer {
   ((clerk, _), (leaver, leaver_id)) =
     (invited("clerk-{name}", :staff), invited("left-{name}", :staff))
   _ = list_tank(admin, slim_tank())
+  measure(user, cellar_of([door("{name}'s gate", 3_000, 3_000)], 4_000))
   Customer {
     people: [user],
     staff: [copy admin, copy clerk],  // They may see every user's data.

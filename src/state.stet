@@ -1,8 +1,10 @@
 // What the server saves, and the rules that it follows. Rows are held in memory, and each change is
 // synced to a log on disk before the reply is sent.
 import server/members
+import server/private_rows { Private }
 import server/saved_state
 import server/store
+import ../share/cellar { Cellar }
 import ../share/listing { Listing }
 import ./roles { Role }
 import ./rules
@@ -16,10 +18,15 @@ pub type TankStatus = listed | taken_off
 // `revision` goes up whenever the tank's size changes.
 pub data Tank { listing: Listing, revision: Int = 1, status: TankStatus = :listed }
 
+// `revision` goes up whenever a measurement changes.
+pub data SavedCellar { cellar: Cellar, revision: Int }
+
+// Each private row is owned by its winery.
 pub type State {
   // By user id. A winery's account goes by the winery's name.
   pub names: store.Table<Text, UserName> = store.Table(),
-  pub tanks: store.Table<Text, Tank> = store.Table(),  // by id
+  pub tanks: store.Table<Text, Tank> = store.Table(),                    // by id
+  pub cellars: store.Table<Text, Private<SavedCellar>> = store.Table(),  // by winery
 }
 
 pub State is store.Tables
@@ -45,7 +52,7 @@ pub State is saved_state.Stored {
   // This runs after every change, whichever mutation, job or sign-up made it. If a rule is broken,
   // nothing is saved. `stet prove` also shows that no mutation can break a rule that's kept.
   fn rules(before: State, after: State, edit tx: saved_state.Tx) {
-    State { names, tanks } = after
+    State { names, tanks, cellars } = after
     is_staff = tx.role >= Role.staff.rank()
 
     only_own_name = names.all_changes(before.names, (member_id, _, _) => member_id == tx.user_id)
@@ -62,5 +69,16 @@ pub State is saved_state.Stored {
     is_counted = tanks.all_changes(before.tanks, (_, was, now) => rules.tank_is_revised(was, now))
     kept_counted = tx.keeps_rule("each change to a tank's size is counted", is_counted)
     proved require kept_counted
+
+    by_owner =
+      cellars.all_changes(before.cellars, (id, _, now) => id == tx.user_id and now?.owner == id)
+    kept_by_owner = tx.keeps_rule("only a winery can change its cellar", by_owner)
+    proved require kept_by_owner
+
+    is_remeasured =
+      cellars.all_changes(before.cellars, (_, was, now) => rules.cellar_is_revised(was, now))
+    kept_remeasured =
+      tx.keeps_rule("each change to a cellar's measurements is counted", is_remeasured)
+    proved require kept_remeasured
   }
 }

@@ -45,6 +45,11 @@ pub view Shell(children: view()) in Layout {
             <Icon name={icons.users}/>
             "People"
           </a>
+        } else {
+          <a href="/cellar" aria-current={page_if_in(["cellar"])}>
+            <Icon name={icons.door_open}/>
+            "My cellar"
+          </a>
         }
       </nav>
       <AccountMenu name={@name}/>

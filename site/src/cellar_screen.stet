@@ -1,0 +1,137 @@
+// Where a winery enters the doorways on the way in, and its cellar's ceiling.
+import editing { Draft }
+import icons { Icon }
+import router
+import extra/sortable { Sortable }
+import widgets/toasts
+import ../../share/cellar { Cellar, Doorway, Doorways, max_doorways }
+import ../../share/fit
+import ../../src/cellars
+import ../../src/tanks { Tank }
+import ./layout { Field, NumberField, Shell }
+
+view CellarScreen() at "/cellar" in Shell {
+  live saved = await Server.cellars.mine()
+  live board = await Server.tanks.list()
+  var draft = Draft.of(@saved).preset((edit new) => {
+    if @saved is none { new.doorways.add().id.set(0) }
+  })
+
+  <title>"My cellar"</title>
+  <hgroup>
+    <h1>"My cellar"</h1>
+    <p>"Walk the way that a tank would come, from the truck to where it will stand."</p>
+  </hgroup>
+  <form
+    class="with-aside"
+    edits={edit @draft}
+    key={1}
+    on.submit={
+      await Server.cellars.save(form)
+      toasts.show("Your measurements are saved.", kind: :success)
+      router.push("/")
+    }
+  >
+    <div class="stack">
+      <DoorwayList doorways={edit @draft.doorways}/>
+      <div class="card stack">
+        <hgroup>
+          <h2>"The cellar"</h2>
+          <p>
+            "Measure to the lowest beam, pipe or lamp over the spot where a tank would be stood up."
+          </p>
+        </hgroup>
+        <div class="field-row">
+          <NumberField label="Ceiling height" unit="mm" value={edit @draft.ceiling}/>
+        </div>
+      </div>
+    </div>
+    <aside class="card stack">
+      <Preview cellar={@draft.value() else none} board={@board}/>
+      <button class="primary">"Save measurements"</button>
+    </aside>
+  </form>
+}
+
+view DoorwayList(edit doorways: Draft<Doorways>) {
+  live ids = @doorways.map(doorway => doorway.id.value() else 0)
+
+  fn position_of(id: Int) -> Int { @ids.find(id) else 0 }
+
+  <div class="card stack">
+    <hgroup>
+      <h2>"Doorways on the way in"</h2>
+      <p>"Measure the clear opening, inside the frame and with the door open."</p>
+    </hgroup>
+    <Sortable
+      class="doorways"
+      items={@ids}
+      id={id => id}
+      name={id => "doorway {position_of(id) + 1}"}
+      label="Doorways"
+      by_handle_only
+      on.move={@doorways.insert(value.to.index, @doorways.remove(value.from.index))}
+    >
+      view row(id) {
+        position = @ids.find(id) else return
+        <DoorwayFields
+          doorway={edit @doorways[position]}
+          number={position + 1}
+          is_only={@ids.size == 1}
+          on.remove={_ = @doorways.remove(position)}
+        />
+      }
+    </Sortable>
+    <div>
+      <button
+        type="button"
+        disabled={@doorways.size >= max_doorways}
+        on.click={@doorways.add().id.set(Random.below(1 << 50))}
+      >
+        <Icon name={icons.plus}/>
+        "Add a doorway"
+      </button>
+    </div>
+  </div>
+}
+
+view DoorwayFields(edit doorway: Draft<Doorway>, number: Int, is_only: Bool, on.remove) {
+  <div class="doorway-fields">
+    <Field label="Doorway {number}" value={edit @doorway.name} placeholder="Cellar door" required/>
+    <NumberField
+      label="Width"
+      aria-label="Width of doorway {number}"
+      unit="mm"
+      value={edit @doorway.width}
+    />
+    <NumberField
+      label="Height"
+      aria-label="Height of doorway {number}"
+      unit="mm"
+      value={edit @doorway.height}
+    />
+    <button
+      type="button"
+      class="ghost icon"
+      aria-label="Remove doorway {number}"
+      disabled={is_only}
+      on.click={on.remove()}
+    >
+      <Icon name={icons.trash_2}/>
+    </button>
+  </div>
+}
+
+// Follows what's typed, so a winery can try out what a wider door would let in before it saves.
+view Preview(cellar: Cellar?, board: List<Tank>) {
+  <h2>"With these measurements"</h2>
+  if cellar is some(typed) {
+    passing = board.count(tank => fit.goes_in(tank.listing.size, typed))
+    <p role="status">
+      <strong class="big-number">"{passing} of {board.size.with_noun("tank", "tanks")}"</strong>
+      " would go in."
+    </p>
+  } else {
+    <p role="status" class="muted">"Fill in every field to see how many tanks would go in."</p>
+  }
+}

@@ -1,0 +1,75 @@
+import test_tabs { BrowserTab, css }
+import server/scenarios
+import ./account { joined, signed_in }
+import ./fixtures { cellar_of, door, list_tank, measure, old_cellar, slim_tank, wide_tank }
+import ./main { play }
+
+fn type_doorway(tab: BrowserTab, number: Int, name: Str, width: Int, height: Int) {
+  tab.type("Doorway {number}", name)
+  tab.type("Width of doorway {number}", "{width}")
+  tab.type("Height of doorway {number}", "{height}")
+}
+
+fn described(cellar: Cellar?) -> List<Text> {
+  (cellar else return []).doorways.map(it => "{it.name} {it.width} {it.height}")
+}
+
+test "a winery enters its way in, and sees what would fit as it types" with scenarios, test_tabs {
+  play(() => {
+    for listing in [slim_tank(), wide_tank()] { _ = list_tank(signed_in("admin"), listing) }
+    ann = joined("ann")
+    tab = ann.open_tab("/cellar")
+    type_doorway(tab, 1, "Gate", 3_000, 2_800)
+    tab.type("Ceiling height", "2900")
+    expect tab.texts(css(".big-number")) == ["2 of 2 tanks"]
+    tab.click("Add a doorway")
+    type_doorway(tab, 2, "Cellar door", 1_400, 2_100)
+    expect tab.texts(css(".big-number")) == ["1 of 2 tanks"]
+
+    tab.click("Save measurements")
+    saved = ann.send(Server.cellars.mine())
+    expect described(saved) == ["Gate 3000 2800", "Cellar door 1400 2100"]
+    expect saved?.ceiling == 2_900
+  })
+}
+
+test "doorways can be put in another order, and all but one removed" with scenarios, test_tabs {
+  play(() => {
+    ann = joined("ann")
+    measure(ann, old_cellar())
+    tab = ann.open_tab("/cellar")
+    tab.focus(css(".doorways li:first-child > button"))
+    for key in ["space", "arrowdown", "space"] { tab.press(key) }
+    tab.click("Save measurements")
+    expect described(ann.send(Server.cellars.mine())) == ["Cellar door 1400 2100", "Gate 3000 2800"]
+
+    tab.click("My cellar")
+    tab.click("Remove doorway 1")
+    expect tab.is_disabled("Remove doorway 1")
+    tab.click("Save measurements")
+    expect described(ann.send(Server.cellars.mine())) == ["Gate 3000 2800"]
+  })
+}
+
+test "a length in centimeters is explained, and isn't saved" with scenarios, test_tabs {
+  play(() => {
+    ann = joined("ann")
+    tab = ann.open_tab("/cellar")
+    type_doorway(tab, 1, "Gate", 140, 2_100)
+    tab.type("Ceiling height", "2900")
+    tab.click("Save measurements")
+    expect tab.is_visible("Enter a length in millimeters, from 300 to 30,000.")
+    expect ann.send(Server.cellars.mine()) is none
+  })
+}
+
+test "a cellar can't be overwritten unseen, or erased, and staff have none" with scenarios {
+  play(() => {
+    (ann, barn) = (joined("ann"), cellar_of([door("Barn door", 4_000, 4_000)], 6_000))
+    measure(ann, old_cellar())
+    expect ann.send(Server.cellars.save(Edit.of(none, some(barn)))) fails _
+    expect ann.send(Server.cellars.save(Edit.of(some(old_cellar()), none))) fails _
+    expect ann.send(Server.cellars.mine()) == old_cellar()
+    expect measure(signed_in("admin"), barn) fails e and e.kind is :forbidden
+  })
+}
