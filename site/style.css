@@ -56,3 +56,37 @@ fieldset[name=code] { display: contents }
   .doorway-fields { grid-template-columns: 1fr 1fr auto }
   .doorway-fields > :first-child { grid-column: 1 / -1 }
 }
+
+/* The winery's board */
+select.order { width: auto }
+.measure-prompt { display: flex; flex-wrap: wrap; gap: 1rem; align-items: center; background: var(--selected) }
+.measure-prompt > div { flex: 1 1 16rem }
+.measure-prompt > svg { width: 2rem; height: 2rem; color: var(--primary-text) }
+.tank-cards { display: grid; grid-template-columns: repeat(auto-fill, minmax(min(100%, 16rem), 1fr)); gap: 1rem; padding: 0; list-style: none }
+.tank-card { position: relative; display: flex; flex-direction: column; gap: 0; margin: 0; padding: 0; overflow: hidden }
+.tank-card:hover { border-color: var(--primary-text) }
+.tank-card:has(a:focus-visible) { outline: 2px solid var(--ring); outline-offset: 2px }
+.tank-card .facts { display: grid; flex: 1; gap: 0.2rem; align-content: start; padding: 0.9rem 1rem }
+.tank-card h3 { font-size: 1.1rem; overflow-wrap: anywhere }
+.tank-card h3 a { color: inherit; text-decoration: none; outline: 0 }
+.tank-card h3 a::after { content: ""; position: absolute; inset: 0 }
+.tank-card .headline { display: flex; justify-content: space-between; font-size: 1.05rem; font-weight: 600 }
+.tank-card .verdict { border-radius: 0 }
+
+.verdict { display: grid; gap: 0.2rem; padding: 0.75rem 1rem; border-radius: var(--radius); overflow-wrap: anywhere }
+.verdict > strong { display: flex; gap: 0.4rem; align-items: center; color: var(--tone) }
+.verdict b { font-weight: 600 }
+.passes { --tone: var(--success); --tone-soft: var(--success-soft) }
+.tight { --tone: var(--warning); --tone-soft: var(--warning-soft) }
+.stopped { --tone: var(--destructive); --tone-soft: var(--destructive-soft) }
+.verdict { background: var(--tone-soft) }
+
+/* Drawings */
+.drawing { display: block; width: 100% }
+.drawing * { vector-effect: non-scaling-stroke }
+.portrait { height: 10.5rem; border-bottom: 3px solid var(--accent); background: linear-gradient(var(--muted), var(--secondary)) }
+.tank { stroke: #5d666e; stroke-linejoin: round }
+.tank .steel { fill: url(#steel) }
+.tank .fitting { fill: #b3bac1 }
+.tank .jacket { fill: #5d666e; fill-opacity: 0.14; stroke-opacity: 0.5 }
+.person { fill: var(--primary-text); opacity: 0.35 }

@@ -1,19 +1,19 @@
 // The first screen, which is the stock for the builder's staff, and the board for a winery.
 import ../../src/account
+import ../../src/cellars
 import ../../src/tanks
 import ./layout { Shell }
 import ./stock { Stock }
+import ./winery_board { Order, WineryBoard }
 
-view BoardScreen() at "/" in Shell {
+view BoardScreen(edit order: Order = :newest) at "/" in Shell {
   live is_staff = await Server.account.is_staff()
   live board = await Server.tanks.list()
+  live cellar = await Server.cellars.mine()
 
   if @is_staff {
     <Stock stock={@board}/>
   } else {
-    <h1>"Tanks"</h1>
-    <ul class="list">
-      for tank in @board { <li>{tank.listing.name}</li> }
-    </ul>
+    <WineryBoard board={@board} cellar={@cellar} order={edit @order}/>
   }
 }

@@ -1,0 +1,61 @@
+// How the answers of share/fit.stet are put to a winery.
+import ../../share/cellar { Cellar, Doorway }
+import ../../share/fit { Obstacle, Pose, Verdict }
+import ../../share/measures { TankSize }
+import ./words { mm }
+
+// With less room than this, a tank passes, but skates or a door's hinge could still stop it.
+const tight_room = 50
+
+pub table pose_label(pose: Pose) -> Str {
+  :upright => "Upright"
+  :on_side => "On its side"
+}
+
+pub fn verdict_label(verdict: Verdict) -> Str {
+  match verdict {
+    :goes_in(:upright) => "Goes in upright"
+    :goes_in(:on_side) => "Goes in on its side"
+    :blocked(_, _) => "Won't go in"
+  }
+}
+
+pub fn is_tight(room: Int) -> Bool { 0 < room < tight_room }
+
+pub fn to_spare(room: Int) -> Text {
+  if is_tight(room) { "only {mm(room)} to spare" } else { "{mm(room)} to spare" }
+}
+
+pub fn at_doorway(size: TankSize, pose: Pose, doorway: Doorway) -> Text {
+  shape = fit.outline(size, pose)
+  (across, overhead) = (doorway.width - shape.width, doorway.height - shape.height)
+  match (across > 0, overhead > 0) {
+    (true, true) => to_spare(min(across, overhead))
+    (false, true) => "{short_by(across)} too narrow"
+    (true, false) => "{short_by(overhead)} too low"
+    (false, false) => "{short_by(across)} too narrow and {short_by(overhead)} too low"
+  }
+}
+
+pub fn at_ceiling(size: TankSize, pose: Pose, cellar: Cellar) -> Text {
+  room = fit.ceiling_room(size, pose, cellar)
+  if room > 0 { return to_spare(room) }
+  match pose {
+    :upright => "{short_by(room)} too low"
+    :on_side => "{short_by(room)} too low to stand it up"
+  }
+}
+
+pub fn why_stopped(size: TankSize, pose: Pose, cellar: Cellar, obstacle: Obstacle) -> Text {
+  match obstacle {
+    :doorway(position) => {
+      doorway = cellar.doorways[position]
+      "{doorway.name} is {at_doorway(size, pose, doorway)}."
+    }
+    :ceiling => "The ceiling is {at_ceiling(size, pose, cellar)}."
+  }
+}
+
+fn short_by(room: Int) -> Text {
+  if room == 0 { "just" } else { mm(-room) }
+}
