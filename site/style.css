@@ -6,7 +6,6 @@
 :root { --font-heading: "Iowan Old Style", Charter, Georgia, "Noto Serif", serif }
 
 .brand { font-family: var(--font-heading); font-size: 1.1rem }
-.brand svg { color: var(--primary-text) }
 .account-menu > .wide-only { max-width: 14rem; overflow: hidden; text-overflow: ellipsis; white-space: nowrap }
 .form-page { width: 100%; max-width: 42rem }
 
@@ -40,7 +39,7 @@ fieldset[name=code] { display: contents }
 .description { max-width: 46rem; white-space: pre-line; overflow-wrap: anywhere }
 
 /* A wide column, with a card beside it that stays in view */
-.with-aside { display: grid; grid-template-columns: minmax(0, 1fr); gap: 1.5rem; align-items: start }
+.with-aside { display: grid; grid-template-columns: minmax(0, 1fr); gap: 1.5rem; align-items: start; max-width: none }
 .big-number { display: block; font: 600 1.75rem/1.2 var(--font-heading) }
 
 @media (width >= 60rem) {
@@ -49,6 +48,7 @@ fieldset[name=code] { display: contents }
 }
 
 /* The cellar's form */
+.doorways > li { padding-block: 0.6rem }
 .doorway-fields { display: grid; flex: 1; grid-template-columns: 2fr 1fr 1fr auto; gap: 0.75rem; align-items: start }
 .doorway-fields > button { margin-top: 1.6rem }
 
@@ -66,11 +66,12 @@ select.order { width: auto }
 .tank-card { position: relative; display: flex; flex-direction: column; gap: 0; margin: 0; padding: 0; overflow: hidden }
 .tank-card:hover { border-color: var(--primary-text) }
 .tank-card:has(a:focus-visible) { outline: 2px solid var(--ring); outline-offset: 2px }
-.tank-card .facts { display: grid; flex: 1; gap: 0.2rem; align-content: start; padding: 0.9rem 1rem }
-.tank-card h3 { font-size: 1.1rem; overflow-wrap: anywhere }
+.tank-card .facts { display: flex; flex: 1; flex-direction: column; gap: 0.15rem; padding: 0.9rem 1rem }
+.tank-card h3 { flex: 1; margin-bottom: 0.3rem; font: 600 1.05rem/1.25 var(--font-heading); overflow-wrap: anywhere }
 .tank-card h3 a { color: inherit; text-decoration: none; outline: 0 }
 .tank-card h3 a::after { content: ""; position: absolute; inset: 0 }
 .tank-card .headline { display: flex; justify-content: space-between; font-size: 1.05rem; font-weight: 600 }
+.tank-card p, .verdict p { margin: 0 }
 .tank-card .verdict { border-radius: 0 }
 
 .verdict { display: grid; gap: 0.2rem; padding: 0.75rem 1rem; border-radius: var(--radius); overflow-wrap: anywhere }
