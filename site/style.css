@@ -91,3 +91,16 @@ select.order { width: auto }
 .tank .fitting { fill: #b3bac1 }
 .tank .jacket { fill: #5d666e; fill-opacity: 0.14; stroke-opacity: 0.5 }
 .person { fill: var(--primary-text); opacity: 0.35 }
+.scene { border-bottom: 3px solid var(--input); border-radius: var(--radius) var(--radius) 0 0 }
+.scene .wall { fill: light-dark(#e4dacb, #453d35) }
+.scene .opening { fill: var(--background) }
+.scene .limit { fill: none; stroke: var(--tone); stroke-width: 2 }
+.scene .guide { fill: none; stroke: var(--muted-foreground); stroke-dasharray: 3 3 }
+.scene .diagonal { stroke: var(--primary); stroke-width: 2 }
+
+/* The way in, one opening at a time */
+.checkpoints { display: grid; grid-template-columns: repeat(auto-fill, minmax(9.5rem, 1fr)); gap: 1.25rem 0.9rem; padding: 0; list-style: none }
+.checkpoints :is(li, p) { margin: 0 }
+.checkpoints h3 { margin: 0.5rem 0 0; overflow-wrap: anywhere }
+.checkpoints .finding { display: flex; gap: 0.25rem; margin-top: 0.2rem; color: var(--tone); font-weight: 600 }
+.checkpoints .finding svg { flex: none; margin-top: 0.15rem }

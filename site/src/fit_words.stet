@@ -26,6 +26,15 @@ pub fn to_spare(room: Int) -> Text {
   if is_tight(room) { "only {mm(room)} to spare" } else { "{mm(room)} to spare" }
 }
 
+pub fn what_it_needs(size: TankSize, pose: Pose) -> Text {
+  shape = fit.outline(size, pose)
+  figures = "it's {mm(shape.width)} wide and {mm(shape.height)} high"
+  if pose is :upright { return "Upright, {figures}." }
+
+  way = if size.height < size.diameter { "Rolled like a wheel" } else { "End first" }
+  "{way}, {figures}. To be stood up, its diagonal of {mm(fit.diagonal(size))} has to clear the ceiling."
+}
+
 pub fn at_doorway(size: TankSize, pose: Pose, doorway: Doorway) -> Text {
   shape = fit.outline(size, pose)
   (across, overhead) = (doorway.width - shape.width, doorway.height - shape.height)

@@ -27,7 +27,7 @@ pub view TankShape(size: TankSize) {
       <rect class="fitting" x={x} y={-bottom} width={leg} height={bottom}/>
     }
     <rect
-      class="fitting"
+      class="fitting lid"
       x={-width / 7}
       y={-height}
       width={width * 2 / 7}

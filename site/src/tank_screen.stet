@@ -4,13 +4,17 @@ import icons { Icon }
 import widgets/dialog
 import ../../share/listing { Listing }
 import ../../src/account
+import ../../src/cellars
 import ../../src/tanks { Tank }
+import ./fit_report { FitReport }
 import ./layout { Shell }
+import ./verdict { MeasurePrompt }
 import ./words { availability_label, euros, liters, mm }
 
 view TankScreen(id: Text) at "/tanks/{id}" in Shell {
   live is_staff = await Server.account.is_staff()
   live tank = await Server.tanks.one(id)
+  live cellar = await Server.cellars.mine()
 
   <title>{@tank.listing.name}</title>
   <header>
@@ -27,6 +31,11 @@ view TankScreen(id: Text) at "/tanks/{id}" in Shell {
     }
   </header>
   <Figures listing={@tank.listing}/>
+  if @cellar is some(measured) {
+    <div class="stack"><FitReport size={@tank.listing.size} cellar={measured}/></div>
+  } else if not @is_staff {
+    <MeasurePrompt/>
+  }
 }
 
 view Figures(listing: Listing) {

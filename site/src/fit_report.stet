@@ -1,0 +1,74 @@
+// Follows one tank through each doorway and into the cellar, upright and on its side.
+import icons { Icon }
+import widgets/tabs
+import ../../share/cellar { Cellar }
+import ../../share/fit { Pose }
+import ../../share/measures { TankSize }
+import ./fit_words { at_ceiling, at_doorway, is_tight, pose_label, what_it_needs }
+import ./passage_drawings { CeilingDrawing, DoorwayDrawing }
+import ./verdict { VerdictNote }
+import ./words { mm }
+
+pub view FitReport(size: TankSize, cellar: Cellar) {
+  var chosen: Pose? = none
+  live best = if fit.verdict(size, cellar) is :goes_in(pose) { pose } else { Pose.upright }
+  live shown = @chosen else @best
+
+  <VerdictNote size={size} cellar={cellar}/>
+  <tabs.Tabs
+    id="pose"
+    aria-label="How it travels"
+    items={Pose.all}
+    selected={@shown}
+    on.select={@chosen = value}
+  >
+    view label(pose) { "{pose_label(pose)}" }
+  </tabs.Tabs>
+  <tabs.Panel id="pose" class="stack">
+    <p class="muted needs">{what_it_needs(size, @shown)}</p>
+    <Checkpoints size={size} pose={@shown} cellar={cellar}/>
+  </tabs.Panel>
+}
+
+// A huge gate is cropped, so that it doesn't shrink the tank in every picture.
+fn span_for(size: TankSize, cellar: Cellar) -> Int {
+  diagonal = fit.diagonal(size)
+  openings = cellar.doorways.map(it => Int(max(it.width, it.height))) + [Int(cellar.ceiling)]
+  (openings.max() else diagonal).clamp(diagonal, diagonal * 2) * 9 / 8
+}
+
+view Checkpoints(size: TankSize, pose: Pose, cellar: Cellar) {
+  span = span_for(size, cellar)
+
+  <ol class="checkpoints">
+    for i, doorway in cellar.doorways key i {
+      <Checkpoint
+        name={doorway.name}
+        measures="{doorway.width.with_commas()} × {mm(doorway.height)}"
+        room={fit.doorway_room(size, pose, doorway)}
+        finding={at_doorway(size, pose, doorway)}
+      >
+        <DoorwayDrawing size={size} pose={pose} doorway={doorway} span={span}/>
+      </Checkpoint>
+    }
+    <Checkpoint
+      name="Ceiling"
+      measures="{mm(cellar.ceiling)} high"
+      room={fit.ceiling_room(size, pose, cellar)}
+      finding={at_ceiling(size, pose, cellar)}
+    >
+      <CeilingDrawing size={size} pose={pose} ceiling={cellar.ceiling} span={span}/>
+    </Checkpoint>
+  </ol>
+}
+
+view Checkpoint(name: Str, measures: Str, room: Int, finding: Str, children: view()) {
+  <li class={if room > 0 { "passes" } else { "stopped" }} class.tight={is_tight(room)}>
+    children()
+    <h3>{name}</h3>
+    <p class="muted">{measures}</p>
+    <p class="finding">
+      <Icon name={if room > 0 { icons.check } else { icons.x }}/><span>{finding}</span>
+    </p>
+  </li>
+}

@@ -1,0 +1,61 @@
+// Draws a tank at a doorway, and under the ceiling. The units are those of tank_drawing.stet.
+import ../../share/cellar { Doorway }
+import ../../share/fit { Pose }
+import ../../share/measures { TankSize }
+import ./tank_drawing { TankShape }
+
+// `span` is the width and the height of the picture, so that pictures in a row share one scale.
+view Scene(span: Int, children: view()) {
+  <svg class="drawing scene" viewBox="{-span / 2} {-span} {span} {span}" aria-hidden="true">
+    <rect class="wall" x={-span / 2} y={-span} width={span} height={span}/>
+    children()
+  </svg>
+}
+
+pub view DoorwayDrawing(size: TankSize, pose: Pose, doorway: Doorway, span: Int) {
+  (width, height) = (Int(doorway.width), Int(doorway.height))
+
+  <Scene span={span}>
+    <rect class="opening" x={-width / 2} y={-height} width={width} height={height}/>
+    if pose is :upright { <TankShape size={size}/> } else { <LyingTank size={size}/> }
+    <path class="limit" d="M {-width / 2} 0 V {-height} H {width / 2} V 0"/>
+  </Scene>
+}
+
+// This is what `fit.outline` measures: a tall tank's lid, or a squat tank's side.
+view LyingTank(size: TankSize) {
+  radius = size.diameter / 2
+
+  if size.height < size.diameter {
+    <g transform="translate({-size.height / 2} {-radius}) rotate(90)"><TankShape size={size}/></g>
+  } else {
+    <g class="tank">
+      <circle class="steel" cx="0" cy={-radius} r={radius}/>
+      <circle class="fitting" cx="0" cy={-radius} r={radius * 2 / 7}/>
+    </g>
+  }
+}
+
+pub view CeilingDrawing(size: TankSize, pose: Pose, ceiling: Int, span: Int) {
+  <Scene span={span}>
+    <rect class="opening" x={-span / 2} y={-ceiling} width={span} height={ceiling}/>
+    if pose is :upright { <TankShape size={size}/> } else { <RisingTank size={size}/> }
+    <path class="limit" d="M {-span / 2} {-ceiling} H {span / 2}"/>
+  </Scene>
+}
+
+// The tank at the top of its swing, with its diagonal straight up from the edge that it turns on.
+view RisingTank(size: TankSize) {
+  (height, diameter, diagonal) = (Int(size.height), Int(size.diameter), fit.diagonal(size))
+  degrees = F64(diameter).atan2(F64(height)).to_degrees()
+
+  <g class="rising" transform="rotate({degrees.to_fixed(1)}) translate({-diameter / 2} 0)">
+    <rect class="guide" x={-diameter / 2} y={-height} width={diameter} height={height}/>
+    <TankShape size={size}/>
+  </g>
+  <path
+    class="guide"
+    d="M {height} {-diameter} A {diagonal} {diagonal} 0 0 0 {-diameter} {-height}"
+  />
+  <path class="diagonal" d="M 0 0 V {-diagonal}"/>
+}

@@ -1,0 +1,60 @@
+// The figures and the drawings on a tank's page. Each was worked out by hand.
+import test_tabs { BrowserTab, css }
+import server/scenarios
+import ../share/listing { Listing }
+import ./account { joined, signed_in }
+import ./fixtures { list_tank, listing_of, measure, old_cellar, slim_tank }
+import ./main { play }
+
+fn open_report(listing: Listing) -> BrowserTab {
+  (ann, id) = (joined("ann"), list_tank(signed_in("admin"), listing))
+  measure(ann, old_cellar())
+  ann.open_tab("/tanks/{id}")
+}
+
+// Reads an attribute of a shape in the first, second or third picture.
+fn drawn(tab: BrowserTab, picture: Int, shape: Str, attribute: Str) -> Text? {
+  tab.attribute(css(".checkpoints > li:nth-child({picture}) {shape}"), attribute)
+}
+
+test "the report opens on the way that works, and has the other too" with scenarios, test_tabs {
+  play(() => {
+    tab = open_report(slim_tank())
+    expect tab.texts(css(".checkpoints h3")) == ["Gate", "Cellar door", "Ceiling"]
+    expect tab.texts(css(".checkpoints .muted"))
+      == ["3,000 × 2,800 mm", "1,400 × 2,100 mm", "2,900 mm high"]
+    expect tab.has_text(css(".needs"), "1,200 mm wide and 1,200 mm high")
+    expect tab.has_text(css(".needs"), "diagonal of 2,683 mm")
+    expect tab.texts(css(".finding")) == ["1,600 mm to spare", "200 mm to spare", "217 mm to spare"]
+
+    tab.click("Upright")
+    expect tab.has_text(css(".needs"), "1,200 mm wide and 2,400 mm high")
+    expect tab.texts(css(".finding")) == ["400 mm to spare", "300 mm too low", "500 mm to spare"]
+    expect tab.texts(css(".checkpoints .stopped h3")) == ["Cellar door"]
+  })
+}
+
+test "the openings and the tank are drawn to one scale" with scenarios, test_tabs {
+  play(() => {
+    tab = open_report(slim_tank())
+    expect drawn(tab, each(1, 2, 3), ".scene", "viewBox") == "-1687 -3375 3375 3375"
+    expect drawn(tab, 2, ".limit", "d") == "M -700 0 V -2100 H 700 V 0"
+    expect drawn(tab, 2, "circle.steel", "r") == "600"
+    expect drawn(tab, 3, ".limit", "d") == "M -1687 -2900 H 1687"
+    expect drawn(tab, 3, ".diagonal", "d") == "M 0 0 V -2683"
+    expect drawn(tab, 3, ".rising", "transform") == "rotate(26.6) translate(-600 0)"
+
+    tab.click("Upright")
+    expect drawn(tab, 2, ".jacket", "width") == "1200"
+    expect drawn(tab, 2, ".lid", "y") == "-2400"
+  })
+}
+
+test "a squat tank is shown going through like a wheel" with scenarios, test_tabs {
+  play(() => {
+    tab = open_report(listing_of("Vat", 1_800, 1_150, 1_700, 2_600))
+    expect tab.has_text(css(".needs"), "like a wheel, it's 1,150 mm wide and 1,700 mm high")
+    expect tab.texts(css(".finding")) == ["1,100 mm to spare", "250 mm to spare", "848 mm to spare"]
+    expect drawn(tab, 2, ".scene > g", "transform") == "translate(-575 -850) rotate(90)"
+  })
+}
