@@ -1,33 +1,53 @@
-// What `State.rules` asks of each row that changes. `was` is none for a row that's being added, and
-// `now` is none for one that's being removed.
+// The tests behind `State.rules`. In each, `was` is none for a row that's being added, and `now` is
+// none for one that's being removed.
 import server/private_rows { Private }
-import ./state { SavedCellar, Tank }
+import server/saved_state { Tx }
+import ./roles { Role }
+import ./state { State }
 
-// The rules look inside every winery's rows. They only ever answer yes or no.
-fn opened<T>(row: Private<T>) -> read T {
-  from row
+fn is_staff(tx: Tx) -> Bool { tx.role >= Role.staff.rank() }
 
-  row.read(private_rows.read_as(row.owner)) else never
+// The rules look inside every winery's rows, and only ever answer yes or no.
+fn opened<T: Copy + Owned>(row: Private<T>?) -> T? {
+  stored = try row
+  stored.read(private_rows.read_as(stored.owner))
+}
+
+pub fn names_are_own(before: State, after: State, tx: Tx) -> Bool {
+  is_staff(tx) or after.names.all_changes(before.names, (id, _, _) => id == tx.user_id)
 }
 
 // ## Tanks
 
-pub fn tank_may_change(was: Tank?, now: Tank?) -> Bool {
-  old_tank = was else return true
-  now is not none and (old_tank.status is :listed or now == was)
+pub fn staff_keep_tanks(before: State, after: State, tx: Tx) -> Bool {
+  after.tanks.all_changes(before.tanks, (_, _, _) => is_staff(tx))
 }
 
-pub fn tank_is_revised(was: Tank?, now: Tank?) -> Bool {
-  (some(old_tank), some(new_tank)) = (was, now) else return true
-  new_tank.revision > old_tank.revision
-    or (new_tank.revision == old_tank.revision and new_tank.listing.size == old_tank.listing.size)
+pub fn leaving_is_final(before: State, after: State) -> Bool {
+  after.tanks.all_changes(before.tanks, (_, was, now) => {
+    earlier = was else return true
+    now is not none and (earlier.status is :listed or now == was)
+  })
+}
+
+pub fn tanks_are_revised(before: State, after: State) -> Bool {
+  after.tanks.all_changes(before.tanks, (_, was, now) => {
+    (some(earlier), some(later)) = (was, now) else return true
+    later.revision > earlier.revision
+      or (later.revision == earlier.revision and later.listing.size == earlier.listing.size)
+  })
 }
 
 // ## Cellars
 
-pub fn cellar_is_revised(was: Private<SavedCellar>?, now: Private<SavedCellar>?) -> Bool {
-  (some(old_row), some(new_row)) = (was, now) else return true
-  (earlier, later) = (opened(old_row), opened(new_row))
-  later.revision > earlier.revision
-    or (later.revision == earlier.revision and later.cellar.measures_same_as(earlier.cellar))
+pub fn cellars_are_own(before: State, after: State, tx: Tx) -> Bool {
+  after.cellars.all_changes(before.cellars, (id, _, now) => id == tx.user_id and now?.owner == id)
+}
+
+pub fn cellars_are_revised(before: State, after: State) -> Bool {
+  after.cellars.all_changes(before.cellars, (_, was, now) => {
+    (some(earlier), some(later)) = (opened(was), opened(now)) else return true
+    later.revision > earlier.revision
+      or (later.revision == earlier.revision and later.cellar.measures_same_as(earlier.cellar))
+  })
 }

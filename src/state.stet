@@ -52,33 +52,37 @@ pub State is saved_state.Stored {
   // This runs after every change, whichever mutation, job or sign-up made it. If a rule is broken,
   // nothing is saved. `stet prove` also shows that no mutation can break a rule that's kept.
   fn rules(before: State, after: State, edit tx: saved_state.Tx) {
-    State { names, tanks, cellars } = after
-    is_staff = tx.role >= Role.staff.rank()
+    // A new table won't compile until it's listed here, as a reminder to give it a rule.
+    State { names: _, tanks: _, cellars: _ } = after
 
-    only_own_name = names.all_changes(before.names, (member_id, _, _) => member_id == tx.user_id)
-    tx.guard_rule("only staff can set someone else's name", only_own_name or is_staff)
+    tx.guard_rule("only staff can set someone else's name", rules.names_are_own(before, after, tx))
 
-    by_staff = tanks.all_changes(before.tanks, (_, _, _) => is_staff)
-    kept_by_staff = tx.keeps_rule("only staff can list or change a tank", by_staff)
-    proved require kept_by_staff
+    staff_keep_tanks = tx.keeps_rule(
+      "only staff can list or change a tank",
+      rules.staff_keep_tanks(before, after, tx),
+    )
+    proved require staff_keep_tanks
 
-    is_final = tanks.all_changes(before.tanks, (_, was, now) => rules.tank_may_change(was, now))
-    kept_final = tx.keeps_rule("a tank that has left the board never changes", is_final)
-    proved require kept_final
+    leaving_is_final = tx.keeps_rule(
+      "a tank that has left the board never changes",
+      rules.leaving_is_final(before, after),
+    )
+    proved require leaving_is_final
 
-    is_counted = tanks.all_changes(before.tanks, (_, was, now) => rules.tank_is_revised(was, now))
-    kept_counted = tx.keeps_rule("each change to a tank's size is counted", is_counted)
-    proved require kept_counted
+    tanks_are_revised = tx.keeps_rule(
+      "each change to a tank's size is counted",
+      rules.tanks_are_revised(before, after),
+    )
+    proved require tanks_are_revised
 
-    by_owner =
-      cellars.all_changes(before.cellars, (id, _, now) => id == tx.user_id and now?.owner == id)
-    kept_by_owner = tx.keeps_rule("only a winery can change its cellar", by_owner)
-    proved require kept_by_owner
+    cellars_are_own =
+      tx.keeps_rule("only a winery can change its cellar", rules.cellars_are_own(before, after, tx))
+    proved require cellars_are_own
 
-    is_remeasured =
-      cellars.all_changes(before.cellars, (_, was, now) => rules.cellar_is_revised(was, now))
-    kept_remeasured =
-      tx.keeps_rule("each change to a cellar's measurements is counted", is_remeasured)
-    proved require kept_remeasured
+    cellars_are_revised = tx.keeps_rule(
+      "each change to a cellar's measurements is counted",
+      rules.cellars_are_revised(before, after),
+    )
+    proved require cellars_are_revised
   }
 }
