@@ -3,8 +3,9 @@
 import calls
 import server/backend { User }
 import server/private_rows { Private }
+import ./deal { Deal }
 import ./roles { Role }
-import ./state { SavedCellar, State, Tank }
+import ./state { SavedCellar, Side, State, Step, Tank }
 
 fn is_staff(user: User) -> Bool { user.role >= Role.staff.rank() }
 
@@ -40,4 +41,35 @@ pub fn cellar(db: State, user: User, winery_id: Str) -> SavedCellar? {
   if winery_id != user.id and not is_staff(user) { fail calls.not_found() }
   row = try db.cellars.get(winery_id)
   open(user, row) else panic("a cellar is saved under its owner's id")
+}
+
+// ## Offers
+
+// A winery that has since been made staff stays on its own side, so it can't sell to itself.
+fn side_of(user: User, winery_id: Str) -> Side? {
+  if user.id == winery_id { :winery } else if is_staff(user) { :builder } else { none }
+}
+
+pub fn deal(db: State, user: User, tank_id: Str, winery_id: Str) -> Deal {
+  side = side_of(user, winery_id) else fail calls.not_found("There's no such offer.")
+  offer = db.offers.get((tank_id, winery_id)).map(row => {
+    copy (open(user, row) else panic("an offer belongs to the winery in its key"))
+  })
+
+  // Staff make no offers, and don't see a winery's cellar unless it has made one.
+  if offer is none and is_staff(user) { fail calls.not_found("There's no such offer.") }
+
+  Deal {
+    tank_id,
+    winery_id,
+    side,
+    tank: tank(db, tank_id),
+    cellar: cellar(db, user, winery_id),
+    offer,
+  }
+}
+
+// The oldest comes first.
+pub fn steps(db: State, user: User, about: Deal) -> List<Step> {
+  db.steps.all().under((about.tank_id, about.winery_id)).values().filter_map(row => open(user, row))
 }

@@ -1,3 +1,4 @@
+import calls { Seen }
 import server/access_test { Customer }
 import server/scenarios { anonymous }
 import server/two_worlds
@@ -5,6 +6,8 @@ import ./account { joined, signed_in }
 import ./fixtures { cellar_of, door, list_tank, measure, old_cellar, slim_tank }
 import ./main { play }
 import ./people { invited }
+import ./offers
+import ./moves
 
 // This fails if a user can see or change what's another's, or use what's only for staff. It finds
 // each export by itself. What every winery is meant to share is listed here.
@@ -15,6 +18,10 @@ test "each route keeps users apart" with scenarios {
     :shared("/_calls/reset/*"),
     :shared("/_calls/tanks/list"),
     :shared("/_calls/tanks/one"),
+
+    // These are a tank's id. Any winery may offer on any tank, but only under its own `winery_id`.
+    :shared_input("/_calls/moves/*", "id"),
+    :shared_input("/_calls/offers/one", "tank_id"),
   ])
 }
 
@@ -48,8 +55,10 @@ fn set_up_users(name: Str) -> Customer {
   expect signed_out.post("/_calls/sign_out", "").status() == 204
   ((clerk, _), (leaver, leaver_id)) =
     (invited("clerk-{name}", :staff), invited("left-{name}", :staff))
-  _ = list_tank(admin, slim_tank())
+  tank_id = list_tank(admin, slim_tank())
   measure(user, cellar_of([door("{name}'s gate", 3_000, 3_000)], 4_000))
+  terms = user.send(Server.offers.one(tank_id, none)).terms
+  user.send(Server.moves.make_offer(Seen.of(terms), 3_000, "{name}'s note"))
   Customer {
     people: [user],
     staff: [copy admin, copy clerk],  // They may see every user's data.

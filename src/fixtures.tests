@@ -1,10 +1,14 @@
-// The tanks and cellars that the tests share.
-import calls { Edit }
+// The tanks, cellars and people that the tests share.
+import calls { Edit, Seen }
 import server/scenarios { TestClient }
 import ../share/cellar { Cellar, Doorway }
 import ../share/listing { Listing }
 import ../share/measures { TankSize }
+import ./account { joined, signed_in }
 import ./cellars
+import ./deal { Standing }
+import ./moves
+import ./offers { Negotiation, Terms }
 import ./tanks
 
 pub fn listing_of(name: Str, capacity: Int, height: Int, diameter: Int, price: Int) -> Listing {
@@ -34,4 +38,39 @@ pub fn old_cellar(ceiling: Int = 2_900) -> Cellar {
 
 pub fn measure(winery: TestClient, cellar: Cellar) {
   _ = winery.send(Server.cellars.save(Edit.of(winery.send(Server.cellars.mine()), some(cellar))))
+}
+
+// The builder has listed the slim tank, and Ann has the old cellar.
+pub data Market { builder: TestClient, ann: TestClient, ann_id: Text, tank_id: Text }
+
+pub fn open_market() -> Market {
+  (builder, ann) = (signed_in("admin"), winery_with_cellar("ann"))
+  tank_id = list_tank(builder, slim_tank())
+  ann_id = ann.send(Server.offers.one(tank_id, none)).terms.winery_id
+  Market { builder, ann, ann_id, tank_id }
+}
+
+pub fn winery_with_cellar(name: Str) -> TestClient {
+  winery = joined(name)
+  measure(winery, old_cellar())
+  winery
+}
+
+// Ann's offer, as someone is shown it.
+pub fn Market.shown_to(self, person: TestClient) -> Negotiation {
+  person.send(Server.offers.one(@tank_id, @ann_id))
+}
+
+pub fn Market.seen_by(self, person: TestClient) -> Seen<Terms> { Seen.of(@shown_to(person).terms) }
+pub fn Market.standing(self) -> Standing { @shown_to(@ann).standing }
+pub fn Market.approve(self) { @ann.send(Server.moves.approve(@seen_by(@ann))) }
+
+pub fn Market.offer(self, winery: TestClient, price: Int) {
+  terms = winery.send(Server.offers.one(@tank_id, none)).terms
+  winery.send(Server.moves.make_offer(Seen.of(terms), price))
+}
+
+pub fn Market.relist(self, listing: Listing) {
+  saved = @builder.send(Server.tanks.one(@tank_id)).listing
+  _ = @builder.send(Server.tanks.update(@tank_id, Edit.of(saved, listing)))
 }

@@ -4,6 +4,8 @@ import server/http
 import ./account
 import ./account_mail
 import ./cellars
+import ./moves
+import ./offers
 import ./people
 import ./reset
 import ./state { database }
@@ -20,6 +22,8 @@ pub fn config() -> http.Config {
 pub fn add(edit router: backend.Router) {
   account.add_routes(edit router)
   cellars.add_routes(edit router)
+  moves.add_routes(edit router)
+  offers.add_routes(edit router)
   people.add_routes(edit router)
   reset.add_routes(edit router)
   tanks.add_routes(edit router)

@@ -6,6 +6,7 @@ import server/saved_state
 import server/store
 import ../share/cellar { Cellar }
 import ../share/listing { Listing }
+import ../share/measures { Euros, TankSize }
 import ./roles { Role }
 import ./rules
 
@@ -21,12 +22,46 @@ pub data Tank { listing: Listing, revision: Int = 1, status: TankStatus = :liste
 // `revision` goes up whenever a measurement changes.
 pub data SavedCellar { cellar: Cellar, revision: Int }
 
+pub data Revisions { tank: Int, cellar: Int }
+
+// A tank and a cellar, as they were measured at one time.
+pub data Measurements { size: TankSize, cellar: Cellar, revisions: Revisions }
+
+pub type OfferStatus = open | withdrawn
+
+// `approved` is what the winery last agreed to, and `revision` counts the steps so far.
+pub data Offer {
+  bid: Euros,
+  approved: Measurements,
+  status: OfferStatus = :open,
+  revision: Int = 0,
+}
+
+// The key is the tank and the winery, so a winery has only one offer on each tank.
+pub data OfferIndexes { winery: store.Index<Text> }
+
+pub OfferIndexes is store.Indexes<(Text, Text), Private<Offer>> {
+  fn add_keys(edit self, key: (Text, Text), _offer: Private<Offer>) { @winery.add(key.1) }
+}
+
+pub type Side = winery | builder
+pub type Move = offer | approve | withdraw
+pub type Note = Text where it.char_count() <= 500, "Keep the note to 500 characters."
+
+// One line of an offer's history. `price` is the one that stood after it.
+pub data Step { at: Moment, side: Side, move: Move, price: Euros, note: Note }
+
 // Each private row is owned by its winery.
 pub type State {
   // By user id. A winery's account goes by the winery's name.
   pub names: store.Table<Text, UserName> = store.Table(),
   pub tanks: store.Table<Text, Tank> = store.Table(),                    // by id
   pub cellars: store.Table<Text, Private<SavedCellar>> = store.Table(),  // by winery
+  pub offers: store.Table<(Text, Text), Private<Offer>, store.InMemory, OfferIndexes> =
+    store.Table(),
+
+  // By tank, winery and the offer's revision.
+  pub steps: store.Table<(Text, Text, Int), Private<Step>> = store.Table(),
 }
 
 pub State is store.Tables
@@ -53,7 +88,7 @@ pub State is saved_state.Stored {
   // nothing is saved. `stet prove` also shows that no mutation can break a rule that's kept.
   fn rules(before: State, after: State, edit tx: saved_state.Tx) {
     // A new table won't compile until it's listed here, as a reminder to give it a rule.
-    State { names: _, tanks: _, cellars: _ } = after
+    State { names: _, tanks: _, cellars: _, offers: _, steps: _ } = after
 
     tx.guard_rule("only staff can set someone else's name", rules.names_are_own(before, after, tx))
 
@@ -84,5 +119,21 @@ pub State is saved_state.Stored {
       rules.cellars_are_revised(before, after),
     )
     proved require cellars_are_revised
+
+    wineries_make_offers = tx.keeps_rule(
+      "only a winery can make, approve or withdraw its offer",
+      rules.wineries_make_offers(before, after, tx),
+    )
+    proved require wineries_make_offers
+
+    offered_tanks_go_in = tx.keeps_rule(
+      "a winery only offers on a tank that's for sale and goes in",
+      rules.offered_tanks_go_in(before, after),
+    )
+    proved require offered_tanks_go_in
+
+    history_is_fixed =
+      tx.keeps_rule("an offer's history is never rewritten", rules.history_is_fixed(before, after))
+    proved require history_is_fixed
   }
 }

@@ -3,12 +3,15 @@
 import ./fixtures { old_cellar, slim_tank, wide_tank }
 
 // Returns whether the rules let `user_id` make this edit, starting from a State that has tank
-// 1 on the board, and another that was taken off. Ann has measured her cellar.
+// 1 on the board, and another that was taken off. Ann has measured her cellar, and offered on
+// tank 1.
 fn is_allowed(user_id: Str, role: Int = 0, make_edit: fn(edit State)) -> Bool {
   var before = State {}
   before.tanks.insert("1", Tank { listing: slim_tank() })
   before.tanks.insert("gone", Tank { listing: slim_tank(), status: :taken_off })
   before.cellars.insert("ann", cellar_row("ann", 2_900, 1))
+  before.offers.insert(("1", "ann"), Private("ann", anns_offer()))
+  before.steps.insert(("1", "ann", 1), first_step(3_000))
   var after = copy before, tx = saved_state.fake_tx(user_id, Moment.epoch(), role)
   make_edit(edit after)
   saved_state.run_rules(before, after, edit tx)
@@ -17,6 +20,20 @@ fn is_allowed(user_id: Str, role: Int = 0, make_edit: fn(edit State)) -> Bool {
 
 fn cellar_row(owner: Str, ceiling: Int, revision: Int) -> Private<SavedCellar> {
   Private(owner, SavedCellar { cellar: old_cellar(ceiling: ceiling), revision })
+}
+
+fn anns_offer() -> Offer {
+  revisions = Revisions { tank: 1, cellar: 1 }
+  approved = Measurements { size: slim_tank().size, cellar: old_cellar(), revisions }
+  Offer { bid: 3_000, approved }
+}
+
+fn first_step(price: Euros) -> Private<Step> {
+  Private("ann", Step { at: Moment.epoch(), side: :winery, move: :offer, price, note: "" })
+}
+
+fn put_offer(edit current: State, offer: Offer) {
+  current.offers.put(("1", "ann"), Private("ann", offer))
 }
 
 test "only staff can set someone else's name" {
@@ -57,4 +74,37 @@ test "only a winery can change its cellar" {
 test "each change to a cellar's measurements is counted" {
   row = each(cellar_row("ann", 3_000, 1), cellar_row("ann", 2_900, 0))
   expect not is_allowed("ann", current => current.cellars.put("ann", row))
+}
+
+test "only a winery can make, approve or withdraw its offer" {
+  offer = each(Offer { ..anns_offer(), bid: 3_500 }, Offer { ..anns_offer(), status: :withdrawn })
+  expect is_allowed("ann", current => put_offer(edit current, offer))
+  expect not is_allowed("sam", Role.staff.rank(), current => put_offer(edit current, offer))
+  expect not is_allowed("bo", current => put_offer(edit current, offer))
+  expect not is_allowed("ann", current => current.offers.put(("1", "ann"), Private("bo", offer)))
+  expect not is_allowed("ann", current => current.offers.remove(("1", "ann")))
+}
+
+test "a winery only offers on a tank that's for sale and goes in" {
+  expect not is_allowed("ann", current => {
+    current.offers.put(("gone", "ann"), Private("ann", anns_offer()))
+  })
+
+  var offer = anns_offer()
+  ceiling = each(2_683, 2_684)
+  offer.approved.cellar.ceiling = ceiling
+  offer.approved.revisions.cellar = 2
+  expect not is_allowed("ann", current => put_offer(edit current, offer))
+
+  is_approved = is_allowed("ann", current => {
+    current.cellars.put("ann", cellar_row("ann", ceiling, 2))
+    put_offer(edit current, offer)
+  })
+
+  expect is_approved == (ceiling == 2_684)
+}
+
+test "an offer's history is never rewritten" {
+  expect not is_allowed("ann", current => current.steps.put(("1", "ann", 1), first_step(1)))
+  expect not is_allowed("ann", current => current.steps.remove(("1", "ann", 1)))
 }

@@ -1,0 +1,58 @@
+// What each side is shown of an offer. moves.stet has what they can do about it.
+import server/backend { User }
+import ./access
+import ./account
+import ./deal { Deal, Standing }
+import ./state { Measurements, Move, Revisions, Side, State }
+import ./tanks { Tank }
+
+// All that a decision rests on. A move is refused if any of it has changed since it was shown.
+pub data Terms { tank: Tank, winery_id: Text, offer_revision: Int?, revisions: Revisions? }
+
+pub data Step { at: Moment, side: Side, move: Move, price: Int, note: Text }
+
+pub data Negotiation {
+  terms: Terms,
+  winery: Text,
+  side: Side,
+  standing: Standing,
+  bid: Int?,
+  measurements: Measurements?,
+  approved: Measurements?,
+  moves: List<Move>,
+  steps: List<Step>,
+}
+
+// The builder only follows a winery's cellar while its offer is open.
+fn measurements_for(deal: Deal) -> Measurements? {
+  if deal.side is :winery or deal.is_open() { deal.current() } else { deal.offer?.approved }
+}
+
+pub fn terms_of(deal: Deal) -> Terms {
+  Terms {
+    tank: tanks.shown(deal.tank_id, deal.tank),
+    winery_id: deal.winery_id,
+    offer_revision: deal.offer?.revision,
+    revisions: measurements_for(deal)?.revisions,
+  }
+}
+
+fn shown_step(saved: state.Step) -> Step {
+  Step { at: saved.at, side: saved.side, move: saved.move, price: saved.price, note: saved.note }
+}
+
+// With no `winery_id`, it's the caller's own.
+export query one(user: User, db: State, tank_id: Text, winery_id: Text?) -> Negotiation {
+  deal = access.deal(db, user, tank_id, winery_id else user.id)
+  Negotiation {
+    terms: terms_of(deal),
+    winery: account.name_of(db, deal.winery_id),
+    side: deal.side,
+    standing: deal.standing(),
+    bid: deal.offer?.bid,
+    measurements: measurements_for(deal),
+    approved: deal.offer?.approved,
+    moves: Move.all.filter(move => deal.refusal(move) is none),
+    steps: access.steps(db, user, deal).map(shown_step),
+  }
+}
