@@ -5,7 +5,18 @@ import ./state { Measurements, Move, Offer, Revisions, SavedCellar, Side, Tank }
 
 // This is worked out each time and never saved. So an offer goes back to its winery as soon as a
 // measurement changes, with no code that could forget to send it.
-pub type Standing = no_offer | with_builder | sent_back | withdrawn | taken_off
+pub type Standing =
+  | no_offer
+  | with_builder
+  | countered
+  | sent_back
+  | accepted
+  | declined
+  | withdrawn
+  | sold_elsewhere
+  | taken_off
+
+pub fn Standing.is_open(self) -> Bool { self is :with_builder | :countered | :sent_back }
 
 // `side` is the caller's.
 pub data Deal {
@@ -26,22 +37,34 @@ pub fn Deal.current(self) -> Measurements? {
 pub fn Deal.standing(self) -> Standing {
   offer = @offer else return :no_offer
   match (offer.status, @tank.status) {
+    (:accepted, _) => :accepted
+    (:declined, _) => :declined
     (:withdrawn, _) => :withdrawn
+    (:open, :sold_to(_)) => :sold_elsewhere
     (:open, :taken_off) => :taken_off
     (:open, :listed) if @current()?.revisions != offer.approved.revisions => :sent_back
-    (:open, :listed) => :with_builder
+    (:open, :listed) => if offer.counter is none { :with_builder } else { :countered }
   }
 }
-
-pub fn Deal.is_open(self) -> Bool { @standing() is :with_builder | :sent_back }
 
 // Returns why the caller can't make this move, or none if they can. The page offers just the moves
 // that this allows.
 pub fn Deal.refusal(self, move: Move) -> Str? {
+  // `State.rules` would hold if every move were refused, so this says that a passing tank isn't.
+  claim if move is :offer and @offer?.status != :accepted {
+    (result is none)
+      == (@side is :winery
+        and @tank.status is :listed
+        and @cellar is some(saved)
+        and fit.goes_in(@tank.listing.size, saved.cellar))
+  }
+
   if wrong_side(@side, move) is some(reason) { return reason }
   if @tank.status is :taken_off { return "This tank has been taken off the board." }
-  if out_of_turn(move, @standing()) is some(reason) { return reason }
-  if move is :withdraw { return none }
+  if @tank.status is :sold_to(_) or @standing() is :accepted { return "This tank has already been sold." }
+  if move is not :offer and not @standing().is_open() { return "There's no open offer." }
+  if out_of_turn(@side, move, @standing()) is some(reason) { return reason }
+  if move is :withdraw | :counter | :decline { return none }
 
   now = @current() else return "Enter your cellar's measurements first."
   if fit.goes_in(now.size, now.cellar) { none } else { "This tank won't go into the cellar." }
@@ -54,14 +77,16 @@ pub fn Deal.check_allows(self, move: Move) {
 
 table wrong_side(side: Side, move: Move) -> Str? {
   :builder | :offer or :approve or :withdraw => "Only the winery can do that."
+  :winery  | :counter or :decline            => "Only the builder can do that."
   _        | _                               => none
 }
 
 // The first row that matches wins.
-table out_of_turn(move: Move, standing: Standing) -> Str? {
-  :offer    | _                                     => none
-  _         | :no_offer or :withdrawn or :taken_off => "There's no open offer."
-  :withdraw | _                                     => none
-  :approve  | :sent_back                            => none
-  :approve  | _                                     => "No measurement has changed, so there's nothing to approve."
+table out_of_turn(side: Side, move: Move, standing: Standing) -> Str? {
+  _        | :approve | :sent_back    => none
+  _        | :approve | _             => "No measurement has changed, so there's nothing to approve."
+  _        | :accept  | :sent_back    => "A measurement has changed, and the winery has to approve first."
+  :builder | :accept  | :countered    => "It's for the winery to answer your counter."
+  :winery  | :accept  | :with_builder => "It's for the builder to answer your offer."
+  _        | _        | _             => none
 }

@@ -74,3 +74,11 @@ pub fn Market.relist(self, listing: Listing) {
   saved = @builder.send(Server.tanks.one(@tank_id)).listing
   _ = @builder.send(Server.tanks.update(@tank_id, Edit.of(saved, listing)))
 }
+
+pub fn Market.counter(self, price: Int) {
+  @builder.send(Server.moves.counter(@seen_by(@builder), price))
+}
+
+pub fn Market.accept(self, person: TestClient) {
+  person.send(Server.moves.accept(@seen_by(person)))
+}

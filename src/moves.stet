@@ -6,7 +6,7 @@ import ../share/measures { Euros }
 import ./access
 import ./deal { Deal }
 import ./offers { Terms }
-import ./state { Move, Note, Offer, State, Step }
+import ./state { Move, Note, Offer, State, Step, Tank }
 
 // This also replaces an earlier offer on the tank, and approves the measurements as they are now.
 export mutation make_offer(
@@ -18,6 +18,10 @@ export mutation make_offer(
   note: Note = "",
 ) {
   deal = begin(db, user, seen, :offer)
+  if deal.standing().is_open() and open_offer(deal).counter is some(asked) and price > asked {
+    fail calls.invalid("That's more than the builder's counter.", field: "price")
+  }
+
   approved = deal.current() else panic("an offer needs a cellar")
   save(edit db, edit tx, deal, :offer, Offer { bid: price, approved }, note: note)
 }
@@ -33,6 +37,37 @@ export mutation withdraw(user: User, edit db: State, edit tx: Tx, seen: Seen<Ter
   save(edit db, edit tx, deal, :withdraw, Offer { ..open_offer(deal), status: :withdrawn })
 }
 
+export mutation counter(
+  user: User,
+  edit db: State,
+  edit tx: Tx,
+  seen: Seen<Terms>,
+  price: Euros,
+  note: Note = "",
+) {
+  deal = begin(db, user, seen, :counter)
+  offer = open_offer(deal)
+
+  // The winery could accept at once, so a dropped digit would be a sale.
+  if price < offer.bid {
+    fail calls.invalid("That's less than they've offered.", field: "price")
+  }
+
+  save(edit db, edit tx, deal, :counter, Offer { ..offer, counter: price }, note: note)
+}
+
+export mutation decline(user: User, edit db: State, edit tx: Tx, seen: Seen<Terms>) {
+  deal = begin(db, user, seen, :decline)
+  save(edit db, edit tx, deal, :decline, Offer { ..open_offer(deal), status: :declined })
+}
+
+// The builder accepts an offer, or the winery a counter. Either sells the tank.
+export mutation accept(user: User, edit db: State, edit tx: Tx, seen: Seen<Terms>) {
+  deal = begin(db, user, seen, :accept)
+  db.tanks.put(deal.tank_id, Tank { ..deal.tank, status: :sold_to(deal.winery_id) })
+  save(edit db, edit tx, deal, :accept, Offer { ..open_offer(deal), status: :accepted })
+}
+
 // The move is checked before the screen is, since "It's been sold" says more than "It's changed".
 fn begin(db: State, user: User, seen: Seen<Terms>, move: Move) -> Deal {
   deal = access.deal(db, user, seen.value.tank.id, seen.value.winery_id)
@@ -45,7 +80,7 @@ fn open_offer(deal: Deal) -> Offer { deal.offer else panic("this move needs an o
 
 fn save(edit db: State, edit tx: Tx, deal: Deal, move: Move, take offer: Offer, note: Note = "") {
   offer.revision = (deal.offer?.revision else 0) + 1
-  step = Step { at: tx.now, side: deal.side, move, price: offer.bid, note }
+  step = Step { at: tx.now, side: deal.side, move, price: offer.price(), note }
   db.steps.insert((deal.tank_id, deal.winery_id, offer.revision), Private(deal.winery_id, step))
   db.offers.put((deal.tank_id, deal.winery_id), Private(deal.winery_id, offer))
 }

@@ -22,7 +22,7 @@ test "a winery makes an offer, changes it, withdraws it and makes another" {
 
     market.offer(market.ann, 3_200)
     shown = market.shown_to(market.builder)
-    expect shown.standing is :with_builder and shown.bid == 3_200 and shown.winery == "ann"
+    expect shown.standing is :with_builder and shown.price == 3_200 and shown.winery == "ann"
     expect shown.steps.map(step => "{step.move.name} {step.price}")
       == ["offer 3000", "offer 3500", "withdraw 3500", "offer 3200"]
   })

@@ -16,16 +16,19 @@ pub data Negotiation {
   winery: Text,
   side: Side,
   standing: Standing,
-  bid: Int?,
+  price: Int?,
   measurements: Measurements?,
   approved: Measurements?,
   moves: List<Move>,
   steps: List<Step>,
 }
 
-// The builder only follows a winery's cellar while its offer is open.
+// A sale keeps the measurements that it was made on. The builder only follows a winery's cellar
+// while its offer is open.
 fn measurements_for(deal: Deal) -> Measurements? {
-  if deal.side is :winery or deal.is_open() { deal.current() } else { deal.offer?.approved }
+  standing = deal.standing()
+  is_current = standing.is_open() or (deal.side is :winery and standing is not :accepted)
+  if is_current { deal.current() } else { deal.offer?.approved }
 }
 
 pub fn terms_of(deal: Deal) -> Terms {
@@ -49,7 +52,7 @@ export query one(user: User, db: State, tank_id: Text, winery_id: Text?) -> Nego
     winery: account.name_of(db, deal.winery_id),
     side: deal.side,
     standing: deal.standing(),
-    bid: deal.offer?.bid,
+    price: deal.offer?.price(),
     measurements: measurements_for(deal),
     approved: deal.offer?.approved,
     moves: Move.all.filter(move => deal.refusal(move) is none),

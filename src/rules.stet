@@ -4,9 +4,11 @@ import server/private_rows { Private }
 import server/saved_state { Tx }
 import ../share/fit
 import ./roles { Role }
-import ./state { Measurements, Offer, Revisions, State }
+import ./state { Measurements, Offer, Revisions, State, Tank }
 
 fn is_staff(tx: Tx) -> Bool { tx.role >= Role.staff.rank() }
+
+fn is_builder(tx: Tx, winery_id: Str) -> Bool { is_staff(tx) and tx.user_id != winery_id }
 
 // The rules look inside every winery's rows, and only ever answer yes or no.
 fn opened<T: Copy + Owned>(row: Private<T>?) -> T? {
@@ -20,8 +22,11 @@ pub fn names_are_own(before: State, after: State, tx: Tx) -> Bool {
 
 // ## Tanks
 
+// All that a winery can do to a tank is buy it.
 pub fn staff_keep_tanks(before: State, after: State, tx: Tx) -> Bool {
-  after.tanks.all_changes(before.tanks, (_, _, _) => is_staff(tx))
+  after.tanks.all_changes(before.tanks, (_, was, now) => {
+    is_staff(tx) or (was is some(tank) and now == Tank { ..tank, status: :sold_to(tx.user_id) })
+  })
 }
 
 pub fn leaving_is_final(before: State, after: State) -> Bool {
@@ -60,6 +65,7 @@ fn commits_winery(was: Offer?, now: Offer) -> Bool {
   earlier = was else return true
   now.bid != earlier.bid
     or now.approved != earlier.approved
+    or (now.counter is none and earlier.counter is not none)
     or (now.status is :open and earlier.status is not :open)
 }
 
@@ -70,8 +76,25 @@ fn measured(db: State, tank_id: Str, winery_id: Str) -> Measurements? {
 }
 
 pub fn wineries_make_offers(before: State, after: State, tx: Tx) -> Bool {
-  after.offers.all_changes(before.offers, ((_, winery_id), _, now) => {
-    now?.owner == winery_id and winery_id == tx.user_id
+  after.offers.all_changes(before.offers, ((_, winery_id), was, now) => {
+    offer = opened(now) else return false
+    needs_winery = commits_winery(opened(was), offer) or offer.status is :withdrawn
+    now?.owner == winery_id and (tx.user_id == winery_id or (is_staff(tx) and not needs_winery))
+  })
+}
+
+// Reopening an offer that had a counter would name the builder's price again, so that counts too.
+pub fn builder_answers(before: State, after: State, tx: Tx) -> Bool {
+  after.offers.all_changes(before.offers, ((_, winery_id), was, now) => {
+    offer = opened(now) else return true
+    standing_counter = if opened(was) is some(earlier) and earlier.status is :open {
+      earlier.counter
+    } else {
+      none
+    }
+
+    is_countering = offer.counter is not none and offer.counter != standing_counter
+    is_builder(tx, winery_id) or not (is_countering or offer.status is :declined)
   })
 }
 
@@ -87,4 +110,49 @@ pub fn offered_tanks_go_in(before: State, after: State) -> Bool {
 
 pub fn history_is_fixed(before: State, after: State) -> Bool {
   after.steps.all_old_rows(before.steps, _ => false)
+}
+
+// ## Sales
+
+pub fn sales_are_agreed(before: State, after: State, tx: Tx) -> Bool {
+  after.offers.all_changes(before.offers, ((_, winery_id), was, now) => {
+    sale = accepted(now) else return true
+    offer = opened(was) else return false
+    offer.status is :open
+      and (sale.bid, sale.counter) == (offer.bid, offer.counter)
+      and if offer.counter is none { is_builder(tx, winery_id) } else { tx.user_id == winery_id }
+  })
+}
+
+pub fn sales_are_approved(before: State, after: State) -> Bool {
+  after.offers.all_changes(before.offers, ((tank_id, winery_id), was, now) => {
+    sale = accepted(now) else return true
+    current = measured(after, tank_id, winery_id) else return false
+    opened(was)?.approved == sale.approved
+      and sale.approved.revisions == current.revisions
+      and fit.goes_in(current.size, current.cellar)
+  })
+}
+
+// An offer is accepted just when its tank goes from listed to sold to that winery. The offer then
+// never changes, and by `leaving_is_final`, nor does the tank.
+pub fn tanks_sell_once(before: State, after: State) -> Bool {
+  offers_sell_tanks = after.offers.all_changes(before.offers, ((tank_id, winery_id), was, now) => {
+    if accepted(was) is not none { return now == was }
+    accepted(now) is none
+      or (before.tanks.get(tank_id)?.status == :listed
+        and after.tanks.get(tank_id)?.status == :sold_to(winery_id))
+  })
+
+  sold_by_offers = after.tanks.all_changes(before.tanks, (tank_id, _, now) => {
+    some(:sold_to(winery_id)) = now?.status else return true
+    accepted(after.offers.get((tank_id, winery_id))) is not none
+  })
+
+  offers_sell_tanks and sold_by_offers
+}
+
+fn accepted(row: Private<Offer>?) -> Offer? {
+  offer = try opened(row)
+  if offer.status is :accepted { offer } else { none }
 }

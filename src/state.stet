@@ -14,7 +14,7 @@ import ./rules
 pub type UserName = Text
   where not it.is_blank() and it.char_count() <= 100, "Enter a name of up to 100 characters."
 
-pub type TankStatus = listed | taken_off
+pub type TankStatus = listed | sold_to(winery_id: Text) | taken_off
 
 // `revision` goes up whenever the tank's size changes.
 pub data Tank { listing: Listing, revision: Int = 1, status: TankStatus = :listed }
@@ -27,15 +27,20 @@ pub data Revisions { tank: Int, cellar: Int }
 // A tank and a cellar, as they were measured at one time.
 pub data Measurements { size: TankSize, cellar: Cellar, revisions: Revisions }
 
-pub type OfferStatus = open | withdrawn
+pub type OfferStatus = open | accepted | declined | withdrawn
 
-// `approved` is what the winery last agreed to, and `revision` counts the steps so far.
+// `bid` is the winery's price, and `counter` is the builder's answer to it. `approved` is what the
+// winery last agreed to, and `revision` counts the steps so far.
 pub data Offer {
   bid: Euros,
+  counter: Euros? = none,
   approved: Measurements,
   status: OfferStatus = :open,
   revision: Int = 0,
 }
+
+// The price that was named last, which is the only one that can be accepted.
+pub fn Offer.price(self) -> Euros { @counter else @bid }
 
 // The key is the tank and the winery, so a winery has only one offer on each tank.
 pub data OfferIndexes { winery: store.Index<Text> }
@@ -45,7 +50,7 @@ pub OfferIndexes is store.Indexes<(Text, Text), Private<Offer>> {
 }
 
 pub type Side = winery | builder
-pub type Move = offer | approve | withdraw
+pub type Move = offer | approve | withdraw | counter | decline | accept
 pub type Note = Text where it.char_count() <= 500, "Keep the note to 500 characters."
 
 // One line of an offer's history. `price` is the one that stood after it.
@@ -131,6 +136,27 @@ pub State is saved_state.Stored {
       rules.offered_tanks_go_in(before, after),
     )
     proved require offered_tanks_go_in
+
+    builder_answers = tx.keeps_rule(
+      "only the builder can counter or decline",
+      rules.builder_answers(before, after, tx),
+    )
+    proved require builder_answers
+
+    sales_are_agreed = tx.keeps_rule(
+      "a price is only accepted by the side that didn't name it",
+      rules.sales_are_agreed(before, after, tx),
+    )
+    proved require sales_are_agreed
+
+    sales_are_approved = tx.keeps_rule(
+      "a tank is only sold on measurements that pass, and that the winery approved",
+      rules.sales_are_approved(before, after),
+    )
+    proved require sales_are_approved
+
+    tanks_sell_once = tx.keeps_rule("each tank is sold once", rules.tanks_sell_once(before, after))
+    proved require tanks_sell_once
 
     history_is_fixed =
       tx.keeps_rule("an offer's history is never rewritten", rules.history_is_fixed(before, after))

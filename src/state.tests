@@ -2,20 +2,28 @@
 // would notice if a rule were weakened or removed.
 import ./fixtures { old_cellar, slim_tank, wide_tank }
 
-// Returns whether the rules let `user_id` make this edit, starting from a State that has tank
-// 1 on the board, and another that was taken off. Ann has measured her cellar, and offered on
-// tank 1.
+const staff = Role.staff.rank()
+
 fn is_allowed(user_id: Str, role: Int = 0, make_edit: fn(edit State)) -> Bool {
+  broken_rule(sample_state(), user_id, role, make_edit) is none
+}
+
+fn broken_rule(before: State, user_id: Str, role: Int, make_edit: fn(edit State)) -> Text? {
+  var after = copy before, tx = saved_state.fake_tx(user_id, Moment.epoch(), role)
+  make_edit(edit after)
+  saved_state.run_rules(before, after, edit tx)
+  tx.broken_rule.map(error => "{error.text()}")
+}
+
+// Tank 1 is on the board, and another was taken off. Ann has a cellar, and has offered on tank 1.
+fn sample_state() -> State {
   var before = State {}
   before.tanks.insert("1", Tank { listing: slim_tank() })
   before.tanks.insert("gone", Tank { listing: slim_tank(), status: :taken_off })
   before.cellars.insert("ann", cellar_row("ann", 2_900, 1))
   before.offers.insert(("1", "ann"), Private("ann", anns_offer()))
   before.steps.insert(("1", "ann", 1), first_step(3_000))
-  var after = copy before, tx = saved_state.fake_tx(user_id, Moment.epoch(), role)
-  make_edit(edit after)
-  saved_state.run_rules(before, after, edit tx)
-  tx.broken_rule is none  // It's an Error, whose text() is the rule's message, or else its name.
+  before
 }
 
 fn cellar_row(owner: Str, ceiling: Int, revision: Int) -> Private<SavedCellar> {
@@ -39,34 +47,30 @@ fn put_offer(edit current: State, offer: Offer) {
 test "only staff can set someone else's name" {
   expect is_allowed("ann", current => current.names.put("ann", "Ann"))
   expect not is_allowed("bo", current => current.names.put("ann", "Ann"))
-  expect is_allowed("bo", Role.staff.rank(), current => current.names.put("ann", "Ann"))
+  expect is_allowed("bo", staff, current => current.names.put("ann", "Ann"))
 }
 
 test "only staff can list or change a tank" {
   tank = Tank { listing: wide_tank(), revision: 2 }
-  expect is_allowed("sam", Role.staff.rank(), current => current.tanks.put(each("1", "2"), tank))
+  expect is_allowed("sam", staff, current => current.tanks.put(each("1", "2"), tank))
   expect not is_allowed("ann", current => current.tanks.put(each("1", "2"), tank))
 }
 
 test "a tank that has left the board never changes" {
   relisted = Tank { listing: slim_tank() }
-  expect not is_allowed("sam", Role.staff.rank(), current => current.tanks.put("gone", relisted))
-  expect not is_allowed(
-    "sam",
-    Role.staff.rank(),
-    current => current.tanks.remove(each("1", "gone")),
-  )
+  expect not is_allowed("sam", staff, current => current.tanks.put("gone", relisted))
+  expect not is_allowed("sam", staff, current => current.tanks.remove(each("1", "gone")))
 }
 
 test "each change to a tank's size is counted" {
   tank = each(Tank { listing: wide_tank() }, Tank { listing: slim_tank(), revision: 0 })
-  expect not is_allowed("sam", Role.staff.rank(), current => current.tanks.put("1", tank))
+  expect not is_allowed("sam", staff, current => current.tanks.put("1", tank))
 }
 
 test "only a winery can change its cellar" {
   higher = cellar_row("ann", 3_000, 2)
   expect is_allowed("ann", current => current.cellars.put("ann", higher))
-  expect not is_allowed("sam", Role.staff.rank(), current => current.cellars.put("ann", higher))
+  expect not is_allowed("sam", staff, current => current.cellars.put("ann", higher))
   expect not is_allowed("bo", current => current.cellars.put(each("ann", "bo"), higher))
   expect not is_allowed("ann", current => current.cellars.remove("ann"))
 }
@@ -79,7 +83,7 @@ test "each change to a cellar's measurements is counted" {
 test "only a winery can make, approve or withdraw its offer" {
   offer = each(Offer { ..anns_offer(), bid: 3_500 }, Offer { ..anns_offer(), status: :withdrawn })
   expect is_allowed("ann", current => put_offer(edit current, offer))
-  expect not is_allowed("sam", Role.staff.rank(), current => put_offer(edit current, offer))
+  expect not is_allowed("sam", staff, current => put_offer(edit current, offer))
   expect not is_allowed("bo", current => put_offer(edit current, offer))
   expect not is_allowed("ann", current => current.offers.put(("1", "ann"), Private("bo", offer)))
   expect not is_allowed("ann", current => current.offers.remove(("1", "ann")))
@@ -107,4 +111,72 @@ test "a winery only offers on a tank that's for sale and goes in" {
 test "an offer's history is never rewritten" {
   expect not is_allowed("ann", current => current.steps.put(("1", "ann", 1), first_step(1)))
   expect not is_allowed("ann", current => current.steps.remove(("1", "ann", 1)))
+}
+
+test "only the builder can counter or decline" {
+  offer =
+    each(Offer { ..anns_offer(), counter: 4_000 }, Offer { ..anns_offer(), status: :declined })
+  expect is_allowed("sam", staff, current => put_offer(edit current, offer))
+  expect not is_allowed("ann", each(0, staff), current => put_offer(edit current, offer))
+
+  var before = sample_state()
+  put_offer(edit before, Offer { ..anns_offer(), counter: 4_000, status: :declined })
+  reopened = Offer { ..anns_offer(), counter: 4_000 }
+  expect broken_rule(before, "ann", 0, current => put_offer(edit current, reopened))
+    == "only the builder can counter or decline"
+}
+
+// ## Sales
+
+// Sells tank 1 without any of the mutation's checks.
+fn force_sale(edit current: State, winery_id: Str, offer: Offer) {
+  _ = current.tanks.update("1", tank => { tank.status = :sold_to(winery_id) })
+  current.offers.put(("1", winery_id), Private(winery_id, Offer { ..offer, status: :accepted }))
+}
+
+test "a price is only accepted by the side that didn't name it" {
+  var before = sample_state()
+  offer = Offer { ..anns_offer(), counter: each(none, some(4_000)) }
+  put_offer(edit before, offer)
+  by_builder = broken_rule(before, "sam", staff, current => force_sale(edit current, "ann", offer))
+  by_winery =
+    broken_rule(before, "ann", each(0, staff), current => force_sale(edit current, "ann", offer))
+  expect (by_builder is none) == (offer.counter is none)
+  expect (by_winery is none) == (offer.counter is not none)
+
+  dearer = Offer { ..anns_offer(), counter: 9_000 }
+  expect not is_allowed("sam", staff, current => force_sale(edit current, "ann", dearer))
+}
+
+test "a tank is only sold on measurements that pass, and that the winery approved" {
+  var before = sample_state()
+  match each("tank", "cellar", "too low") {
+    "tank" => before.tanks.put("1", Tank { listing: slim_tank(), revision: 2 })
+    "cellar" => before.cellars.put("ann", cellar_row("ann", 3_000, 2))
+    else => before.cellars.put("ann", cellar_row("ann", 2_500, 1))
+  }
+
+  expect broken_rule(before, "sam", staff, current => force_sale(edit current, "ann", anns_offer()))
+    == "a tank is only sold on measurements that pass, and that the winery approved"
+}
+
+test "each tank is sold once" {
+  var before = sample_state()
+  before.cellars.insert("bo", cellar_row("bo", 2_900, 1))
+  before.offers.insert(("1", "bo"), Private("bo", anns_offer()))
+  twice = broken_rule(before, "sam", staff, current => {
+    for winery_id in ["ann", "bo"] { force_sale(edit current, winery_id, anns_offer()) }
+  })
+
+  expect twice == "each tank is sold once"
+
+  without_offer = Tank { listing: slim_tank(), status: :sold_to("ann") }
+  expect not is_allowed("ann", current => current.tanks.put("1", without_offer))
+
+  force_sale(edit before, "ann", anns_offer())
+  expect broken_rule(before, "sam", staff, current => force_sale(edit current, "bo", anns_offer()))
+    is not none
+  undone = Offer { ..anns_offer(), status: :withdrawn }
+  expect broken_rule(before, "ann", 0, current => put_offer(edit current, undone))
+    == "each tank is sold once"
 }

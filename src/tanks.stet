@@ -5,13 +5,15 @@ import ../share/listing { Listing }
 import ./access
 import ./state { State }
 
-pub type Availability = for_sale | taken_off
+// This leaves out who bought a tank.
+pub type Availability = for_sale | sold | taken_off
 
 pub data Tank { key id: Text, listing: Listing, availability: Availability }
 
 pub fn shown(id: Str, saved: state.Tank) -> Tank {
   availability: Availability = match saved.status {
     :listed => :for_sale
+    :sold_to(_) => :sold
     :taken_off => :taken_off
   }
 
@@ -51,6 +53,7 @@ fn still_listed(db: State, id: Str) -> state.Tank {
   tank = access.tank(db, id)
   match tank.status {
     :listed => tank
+    :sold_to(_) => fail calls.invalid("This tank has been sold.")
     :taken_off => fail calls.invalid("This tank has been taken off the board.")
   }
 }

@@ -7,5 +7,6 @@ pub fn euros(amount: Int) -> Text { "€{amount.with_commas()}" }
 
 pub table availability_label(availability: Availability) -> Str {
   :for_sale  => "For sale"
+  :sold      => "Sold"
   :taken_off => "Taken off"
 }
