@@ -104,3 +104,12 @@ select.order { width: auto }
 .checkpoints h3 { margin: 0.5rem 0 0; overflow-wrap: anywhere }
 .checkpoints .finding { display: flex; gap: 0.25rem; margin-top: 0.2rem; color: var(--tone); font-weight: 600 }
 .checkpoints .finding svg { flex: none; margin-top: 0.15rem }
+
+/* An offer */
+.offer > button, .offer form > button { width: 100% }
+.offer form { gap: 0.75rem }
+.offer [role=status] p { margin: 0.25rem 0 0 }
+.history { display: grid; gap: 0.75rem; padding: 1rem 0 0; border-top: 1px solid var(--border); list-style: none; overflow-wrap: anywhere }
+.history :is(li, p) { margin: 0 }
+.history blockquote { margin-block: 0.25rem; white-space: pre-line }
+.history time { color: var(--muted-foreground); font-size: 0.9em }

@@ -3,11 +3,12 @@
 import calls
 import server/backend { User }
 import server/private_rows { Private }
+import ../share/bargaining { Side }
 import ./deal { Deal }
 import ./roles { Role }
-import ./state { SavedCellar, Side, State, Step, Tank }
+import ./state { SavedCellar, State, Step, Tank }
 
-fn is_staff(user: User) -> Bool { user.role >= Role.staff.rank() }
+pub fn is_staff(user: User) -> Bool { user.role >= Role.staff.rank() }
 
 pub fn check_is_winery(user: User) {
   if is_staff(user) { fail calls.forbidden("Only a winery can do that.") }

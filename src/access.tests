@@ -3,10 +3,9 @@ import server/access_test { Customer }
 import server/scenarios { anonymous }
 import server/two_worlds
 import ./account { joined, signed_in }
-import ./fixtures { cellar_of, door, list_tank, measure, old_cellar, slim_tank }
+import ./fixtures { cellar_of, door, list_tank, measure, offer_on, old_cellar, slim_tank }
 import ./main { play }
 import ./people { invited }
-import ./offers
 import ./moves
 
 // This fails if a user can see or change what's another's, or use what's only for staff. It finds
@@ -21,7 +20,7 @@ test "each route keeps users apart" with scenarios {
 
     // These are a tank's id. Any winery may offer on any tank, but only under its own `winery_id`.
     :shared_input("/_calls/moves/*", "id"),
-    :shared_input("/_calls/offers/one", "tank_id"),
+    :shared_input("/_calls/offers/*", "tank_id"),
   ])
 }
 
@@ -57,7 +56,7 @@ fn set_up_users(name: Str) -> Customer {
     (invited("clerk-{name}", :staff), invited("left-{name}", :staff))
   tank_id = list_tank(admin, slim_tank())
   measure(user, cellar_of([door("{name}'s gate", 3_000, 3_000)], 4_000))
-  terms = user.send(Server.offers.one(tank_id, none)).terms
+  terms = offer_on(user, tank_id).terms
   user.send(Server.moves.make_offer(Seen.of(terms), 3_000, "{name}'s note"))
   Customer {
     people: [user],

@@ -1,22 +1,8 @@
 // Where things stand between one winery and the builder over one tank, and what either may do next.
 import calls
+import ../share/bargaining { Move, Side, Standing }
 import ../share/fit
-import ./state { Measurements, Move, Offer, Revisions, SavedCellar, Side, Tank }
-
-// This is worked out each time and never saved. So an offer goes back to its winery as soon as a
-// measurement changes, with no code that could forget to send it.
-pub type Standing =
-  | no_offer
-  | with_builder
-  | countered
-  | sent_back
-  | accepted
-  | declined
-  | withdrawn
-  | sold_elsewhere
-  | taken_off
-
-pub fn Standing.is_open(self) -> Bool { self is :with_builder | :countered | :sent_back }
+import ./state { Measurements, Offer, Revisions, SavedCellar, Tank }
 
 // `side` is the caller's.
 pub data Deal {
@@ -34,6 +20,8 @@ pub fn Deal.current(self) -> Measurements? {
   Measurements { size: @tank.listing.size, cellar: saved.cellar, revisions }
 }
 
+// This is worked out each time and never saved. So an offer goes back to its winery as soon as a
+// measurement changes, with no code that could forget to send it.
 pub fn Deal.standing(self) -> Standing {
   offer = @offer else return :no_offer
   match (offer.status, @tank.status) {
@@ -61,7 +49,10 @@ pub fn Deal.refusal(self, move: Move) -> Str? {
 
   if wrong_side(@side, move) is some(reason) { return reason }
   if @tank.status is :taken_off { return "This tank has been taken off the board." }
-  if @tank.status is :sold_to(_) or @standing() is :accepted { return "This tank has already been sold." }
+  if @tank.status is :sold_to(_) or @standing() is :accepted {
+    return "This tank has already been sold."
+  }
+
   if move is not :offer and not @standing().is_open() { return "There's no open offer." }
   if out_of_turn(@side, move, @standing()) is some(reason) { return reason }
   if move is :withdraw | :counter | :decline { return none }

@@ -1,12 +1,12 @@
 // The tanks, cellars and people that the tests share.
 import calls { Edit, Seen }
 import server/scenarios { TestClient }
+import ../share/bargaining { Standing }
 import ../share/cellar { Cellar, Doorway }
 import ../share/listing { Listing }
 import ../share/measures { TankSize }
 import ./account { joined, signed_in }
 import ./cellars
-import ./deal { Standing }
 import ./moves
 import ./offers { Negotiation, Terms }
 import ./tanks
@@ -40,13 +40,17 @@ pub fn measure(winery: TestClient, cellar: Cellar) {
   _ = winery.send(Server.cellars.save(Edit.of(winery.send(Server.cellars.mine()), some(cellar))))
 }
 
+pub fn offer_on(winery: TestClient, tank_id: Str) -> Negotiation {
+  winery.send(Server.offers.mine(tank_id)) else panic("they aren't a winery")
+}
+
 // The builder has listed the slim tank, and Ann has the old cellar.
 pub data Market { builder: TestClient, ann: TestClient, ann_id: Text, tank_id: Text }
 
 pub fn open_market() -> Market {
   (builder, ann) = (signed_in("admin"), winery_with_cellar("ann"))
   tank_id = list_tank(builder, slim_tank())
-  ann_id = ann.send(Server.offers.one(tank_id, none)).terms.winery_id
+  ann_id = offer_on(ann, tank_id).terms.winery_id
   Market { builder, ann, ann_id, tank_id }
 }
 
@@ -66,8 +70,7 @@ pub fn Market.standing(self) -> Standing { @shown_to(@ann).standing }
 pub fn Market.approve(self) { @ann.send(Server.moves.approve(@seen_by(@ann))) }
 
 pub fn Market.offer(self, winery: TestClient, price: Int) {
-  terms = winery.send(Server.offers.one(@tank_id, none)).terms
-  winery.send(Server.moves.make_offer(Seen.of(terms), price))
+  winery.send(Server.moves.make_offer(Seen.of(offer_on(winery, @tank_id).terms), price))
 }
 
 pub fn Market.relist(self, listing: Listing) {

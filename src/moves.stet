@@ -2,11 +2,12 @@
 import calls { Seen }
 import server/backend { Tx, User }
 import server/private_rows { Private }
+import ../share/bargaining { Move, Note }
 import ../share/measures { Euros }
 import ./access
 import ./deal { Deal }
 import ./offers { Terms }
-import ./state { Move, Note, Offer, State, Step, Tank }
+import ./state { Offer, State, Step, Tank }
 
 // This also replaces an earlier offer on the tank, and approves the measurements as they are now.
 export mutation make_offer(

@@ -1,9 +1,10 @@
 // What each side is shown of an offer. moves.stet has what they can do about it.
 import server/backend { User }
+import ../share/bargaining { Move, Side, Standing }
 import ./access
 import ./account
-import ./deal { Deal, Standing }
-import ./state { Measurements, Move, Revisions, Side, State }
+import ./deal { Deal }
+import ./state { Measurements, Revisions, State }
 import ./tanks { Tank }
 
 // All that a decision rests on. A move is refused if any of it has changed since it was shown.
@@ -44,9 +45,17 @@ fn shown_step(saved: state.Step) -> Step {
   Step { at: saved.at, side: saved.side, move: saved.move, price: saved.price, note: saved.note }
 }
 
-// With no `winery_id`, it's the caller's own.
-export query one(user: User, db: State, tank_id: Text, winery_id: Text?) -> Negotiation {
-  deal = access.deal(db, user, tank_id, winery_id else user.id)
+export query one(user: User, db: State, tank_id: Text, winery_id: Text) -> Negotiation {
+  negotiation(db, user, tank_id, winery_id)
+}
+
+// This is none for staff. A winery gets one even before it has made an offer.
+export query mine(user: User, db: State, tank_id: Text) -> Negotiation? {
+  if access.is_staff(user) { none } else { negotiation(db, user, tank_id, user.id) }
+}
+
+fn negotiation(db: State, user: User, tank_id: Str, winery_id: Str) -> Negotiation {
+  deal = access.deal(db, user, tank_id, winery_id)
   Negotiation {
     terms: terms_of(deal),
     winery: account.name_of(db, deal.winery_id),

@@ -2,7 +2,9 @@
 import calls { Edit, Seen }
 import tasks
 import server/scenarios { TestClient, kill, start }
-import ./fixtures { listing_of, measure, old_cellar, open_market, slim_tank, winery_with_cellar }
+import ./fixtures {
+  listing_of, measure, offer_on, old_cellar, open_market, slim_tank, winery_with_cellar,
+}
 import ./main { play }
 import ./moves
 import ./offers { Terms }
@@ -18,7 +20,7 @@ test "the builder accepts an offer, which ends the others" {
     market.offer(bo, 4_000)
     market.accept(market.builder)
     expect market.standing() is :accepted and market.shown_to(market.ann).price == 3_000
-    expect bo.send(Server.offers.one(market.tank_id, none)).standing is :sold_elsewhere
+    expect offer_on(bo, market.tank_id).standing is :sold_elsewhere
     expect bo.send(Server.tanks.list()).is_empty()
     expect market.offer(bo, 9_000) fails e and e.message == "This tank has already been sold."
   })
@@ -129,10 +131,11 @@ test "three wineries accept counters as the builder accepts a fourth's offer, an
       ]
       for name in ["bo", "cy", "di"] {
         rival = winery_with_cellar(name)
-        own = Server.offers.one(market.tank_id, none)
         market.offer(rival, 3_000)
-        market.builder.send(Server.moves.counter(Seen.of(rival.send(own).terms), 4_000))
-        racers.push((copy rival, Seen.of(rival.send(own).terms)))
+        market.builder.send(
+          Server.moves.counter(Seen.of(offer_on(rival, market.tank_id).terms), 4_000)
+        )
+        racers.push((copy rival, Seen.of(offer_on(rival, market.tank_id).terms)))
       }
 
       replies = tasks.map_index(4, i => racers[i].0.post_call(Server.moves.accept(racers[i].1)))

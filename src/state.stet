@@ -4,6 +4,7 @@ import server/members
 import server/private_rows { Private }
 import server/saved_state
 import server/store
+import ../share/bargaining { Move, Note, Side }
 import ../share/cellar { Cellar }
 import ../share/listing { Listing }
 import ../share/measures { Euros, TankSize }
@@ -48,10 +49,6 @@ pub data OfferIndexes { winery: store.Index<Text> }
 pub OfferIndexes is store.Indexes<(Text, Text), Private<Offer>> {
   fn add_keys(edit self, key: (Text, Text), _offer: Private<Offer>) { @winery.add(key.1) }
 }
-
-pub type Side = winery | builder
-pub type Move = offer | approve | withdraw | counter | decline | accept
-pub type Note = Text where it.char_count() <= 500, "Keep the note to 500 characters."
 
 // One line of an offer's history. `price` is the one that stood after it.
 pub data Step { at: Moment, side: Side, move: Move, price: Euros, note: Note }

@@ -1,39 +1,61 @@
-// One tank.
+// One tank, and one offer on it.
 import calls
 import icons { Icon }
 import widgets/dialog
 import ../../share/listing { Listing }
-import ../../src/account
-import ../../src/cellars
+import ../../src/offers { Negotiation }
 import ../../src/tanks { Tank }
 import ./fit_report { FitReport }
 import ./layout { Shell }
+import ./offer_panel { OfferPanel }
 import ./verdict { MeasurePrompt }
 import ./words { availability_label, euros, liters, mm }
 
 view TankScreen(id: Text) at "/tanks/{id}" in Shell {
-  live is_staff = await Server.account.is_staff()
   live tank = await Server.tanks.one(id)
-  live cellar = await Server.cellars.mine()
+  live own = await Server.offers.mine(id)
 
-  <title>{@tank.listing.name}</title>
+  <Heading tank={@tank}>
+    if @own is none and @tank.availability is :for_sale { <StaffButtons tank={@tank}/> }
+  </Heading>
+  if @own is some(deal) { <DealView deal={deal}/> }
+}
+
+// The builder's view of one winery's offer.
+view OfferScreen(tank_id: Text, winery_id: Text) at "/offers/{tank_id}/{winery_id}" in Shell {
+  live deal = await Server.offers.one(tank_id, winery_id)
+
+  <Heading tank={@deal.terms.tank} winery={@deal.winery}>
+    <a class="button" href="/tanks/{tank_id}">"All offers on this tank"</a>
+  </Heading>
+  <DealView deal={@deal}/>
+}
+
+view Heading(tank: Tank, winery: Text? = none, children: view()) {
+  listing = tank.listing
+
+  <title>{listing.name}</title>
   <header>
     <hgroup>
-      <h1>{@tank.listing.name}</h1>
-      if not @tank.listing.description.is_blank() {
-        <p class="description">{@tank.listing.description}</p>
-      }
+      if winery is some(name) { <p>"Offer from " <strong>{name}</strong></p> }
+      <h1>{listing.name}</h1>
+      if not listing.description.is_blank() { <p class="description">{listing.description}</p> }
     </hgroup>
-    if @tank.availability is not :for_sale {
-      <span class="badge">{availability_label(@tank.availability)}</span>
-    } else if @is_staff {
-      <StaffButtons tank={@tank}/>
+    if tank.availability is not :for_sale {
+      <span class="badge">{availability_label(tank.availability)}</span>
     }
+    children()
   </header>
-  <Figures listing={@tank.listing}/>
-  if @cellar is some(measured) {
-    <div class="stack"><FitReport size={@tank.listing.size} cellar={measured}/></div>
-  } else if not @is_staff {
+  <Figures listing={listing}/>
+}
+
+view DealView(deal: Negotiation) {
+  if deal.measurements is some(measured) {
+    <div class="with-aside">
+      <div class="stack"><FitReport size={measured.size} cellar={measured.cellar}/></div>
+      <OfferPanel deal={deal}/>
+    </div>
+  } else {
     <MeasurePrompt/>
   }
 }

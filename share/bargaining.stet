@@ -1,0 +1,25 @@
+// The terms in which both the server and the page speak of an offer.
+
+pub type Side = winery | builder
+pub type Move = offer | approve | withdraw | counter | decline | accept
+pub type Note = Text where it.char_count() <= 500, "Keep the note to 500 characters."
+
+pub type Standing =
+  | no_offer
+  | with_builder
+  | countered
+  | sent_back
+  | accepted
+  | declined
+  | withdrawn
+  | sold_elsewhere
+  | taken_off
+
+// The side that has to move next, or none if there's no open offer.
+pub table Standing.turn(self) -> Side? {
+  :with_builder            => :builder
+  :countered or :sent_back => :winery
+  else                     => none
+}
+
+pub fn Standing.is_open(self) -> Bool { @turn() is not none }

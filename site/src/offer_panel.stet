@@ -1,0 +1,129 @@
+// One offer: where it stands, what this side can do about it, and its history.
+import calls
+import widgets/dialog
+import widgets/relative_time { RelativeTime }
+import ../../share/bargaining { Note, Side, Standing }
+import ../../share/measures { Euros }
+import ../../src/moves
+import ../../src/offers { Negotiation }
+import ./layout { NumberField }
+import ./offer_words { standing_detail, standing_label, step_text }
+import ./words { euros }
+
+pub view StandingBadge(side: Side, standing: Standing) {
+  <span class="badge" class.warning={standing.turn() == side} class.success={standing is :accepted}>
+    {standing_label(side, standing)}
+  </span>
+}
+
+pub view OfferPanel(deal: Negotiation) {
+  <aside class="card stack offer">
+    if deal.price is some(price) {
+      <div class="row">
+        <h2>
+          if deal.side is :winery { "Your offer" } else { "Their offer" }
+        </h2>
+        <span class="end"><StandingBadge side={deal.side} standing={deal.standing}/></span>
+      </div>
+      <div role="status">
+        <strong class="big-number">{euros(price)}</strong>
+        <p class="muted">{standing_detail(deal.side, deal.standing)}</p>
+      </div>
+    } else {
+      <h2>"Make an offer"</h2>
+      <p class="muted">{why_no_offer(deal)}</p>
+    }
+    <Moves deal={deal}/>
+    if not deal.steps.is_empty() { <History deal={deal}/> }
+  </aside>
+}
+
+fn why_no_offer(deal: Negotiation) -> Str {
+  if deal.moves.has(:offer) { return standing_detail(deal.side, deal.standing) }
+  if deal.terms.tank.availability is not :for_sale { return "This tank is no longer for sale." }
+  "You can only offer on a tank that will go into your cellar."
+}
+
+view Moves(deal: Negotiation) {
+  live decision = calls.deciding_on(deal.terms)
+  live listing = deal.terms.tank.listing
+  live standing_price = euros(deal.price else 0)
+
+  fn accept() {
+    question = match deal.side {
+      :builder => "Sell {@listing.name} to {deal.winery} for {@standing_price}?"
+      :winery => "Buy {@listing.name} for {@standing_price}?"
+    }
+
+    verb = if deal.side is :builder { "Sell it" } else { "Buy it" }
+    if await dialog.confirm(question, detail: "A sale can't be undone.", accept: verb) {
+      await Server.moves.accept(@decision.seen)
+    }
+  }
+
+  // Returns whether it was sent.
+  fn name_price(price: Euros, note: Note) -> Bool {
+    if price > @listing.price {
+      question = "{euros(price)} is more than the asking price of {euros(@listing.price)}."
+      if not await dialog.confirm(question, accept: "Send it anyway") { return false }
+    }
+
+    match deal.side {
+      :builder => await Server.moves.counter(@decision.seen, price, note)
+      :winery => await Server.moves.make_offer(@decision.seen, price, note)
+    }
+
+    true
+  }
+
+  if deal.moves.has(:approve) {
+    <button class="primary" on.click={await Server.moves.approve(@decision.seen)}>
+      "Approve the new measurements"
+    </button>
+  }
+  if deal.moves.has(:accept) {
+    <button class="primary" on.click={await accept()}>"Accept {@standing_price}"</button>
+  }
+  if deal.moves.has(:offer) or deal.moves.has(:counter) {
+    <form on.submit={if await name_price(form) { form.reset() }}>
+      <NumberField label={price_label(deal)} unit="€" name="price"/>
+      <div><label>"Note (optional)" <textarea name="note" rows="2"></textarea></label></div>
+      <button class.primary={not deal.standing.is_open()}>{send_label(deal)}</button>
+    </form>
+  }
+  if deal.moves.has(:withdraw) {
+    <button class="ghost" on.click={await Server.moves.withdraw(@decision.seen)}>
+      "Withdraw offer"
+    </button>
+  }
+  if deal.moves.has(:decline) {
+    <button class="ghost" on.click={await Server.moves.decline(@decision.seen)}>
+      "Decline offer"
+    </button>
+  }
+}
+
+fn price_label(deal: Negotiation) -> Str {
+  if deal.side is :builder { "Your counter" } else { "Your price" }
+}
+
+fn send_label(deal: Negotiation) -> Str {
+  match (deal.side, deal.standing) {
+    (:builder, _) => "Send counter"
+    (:winery, :no_offer) => "Send offer"
+    (:winery, :sent_back) => "Approve at this price"
+    else => "Send new offer"
+  }
+}
+
+view History(deal: Negotiation) {
+  <ol class="history" aria-label="History" reversed>
+    for i, step in reverse deal.steps key i {
+      <li>
+        <p>{step_text(step, deal.side, deal.winery)}</p>
+        if not step.note.is_blank() { <blockquote>{step.note}</blockquote> }
+        <RelativeTime at={step.at} is_past={true}/>
+      </li>
+    }
+  </ol>
+}

@@ -1,0 +1,54 @@
+// How an offer's state and history are put to each side.
+import ../../share/bargaining { Side, Standing }
+import ../../src/offers { Step }
+import ./words { euros }
+
+pub table standing_label(side: Side, standing: Standing) -> Str {
+  _        | :no_offer       => "No offer"
+  :winery  | :with_builder   => "With the builder"
+  :builder | :with_builder   => "Needs your answer"
+  :winery  | :countered      => "Needs your answer"
+  :builder | :countered      => "Countered"
+  :winery  | :sent_back      => "Needs your approval"
+  :builder | :sent_back      => "Sent back"
+  :winery  | :accepted       => "Bought"
+  :builder | :accepted       => "Sold"
+  _        | :declined       => "Declined"
+  _        | :withdrawn      => "Withdrawn"
+  _        | :sold_elsewhere => "Sold to another"
+  _        | :taken_off      => "Tank taken off"
+}
+
+pub table standing_detail(side: Side, standing: Standing) -> Str {
+  _        | :no_offer       => "The builder will accept, counter or decline."
+  :winery  | :with_builder   => "If the builder accepts your offer, the tank is yours."
+  :builder | :with_builder   => "If you accept, the tank is sold and its other offers end."
+  :winery  | :countered      => "The builder has countered. If you accept, the tank is yours."
+  :builder | :countered      => "If they accept your counter, the tank is sold."
+  :winery  | :sent_back      => "A measurement has changed. Nobody can accept until you approve."
+  :builder | :sent_back      => "A measurement has changed. Nobody can accept until they approve."
+  :winery  | :accepted       => "The tank is yours. Arrange payment and delivery with the builder."
+  :builder | :accepted       => "The tank is theirs. Arrange payment and delivery with them."
+  :winery  | :declined       => "The builder declined your offer."
+  :builder | :declined       => "This offer was declined."
+  :winery  | :withdrawn      => "You withdrew your offer."
+  :builder | :withdrawn      => "They withdrew their offer."
+  _        | :sold_elsewhere => "The tank was sold to another winery."
+  _        | :taken_off      => "The tank was taken off the board."
+}
+
+pub fn step_text(step: Step, viewer: Side, winery: Str) -> Text {
+  who = match step.side {
+    :winery => if viewer is :winery { "You" } else { winery }
+    :builder => if viewer is :builder { "You" } else { "The builder" }
+  }
+
+  match step.move {
+    :offer => "{who} offered {euros(step.price)}"
+    :counter => "{who} countered with {euros(step.price)}"
+    :accept => "{who} accepted {euros(step.price)}"
+    :approve => "{who} approved the new measurements"
+    :decline => "{who} declined"
+    :withdraw => "{who} withdrew"
+  }
+}

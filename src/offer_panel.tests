@@ -1,0 +1,127 @@
+// A winery and the builder bargain through the page.
+import calls { Seen }
+import test_tabs { BrowserTab, css }
+import server/scenarios { becomes_true, wait }
+import ./fixtures { Market, measure, offer_on, old_cellar, open_market, winery_with_cellar }
+import ./main { play }
+import ./moves
+
+with scenarios
+
+fn winery_tab(market: Market) -> BrowserTab { market.ann.open_tab("/tanks/{market.tank_id}") }
+
+fn builder_tab(market: Market) -> BrowserTab {
+  market.builder.open_tab("/offers/{market.tank_id}/{market.ann_id}")
+}
+
+fn buttons(tab: BrowserTab) -> List<Text> { tab.texts(css(".offer button")) }
+fn soon_shows(tab: BrowserTab, text: Str) -> Bool { becomes_true(15s, () => tab.is_visible(text)) }
+
+test "a winery offers, the builder counters, and the winery buys" with test_tabs {
+  play(() => {
+    market = open_market()
+    ann = winery_tab(market)
+    ann.type("Your price", "3800")
+    ann.type("Note (optional)", "We can collect.")
+    ann.click("Send offer")
+    expect buttons(ann) == ["Send new offer", "Withdraw offer"] and ann.value("Your price") == ""
+
+    builder = builder_tab(market)
+    expect builder.is_visible("We can collect.")
+    expect buttons(builder) == ["Accept €3,800", "Send counter", "Decline offer"]
+    builder.type("Your counter", "420")
+    builder.click("Send counter")
+    expect builder.is_visible("That's less than they've offered.")
+    builder.type("Your counter", "4200")
+    builder.click("Send counter")
+
+    expect soon_shows(ann, "Accept €4,200")
+    ann.click("Accept €4,200")
+    expect ann.is_visible("Buy Slim for €4,200?")
+    ann.click("Buy it")
+    expect ann.is_visible("Bought") and ann.texts(css(".big-number")) == ["€4,200"]
+    expect buttons(ann).is_empty()
+    expect soon_shows(builder, "ann accepted €4,200")
+    expect ann.texts(css(".history p"))
+      == ["You accepted €4,200", "The builder countered with €4,200", "You offered €3,800"]
+  })
+}
+
+test "a price above the asking price is questioned before it's sent" with test_tabs {
+  play(() => {
+    market = open_market()
+    tab = winery_tab(market)
+    tab.type("Your price", "38000")
+    tab.click("Send offer")
+    expect tab.is_visible("€38,000 is more than the asking price of €4,500.")
+    tab.click("Cancel")
+    expect market.standing() is :no_offer and tab.value("Your price") == "38000"
+  })
+}
+
+test "a tank that won't go in has no form for an offer" with test_tabs {
+  play(() => {
+    market = open_market()
+    measure(market.ann, old_cellar(ceiling: 2_600))
+    tab = winery_tab(market)
+    expect buttons(tab).is_empty()
+    expect tab.is_visible("You can only offer on a tank that will go into your cellar.")
+  })
+}
+
+test "an offer is declined, made again and withdrawn" with test_tabs {
+  play(() => {
+    market = open_market()
+    market.offer(market.ann, 1_000)
+    builder_tab(market).click("Decline offer")
+    tab = winery_tab(market)
+    expect tab.is_visible("The builder declined your offer.")
+    tab.type("Your price", "2000")
+    tab.click("Send new offer")
+    tab.click("Withdraw offer")
+    expect market.standing() is :withdrawn
+  })
+}
+
+test "an offer that drops while the builder is confirming isn't accepted" with test_tabs {
+  play(() => {
+    market = open_market()
+    market.offer(market.ann, 4_000)
+    tab = builder_tab(market)
+    tab.click("Accept €4,000")
+    market.offer(market.ann, 40)
+    wait(each(0s, 20s))
+    tab.click("Sell it")
+    expect tab.has_text(css("body"), "has changed since") and market.standing() is :with_builder
+  })
+}
+
+test "a winery whose acceptance arrives second is told that the tank is sold" with test_tabs {
+  play(() => {
+    (market, bo) = (open_market(), winery_with_cellar("bo"))
+    market.offer(market.ann, 3_000)
+    market.offer(bo, 3_000)
+    bos_terms = offer_on(bo, market.tank_id).terms
+    market.builder.send(Server.moves.counter(Seen.of(bos_terms), 4_000))
+
+    tab = bo.open_tab("/tanks/{market.tank_id}")
+    tab.click("Accept €4,000")
+    tab.set_network(:late_request(2s))
+    tab.click("Buy it")
+    market.accept(market.builder)
+    expect soon_shows(tab, "The tank was sold to another winery.")
+    expect not tab.is_visible("Bought")
+  })
+}
+
+test "an offer is made once, whatever the network does" with test_tabs {
+  play(() => {
+    market = open_market()
+    tab = winery_tab(market)
+    tab.type("Your price", "3800")
+    tab.set_network(each(:lost_request(1), :lost_reply(1), :repeat(5s)))
+    tab.click("Send offer")
+    wait(45s)
+    expect tab.texts(css(".history p")) == ["You offered €3,800"]
+  })
+}
