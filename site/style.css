@@ -113,3 +113,4 @@ select.order { width: auto }
 .history :is(li, p) { margin: 0 }
 .history blockquote { margin-block: 0.25rem; white-space: pre-line }
 .history time { color: var(--muted-foreground); font-size: 0.9em }
+.changes { margin: 0; padding: 0.75rem 0.75rem 0.75rem 1.75rem; border-radius: var(--radius); background: var(--warning-soft); overflow-wrap: anywhere }

@@ -2,7 +2,11 @@
 import calls { Seen }
 import test_tabs { BrowserTab, css }
 import server/scenarios { becomes_true, wait }
-import ./fixtures { Market, measure, offer_on, old_cellar, open_market, winery_with_cellar }
+import ../share/cellar { Cellar, Doorway }
+import ./fixtures {
+  Market, cellar_of, door, listing_of, measure, offer_on, old_cellar, open_market,
+  winery_with_cellar,
+}
 import ./main { play }
 import ./moves
 
@@ -123,5 +127,55 @@ test "an offer is made once, whatever the network does" with test_tabs {
     tab.click("Send offer")
     wait(45s)
     expect tab.texts(css(".history p")) == ["You offered €3,800"]
+  })
+}
+
+// ## Sending an offer back
+
+fn changes(tab: BrowserTab) -> List<Text> { tab.texts(css(".changes li")) }
+
+test "both sides see what was measured anew, and the winery approves it" with test_tabs {
+  play(() => {
+    market = open_market()
+    market.offer(market.ann, 3_000)
+    (ann, builder) = (winery_tab(market), builder_tab(market))
+    market.relist(listing_of("Slim", 2_100, 2_450, 1_210, 4_500))
+    expect soon_shows(ann, "Needs your approval") and soon_shows(builder, "Sent back")
+    expect changes(ann) == [
+      "Tank capacity: 2,000 L → 2,100 L",
+      "Tank height: 2,400 mm → 2,450 mm",
+      "Tank diameter: 1,200 mm → 1,210 mm",
+    ]
+    expect changes(builder) == changes(ann)
+    expect buttons(builder) == ["Send counter", "Decline offer"]
+
+    ann.click("Approve the new measurements")
+    expect changes(ann).is_empty() and soon_shows(builder, "Accept €3,000")
+  })
+}
+
+test "each kind of change to a cellar is put into words" with test_tabs {
+  play(() => {
+    market = open_market()
+    market.offer(market.ann, 3_000)
+    (gate, inner) = (copy old_cellar().doorways[0], copy old_cellar().doorways[1])
+
+    measure(market.ann, cellar_of([gate, door("Cellar door", 1_100, 2_000)], 3_000))
+    tab = winery_tab(market)
+    expect changes(tab) == [
+      "Cellar door width: 1,400 mm → 1,100 mm",
+      "Cellar door height: 2,100 mm → 2,000 mm",
+      "Ceiling: 2,900 mm → 3,000 mm",
+    ]
+    expect tab.is_visible("The tank no longer goes in, so the offer can't be approved.")
+    expect buttons(tab) == ["Withdraw offer"]
+
+    hatch = Doorway { ..gate, id: 7, name: "Hatch" }
+    measure(market.ann, Cellar { doorways: [hatch, inner], ceiling: 2_900 })
+    expect changes(winery_tab(market)) == ["Hatch was added.", "Gate was removed."]
+    measure(market.ann, Cellar { doorways: [inner, gate], ceiling: 2_900 })
+    expect changes(winery_tab(market)) == ["The doorways are in another order."]
+    measure(market.ann, old_cellar())
+    expect changes(winery_tab(market)) == ["A measurement was changed, and then changed back."]
   })
 }

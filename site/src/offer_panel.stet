@@ -3,9 +3,11 @@ import calls
 import widgets/dialog
 import widgets/relative_time { RelativeTime }
 import ../../share/bargaining { Note, Side, Standing }
+import ../../share/fit
 import ../../share/measures { Euros }
 import ../../src/moves
 import ../../src/offers { Negotiation }
+import ./changes { Changes }
 import ./layout { NumberField }
 import ./offer_words { standing_detail, standing_label, step_text }
 import ./words { euros }
@@ -32,6 +34,13 @@ pub view OfferPanel(deal: Negotiation) {
     } else {
       <h2>"Make an offer"</h2>
       <p class="muted">{why_no_offer(deal)}</p>
+    }
+    if deal.standing is :sent_back
+        and (deal.approved, deal.measurements) is (some(was), some(now)) {
+      <Changes approved={was} current={now}/>
+      if not fit.goes_in(now.size, now.cellar) {
+        <p class="danger">"The tank no longer goes in, so the offer can't be approved."</p>
+      }
     }
     <Moves deal={deal}/>
     if not deal.steps.is_empty() { <History deal={deal}/> }
