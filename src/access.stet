@@ -70,6 +70,17 @@ pub fn deal(db: State, user: User, tank_id: Str, winery_id: Str) -> Deal {
   }
 }
 
+// Staff get every offer, and a winery its own.
+pub fn deals(db: State, user: User) -> List<Deal> {
+  keys = if is_staff(user) {
+    db.offers.all().keys()
+  } else {
+    db.offers.all_with_key(it => it.winery, user.id).keys()
+  }
+
+  keys.map(((tank_id, winery_id)) => deal(db, user, tank_id, winery_id))
+}
+
 // The oldest comes first.
 pub fn steps(db: State, user: User, about: Deal) -> List<Step> {
   db.steps.all().under((about.tank_id, about.winery_id)).values().filter_map(row => open(user, row))

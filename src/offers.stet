@@ -68,3 +68,43 @@ fn negotiation(db: State, user: User, tank_id: Str, winery_id: Str) -> Negotiati
     steps: access.steps(db, user, deal).map(shown_step),
   }
 }
+
+// ## Lists
+
+pub data Summary {
+  tank_id: Text,
+  winery_id: Text,
+  tank: Text,
+  winery: Text,
+  asking: Int,
+  price: Int,
+  side: Side,
+  standing: Standing,
+  moved_at: Moment,
+}
+
+// Those that wait for the caller come first, then the other open ones, and the latest within each.
+export query list(user: User, db: State) -> List<Summary> {
+  summaries = access.deals(db, user).filter_map(deal => summary(db, user, deal))
+  summaries.sorted_by(
+    it => (it.standing.turn() != it.side, not it.standing.is_open(), -it.moved_at.ms())
+  )
+}
+
+export query waiting_count(user: User, db: State) -> Int {
+  access.deals(db, user).count(deal => deal.standing().turn() == deal.side)
+}
+
+fn summary(db: State, user: User, deal: Deal) -> Summary? {
+  Summary {
+    tank_id: deal.tank_id,
+    winery_id: deal.winery_id,
+    tank: deal.tank.listing.name,
+    winery: account.name_of(db, deal.winery_id),
+    asking: deal.tank.listing.price,
+    price: try deal.offer?.price(),
+    side: deal.side,
+    standing: deal.standing(),
+    moved_at: try access.steps(db, user, deal).last()?.at,
+  }
+}

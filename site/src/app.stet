@@ -5,6 +5,7 @@ import ./layout { Layout }
 import ./account_screen
 import ./board_screen
 import ./cellar_screen
+import ./offers_screen
 import ./people_screen
 import ./reset_screens
 import ./tank_forms

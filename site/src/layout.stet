@@ -6,6 +6,7 @@ import widgets/dialog
 import widgets/menus
 import widgets/toasts
 import ../../src/account
+import ../../src/offers
 import ./sign_in { SignInAgain }
 import ./tank_drawing { SteelGradient }
 
@@ -31,6 +32,7 @@ pub view Lobby(children: view()) in Layout { <main class="flow narrow">children(
 pub view Shell(children: view()) in Layout {
   live name = await Server.account.my_name()
   live is_staff = await Server.account.is_staff()
+  live waiting = await Server.offers.waiting_count()
 
   task live { await Server.follow_changes() }
 
@@ -41,6 +43,13 @@ pub view Shell(children: view()) in Layout {
         <a href="/" aria-current={page_if_in(["", "tanks", "new-tank"])}>
           <Icon name={icons.layout_grid}/>
           "Tanks"
+        </a>
+        <a href="/offers" aria-current={page_if_in(["offers"])}>
+          <Icon name={icons.handshake}/>
+          "Offers"
+          if @waiting > 0 {
+            <span class="badge warning" title="Waiting for you">{@waiting}</span>
+          }
         </a>
         if @is_staff {
           <a href="/people" aria-current={page_if_in(["people"])}>

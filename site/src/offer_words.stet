@@ -27,7 +27,7 @@ pub table standing_detail(side: Side, standing: Standing) -> Str {
   :builder | :countered      => "If they accept your counter, the tank is sold."
   :winery  | :sent_back      => "A measurement has changed. Nobody can accept until you approve."
   :builder | :sent_back      => "A measurement has changed. Nobody can accept until they approve."
-  :winery  | :accepted       => "The tank is yours. Arrange payment and delivery with the builder."
+  :winery  | :accepted       => "The tank is yours. The builder will be in touch about payment and delivery."
   :builder | :accepted       => "The tank is theirs. Arrange payment and delivery with them."
   :winery  | :declined       => "The builder declined your offer."
   :builder | :declined       => "This offer was declined."

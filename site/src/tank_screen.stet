@@ -3,30 +3,41 @@ import calls
 import icons { Icon }
 import widgets/dialog
 import ../../share/listing { Listing }
-import ../../src/offers { Negotiation }
+import ../../src/offers { Negotiation, Summary }
+import ../../src/people
 import ../../src/tanks { Tank }
 import ./fit_report { FitReport }
 import ./layout { Shell }
 import ./offer_panel { OfferPanel }
+import ./offers_screen { OfferTable }
 import ./verdict { MeasurePrompt }
 import ./words { availability_label, euros, liters, mm }
 
 view TankScreen(id: Text) at "/tanks/{id}" in Shell {
   live tank = await Server.tanks.one(id)
   live own = await Server.offers.mine(id)
+  live all_offers = await Server.offers.list()
 
   <Heading tank={@tank}>
     if @own is none and @tank.availability is :for_sale { <StaffButtons tank={@tank}/> }
   </Heading>
-  if @own is some(deal) { <DealView deal={deal}/> }
+  if @own is some(deal) {
+    <DealView deal={deal}/>
+  } else {
+    <OffersOnTank listed={@all_offers.filter(offer => offer.tank_id == id)}/>
+  }
 }
 
 // The builder's view of one winery's offer.
 view OfferScreen(tank_id: Text, winery_id: Text) at "/offers/{tank_id}/{winery_id}" in Shell {
   live deal = await Server.offers.one(tank_id, winery_id)
+  live email = await Server.people.email_of(winery_id)
 
   <Heading tank={@deal.terms.tank} winery={@deal.winery}>
-    <a class="button" href="/tanks/{tank_id}">"All offers on this tank"</a>
+    <div class="row">
+      <a href="mailto:{@email}">{@email}</a>
+      <a class="button" href="/tanks/{tank_id}">"All offers on this tank"</a>
+    </div>
   </Heading>
   <DealView deal={@deal}/>
 }
@@ -58,6 +69,17 @@ view DealView(deal: Negotiation) {
   } else {
     <MeasurePrompt/>
   }
+}
+
+view OffersOnTank(listed: List<Summary>) {
+  <section>
+    <h2>"Offers on this tank"</h2>
+    if listed.is_empty() {
+      <p class="empty">"There are none."</p>
+    } else {
+      <OfferTable listed={listed} shows_winery={true} shows_tank={false}/>
+    }
+  </section>
 }
 
 view Figures(listing: Listing) {
