@@ -72,6 +72,7 @@ select.order { width: auto }
 .tank-card h3 a::after { content: ""; position: absolute; inset: 0 }
 .tank-card .headline { display: flex; justify-content: space-between; font-size: 1.05rem; font-weight: 600 }
 .tank-card p, .verdict p { margin: 0 }
+.tank-card > .badge { position: absolute; inset: 0.6rem auto auto 0.6rem; outline: 1px solid var(--card) }
 .tank-card .verdict { border-radius: 0 }
 
 .verdict { display: grid; gap: 0.2rem; padding: 0.75rem 1rem; border-radius: var(--radius); overflow-wrap: anywhere }

@@ -77,3 +77,35 @@ test "with no offers, each side is told so" with test_tabs {
     expect joined("ann").open_tab("/offers").has_text(css(".empty"), "You haven't made an offer")
   })
 }
+
+test "the stock counts open offers and gives sale prices, and the board marks a winery's own"
+    with test_tabs {
+  play(() => {
+    (market, _) = busy_market()
+    stock = market.builder.open_tab("/")
+    expect column(stock, 1) == ["Small", "Slim"] and column(stock, 6) == ["0", "2"]
+    expect column(stock, 7) == ["€1,900", ""] and column(stock, 8) == ["Sold", "For sale"]
+
+    _ = list_tank(market.builder, listing_of("New", 500, 1_000, 900, 700))
+    board = market.ann.open_tab("/")
+    expect board.texts(css(".tank-card:has(.badge) h3")) == ["Slim"]
+    expect board.texts(css(".tank-card .badge")) == ["Needs your answer"]
+  })
+}
+
+test "a form warns before a new measurement sends offers back" with test_tabs {
+  play(() => {
+    (market, _) = busy_market()
+    editor = market.builder.open_tab("/tanks/{market.tank_id}/edit")
+    editor.type("Asking price", "4000")
+    expect editor.count(css(".alert")) == 0
+    editor.type("Diameter", "1250")
+    expect editor.is_visible("Saving this sends 2 open offers back for approval.")
+
+    cellar = market.ann.open_tab("/cellar")
+    cellar.type("Doorway 1", "Yard gate")
+    expect cellar.count(css(".alert")) == 0
+    cellar.type("Ceiling height", "3000")
+    expect cellar.is_visible("Saving this sends 1 open offer back for approval.")
+  })
+}

@@ -29,7 +29,7 @@ test "the builder lists a tank, changes it and takes it off the board" with scen
     expect not tab.is_visible("Edit")
     tab.click("Tanks")
     expect tab.texts(css("tbody td"))
-      == ["Slim", "2,000 L", "2,400 mm", "1,200 mm", "€4,200", "Taken off"]
+      == ["Slim", "2,000 L", "2,400 mm", "1,200 mm", "€4,200", "0", "", "Taken off"]
   })
 }
 

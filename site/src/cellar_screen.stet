@@ -7,12 +7,15 @@ import widgets/toasts
 import ../../share/cellar { Cellar, Doorway, Doorways, max_doorways }
 import ../../share/fit
 import ../../src/cellars
+import ../../src/offers
 import ../../src/tanks { Tank }
+import ./changes { SendBackWarning }
 import ./layout { Field, NumberField, Shell }
 
 view CellarScreen() at "/cellar" in Shell {
   live saved = await Server.cellars.mine()
   live board = await Server.tanks.list()
+  live own_offers = await Server.offers.list()
   var draft = Draft.of(@saved).preset((edit new) => {
     if @saved is none { new.doorways.add().id.set(0) }
   })
@@ -47,7 +50,11 @@ view CellarScreen() at "/cellar" in Shell {
       </div>
     </div>
     <aside class="card stack">
-      <Preview cellar={@draft.value() else none} board={@board}/>
+      typed = @draft.value() else none
+      <Preview cellar={typed} board={@board}/>
+      if (typed, @saved) is (some(now), some(was)) and not now.measures_same_as(was) {
+        <SendBackWarning affected={@own_offers}/>
+      }
       <button class="primary">"Save measurements"</button>
     </aside>
   </form>

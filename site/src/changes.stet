@@ -1,5 +1,6 @@
 // What has been measured differently since a winery last approved its offer.
 import ../../share/cellar { Doorway }
+import ../../src/offers { Summary }
 import ../../src/state { Measurements }
 import ./words { liters, mm }
 
@@ -7,6 +8,17 @@ pub view Changes(approved: Measurements, current: Measurements) {
   <ul class="changes" aria-label="What has changed">
     for i, line in changes(approved, current) key i { <li>{line}</li> }
   </ul>
+}
+
+// For a form in which a measurement has been changed, but not yet saved.
+pub view SendBackWarning(affected: List<Summary>) {
+  count = affected.count(offer => offer.standing.is_open())
+
+  if count > 0 {
+    <p class="alert warning" role="status">
+      "Saving this sends {count.with_noun("open offer", "open offers")} back for approval."
+    </p>
+  }
 }
 
 fn changes(was: Measurements, now: Measurements) -> List<Text> {

@@ -2,6 +2,7 @@
 import fields
 import icons { Icon }
 import extra/data_table { DataTable, FilterOption }
+import ../../src/offers { Summary }
 import ../../src/tanks { Availability, Tank }
 import ./words { availability_label, euros, liters, mm }
 
@@ -12,12 +13,15 @@ data StockRow {
   height: Int,
   diameter: Int,
   price: Int,
+  open_offers: Int,
+  sold_for: Int?,
   availability: Availability,
 }
 
 StockRow is fields.Fields
 
-fn StockRow.new(tank: Tank) -> StockRow {
+fn StockRow.new(tank: Tank, bids: [Summary]) -> StockRow {
+  on_tank = bids.filter(bid => bid.tank_id == tank.id)
   size = tank.listing.size
   StockRow {
     id: tank.id,
@@ -26,11 +30,13 @@ fn StockRow.new(tank: Tank) -> StockRow {
     height: size.height,
     diameter: size.diameter,
     price: tank.listing.price,
+    open_offers: on_tank.count(bid => bid.standing.is_open()),
+    sold_for: on_tank.first_where(bid => bid.standing is :accepted)?.price,
     availability: tank.availability,
   }
 }
 
-pub view Stock(stock: List<Tank>) {
+pub view Stock(stock: List<Tank>, bids: List<Summary>) {
   live statuses =
     Availability.all.map(it => FilterOption { value: it.name, label: availability_label(it) })
   live columns = [
@@ -39,9 +45,11 @@ pub view Stock(stock: List<Tank>) {
     data_table.column("height", "Height"),
     data_table.column("diameter", "Diameter"),
     data_table.column("price", "Asking price"),
+    data_table.column("open_offers", "Open offers"),
+    data_table.column("sold_for", "Sold for"),
     data_table.column("availability", "Status", options: @statuses, cell_class: "card-top"),
   ]
-  live rows = stock.map(tank => StockRow(tank))
+  live rows = stock.map(tank => StockRow(tank, bids))
   live table = data_table.table(@rows, row => row.id, @columns)
 
   <header>
@@ -59,6 +67,8 @@ pub view Stock(stock: List<Tank>) {
         "height" => "{mm(row.height)}"
         "diameter" => "{mm(row.diameter)}"
         "price" => "{euros(row.price)}"
+        "open_offers" => "{row.open_offers}"
+        "sold_for" => "{row.sold_for.map(price => euros(price)) else ""}"
         else => <span class="badge" class.success={row.availability is :for_sale}>
           {availability_label(row.availability)}
         </span>

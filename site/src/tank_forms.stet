@@ -2,7 +2,9 @@
 import editing { Draft }
 import router
 import ../../share/listing { Listing }
+import ../../src/offers
 import ../../src/tanks
+import ./changes { SendBackWarning }
 import ./layout { Field, NumberField, StaffOnly }
 
 view NewTankScreen() at "/new-tank" in StaffOnly {
@@ -30,6 +32,7 @@ view NewTankScreen() at "/new-tank" in StaffOnly {
 
 view EditTankScreen(id: Text) at "/tanks/{id}/edit" in StaffOnly {
   live tank = await Server.tanks.one(id)
+  live all_offers = await Server.offers.list()
   var draft = Draft.of(@tank.listing)
 
   <title>"Edit {@tank.listing.name}"</title>
@@ -44,6 +47,9 @@ view EditTankScreen(id: Text) at "/tanks/{id}/edit" in StaffOnly {
     }
   >
     <ListingFields listing={edit @draft}/>
+    if @draft.size.value() is some(size) and size != @tank.listing.size {
+      <SendBackWarning affected={@all_offers.filter(offer => offer.tank_id == id)}/>
+    }
     <footer>
       <button type="button" on.click={router.push("/tanks/{id}")}>"Cancel"</button>
       <button class="primary">"Save"</button>

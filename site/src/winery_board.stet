@@ -1,7 +1,9 @@
 // The tanks that are for sale, each checked against one winery's cellar.
 import ../../share/cellar { Cellar }
 import ../../share/fit
+import ../../src/offers { Summary }
 import ../../src/tanks { Tank }
+import ./offer_panel { StandingBadge }
 import ./tank_drawing { Portrait }
 import ./verdict { MeasurePrompt, VerdictNote }
 import ./words { euros, liters, mm }
@@ -27,7 +29,7 @@ fn passes(tank: Tank, cellar: Cellar?) -> Bool {
   cellar is some(measured) and fit.goes_in(tank.listing.size, measured)
 }
 
-pub view WineryBoard(board: List<Tank>, cellar: Cellar?, edit order: Order) {
+pub view WineryBoard(board: List<Tank>, cellar: Cellar?, bids: List<Summary>, edit order: Order) {
   live sorted = board.sorted_by(tank => rank(tank, @order))
   live passing = @sorted.filter(tank => passes(tank, cellar))
   live others = @sorted.filter(tank => not passes(tank, cellar))
@@ -51,24 +53,27 @@ pub view WineryBoard(board: List<Tank>, cellar: Cellar?, edit order: Order) {
       "There are no tanks for sale just now. Trade-ins appear here as they arrive."
     </p>
   }
-  if not @passing.is_empty() { <Cards shown={@passing} cellar={cellar}/> }
+  if not @passing.is_empty() { <Cards shown={@passing} cellar={cellar} bids={bids}/> }
   if not @others.is_empty() {
     if cellar is not none { <h2>"These won't go in"</h2> }
-    <Cards shown={@others} cellar={cellar}/>
+    <Cards shown={@others} cellar={cellar} bids={bids}/>
   }
 }
 
-view Cards(shown: List<Tank>, cellar: Cellar?) {
+view Cards(shown: List<Tank>, cellar: Cellar?, bids: List<Summary>) {
   <ul class="tank-cards">
-    for tank in shown { <Card tank={tank} cellar={cellar}/> }
+    for tank in shown {
+      <Card tank={tank} cellar={cellar} bid={bids.first_where(it => it.tank_id == tank.id)}/>
+    }
   </ul>
 }
 
-view Card(tank: Tank, cellar: Cellar?) {
+view Card(tank: Tank, cellar: Cellar?, bid: Summary?) {
   size = tank.listing.size
 
   <li class="card tank-card">
     <Portrait size={size}/>
+    if bid is some(own) { <StandingBadge side={own.side} standing={own.standing}/> }
     <div class="facts">
       <h3><a href="/tanks/{tank.id}">{tank.listing.name}</a></h3>
       <p class="headline">
