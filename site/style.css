@@ -7,6 +7,8 @@
 
 .brand { font-family: var(--font-heading); font-size: 1.1rem }
 .account-menu > .wide-only { max-width: 14rem; overflow: hidden; text-overflow: ellipsis; white-space: nowrap }
+nav .badge { padding-inline: 0.45em; border-radius: 1em; background: var(--primary); color: var(--primary-foreground) }
+.stats { margin-bottom: 0.75rem }
 .form-page { width: 100%; max-width: 42rem }
 
 /* Signing in */
@@ -23,6 +25,7 @@
 }
 .welcome h1 { font-size: clamp(2.2rem, 5vw, 3.2rem); line-height: 1.05; color: var(--primary-text) }
 .welcome h1 + p { font-size: 1.1rem; color: var(--muted-foreground) }
+.welcome .checkpoints { grid-template-columns: repeat(3, 1fr) }
 .sign-in { width: 100%; max-width: 24rem; margin-inline: auto }
 .signed-out { visibility: hidden }
 .sign-in-again { width: 26rem; border: 0; background: none; box-shadow: none }
@@ -108,10 +111,13 @@ select.order { width: auto }
 
 /* An offer */
 .offer > button, .offer form > button { width: 100% }
+.offer { --gap: 0.9rem }
 .offer form { gap: 0.75rem }
+.offer textarea { min-height: 2.25rem }
 .offer [role=status] p { margin: 0.25rem 0 0 }
 .history { display: grid; gap: 0.75rem; padding: 1rem 0 0; border-top: 1px solid var(--border); list-style: none; overflow-wrap: anywhere }
+.history li { display: grid; grid-template-columns: 1fr auto; gap: 0.25rem 0.75rem; align-items: baseline }
 .history :is(li, p) { margin: 0 }
-.history blockquote { margin-block: 0.25rem; white-space: pre-line }
+.history blockquote { grid-column: 1 / -1; margin: 0; padding-inline-start: 0.6rem; border-inline-start: 2px solid var(--accent); white-space: pre-line }
 .history time { color: var(--muted-foreground); font-size: 0.9em }
 .changes { margin: 0; padding: 0.75rem 0.75rem 0.75rem 1.75rem; border-radius: var(--radius); background: var(--warning-soft); overflow-wrap: anywhere }

@@ -39,7 +39,7 @@ test "a winery offers, the builder counters, and the winery buys" with test_tabs
     builder.type("Your counter", "4200")
     builder.click("Send counter")
 
-    expect soon_shows(ann, "Accept €4,200")
+    expect soon_shows(ann, "Accept €4,200") and ann.texts(css(".offer h2")) == ["Builder's counter"]
     ann.click("Accept €4,200")
     expect ann.is_visible("Buy Slim for €4,200?")
     ann.click("Buy it")
@@ -97,6 +97,20 @@ test "an offer that drops while the builder is confirming isn't accepted" with t
     wait(each(0s, 20s))
     tab.click("Sell it")
     expect tab.has_text(css("body"), "has changed since") and market.standing() is :with_builder
+  })
+}
+
+test "the builder's question closes if the offer is sent back meanwhile" with test_tabs {
+  play(() => {
+    market = open_market()
+    market.offer(market.ann, 4_000)
+    tab = builder_tab(market)
+    tab.click("Accept €4,000")
+    measure(market.ann, old_cellar(ceiling: 3_000))
+    wait(20s)
+    market.offer(market.ann, 40)
+    wait(20s)
+    expect not tab.is_visible("Sell it") and tab.is_visible("Accept €40")
   })
 }
 

@@ -18,6 +18,7 @@ pub data Negotiation {
   side: Side,
   standing: Standing,
   price: Int?,
+  is_counter: Bool,
   measurements: Measurements?,
   approved: Measurements?,
   moves: List<Move>,
@@ -62,6 +63,7 @@ fn negotiation(db: State, user: User, tank_id: Str, winery_id: Str) -> Negotiati
     side: deal.side,
     standing: deal.standing(),
     price: deal.offer?.price(),
+    is_counter: deal.offer?.counter is not none,
     measurements: measurements_for(deal),
     approved: deal.offer?.approved,
     moves: Move.all.filter(move => deal.refusal(move) is none),

@@ -10,7 +10,7 @@ import ./people_screen
 import ./reset_screens
 import ./tank_forms
 import ./tank_screen
-import ./sign_in { SignInForm }
+import ./welcome { Welcome }
 
 const config = site.Config {}
 
@@ -26,16 +26,4 @@ view ErrorPage(error: CallError) at else in Layout {
       <a href="/">"Go to the tanks"</a>
     </main>
   }
-}
-
-view Welcome() {
-  <main class="welcome">
-    <div class="stack">
-      <h1>"Will the tank go in?"</h1>
-      <p>
-        "Measure your doorways once, and see which of our traded-in stainless steel tanks can get into your cellar and stand up there. Then make us an offer."
-      </p>
-    </div>
-    <SignInForm/>
-  </main>
 }

@@ -37,7 +37,7 @@ fn span_for(size: TankSize, cellar: Cellar) -> Int {
   (openings.max() else diagonal).clamp(diagonal, diagonal * 2) * 9 / 8
 }
 
-view Checkpoints(size: TankSize, pose: Pose, cellar: Cellar) {
+pub view Checkpoints(size: TankSize, pose: Pose, cellar: Cellar) {
   span = span_for(size, cellar)
 
   <ol class="checkpoints">

@@ -48,7 +48,7 @@ pub view Shell(children: view()) in Layout {
           <Icon name={icons.handshake}/>
           "Offers"
           if @waiting > 0 {
-            <span class="badge warning" title="Waiting for you">{@waiting}</span>
+            <span class="badge" title="Waiting for you">{@waiting}</span>
           }
         </a>
         if @is_staff {

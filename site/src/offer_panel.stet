@@ -9,7 +9,7 @@ import ../../src/moves
 import ../../src/offers { Negotiation }
 import ./changes { Changes }
 import ./layout { NumberField }
-import ./offer_words { standing_detail, standing_label, step_text }
+import ./offer_words { price_title, standing_detail, standing_label, step_text }
 import ./words { euros }
 
 pub view StandingBadge(side: Side, standing: Standing) {
@@ -22,9 +22,7 @@ pub view OfferPanel(deal: Negotiation) {
   <aside class="card stack offer">
     if deal.price is some(price) {
       <div class="row">
-        <h2>
-          if deal.side is :winery { "Your offer" } else { "Their offer" }
-        </h2>
+        <h2>{price_title(deal.side, deal.standing, deal.is_counter)}</h2>
         <span class="end"><StandingBadge side={deal.side} standing={deal.standing}/></span>
       </div>
       <div role="status">
@@ -130,8 +128,8 @@ view History(deal: Negotiation) {
     for i, step in reverse deal.steps key i {
       <li>
         <p>{step_text(step, deal.side, deal.winery)}</p>
-        if not step.note.is_blank() { <blockquote>{step.note}</blockquote> }
         <RelativeTime at={step.at} is_past={true}/>
+        if not step.note.is_blank() { <blockquote>{step.note}</blockquote> }
       </li>
     }
   </ol>

@@ -37,6 +37,15 @@ pub table standing_detail(side: Side, standing: Standing) -> Str {
   _        | :taken_off      => "The tank was taken off the board."
 }
 
+// Says whose price is showing.
+pub table price_title(side: Side, standing: Standing, is_counter: Bool) -> Str {
+  _        | :accepted | _     => "Agreed price"
+  :winery  | _         | false => "Your offer"
+  :winery  | _         | true  => "Builder's counter"
+  :builder | _         | false => "Their offer"
+  :builder | _         | true  => "Your last counter"
+}
+
 pub fn step_text(step: Step, viewer: Side, winery: Str) -> Text {
   who = match step.side {
     :winery => if viewer is :winery { "You" } else { winery }
