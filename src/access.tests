@@ -52,8 +52,11 @@ const only_for_admins = """
 fn set_up_users(name: Str) -> Customer {
   (user, signed_out, admin) = (joined(name), joined("old-{name}"), signed_in("admin"))
   expect signed_out.post("/_calls/sign_out", "").status() == 204
+
+  // Staff are mailed about every winery, so their addresses mustn't have a customer's name in them.
+  number = access_test.names.find(name) else 0
   ((clerk, _), (leaver, leaver_id)) =
-    (invited("clerk-{name}", :staff), invited("left-{name}", :staff))
+    (invited("clerk-{number}", :staff), invited("left-{number}", :staff))
   tank_id = list_tank(admin, slim_tank())
   measure(user, cellar_of([door("{name}'s gate", 3_000, 3_000)], 4_000))
   terms = offer_on(user, tank_id).terms

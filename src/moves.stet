@@ -6,6 +6,7 @@ import ../share/bargaining { Move, Note }
 import ../share/measures { Euros }
 import ./access
 import ./deal { Deal }
+import ./notices
 import ./offers { Terms }
 import ./state { Offer, State, Step, Tank }
 
@@ -67,6 +68,7 @@ export mutation accept(user: User, edit db: State, edit tx: Tx, seen: Seen<Terms
   deal = begin(db, user, seen, :accept)
   db.tanks.put(deal.tank_id, Tank { ..deal.tank, status: :sold_to(deal.winery_id) })
   save(edit db, edit tx, deal, :accept, Offer { ..open_offer(deal), status: :accepted })
+  notices.tell_bidders(db, edit tx, deal.tank_id, :gone)
 }
 
 // The move is checked before the screen is, since "It's been sold" says more than "It's changed".
@@ -84,4 +86,5 @@ fn save(edit db: State, edit tx: Tx, deal: Deal, move: Move, take offer: Offer, 
   step = Step { at: tx.now, side: deal.side, move, price: offer.price(), note }
   db.steps.insert((deal.tank_id, deal.winery_id, offer.revision), Private(deal.winery_id, step))
   db.offers.put((deal.tank_id, deal.winery_id), Private(deal.winery_id, offer))
+  notices.tell_of_move(edit tx, deal, move)
 }

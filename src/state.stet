@@ -44,10 +44,14 @@ pub data Offer {
 pub fn Offer.price(self) -> Euros { @counter else @bid }
 
 // The key is the tank and the winery, so a winery has only one offer on each tank.
-pub data OfferIndexes { winery: store.Index<Text> }
+pub data OfferIndexes { winery: store.Index<Text>, open_on_tank: store.Index<Text> }
 
 pub OfferIndexes is store.Indexes<(Text, Text), Private<Offer>> {
-  fn add_keys(edit self, key: (Text, Text), _offer: Private<Offer>) { @winery.add(key.1) }
+  fn add_keys(edit self, key: (Text, Text), offer: Private<Offer>) {
+    (tank_id, winery_id) = key
+    @winery.add(winery_id)
+    if offer.read_for_index(@open_on_tank).status is :open { @open_on_tank.add(tank_id) }
+  }
 }
 
 // One line of an offer's history. `price` is the one that stood after it.

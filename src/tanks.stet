@@ -3,6 +3,7 @@ import calls { Edit, Seen }
 import server/backend { Staff, Tx, User }
 import ../share/listing { Listing }
 import ./access
+import ./notices
 import ./state { State }
 
 // This leaves out who bought a tank.
@@ -32,21 +33,32 @@ export mutation add(_: Staff, edit db: State, edit tx: Tx, listing: Listing) -> 
   id
 }
 
-export mutation update(_: Staff, edit db: State, id: Text, change: Edit<Listing>) -> Listing {
+export mutation update(
+  _: Staff,
+  edit db: State,
+  edit tx: Tx,
+  id: Text,
+  change: Edit<Listing>,
+) -> Listing {
   var tank = still_listed(db, id)
   listing = change.over(tank.listing)
-  if listing.size != tank.listing.size { tank.revision += 1 }
+  if listing.size != tank.listing.size {
+    tank.revision += 1
+    notices.tell_bidders(db, edit tx, id, :sent_back)
+  }
+
   tank.listing = copy listing
   db.tanks.put(id, tank)
   listing
 }
 
 // For a tank that was scrapped, or sold some other way.
-export mutation take_off(_: Staff, edit db: State, seen: Seen<Tank>) {
+export mutation take_off(_: Staff, edit db: State, edit tx: Tx, seen: Seen<Tank>) {
   id = seen.value.id
   tank = still_listed(db, id)
   seen.check_unchanged(shown(id, tank))
   db.tanks.put(id, state.Tank { ..tank, status: :taken_off })
+  notices.tell_bidders(db, edit tx, id, :gone)
 }
 
 fn still_listed(db: State, id: Str) -> state.Tank {

@@ -1,0 +1,105 @@
+// Emails that tell people when an offer needs them, or has ended. Each is queued in the change that
+// causes it, so a crash can't lose one. None gives a price, since mail gets forwarded.
+import error
+import json { Json }
+import smtp
+import server/jobs
+import server/mail
+import server/saved_state { Tx }
+import ../share/bargaining { Move }
+import ./account
+import ./deal { Deal }
+import ./mail_settings { Mailer }
+import ./roles { Role }
+import ./state { database, State }
+
+pub table News | subject: Str {
+  offered      | "An offer needs your answer"
+  countered    | "The builder has countered your offer"
+  sent_back    | "A measurement has changed, so your offer needs your approval"
+  declined     | "The builder has declined your offer"
+  bought       | "The tank is yours"
+  sold         | "A winery has accepted your counter"
+  gone         | "A tank that you offered on is no longer for sale"
+}
+
+// `winery_id` is there if the notice is for the builder's staff.
+data Notice { to: Text, news: News, tank_id: Text, winery_id: Text? }
+Notice is Json { is_saved = true }
+
+data Notices {}
+
+Notices is jobs.Queue {
+  name = "notices"
+  Value = Notice
+}
+
+// ## Queuing
+
+// Tells the other side. `deal` is as it was before the move.
+pub fn tell_of_move(edit tx: Tx, deal: Deal, move: Move) {
+  match (deal.side, move) {
+    (:winery, :offer) if deal.standing() is not :with_builder => tell_staff(edit tx, deal, :offered)
+    (:winery, :approve) if deal.offer?.counter is none => tell_staff(edit tx, deal, :offered)
+    (:winery, :accept) => tell_staff(edit tx, deal, :sold)
+    (:builder, :counter) => tell_winery(edit tx, deal.tank_id, deal.winery_id, :countered)
+    (:builder, :decline) => tell_winery(edit tx, deal.tank_id, deal.winery_id, :declined)
+    (:builder, :accept) => tell_winery(edit tx, deal.tank_id, deal.winery_id, :bought)
+    else => {}
+  }
+}
+
+// Tells each winery whose offer on this tank hasn't been accepted, declined or withdrawn.
+pub fn tell_bidders(db: State, edit tx: Tx, tank_id: Str, news: News) {
+  for (_, winery_id) in db.offers.all_with_key(it => it.open_on_tank, tank_id).keys() {
+    tell_winery(edit tx, tank_id, winery_id, news)
+  }
+}
+
+fn tell_winery(edit tx: Tx, tank_id: Str, winery_id: Str, news: News) {
+  Notices {}.add(edit tx, winery_id, Notice { to: winery_id, news, tank_id, winery_id: none })
+}
+
+fn tell_staff(edit tx: Tx, deal: Deal, news: News) {
+  for member in tx.members.list().items.filter(it => it.role >= Role.staff.rank()) {
+    notice = Notice { to: member.id, news, tank_id: deal.tank_id, winery_id: deal.winery_id }
+    Notices {}.add(edit tx, deal.winery_id, notice)
+  }
+}
+
+// ## Sending
+
+// Runs until the server stops. `account_mail.send_links` logs what's wrong with the settings.
+pub fn send_all() {
+  (mailer, site_url) = (mail_settings.mailer(), mail_settings.site_url()) catch _ { return }
+  Notices {}.run_calls(database, :one_peer, job => send(mailer, site_url, job.value))
+}
+
+fn send(mailer: Mailer, site_url: Href, notice: Notice) {
+  // They may have left or been demoted while the notice waited.
+  member = database.members().get(notice.to) else return
+  if member.disabled or member.invited { return }
+  if notice.winery_id is not none and member.role < Role.staff.rank() { return }
+
+  address =
+    smtp.Address.parse_international(member.name) else fail jobs.give_up(error.other("bad address"))
+  message = smtp.Mail {
+    sender: smtp.Mailbox { name: "", address: mailer.sender },
+    to: [smtp.Mailbox { name: "", address }],
+    subject: notice.news.subject,
+    text: body(database.state(), site_url, notice),
+  }
+
+  with mail.Transport = mailer.relay { jobs.require_sent(mail.try_send("", message)) }
+}
+
+fn body(db: State, site_url: Href, notice: Notice) -> Text {
+  tank = db.tanks.get(notice.tank_id)?.listing.name else panic("a tank is never removed")
+  if notice.winery_id is some(winery_id) {
+    link: Href = "{site_url}/offers/{notice.tank_id}/{winery_id}"
+    "{notice.news.subject}.\n\nTank: {tank}\nWinery: {account.name_of(db, winery_id)}\n\n{link}\n"
+  } else {
+    link: Href = "{site_url}/tanks/{notice.tank_id}"
+    "{notice.news.subject}.\n\nTank: {tank}\n\n{link}\n"
+  }
+}
