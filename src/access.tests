@@ -1,12 +1,16 @@
 import calls { Seen }
 import server/access_test { Customer }
-import server/scenarios { anonymous }
+import server/scenarios { TestClient, anonymous }
 import server/two_worlds
 import ./account { joined, signed_in }
-import ./fixtures { cellar_of, door, list_tank, measure, offer_on, old_cellar, slim_tank }
+import ./fixtures {
+  Market, cellar_of, door, list_tank, measure, offer_on, old_cellar, open_market, slim_tank,
+  winery_with_cellar,
+}
 import ./main { play }
-import ./people { invited }
 import ./moves
+import ./offers
+import ./people { invited }
 
 // This fails if a user can see or change what's another's, or use what's only for staff. It finds
 // each export by itself. What every winery is meant to share is listed here.
@@ -24,21 +28,65 @@ test "each route keeps users apart" with scenarios {
   ])
 }
 
-// The test above lets a `:shared` route send anything. This one plays a scene twice, changing only
-// a secret, and fails if any route then sends an outsider something different. Copy it for each
-// thing that your app hides, such as a private title or a bid.
+// The test above lets a `:shared` route send anything. The next ones play a scene twice, changing
+// only a secret, and fail if any route then sends an outsider something different.
 test "only staff can tell what a member's email address is" with scenarios {
   set_time_limit(5m)
   two_worlds.run(play, worlds => {
     (admin, (bo, _)) = (signed_in("admin"), invited("bo"))
+    tank_id = list_tank(admin, slim_tank())
     _ = worlds.secretly_either(
       owner: admin,
       outsiders: [bo, anonymous()],
       () => admin.post_call(Server.people.invite("Ann", "ann@example.com", :winery)),
       () => admin.post_call(Server.people.invite("Ann", "amy@example.com", :winery)),
     )
-    measure(bo, old_cellar())
+    try_every_move(bo, tank_id)
   })
+}
+
+test "a winery can't tell that another has made an offer, or been countered" with scenarios {
+  set_time_limit(5m)
+  two_worlds.run(play, worlds => {
+    (market, bo) = (open_market(), joined("bo"))
+    _ = worlds.secretly(owner: market.ann, outsiders: [bo, anonymous()], () => {
+      market.offer(market.ann, 3_000)
+      market.builder.post_call(Server.moves.counter(market.seen_by(market.builder), 4_000))
+    })
+
+    _ = bo.post_call(Server.offers.one(market.tank_id, market.ann_id))
+    try_every_move(bo, market.tank_id)
+  })
+}
+
+test "a winery can't tell who bought a tank, or for how much" with scenarios {
+  set_time_limit(5m)
+  two_worlds.run(play, worlds => {
+    (market, bo, cy) = (open_market(), winery_with_cellar("bo"), winery_with_cellar("cy"))
+    for (winery, price) in [(copy market.ann, 3_000), (copy bo, 3_100), (copy cy, 3_200)] {
+      market.offer(winery, price)
+    }
+
+    (anns, cys) = (market.seen_by(market.builder), Seen.of(offer_on(cy, market.tank_id).terms))
+    _ = worlds.secretly_either(
+      owner: market.builder,
+      outsiders: [bo, anonymous()],
+      () => market.builder.post_call(Server.moves.accept(anns)),
+      () => market.builder.post_call(Server.moves.accept(cys)),
+    )
+    try_every_move(bo, market.tank_id)
+  })
+}
+
+// two_worlds can't make up these calls, since each has to match what the winery was shown.
+fn try_every_move(winery: TestClient, tank_id: Str) {
+  measure(winery, old_cellar())
+  _ = winery.post_call(Server.moves.make_offer(Seen.of(offer_on(winery, tank_id).terms), 2_000))
+  measure(winery, old_cellar(ceiling: 3_000))
+  _ = winery.post_call(Server.moves.approve(Seen.of(offer_on(winery, tank_id).terms)))
+  seen = Seen.of(offer_on(winery, tank_id).terms)
+  _ = winery.post_call(Server.moves.accept(seen))
+  _ = winery.post_call(Server.moves.withdraw(seen))
 }
 
 // List what a lower role may use after `except`, so that a route that's added later is refused too.
@@ -57,15 +105,43 @@ fn set_up_users(name: Str) -> Customer {
   number = access_test.names.find(name) else 0
   ((clerk, _), (leaver, leaver_id)) =
     (invited("clerk-{number}", :staff), invited("left-{number}", :staff))
-  tank_id = list_tank(admin, slim_tank())
-  measure(user, cellar_of([door("{name}'s gate", 3_000, 3_000)], 4_000))
-  terms = offer_on(user, tank_id).terms
-  user.send(Server.moves.make_offer(Seen.of(terms), 3_000, "{name}'s note"))
+  set_up_offers(admin, user, name)
   Customer {
     people: [user],
     staff: [copy admin, copy clerk],  // They may see every user's data.
-    staff_only: ["/_calls/people/*", "/_calls/tanks/* except /_calls/tanks/list /_calls/tanks/one"],
+    staff_only: [
+      "/_calls/people/*",
+      "/_calls/tanks/* except /_calls/tanks/list /_calls/tanks/one",
+      "/_calls/moves/counter /_calls/moves/decline",
+    ],
     refused: [(signed_out, "/_calls/account/my_name"), (clerk, only_for_admins)],
     leavers: [(leaver, admin.new_call(Server.people.set_disabled(leaver_id, true)))],
   }
+}
+
+// Makes each kind of move once, and leaves an offer open.
+fn set_up_offers(builder: TestClient, winery: TestClient, name: Str) {
+  tank_id = list_tank(builder, slim_tank())
+  measure(winery, cellar_of([door("{name}'s gate", 3_000, 3_000)], 4_000))
+  first = Market {
+    builder,
+    ann: winery,
+    ann_id: offer_on(winery, tank_id).terms.winery_id,
+    tank_id,
+  }
+
+  first.offer(winery, 2_000)
+  winery.send(Server.moves.withdraw(first.seen_by(winery)))
+  first.offer(winery, 3_000)
+  measure(winery, cellar_of([door("{name}'s gate", 3_000, 3_000)], 4_100))
+  first.approve()
+  first.counter(4_000)
+  first.accept(winery)
+
+  second = Market { ..first, tank_id: list_tank(builder, slim_tank()) }
+  winery.send(Server.moves.make_offer(second.seen_by(winery), 3_000, "{name}'s note"))
+  third = Market { ..first, tank_id: list_tank(builder, slim_tank()) }
+  third.offer(winery, 1_000)
+  builder.send(Server.moves.decline(third.seen_by(builder)))
+  second.counter(4_000)
 }

@@ -137,3 +137,25 @@ test "nobody else can act for a winery, and only staff can see its offer" {
     expect market.shown_to(bo) fails e and e.kind is :not_found
   })
 }
+
+test "another winery can't answer an offer in the builder's place" {
+  play(() => {
+    (market, bo) = (open_market(), joined("bo"))
+    market.offer(market.ann, 3_000)
+    seen = market.seen_by(market.builder)
+    call =
+      each(Server.moves.accept(seen), Server.moves.counter(seen, 9_000), Server.moves.decline(seen))
+    expect bo.send(call) fails e and e.kind is :not_found
+  })
+}
+
+test "the builder only follows a winery's cellar while its offer is open" {
+  play(() => {
+    market = open_market()
+    market.offer(market.ann, 3_000)
+    market.ann.send(Server.moves.withdraw(market.seen_by(market.ann)))
+    measure(market.ann, old_cellar(ceiling: 3_500))
+    expect market.shown_to(market.builder).measurements?.cellar.ceiling == 2_900
+    expect market.shown_to(market.ann).measurements?.cellar.ceiling == 3_500
+  })
+}
