@@ -66,6 +66,10 @@ export mutation decline(user: User, edit db: State, edit tx: Tx, seen: Seen<Term
 // The builder accepts an offer, or the winery a counter. Either sells the tank.
 export mutation accept(user: User, edit db: State, edit tx: Tx, seen: Seen<Terms>) {
   deal = begin(db, user, seen, :accept)
+  if tx.members.get(deal.winery_id)?.disabled == true {
+    fail calls.invalid("This winery's account has been disabled. Enable it first, or decline.")
+  }
+
   db.tanks.put(deal.tank_id, Tank { ..deal.tank, status: :sold_to(deal.winery_id) })
   save(edit db, edit tx, deal, :accept, Offer { ..open_offer(deal), status: :accepted })
   notices.tell_bidders(db, edit tx, deal.tank_id, :gone)

@@ -121,6 +121,15 @@ test "a winery that's made staff can't accept its own offer" {
   })
 }
 
+test "a tank isn't sold to a winery whose account has been disabled" {
+  play(() => {
+    market = open_market()
+    market.offer(market.ann, 3_000)
+    market.builder.send(Server.people.set_disabled(market.ann_id, true))
+    expect market.accept(market.builder) fails e and e.message.contains("has been disabled")
+  })
+}
+
 test "three wineries accept counters as the builder accepts a fourth's offer, and one tank is sold" {
   play(() => {
     simulate(only: [], () => {
