@@ -85,3 +85,7 @@ pub fn deals(db: State, user: User) -> List<Deal> {
 pub fn steps(db: State, user: User, about: Deal) -> List<Step> {
   db.steps.all().under((about.tank_id, about.winery_id)).values().filter_map(row => open(user, row))
 }
+
+pub fn last_step(db: State, user: User, about: Deal) -> Step? {
+  open(user, try db.steps.get((about.tank_id, about.winery_id, try about.offer?.revision)))
+}

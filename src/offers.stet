@@ -107,6 +107,6 @@ fn summary(db: State, user: User, deal: Deal) -> Summary? {
     price: try deal.offer?.price(),
     side: deal.side,
     standing: deal.standing(),
-    moved_at: try access.steps(db, user, deal).last()?.at,
+    moved_at: try access.last_step(db, user, deal)?.at,
   }
 }
