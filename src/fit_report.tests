@@ -39,6 +39,8 @@ test "the openings and the tank are drawn to one scale" with scenarios, test_tab
     tab = open_report(slim_tank())
     expect drawn(tab, each(1, 2, 3), ".scene", "viewBox") == "-1687 -3375 3375 3375"
     expect drawn(tab, 2, ".limit", "d") == "M -700 0 V -2100 H 700 V 0"
+    expect drawn(tab, 2, ".opening", "width") == "1400"
+      and drawn(tab, 2, ".opening", "height") == "2100"
     expect drawn(tab, 2, "circle.steel", "r") == "600"
     expect drawn(tab, 3, ".limit", "d") == "M -1687 -2900 H 1687"
     expect drawn(tab, 3, ".diagonal", "d") == "M 0 0 V -2683"

@@ -93,6 +93,7 @@ test "an offer that drops while the builder is confirming isn't accepted" with t
     market.offer(market.ann, 4_000)
     tab = builder_tab(market)
     tab.click("Accept €4,000")
+    expect tab.is_visible("Sell Slim to ann for €4,000?")
     market.offer(market.ann, 40)
     wait(each(0s, 20s))
     tab.click("Sell it")
@@ -161,6 +162,9 @@ test "both sides see what was measured anew, and the winery approves it" with te
       "Tank diameter: 1,200 mm → 1,210 mm",
     ]
     expect changes(builder) == changes(ann)
+
+    // The new diagonal is 2,732.5 mm, which is shown rounded down, and the ceiling is 2,900 mm.
+    expect ann.is_visible("It has 168 mm to spare at the tightest place.")
     expect buttons(builder) == ["Send counter", "Decline offer"]
 
     ann.click("Approve the new measurements")
