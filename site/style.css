@@ -62,7 +62,7 @@ fieldset[name=code] { display: contents }
 
 /* The winery's board */
 select.order { width: auto }
-.measure-prompt { display: flex; flex-wrap: wrap; gap: 1rem; align-items: center; background: var(--selected) }
+.measure-prompt { display: flex; flex-wrap: wrap; gap: 1rem; align-items: center; border-color: var(--primary-text) }
 .measure-prompt > div { flex: 1 1 16rem }
 .measure-prompt > svg { width: 2rem; height: 2rem; color: var(--primary-text) }
 .tank-cards { display: grid; grid-template-columns: repeat(auto-fill, minmax(min(100%, 16rem), 1fr)); gap: 1rem; padding: 0; list-style: none }
