@@ -44,7 +44,7 @@ test "a winery offers, the builder counters, and the winery buys" with test_tabs
     expect ann.is_visible("Buy Slim for €4,200?")
     ann.click("Buy it")
     expect ann.is_visible("Bought") and ann.texts(css(".big-number")) == ["€4,200"]
-    expect buttons(ann).is_empty()
+    expect buttons(ann).is_empty() and ann.has_text(css("main"), "that were last approved")
     expect soon_shows(builder, "ann accepted €4,200")
     expect ann.texts(css(".history p"))
       == ["You accepted €4,200", "The builder countered with €4,200", "You offered €3,800"]

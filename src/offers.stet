@@ -20,6 +20,7 @@ pub data Negotiation {
   price: Int?,
   is_counter: Bool,
   measurements: Measurements?,
+  are_current: Bool,
   approved: Measurements?,
   moves: List<Move>,
   steps: List<Step>,
@@ -27,10 +28,13 @@ pub data Negotiation {
 
 // A sale keeps the measurements that it was made on. The builder only follows a winery's cellar
 // while its offer is open.
-fn measurements_for(deal: Deal) -> Measurements? {
+fn shows_current(deal: Deal) -> Bool {
   standing = deal.standing()
-  is_current = standing.is_open() or (deal.side is :winery and standing is not :accepted)
-  if is_current { deal.current() } else { deal.offer?.approved }
+  standing.is_open() or (deal.side is :winery and standing is not :accepted)
+}
+
+fn measurements_for(deal: Deal) -> Measurements? {
+  if shows_current(deal) { deal.current() } else { deal.offer?.approved }
 }
 
 pub fn terms_of(deal: Deal) -> Terms {
@@ -65,6 +69,7 @@ fn negotiation(db: State, user: User, tank_id: Str, winery_id: Str) -> Negotiati
     price: deal.offer?.price(),
     is_counter: deal.offer?.counter is not none,
     measurements: measurements_for(deal),
+    are_current: shows_current(deal),
     approved: deal.offer?.approved,
     moves: Move.all.filter(move => deal.refusal(move) is none),
     steps: access.steps(db, user, deal).map(shown_step),

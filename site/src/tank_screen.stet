@@ -63,7 +63,12 @@ view Heading(tank: Tank, winery: Text? = none, children: view()) {
 view DealView(deal: Negotiation) {
   if deal.measurements is some(measured) {
     <div class="with-aside">
-      <div class="stack"><FitReport size={measured.size} cellar={measured.cellar}/></div>
+      <div class="stack">
+        if not deal.are_current {
+          <p class="muted">"This check uses the measurements that were last approved for this offer."</p>
+        }
+        <FitReport size={measured.size} cellar={measured.cellar}/>
+      </div>
       <OfferPanel deal={deal}/>
     </div>
   } else {
