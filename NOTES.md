@@ -9,6 +9,7 @@ The brief is silent on these. Each has the answer that the app gives today.
 - **Which way does a tank on its side point?** Whichever is narrower. A tall tank goes end first, and
   one that's wider than it's tall goes through like a wheel.
 - **Is capacity a measurement?** Yes, so correcting it sends offers back too.
+- **Does a winery's own change send its offers back?** Yes, since the brief says any measurement.
 - **Which units?** Whole millimeters, liters and euros.
 
 ## Rules that must always hold
@@ -34,3 +35,29 @@ The brief is silent on these. Each has the answer that the app gives today.
   Nobody can accept it until the winery approves, which it can only do if the tank still passes.
 - A tank is only sold at a price that one side named and the other accepted.
 - Each tank is sold once, and a sale is never changed or undone.
+
+## Other rules
+- Only doorways and the ceiling are checked. Corners, stairs and floor space aren't.
+- A length is from 300 to 30,000 mm, and a cellar has from 1 to 12 doorways.
+- A tank can't be listed as holding more than a cylinder of its height and diameter would.
+- A tank that passes with under 50 mm to spare is marked as tight. A diagonal is shown rounded down
+  to a millimeter, but is compared exactly.
+- Adding or removing a doorway changes the measurements, and so does reordering doorways of
+  different sizes. A new name, description or asking price doesn't.
+- A measurement that's changed and then changed back still needs approval.
+- Approving returns an offer to whoever's turn it was. A winery can also approve by naming a new
+  price. Until then the builder can still counter or decline.
+- A winery has one offer on each tank. It can change or withdraw it, and offer again after a
+  withdrawal or a decline. Offers don't expire, and don't reserve the tank.
+- Once the builder has countered, only the counter can be accepted. A counter can't be below the
+  winery's offer, and the winery's next offer can't be above the counter.
+- The page asks before it sends a price that's above the asking price.
+- Selling a tank, or taking it off the board, ends its other offers. Neither can be undone.
+- A sale keeps the measurements that it was made on. Payment and delivery happen outside the app.
+- Staff see a winery's present measurements while it has an open offer. Afterward they see only
+  those that it last approved.
+- A tank isn't sold to a disabled account. A winery that's made staff stays on the winery's side of
+  the offers that it had made.
+- A winery is emailed when the builder counters, declines, accepts or remeasures, and when a tank
+  that it has an open offer on leaves the board. Staff are emailed when an offer comes to them for
+  an answer, and when a counter is accepted.
