@@ -65,7 +65,9 @@ view DealView(deal: Negotiation) {
     <div class="with-aside">
       <div class="stack">
         if not deal.are_current {
-          <p class="muted">"This check uses the measurements that were last approved for this offer."</p>
+          <p class="muted">
+            "This check uses the measurements that were last approved for this offer."
+          </p>
         }
         <FitReport size={measured.size} cellar={measured.cellar}/>
       </div>
