@@ -6,13 +6,27 @@ pub const max_doorways = 12
 pub type DoorwayName = Text
   where not it.is_blank() and it.char_count() <= 40, "Name the doorway, in up to 40 characters."
 
-// The id only tells one row of the form from another.
+// The id tells one doorway from another, in the form and in the list of what has changed.
 pub data Doorway { key id: Int, name: DoorwayName, width: Millimeters, height: Millimeters }
 
 pub type Doorways = List<Doorway> where 1 <= it.size <= max_doorways, "Enter from 1 to 12 doorways."
 
 // The doorways are in the order that a tank would meet them.
 pub data Cellar { doorways: Doorways, ceiling: Millimeters }
+
+pub fn Cellar.has_distinct_ids(self) -> Bool {
+  claim result == every i in 0..@doorways.size {
+    every j in 0..i { @doorways[i].id != @doorways[j].id }
+  }
+
+  for i, doorway in @doorways {
+    for j in 0..i {
+      if @doorways[j].id == doorway.id { return false }
+    }
+  }
+
+  true
+}
 
 // Renaming a doorway doesn't change a measurement, but adding, removing or moving one does.
 pub fn Cellar.measures_same_as(self, other: Cellar) -> Bool {

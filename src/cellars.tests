@@ -73,3 +73,19 @@ test "a cellar can't be overwritten unseen, or erased, and staff have none" with
     expect measure(signed_in("admin"), barn) fails e and e.kind is :forbidden
   })
 }
+
+// With one id for both, a second doorway that shrank to the size of the first wouldn't be listed as
+// having changed.
+test "a cellar in which two doorways have the same id is refused" with scenarios {
+  play(() => {
+    ann = joined("ann")
+    var cellar =
+      cellar_of([door("Gate", 900, 900), door("Arch", 950, 950), door("Hall", 990, 990)], 990)
+    measure(ann, cellar)
+    saved = copy cellar
+    (first, second) = each((0, 1), (1, 2), (0, 2))
+    cellar.doorways[second].id = cellar.doorways[first].id
+    expect measure(ann, cellar) fails e and e.message == "Each doorway needs an id of its own."
+    expect ann.send(Server.cellars.mine()) == saved
+  })
+}

@@ -80,6 +80,14 @@ test "each change to a cellar's measurements is counted" {
   expect not is_allowed("ann", current => current.cellars.put("ann", row))
 }
 
+test "each of a cellar's doorways has its own id" {
+  var cellar = old_cellar()
+  cellar.doorways[1].id = cellar.doorways[0].id
+  row = Private("ann", SavedCellar { cellar, revision: 1 })
+  expect broken_rule(sample_state(), "ann", 0, current => current.cellars.put("ann", row))
+    == "each of a cellar's doorways has its own id"
+}
+
 test "only a winery can make, approve or withdraw its offer" {
   offer = each(Offer { ..anns_offer(), bid: 3_500 }, Offer { ..anns_offer(), status: :withdrawn })
   expect is_allowed("ann", current => put_offer(edit current, offer))

@@ -22,39 +22,78 @@ pub view SendBackWarning(affected: List<Summary>) {
 }
 
 fn changes(was: Measurements, now: Measurements) -> List<Text> {
-  var lines = List<Text>()
-  compare(edit lines, "Tank capacity", liters(was.size.capacity), liters(now.size.capacity))
-  compare(edit lines, "Tank height", mm(was.size.height), mm(now.size.height))
-  compare(edit lines, "Tank diameter", mm(was.size.diameter), mm(now.size.diameter))
-  compare_doorways(edit lines, was.cellar.doorways, now.cellar.doorways)
-  compare(edit lines, "Ceiling", mm(was.cellar.ceiling), mm(now.cellar.ceiling))
-  if lines.is_empty() {
-    lines.push("A measurement was changed, and then changed back.")
+  lines = differences(was, now)
+  if lines.is_empty() { ["A measurement was changed, and then changed back."] } else { lines }
+}
+
+fn differences(was: Measurements, now: Measurements) -> List<Text> {
+  // Nobody is told that a measurement was changed back when it wasn't.
+  claim if result.is_empty() and was.cellar.has_distinct_ids() {
+    now.size == was.size and now.cellar.measures_same_as(was.cellar)
   }
 
+  var lines = List<Text>()
+  if was.size.capacity != now.size.capacity {
+    lines.push("Tank capacity: {liters(was.size.capacity)} → {liters(now.size.capacity)}")
+  }
+
+  compare(edit lines, "Tank height", was.size.height, now.size.height)
+  compare(edit lines, "Tank diameter", was.size.diameter, now.size.diameter)
+  compare_doorways(edit lines, was.cellar.doorways, now.cellar.doorways)
+  compare(edit lines, "Ceiling", was.cellar.ceiling, now.cellar.ceiling)
   lines
 }
 
 fn compare_doorways(edit lines: List<Text>, was: [Doorway], now: [Doorway]) {
-  for doorway in now {
+  claim lines.size >= old lines.size
+  claim if lines.size == old lines.size and every i in 0..was.size {
+    every j in 0..i { was[i].id != was[j].id }
+  } {
+    now.size == was.size and every i in 0..now.size {
+      now[i].width == was[i].width and now[i].height == was[i].height
+    }
+  }
+
+  for at, doorway in now {
+    invariant lines.size >= old lines.size
+    invariant if lines.size == old lines.size {
+      every i in 0..at {
+        any j in 0..was.size {
+          was[j].id == now[i].id and was[j].width == now[i].width and was[j].height == now[i].height
+        }
+      }
+    }
+
     if was.first_where(it => it.id == doorway.id) is some(earlier) {
-      compare(edit lines, "{doorway.name} width", mm(earlier.width), mm(doorway.width))
-      compare(edit lines, "{doorway.name} height", mm(earlier.height), mm(doorway.height))
+      compare(edit lines, "{doorway.name} width", earlier.width, doorway.width)
+      compare(edit lines, "{doorway.name} height", earlier.height, doorway.height)
     } else {
       lines.push("{doorway.name} was added.")
     }
   }
 
   (old_ids, new_ids) = (was.map(it => it.id), now.map(it => it.id))
-  for doorway in was {
+  spec listed = lines.size
+  for at, doorway in was {
+    invariant lines.size >= listed
+    invariant if lines.size == listed {
+      every i in 0..at { new_ids.has(old_ids[i]) }
+    }
+
     if not new_ids.has(doorway.id) { lines.push("{doorway.name} was removed.") }
   }
 
+  prove if lines.size == old lines.size {
+    every id in new_ids { old_ids.has(id) }
+  }
+
+  prove if lines.size == old lines.size { old_ids.filter(id => new_ids.has(id)) == old_ids }
+  prove if lines.size == old lines.size { new_ids.filter(id => old_ids.has(id)) == new_ids }
   if old_ids.filter(id => new_ids.has(id)) != new_ids.filter(id => old_ids.has(id)) {
     lines.push("The doorways are in another order.")
   }
 }
 
-fn compare(edit lines: List<Text>, what: Str, was: Str, now: Str) {
-  if was != now { lines.push("{what}: {was} → {now}") }
+fn compare(edit lines: List<Text>, what: Str, was: Int, now: Int) {
+  if was != now { lines.push("{what}: {mm(was)} → {mm(now)}") }
 }
