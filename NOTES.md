@@ -42,7 +42,7 @@ The brief is silent on these. Each has the answer that the app gives today.
 - A cellar in which two doorways have the same id is refused. The page never sends one.
 - A tank can't be listed as holding more than a cylinder of its height and diameter would.
 - A tank that passes with under 50 mm to spare is marked as tight. A diagonal is shown rounded down
-  to a millimeter, but is compared exactly.
+  to a millimeter, so the room above it is rounded up, but both are compared exactly.
 - Adding or removing a doorway changes the measurements, and so does reordering doorways of
   different sizes. A new name, description or asking price doesn't.
 - A measurement that's changed and then changed back still needs approval.

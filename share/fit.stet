@@ -35,20 +35,63 @@ pub fn reach(size: TankSize, pose: Pose) -> Int {
   if pose is :upright { size.height } else { diagonal(size) }
 }
 
-// The room that's left at a doorway, across it or overhead, whichever is less. A tank needs some.
-pub fn doorway_room(size: TankSize, pose: Pose, doorway: Doorway) -> Int {
+// With less room than this, a tank passes, but skates or a door's hinge could still stop it.
+const tight_room = 50
+
+// `spare` is in millimeters, and a tank needs some to pass.
+pub data Room { spare: Int, is_tight: Bool }
+
+// The room that's left at a doorway, across it or overhead, whichever is less.
+pub fn doorway_room(size: TankSize, pose: Pose, doorway: Doorway) -> Room {
+  claim every margin: Int {
+    (result.spare > margin) == gets_through_with(size, pose, doorway, margin)
+  }
+
+  claim result.is_tight
+    == (gets_through(size, pose, doorway) and not has_50_at(size, pose, doorway))
+
   shape = outline(size, pose)
-  min(doorway.width - shape.width, doorway.height - shape.height)
+  spare = min(doorway.width - shape.width, doorway.height - shape.height)
+  Room { spare, is_tight: 0 < spare < tight_room }
 }
 
-pub fn ceiling_room(size: TankSize, pose: Pose, cellar: Cellar) -> Int {
-  cellar.ceiling - reach(size, pose)
+pub fn ceiling_room(size: TankSize, pose: Pose, cellar: Cellar) -> Room {
+  claim every margin: Int {
+    (result.spare > margin) == can_stand(size, pose, cellar.ceiling - margin)
+  }
+
+  claim result.is_tight
+    == (can_stand(size, pose, cellar.ceiling) and not has_50_under(size, pose, cellar.ceiling))
+
+  top = reach(size, pose)
+  spare = cellar.ceiling - top
+
+  // A diagonal that was rounded down leaves a little less than `spare`.
+  is_rounded =
+    pose is :on_side and top * top < size.height * size.height + size.diameter * size.diameter
+  Room { spare, is_tight: 0 < spare < tight_room or (spare == tight_room and is_rounded) }
 }
 
 // The room that's left at the tightest place on the way.
-pub fn least_room(size: TankSize, pose: Pose, cellar: Cellar) -> Int {
+pub fn least_room(size: TankSize, pose: Pose, cellar: Cellar) -> Room {
+  // It would still go in if every opening were smaller by less than this, and by this it wouldn't.
+  claim every margin: Int {
+    (result.spare > margin) == can_travel_with(size, pose, cellar, margin)
+  }
+
+  claim result.is_tight
+    == (can_travel(size, pose, cellar) and not has_50_all_the_way(size, pose, cellar))
+
+  // The board never says that a tank goes in with nothing to spare, or the other way around.
+  claim if verdict(size, cellar) == :goes_in(pose) { result.spare > 0 }
+  claim if verdict(size, cellar) is :blocked(_, _) { result.spare <= 0 }
+
   var least = ceiling_room(size, pose, cellar)
-  for doorway in cellar.doorways { least = min(least, doorway_room(size, pose, doorway)) }
+  for doorway in cellar.doorways {
+    room = doorway_room(size, pose, doorway)
+    if room.spare < least.spare { least = room }
+  }
+
   least
 }
 
@@ -56,11 +99,11 @@ pub fn first_obstacle(size: TankSize, pose: Pose, cellar: Cellar) -> Obstacle? {
   claim (result is none) == can_travel(size, pose, cellar)
   claim if result is some(obstacle) { stops_first(obstacle, size, pose, cellar) }
 
-  if cellar.doorways.find_where(it => doorway_room(size, pose, it) <= 0) is some(position) {
+  if cellar.doorways.find_where(it => doorway_room(size, pose, it).spare <= 0) is some(position) {
     return :doorway(position)
   }
 
-  if ceiling_room(size, pose, cellar) <= 0 { :ceiling } else { none }
+  if ceiling_room(size, pose, cellar).spare <= 0 { :ceiling } else { none }
 }
 
 pub fn verdict(size: TankSize, cellar: Cellar) -> Verdict {
@@ -97,23 +140,51 @@ pub fn goes_in(size: TankSize, cellar: Cellar) -> Bool {
 // The claims above compare the code with these, which share nothing with it.
 
 spec fn gets_through(size: TankSize, pose: Pose, doorway: Doorway) -> Bool {
+  gets_through_with(size, pose, doorway, 0)
+}
+
+// A `margin` makes each opening that much smaller, both ways.
+spec fn gets_through_with(size: TankSize, pose: Pose, doorway: Doorway, margin: Int) -> Bool {
+  (width, height) = (doorway.width - margin, doorway.height - margin)
   match pose {
-    :upright => size.diameter < doorway.width and size.height < doorway.height
-    :on_side => size.diameter < doorway.height
-      and (size.diameter < doorway.width or size.height < doorway.width)
+    :upright => size.diameter < width and size.height < height
+    :on_side => size.diameter < height and (size.diameter < width or size.height < width)
   }
 }
 
 spec fn can_stand(size: TankSize, pose: Pose, ceiling: Int) -> Bool {
   match pose {
     :upright => size.height < ceiling
-    :on_side => size.height * size.height + size.diameter * size.diameter < ceiling * ceiling
+    :on_side =>
+      ceiling > 0 and size.height * size.height + size.diameter * size.diameter < ceiling * ceiling
   }
 }
 
 spec fn can_travel(size: TankSize, pose: Pose, cellar: Cellar) -> Bool {
-  can_stand(size, pose, cellar.ceiling)
-    and every doorway in cellar.doorways { gets_through(size, pose, doorway) }
+  can_travel_with(size, pose, cellar, 0)
+}
+
+spec fn can_travel_with(size: TankSize, pose: Pose, cellar: Cellar, margin: Int) -> Bool {
+  can_stand(size, pose, cellar.ceiling - margin)
+    and every doorway in cellar.doorways { gets_through_with(size, pose, doorway, margin) }
+}
+
+// At a doorway the room is a whole number, so 50 mm is the same as more than 49.
+spec fn has_50_at(size: TankSize, pose: Pose, doorway: Doorway) -> Bool {
+  gets_through_with(size, pose, doorway, 49)
+}
+
+spec fn has_50_under(size: TankSize, pose: Pose, ceiling: Int) -> Bool {
+  limit = ceiling - 50
+  match pose {
+    :upright => size.height <= limit
+    :on_side => size.height * size.height + size.diameter * size.diameter <= limit * limit
+  }
+}
+
+spec fn has_50_all_the_way(size: TankSize, pose: Pose, cellar: Cellar) -> Bool {
+  has_50_under(size, pose, cellar.ceiling)
+    and every doorway in cellar.doorways { has_50_at(size, pose, doorway) }
 }
 
 spec fn stops_first(obstacle: Obstacle, size: TankSize, pose: Pose, cellar: Cellar) -> Bool {

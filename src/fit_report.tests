@@ -6,9 +6,9 @@ import ./account { joined, signed_in }
 import ./fixtures { list_tank, listing_of, measure, old_cellar, slim_tank }
 import ./main { play }
 
-fn open_report(listing: Listing) -> BrowserTab {
+fn open_report(listing: Listing, ceiling: Int = 2_900) -> BrowserTab {
   (ann, id) = (joined("ann"), list_tank(signed_in("admin"), listing))
-  measure(ann, old_cellar())
+  measure(ann, old_cellar(ceiling: ceiling))
   ann.open_tab("/tanks/{id}")
 }
 
@@ -58,5 +58,36 @@ test "a squat tank is shown going through like a wheel" with scenarios, test_tab
     expect tab.has_text(css(".needs"), "like a wheel, it's 1,150 mm wide and 1,700 mm high")
     expect tab.texts(css(".finding")) == ["1,100 mm to spare", "250 mm to spare", "848 mm to spare"]
     expect drawn(tab, 2, ".scene > g", "transform") == "translate(-575 -850) rotate(90)"
+  })
+}
+
+// The slim tank's diagonal is 2,683.28 mm, so a ceiling of 2,733 mm leaves it 49.72.
+test "under 50 mm is marked as tight, however little under" with scenarios, test_tabs {
+  play(() => {
+    (ceiling, words, marked) = each(
+      (2_684, "only 1 mm to spare", 1),
+      (2_733, "only 50 mm to spare", 1),
+      (2_734, "51 mm to spare", 0),
+    )
+    tab = open_report(slim_tank(), ceiling: ceiling)
+    expect tab.is_visible("It has {words} at the tightest place.")
+    expect tab.texts(css(".finding")) == ["1,600 mm to spare", "200 mm to spare", words]
+    expect tab.count(css(".verdict.tight")) == marked
+    expect tab.count(css(".checkpoints .tight")) == marked
+  })
+}
+
+test "a doorway is tight with 49 mm to spare, and not with 50 or with none"
+    with scenarios, test_tabs {
+  play(() => {
+    (diameter, finding, marked) = each(
+      (1_350, "50 mm to spare", 0),
+      (1_351, "only 49 mm to spare", 1),
+      (1_400, "just too narrow", 0),
+    )
+    tab = open_report(listing_of("Snug", 1_500, 2_000, diameter, 2_000))
+    expect tab.texts(css(".finding"))[1] == finding
+    expect tab.count(css(".verdict.tight")) == marked
+    expect tab.count(css(".checkpoints .tight")) == marked
   })
 }

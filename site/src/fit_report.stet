@@ -2,9 +2,9 @@
 import icons { Icon }
 import widgets/tabs
 import ../../share/cellar { Cellar }
-import ../../share/fit { Pose }
+import ../../share/fit { Pose, Room }
 import ../../share/measures { TankSize }
-import ./fit_words { at_ceiling, at_doorway, is_tight, pose_label, what_it_needs }
+import ./fit_words { at_ceiling, at_doorway, pose_label, what_it_needs }
 import ./passage_drawings { CeilingDrawing, DoorwayDrawing }
 import ./verdict { VerdictNote }
 import ./words { mm }
@@ -62,13 +62,13 @@ pub view Checkpoints(size: TankSize, pose: Pose, cellar: Cellar) {
   </ol>
 }
 
-view Checkpoint(name: Str, measures: Str, room: Int, finding: Str, children: view()) {
-  <li class={if room > 0 { "passes" } else { "stopped" }} class.tight={is_tight(room)}>
+view Checkpoint(name: Str, measures: Str, room: Room, finding: Str, children: view()) {
+  <li class={if room.spare > 0 { "passes" } else { "stopped" }} class.tight={room.is_tight}>
     children()
     <h3>{name}</h3>
     <p class="muted">{measures}</p>
     <p class="finding">
-      <Icon name={if room > 0 { icons.check } else { icons.x }}/><span>{finding}</span>
+      <Icon name={if room.spare > 0 { icons.check } else { icons.x }}/><span>{finding}</span>
     </p>
   </li>
 }

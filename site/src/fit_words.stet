@@ -1,11 +1,8 @@
 // How the answers of share/fit.stet are put to a winery.
 import ../../share/cellar { Cellar, Doorway }
-import ../../share/fit { Obstacle, Pose, Verdict }
+import ../../share/fit { Obstacle, Pose, Room, Verdict }
 import ../../share/measures { TankSize }
 import ./words { mm }
-
-// With less room than this, a tank passes, but skates or a door's hinge could still stop it.
-const tight_room = 50
 
 pub table pose_label(pose: Pose) -> Str {
   :upright => "Upright"
@@ -20,10 +17,8 @@ pub fn verdict_label(verdict: Verdict) -> Str {
   }
 }
 
-pub fn is_tight(room: Int) -> Bool { 0 < room < tight_room }
-
-pub fn to_spare(room: Int) -> Text {
-  if is_tight(room) { "only {mm(room)} to spare" } else { "{mm(room)} to spare" }
+pub fn to_spare(room: Room) -> Text {
+  if room.is_tight { "only {mm(room.spare)} to spare" } else { "{mm(room.spare)} to spare" }
 }
 
 pub fn what_it_needs(size: TankSize, pose: Pose) -> Text {
@@ -39,7 +34,7 @@ pub fn at_doorway(size: TankSize, pose: Pose, doorway: Doorway) -> Text {
   shape = fit.outline(size, pose)
   (across, overhead) = (doorway.width - shape.width, doorway.height - shape.height)
   match (across > 0, overhead > 0) {
-    (true, true) => to_spare(min(across, overhead))
+    (true, true) => to_spare(fit.doorway_room(size, pose, doorway))
     (false, true) => "{short_by(across)} too narrow"
     (true, false) => "{short_by(overhead)} too low"
     (false, false) => "{short_by(across)} too narrow and {short_by(overhead)} too low"
@@ -48,10 +43,10 @@ pub fn at_doorway(size: TankSize, pose: Pose, doorway: Doorway) -> Text {
 
 pub fn at_ceiling(size: TankSize, pose: Pose, cellar: Cellar) -> Text {
   room = fit.ceiling_room(size, pose, cellar)
-  if room > 0 { return to_spare(room) }
+  if room.spare > 0 { return to_spare(room) }
   match pose {
-    :upright => "{short_by(room)} too low"
-    :on_side => "{short_by(room)} too low to stand it up"
+    :upright => "{short_by(room.spare)} too low"
+    :on_side => "{short_by(room.spare)} too low to stand it up"
   }
 }
 

@@ -3,7 +3,7 @@ import icons { Icon }
 import ../../share/cellar { Cellar }
 import ../../share/fit
 import ../../share/measures { TankSize }
-import ./fit_words { is_tight, pose_label, to_spare, verdict_label, why_stopped }
+import ./fit_words { pose_label, to_spare, verdict_label, why_stopped }
 
 pub view VerdictNote(size: TankSize, cellar: Cellar) {
   live verdict = fit.verdict(size, cellar)
@@ -11,7 +11,7 @@ pub view VerdictNote(size: TankSize, cellar: Cellar) {
   match @verdict {
     :goes_in(pose) => {
       room = fit.least_room(size, pose, cellar)
-      <div class="verdict passes" class.tight={is_tight(room)}>
+      <div class="verdict passes" class.tight={room.is_tight}>
         <strong><Icon name={icons.circle_check}/>{verdict_label(@verdict)}</strong>
         <p>"It has {to_spare(room)} at the tightest place."</p>
       </div>
