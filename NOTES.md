@@ -33,6 +33,7 @@ The brief is silent on these. Each has the answer that the app gives today.
 - A winery can only offer on a tank that passes.
 - Changing any measurement, of the tank or of the cellar, sends an open offer back to the winery.
   Nobody can accept it until the winery approves, which it can only do if the tank still passes.
+- A counter can't be below the winery's offer, and the winery's next offer can't be above the counter.
 - A tank is only sold at a price that one side named and the other accepted.
 - Each tank is sold once, and a sale is never changed or undone.
 
@@ -50,8 +51,8 @@ The brief is silent on these. Each has the answer that the app gives today.
   price. Until then the builder can still counter or decline.
 - A winery has one offer on each tank. It can change or withdraw it, and offer again after a
   withdrawal or a decline. Offers don't expire, and don't reserve the tank.
-- Once the builder has countered, only the counter can be accepted. A counter can't be below the
-  winery's offer, and the winery's next offer can't be above the counter.
+- Once the builder has countered, only the counter can be accepted. After a withdrawal or a decline,
+  it no longer limits what the winery offers.
 - The page asks before it sends a price that's above the asking price.
 - Selling a tank, or taking it off the board, ends its other offers. Neither can be undone.
 - A sale keeps the measurements that it was made on. Payment and delivery happen outside the app.

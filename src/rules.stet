@@ -115,6 +115,24 @@ pub fn offered_tanks_go_in(before: State, after: State) -> Bool {
   })
 }
 
+pub fn counters_cover_bids(before: State, after: State) -> Bool {
+  after.offers.all_changes(before.offers, (_, was, now) => {
+    offer = opened(now) else return true
+    counter = offer.counter else return true
+    counter >= offer.bid or (opened(was)?.bid == offer.bid and opened(was)?.counter == counter)
+  })
+}
+
+// A counter stops being a limit once its offer has been withdrawn or declined.
+pub fn bids_stay_under_counters(before: State, after: State) -> Bool {
+  after.offers.all_changes(before.offers, (_, was, now) => {
+    (some(earlier), some(later)) = (opened(was), opened(now)) else return true
+    counter = earlier.counter else return true
+    is_new_bid = later.bid != earlier.bid or later.counter is none
+    earlier.status is not :open or not is_new_bid or later.bid <= counter
+  })
+}
+
 pub fn history_is_fixed(before: State, after: State) -> Bool {
   after.steps.all_old_rows(before.steps, _ => false)
 }

@@ -150,6 +150,18 @@ pub State is saved_state.Stored {
     )
     proved require builder_answers
 
+    counters_cover_bids = tx.keeps_rule(
+      "a counter isn't below the winery's offer",
+      rules.counters_cover_bids(before, after),
+    )
+    proved require counters_cover_bids
+
+    bids_stay_under_counters = tx.keeps_rule(
+      "a winery's next offer isn't above the counter",
+      rules.bids_stay_under_counters(before, after),
+    )
+    proved require bids_stay_under_counters
+
     sales_are_agreed = tx.keeps_rule(
       "a price is only accepted by the side that didn't name it",
       rules.sales_are_agreed(before, after, tx),

@@ -134,6 +134,27 @@ test "only the builder can counter or decline" {
     == "only the builder can counter or decline"
 }
 
+test "a counter isn't below the winery's offer" {
+  counter = each(2_999, 3_000)
+  broken = broken_rule(sample_state(), "sam", staff, current => {
+    put_offer(edit current, Offer { ..anns_offer(), counter })
+  })
+
+  expect broken == if counter < 3_000 { "a counter isn't below the winery's offer" } else { none }
+}
+
+test "a winery's next offer isn't above the counter" {
+  var before = sample_state()
+  (status, bid) = (each(OfferStatus.open, :withdrawn, :declined), each(4_000, 4_001))
+  put_offer(edit before, Offer { ..anns_offer(), counter: 4_000, status })
+  broken = broken_rule(before, "ann", 0, current => {
+    put_offer(edit current, Offer { ..anns_offer(), bid })
+  })
+
+  is_over = status is :open and bid > 4_000
+  expect broken == if is_over { "a winery's next offer isn't above the counter" } else { none }
+}
+
 // ## Sales
 
 // Sells tank 1 without any of the mutation's checks.
