@@ -36,6 +36,8 @@ The brief is silent on these. Each has the answer that the app gives today.
 - A counter can't be below the winery's offer, and the winery's next offer can't be above the counter.
 - A tank is only sold at a price that one side named and the other accepted.
 - Each tank is sold once, and a sale is never changed or undone.
+- Each move adds one line to its offer's history, with the time, the side that made it and the price
+  that then stood. Nothing else adds a line, and no line ever changes.
 
 ## Other rules
 - Only doorways and the ceiling are checked. Corners, stairs and floor space aren't.

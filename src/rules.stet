@@ -2,9 +2,10 @@
 // none for one that's being removed.
 import server/private_rows { Private }
 import server/saved_state { Tx }
+import ../share/bargaining { Side }
 import ../share/fit
 import ./roles { Role }
-import ./state { Measurements, Offer, Revisions, State, Tank }
+import ./state { Measurements, Offer, Revisions, State, Step, Tank }
 
 fn is_staff(tx: Tx) -> Bool { tx.role >= Role.staff.rank() }
 
@@ -133,10 +134,6 @@ pub fn bids_stay_under_counters(before: State, after: State) -> Bool {
   })
 }
 
-pub fn history_is_fixed(before: State, after: State) -> Bool {
-  after.steps.all_old_rows(before.steps, _ => false)
-}
-
 // ## Sales
 
 pub fn sales_are_agreed(before: State, after: State, tx: Tx) -> Bool {
@@ -180,4 +177,58 @@ pub fn tanks_sell_once(before: State, after: State) -> Bool {
 fn accepted(row: Private<Offer>?) -> Offer? {
   offer = try opened(row)
   if offer.status is :accepted { offer } else { none }
+}
+
+// ## History
+
+pub fn history_is_fixed(before: State, after: State) -> Bool {
+  after.steps.all_old_rows(before.steps, _ => false)
+}
+
+pub fn moves_are_recorded(before: State, after: State, tx: Tx) -> Bool {
+  after.offers.all_changes(before.offers, ((tank_id, winery_id), was, now) => {
+    offer = opened(now) else return true
+    key = (tank_id, winery_id, offer.revision)
+    step = opened(after.steps.get(key)) else return false
+    side: Side = if tx.user_id == winery_id { :winery } else { :builder }
+    offer.revision == (opened(was)?.revision else 0) + 1
+      and not before.steps.has(key)
+      and (step.at, step.side, step.price) == (tx.now, side, offer.counter else offer.bid)
+      and describes(step, opened(was), offer, measured(after, tank_id, winery_id))
+  })
+}
+
+// Whether the line's move is its side's to make, and is all that happened to the offer.
+fn describes(step: Step, was: Offer?, now: Offer, current: Measurements?) -> Bool {
+  if step.move is :offer {
+    return step.side is :winery
+      and now.status is :open
+      and now.counter is none
+      and now.approved == current
+  }
+
+  var expected = was else return false
+  if expected.status is not :open { return false }
+  expected.revision = now.revision
+  match (step.side, step.move) {
+    (:winery, :approve) => expected.approved = current else return false
+    (:winery, :withdraw) => expected.status = :withdrawn
+    (:builder, :counter) => expected.counter = now.counter else return false
+    (:builder, :decline) => expected.status = :declined
+    (_, :accept) => expected.status = :accepted
+    else => return false
+  }
+
+  now == expected
+}
+
+// A new line is the one for its offer's move, and by `wineries_make_offers`, only that winery and
+// staff can move.
+pub fn lines_are_moves(before: State, after: State) -> Bool {
+  after.steps.all_changes(before.steps, ((tank_id, winery_id, revision), _, now) => {
+    key = (tank_id, winery_id)
+    now?.owner == winery_id
+      and opened(after.offers.get(key))?.revision == revision
+      and opened(before.offers.get(key))?.revision != revision
+  })
 }

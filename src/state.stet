@@ -180,5 +180,15 @@ pub State is saved_state.Stored {
     history_is_fixed =
       tx.keeps_rule("an offer's history is never rewritten", rules.history_is_fixed(before, after))
     proved require history_is_fixed
+
+    moves_are_recorded = tx.keeps_rule(
+      "each move adds a true line to its offer's history",
+      rules.moves_are_recorded(before, after, tx),
+    )
+    proved require moves_are_recorded
+
+    lines_are_moves =
+      tx.keeps_rule("only a move adds a line to a history", rules.lines_are_moves(before, after))
+    proved require lines_are_moves
   }
 }

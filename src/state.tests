@@ -39,7 +39,7 @@ fn cellar_row(owner: Str, ceiling: Int, revision: Int) -> Private<SavedCellar> {
 fn anns_offer() -> Offer {
   revisions = Revisions { tank: 1, cellar: 1 }
   approved = Measurements { size: slim_tank().size, cellar: old_cellar(), revisions }
-  Offer { bid: 3_000, approved }
+  Offer { bid: 3_000, approved, revision: 1 }
 }
 
 fn first_step(price: Euros) -> Private<Step> {
@@ -48,6 +48,20 @@ fn first_step(price: Euros) -> Private<Step> {
 
 fn put_offer(edit current: State, offer: Offer) {
   current.offers.put(("1", "ann"), Private("ann", offer))
+}
+
+fn line_for(side: Side, move: Move, offer: Offer) -> Step {
+  Step { at: Moment.epoch(), side, move, price: offer.price(), note: "" }
+}
+
+// Saves the second state of Ann's offer, with a line of history.
+fn record(edit current: State, step: Step, offer: Offer) {
+  put_offer(edit current, Offer { ..offer, revision: 2 })
+  current.steps.put(("1", "ann", 2), Private("ann", step))
+}
+
+fn make_move(edit current: State, side: Side, move: Move, offer: Offer) {
+  record(edit current, line_for(side, move, offer), offer)
 }
 
 test "only staff can set someone else's name" {
@@ -102,8 +116,11 @@ test "each of a cellar's doorways has its own id" {
 
 test "only a winery can make, approve or withdraw its offer" {
   rule = "only a winery can make, approve or withdraw its offer"
-  offer = each(Offer { ..anns_offer(), bid: 3_500 }, Offer { ..anns_offer(), status: :withdrawn })
-  expect is_allowed("ann", current => put_offer(edit current, offer))
+  (move, offer) = each(
+    (Move.offer, Offer { ..anns_offer(), bid: 3_500 }),
+    (Move.withdraw, Offer { ..anns_offer(), status: :withdrawn }),
+  )
+  expect is_allowed("ann", current => make_move(edit current, :winery, move, offer))
   expect breaks(rule, "sam", staff, current => put_offer(edit current, offer))
   expect breaks(rule, "bo", current => put_offer(edit current, offer))
   expect breaks(rule, "ann", current => current.offers.put(("1", "ann"), Private("bo", offer)))
@@ -124,23 +141,19 @@ test "a winery only offers on a tank that's for sale and goes in" {
 
   is_approved = is_allowed("ann", current => {
     current.cellars.put("ann", cellar_row("ann", ceiling, 2))
-    put_offer(edit current, offer)
+    make_move(edit current, :winery, :approve, offer)
   })
 
   expect is_approved == (ceiling == 2_684)
 }
 
-test "an offer's history is never rewritten" {
-  rule = "an offer's history is never rewritten"
-  expect breaks(rule, "ann", current => current.steps.put(("1", "ann", 1), first_step(1)))
-  expect breaks(rule, "ann", current => current.steps.remove(("1", "ann", 1)))
-}
-
 test "only the builder can counter or decline" {
   rule = "only the builder can counter or decline"
-  offer =
-    each(Offer { ..anns_offer(), counter: 4_000 }, Offer { ..anns_offer(), status: :declined })
-  expect is_allowed("sam", staff, current => put_offer(edit current, offer))
+  (move, offer) = each(
+    (Move.counter, Offer { ..anns_offer(), counter: 4_000 }),
+    (Move.decline, Offer { ..anns_offer(), status: :declined }),
+  )
+  expect is_allowed("sam", staff, current => make_move(edit current, :builder, move, offer))
   expect breaks(rule, "ann", each(0, staff), current => put_offer(edit current, offer))
 
   var before = sample_state()
@@ -152,7 +165,7 @@ test "only the builder can counter or decline" {
 test "a counter isn't below the winery's offer" {
   counter = each(2_999, 3_000)
   broken = broken_rule(sample_state(), "sam", staff, current => {
-    put_offer(edit current, Offer { ..anns_offer(), counter })
+    make_move(edit current, :builder, :counter, Offer { ..anns_offer(), counter })
   })
 
   expect broken == if counter < 3_000 { "a counter isn't below the winery's offer" } else { none }
@@ -163,7 +176,7 @@ test "a winery's next offer isn't above the counter" {
   (status, bid) = (each(OfferStatus.open, :withdrawn, :declined), each(4_000, 4_001))
   put_offer(edit before, Offer { ..anns_offer(), counter: 4_000, status })
   broken = broken_rule(before, "ann", 0, current => {
-    put_offer(edit current, Offer { ..anns_offer(), bid })
+    make_move(edit current, :winery, :offer, Offer { ..anns_offer(), bid })
   })
 
   is_over = status is :open and bid > 4_000
@@ -173,9 +186,11 @@ test "a winery's next offer isn't above the counter" {
 // ## Sales
 
 // Sells tank 1 without any of the mutation's checks.
-fn force_sale(edit current: State, winery_id: Str, offer: Offer) {
+fn force_sale(edit current: State, winery_id: Str, offer: Offer, side: Side = :builder) {
   _ = current.tanks.update("1", tank => { tank.status = :sold_to(winery_id) })
-  current.offers.put(("1", winery_id), Private(winery_id, Offer { ..offer, status: :accepted }))
+  sale = Offer { ..offer, status: :accepted, revision: 2 }
+  current.offers.put(("1", winery_id), Private(winery_id, sale))
+  current.steps.put(("1", winery_id, 2), Private(winery_id, line_for(side, :accept, offer)))
 }
 
 test "a price is only accepted by the side that didn't name it" {
@@ -184,8 +199,10 @@ test "a price is only accepted by the side that didn't name it" {
   offer = Offer { ..anns_offer(), counter: each(none, some(4_000)) }
   put_offer(edit before, offer)
   by_builder = broken_rule(before, "sam", staff, current => force_sale(edit current, "ann", offer))
-  by_winery =
-    broken_rule(before, "ann", each(0, staff), current => force_sale(edit current, "ann", offer))
+  by_winery = broken_rule(before, "ann", each(0, staff), current => {
+    force_sale(edit current, "ann", offer, side: :winery)
+  })
+
   expect by_builder == if offer.counter is none { none } else { rule }
   expect by_winery == if offer.counter is none { rule } else { none }
 
@@ -224,4 +241,66 @@ test "each tank is sold once" {
     == "a tank that has left the board never changes"
   undone = Offer { ..anns_offer(), status: :withdrawn }
   expect broken_rule(before, "ann", 0, current => put_offer(edit current, undone)) == rule
+}
+
+// ## History
+
+test "an offer's history is never rewritten" {
+  rule = "an offer's history is never rewritten"
+  expect breaks(rule, "ann", current => current.steps.put(("1", "ann", 1), first_step(1)))
+  expect breaks(rule, "ann", current => current.steps.remove(("1", "ann", 1)))
+}
+
+test "each move adds a true line to its offer's history" {
+  rule = "each move adds a true line to its offer's history"
+  offer = Offer { ..anns_offer(), counter: 4_000 }
+  line = line_for(:builder, :counter, offer)
+  expect is_allowed("sam", staff, current => record(edit current, line, offer))
+
+  false_line = each(
+    Step { ..line, price: 3_000 },
+    Step { ..line, side: :winery },
+    Step { ..line, at: Moment.epoch() + 1s },
+    Step { ..line, move: each(Move.offer, :approve, :withdraw, :decline, :accept) },
+  )
+  expect breaks(rule, "sam", staff, current => record(edit current, false_line, offer))
+}
+
+test "a move can't go without a line, or skip one" {
+  rule = "each move adds a true line to its offer's history"
+  offer = Offer { ..anns_offer(), counter: 4_000, revision: each(1, 2, 3) }
+  expect breaks(rule, "sam", staff, current => {
+    put_offer(edit current, offer)
+    current.steps.put(("1", "ann", 3), Private("ann", line_for(:builder, :counter, offer)))
+  })
+}
+
+test "a line can't hide a second change, or be put down to the other side" {
+  rule = "each move adds a true line to its offer's history"
+  (side, move, offer) = each(
+    (Side.winery, Move.approve, Offer { ..anns_offer(), bid: 3_500 }),
+    (Side.winery, Move.withdraw, Offer { ..anns_offer(), bid: 3_500, status: :withdrawn }),
+    (Side.winery, Move.offer, Offer { ..anns_offer(), status: :withdrawn }),
+    (Side.builder, Move.decline, Offer { ..anns_offer(), status: :withdrawn }),
+  )
+  expect breaks(rule, "ann", current => make_move(edit current, side, move, offer))
+}
+
+test "only a move adds a line to a history" {
+  rule = "only a move adds a line to a history"
+  (user_id, role) = each(("ann", 0), ("bo", 0), ("sam", staff))
+  key = each(("1", "ann", 2), ("1", "ann", 0), ("gone", "ann", 1))
+  expect breaks(rule, user_id, role, current => current.steps.put(key, first_step(3_000)))
+
+  offer = Offer { ..anns_offer(), bid: 3_500 }
+  expect breaks(rule, "ann", current => {
+    make_move(edit current, :winery, :offer, offer)
+    current.steps.put(("1", "ann", 3), first_step(3_500))
+  })
+
+  // Bo could read a line that was saved as his.
+  expect breaks(rule, "ann", current => {
+    make_move(edit current, :winery, :offer, offer)
+    current.steps.put(("1", "ann", 2), Private("bo", line_for(:winery, :offer, offer)))
+  })
 }
