@@ -6,6 +6,7 @@ import server/private_rows { Private }
 import ../share/bargaining { Side }
 import ./deal { Deal }
 import ./roles { Role }
+import ./specs
 import ./state { SavedCellar, State, Step, Tank }
 
 pub fn is_staff(user: User) -> Bool { user.role >= Role.staff.rank() }
@@ -72,13 +73,21 @@ pub fn deal(db: State, user: User, tank_id: Str, winery_id: Str) -> Deal {
 
 // Staff get every offer, and a winery its own.
 pub fn deals(db: State, user: User) -> List<Deal> {
+  claim if succeeds {
+    every found in result {
+      found.standing() == specs.standing_in(db, found.tank_id, found.winery_id)
+    }
+  }
+
   keys = if is_staff(user) {
     db.offers.all().keys()
   } else {
     db.offers.all_with_key(it => it.winery, user.id).keys()
   }
 
-  keys.map(((tank_id, winery_id)) => deal(db, user, tank_id, winery_id))
+  var all = List<Deal>()
+  for (tank_id, winery_id) in keys { all.push(deal(db, user, tank_id, winery_id)) }
+  all
 }
 
 // The oldest comes first.

@@ -4,6 +4,7 @@ import ../share/bargaining { Move, Side, Standing }
 import ./access
 import ./account
 import ./deal { Deal }
+import ./specs
 import ./state { Measurements, Revisions, State }
 import ./tanks { Tank }
 
@@ -51,11 +52,17 @@ fn shown_step(saved: state.Step) -> Step {
 }
 
 export query one(user: User, db: State, tank_id: Text, winery_id: Text) -> Negotiation {
+  claim if succeeds { result.standing == specs.standing_in(db, tank_id, winery_id) }
+
   negotiation(db, user, tank_id, winery_id)
 }
 
 // This is none for staff. A winery gets one even before it has made an offer.
 export query mine(user: User, db: State, tank_id: Text) -> Negotiation? {
+  claim if succeeds and result is some(shown) {
+    shown.standing == specs.standing_in(db, tank_id, user.id)
+  }
+
   if access.is_staff(user) { none } else { negotiation(db, user, tank_id, user.id) }
 }
 
@@ -92,7 +99,17 @@ pub data Summary {
 
 // Those that wait for the caller come first, then the other open ones, and the latest within each.
 export query list(user: User, db: State) -> List<Summary> {
-  summaries = access.deals(db, user).filter_map(deal => summary(db, user, deal))
+  claim if succeeds {
+    every shown in result {
+      shown.standing == specs.standing_in(db, shown.tank_id, shown.winery_id)
+    }
+  }
+
+  var summaries = List<Summary>()
+  for deal in access.deals(db, user) {
+    if summary(db, user, deal) is some(shown) { summaries.push(shown) }
+  }
+
   summaries.sorted_by(
     it => (it.standing.turn() != it.side, not it.standing.is_open(), -it.moved_at.ms())
   )

@@ -5,6 +5,7 @@ import server/saved_state { Tx }
 import ../share/bargaining { Side }
 import ../share/fit
 import ./roles { Role }
+import ./specs
 import ./state { Measurements, Offer, Revisions, State, Step, Tank }
 
 fn is_staff(tx: Tx) -> Bool { tx.role >= Role.staff.rank() }
@@ -40,8 +41,8 @@ pub fn leaving_is_final(before: State, after: State) -> Bool {
 pub fn tanks_are_revised(before: State, after: State) -> Bool {
   after.tanks.all_changes(before.tanks, (_, was, now) => {
     (some(earlier), some(later)) = (was, now) else return true
-    later.revision > earlier.revision
-      or (later.revision == earlier.revision and later.listing.size == earlier.listing.size)
+    is_same = later.listing.size == earlier.listing.size
+    if is_same { later.revision == earlier.revision } else { later.revision > earlier.revision }
   })
 }
 
@@ -54,8 +55,8 @@ pub fn cellars_are_own(before: State, after: State, tx: Tx) -> Bool {
 pub fn cellars_are_revised(before: State, after: State) -> Bool {
   after.cellars.all_changes(before.cellars, (_, was, now) => {
     (some(earlier), some(later)) = (opened(was), opened(now)) else return true
-    later.revision > earlier.revision
-      or (later.revision == earlier.revision and later.cellar.measures_same_as(earlier.cellar))
+    is_same = later.cellar.measures_same_as(earlier.cellar)
+    if is_same { later.revision == earlier.revision } else { later.revision > earlier.revision }
   })
 }
 
@@ -114,6 +115,37 @@ pub fn offered_tanks_go_in(before: State, after: State) -> Bool {
       and measured(after, tank_id, winery_id) == offer.approved
       and fit.goes_in(offer.approved.size, offer.approved.cellar)
   })
+}
+
+// An approval is of the tank and the cellar as they are, or as they were at an earlier revision.
+pub fn approvals_are_real(before: State, after: State) -> Bool {
+  // At a start, `before` is empty.
+  if before.offers.size() == 0 { return all_approvals_are_real(after) }
+
+  after.offers.all_changes(before.offers, ((tank_id, winery_id), _, _) => {
+    is_approval_real(after, tank_id, winery_id)
+  })
+}
+
+fn all_approvals_are_real(db: State) -> Bool {
+  claim if result { specs.is_valid(db) }
+
+  for (tank_id, winery_id) in db.offers.all().keys() {
+    if not is_approval_real(db, tank_id, winery_id) { return false }
+  }
+
+  true
+}
+
+fn is_approval_real(db: State, tank_id: Text, winery_id: Text) -> Bool {
+  claim result == specs.has_real_approval(db, tank_id, winery_id)
+
+  approved = opened(db.offers.get((tank_id, winery_id)))?.approved else return true
+  current = measured(db, tank_id, winery_id) else return false
+  (then, latest) = (approved.revisions, current.revisions)
+  (then.tank < latest.tank or (then.tank == latest.tank and approved.size == current.size))
+    and (then.cellar < latest.cellar
+      or (then.cellar == latest.cellar and approved.cellar.measures_same_as(current.cellar)))
 }
 
 pub fn counters_cover_bids(before: State, after: State) -> Bool {

@@ -10,6 +10,7 @@ import ../share/listing { Listing }
 import ../share/measures { Euros, TankSize }
 import ./roles { Role }
 import ./rules
+import ./specs
 
 // A form shows the message that follows each `where`.
 pub type UserName = Text
@@ -17,10 +18,10 @@ pub type UserName = Text
 
 pub type TankStatus = listed | sold_to(winery_id: Text) | taken_off
 
-// `revision` goes up whenever the tank's size changes.
+// `revision` goes up just when the tank's size changes.
 pub data Tank { listing: Listing, revision: Int = 1, status: TankStatus = :listed }
 
-// `revision` goes up whenever a measurement changes.
+// `revision` goes up just when a measurement changes.
 pub data SavedCellar { cellar: Cellar, revision: Int }
 
 pub data Revisions { tank: Int, cellar: Int }
@@ -111,7 +112,7 @@ pub State is saved_state.Stored {
     proved require leaving_is_final
 
     tanks_are_revised = tx.keeps_rule(
-      "each change to a tank's size is counted",
+      "a tank's revision goes up just when its size changes",
       rules.tanks_are_revised(before, after),
     )
     proved require tanks_are_revised
@@ -121,7 +122,7 @@ pub State is saved_state.Stored {
     proved require cellars_are_own
 
     cellars_are_revised = tx.keeps_rule(
-      "each change to a cellar's measurements is counted",
+      "a cellar's revision goes up just when a measurement changes",
       rules.cellars_are_revised(before, after),
     )
     proved require cellars_are_revised
@@ -190,5 +191,23 @@ pub State is saved_state.Stored {
     lines_are_moves =
       tx.keeps_rule("only a move adds a line to a history", rules.lines_are_moves(before, after))
     proved require lines_are_moves
+
+    // These are about every offer, even those whose rows didn't change, so they're only proved.
+    if not tx.skips_proof {
+      proved require if specs.is_valid(before) {
+        specs.sends_back_just_when_remeasured(before, after)
+      }
+
+      proved require if specs.is_valid(before) { specs.sells_only_what_was_approved(before, after) }
+    }
+  }
+
+  // A start tests these too, on rows that another build saved.
+  fn invariants(before: State, after: State, edit checks: saved_state.Checks) {
+    checks.guard_rule(
+      "an approval is of real measurements",
+      rules.approvals_are_real(before, after),
+    )
+    proved require if specs.is_valid(before) and checks.have_passed() { specs.is_valid(after) }
   }
 }

@@ -85,9 +85,16 @@ test "a tank that has left the board never changes" {
   expect breaks(rule, "sam", staff, current => current.tanks.remove(each("1", "gone")))
 }
 
-test "each change to a tank's size is counted" {
-  rule = "each change to a tank's size is counted"
-  tank = each(Tank { listing: wide_tank() }, Tank { listing: slim_tank(), revision: 0 })
+test "a tank's revision goes up just when its size changes" {
+  rule = "a tank's revision goes up just when its size changes"
+  repriced = Listing { ..slim_tank(), name: "Slender", price: 4_000 }
+  expect is_allowed("sam", staff, current => current.tanks.put("1", Tank { listing: repriced }))
+
+  tank = each(
+    Tank { listing: wide_tank() },
+    Tank { listing: slim_tank(), revision: 0 },
+    Tank { listing: repriced, revision: 2 },
+  )
   expect breaks(rule, "sam", staff, current => current.tanks.put("1", tank))
 }
 
@@ -100,9 +107,9 @@ test "only a winery can change its cellar" {
   expect breaks(rule, "ann", current => current.cellars.remove("ann"))
 }
 
-test "each change to a cellar's measurements is counted" {
-  rule = "each change to a cellar's measurements is counted"
-  row = each(cellar_row("ann", 3_000, 1), cellar_row("ann", 2_900, 0))
+test "a cellar's revision goes up just when a measurement changes" {
+  rule = "a cellar's revision goes up just when a measurement changes"
+  row = each(cellar_row("ann", 3_000, 1), cellar_row("ann", 2_900, each(0, 2)))
   expect breaks(rule, "ann", current => current.cellars.put("ann", row))
 }
 
@@ -181,6 +188,26 @@ test "a winery's next offer isn't above the counter" {
 
   is_over = status is :open and bid > 4_000
   expect broken == if is_over { "a winery's next offer isn't above the counter" } else { none }
+}
+
+test "an approval is of real measurements" {
+  var approved = anns_offer().approved
+  match each("ahead", "another tank", "another cellar", "earlier") {
+    "ahead" =>
+      approved.revisions = each(Revisions { tank: 2, cellar: 1 }, Revisions { tank: 1, cellar: 2 })
+    "another tank" => approved.size = wide_tank().size
+    "another cellar" => approved.cellar.ceiling = 3_000
+    else => approved = Measurements {
+      size: wide_tank().size,
+      cellar: old_cellar(ceiling: 3_000),
+      revisions: Revisions { tank: 0, cellar: 0 },
+    }
+  }
+
+  before = each(State {}, sample_state())  // A start, or a change.
+  var after = sample_state()
+  put_offer(edit after, Offer { ..anns_offer(), approved })
+  expect rules.approvals_are_real(before, after) == (approved.revisions.tank == 0)
 }
 
 // ## Sales

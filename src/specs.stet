@@ -1,0 +1,97 @@
+// The rules of NOTES.md, said of all the saved rows. Only proofs read these. They check the code in
+// deal.stet, moves.stet and rules.stet, so keep them apart from it.
+import server/private_rows { Private }
+import ../share/bargaining { Standing }
+import ./deal { Deal }
+import ./state { Offer, SavedCellar, State, Step }
+
+spec fn inside<T: Copy + Owned>(row: Private<T>?) -> T? {
+  stored = try row
+  stored.read(private_rows.read_as(stored.owner))
+}
+
+pub spec fn offer_in(db: State, tank_id: Text, winery_id: Text) -> Offer? {
+  inside(db.offers.row((tank_id, winery_id)))
+}
+
+pub spec fn cellar_in(db: State, winery_id: Text) -> SavedCellar? {
+  inside(db.cellars.row(winery_id))
+}
+
+// What both sides are shown.
+pub spec fn standing_in(db: State, tank_id: Text, winery_id: Text) -> Standing {
+  tank = db.tanks.row(tank_id) else return :no_offer
+  (cellar, offer) = (cellar_in(db, winery_id), offer_in(db, tank_id, winery_id))
+  Deal { tank_id, winery_id, side: :winery, tank, cellar, offer }.standing()
+}
+
+// ## What's always true of the rows
+
+pub spec fn is_valid(db: State) -> Bool {
+  every tank_id: Text {
+    every winery_id: Text { has_real_approval(db, tank_id, winery_id) }
+  }
+}
+
+pub spec fn has_real_approval(db: State, tank_id: Text, winery_id: Text) -> Bool {
+  approved = offer_in(db, tank_id, winery_id)?.approved else return true
+  tank = db.tanks.row(tank_id) else return false
+  saved = cellar_in(db, winery_id) else return false
+  approved.revisions.tank <= tank.revision
+    and approved.revisions.cellar <= saved.revision
+    and (approved.revisions.tank < tank.revision or approved.size == tank.listing.size)
+    and (approved.revisions.cellar < saved.revision
+      or approved.cellar.measures_same_as(saved.cellar))
+}
+
+pub proof fn new_state_is_valid() { claim is_valid(State {}) }
+
+// ## Sending an offer back
+
+// Every change keeps to this. So an open offer is shown as sent back just when a measurement has
+// changed since its winery last approved it, even if that was then changed back.
+pub spec fn sends_back_just_when_remeasured(before: State, after: State) -> Bool {
+  every tank_id: Text {
+    every winery_id: Text {
+      (standing_in(after, tank_id, winery_id) is :sent_back)
+        == (is_open(after, tank_id, winery_id)
+          and not gets_approved(before, after, tank_id, winery_id)
+          and (standing_in(before, tank_id, winery_id) is :sent_back
+            or gets_remeasured(before, after, tank_id, winery_id)))
+    }
+  }
+}
+
+pub spec fn is_open(db: State, tank_id: Text, winery_id: Text) -> Bool {
+  offer_in(db, tank_id, winery_id)?.status == :open and db.tanks.row(tank_id)?.status == :listed
+}
+
+// A winery approves by saying so, or by naming a price.
+spec fn gets_approved(before: State, after: State, tank_id: Text, winery_id: Text) -> Bool {
+  offer = offer_in(after, tank_id, winery_id) else return false
+  key = (tank_id, winery_id, offer.revision)
+  offer_in(before, tank_id, winery_id)?.revision != offer.revision
+    and inside(after.steps.row(key))?.move is some(:offer | :approve)
+}
+
+spec fn gets_remeasured(before: State, after: State, tank_id: Text, winery_id: Text) -> Bool {
+  (some(was), some(now)) =
+    (cellar_in(before, winery_id), cellar_in(after, winery_id)) else return false
+  before.tanks.row(tank_id)?.listing.size != after.tanks.row(tank_id)?.listing.size
+    or not now.cellar.measures_same_as(was.cellar)
+}
+
+// The harm to rule out is a sale on figures that the winery never saw.
+pub spec fn sells_only_what_was_approved(before: State, after: State) -> Bool {
+  every tank_id: Text {
+    every winery_id: Text {
+      if before.tanks.row(tank_id)?.status != :sold_to(winery_id)
+          and after.tanks.row(tank_id)?.status == :sold_to(winery_id) {
+        offer_in(before, tank_id, winery_id) is some(offer)
+          and after.tanks.row(tank_id)?.listing.size == offer.approved.size
+          and cellar_in(after, winery_id) is some(saved)
+          and saved.cellar.measures_same_as(offer.approved.cellar)
+      }
+    }
+  }
+}
