@@ -61,6 +61,12 @@ pub fn Deal.refusal(self, move: Move) -> Str? {
   if fit.goes_in(now.size, now.cellar) { none } else { "This tank won't go into the cellar." }
 }
 
+pub fn Deal.moves(self) -> List<Move> {
+  claim every move: Move { result.has(move) == (@refusal(move) is none) }
+
+  Move.all.filter(move => @refusal(move) is none)
+}
+
 pub fn Deal.check_allows(self, move: Move) {
   if wrong_side(@side, move) is some(reason) { fail calls.forbidden(reason) }
   if @refusal(move) is some(reason) { fail calls.invalid(reason) }

@@ -52,18 +52,36 @@ fn shown_step(saved: state.Step) -> Step {
 }
 
 export query one(user: User, db: State, tank_id: Text, winery_id: Text) -> Negotiation {
-  claim if succeeds { result.standing == specs.standing_in(db, tank_id, winery_id) }
+  claim if succeeds { is_true_of(result, db, user, tank_id, winery_id) }
+  claim if fails {
+    every move: Move { not specs.may_move(db, user, tank_id, winery_id, move) }
+  }
 
   negotiation(db, user, tank_id, winery_id)
 }
 
 // This is none for staff. A winery gets one even before it has made an offer.
 export query mine(user: User, db: State, tank_id: Text) -> Negotiation? {
-  claim if succeeds and result is some(shown) {
-    shown.standing == specs.standing_in(db, tank_id, user.id)
-  }
+  claim if succeeds and result is some(shown) { is_true_of(shown, db, user, tank_id, user.id) }
 
   if access.is_staff(user) { none } else { negotiation(db, user, tank_id, user.id) }
+}
+
+// The page has a button for each of `moves`, and sends `terms` back with it.
+spec fn is_true_of(
+  shown: Negotiation,
+  db: State,
+  user: User,
+  tank_id: Text,
+  winery_id: Text,
+) -> Bool {
+  shown.standing == specs.standing_in(db, tank_id, winery_id)
+    and shown.price == specs.offer_in(db, tank_id, winery_id).map(it => it.counter else it.bid)
+    and (shown.terms.tank.id, shown.terms.winery_id) == (tank_id, winery_id)
+    and every move: Move {
+      shown.moves.has(move) == specs.may_move(db, user, tank_id, winery_id, move)
+    }
+    and (shown.moves.is_empty() or specs.is_up_to_date(db, shown.terms))
 }
 
 fn negotiation(db: State, user: User, tank_id: Str, winery_id: Str) -> Negotiation {
@@ -78,7 +96,7 @@ fn negotiation(db: State, user: User, tank_id: Str, winery_id: Str) -> Negotiati
     measurements: measurements_for(deal),
     are_current: shows_current(deal),
     approved: deal.offer?.approved,
-    moves: Move.all.filter(move => deal.refusal(move) is none),
+    moves: deal.moves(),
     steps: access.steps(db, user, deal).map(shown_step),
   }
 }

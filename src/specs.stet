@@ -1,11 +1,15 @@
 // The rules of NOTES.md, said of all the saved rows. Only proofs read these. They check the code in
 // deal.stet, moves.stet and rules.stet, so keep them apart from it.
+import server/backend { User }
 import server/private_rows { Private }
-import ../share/bargaining { Standing }
+import ../share/bargaining { Move, Standing }
+import ../share/fit
 import ./deal { Deal }
-import ./state { Offer, SavedCellar, State, Step }
+import ./offers { Terms }
+import ./roles { Role }
+import ./state { Offer, Revisions, SavedCellar, State, Step }
 
-spec fn inside<T: Copy + Owned>(row: Private<T>?) -> T? {
+pub spec fn inside<T: Copy + Owned>(row: Private<T>?) -> T? {
   stored = try row
   stored.read(private_rows.read_as(stored.owner))
 }
@@ -62,7 +66,7 @@ pub spec fn sends_back_just_when_remeasured(before: State, after: State) -> Bool
   }
 }
 
-pub spec fn is_open(db: State, tank_id: Text, winery_id: Text) -> Bool {
+spec fn is_open(db: State, tank_id: Text, winery_id: Text) -> Bool {
   offer_in(db, tank_id, winery_id)?.status == :open and db.tanks.row(tank_id)?.status == :listed
 }
 
@@ -94,4 +98,42 @@ pub spec fn sells_only_what_was_approved(before: State, after: State) -> Bool {
       }
     }
   }
+}
+
+// ## Moves
+
+pub spec fn may_move(db: State, user: User, tank_id: Text, winery_id: Text, move: Move) -> Bool {
+  tank = db.tanks.row(tank_id) else return false
+  offer = offer_in(db, tank_id, winery_id)
+  is_staff = user.role >= Role.staff.rank()
+  (is_winery, is_builder) = (user.id == winery_id, is_staff and user.id != winery_id)
+  passes = cellar_in(db, winery_id) is some(saved) and fit.goes_in(tank.listing.size, saved.cellar)
+  has_open_offer = is_open(db, tank_id, winery_id)
+  is_sent_back = standing_in(db, tank_id, winery_id) is :sent_back
+
+  match move {
+    :offer => is_winery
+      and (offer is not none or not is_staff)
+      and tank.status is :listed
+      and offer?.status != :accepted
+      and passes
+    :approve => is_winery and has_open_offer and is_sent_back and passes
+    :withdraw => is_winery and has_open_offer
+    :counter | :decline => is_builder and has_open_offer
+    :accept => has_open_offer
+      and not is_sent_back
+      and passes
+      and if offer?.counter is none { is_builder } else { is_winery }
+  }
+}
+
+// Whether a screen shows the listing, the measurements and the offer as they are now.
+pub spec fn is_up_to_date(db: State, terms: Terms) -> Bool {
+  tank = db.tanks.row(terms.tank.id) else return false
+  revisions =
+    cellar_in(db, terms.winery_id).map(it => Revisions { tank: tank.revision, cellar: it.revision })
+  terms.tank.listing == tank.listing
+    and terms.tank.availability is :for_sale
+    and terms.revisions == revisions
+    and terms.offer_revision == offer_in(db, terms.tank.id, terms.winery_id)?.revision
 }

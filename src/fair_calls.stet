@@ -1,0 +1,108 @@
+// `State.rules` would hold if every call were refused. So this proves that a call is accepted just
+// when NOTES.md allows it, and saves what was sent. Nothing runs this code. The claims aren't on
+// the mutations themselves, since the proofs of the rules have to look inside those.
+import calls { Edit, Seen }
+import server/backend { Staff, Tx, User }
+import ../share/bargaining { Move, Note }
+import ../share/cellar { Cellar }
+import ../share/listing { Listing }
+import ../share/measures { Euros }
+import ./cellars
+import ./moves
+import ./offers { Terms }
+import ./roles { Role }
+import ./specs { cellar_in, inside, is_up_to_date, may_move, offer_in }
+import ./state { State }
+import ./tanks
+
+// ## Moves
+
+// Only an offer and a counter use the price and the note.
+pub data MoveCall { move: Move, seen: Seen<Terms>, price: Euros, note: Note }
+
+pub fn MoveCall.send(self, user: User, edit db: State, edit tx: Tx) {
+  spec terms = @seen.value
+  claim succeeds
+    == (may_move(old db, user, terms.tank.id, terms.winery_id, @move)
+      and is_up_to_date(old db, terms)
+      and has_fair_price(old db, self)
+      and not (@move is :accept and (old tx).members.get(terms.winery_id)?.disabled == true))
+  claim if succeeds { was_made(old db, db, self) }
+
+  match @move {
+    :offer => moves.make_offer(user, edit db, edit tx, @seen, @price, note: @note)
+    :approve => moves.approve(user, edit db, edit tx, @seen)
+    :withdraw => moves.withdraw(user, edit db, edit tx, @seen)
+    :counter => moves.counter(user, edit db, edit tx, @seen, @price, note: @note)
+    :decline => moves.decline(user, edit db, edit tx, @seen)
+    :accept => moves.accept(user, edit db, edit tx, @seen)
+  }
+}
+
+spec fn has_fair_price(db: State, call: MoveCall) -> Bool {
+  offer = offer_in(db, call.seen.value.tank.id, call.seen.value.winery_id) else return true
+  match (call.move, offer.status, offer.counter) {
+    (:offer, :open, some(counter)) => call.price <= counter
+    (:counter, _, _) => call.price >= offer.bid
+    else => true
+  }
+}
+
+// Whether the offer has one more line of history, which has what was sent. By
+// `rules.moves_are_recorded`, the offer has then changed as that line says.
+spec fn was_made(before: State, after: State, call: MoveCall) -> Bool {
+  (tank_id, winery_id) = (call.seen.value.tank.id, call.seen.value.winery_id)
+  offer = offer_in(after, tank_id, winery_id) else return false
+  step = inside(after.steps.row((tank_id, winery_id, offer.revision))) else return false
+  offer.revision == (offer_in(before, tank_id, winery_id)?.revision else 0) + 1
+    and step.move == call.move
+    and if call.move is :offer | :counter { step.price == call.price and step.note == call.note }
+}
+
+// ## Measurements
+
+// `change.over` gives what was typed, or fails if the form was out of date.
+pub fn a_cellar_is_saved_as_typed(
+  user: User,
+  edit db: State,
+  change: Edit<Cellar?>,
+) -> ProofOnly<Bool> fails nothing {
+  claim result
+
+  typed = change.over(cellars.mine(user, db)) catch _ { none }
+  is_allowed = user.role < Role.staff.rank() and typed?.has_distinct_ids() == true
+  _ = cellars.save(user, edit db, change) catch _ { return proof_only(not is_allowed) }
+  proof_only(is_allowed and cellar_in(db, user.id)?.cellar == typed)
+}
+
+pub fn a_tank_is_listed_as_typed(
+  staff: Staff,
+  edit db: State,
+  edit tx: Tx,
+  listing: Listing,
+) -> Bool fails nothing {
+  claim result
+
+  id = tanks.add(staff, edit db, edit tx, listing) catch _ { return false }
+  tank = db.tanks.get(id)
+  tank?.listing == listing and tank?.status == :listed
+}
+
+pub fn a_tank_is_saved_as_typed(
+  staff: Staff,
+  edit db: State,
+  edit tx: Tx,
+  id: Text,
+  change: Edit<Listing>,
+) -> ProofOnly<Bool> fails nothing {
+  claim result
+
+  tank = db.tanks.get(id) else return proof_only(true)
+  typed: Listing? = change.over(tank.listing) catch _ { none }
+  is_allowed = tank.status is :listed and typed is not none
+  _ = tanks.update(staff, edit db, edit tx, id, change) catch _ {
+    return proof_only(not is_allowed)
+  }
+
+  proof_only(is_allowed and db.tanks.row(id)?.listing == typed)
+}
