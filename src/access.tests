@@ -1,8 +1,9 @@
-import calls { Seen }
+import calls { Edit, Seen }
 import server/access_test { Customer }
 import server/scenarios { TestClient, anonymous }
 import server/two_worlds
 import ./account { joined, signed_in }
+import ./cellars
 import ./fixtures {
   Market, cellar_of, door, list_tank, measure, offer_on, old_cellar, open_market, slim_tank,
   winery_with_cellar,
@@ -11,6 +12,7 @@ import ./main { play }
 import ./moves
 import ./offers
 import ./people { invited }
+import ./tanks
 
 // This fails if a user can see or change what's another's, or use what's only for staff. It finds
 // each export by itself. What every winery is meant to share is listed here.
@@ -29,7 +31,8 @@ test "each route keeps users apart" with scenarios {
 }
 
 // The test above lets a `:shared` route send anything. The next ones play a scene twice, changing
-// only a secret, and fail if any route then sends an outsider something different.
+// only a secret, and fail if any route then sends an outsider something different. Bo is invited,
+// since that shows two_worlds how to call reset/set_password.
 test "only staff can tell what a member's email address is" with scenarios {
   set_time_limit(5m)
   two_worlds.run(play, worlds => {
@@ -48,12 +51,14 @@ test "only staff can tell what a member's email address is" with scenarios {
 test "a winery can't tell that another has made an offer, or been countered" with scenarios {
   set_time_limit(5m)
   two_worlds.run(play, worlds => {
-    (market, bo) = (open_market(), joined("bo"))
+    (market, (bo, _)) = (open_market(), invited("bo"))
     _ = worlds.secretly(owner: market.ann, outsiders: [bo, anonymous()], () => {
       market.offer(market.ann, 3_000)
       market.builder.post_call(Server.moves.counter(market.seen_by(market.builder), 4_000))
     })
 
+    // If ids were counted, the next tank's would give the offer away.
+    _ = list_tank(market.builder, slim_tank())
     _ = bo.post_call(Server.offers.one(market.tank_id, market.ann_id))
     try_every_move(bo, market.tank_id)
   })
@@ -62,7 +67,8 @@ test "a winery can't tell that another has made an offer, or been countered" wit
 test "a winery can't tell who bought a tank, or for how much" with scenarios {
   set_time_limit(5m)
   two_worlds.run(play, worlds => {
-    (market, bo, cy) = (open_market(), winery_with_cellar("bo"), winery_with_cellar("cy"))
+    (market, (bo, _), cy) = (open_market(), invited("bo"), winery_with_cellar("cy"))
+    measure(bo, old_cellar())
     for (winery, price) in [(copy market.ann, 3_000), (copy bo, 3_100), (copy cy, 3_200)] {
       market.offer(winery, price)
     }
@@ -75,6 +81,53 @@ test "a winery can't tell who bought a tank, or for how much" with scenarios {
       () => market.builder.post_call(Server.moves.accept(cys)),
     )
     try_every_move(bo, market.tank_id)
+  })
+}
+
+// One ceiling lets the tank in and the other doesn't, so Ann's offer fares differently too.
+test "a winery can't tell how another's cellar measures" with scenarios {
+  set_time_limit(5m)
+  two_worlds.run(play, worlds => {
+    (market, (bo, _)) = (open_market(), invited("bo"))
+    market.offer(market.ann, 3_000)
+    (roomy, cramped) = (old_cellar(ceiling: 3_100), cellar_of([door("Hatch", 700, 900)], 2_000))
+    saved = some(old_cellar())
+    _ = worlds.secretly_either(
+      owner: market.ann,
+      outsiders: [bo, anonymous()],
+      () => market.ann.post_call(Server.cellars.save(Edit.of(saved, some(copy roomy)))),
+      () => market.ann.post_call(Server.cellars.save(Edit.of(saved, some(copy cramped)))),
+    )
+
+    // Bo guesses her measurements, in case a refusal confirms them.
+    _ = bo.post_call(Server.cellars.save(Edit.of(some(cramped), saved)))
+    _ = bo.post_call(Server.offers.one(market.tank_id, market.ann_id))
+    try_every_move(bo, market.tank_id)
+  })
+}
+
+test "staff can't tell that a winery has remeasured, once its offers have ended" with scenarios {
+  set_time_limit(5m)
+  two_worlds.run(play, worlds => {
+    (builder, (ann, _)) = (signed_in("admin"), invited("ann"))
+
+    // One is sold and one declined. The others are taken off the board, and withdrawn.
+    gone = set_up_offers(builder, ann, "ann")
+    builder.send(Server.tanks.take_off(Seen.of(gone.shown_to(builder).terms.tank)))
+    market = Market { ..gone, tank_id: list_tank(builder, slim_tank()) }
+    market.offer(ann, 3_000)
+    ann.send(Server.moves.withdraw(market.seen_by(ann)))
+
+    seen = market.seen_by(builder)
+    lower = Edit.of(ann.send(Server.cellars.mine()), some(old_cellar(ceiling: 2_000)))
+    _ = worlds.secretly(
+      owner: ann,
+      outsiders: [builder],
+      () => ann.post_call(Server.cellars.save(lower)),
+    )
+    _ = builder.post_call(Server.offers.one(gone.tank_id, gone.ann_id))
+    _ = builder.post_call(Server.moves.counter(seen, 4_000))
+    _ = builder.post_call(Server.moves.accept(seen))
   })
 }
 
@@ -105,7 +158,7 @@ fn set_up_users(name: Str) -> Customer {
   number = access_test.names.find(name) else 0
   ((clerk, _), (leaver, leaver_id)) =
     (invited("clerk-{number}", :staff), invited("left-{number}", :staff))
-  set_up_offers(admin, user, name)
+  _ = set_up_offers(admin, user, name)
   Customer {
     people: [user],
     staff: [copy admin, copy clerk],  // They may see every user's data.
@@ -119,8 +172,8 @@ fn set_up_users(name: Str) -> Customer {
   }
 }
 
-// Makes each kind of move once, and leaves an offer open.
-fn set_up_offers(builder: TestClient, winery: TestClient, name: Str) {
+// Makes each kind of move once, and returns an offer that it leaves open.
+fn set_up_offers(builder: TestClient, winery: TestClient, name: Str) -> Market {
   tank_id = list_tank(builder, slim_tank())
   measure(winery, cellar_of([door("{name}'s gate", 3_000, 3_000)], 4_000))
   first = Market {
@@ -144,4 +197,5 @@ fn set_up_offers(builder: TestClient, winery: TestClient, name: Str) {
   third.offer(winery, 1_000)
   builder.send(Server.moves.decline(third.seen_by(builder)))
   second.counter(4_000)
+  second
 }
