@@ -6,7 +6,6 @@ import server/private_rows { Private }
 import ../share/bargaining { Side }
 import ./deal { Deal }
 import ./roles { Role }
-import ./specs
 import ./state { SavedCellar, State, Step, Tank }
 
 pub fn is_staff(user: User) -> Bool { user.role >= Role.staff.rank() }
@@ -28,7 +27,7 @@ pub fn open<T>(user: User, row: Private<T>) -> read T? {
 
 // The newest comes first. A winery's board has just the tanks that are for sale.
 pub fn tanks(db: State, user: User) -> List<(Text, Tank)> {
-  db.tanks.all().reversed().to_list().filter(((_, row)) => row.status is :listed or is_staff(user))
+  db.tanks.all().to_list().filter(((_, row)) => row.status is :listed or is_staff(user)).reversed()
 }
 
 // Anyone who is signed in may open a tank, so that an old link says what became of it.
@@ -71,28 +70,19 @@ pub fn deal(db: State, user: User, tank_id: Str, winery_id: Str) -> Deal {
   }
 }
 
-// Staff get every offer, and a winery its own.
-pub fn deals(db: State, user: User) -> List<Deal> {
-  claim if succeeds {
-    every found in result {
-      found.standing() == specs.standing_in(db, found.tank_id, found.winery_id)
-    }
-  }
-
-  keys = if is_staff(user) {
+// Each is a tank and a winery. Staff get every offer, and a winery its own.
+pub fn offer_keys(db: State, user: User) -> List<(Text, Text)> {
+  if is_staff(user) {
     db.offers.all().keys()
   } else {
     db.offers.all_with_key(it => it.winery, user.id).keys()
   }
-
-  var all = List<Deal>()
-  for (tank_id, winery_id) in keys { all.push(deal(db, user, tank_id, winery_id)) }
-  all
 }
 
 // The oldest comes first.
 pub fn steps(db: State, user: User, about: Deal) -> List<Step> {
-  db.steps.all().under((about.tank_id, about.winery_id)).values().filter_map(row => open(user, row))
+  rows = db.steps.all().under((about.tank_id, about.winery_id)).to_list()
+  rows.filter_map(((_, row)) => open(user, row))
 }
 
 pub fn last_step(db: State, user: User, about: Deal) -> Step? {

@@ -123,30 +123,54 @@ export query list(user: User, db: State) -> List<Summary> {
     }
   }
 
-  var summaries = List<Summary>()
-  for deal in access.deals(db, user) {
-    if summary(db, user, deal) is some(shown) { summaries.push(shown) }
-  }
-
-  summaries.sorted_by(
-    it => (it.standing.turn() != it.side, not it.standing.is_open(), -it.moved_at.ms())
-  )
+  summaries(db, user, access.offer_keys(db, user))
+    .sorted_by(it => (it.standing.turn() != it.side, not it.standing.is_open(), -it.moved_at.ms()))
 }
 
 export query waiting_count(user: User, db: State) -> Int {
-  access.deals(db, user).count(deal => deal.standing().turn() == deal.side)
+  claim if succeeds {
+    result == access.offer_keys(db, user).count(key => specs.waits_for(db, user, key.0, key.1))
+  }
+
+  claim if specs.is_valid(db) { succeeds }
+
+  var count = 0
+  for (tank_id, winery_id) in access.offer_keys(db, user) {
+    deal = access.deal(db, user, tank_id, winery_id)
+    if deal.standing().turn() == deal.side { count += 1 }
+  }
+
+  count
 }
 
-fn summary(db: State, user: User, deal: Deal) -> Summary? {
+pub fn summaries(db: State, user: User, keys: [(Text, Text)]) -> List<Summary> {
+  claim if succeeds { result.size == keys.size }
+  claim if succeeds {
+    every i in 0..keys.size {
+      summary(db, user, keys[i].0, keys[i].1) returns shown and identical(result[i], shown)
+    }
+  }
+
+  claim if fails {
+    any key in keys { summary(db, user, key.0, key.1) fails _ }
+  }
+
+  var all = List<Summary>()
+  for (tank_id, winery_id) in keys { all.push(summary(db, user, tank_id, winery_id)) }
+  all
+}
+
+pub fn summary(db: State, user: User, tank_id: Text, winery_id: Text) -> Summary {
+  deal = access.deal(db, user, tank_id, winery_id)
   Summary {
-    tank_id: deal.tank_id,
-    winery_id: deal.winery_id,
+    tank_id,
+    winery_id,
     tank: deal.tank.listing.name,
     winery: account.name_of(db, deal.winery_id),
     asking: deal.tank.listing.price,
-    price: try deal.offer?.price(),
+    price: deal.offer?.price() else panic("each key has an offer"),
     side: deal.side,
     standing: deal.standing(),
-    moved_at: try access.last_step(db, user, deal)?.at,
+    moved_at: access.last_step(db, user, deal)?.at else panic("each move has a line"),
   }
 }

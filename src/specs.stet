@@ -29,6 +29,11 @@ pub spec fn standing_in(db: State, tank_id: Text, winery_id: Text) -> Standing {
   Deal { tank_id, winery_id, side: :winery, tank, cellar, offer }.standing()
 }
 
+pub spec fn waits_for(db: State, user: User, tank_id: Text, winery_id: Text) -> Bool {
+  standing = standing_in(db, tank_id, winery_id)
+  if user.id == winery_id { standing is :countered | :sent_back } else { standing is :with_builder }
+}
+
 // ## What's always true of the rows
 
 pub spec fn is_valid(db: State) -> Bool {
