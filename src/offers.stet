@@ -82,6 +82,9 @@ spec fn is_true_of(
       shown.moves.has(move) == specs.may_move(db, user, tank_id, winery_id, move)
     }
     and (shown.moves.is_empty() or specs.is_up_to_date(db, shown.terms))
+    and shown.approved == specs.offer_in(db, tank_id, winery_id)?.approved
+    and shown.measurements == specs.measurements_shown(db, user, tank_id, winery_id)
+    and shown.terms.revisions == shown.measurements?.revisions
 }
 
 fn negotiation(db: State, user: User, tank_id: Str, winery_id: Str) -> Negotiation {

@@ -7,7 +7,7 @@ import ../share/fit
 import ./deal { Deal }
 import ./offers { Terms }
 import ./roles { Role }
-import ./state { Offer, Revisions, SavedCellar, State, Step }
+import ./state { Measurements, Offer, Revisions, SavedCellar, State, Step }
 
 pub spec fn inside<T: Copy + Owned>(row: Private<T>?) -> T? {
   stored = try row
@@ -22,11 +22,31 @@ pub spec fn cellar_in(db: State, winery_id: Text) -> SavedCellar? {
   inside(db.cellars.row(winery_id))
 }
 
-// What both sides are shown.
+// ## What each side is shown
+
+// This is the code's own answer, which `sends_back_just_when_remeasured` checks.
 pub spec fn standing_in(db: State, tank_id: Text, winery_id: Text) -> Standing {
   tank = db.tanks.row(tank_id) else return :no_offer
   (cellar, offer) = (cellar_in(db, winery_id), offer_in(db, tank_id, winery_id))
   Deal { tank_id, winery_id, side: :winery, tank, cellar, offer }.standing()
+}
+
+// A sale keeps the measurements that it was made on, and staff only follow a cellar while its offer
+// is open.
+pub spec fn measurements_shown(
+  db: State,
+  user: User,
+  tank_id: Text,
+  winery_id: Text,
+) -> Measurements? {
+  offer = offer_in(db, tank_id, winery_id)
+  if offer?.status == :accepted or (user.id != winery_id and not is_open(db, tank_id, winery_id)) {
+    return offer?.approved
+  }
+
+  (tank, saved) = (try db.tanks.row(tank_id), try cellar_in(db, winery_id))
+  revisions = Revisions { tank: tank.revision, cellar: saved.revision }
+  Measurements { size: tank.listing.size, cellar: saved.cellar, revisions }
 }
 
 pub spec fn waits_for(db: State, user: User, tank_id: Text, winery_id: Text) -> Bool {
