@@ -194,6 +194,7 @@ pub State is saved_state.Stored {
 
     // These are about every offer, even those whose rows didn't change, so they're only proved.
     if not tx.skips_proof {
+      proved require if specs.is_valid(before) { specs.is_valid(after) }
       proved require if specs.is_valid(before) {
         specs.sends_back_just_when_remeasured(before, after)
       }
