@@ -45,22 +45,20 @@ fn differences(was: Measurements, now: Measurements) -> List<Text> {
 }
 
 fn compare_doorways(edit lines: List<Text>, was: [Doorway], now: [Doorway]) {
-  claim lines.size >= old lines.size
-  claim if lines.size == old lines.size and every i in 0..was.size {
+  spec are_distinct = every i in 0..was.size {
     every j in 0..i { was[i].id != was[j].id }
-  } {
-    now.size == was.size and every i in 0..now.size {
-      now[i].width == was[i].width and now[i].height == was[i].height
-    }
+  }
+
+  claim lines.size >= old lines.size
+  claim if are_distinct and lines.size == old lines.size {
+    now.size == was.size and every i in 0..now.size { is_same_size(now[i], was[i]) }
   }
 
   for at, doorway in now {
     invariant lines.size >= old lines.size
     invariant if lines.size == old lines.size {
       every i in 0..at {
-        any j in 0..was.size {
-          was[j].id == now[i].id and was[j].width == now[i].width and was[j].height == now[i].height
-        }
+        any earlier in was { earlier.id == now[i].id and is_same_size(earlier, now[i]) }
       }
     }
 
@@ -83,16 +81,15 @@ fn compare_doorways(edit lines: List<Text>, was: [Doorway], now: [Doorway]) {
     if not new_ids.has(doorway.id) { lines.push("{doorway.name} was removed.") }
   }
 
-  prove if lines.size == old lines.size {
-    every id in new_ids { old_ids.has(id) }
-  }
-
+  // If nothing has been listed, no doorway was added or removed, so this compares the whole lists.
   prove if lines.size == old lines.size { old_ids.filter(id => new_ids.has(id)) == old_ids }
   prove if lines.size == old lines.size { new_ids.filter(id => old_ids.has(id)) == new_ids }
   if old_ids.filter(id => new_ids.has(id)) != new_ids.filter(id => old_ids.has(id)) {
     lines.push("The doorways are in another order.")
   }
 }
+
+spec fn is_same_size(a: Doorway, b: Doorway) -> Bool { a.width == b.width and a.height == b.height }
 
 fn compare(edit lines: List<Text>, what: Str, was: Int, now: Int) {
   if was != now { lines.push("{what}: {mm(was)} → {mm(now)}") }
