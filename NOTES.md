@@ -10,6 +10,8 @@ The brief is silent on these. Each has the answer that the app gives today.
   one that's wider than it's tall goes through like a wheel.
 - **Is capacity a measurement?** Yes, so correcting it sends offers back too.
 - **Does a winery's own change send its offers back?** Yes, since the brief says any measurement.
+- **Is the room above a diagonal rounded up or down?** Up, so that it adds up with the diagonal that's
+  shown. So 49.72 mm reads "only 50 mm to spare", and is marked as tight.
 - **Which units?** Whole millimeters, liters and euros.
 
 ## Rules that must always hold
@@ -45,7 +47,7 @@ The brief is silent on these. Each has the answer that the app gives today.
 - A cellar in which two doorways have the same id is refused. The page never sends one.
 - A tank can't be listed as holding more than a cylinder of its height and diameter would.
 - A tank that passes with under 50 mm to spare is marked as tight. A diagonal is shown rounded down
-  to a millimeter, so the room above it is rounded up, but both are compared exactly.
+  to a millimeter, but it and the room above it are compared exactly.
 - Adding or removing a doorway changes the measurements, and so does reordering doorways of
   different sizes. A new name, description or asking price doesn't.
 - A measurement that's changed and then changed back still needs approval.
