@@ -1,12 +1,13 @@
 // The tests behind `State.rules`. In each, `was` is none for a row that's being added, and `now` is
 // none for one that's being removed.
+import time
 import server/private_rows { Private }
 import server/saved_state { Tx }
 import ../share/bargaining { Side }
 import ../share/fit
 import ./roles { Role }
 import ./specs
-import ./state { Measurements, Offer, Revisions, State, Step, Tank }
+import ./state { Measurements, Offer, Revisions, State, Step, Tank, daily_limit }
 
 fn is_staff(tx: Tx) -> Bool { tx.role >= Role.staff.rank() }
 
@@ -262,5 +263,13 @@ pub fn lines_are_moves(before: State, after: State) -> Bool {
     now?.owner == winery_id
       and opened(after.offers.get(key))?.revision == revision
       and opened(before.offers.get(key))?.revision != revision
+  })
+}
+
+pub fn moves_are_limited(before: State, after: State) -> Bool {
+  after.steps.all_changes(before.steps, ((_, winery_id, _), _, now) => {
+    step = opened(now) else return true
+    step.move is not (:offer | :approve)
+      or after.steps.count_by(it => it.daily, (winery_id, time.date(step.at))) <= daily_limit
   })
 }

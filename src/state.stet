@@ -1,5 +1,6 @@
 // What the server saves, and the rules that it follows. Rows are held in memory, and each change is
 // synced to a log on disk before the reply is sent.
+import time
 import server/members
 import server/private_rows { Private }
 import server/saved_state
@@ -58,6 +59,21 @@ pub OfferIndexes is store.Indexes<(Text, Text), Private<Offer>> {
 // One line of an offer's history. `price` is the one that stood after it.
 pub data Step { at: Moment, side: Side, move: Move, price: Euros, note: Note }
 
+// A winery's offers and approvals, by the winery and the day in UTC. Each of its other moves needs
+// one of these first.
+pub data StepIndexes { daily: store.Index<(Text, time.Date)> }
+
+pub StepIndexes is store.Indexes<(Text, Text, Int), Private<Step>> {
+  fn add_keys(edit self, key: (Text, Text, Int), row: Private<Step>) {
+    (_, winery_id, _) = key
+    step = row.read_for_index(@daily)
+    if step.move is :offer | :approve { @daily.add((winery_id, time.date(step.at))) }
+  }
+}
+
+// Anyone can join, and each offer or approval is kept for good and may email all of the staff.
+pub const daily_limit = 200
+
 // Each private row is owned by its winery.
 pub type State {
   // By user id. A winery's account goes by the winery's name.
@@ -68,7 +84,8 @@ pub type State {
     store.Table(),
 
   // By tank, winery and the offer's revision.
-  pub steps: store.Table<(Text, Text, Int), Private<Step>> = store.Table(),
+  pub steps: store.Table<(Text, Text, Int), Private<Step>, store.InMemory, StepIndexes> =
+    store.Table(),
 }
 
 pub State is store.Tables
@@ -191,6 +208,12 @@ pub State is saved_state.Stored {
     lines_are_moves =
       tx.keeps_rule("only a move adds a line to a history", rules.lines_are_moves(before, after))
     proved require lines_are_moves
+
+    moves_are_limited = tx.keeps_rule(
+      "a winery's offers and approvals stay within the daily limit",
+      rules.moves_are_limited(before, after),
+    )
+    proved require moves_are_limited
 
     // These are about every offer, even those whose rows didn't change, so they're only proved.
     if not tx.skips_proof {

@@ -331,3 +331,23 @@ test "only a move adds a line to a history" {
     current.steps.put(("1", "ann", 2), Private("bo", line_for(:winery, :offer, offer)))
   })
 }
+
+test "a winery's offers and approvals stay within the daily limit" {
+  var before = sample_state()
+  (owner, at) = (each("ann", "bo"), Moment.epoch() + each(-1ms, 0s, 24h - 1ms, 24h))
+  (move, count) = (each(Move.offer, :approve, :withdraw, :counter), each(198, 199))
+  for revision in 0..count {
+    step = Step { at, side: :winery, move, price: 3_000, note: "" }
+    before.steps.insert(("gone", owner, revision), Private(owner, step))
+  }
+
+  // With her first offer, this may be her 201st.
+  broken = broken_rule(before, "ann", 0, current => {
+    make_move(edit current, :winery, each(Move.offer, :approve), anns_offer())
+  })
+
+  is_today = Moment.epoch() <= at < Moment.epoch() + 24h
+  is_over = owner == "ann" and is_today and move is :offer | :approve and count == 199
+  rule = "a winery's offers and approvals stay within the daily limit"
+  expect broken == if is_over { rule } else { none }
+}
