@@ -12,6 +12,8 @@ The brief is silent on these. Each has the answer that the app gives today.
 - **Does a winery's own change send its offers back?** Yes, since the brief says any measurement.
 - **Is the room above a diagonal rounded up or down?** Up, so that it adds up with the diagonal that's
   shown. So 49.72 mm reads "only 50 mm to spare", and is marked as tight.
+- **How much may one winery do in a day?** 200 offers and approvals in all, by the day in UTC. Each can
+  email all of the staff, and the limit is for each account, so someone with many addresses gets more.
 - **Which units?** Whole millimeters, liters and euros.
 
 ## Rules that must always hold
@@ -40,6 +42,8 @@ The brief is silent on these. Each has the answer that the app gives today.
 - Each tank is sold once, and a sale is never changed or undone.
 - Each move adds one line to its offer's history, with the time, the side that made it and the price
   that then stood. Nothing else adds a line, and no line ever changes.
+- A winery's offers and approvals stay within the daily limit. Accepting and withdrawing aren't
+  limited, and nor is the builder.
 
 ## Other rules
 - Only doorways and the ceiling are checked. Corners, stairs and floor space aren't.

@@ -1,7 +1,9 @@
 // Anyone can join, so what one winery can make the server keep and send has to be limited.
 import calls { Seen }
 import server/scenarios { checkpoint, wait }
-import ./fixtures { open_market }
+import ./fixtures {
+  Market, list_tank, measure, old_cellar, open_market, slim_tank, winery_with_cellar,
+}
 import ./main { play }
 import ./moves
 
@@ -25,5 +27,36 @@ test "a winery that offers and withdraws without end can't flood the staff or th
     wait(1m)
     expect since.outgoing_calls("MAIL admin@example.com").size == 200
     expect market.shown_to(market.builder).steps.size == 400
+  })
+}
+
+test "a winery can offer on 50 tanks and approve them all three times, and then waits a day" {
+  set_time_limit(2m)
+  play(() => {
+    first = open_market()
+    markets =
+      List.filled_by(50, _ => Market { ..first, tank_id: list_tank(first.builder, slim_tank()) })
+    for market in markets { market.offer(market.ann, 3_000) }
+    for ceiling in [2_910, 2_920, 2_930] {
+      measure(first.ann, old_cellar(ceiling: ceiling))
+      for market in markets { market.approve() }
+    }
+
+    // The limit doesn't stop a sale, a withdrawal or another winery.
+    markets[0].counter(4_000)
+    markets[0].accept(first.ann)
+    first.ann.send(Server.moves.withdraw(markets[1].seen_by(first.ann)))
+    first.offer(winery_with_cellar("bo"), 3_000)
+
+    measure(first.ann, old_cellar())
+    refusal = "You've reached today's limit on offers and approvals. Try again tomorrow."
+    expect markets[2].approve() fails e and e.message == refusal
+    expect first.offer(first.ann, 3_000) fails e and e.message == refusal
+
+    // A scene starts just after 09:00 UTC.
+    wait(14h)
+    expect markets[2].approve() fails e and e.message == refusal
+    wait(1h)
+    markets[2].approve()
   })
 }

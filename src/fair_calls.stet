@@ -2,6 +2,7 @@
 // when NOTES.md allows it, and saves what was sent. Nothing runs this code. The claims aren't on
 // the mutations themselves, since the proofs of the rules have to look inside those.
 import calls { Edit, Seen }
+import time
 import server/backend { Staff, Tx, User }
 import ../share/bargaining { Move, Note }
 import ../share/cellar { Cellar }
@@ -26,6 +27,7 @@ pub fn MoveCall.send(self, user: User, edit db: State, edit tx: Tx) {
     == (may_move(old db, user, terms.tank.id, terms.winery_id, @move)
       and is_up_to_date(old db, terms)
       and has_fair_price(old db, self)
+      and not (@move is :offer | :approve and made_on(old db, terms.winery_id, (old tx).now) >= 200)
       and not (@move is :accept and (old tx).members.get(terms.winery_id)?.disabled == true))
   claim if succeeds { was_made(old db, db, self) }
 
@@ -46,6 +48,11 @@ spec fn has_fair_price(db: State, call: MoveCall) -> Bool {
     (:counter, _, _) => call.price >= offer.bid
     else => true
   }
+}
+
+// How many offers and approvals the winery has made that day.
+spec fn made_on(db: State, winery_id: Text, now: Moment) -> Int {
+  db.steps.rows_with(it => it.daily, (winery_id, time.date(now))).size()
 }
 
 // Whether the offer has one more line of history, which has what was sent. By

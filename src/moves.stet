@@ -1,5 +1,6 @@
 // What a winery and the builder can do about an offer. deal.stet says when they may.
 import calls { Seen }
+import time
 import server/backend { Tx, User }
 import server/private_rows { Private }
 import ../share/bargaining { Move, Note }
@@ -8,7 +9,7 @@ import ./access
 import ./deal { Deal }
 import ./notices
 import ./offers { Terms }
-import ./state { Offer, State, Step, Tank }
+import ./state { Offer, State, Step, Tank, daily_limit }
 
 // This also replaces an earlier offer on the tank, and approves the measurements as they are now.
 export mutation make_offer(
@@ -20,6 +21,7 @@ export mutation make_offer(
   note: Note = "",
 ) {
   deal = begin(db, user, seen, :offer)
+  check_daily_limit(db, deal, tx.now)
   if deal.standing().is_open() and open_offer(deal).counter is some(asked) and price > asked {
     fail calls.invalid("That's more than the builder's counter.", field: "price")
   }
@@ -30,6 +32,7 @@ export mutation make_offer(
 
 export mutation approve(user: User, edit db: State, edit tx: Tx, seen: Seen<Terms>) {
   deal = begin(db, user, seen, :approve)
+  check_daily_limit(db, deal, tx.now)
   approved = deal.current() else panic("an offer needs a cellar")
   save(edit db, edit tx, deal, :approve, Offer { ..open_offer(deal), approved })
 }
@@ -81,6 +84,12 @@ fn begin(db: State, user: User, seen: Seen<Terms>, move: Move) -> Deal {
   deal.check_allows(move)
   seen.check_unchanged(offers.terms_of(deal))
   deal
+}
+
+fn check_daily_limit(db: State, deal: Deal, now: Moment) {
+  if db.steps.count_by(it => it.daily, (deal.winery_id, time.date(now))) >= daily_limit {
+    fail calls.invalid("You've reached today's limit on offers and approvals. Try again tomorrow.")
+  }
 }
 
 fn open_offer(deal: Deal) -> Offer { deal.offer else panic("this move needs an open offer") }

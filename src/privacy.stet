@@ -2,6 +2,7 @@
 // function makes one call in two stores that differ only in those, and compares the replies, or the
 // refusals. Nothing runs this code. Add a function here for each export that a winery can call.
 import calls { Edit }
+import time
 import server/backend { Tx, User }
 import server/private_rows { Private }
 import ../share/cellar { Cellar }
@@ -189,9 +190,21 @@ pub fn same_move(
   proved require look_alike(a, b, user) and identical(tx_a, tx_b)
   claim result
 
+  has_same_daily_count(a, b, user, time.date(tx_a.now))
   first = outcome(() => call.send(user, edit a, edit tx_a))
   second = outcome(() => call.send(user, edit b, edit tx_b))
+  prove identical(first, second)
   proof_only(identical(first, second) and look_alike(a, b, user))
+}
+
+fn has_same_daily_count(a: State, b: State, user: User, day: time.Date) {
+  proved require look_alike(a, b, user)
+  claim a.steps.count_by(it => it.daily, (user.id, day))
+    == b.steps.count_by(it => it.daily, (user.id, day))
+
+  in_a = a.steps.all_with_key(it => it.daily, (user.id, day)).keys()
+  in_b = b.steps.all_with_key(it => it.daily, (user.id, day)).keys()
+  proof same_members_sorted(in_a, in_b, (left, right) => left < right)
 }
 
 pub fn same_remeasuring(
