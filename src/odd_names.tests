@@ -1,9 +1,10 @@
 // Names are put into the app's own sentences and emails, and anyone can choose a winery's.
-import test_tabs { css }
-import server/scenarios { TestClient, anonymous, checkpoint, last_as_reply, wait }
+import test_tabs { BrowserTab, css }
+import unicode
+import server/scenarios { anonymous, checkpoint, last_as_reply, wait }
 import ../share/listing { Listing }
 import ./account { mailed_code, signed_in }
-import ./fixtures { Market, list_tank, measure, offer_on, old_cellar, slim_tank }
+import ./fixtures { Market, cellar_of, door, list_tank, measure, offer_on, old_cellar, slim_tank }
 import ./main { play }
 import ./people
 import ./reset
@@ -42,5 +43,73 @@ test "a winery's name can't turn the price around in the question before a sale"
     tab = market.builder.open_tab("/offers/{market.tank_id}/{market.ann_id}")
     tab.click("Accept €1,009")
     expect tab.is_visible("Sell Slim to Eve for €1,009?")
+  })
+}
+
+// Every character that Unicode says is a control, ends a line or sets the direction of text.
+fn unruly_chars() -> List<Char> {
+  var chars = List<Char>()
+  for property in ["Cc", "Zl", "Zp", "Bidi_Control"] {
+    ranges = unicode.property_ranges(property) else panic("Unicode has that property")
+    for range in ranges.chunks(2) {
+      for code in range[0]..=range[1] { chars.push(Char(code)) }
+    }
+  }
+
+  chars
+}
+
+const sentences = "dialog, .history p, .changes li, .verdict p"
+
+fn question_from(tab: BrowserTab, button: Str) -> List<Text> {
+  tab.click(button)
+  shown = tab.texts(css(sentences))
+  tab.click("Cancel")
+  shown
+}
+
+// Two lines of the email, three questions, three lines of history, two verdicts and four changes.
+const times_named = 14
+
+// Gives the winery, its tank and its doorways this name, and returns all that's then said of them.
+fn said_about(name: Str) -> List<Text> {
+  market = market_with(name, tank: name)
+  var said = mail_of_offer(market)
+  (offer_page, tank_page) = ("/offers/{market.tank_id}/{market.ann_id}", "/tanks/{market.tank_id}")
+  said += question_from(market.builder.open_tab(offer_page), "Accept €1,009")
+  said += question_from(market.builder.open_tab(tank_page), "Take off the board")
+  market.counter(2_000)
+  said += question_from(market.ann.open_tab(tank_page), "Accept €2,000")
+
+  // One doorway is resized, one is removed, and one that stops the tank is added.
+  measure(market.ann, cellar_of([door(name, 3_000, 3_000), door(name, 3_000, 3_000)], 2_900))
+  market.approve()
+  var cellar = cellar_of([door(name, 2_000, 2_000), door(name, 900, 900)], 2_900)
+  cellar.doorways[1].id = 7
+  measure(market.ann, cellar)
+  said + market.builder.open_tab(offer_page).texts(css(sentences))
+}
+
+test "no name brings a control, a line break or a change of direction into a sentence"
+    with test_tabs {
+  play(() => {
+    unruly = unruly_chars()
+    expect unruly.size == 79
+
+    // A doorway's name has room for 40 characters.
+    var name = "<"
+    for char in each(unruly.chunks(38).map(chunk => copy chunk)) { name.push_char(char) }
+    name.add(">")
+
+    with_name = said_about(name).filter(sentence => sentence.contains("<"))
+    expect with_name.filter(it => not it.contains(">") or it.chars.any(c => unruly.has(c))) == []
+    expect with_name.size == times_named
+  })
+}
+
+test "a name in any script is shown as it was typed" with test_tabs {
+  play(() => {
+    name = each("Château d'Été & Söhne", "יקב הגליל", "ワイナリー 👩\u{200d}🌾")
+    expect said_about(name).count(sentence => sentence.contains(name)) == times_named
   })
 }
