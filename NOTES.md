@@ -61,6 +61,8 @@ The brief is silent on these. Each has the answer that the app gives today.
   withdrawal or a decline. Offers don't expire, and don't reserve the tank.
 - Once the builder has countered, only the counter can be accepted. After a withdrawal or a decline,
   it no longer limits what the winery offers.
+- In a sentence or an email, a name has a space in place of any line break, control character or
+  change of direction. Two wineries can have the same name, so an offer's screen gives the address.
 - The page asks before it sends a price that's above the asking price.
 - Selling a tank, or taking it off the board, ends its other offers. Neither can be undone.
 - A sale keeps the measurements that it was made on. Payment and delivery happen outside the app.

@@ -7,6 +7,7 @@ import server/jobs
 import server/mail
 import server/saved_state { Tx }
 import ../share/bargaining { Move }
+import ../share/names
 import ./account
 import ./deal { Deal }
 import ./mail_settings { Mailer }
@@ -94,7 +95,8 @@ fn send(mailer: Mailer, site_url: Href, notice: Notice) {
 }
 
 fn body(db: State, site_url: Href, notice: Notice) -> Text {
-  tank = db.tanks.get(notice.tank_id)?.listing.name else panic("a tank is never removed")
+  listing = db.tanks.get(notice.tank_id)?.listing else panic("a tank is never removed")
+  tank = names.plain(listing.name)
   if notice.winery_id is some(winery_id) {
     link: Href = "{site_url}/offers/{notice.tank_id}/{winery_id}"
     "{notice.news.subject}.\n\nTank: {tank}\nWinery: {account.name_of(db, winery_id)}\n\n{link}\n"

@@ -1,5 +1,6 @@
 // What has been measured differently since a winery last approved its offer.
 import ../../share/cellar { Doorway }
+import ../../share/names
 import ../../src/offers { Summary }
 import ../../src/state { Measurements }
 import ./words { liters, mm }
@@ -62,11 +63,12 @@ fn compare_doorways(edit lines: List<Text>, was: [Doorway], now: [Doorway]) {
       }
     }
 
+    name = names.plain(doorway.name)
     if was.first_where(it => it.id == doorway.id) is some(earlier) {
-      compare(edit lines, "{doorway.name} width", earlier.width, doorway.width)
-      compare(edit lines, "{doorway.name} height", earlier.height, doorway.height)
+      compare(edit lines, "{name} width", earlier.width, doorway.width)
+      compare(edit lines, "{name} height", earlier.height, doorway.height)
     } else {
-      lines.push("{doorway.name} was added.")
+      lines.push("{name} was added.")
     }
   }
 
@@ -78,7 +80,7 @@ fn compare_doorways(edit lines: List<Text>, was: [Doorway], now: [Doorway]) {
       every i in 0..at { new_ids.has(old_ids[i]) }
     }
 
-    if not new_ids.has(doorway.id) { lines.push("{doorway.name} was removed.") }
+    if not new_ids.has(doorway.id) { lines.push("{names.plain(doorway.name)} was removed.") }
   }
 
   // If nothing has been listed, no doorway was added or removed, so this compares the whole lists.

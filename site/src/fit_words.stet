@@ -2,6 +2,7 @@
 import ../../share/cellar { Cellar, Doorway }
 import ../../share/fit { Obstacle, Pose, Room, Verdict }
 import ../../share/measures { TankSize }
+import ../../share/names
 import ./words { mm }
 
 pub table pose_label(pose: Pose) -> Str {
@@ -54,7 +55,7 @@ pub fn why_stopped(size: TankSize, pose: Pose, cellar: Cellar, obstacle: Obstacl
   match obstacle {
     :doorway(position) => {
       doorway = cellar.doorways[position]
-      "{doorway.name} is {at_doorway(size, pose, doorway)}."
+      "{names.plain(doorway.name)} is {at_doorway(size, pose, doorway)}."
     }
     :ceiling => "The ceiling is {at_ceiling(size, pose, cellar)}."
   }

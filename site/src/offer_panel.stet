@@ -5,6 +5,7 @@ import widgets/relative_time { RelativeTime }
 import ../../share/bargaining { Note, Side, Standing }
 import ../../share/fit
 import ../../share/measures { Euros }
+import ../../share/names
 import ../../src/moves
 import ../../src/offers { Negotiation }
 import ./changes { Changes }
@@ -57,9 +58,10 @@ view Moves(deal: Negotiation) {
   live standing_price = euros(deal.price else 0)
 
   fn accept() {
+    tank = names.plain(@listing.name)
     question = match deal.side {
-      :builder => "Sell {@listing.name} to {deal.winery} for {@standing_price}?"
-      :winery => "Buy {@listing.name} for {@standing_price}?"
+      :builder => "Sell {tank} to {deal.winery} for {@standing_price}?"
+      :winery => "Buy {tank} for {@standing_price}?"
     }
 
     verb = if deal.side is :builder { "Sell it" } else { "Buy it" }

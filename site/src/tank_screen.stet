@@ -3,6 +3,7 @@ import calls
 import icons { Icon }
 import widgets/dialog
 import ../../share/listing { Listing }
+import ../../share/names
 import ../../src/offers { Negotiation, Summary }
 import ../../src/people
 import ../../src/tanks { Tank }
@@ -103,7 +104,7 @@ view StaffButtons(tank: Tank) {
 
   fn take_off() {
     is_sure = await dialog.confirm(
-      "Take {tank.listing.name} off the board?",
+      "Take {names.plain(tank.listing.name)} off the board?",
       detail: "Its open offers end, and this can't be undone.",
       accept: "Take it off",
       is_destructive: true,
