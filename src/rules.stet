@@ -93,6 +93,13 @@ pub fn wineries_make_offers(before: State, after: State, tx: Tx) -> Bool {
   })
 }
 
+// Staff see every winery's price. One who was a winery may only finish the offers that were open.
+pub fn staff_are_not_buyers(before: State, after: State, tx: Tx) -> Bool {
+  if not is_staff(tx) { return true }
+  after.cellars.all_changes(before.cellars, (_, _, _) => false)
+    and after.offers.all_changes(before.offers, (_, was, _) => opened(was)?.status == :open)
+}
+
 // Reopening an offer that had a counter would name the builder's price again, so that counts too.
 pub fn builder_answers(before: State, after: State, tx: Tx) -> Bool {
   after.offers.all_changes(before.offers, ((_, winery_id), was, now) => {

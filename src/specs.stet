@@ -138,7 +138,7 @@ pub spec fn may_move(db: State, user: User, tank_id: Text, winery_id: Text, move
 
   match move {
     :offer => is_winery
-      and (offer is not none or not is_staff)
+      and (has_open_offer or not is_staff)
       and tank.status is :listed
       and offer?.status != :accepted
       and passes

@@ -156,6 +156,12 @@ pub State is saved_state.Stored {
     )
     proved require wineries_make_offers
 
+    staff_are_not_buyers = tx.keeps_rule(
+      "staff don't open an offer or keep a cellar",
+      rules.staff_are_not_buyers(before, after, tx),
+    )
+    proved require staff_are_not_buyers
+
     offered_tanks_go_in = tx.keeps_rule(
       "a winery only offers on a tank that's for sale and goes in",
       rules.offered_tanks_go_in(before, after),

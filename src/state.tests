@@ -134,6 +134,28 @@ test "only a winery can make, approve or withdraw its offer" {
   expect breaks(rule, "ann", current => current.offers.remove(("1", "ann")))
 }
 
+test "staff don't open an offer or keep a cellar" {
+  rule = "staff don't open an offer or keep a cellar"
+  expect breaks(
+    rule,
+    "sam",
+    staff,
+    current => current.cellars.put("sam", cellar_row("sam", 2_900, 1)),
+  )
+  expect breaks(rule, "sam", staff, current => {
+    current.offers.put(("1", "sam"), Private("sam", anns_offer()))
+  })
+
+  var before = sample_state()
+  status = each(OfferStatus.open, :withdrawn, :declined)
+  put_offer(edit before, Offer { ..anns_offer(), status })
+  broken = broken_rule(before, "ann", staff, current => {
+    make_move(edit current, :winery, :offer, Offer { ..anns_offer(), bid: 3_500 })
+  })
+
+  expect broken == if status is :open { none } else { rule }
+}
+
 test "a winery only offers on a tank that's for sale and goes in" {
   rule = "a winery only offers on a tank that's for sale and goes in"
   expect breaks(rule, "ann", current => {
