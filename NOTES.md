@@ -69,7 +69,8 @@ The brief is silent on these. Each has the answer that the app gives today.
 - Staff see a winery's present measurements while it has an open offer. Afterward they see only
   those that it last approved.
 - A tank isn't sold to a disabled account. A winery that's made staff stays on the winery's side of
-  the offers that it had made.
+  the offers that it had made. It can finish those that are open, but can't offer again on one that
+  has ended, or change its cellar.
 - A winery is emailed when the builder counters, declines, accepts or remeasures, and when a tank
   that it has an open offer on leaves the board. Staff are emailed when an offer comes to them for
   an answer, and when a counter is accepted.

@@ -64,6 +64,7 @@ pub fn deal(db: State, user: User, tank_id: Str, winery_id: Str) -> Deal {
     tank_id,
     winery_id,
     side,
+    is_staff: is_staff(user),
     tank: tank(db, tank_id),
     cellar: cellar(db, user, winery_id),
     offer,

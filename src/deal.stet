@@ -4,11 +4,12 @@ import ../share/bargaining { Move, Side, Standing }
 import ../share/fit
 import ./state { Measurements, Offer, Revisions, SavedCellar, Tank }
 
-// `side` is the caller's.
+// `side` and `is_staff` are the caller's. A winery that's made staff stays on its side.
 pub data Deal {
   tank_id: Text,
   winery_id: Text,
   side: Side,
+  is_staff: Bool,
   tank: Tank,
   cellar: SavedCellar?,
   offer: Offer?,
@@ -42,6 +43,7 @@ pub fn Deal.refusal(self, move: Move) -> Str? {
   claim if move is :offer and @offer?.status != :accepted {
     (result is none)
       == (@side is :winery
+        and (not @is_staff or @offer?.status == :open)
         and @tank.status is :listed
         and @cellar is some(saved)
         and fit.goes_in(@tank.listing.size, saved.cellar))
@@ -53,7 +55,11 @@ pub fn Deal.refusal(self, move: Move) -> Str? {
     return "This tank has already been sold."
   }
 
-  if move is not :offer and not @standing().is_open() { return "There's no open offer." }
+  if not @standing().is_open() {
+    if move is not :offer { return "There's no open offer." }
+    if @is_staff { return "Staff can't make an offer." }
+  }
+
   if out_of_turn(@side, move, @standing()) is some(reason) { return reason }
   if move is :withdraw | :counter | :decline { return none }
 

@@ -28,7 +28,7 @@ pub spec fn cellar_in(db: State, winery_id: Text) -> SavedCellar? {
 pub spec fn standing_in(db: State, tank_id: Text, winery_id: Text) -> Standing {
   tank = db.tanks.row(tank_id) else return :no_offer
   (cellar, offer) = (cellar_in(db, winery_id), offer_in(db, tank_id, winery_id))
-  Deal { tank_id, winery_id, side: :winery, tank, cellar, offer }.standing()
+  Deal { tank_id, winery_id, side: :winery, is_staff: false, tank, cellar, offer }.standing()
 }
 
 // A sale keeps the measurements that it was made on, and staff only follow a cellar while its offer
