@@ -41,7 +41,7 @@ view OffersScreen() at "/offers" in Shell {
       </div>
       <div><dt>"Agreed in all"</dt><dd>{euros(@sales.sum(it => it.price))}</dd></div>
     </dl>
-    <OfferTable listed={@all} shows_winery={@is_staff}/>
+    <OfferTable listed={@all} for_staff={@is_staff}/>
   }
 }
 
@@ -67,7 +67,7 @@ fn OfferRow.new(offer: Summary) -> OfferRow {
   OfferRow { tank_id, winery_id, tank, winery, asking, price, side, standing, status, moved_at }
 }
 
-pub view OfferTable(listed: List<Summary>, shows_winery: Bool, shows_tank: Bool = true) {
+pub view OfferTable(listed: List<Summary>, for_staff: Bool, shows_tank: Bool = true) {
   live columns = [
     data_table.column("tank", "Tank", cell_class: "wrap"),
     data_table.column("winery", "Winery", cell_class: "wrap"),
@@ -77,7 +77,7 @@ pub view OfferTable(listed: List<Summary>, shows_winery: Bool, shows_tank: Bool 
     data_table.column("moved_at", "Last move"),
   ].filter(column => match column.field {
     "tank" | "asking" => shows_tank
-    "winery" => shows_winery
+    "winery" => for_staff
     else => true
   })
 
@@ -87,11 +87,11 @@ pub view OfferTable(listed: List<Summary>, shows_winery: Bool, shows_tank: Bool 
   <DataTable table={@table} label="Offers">
     view cell(row, field) {
       match field {
-        "tank" => <OfferLink row={row} text={row.tank}/>
+        "tank" => <OfferLink row={row} text={row.tank} for_staff={for_staff}/>
         "winery" => if shows_tank {
           "{row.winery}"
         } else {
-          <OfferLink row={row} text={row.winery}/>
+          <OfferLink row={row} text={row.winery} for_staff={for_staff}/>
         }
         "asking" => "{euros(row.asking)}"
         "price" => "{euros(row.price)}"
@@ -102,9 +102,11 @@ pub view OfferTable(listed: List<Summary>, shows_winery: Bool, shows_tank: Bool 
   </DataTable>
 }
 
-view OfferLink(row: OfferRow, text: Str) {
-  match row.side {
-    :winery => <a class="row-link" href="/tanks/{row.tank_id}">{text}</a>
-    :builder => <a class="row-link" href="/offers/{row.tank_id}/{row.winery_id}">{text}</a>
+// A tank's page shows a winery its offer, but shows staff a list, even if one in it is their own.
+view OfferLink(row: OfferRow, text: Str, for_staff: Bool) {
+  if for_staff {
+    <a class="row-link" href="/offers/{row.tank_id}/{row.winery_id}">{text}</a>
+  } else {
+    <a class="row-link" href="/tanks/{row.tank_id}">{text}</a>
   }
 }

@@ -29,7 +29,7 @@ view TankScreen(id: Text) at "/tanks/{id}" in Shell {
   }
 }
 
-// The builder's view of one winery's offer.
+// The staff's view of one winery's offer.
 view OfferScreen(tank_id: Text, winery_id: Text) at "/offers/{tank_id}/{winery_id}" in Shell {
   live deal = await Server.offers.one(tank_id, winery_id)
   live email = await Server.people.email_of(winery_id)
@@ -85,7 +85,7 @@ view OffersOnTank(listed: List<Summary>) {
     if listed.is_empty() {
       <p class="empty">"There are none."</p>
     } else {
-      <OfferTable listed={listed} shows_winery={true} shows_tank={false}/>
+      <OfferTable listed={listed} for_staff={true} shows_tank={false}/>
     }
   </section>
 }
