@@ -51,6 +51,38 @@ test "doorways can be put in another order, and all but one removed" with scenar
   })
 }
 
+test "a way in that's half entered is still there after a reload or a look at the board"
+    with scenarios, test_tabs {
+  play(() => {
+    ann = joined("ann")
+    is_first_time = each(true, false)
+    if not is_first_time {
+      measure(ann, cellar_of([door("Old gate", 2_000, 2_000)], 2_500))
+    }
+
+    tab = ann.open_tab("/cellar")
+    type_doorway(tab, 1, "Gate", 3_000, 2_800)
+    tab.click("Add a doorway")
+    type_doorway(tab, 2, "Cellar door", 1_400, 2_100)
+
+    match each("reload", "back", "link") {
+      "reload" => tab.reload()
+      "back" => {
+        tab.click("Tanks")
+        tab.back()
+      }
+      else => {
+        tab.click("Tanks")
+        tab.click("My cellar")
+      }
+    }
+
+    tab.type("Ceiling height", "2900")
+    tab.click("Save measurements")
+    expect described(ann.send(Server.cellars.mine())) == ["Gate 3000 2800", "Cellar door 1400 2100"]
+  })
+}
+
 test "a length in centimeters is explained, and isn't saved" with scenarios, test_tabs {
   play(() => {
     ann = joined("ann")
