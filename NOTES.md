@@ -49,6 +49,8 @@ The brief is silent on these. Each has the answer that the app gives today.
 - Only doorways and the ceiling are checked. Corners, stairs and floor space aren't.
 - A length is from 300 to 30,000 mm, and a cellar has from 1 to 12 doorways.
 - A cellar in which two doorways have the same id is refused. The page never sends one.
+- Measurements that were typed and not saved stay on that device for that account, even through a
+  sign-out, and come back with a notice until they're saved or discarded.
 - A tank can't be listed as holding more than a cylinder of its height and diameter would.
 - A tank that passes with under 50 mm to spare is marked as tight. A diagonal is shown rounded down
   to a millimeter, but it and the room above it are compared exactly.

@@ -1,4 +1,5 @@
 // Where a winery enters the doorways on the way in, and its cellar's ceiling.
+import drafts
 import editing { Draft }
 import icons { Icon }
 import router
@@ -36,6 +37,7 @@ view CellarScreen() at "/cellar" in Shell {
     }
   >
     <div class="stack">
+      <drafts.Autosave name="cellar"/>
       <DoorwayList doorways={edit @draft.doorways}/>
       <div class="card stack">
         <hgroup>
