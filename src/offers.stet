@@ -4,6 +4,7 @@ import ../share/bargaining { Move, Side, Standing }
 import ./access
 import ./account
 import ./deal { Deal }
+import ./roles { Role }
 import ./specs
 import ./state { Measurements, Revisions, State }
 import ./tanks { Tank }
@@ -63,6 +64,9 @@ export query one(user: User, db: State, tank_id: Text, winery_id: Text) -> Negot
 // This is none for staff. A winery gets one even before it has made an offer.
 export query mine(user: User, db: State, tank_id: Text) -> Negotiation? {
   claim if succeeds and result is some(shown) { is_true_of(shown, db, user, tank_id, user.id) }
+  claim if user.role < Role.staff.rank() and db.tanks.row(tank_id) is not none {
+    succeeds and result is not none
+  }
 
   if access.is_staff(user) { none } else { negotiation(db, user, tank_id, user.id) }
 }
@@ -77,6 +81,9 @@ spec fn is_true_of(
 ) -> Bool {
   shown.standing == specs.standing_in(db, tank_id, winery_id)
     and shown.price == specs.offer_in(db, tank_id, winery_id).map(it => it.counter else it.bid)
+    and shown.is_counter == (specs.offer_in(db, tank_id, winery_id)?.counter is not none)
+    and (shown.side is :winery) == (user.id == winery_id)
+    and specs.shows_tank(db, shown.terms.tank)
     and (shown.terms.tank.id, shown.terms.winery_id) == (tank_id, winery_id)
     and every move: Move {
       shown.moves.has(move) == specs.may_move(db, user, tank_id, winery_id, move)

@@ -8,6 +8,7 @@ import ./deal { Deal }
 import ./offers { Terms }
 import ./roles { Role }
 import ./state { Measurements, Offer, Revisions, SavedCellar, State, Step }
+import ./tanks
 
 pub spec fn inside<T: Copy + Owned>(row: Private<T>?) -> T? {
   stored = try row
@@ -23,6 +24,13 @@ pub spec fn cellar_in(db: State, winery_id: Text) -> SavedCellar? {
 }
 
 // ## What each side is shown
+
+pub spec fn shows_tank(db: State, shown: tanks.Tank) -> Bool {
+  saved = db.tanks.row(shown.id) else return false
+  shown.listing == saved.listing
+    and (shown.availability is :for_sale) == (saved.status is :listed)
+    and (shown.availability is :taken_off) == (saved.status is :taken_off)
+}
 
 // This is the code's own answer, which `sends_back_just_when_remeasured` checks.
 pub spec fn standing_in(db: State, tank_id: Text, winery_id: Text) -> Standing {

@@ -4,6 +4,7 @@ import server/backend { Staff, Tx, User }
 import ../share/listing { Listing }
 import ./access
 import ./notices
+import ./specs
 import ./state { State }
 
 // This leaves out who bought a tank.
@@ -25,7 +26,12 @@ export query list(user: User, db: State) -> List<Tank> {
   access.tanks(db, user).map(((id, saved)) => shown(id, saved))
 }
 
-export query one(_: User, db: State, id: Text) -> Tank { shown(id, access.tank(db, id)) }
+export query one(_: User, db: State, id: Text) -> Tank {
+  claim succeeds == (db.tanks.row(id) is not none)
+  claim if succeeds { result.id == id and specs.shows_tank(db, result) }
+
+  shown(id, access.tank(db, id))
+}
 
 export mutation add(_: Staff, edit db: State, edit tx: Tx, listing: Listing) -> Text {
   id = tx.new_id()
