@@ -13,7 +13,7 @@ import ./moves
 import ./offers { Terms }
 import ./roles { Role }
 import ./specs { cellar_in, inside, is_up_to_date, may_move, offer_in }
-import ./state { State }
+import ./state { State, Tank, TankStatus }
 import ./tanks
 
 // ## Moves
@@ -30,6 +30,7 @@ pub fn MoveCall.send(self, user: User, edit db: State, edit tx: Tx) {
       and not (@move is :offer | :approve and made_on(old db, terms.winery_id, (old tx).now) >= 200)
       and not (@move is :accept and (old tx).members.get(terms.winery_id)?.disabled == true))
   claim if succeeds { was_made(old db, db, self) }
+  claim if succeeds { does_nothing_else(old db, db, self) }
 
   match @move {
     :offer => moves.make_offer(user, edit db, edit tx, @seen, @price, note: @note)
@@ -64,6 +65,24 @@ spec fn was_made(before: State, after: State, call: MoveCall) -> Bool {
   offer.revision == (offer_in(before, tank_id, winery_id)?.revision else 0) + 1
     and step.move == call.move
     and if call.move is :offer | :counter { step.price == call.price and step.note == call.note }
+}
+
+// The rules let staff change any tank or answer any offer, so they wouldn't stop a counter that
+// also changed the asking price, or a decline that took the tank off the board.
+spec fn does_nothing_else(before: State, after: State, call: MoveCall) -> Bool {
+  (tank_id, winery_id) = (call.seen.value.tank.id, call.seen.value.winery_id)
+  tank = before.tanks.row(tank_id) else return false
+  status = if call.move is :accept { TankStatus.sold_to(winery_id) } else { tank.status }
+  after.tanks.row(tank_id) == Tank { ..tank, status }
+    and has_same_tanks_but(before, after, tank_id)
+    and every id: Text { identical(after.cellars.row(id), before.cellars.row(id)) }
+    and every key: (Text, Text) {
+      key == (tank_id, winery_id) or identical(after.offers.row(key), before.offers.row(key))
+    }
+}
+
+spec fn has_same_tanks_but(before: State, after: State, tank_id: Text) -> Bool {
+  every id: Text { id == tank_id or after.tanks.row(id) == before.tanks.row(id) }
 }
 
 // ## Measurements
@@ -111,5 +130,18 @@ pub fn a_tank_is_saved_as_typed(
     return proof_only(not is_allowed)
   }
 
-  proof_only(is_allowed and db.tanks.row(id)?.listing == typed)
+  saved = db.tanks.get(id)
+  proof_only(is_allowed and saved?.listing == typed and saved?.status == :listed)
+}
+
+pub fn a_tank_is_taken_off(staff: Staff, edit db: State, edit tx: Tx, seen: Seen<tanks.Tank>) {
+  spec id = seen.value.id
+  claim succeeds == (specs.shows_tank(old db, seen.value) and seen.value.availability is :for_sale)
+  claim if succeeds {
+    (old db).tanks.row(id) is some(tank)
+      and db.tanks.row(id) == Tank { ..tank, status: :taken_off }
+      and has_same_tanks_but(old db, db, id)
+  }
+
+  tanks.take_off(staff, edit db, edit tx, seen)
 }
