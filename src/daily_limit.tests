@@ -1,5 +1,6 @@
 // Anyone can join, so what one winery can make the server keep and send has to be limited.
 import calls { Seen }
+import tasks
 import server/scenarios { checkpoint, wait }
 import ./fixtures {
   Market, list_tank, measure, old_cellar, open_market, slim_tank, winery_with_cellar,
@@ -58,5 +59,21 @@ test "a winery can offer on 50 tanks and approve them all three times, and then 
     expect markets[2].approve() fails e and e.message == refusal
     wait(1h)
     markets[2].approve()
+  })
+}
+
+test "of three offers that arrive together with one left for the day, one is saved" {
+  set_time_limit(2m)
+  play(() => {
+    first = open_market()
+    for price in 1..=199 { first.offer(first.ann, price) }
+    offers = List.filled_by(3, _ => {
+      market = Market { ..first, tank_id: list_tank(first.builder, slim_tank()) }
+      Server.moves.make_offer(market.seen_by(market.ann), 3_000)
+    })
+
+    replies = tasks.map_index(3, i => first.ann.post_call(offers[i]))
+    expect replies.count(reply => reply.status() == 200) == 1
+    expect replies.count(reply => reply.contains("today's limit")) == 2
   })
 }
