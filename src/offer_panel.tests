@@ -145,6 +145,17 @@ test "an offer is made once, whatever the network does" with test_tabs {
   })
 }
 
+test "the history gives the time of each move, with no need to hover" with test_tabs {
+  play(() => {
+    market = open_market()
+    market.offer(market.ann, 3_000)
+    wait(26h)
+    market.counter(4_000)
+    expect winery_tab(market).texts(css(".history time"))
+      == ["Mar 2, 2027, 11:00 AM", "Mar 1, 2027, 9:00 AM"]
+  })
+}
+
 // ## Sending an offer back
 
 fn changes(tab: BrowserTab) -> List<Text> { tab.texts(css(".changes li")) }
