@@ -116,8 +116,8 @@ select.order { width: auto }
 .offer textarea { min-height: 2.25rem }
 .offer [role=status] p { margin: 0.25rem 0 0 }
 .history { display: grid; gap: 0.75rem; padding: 1rem 0 0; border-top: 1px solid var(--border); list-style: none; overflow-wrap: anywhere }
-.history li { display: grid; grid-template-columns: 1fr auto; gap: 0.25rem 0.75rem; align-items: baseline }
+.history li { display: grid }
 .history :is(li, p) { margin: 0 }
-.history blockquote { grid-column: 1 / -1; margin: 0; padding-inline-start: 0.6rem; border-inline-start: 2px solid var(--accent); white-space: pre-line }
+.history blockquote { margin: 0.25rem 0 0; padding-inline-start: 0.6rem; border-inline-start: 2px solid var(--accent); white-space: pre-line }
 .history time { color: var(--muted-foreground); font-size: 0.9em }
 .changes { margin: 0; padding: 0.75rem 0.75rem 0.75rem 1.75rem; border-radius: var(--radius); background: var(--warning-soft); overflow-wrap: anywhere }

@@ -1,7 +1,7 @@
 // One offer: where it stands, what this side can do about it, and its history.
 import calls
+import locale
 import widgets/dialog
-import widgets/relative_time { RelativeTime }
 import ../../share/bargaining { Note, Side, Standing }
 import ../../share/fit
 import ../../share/measures { Euros }
@@ -130,7 +130,7 @@ view History(deal: Negotiation) {
     for i, step in reverse deal.steps key i {
       <li>
         <p>{step_text(step, deal.side, deal.winery)}</p>
-        <RelativeTime at={step.at} is_past={true}/>
+        <time datetime="{step.at}">{locale.date_time(step.at)}</time>
         if not step.note.is_blank() { <blockquote>{step.note}</blockquote> }
       </li>
     }
