@@ -1,8 +1,18 @@
 # Notes
 
 ## Open questions
-The brief is silent on these. Each has the answer that the app gives today.
+The brief is silent on these. Each has the answer that the app gives today. The first three can cost
+someone money, so settle them before a release.
 
+- **Does a counter stand once the builder has changed the listing?** Yes. If they counter at €4,000,
+  then find that the tank holds more and ask €6,000, the winery can approve and buy at €4,000. They
+  have to counter again or decline first. Or a new size could cancel the counter.
+- **Is a winery warned if the asking price drops below the price that stands?** No. It can accept a
+  counter of €4,400 on a tank that's now listed at €2,000, and the builder can accept its older,
+  higher offer. Or a lower asking price could send such offers back.
+- **Can a winery be made staff while it has an open offer?** Yes. It can then read its rivals' offers,
+  decline them and change its own price, though the builder's side of its own offer is left to
+  someone else. Or the promotion could be refused until its offers have ended.
 - **Is an exact fit a fit?** No. A tank has to be smaller than the opening.
 - **Can a tank be tipped over between two doorways?** No. Nobody has measured the room there, so it
   travels upright all the way, or on its side all the way.
@@ -11,9 +21,12 @@ The brief is silent on these. Each has the answer that the app gives today.
 - **Is capacity a measurement?** Yes, so correcting it sends offers back too.
 - **Does a winery's own change send its offers back?** Yes, since the brief says any measurement.
 - **Is the room above a diagonal rounded up or down?** Up, so that it adds up with the diagonal that's
-  shown. So 49.72 mm reads "only 50 mm to spare", and is marked as tight.
+  shown. So 49.72 mm reads "only 50 mm to spare", and is marked as tight. Any sliver of room reads
+  as 1 mm.
 - **How much may one winery do in a day?** 200 offers and approvals in all, by the day in UTC. Each can
   email all of the staff, and the limit is for each account, so someone with many addresses gets more.
+- **Should an email to staff give the winery's name?** It does, on one line. A stranger chooses those
+  100 characters, so they can include a web address.
 - **Which units?** Whole millimeters, liters and euros.
 
 ## Rules that must always hold
