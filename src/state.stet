@@ -234,10 +234,12 @@ pub State is saved_state.Stored {
 
   // A start tests these too, on rows that another build saved.
   fn invariants(before: State, after: State, edit checks: saved_state.Checks) {
-    checks.guard_rule(
-      "an approval is of real measurements",
-      rules.approvals_are_real(before, after),
-    )
+    are_real = rules.approvals_are_real(before, after)
+    checks.guard_rule("an approval is of real measurements", are_real)
+
+    // These two steps are for a start, where `before` is empty.
+    prove if checks.have_passed() { are_real }
+    prove if are_real and before.offers.size() == 0 { specs.is_valid(after) }
     proved require if specs.is_valid(before) and checks.have_passed() { specs.is_valid(after) }
   }
 }
