@@ -13,21 +13,9 @@ someone money, so settle them before a release.
 - **Can a winery be made staff while it has an open offer?** Yes. It can then read its rivals' offers,
   decline them and change its own price, though the builder's side of its own offer is left to
   someone else. Or the promotion could be refused until its offers have ended.
-- **Is an exact fit a fit?** No. A tank has to be smaller than the opening.
-- **Can a tank be tipped over between two doorways?** No. Nobody has measured the room there, so it
-  travels upright all the way, or on its side all the way.
-- **Which way does a tank on its side point?** Whichever is narrower. A tall tank goes end first, and
-  one that's wider than it's tall goes through like a wheel.
-- **Is capacity a measurement?** Yes, so correcting it sends offers back too.
-- **Does a winery's own change send its offers back?** Yes, since the brief says any measurement.
 - **Is the room above a diagonal rounded up or down?** Up, so that it adds up with the diagonal that's
   shown. So 49.72 mm reads "only 50 mm to spare", and is marked as tight. Any sliver of room reads
   as 1 mm.
-- **How much may one winery do in a day?** 200 offers and approvals in all, by the day in UTC. Each can
-  email all of the staff, and the limit is for each account, so someone with many addresses gets more.
-- **Should an email to staff give the winery's name?** It does, on one line. A stranger chooses those
-  100 characters, so they can include a web address.
-- **Which units?** Whole millimeters, liters and euros.
 
 ## Rules that must always hold
 
@@ -44,21 +32,28 @@ someone money, so settle them before a release.
 - Upright, a tank passes if it's narrower and lower than every doorway, and lower than the ceiling.
 - A tank that has to travel on its side passes only if it gets through every doorway lying down, and
   its diagonal clears the cellar's ceiling.
+- An exact fit isn't a fit. A tank has to be smaller than the opening.
+- A tank travels upright all the way, or on its side all the way, since nobody has measured the room
+  to tip it over between two doorways.
+- On its side, a tank points whichever way is narrower. A tall tank goes end first, and one that's
+  wider than it's tall goes through like a wheel.
 - If a tank doesn't pass, the winery is told what stops it first, both upright and on its side.
 
 ### Offers
 - A winery can only offer on a tank that passes.
 - Changing any measurement, of the tank or of the cellar, sends an open offer back to the winery.
   Nobody can accept it until the winery approves, which it can only do if the tank still passes.
+  Capacity is a measurement, and a winery's own change counts too.
 - A counter can't be below the winery's offer, and the winery's next offer can't be above the counter.
 - A tank is only sold at a price that one side named and the other accepted.
 - Each tank is sold once, and a sale is never changed or undone.
 - Each move adds one line to its offer's history, with the time, the side that made it and the price
   that then stood. Nothing else adds a line, and no line ever changes.
-- A winery's offers and approvals stay within the daily limit. Accepting and withdrawing aren't
-  limited, and nor is the builder.
+- Each winery's account gets 200 offers and approvals in all a day, by the day in UTC. Accepting and
+  withdrawing aren't limited, and nor is the builder.
 
 ## Other rules
+- Figures are in whole millimeters, liters and euros.
 - Only doorways and the ceiling are checked. Corners, stairs and floor space aren't.
 - A length is from 300 to 30,000 mm, and a cellar has from 1 to 12 doorways.
 - A cellar in which two doorways have the same id is refused. The page never sends one.
@@ -89,3 +84,4 @@ someone money, so settle them before a release.
 - A winery is emailed when the builder counters, declines, accepts or remeasures, and when a tank
   that it has an open offer on leaves the board. Staff are emailed when an offer comes to them for
   an answer, and when a counter is accepted.
+- An email to staff gives the winery's name, on one line, even if it has a web address in it.
