@@ -18,6 +18,10 @@ pub fn listing_of(name: Str, capacity: Int, height: Int, diameter: Int, price: I
 pub fn slim_tank() -> Listing { listing_of("Slim", 2_000, 2_400, 1_200, 4_500) }
 pub fn wide_tank() -> Listing { listing_of("Wide", 5_000, 2_500, 1_800, 8_900) }
 
+pub fn slim_with(capacity: Int, price: Int) -> Listing {
+  listing_of("Slim", capacity, 2_400, 1_200, price)
+}
+
 pub fn list_tank(builder: TestClient, listing: Listing) -> Text {
   builder.send(Server.tanks.add(listing))
 }
@@ -58,6 +62,18 @@ pub fn winery_with_cellar(name: Str) -> TestClient {
   winery = joined(name)
   measure(winery, old_cellar())
   winery
+}
+
+// For tests of prices. The slim tank asks €5,000, and goes into Ann's cellar with room to spare.
+pub fn roomy_market() -> Market {
+  market = open_market()
+  market.relist(slim_with(2_000, 5_000))
+  measure(market.ann, roomy_cellar())
+  market
+}
+
+pub fn roomy_cellar(ceiling: Int = 3_500) -> Cellar {
+  cellar_of([door("Gate", 3_000, 3_000)], ceiling)
 }
 
 // Ann's offer, as someone is shown it.

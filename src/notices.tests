@@ -9,12 +9,18 @@ import ./tanks
 with scenarios
 
 // The lines of the one mail that they've been sent since then, or none if there wasn't any.
-fn mail_to(name: Str, since: Checkpoint) -> List<Text> {
+pub fn mail_to(name: Str, since: Checkpoint) -> List<Text> {
   wait(10s)
   sent = since.outgoing_calls("MAIL {name}@example.com")
   expect sent.size <= 1
   if sent.is_empty() { return [] }
   last_as_reply(sent).body.lines().filter(line => not line.is_blank()).map(line => Text(line))
+}
+
+// Lets the mail that's waiting go first, so that it isn't counted.
+pub fn after_mail() -> Checkpoint {
+  wait(10s)
+  checkpoint()
 }
 
 test "staff hear of an offer once, unless they've left" {

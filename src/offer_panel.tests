@@ -12,13 +12,13 @@ import ./moves
 
 with scenarios
 
-fn winery_tab(market: Market) -> BrowserTab { market.ann.open_tab("/tanks/{market.tank_id}") }
+pub fn winery_tab(market: Market) -> BrowserTab { market.ann.open_tab("/tanks/{market.tank_id}") }
 
-fn builder_tab(market: Market) -> BrowserTab {
+pub fn builder_tab(market: Market) -> BrowserTab {
   market.builder.open_tab("/offers/{market.tank_id}/{market.ann_id}")
 }
 
-fn buttons(tab: BrowserTab) -> List<Text> { tab.texts(css(".offer button")) }
+pub fn buttons(tab: BrowserTab) -> List<Text> { tab.texts(css(".offer button")) }
 fn soon_shows(tab: BrowserTab, text: Str) -> Bool { becomes_true(15s, () => tab.is_visible(text)) }
 
 test "a winery offers, the builder counters, and the winery buys" with test_tabs {
@@ -158,7 +158,7 @@ test "the history gives the time of each move, with no need to hover" with test_
 
 // ## Sending an offer back
 
-fn changes(tab: BrowserTab) -> List<Text> { tab.texts(css(".changes li")) }
+pub fn changes(tab: BrowserTab) -> List<Text> { tab.texts(css(".changes li")) }
 
 test "both sides see what was measured anew, and the winery approves it" with test_tabs {
   play(() => {
