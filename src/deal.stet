@@ -21,6 +21,9 @@ pub fn Deal.current(self) -> Measurements? {
   Measurements { size: @tank.listing.size, cellar: saved.cellar, revisions }
 }
 
+// The offer that the next move starts from.
+pub fn Deal.standing_offer(self) -> Offer? { @offer }
+
 // This is worked out each time and never saved. So an offer goes back to its winery as soon as a
 // measurement changes, with no code that could forget to send it.
 pub fn Deal.standing(self) -> Standing {

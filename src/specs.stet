@@ -4,6 +4,7 @@ import server/backend { User }
 import server/private_rows { Private }
 import ../share/bargaining { Move, Standing }
 import ../share/fit
+import ../share/measures { Euros }
 import ./deal { Deal }
 import ./offers { Terms }
 import ./roles { Role }
@@ -32,11 +33,21 @@ pub spec fn shows_tank(db: State, shown: tanks.Tank) -> Bool {
     and (shown.availability is :taken_off) == (saved.status is :taken_off)
 }
 
+spec fn deal_in(db: State, tank_id: Text, winery_id: Text) -> Deal? {
+  tank = try db.tanks.row(tank_id)
+  (cellar, offer) = (cellar_in(db, winery_id), offer_in(db, tank_id, winery_id))
+  Deal { tank_id, winery_id, side: :winery, is_staff: false, tank, cellar, offer }
+}
+
 // This is the code's own answer, which `sends_back_just_when_remeasured` checks.
 pub spec fn standing_in(db: State, tank_id: Text, winery_id: Text) -> Standing {
-  tank = db.tanks.row(tank_id) else return :no_offer
-  (cellar, offer) = (cellar_in(db, winery_id), offer_in(db, tank_id, winery_id))
-  Deal { tank_id, winery_id, side: :winery, is_staff: false, tank, cellar, offer }.standing()
+  deal_in(db, tank_id, winery_id)?.standing() else :no_offer
+}
+
+// The counter that stands. This is the code's own answer, which `counters_last_until_resized`
+// checks.
+pub spec fn counter_in(db: State, tank_id: Text, winery_id: Text) -> Euros? {
+  deal_in(db, tank_id, winery_id)?.standing_offer()?.counter
 }
 
 // A sale keeps the measurements that it was made on, and staff only follow a cellar while its offer
@@ -105,29 +116,71 @@ spec fn is_open(db: State, tank_id: Text, winery_id: Text) -> Bool {
 
 // A winery approves by saying so, or by naming a price.
 spec fn gets_approved(before: State, after: State, tank_id: Text, winery_id: Text) -> Bool {
-  offer = offer_in(after, tank_id, winery_id) else return false
-  key = (tank_id, winery_id, offer.revision)
-  offer_in(before, tank_id, winery_id)?.revision != offer.revision
-    and inside(after.steps.row(key))?.move is some(:offer | :approve)
+  new_step(before, after, tank_id, winery_id)?.move is some(:offer | :approve)
+}
+
+spec fn new_step(before: State, after: State, tank_id: Text, winery_id: Text) -> Step? {
+  offer = try offer_in(after, tank_id, winery_id)
+  if offer_in(before, tank_id, winery_id)?.revision == offer.revision { return none }
+  inside(after.steps.row((tank_id, winery_id, offer.revision)))
+}
+
+spec fn gets_resized(before: State, after: State, tank_id: Text) -> Bool {
+  before.tanks.row(tank_id)?.listing.size != after.tanks.row(tank_id)?.listing.size
 }
 
 spec fn gets_remeasured(before: State, after: State, tank_id: Text, winery_id: Text) -> Bool {
   (some(was), some(now)) =
     (cellar_in(before, winery_id), cellar_in(after, winery_id)) else return false
-  before.tanks.row(tank_id)?.listing.size != after.tanks.row(tank_id)?.listing.size
-    or not now.cellar.measures_same_as(was.cellar)
+  gets_resized(before, after, tank_id) or not now.cellar.measures_same_as(was.cellar)
 }
 
 // The harm to rule out is a sale on figures that the winery never saw.
 pub spec fn sells_only_what_was_approved(before: State, after: State) -> Bool {
   every tank_id: Text {
     every winery_id: Text {
-      if before.tanks.row(tank_id)?.status != :sold_to(winery_id)
-          and after.tanks.row(tank_id)?.status == :sold_to(winery_id) {
+      if gets_sold(before, after, tank_id, winery_id) {
         offer_in(before, tank_id, winery_id) is some(offer)
           and after.tanks.row(tank_id)?.listing.size == offer.approved.size
           and cellar_in(after, winery_id) is some(saved)
           and saved.cellar.measures_same_as(offer.approved.cellar)
+      }
+    }
+  }
+}
+
+spec fn gets_sold(before: State, after: State, tank_id: Text, winery_id: Text) -> Bool {
+  before.tanks.row(tank_id)?.status != :sold_to(winery_id)
+    and after.tanks.row(tank_id)?.status == :sold_to(winery_id)
+}
+
+// ## Counters
+
+// Every change keeps to this. So an open offer's counter stands from when it's named until the
+// winery names a price or the tank changes size, and nothing brings it back.
+pub spec fn counters_last_until_resized(before: State, after: State) -> Bool {
+  every tank_id: Text {
+    every winery_id: Text {
+      if is_open(after, tank_id, winery_id) {
+        counter_in(after, tank_id, winery_id) == next_counter(before, after, tank_id, winery_id)
+      }
+    }
+  }
+}
+
+spec fn next_counter(before: State, after: State, tank_id: Text, winery_id: Text) -> Euros? {
+  step = new_step(before, after, tank_id, winery_id)
+  if gets_resized(before, after, tank_id) or step?.move == :offer { return none }
+  if step?.move == :counter { step?.price } else { counter_in(before, tank_id, winery_id) }
+}
+
+// The harm to rule out is a sale at a price that the builder named for a different tank.
+pub spec fn sells_at_no_old_counter(before: State, after: State) -> Bool {
+  every tank_id: Text {
+    every winery_id: Text {
+      if gets_sold(before, after, tank_id, winery_id) {
+        not gets_resized(before, after, tank_id)
+          and offer_in(after, tank_id, winery_id)?.counter == counter_in(before, tank_id, winery_id)
       }
     }
   }
