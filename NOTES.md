@@ -1,12 +1,9 @@
 # Notes
 
 ## Open questions
-The brief is silent on these. Each has the answer that the app gives today. The first three can cost
+The brief is silent on these. Each has the answer that the app gives today. The first two can cost
 someone money, so settle them before a release.
 
-- **Does a counter stand once the builder has changed the listing?** Yes. If they counter at €4,000,
-  then find that the tank holds more and ask €6,000, the winery can approve and buy at €4,000. They
-  have to counter again or decline first. Or a new size could cancel the counter.
 - **Is a winery warned if the asking price drops below the price that stands?** No. It can accept a
   counter of €4,400 on a tank that's now listed at €2,000, and the builder can accept its older,
   higher offer. Or a lower asking price could send such offers back.
@@ -44,7 +41,12 @@ someone money, so settle them before a release.
 - Changing any measurement, of the tank or of the cellar, sends an open offer back to the winery.
   Nobody can accept it until the winery approves, which it can only do if the tank still passes.
   Capacity is a measurement, and a winery's own change counts too.
-- A counter can't be below the winery's offer, and the winery's next offer can't be above the counter.
+- A counter can't be below the winery's offer, and the winery's next offer can't be above a counter
+  that stands.
+- Changing a tank's capacity, height or diameter makes every counter on its open offers lapse, even
+  if it's changed back. The winery's own last offer then stands. No other change makes one lapse, and
+  lapsing isn't a move.
+- A tank is never sold at a counter that was named before its measurements last changed.
 - A tank is only sold at a price that one side named and the other accepted.
 - Each tank is sold once, and a sale is never changed or undone.
 - Each move adds one line to its offer's history, with the time, the side that made it and the price
@@ -65,8 +67,13 @@ someone money, so settle them before a release.
 - Adding or removing a doorway changes the measurements, and so does reordering doorways of
   different sizes. A new name, description or asking price doesn't.
 - A measurement that's changed and then changed back still needs approval.
-- Approving returns an offer to whoever's turn it was. A winery can also approve by naming a new
-  price. Until then the builder can still counter or decline.
+- Approving returns an offer to whoever's turn it was, or to the builder if its counter has lapsed. A
+  winery can also approve by naming a new price. Until then the builder can still counter or decline.
+- Both sides' screens say that a counter has lapsed, and why, until the next move or the offer's end.
+  An offer that has ended keeps the price that stood then.
+- A counter that was saved before counters could lapse counts as made on the measurements that the
+  winery last approved. If its tank leaves the board before another move, the ended offer shows that
+  counter, lapsed or not.
 - A winery has one offer on each tank. It can change or withdraw it, and offer again after a
   withdrawal or a decline. Offers don't expire, and don't reserve the tank.
 - Once the builder has countered, only the counter can be accepted. After a withdrawal or a decline,

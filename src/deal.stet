@@ -2,6 +2,7 @@
 import calls
 import ../share/bargaining { Move, Side, Standing }
 import ../share/fit
+import ../share/measures { Euros }
 import ./state { Measurements, Offer, Revisions, SavedCellar, Tank }
 
 // `side` and `is_staff` are the caller's. A winery that's made staff stays on its side.
@@ -21,13 +22,17 @@ pub fn Deal.current(self) -> Measurements? {
   Measurements { size: @tank.listing.size, cellar: saved.cellar, revisions }
 }
 
-// The offer that the next move starts from.
-pub fn Deal.standing_offer(self) -> Offer? { @offer }
+// The offer that's shown, and that the next move starts from.
+pub fn Deal.standing_offer(self) -> Offer? { @offer?.as_it_stands(@tank) }
+
+pub fn Deal.lapsed_counter(self) -> Euros? {
+  if @standing_offer()?.counter is none { @offer?.counter } else { none }
+}
 
 // This is worked out each time and never saved. So an offer goes back to its winery as soon as a
 // measurement changes, with no code that could forget to send it.
 pub fn Deal.standing(self) -> Standing {
-  offer = @offer else return :no_offer
+  offer = @standing_offer() else return :no_offer
   match (offer.status, @tank.status) {
     (:accepted, _) => :accepted
     (:declined, _) => :declined

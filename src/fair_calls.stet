@@ -43,8 +43,9 @@ pub fn MoveCall.send(self, user: User, edit db: State, edit tx: Tx) {
 }
 
 spec fn has_fair_price(db: State, call: MoveCall) -> Bool {
-  offer = offer_in(db, call.seen.value.tank.id, call.seen.value.winery_id) else return true
-  match (call.move, offer.status, offer.counter) {
+  (tank_id, winery_id) = (call.seen.value.tank.id, call.seen.value.winery_id)
+  offer = offer_in(db, tank_id, winery_id) else return true
+  match (call.move, offer.status, specs.counter_in(db, tank_id, winery_id)) {
     (:offer, :open, some(counter)) => call.price <= counter
     (:counter, _, _) => call.price >= offer.bid
     else => true

@@ -58,7 +58,8 @@ export mutation counter(
     fail calls.invalid("That's less than they've offered.", field: "price")
   }
 
-  save(edit db, edit tx, deal, :counter, Offer { ..offer, counter: price }, note: note)
+  countered = Offer { ..offer, counter: price, countered_on: deal.tank.revision }
+  save(edit db, edit tx, deal, :counter, countered, note: note)
 }
 
 export mutation decline(user: User, edit db: State, edit tx: Tx, seen: Seen<Terms>) {
@@ -92,7 +93,9 @@ fn check_daily_limit(db: State, deal: Deal, now: Moment) {
   }
 }
 
-fn open_offer(deal: Deal) -> Offer { deal.offer else panic("this move needs an open offer") }
+fn open_offer(deal: Deal) -> Offer {
+  deal.standing_offer() else panic("this move needs an open offer")
+}
 
 fn save(edit db: State, edit tx: Tx, deal: Deal, move: Move, take offer: Offer, note: Note = "") {
   offer.revision = (deal.offer?.revision else 0) + 1

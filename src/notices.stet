@@ -41,7 +41,8 @@ Notices is jobs.Queue {
 pub fn tell_of_move(edit tx: Tx, deal: Deal, move: Move) {
   match (deal.side, move) {
     (:winery, :offer) if deal.standing() is not :with_builder => tell_staff(edit tx, deal, :offered)
-    (:winery, :approve) if deal.offer?.counter is none => tell_staff(edit tx, deal, :offered)
+    (:winery, :approve) if deal.standing_offer()?.counter is none =>
+      tell_staff(edit tx, deal, :offered)
     (:winery, :accept) => tell_staff(edit tx, deal, :sold)
     (:builder, :counter) => tell_winery(edit tx, deal.tank_id, deal.winery_id, :countered)
     (:builder, :decline) => tell_winery(edit tx, deal.tank_id, deal.winery_id, :declined)

@@ -1,6 +1,7 @@
 // What each side is shown of an offer. moves.stet has what they can do about it.
 import server/backend { User }
 import ../share/bargaining { Move, Side, Standing }
+import ../share/measures { Euros }
 import ./access
 import ./account
 import ./deal { Deal }
@@ -21,6 +22,7 @@ pub data Negotiation {
   standing: Standing,
   price: Int?,
   is_counter: Bool,
+  lapsed_counter: Euros?,
   measurements: Measurements?,
   are_current: Bool,
   approved: Measurements?,
@@ -79,9 +81,12 @@ spec fn is_true_of(
   tank_id: Text,
   winery_id: Text,
 ) -> Bool {
+  offer = specs.offer_in(db, tank_id, winery_id)
+  counter = specs.counter_in(db, tank_id, winery_id)
   shown.standing == specs.standing_in(db, tank_id, winery_id)
-    and shown.price == specs.offer_in(db, tank_id, winery_id).map(it => it.counter else it.bid)
-    and shown.is_counter == (specs.offer_in(db, tank_id, winery_id)?.counter is not none)
+    and shown.price == offer.map(it => counter else it.bid)
+    and shown.is_counter == (counter is not none)
+    and shown.lapsed_counter == (if counter is none { offer?.counter } else { none })
     and (shown.side is :winery) == (user.id == winery_id)
     and specs.shows_tank(db, shown.terms.tank)
     and (shown.terms.tank.id, shown.terms.winery_id) == (tank_id, winery_id)
@@ -89,7 +94,7 @@ spec fn is_true_of(
       shown.moves.has(move) == specs.may_move(db, user, tank_id, winery_id, move)
     }
     and (shown.moves.is_empty() or specs.is_up_to_date(db, shown.terms))
-    and shown.approved == specs.offer_in(db, tank_id, winery_id)?.approved
+    and shown.approved == offer?.approved
     and shown.measurements == specs.measurements_shown(db, user, tank_id, winery_id)
     and shown.terms.revisions == shown.measurements?.revisions
 }
@@ -101,8 +106,9 @@ fn negotiation(db: State, user: User, tank_id: Str, winery_id: Str) -> Negotiati
     winery: account.name_of(db, deal.winery_id),
     side: deal.side,
     standing: deal.standing(),
-    price: deal.offer?.price(),
-    is_counter: deal.offer?.counter is not none,
+    price: deal.standing_offer()?.price(),
+    is_counter: deal.standing_offer()?.counter is not none,
+    lapsed_counter: deal.lapsed_counter(),
     measurements: measurements_for(deal),
     are_current: shows_current(deal),
     approved: deal.offer?.approved,
@@ -178,7 +184,7 @@ pub fn summary(db: State, user: User, tank_id: Text, winery_id: Text) -> Summary
     tank: deal.tank.listing.name,
     winery: account.name_of(db, deal.winery_id),
     asking: deal.tank.listing.price,
-    price: deal.offer?.price() else panic("each key has an offer"),
+    price: deal.standing_offer()?.price() else panic("each key has an offer"),
     side: deal.side,
     standing: deal.standing(),
     moved_at: access.last_step(db, user, deal)?.at else panic("each move has a line"),

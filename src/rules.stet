@@ -70,6 +70,12 @@ pub fn doorways_are_distinct(before: State, after: State) -> Bool {
 
 // ## Offers
 
+// The offer as it stood before a change. A counter that had lapsed is no part of it.
+fn stood(before: State, tank_id: Str, was: Private<Offer>?) -> Offer? {
+  offer = try opened(was)
+  offer.as_it_stands(try before.tanks.get(tank_id))
+}
+
 // Whether a change puts the winery's name to a price or to measurements.
 fn commits_winery(was: Offer?, now: Offer) -> Bool {
   earlier = was else return true
@@ -86,9 +92,9 @@ fn measured(db: State, tank_id: Str, winery_id: Str) -> Measurements? {
 }
 
 pub fn wineries_make_offers(before: State, after: State, tx: Tx) -> Bool {
-  after.offers.all_changes(before.offers, ((_, winery_id), was, now) => {
+  after.offers.all_changes(before.offers, ((tank_id, winery_id), was, now) => {
     offer = opened(now) else return false
-    needs_winery = commits_winery(opened(was), offer) or offer.status is :withdrawn
+    needs_winery = commits_winery(stood(before, tank_id, was), offer) or offer.status is :withdrawn
     now?.owner == winery_id and (tx.user_id == winery_id or (is_staff(tx) and not needs_winery))
   })
 }
@@ -100,16 +106,13 @@ pub fn staff_are_not_buyers(before: State, after: State, tx: Tx) -> Bool {
     and after.offers.all_changes(before.offers, (_, was, _) => opened(was)?.status == :open)
 }
 
-// Reopening an offer that had a counter would name the builder's price again, so that counts too.
+// Reopening an offer that had a counter, or keeping one that has lapsed, would name the builder's
+// price again, so those count too.
 pub fn builder_answers(before: State, after: State, tx: Tx) -> Bool {
-  after.offers.all_changes(before.offers, ((_, winery_id), was, now) => {
+  after.offers.all_changes(before.offers, ((tank_id, winery_id), was, now) => {
     offer = opened(now) else return true
-    standing_counter = if opened(was) is some(earlier) and earlier.status is :open {
-      earlier.counter
-    } else {
-      none
-    }
-
+    earlier = stood(before, tank_id, was)
+    standing_counter = if earlier?.status == :open { earlier?.counter } else { none }
     is_countering = offer.counter is not none and offer.counter != standing_counter
     is_builder(tx, winery_id) or not (is_countering or offer.status is :declined)
   })
@@ -118,14 +121,15 @@ pub fn builder_answers(before: State, after: State, tx: Tx) -> Bool {
 pub fn offered_tanks_go_in(before: State, after: State) -> Bool {
   after.offers.all_changes(before.offers, ((tank_id, winery_id), was, now) => {
     offer = opened(now) else return true
-    if not commits_winery(opened(was), offer) { return true }
+    if not commits_winery(stood(before, tank_id, was), offer) { return true }
     after.tanks.get(tank_id)?.status == :listed
       and measured(after, tank_id, winery_id) == offer.approved
       and fit.goes_in(offer.approved.size, offer.approved.cellar)
   })
 }
 
-// An approval is of the tank and the cellar as they are, or as they were at an earlier revision.
+// An approval is of the tank and the cellar as they are, or as they were at an earlier revision. A
+// counter was named on the tank that was approved, or on a later revision of it.
 pub fn approvals_are_real(before: State, after: State) -> Bool {
   // At a start, `before` is empty.
   if before.offers.size() == 0 { return all_approvals_are_real(after) }
@@ -148,12 +152,14 @@ fn all_approvals_are_real(db: State) -> Bool {
 fn is_approval_real(db: State, tank_id: Text, winery_id: Text) -> Bool {
   claim result == specs.has_real_approval(db, tank_id, winery_id)
 
-  approved = opened(db.offers.get((tank_id, winery_id)))?.approved else return true
+  offer = opened(db.offers.get((tank_id, winery_id))) else return true
+  approved = offer.approved
   current = measured(db, tank_id, winery_id) else return false
   (then, latest) = (approved.revisions, current.revisions)
   (then.tank < latest.tank or (then.tank == latest.tank and approved.size == current.size))
     and (then.cellar < latest.cellar
       or (then.cellar == latest.cellar and approved.cellar.measures_same_as(current.cellar)))
+    and then.tank <= (offer.countered_on else then.tank) <= latest.tank
 }
 
 pub fn counters_cover_bids(before: State, after: State) -> Bool {
@@ -164,10 +170,10 @@ pub fn counters_cover_bids(before: State, after: State) -> Bool {
   })
 }
 
-// A counter stops being a limit once its offer has been withdrawn or declined.
+// A counter stops being a limit once it has lapsed, or its offer has been withdrawn or declined.
 pub fn bids_stay_under_counters(before: State, after: State) -> Bool {
-  after.offers.all_changes(before.offers, (_, was, now) => {
-    (some(earlier), some(later)) = (opened(was), opened(now)) else return true
+  after.offers.all_changes(before.offers, ((tank_id, _), was, now) => {
+    (some(earlier), some(later)) = (stood(before, tank_id, was), opened(now)) else return true
     counter = earlier.counter else return true
     is_new_bid = later.bid != earlier.bid or later.counter is none
     earlier.status is not :open or not is_new_bid or later.bid <= counter
@@ -177,9 +183,9 @@ pub fn bids_stay_under_counters(before: State, after: State) -> Bool {
 // ## Sales
 
 pub fn sales_are_agreed(before: State, after: State, tx: Tx) -> Bool {
-  after.offers.all_changes(before.offers, ((_, winery_id), was, now) => {
+  after.offers.all_changes(before.offers, ((tank_id, winery_id), was, now) => {
     sale = accepted(now) else return true
-    offer = opened(was) else return false
+    offer = stood(before, tank_id, was) else return false
     offer.status is :open
       and (sale.bid, sale.counter) == (offer.bid, offer.counter)
       and if offer.counter is none { is_builder(tx, winery_id) } else { tx.user_id == winery_id }
@@ -234,7 +240,7 @@ pub fn moves_are_recorded(before: State, after: State, tx: Tx) -> Bool {
     offer.revision == (opened(was)?.revision else 0) + 1
       and not before.steps.has(key)
       and (step.at, step.side, step.price) == (tx.now, side, offer.counter else offer.bid)
-      and describes(step, opened(was), offer, measured(after, tank_id, winery_id))
+      and describes(step, stood(before, tank_id, was), offer, measured(after, tank_id, winery_id))
   })
 }
 
@@ -253,7 +259,10 @@ fn describes(step: Step, was: Offer?, now: Offer, current: Measurements?) -> Boo
   match (step.side, step.move) {
     (:winery, :approve) => expected.approved = current else return false
     (:winery, :withdraw) => expected.status = :withdrawn
-    (:builder, :counter) => expected.counter = now.counter else return false
+    (:builder, :counter) => {
+      expected.counter = now.counter else return false
+      expected.countered_on = now.countered_on
+    }
     (:builder, :decline) => expected.status = :declined
     (_, :accept) => expected.status = :accepted
     else => return false

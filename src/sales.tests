@@ -66,6 +66,7 @@ test "an offer that was sent back can't be accepted until the winery approves" {
     if is_countered { market.counter(4_000) }
     if each(true, false) {
       market.relist(listing_of("Slim", 2_000, 2_450, 1_200, 4_500))
+      if is_countered { market.counter(4_000) }  // The first has lapsed.
     } else {
       measure(market.ann, old_cellar(ceiling: 2_950))
     }

@@ -82,7 +82,8 @@ pub spec fn is_valid(db: State) -> Bool {
 }
 
 pub spec fn has_real_approval(db: State, tank_id: Text, winery_id: Text) -> Bool {
-  approved = offer_in(db, tank_id, winery_id)?.approved else return true
+  offer = offer_in(db, tank_id, winery_id) else return true
+  approved = offer.approved
   tank = db.tanks.row(tank_id) else return false
   saved = cellar_in(db, winery_id) else return false
   approved.revisions.tank <= tank.revision
@@ -90,6 +91,7 @@ pub spec fn has_real_approval(db: State, tank_id: Text, winery_id: Text) -> Bool
     and (approved.revisions.tank < tank.revision or approved.size == tank.listing.size)
     and (approved.revisions.cellar < saved.revision
       or approved.cellar.measures_same_as(saved.cellar))
+    and if offer.countered_on is some(named) { approved.revisions.tank <= named <= tank.revision }
 }
 
 pub proof fn new_state_is_valid() { claim is_valid(State {}) }
@@ -209,7 +211,7 @@ pub spec fn may_move(db: State, user: User, tank_id: Text, winery_id: Text, move
     :accept => has_open_offer
       and not is_sent_back
       and passes
-      and if offer?.counter is none { is_builder } else { is_winery }
+      and if counter_in(db, tank_id, winery_id) is none { is_builder } else { is_winery }
   }
 }
 

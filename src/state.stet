@@ -33,13 +33,32 @@ pub data Measurements { size: TankSize, cellar: Cellar, revisions: Revisions }
 pub type OfferStatus = open | accepted | declined | withdrawn
 
 // `bid` is the winery's price, and `counter` is the builder's answer to it. `approved` is what the
-// winery last agreed to, and `revision` counts the steps so far.
+// winery last agreed to, and `revision` counts the steps so far. A counter that has lapsed stays in
+// the row until the next move, so read it through `as_it_stands`.
 pub data Offer {
   bid: Euros,
   counter: Euros? = none,
   approved: Measurements,
   status: OfferStatus = :open,
   revision: Int = 0,
+
+  // The tank's revision when the counter was named. Older rows have a counter without it.
+  countered_on: Int? = none,
+}
+
+// Leaves out a counter that was named before the tank last changed size.
+pub fn Offer.as_it_stands(self, tank: Tank) -> Offer {
+  has_lapsed = match @countered_on {
+    some(revision) => revision < tank.revision
+    // If its tank has left the board, an older offer may have ended with its counter standing.
+    none => tank.status is :listed and @approved.revisions.tank < tank.revision
+  }
+
+  if @status is :open and has_lapsed {
+    Offer { ..self, counter: none, countered_on: none }
+  } else {
+    self
+  }
 }
 
 // The price that was named last, which is the only one that can be accepted.

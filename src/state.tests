@@ -232,6 +232,14 @@ test "an approval is of real measurements" {
   expect rules.approvals_are_real(before, after) == (approved.revisions.tank == 0)
 }
 
+test "a counter was named on the tank that was approved, or a later one that's real" {
+  var after = sample_state()
+  after.tanks.put("1", Tank { listing: slim_tank(), revision: 2 })
+  countered_on = each(0..4)
+  put_offer(edit after, Offer { ..anns_offer(), counter: 4_000, countered_on })
+  expect rules.approvals_are_real(each(State {}, sample_state()), after) == (1 <= countered_on <= 2)
+}
+
 // ## Sales
 
 // Sells tank 1 without any of the mutation's checks.
@@ -269,6 +277,22 @@ test "a tank is only sold on measurements that pass, and that the winery approve
 
   expect broken_rule(before, "sam", staff, current => force_sale(edit current, "ann", anns_offer()))
     == "a tank is only sold on measurements that pass, and that the winery approved"
+}
+
+test "a counter that has lapsed can't be kept or accepted, and limits nothing" {
+  var before = sample_state(), offer = Offer { ..anns_offer(), counter: 4_000 }
+  offer.countered_on = each(none, some(1))
+  put_offer(edit before, offer)
+  before.tanks.put("1", Tank { listing: slim_tank(), revision: 2 })
+  expect broken_rule(before, "ann", 0, it => force_sale(edit it, "ann", offer, side: :winery))
+    == "only the builder can counter or decline"
+
+  offer.approved.revisions.tank = 2
+  expect broken_rule(before, "ann", 0, it => make_move(edit it, :winery, :approve, offer))
+    == "only the builder can counter or decline"
+
+  higher = Offer { ..anns_offer(), bid: 4_500, approved: offer.approved }
+  expect broken_rule(before, "ann", 0, it => make_move(edit it, :winery, :offer, higher)) is none
 }
 
 test "each tank is sold once" {

@@ -1,13 +1,18 @@
-// What has been measured differently since a winery last approved its offer.
+// What has changed since a winery last approved its offer.
 import ../../share/cellar { Doorway }
 import ../../share/names
-import ../../src/offers { Summary }
+import ../../src/offers { Negotiation, Summary }
 import ../../src/state { Measurements }
-import ./words { liters, mm }
+import ./words { euros, liters, mm }
 
-pub view Changes(approved: Measurements, current: Measurements) {
+pub view Changes(deal: Negotiation) {
   <ul class="changes" aria-label="What has changed">
-    for i, line in changes(approved, current) key i { <li>{line}</li> }
+    if (deal.approved, deal.measurements) is (some(was), some(now)) {
+      for i, line in changes(was, now) key i { <li>{line}</li> }
+    }
+    if deal.lapsed_counter is some(price) {
+      <li>"The counter of {euros(price)} has lapsed, because the tank's measurements changed."</li>
+    }
   </ul>
 }
 

@@ -34,9 +34,8 @@ pub view OfferPanel(deal: Negotiation) {
       <h2>"Make an offer"</h2>
       <p class="muted">{why_no_offer(deal)}</p>
     }
-    if deal.standing is :sent_back
-        and (deal.approved, deal.measurements) is (some(was), some(now)) {
-      <Changes approved={was} current={now}/>
+    if deal.standing is :sent_back and deal.measurements is some(now) {
+      <Changes deal={deal}/>
       if not fit.goes_in(now.size, now.cellar) {
         <p class="danger">"The tank no longer goes in, so the offer can't be approved."</p>
       }
