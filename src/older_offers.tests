@@ -1,0 +1,58 @@
+// older_data/ is a store that commit 853955f saved in a scene, so its offers have only the fields
+// of that time. Each tank was listed at 2,000 L and €5,000, and is named for what came next.
+//
+//   Countered       Ann offered €3,500, and the builder countered €4,000.
+//   Resized         As Countered, and then saved as 2,600 L and €6,000.
+//   Countered late  As Resized, but the counter came after the save.
+//   Approved        As Resized, and then Ann approved.
+//   Cut             Ann offered €4,000, and the asking price was cut to €2,000.
+//   Overbid         Ann offered €5,500.
+//   Declined        As Countered, then saved as 2,600 L and €2,000, and then declined.
+//   Sold, Gone      As Declined, but bought, or taken off the board.
+import server/scenarios
+import ./account { signed_in }
+import ./fixtures { Market, measure, roomy_cellar, slim_with }
+import ./main { play }
+import ./offers
+
+with scenarios
+
+const first_file: [u8] = embed "older_data/state.0"
+const second_file: [u8] = embed "older_data/state.1"
+
+fn play_on_older(tank: Str, scene: fn(Market)) {
+  play(files: [("data/state.0", first_file), ("data/state.1", second_file)], () => {
+    (builder, ann) = (signed_in("admin"), signed_in("ann"))
+    listed = ann.send(Server.offers.list())
+    offer = listed.first_where(it => it.tank == tank) else panic("it wasn't saved")
+    scene(Market { builder, ann, ann_id: offer.winery_id, tank_id: offer.tank_id })
+  })
+}
+
+fn outcome(market: Market) -> Text {
+  shown = market.shown_to(market.ann)
+  "{shown.standing.name} at {shown.price else 0}"
+}
+
+test "an older counter has lapsed if the tank isn't as the winery last approved it" {
+  play_on_older(each("Resized", "Countered late"), market => {
+    expect outcome(market) == "sent_back at 3500"
+    market.approve()
+    expect outcome(market) == "with_builder at 3500"
+  })
+}
+
+test "any other older counter stands until the tank next changes size" {
+  play_on_older(each("Countered", "Approved"), market => {
+    measure(market.ann, roomy_cellar(ceiling: 3_400))
+    market.approve()
+    expect outcome(market) == "countered at 4000"
+    market.relist(slim_with(2_700, 5_000))
+    expect outcome(market) == "sent_back at 3500"
+  })
+}
+
+test "older offers that had ended are as they were" {
+  (tank, ending) = each(("Declined", "declined"), ("Sold", "accepted"), ("Gone", "taken_off"))
+  play_on_older(tank, market => { expect outcome(market) == "{ending} at 4000" })
+}
