@@ -27,14 +27,16 @@ export mutation make_offer(
   }
 
   approved = deal.current() else panic("an offer needs a cellar")
-  save(edit db, edit tx, deal, :offer, Offer { bid: price, approved }, note: note)
+  asking_seen = deal.tank.listing.price
+  save(edit db, edit tx, deal, :offer, Offer { bid: price, approved, asking_seen }, note: note)
 }
 
 export mutation approve(user: User, edit db: State, edit tx: Tx, seen: Seen<Terms>) {
   deal = begin(db, user, seen, :approve)
   check_daily_limit(db, deal, tx.now)
   approved = deal.current() else panic("an offer needs a cellar")
-  save(edit db, edit tx, deal, :approve, Offer { ..open_offer(deal), approved })
+  asking_seen = deal.tank.listing.price
+  save(edit db, edit tx, deal, :approve, Offer { ..open_offer(deal), approved, asking_seen })
 }
 
 export mutation withdraw(user: User, edit db: State, edit tx: Tx, seen: Seen<Terms>) {

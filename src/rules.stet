@@ -5,6 +5,7 @@ import server/private_rows { Private }
 import server/saved_state { Tx }
 import ../share/bargaining { Side }
 import ../share/fit
+import ../share/measures { Euros }
 import ./roles { Role }
 import ./specs
 import ./state { Measurements, Offer, Revisions, State, Step, Tank, daily_limit }
@@ -81,6 +82,7 @@ fn commits_winery(was: Offer?, now: Offer) -> Bool {
   earlier = was else return true
   now.bid != earlier.bid
     or now.approved != earlier.approved
+    or now.asking_seen != earlier.asking_seen
     or (now.counter is none and earlier.counter is not none)
     or (now.status is :open and earlier.status is not :open)
 }
@@ -202,6 +204,18 @@ pub fn sales_are_approved(before: State, after: State) -> Bool {
   })
 }
 
+// A winery that accepts does so at today's asking price. By `moves_are_recorded`, `asking_seen` is
+// the one at which it last offered or approved.
+pub fn nobody_overpays(before: State, after: State, tx: Tx) -> Bool {
+  after.offers.all_changes(before.offers, ((tank_id, winery_id), _, now) => {
+    sale = accepted(now) else return true
+    asking = after.tanks.get(tank_id)?.listing.price else return false
+    (sale.counter else sale.bid) <= asking
+      or tx.user_id == winery_id
+      or (sale.asking_seen is some(seen) and seen <= asking)
+  })
+}
+
 // An offer is accepted just when its tank goes from listed to sold to that winery. The offer then
 // never changes, and by `leaving_is_final`, nor does the tank.
 pub fn tanks_sell_once(before: State, after: State) -> Bool {
@@ -236,28 +250,34 @@ pub fn moves_are_recorded(before: State, after: State, tx: Tx) -> Bool {
     offer = opened(now) else return true
     key = (tank_id, winery_id, offer.revision)
     step = opened(after.steps.get(key)) else return false
+    current = measured(after, tank_id, winery_id)
+    asking = after.tanks.get(tank_id)?.listing.price
     side: Side = if tx.user_id == winery_id { :winery } else { :builder }
     offer.revision == (opened(was)?.revision else 0) + 1
       and not before.steps.has(key)
       and (step.at, step.side, step.price) == (tx.now, side, offer.counter else offer.bid)
-      and describes(step, stood(before, tank_id, was), offer, measured(after, tank_id, winery_id))
+      and describes(step, stood(before, tank_id, was), offer, current, asking)
   })
 }
 
 // Whether the line's move is its side's to make, and is all that happened to the offer.
-fn describes(step: Step, was: Offer?, now: Offer, current: Measurements?) -> Bool {
+fn describes(step: Step, was: Offer?, now: Offer, current: Measurements?, asking: Euros?) -> Bool {
   if step.move is :offer {
     return step.side is :winery
       and now.status is :open
       and now.counter is none
       and now.approved == current
+      and now.asking_seen == asking
   }
 
   var expected = was else return false
   if expected.status is not :open { return false }
   expected.revision = now.revision
   match (step.side, step.move) {
-    (:winery, :approve) => expected.approved = current else return false
+    (:winery, :approve) => {
+      expected.approved = current else return false
+      expected.asking_seen = asking
+    }
     (:winery, :withdraw) => expected.status = :withdrawn
     (:builder, :counter) => {
       expected.counter = now.counter else return false

@@ -44,6 +44,9 @@ pub data Offer {
 
   // The tank's revision when the counter was named. Older rows have a counter without it.
   countered_on: Int? = none,
+
+  // The asking price when the winery last offered or approved. Older rows don't have it.
+  asking_seen: Euros? = none,
 }
 
 // Leaves out a counter that was named before the tank last changed size.
@@ -216,6 +219,12 @@ pub State is saved_state.Stored {
       rules.sales_are_approved(before, after),
     )
     proved require sales_are_approved
+
+    nobody_overpays = tx.keeps_rule(
+      "a tank is only sold above its asking price to a winery that saw one as low",
+      rules.nobody_overpays(before, after, tx),
+    )
+    proved require nobody_overpays
 
     tanks_sell_once = tx.keeps_rule("each tank is sold once", rules.tanks_sell_once(before, after))
     proved require tanks_sell_once

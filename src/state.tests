@@ -39,7 +39,7 @@ fn cellar_row(owner: Str, ceiling: Int, revision: Int) -> Private<SavedCellar> {
 fn anns_offer() -> Offer {
   revisions = Revisions { tank: 1, cellar: 1 }
   approved = Measurements { size: slim_tank().size, cellar: old_cellar(), revisions }
-  Offer { bid: 3_000, approved, revision: 1 }
+  Offer { bid: 3_000, approved, revision: 1, asking_seen: 4_500 }
 }
 
 fn first_step(price: Euros) -> Private<Step> {
@@ -295,6 +295,17 @@ test "a counter that has lapsed can't be kept or accepted, and limits nothing" {
   expect broken_rule(before, "ann", 0, it => make_move(edit it, :winery, :offer, higher)) is none
 }
 
+test "a tank is only sold above its asking price to a winery that saw one as low" {
+  rule = "a tank is only sold above its asking price to a winery that saw one as low"
+  var before = sample_state()
+  (asking, asking_seen) = (each(2_999, 3_000), each(none, some(2_999), some(3_000)))
+  offer = Offer { ..anns_offer(), asking_seen }
+  put_offer(edit before, offer)
+  before.tanks.put("1", Tank { listing: Listing { ..slim_tank(), price: asking } })
+  broken = broken_rule(before, "sam", staff, current => force_sale(edit current, "ann", offer))
+  expect broken == if asking == 3_000 or asking_seen == 2_999 { none } else { rule }
+}
+
 test "each tank is sold once" {
   rule = "each tank is sold once"
   var before = sample_state()
@@ -337,6 +348,17 @@ test "each move adds a true line to its offer's history" {
     Step { ..line, move: each(Move.offer, :approve, :withdraw, :decline, :accept) },
   )
   expect breaks(rule, "sam", staff, current => record(edit current, false_line, offer))
+}
+
+test "the asking price that a winery saw is the tank's, and only its offer or approval sets it" {
+  offer = Offer { ..anns_offer(), asking_seen: each(none, some(1)) }
+  expect breaks("each move adds a true line to its offer's history", "ann", current => {
+    make_move(edit current, :winery, each(Move.offer, :approve), offer)
+  })
+
+  expect breaks("only a winery can make, approve or withdraw its offer", "sam", staff, current => {
+    make_move(edit current, :builder, :counter, Offer { ..offer, counter: 4_000 })
+  })
 }
 
 test "a move can't go without a line, or skip one" {
