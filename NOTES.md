@@ -1,12 +1,9 @@
 # Notes
 
 ## Open questions
-The brief is silent on these. Each has the answer that the app gives today. The first two can cost
-someone money, so settle them before a release.
+The brief is silent on these. Each has the answer that the app gives today. The first can cost
+someone money, so settle it before a release.
 
-- **Is a winery warned if the asking price drops below the price that stands?** No. It can accept a
-  counter of €4,400 on a tank that's now listed at €2,000, and the builder can accept its older,
-  higher offer. Or a lower asking price could send such offers back.
 - **Can a winery be made staff while it has an open offer?** Yes. It can then read its rivals' offers,
   decline them and change its own price, though the builder's side of its own offer is left to
   someone else. Or the promotion could be refused until its offers have ended.
@@ -47,6 +44,11 @@ someone money, so settle them before a release.
   if it's changed back. The winery's own last offer then stands. No other change makes one lapse, and
   lapsing isn't a move.
 - A tank is never sold at a counter that was named before its measurements last changed.
+- An open offer is sent back while the asking price is both below the winery's own last offer and
+  lower than when the winery last offered or approved. Nobody can accept it meanwhile. Raising the
+  asking price can end that by itself.
+- A tank is never sold above its asking price unless the winery last offered, approved or accepted at
+  an asking price that low or lower.
 - A tank is only sold at a price that one side named and the other accepted.
 - Each tank is sold once, and a sale is never changed or undone.
 - Each move adds one line to its offer's history, with the time, the side that made it and the price
@@ -74,13 +76,18 @@ someone money, so settle them before a release.
 - A counter that was saved before counters could lapse counts as made on the measurements that the
   winery last approved. If its tank leaves the board before another move, the ended offer shows that
   counter, lapsed or not.
+- If the asking price sends an offer back, both sides' screens give the old and the new one, and only
+  speak of measurements if those changed too. One approval settles both.
+- An offer that was saved without an asking price has no earlier one to show. It's sent back while
+  it's above the asking price, until the winery next offers or approves.
 - A winery has one offer on each tank. It can change or withdraw it, and offer again after a
   withdrawal or a decline. Offers don't expire, and don't reserve the tank.
 - Once the builder has countered, only the counter can be accepted. After a withdrawal or a decline,
   it no longer limits what the winery offers.
 - In a sentence or an email, a name has a space in place of any line break, control character or
   change of direction. Two wineries can have the same name, so an offer's screen gives the address.
-- The page asks before it sends a price that's above the asking price.
+- The page asks before it sends a price that's above the asking price, and before a winery approves
+  or accepts one. It gives both prices.
 - Selling a tank, or taking it off the board, ends its other offers. Neither can be undone.
 - A sale keeps the measurements that it was made on. Payment and delivery happen outside the app.
 - Staff see a winery's present measurements while it has an open offer. Afterward they see only
@@ -91,4 +98,7 @@ someone money, so settle them before a release.
 - A winery is emailed when the builder counters, declines, accepts or remeasures, and when a tank
   that it has an open offer on leaves the board. Staff are emailed when an offer comes to them for
   an answer, and when a counter is accepted.
+- A save that sends an offer back brings its winery one email, without prices. A lower asking price
+  alone brings none if the offer was already sent back, and nobody is emailed when a higher one
+  returns it.
 - An email to staff gives the winery's name, on one line, even if it has a web address in it.

@@ -15,6 +15,9 @@ pub type Standing =
   | sold_elsewhere
   | taken_off
 
+// Why an offer is sent back.
+pub type Reason = measurements | price | both
+
 // The side that has to move next, or none if there's no open offer.
 pub table Standing.turn(self) -> Side? {
   :with_builder            => :builder

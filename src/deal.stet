@@ -1,6 +1,6 @@
 // Where things stand between one winery and the builder over one tank, and what either may do next.
 import calls
-import ../share/bargaining { Move, Side, Standing }
+import ../share/bargaining { Move, Reason, Side, Standing }
 import ../share/fit
 import ../share/measures { Euros }
 import ./state { Measurements, Offer, Revisions, SavedCellar, Tank }
@@ -30,7 +30,19 @@ pub fn Deal.lapsed_counter(self) -> Euros? {
 }
 
 // This is worked out each time and never saved. So an offer goes back to its winery as soon as a
-// measurement changes, with no code that could forget to send it.
+// measurement changes or the asking price drops, with no code that could forget to send it.
+pub fn Deal.sent_back_for(self) -> Reason? {
+  offer = try @offer
+  if offer.status is not :open or @tank.status is not :listed { return none }
+  is_remeasured = @current()?.revisions != offer.approved.revisions
+  match (is_remeasured, offer.is_undercut_by(@tank.listing.price)) {
+    (true, true) => :both
+    (true, false) => :measurements
+    (false, true) => :price
+    (false, false) => none
+  }
+}
+
 pub fn Deal.standing(self) -> Standing {
   offer = @standing_offer() else return :no_offer
   match (offer.status, @tank.status) {
@@ -39,7 +51,7 @@ pub fn Deal.standing(self) -> Standing {
     (:withdrawn, _) => :withdrawn
     (:open, :sold_to(_)) => :sold_elsewhere
     (:open, :taken_off) => :taken_off
-    (:open, :listed) if @current()?.revisions != offer.approved.revisions => :sent_back
+    (:open, :listed) if @sent_back_for() is not none => :sent_back
     (:open, :listed) => if offer.counter is none { :with_builder } else { :countered }
   }
 }
@@ -95,8 +107,8 @@ table wrong_side(side: Side, move: Move) -> Str? {
 // The first row that matches wins.
 table out_of_turn(side: Side, move: Move, standing: Standing) -> Str? {
   _        | :approve | :sent_back    => none
-  _        | :approve | _             => "No measurement has changed, so there's nothing to approve."
-  _        | :accept  | :sent_back    => "A measurement has changed, and the winery has to approve first."
+  _        | :approve | _             => "This offer isn't sent back, so there's nothing to approve."
+  _        | :accept  | :sent_back    => "This offer has been sent back, and the winery has to approve first."
   :builder | :accept  | :countered    => "It's for the winery to answer your counter."
   :winery  | :accept  | :with_builder => "It's for the builder to answer your offer."
   _        | _        | _             => none

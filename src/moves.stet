@@ -11,7 +11,7 @@ import ./notices
 import ./offers { Terms }
 import ./state { Offer, State, Step, Tank, daily_limit }
 
-// This also replaces an earlier offer on the tank, and approves the measurements as they are now.
+// This also replaces an earlier offer on the tank, and approves whatever has changed.
 export mutation make_offer(
   user: User,
   edit db: State,
@@ -101,7 +101,8 @@ fn open_offer(deal: Deal) -> Offer {
 
 fn save(edit db: State, edit tx: Tx, deal: Deal, move: Move, take offer: Offer, note: Note = "") {
   offer.revision = (deal.offer?.revision else 0) + 1
-  step = Step { at: tx.now, side: deal.side, move, price: offer.price(), note }
+  is_for_price = move is :approve and deal.sent_back_for() == :price
+  step = Step { at: tx.now, side: deal.side, move, price: offer.price(), note, is_for_price }
   db.steps.insert((deal.tank_id, deal.winery_id, offer.revision), Private(deal.winery_id, step))
   db.offers.put((deal.tank_id, deal.winery_id), Private(deal.winery_id, offer))
   notices.tell_of_move(edit tx, deal, move)

@@ -3,11 +3,14 @@
 import error
 import json { Json }
 import smtp
+import server/backend { Staff, User }
 import server/jobs
 import server/mail
 import server/saved_state { Tx }
 import ../share/bargaining { Move }
+import ../share/measures { Euros }
 import ../share/names
+import ./access
 import ./account
 import ./deal { Deal }
 import ./mail_settings { Mailer }
@@ -18,6 +21,7 @@ pub table News | subject: Str {
   offered      | "An offer needs your answer"
   countered    | "The builder has countered your offer"
   sent_back    | "A measurement has changed, so your offer needs your approval"
+  undercut     | "The asking price has dropped, so your offer needs your approval"
   declined     | "The builder has declined your offer"
   bought       | "The tank is yours"
   sold         | "A winery has accepted your counter"
@@ -55,6 +59,19 @@ pub fn tell_of_move(edit tx: Tx, deal: Deal, move: Move) {
 pub fn tell_bidders(db: State, edit tx: Tx, tank_id: Str, news: News) {
   for (_, winery_id) in db.offers.all_with_key(it => it.open_on_tank, tank_id).keys() {
     tell_winery(edit tx, tank_id, winery_id, news)
+  }
+}
+
+// Tells each winery whose offer a new asking price is about to send back.
+pub fn tell_undercut(db: State, edit tx: Tx, staff: Staff, tank_id: Str, asking: Euros) {
+  for (_, winery_id) in db.offers.all_with_key(it => it.open_on_tank, tank_id).keys() {
+    deal = access.deal(db, User.of_staff(staff), tank_id, winery_id) catch _ {
+      panic("staff can see every offer")
+    }
+
+    if deal.standing() is not :sent_back and deal.offer?.is_undercut_by(asking) == true {
+      tell_winery(edit tx, tank_id, winery_id, :undercut)
+    }
   }
 }
 

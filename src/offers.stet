@@ -1,6 +1,6 @@
 // What each side is shown of an offer. moves.stet has what they can do about it.
 import server/backend { User }
-import ../share/bargaining { Move, Side, Standing }
+import ../share/bargaining { Move, Reason, Side, Standing }
 import ../share/measures { Euros }
 import ./access
 import ./account
@@ -13,19 +13,21 @@ import ./tanks { Tank }
 // All that a decision rests on. A move is refused if any of it has changed since it was shown.
 pub data Terms { tank: Tank, winery_id: Text, offer_revision: Int?, revisions: Revisions? }
 
-pub data Step { at: Moment, side: Side, move: Move, price: Int, note: Text }
+pub data Step { at: Moment, side: Side, move: Move, price: Int, note: Text, is_for_price: Bool }
 
 pub data Negotiation {
   terms: Terms,
   winery: Text,
   side: Side,
   standing: Standing,
+  sent_back_for: Reason?,
   price: Int?,
   is_counter: Bool,
   lapsed_counter: Euros?,
   measurements: Measurements?,
   are_current: Bool,
   approved: Measurements?,
+  asking_seen: Euros?,
   moves: List<Move>,
   steps: List<Step>,
 }
@@ -51,7 +53,8 @@ pub fn terms_of(deal: Deal) -> Terms {
 }
 
 fn shown_step(saved: state.Step) -> Step {
-  Step { at: saved.at, side: saved.side, move: saved.move, price: saved.price, note: saved.note }
+  state.Step { at, side, move, price, note, is_for_price } = saved
+  Step { at, side, move, price, note, is_for_price }
 }
 
 export query one(user: User, db: State, tank_id: Text, winery_id: Text) -> Negotiation {
@@ -84,6 +87,7 @@ spec fn is_true_of(
   offer = specs.offer_in(db, tank_id, winery_id)
   counter = specs.counter_in(db, tank_id, winery_id)
   shown.standing == specs.standing_in(db, tank_id, winery_id)
+    and shown.sent_back_for == specs.reason_in(db, tank_id, winery_id)
     and shown.price == offer.map(it => counter else it.bid)
     and shown.is_counter == (counter is not none)
     and shown.lapsed_counter == (if counter is none { offer?.counter } else { none })
@@ -95,6 +99,7 @@ spec fn is_true_of(
     }
     and (shown.moves.is_empty() or specs.is_up_to_date(db, shown.terms))
     and shown.approved == offer?.approved
+    and shown.asking_seen == offer?.asking_seen
     and shown.measurements == specs.measurements_shown(db, user, tank_id, winery_id)
     and shown.terms.revisions == shown.measurements?.revisions
 }
@@ -106,12 +111,14 @@ fn negotiation(db: State, user: User, tank_id: Str, winery_id: Str) -> Negotiati
     winery: account.name_of(db, deal.winery_id),
     side: deal.side,
     standing: deal.standing(),
+    sent_back_for: deal.sent_back_for(),
     price: deal.standing_offer()?.price(),
     is_counter: deal.standing_offer()?.counter is not none,
     lapsed_counter: deal.lapsed_counter(),
     measurements: measurements_for(deal),
     are_current: shows_current(deal),
     approved: deal.offer?.approved,
+    asking_seen: deal.offer?.asking_seen,
     moves: deal.moves(),
     steps: access.steps(db, user, deal).map(shown_step),
   }

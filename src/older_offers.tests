@@ -9,10 +9,12 @@
 //   Overbid         Ann offered €5,500.
 //   Declined        As Countered, then saved as 2,600 L and €2,000, and then declined.
 //   Sold, Gone      As Declined, but bought, or taken off the board.
+import test_tabs
 import server/scenarios
 import ./account { signed_in }
 import ./fixtures { Market, measure, roomy_cellar, slim_with }
 import ./main { play }
+import ./offer_panel { builder_tab, changes, winery_tab }
 import ./offers
 
 with scenarios
@@ -49,6 +51,25 @@ test "any other older counter stands until the tank next changes size" {
     expect outcome(market) == "countered at 4000"
     market.relist(slim_with(2_700, 5_000))
     expect outcome(market) == "sent_back at 3500"
+  })
+}
+
+test "an older offer is sent back while it's above the asking price, until the winery answers"
+    with test_tabs {
+  (tank, bid, asking) = each(("Cut", 4_000, 2_000), ("Overbid", 5_500, 5_000))
+  play_on_older(tank, market => {
+    expect outcome(market) == "sent_back at {bid}"
+    for tab in [winery_tab(market), builder_tab(market)] {
+      expect changes(tab) == ["Asking price: €{asking.with_commas()}"]
+    }
+
+    market.relist(slim_with(2_000, bid))
+    expect market.standing() is :with_builder
+    market.relist(slim_with(2_000, bid - 1))
+    expect market.standing() is :sent_back
+    if each(true, false) { market.approve() } else { market.offer(market.ann, bid) }
+    market.accept(market.builder)
+    expect outcome(market) == "accepted at {bid}"
   })
 }
 

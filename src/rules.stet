@@ -262,6 +262,8 @@ pub fn moves_are_recorded(before: State, after: State, tx: Tx) -> Bool {
 
 // Whether the line's move is its side's to make, and is all that happened to the offer.
 fn describes(step: Step, was: Offer?, now: Offer, current: Measurements?, asking: Euros?) -> Bool {
+  is_for_price = step.move is :approve and was?.approved.revisions == now.approved.revisions
+  if step.is_for_price != is_for_price { return false }
   if step.move is :offer {
     return step.side is :winery
       and now.status is :open

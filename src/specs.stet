@@ -2,7 +2,7 @@
 // deal.stet, moves.stet and rules.stet, so keep them apart from it.
 import server/backend { User }
 import server/private_rows { Private }
-import ../share/bargaining { Move, Standing }
+import ../share/bargaining { Move, Reason, Standing }
 import ../share/fit
 import ../share/measures { Euros }
 import ./deal { Deal }
@@ -39,9 +39,13 @@ spec fn deal_in(db: State, tank_id: Text, winery_id: Text) -> Deal? {
   Deal { tank_id, winery_id, side: :winery, is_staff: false, tank, cellar, offer }
 }
 
-// This is the code's own answer, which `sends_back_just_when_remeasured` checks.
+// These two are the code's own answers, which `sends_back_just_when_due` checks.
 pub spec fn standing_in(db: State, tank_id: Text, winery_id: Text) -> Standing {
   deal_in(db, tank_id, winery_id)?.standing() else :no_offer
+}
+
+pub spec fn reason_in(db: State, tank_id: Text, winery_id: Text) -> Reason? {
+  deal_in(db, tank_id, winery_id)?.sent_back_for()
 }
 
 // The counter that stands. This is the code's own answer, which `counters_last_until_resized`
@@ -98,18 +102,30 @@ pub proof fn new_state_is_valid() { claim is_valid(State {}) }
 
 // ## Sending an offer back
 
-// Every change keeps to this. So an open offer is shown as sent back just when a measurement has
-// changed since its winery last approved it, even if that was then changed back.
-pub spec fn sends_back_just_when_remeasured(before: State, after: State) -> Bool {
+// Every change keeps to this. So an open offer is shown as sent back for its measurements just when
+// one has changed since its winery last approved it, even if that was then changed back. It's shown
+// as sent back for the price just while it's undercut, and never for anything else.
+pub spec fn sends_back_just_when_due(before: State, after: State) -> Bool {
   every tank_id: Text {
-    every winery_id: Text {
-      (standing_in(after, tank_id, winery_id) is :sent_back)
-        == (is_open(after, tank_id, winery_id)
-          and not gets_approved(before, after, tank_id, winery_id)
-          and (standing_in(before, tank_id, winery_id) is :sent_back
-            or gets_remeasured(before, after, tank_id, winery_id)))
-    }
+    every winery_id: Text { has_true_reason(before, after, tank_id, winery_id) }
   }
+}
+
+spec fn has_true_reason(before: State, after: State, tank_id: Text, winery_id: Text) -> Bool {
+  (reason, open) = (reason_in(after, tank_id, winery_id), is_open(after, tank_id, winery_id))
+  is_remeasured = not gets_approved(before, after, tank_id, winery_id)
+    and (reason_in(before, tank_id, winery_id) is some(:measurements | :both)
+      or gets_remeasured(before, after, tank_id, winery_id))
+
+  (standing_in(after, tank_id, winery_id) is :sent_back) == (reason is not none)
+    and (reason is some(:measurements | :both)) == (open and is_remeasured)
+    and (reason is some(:price | :both)) == (open and is_undercut(after, tank_id, winery_id))
+}
+
+spec fn is_undercut(db: State, tank_id: Text, winery_id: Text) -> Bool {
+  offer = offer_in(db, tank_id, winery_id) else return false
+  asking = db.tanks.row(tank_id)?.listing.price else return false
+  asking < offer.bid and if offer.asking_seen is some(seen) { asking < seen }
 }
 
 spec fn is_open(db: State, tank_id: Text, winery_id: Text) -> Bool {

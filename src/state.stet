@@ -64,6 +64,11 @@ pub fn Offer.as_it_stands(self, tank: Tank) -> Offer {
   }
 }
 
+// Whether this asking price sends the offer back.
+pub fn Offer.is_undercut_by(self, asking: Euros) -> Bool {
+  asking < min(@bid, @asking_seen else @bid)
+}
+
 // The price that was named last, which is the only one that can be accepted.
 pub fn Offer.price(self) -> Euros { @counter else @bid }
 
@@ -78,8 +83,16 @@ pub OfferIndexes is store.Indexes<(Text, Text), Private<Offer>> {
   }
 }
 
-// One line of an offer's history. `price` is the one that stood after it.
-pub data Step { at: Moment, side: Side, move: Move, price: Euros, note: Note }
+// One line of an offer's history. `price` is the one that stood after it. `is_for_price` marks an
+// approval that only the asking price called for.
+pub data Step {
+  at: Moment,
+  side: Side,
+  move: Move,
+  price: Euros,
+  note: Note,
+  is_for_price: Bool = false,
+}
 
 // A winery's offers and approvals, by the winery and the day in UTC. Each of its other moves needs
 // one of these first.
@@ -252,9 +265,7 @@ pub State is saved_state.Stored {
     // These are about every offer, even those whose rows didn't change, so they're only proved.
     if not tx.skips_proof {
       proved require if specs.is_valid(before) { specs.is_valid(after) }
-      proved require if specs.is_valid(before) {
-        specs.sends_back_just_when_remeasured(before, after)
-      }
+      proved require if specs.is_valid(before) { specs.sends_back_just_when_due(before, after) }
 
       proved require if specs.is_valid(before) { specs.sells_only_what_was_approved(before, after) }
       proved require if specs.is_valid(before) { specs.counters_last_until_resized(before, after) }

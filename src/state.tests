@@ -51,7 +51,8 @@ fn put_offer(edit current: State, offer: Offer) {
 }
 
 fn line_for(side: Side, move: Move, offer: Offer) -> Step {
-  Step { at: Moment.epoch(), side, move, price: offer.price(), note: "" }
+  is_for_price = move is :approve and offer.approved == anns_offer().approved
+  Step { at: Moment.epoch(), side, move, price: offer.price(), note: "", is_for_price }
 }
 
 // Saves the second state of Ann's offer, with a line of history.
@@ -344,6 +345,7 @@ test "each move adds a true line to its offer's history" {
   false_line = each(
     Step { ..line, price: 3_000 },
     Step { ..line, side: :winery },
+    Step { ..line, is_for_price: true },
     Step { ..line, at: Moment.epoch() + 1s },
     Step { ..line, move: each(Move.offer, :approve, :withdraw, :decline, :accept) },
   )

@@ -40,7 +40,7 @@ export mutation add(_: Staff, edit db: State, edit tx: Tx, listing: Listing) -> 
 }
 
 export mutation update(
-  _: Staff,
+  staff: Staff,
   edit db: State,
   edit tx: Tx,
   id: Text,
@@ -51,6 +51,8 @@ export mutation update(
   if listing.size != tank.listing.size {
     tank.revision += 1
     notices.tell_bidders(db, edit tx, id, :sent_back)
+  } else if listing.price < tank.listing.price {
+    notices.tell_undercut(db, edit tx, staff, id, listing.price)
   }
 
   tank.listing = copy listing

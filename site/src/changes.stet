@@ -1,14 +1,20 @@
 // What has changed since a winery last approved its offer.
 import ../../share/cellar { Doorway }
+import ../../share/measures { Euros }
 import ../../share/names
 import ../../src/offers { Negotiation, Summary }
 import ../../src/state { Measurements }
 import ./words { euros, liters, mm }
 
+// For an offer that's sent back.
 pub view Changes(deal: Negotiation) {
   <ul class="changes" aria-label="What has changed">
-    if (deal.approved, deal.measurements) is (some(was), some(now)) {
+    if deal.sent_back_for != :price
+        and (deal.approved, deal.measurements) is (some(was), some(now)) {
       for i, line in changes(was, now) key i { <li>{line}</li> }
+    }
+    if deal.sent_back_for != :measurements {
+      <li>{price_change(deal.asking_seen, deal.terms.tank.listing.price)}</li>
     }
     if deal.lapsed_counter is some(price) {
       <li>"The counter of {euros(price)} has lapsed, because the tank's measurements changed."</li>
@@ -25,6 +31,11 @@ pub view SendBackWarning(affected: List<Summary>) {
       "Saving this sends {count.with_noun("open offer", "open offers")} back for approval."
     </p>
   }
+}
+
+fn price_change(was: Euros?, now: Euros) -> Text {
+  earlier = was else return "Asking price: {euros(now)}"
+  "Asking price: {euros(earlier)} → {euros(now)}"
 }
 
 fn changes(was: Measurements, now: Measurements) -> List<Text> {

@@ -10,7 +10,7 @@ import ../../src/moves
 import ../../src/offers { Negotiation }
 import ./changes { Changes }
 import ./layout { NumberField }
-import ./offer_words { price_title, standing_detail, standing_label, step_text }
+import ./offer_words { price_title, reason_text, standing_detail, standing_label, step_text }
 import ./words { euros }
 
 pub view StandingBadge(side: Side, standing: Standing) {
@@ -28,7 +28,10 @@ pub view OfferPanel(deal: Negotiation) {
       </div>
       <div role="status">
         <strong class="big-number">{euros(price)}</strong>
-        <p class="muted">{standing_detail(deal.side, deal.standing)}</p>
+        <p class="muted">
+          if deal.sent_back_for is some(reason) { "{reason_text(deal.side, reason)} " }
+          {standing_detail(deal.side, deal.standing)}
+        </p>
       </div>
     } else {
       <h2>"Make an offer"</h2>
@@ -51,10 +54,25 @@ fn why_no_offer(deal: Negotiation) -> Str {
   "You can only offer on a tank that will go into your cellar."
 }
 
+// This is none unless the price is above the asking price.
+fn over_asking(price: Int?, asking: Int) -> Text? {
+  named = try price
+  if named <= asking { return none }
+  "{euros(named)} is more than the asking price of {euros(asking)}."
+}
+
 view Moves(deal: Negotiation) {
   live decision = calls.deciding_on(deal.terms)
   live listing = deal.terms.tank.listing
   live standing_price = euros(deal.price else 0)
+
+  fn approve() {
+    if over_asking(deal.price, @listing.price) is some(question) {
+      if not await dialog.confirm(question, accept: "Approve it anyway") { return }
+    }
+
+    await Server.moves.approve(@decision.seen)
+  }
 
   fn accept() {
     tank = names.plain(@listing.name)
@@ -64,15 +82,19 @@ view Moves(deal: Negotiation) {
     }
 
     verb = if deal.side is :builder { "Sell it" } else { "Buy it" }
-    if await dialog.confirm(question, detail: "A sale can't be undone.", accept: verb) {
+    var detail = "A sale can't be undone."
+    if deal.side is :winery and over_asking(deal.price, @listing.price) is some(warning) {
+      detail = "{warning} {detail}"
+    }
+
+    if await dialog.confirm(question, detail: detail, accept: verb) {
       await Server.moves.accept(@decision.seen)
     }
   }
 
   // Returns whether it was sent.
   fn name_price(price: Euros, note: Note) -> Bool {
-    if price > @listing.price {
-      question = "{euros(price)} is more than the asking price of {euros(@listing.price)}."
+    if over_asking(price, @listing.price) is some(question) {
       if not await dialog.confirm(question, accept: "Send it anyway") { return false }
     }
 
@@ -85,8 +107,12 @@ view Moves(deal: Negotiation) {
   }
 
   if deal.moves.has(:approve) {
-    <button class="primary" on.click={await Server.moves.approve(@decision.seen)}>
-      "Approve the new measurements"
+    <button class="primary" on.click={await approve()}>
+      if deal.sent_back_for == :price {
+        "Approve the offer as it stands"
+      } else {
+        "Approve the new measurements"
+      }
     </button>
   }
   if deal.moves.has(:accept) {

@@ -1,5 +1,5 @@
 // How an offer's state and history are put to each side.
-import ../../share/bargaining { Side, Standing }
+import ../../share/bargaining { Reason, Side, Standing }
 import ../../src/offers { Step }
 import ./words { euros }
 
@@ -25,8 +25,8 @@ pub table standing_detail(side: Side, standing: Standing) -> Str {
   :builder | :with_builder   => "If you accept, the tank is sold and its other offers end."
   :winery  | :countered      => "The builder has countered. If you accept, the tank is yours."
   :builder | :countered      => "If they accept your counter, the tank is sold."
-  :winery  | :sent_back      => "A measurement has changed. Nobody can accept until you approve."
-  :builder | :sent_back      => "A measurement has changed. Nobody can accept until they approve."
+  :winery  | :sent_back      => "Nobody can accept until you approve."
+  :builder | :sent_back      => "Nobody can accept until they approve."
   :winery  | :accepted       => "The tank is yours. The builder will be in touch about payment and delivery."
   :builder | :accepted       => "The tank is theirs. Arrange payment and delivery with them."
   :winery  | :declined       => "The builder declined your offer."
@@ -35,6 +35,14 @@ pub table standing_detail(side: Side, standing: Standing) -> Str {
   :builder | :withdrawn      => "They withdrew their offer."
   _        | :sold_elsewhere => "The tank was sold to another winery."
   _        | :taken_off      => "The tank was taken off the board."
+}
+
+pub table reason_text(side: Side, reason: Reason) -> Str {
+  _        | :measurements => "A measurement has changed."
+  :winery  | :price        => "The asking price is now below your offer."
+  :builder | :price        => "The asking price is now below their offer."
+  :winery  | :both         => "A measurement has changed, and the asking price is now below your offer."
+  :builder | :both         => "A measurement has changed, and the asking price is now below their offer."
 }
 
 // Says whose price is showing.
@@ -56,6 +64,7 @@ pub fn step_text(step: Step, viewer: Side, winery: Str) -> Text {
     :offer => "{who} offered {euros(step.price)}"
     :counter => "{who} countered with {euros(step.price)}"
     :accept => "{who} accepted {euros(step.price)}"
+    :approve if step.is_for_price => "{who} approved the offer as it stood"
     :approve => "{who} approved the new measurements"
     :decline => "{who} declined"
     :withdraw => "{who} withdrew"
