@@ -50,6 +50,7 @@ someone money, so settle it before a release.
 - A tank is never sold above its asking price unless the winery last offered, approved or accepted at
   an asking price that low or lower.
 - A tank is only sold at a price that one side named and the other accepted.
+- Saving one listing changes no other tank, and no offer on another tank.
 - Each tank is sold once, and a sale is never changed or undone.
 - Each move adds one line to its offer's history, with the time, the side that made it and the price
   that then stood. Nothing else adds a line, and no line ever changes.

@@ -135,6 +135,22 @@ pub fn a_tank_is_saved_as_typed(
   proof_only(is_allowed and saved?.listing == typed and saved?.status == :listed)
 }
 
+// An offer's standing and price are worked out from its own row, its tank and its cellar. So those
+// on other tanks stay as they were.
+pub fn a_tank_is_saved_alone(
+  staff: Staff,
+  edit db: State,
+  edit tx: Tx,
+  id: Text,
+  change: Edit<Listing>,
+) {
+  claim has_same_tanks_but(old db, db, id)
+  claim identical(db.offers, (old db).offers) and identical(db.steps, (old db).steps)
+  claim identical(db.cellars, (old db).cellars)
+
+  _ = tanks.update(staff, edit db, edit tx, id, change)
+}
+
 pub fn a_tank_is_taken_off(staff: Staff, edit db: State, edit tx: Tx, seen: Seen<tanks.Tank>) {
   spec id = seen.value.id
   claim succeeds == (specs.shows_tank(old db, seen.value) and seen.value.availability is :for_sale)
