@@ -1,16 +1,95 @@
 // What becomes of a winery's offers when an admin makes it one of the staff.
+import calls { Seen }
+import tasks
 import test_tabs
 import test_tabs { css }
-import server/scenarios
-import ./fixtures { Market, measure, old_cellar, open_market }
+import server/scenarios { wait }
+import ./account
+import ./fixtures { Market, measure, old_cellar, open_market, offer_on, winery_with_cellar }
 import ./main { play }
 import ./moves
 import ./people
+import ./roles { Role }
+import ./tanks
+import ./offers
 
 with scenarios
 
 fn promote_ann(market: Market) {
   market.builder.send(Server.people.set_role(market.ann_id, :staff))
+}
+
+const refusal = "This winery has open offers. They have to end first."
+
+test "a winery can't be made staff or admin until its offers have ended" with test_tabs {
+  play(() => {
+    (market, bo) = (open_market(), winery_with_cellar("bo"))
+    bo_id = offer_on(bo, market.tank_id).terms.winery_id
+    market.offer(market.ann, 3_500)
+    market.offer(bo, 3_500)
+    measure(market.ann, old_cellar(ceiling: 3_400))
+    (tab, role) = (market.builder.open_tab("/people"), each(Role.staff, :admin))
+    tab.click("Make ann@example.com {role.name}")
+    expect tab.is_visible(refusal) and not market.ann.send(Server.account.is_staff())
+
+    Market { ..market, ann_id: bo_id }.accept(market.builder)
+    for name in ["ann", "bo"] { tab.click("Make {name}@example.com {role.name}") }
+    expect market.ann.send(Server.account.is_staff()) and bo.send(Server.account.is_staff())
+  })
+}
+
+test "only a winery's own open offers stand in the way" {
+  play(() => {
+    market = open_market()
+    market.offer(winery_with_cellar("bo"), 3_000)
+    standing = each("no_offer", "with_builder", "countered", "withdrawn", "declined", "taken_off")
+    if standing != "no_offer" { market.offer(market.ann, 3_000) }
+    seen = market.seen_by(market.ann)
+    match standing {
+      "countered" => market.counter(4_000)
+      "withdrawn" => market.ann.send(Server.moves.withdraw(seen))
+      "declined" => market.builder.send(Server.moves.decline(seen))
+      "taken_off" => market.builder.send(Server.tanks.take_off(Seen.of(seen.value.tank)))
+      else => {}
+    }
+
+    market.builder.send(Server.people.set_role(market.ann_id, :winery))
+    if standing is "with_builder" | "countered" {
+      expect promote_ann(market) fails e and e.message == refusal
+    } else {
+      expect promote_ann(market) succeeds
+    }
+  })
+}
+
+test "an offer races a promotion, and just one of them is saved" {
+  play(() => {
+    simulate(only: [], () => {
+      market = open_market()
+      offering = Server.moves.make_offer(market.seen_by(market.ann), 3_000)
+      replies = tasks.map_index(2, i => match i {
+        0 => market.builder.post_call(Server.people.set_role(market.ann_id, :staff))
+        else => market.ann.post_call(offering)
+      })
+
+      expect replies.count(reply => reply.status() == 200) == 1
+    })
+  })
+}
+
+test "an offer that was on its way when the winery was made staff is refused" {
+  play(() => {
+    market = open_market()
+    offering = Server.moves.make_offer(market.seen_by(market.ann), 3_000)
+    replies = tasks.map_index(2, i => {
+      if i == 0 { return market.ann.with_slow_body(2s).post_call(offering) }
+      wait(1s)
+      market.builder.post_call(Server.people.set_role(market.ann_id, :staff))
+    })
+
+    expect replies[1].status() == 200 and market.builder.send(Server.offers.list()).is_empty()
+    expect replies[0].contains("Staff can't make an offer.")
+  })
 }
 
 test "a winery that's made staff can't offer again once its offer has ended" {
