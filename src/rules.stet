@@ -103,9 +103,13 @@ pub fn wineries_make_offers(before: State, after: State, tx: Tx) -> Bool {
 
 // Staff see every winery's price. One who was a winery may only finish the offers that were open.
 pub fn staff_are_not_buyers(before: State, after: State, tx: Tx) -> Bool {
-  if not is_staff(tx) { return true }
-  after.cellars.all_changes(before.cellars, (_, _, _) => false)
-    and after.offers.all_changes(before.offers, (_, was, _) => opened(was)?.status == :open)
+  opens_none = after.offers.all_changes(before.offers, (_, was, _) => opened(was)?.status == :open)
+  if is_staff(tx) {
+    return opens_none and after.cellars.all_changes(before.cellars, (_, _, _) => false)
+  }
+
+  // `tx.role` is from when the call arrived, and they may have been made staff since.
+  opens_none or (tx.members.get(tx.user_id)?.role else tx.role) < Role.staff.rank()
 }
 
 // Reopening an offer that had a counter, or keeping one that has lapsed, would name the builder's

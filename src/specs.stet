@@ -128,7 +128,7 @@ spec fn is_undercut(db: State, tank_id: Text, winery_id: Text) -> Bool {
   asking < offer.bid and if offer.asking_seen is some(seen) { asking < seen }
 }
 
-spec fn is_open(db: State, tank_id: Text, winery_id: Text) -> Bool {
+pub spec fn is_open(db: State, tank_id: Text, winery_id: Text) -> Bool {
   offer_in(db, tank_id, winery_id)?.status == :open and db.tanks.row(tank_id)?.status == :listed
 }
 
