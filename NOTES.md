@@ -1,12 +1,8 @@
 # Notes
 
 ## Open questions
-The brief is silent on these. Each has the answer that the app gives today. The first can cost
-someone money, so settle it before a release.
+The brief is silent on these. Each has the answer that the app gives today.
 
-- **Can a winery be made staff while it has an open offer?** Yes. It can then read its rivals' offers,
-  decline them and change its own price, though the builder's side of its own offer is left to
-  someone else. Or the promotion could be refused until its offers have ended.
 - **Is the room above a diagonal rounded up or down?** Up, so that it adds up with the diagonal that's
   shown. So 49.72 mm reads "only 50 mm to spare", and is marked as tight. Any sliver of room reads
   as 1 mm.
@@ -21,6 +17,8 @@ someone money, so settle it before a release.
 - Only the builder's staff can list a tank, change it or take it off the board. They see every offer,
   with the measurements behind it, and accept, counter or decline it. They don't make offers.
 - An admin is one of the staff who also gives out roles.
+- A winery can't be made staff or admin while it has an open offer. One that's sent back counts, and
+  one on a tank that has left the board doesn't.
 
 ### Whether a tank goes in
 - Upright, a tank passes if it's narrower and lower than every doorway, and lower than the ceiling.
@@ -94,8 +92,10 @@ someone money, so settle it before a release.
 - Staff see a winery's present measurements while it has an open offer. Afterward they see only
   those that it last approved.
 - A tank isn't sold to a disabled account. A winery that's made staff stays on the winery's side of
-  the offers that it had made. It can finish those that are open, but can't offer again on one that
-  has ended, or change its cellar.
+  the offers that it had made. It can't offer again on one that has ended, or change its cellar, and
+  an offer that was on its way at the time is refused.
+- Anyone who was made staff with open offers, before that was refused, can still finish them, and can
+  be moved between staff and admin.
 - A winery is emailed when the builder counters, declines, accepts or remeasures, and when a tank
   that it has an open offer on leaves the board. Staff are emailed when an offer comes to them for
   an answer, and when a counter is accepted.

@@ -1,7 +1,7 @@
 // Who may see and do what. Queries and mutations get their rows from these functions, and don't
 // test the user themselves.
 import calls
-import server/backend { User }
+import server/backend { Tx, User }
 import server/private_rows { Private }
 import ../share/bargaining { Side }
 import ./deal { Deal }
@@ -9,6 +9,11 @@ import ./roles { Role }
 import ./state { SavedCellar, State, Step, Tank }
 
 pub fn is_staff(user: User) -> Bool { user.role >= Role.staff.rank() }
+
+// A caller's own role is from when their call arrived, and they may have been made staff since.
+pub fn is_staff_now(tx: Tx, id: Str) -> Bool {
+  tx.members.get(id) is some(member) and member.role >= Role.staff.rank()
+}
 
 pub fn check_is_winery(user: User) {
   if is_staff(user) { fail calls.forbidden("Only a winery can do that.") }

@@ -28,6 +28,7 @@ pub fn MoveCall.send(self, user: User, edit db: State, edit tx: Tx) {
       and is_up_to_date(old db, terms)
       and has_fair_price(old db, self)
       and not (@move is :offer | :approve and made_on(old db, terms.winery_id, (old tx).now) >= 200)
+      and not is_too_late(old db, old tx, terms)
       and not (@move is :accept and (old tx).members.get(terms.winery_id)?.disabled == true))
   claim if succeeds { was_made(old db, db, self) }
   claim if succeeds { does_nothing_else(old db, db, self) }
@@ -50,6 +51,12 @@ spec fn has_fair_price(db: State, call: MoveCall) -> Bool {
     (:counter, _, _) => call.price >= offer.bid
     else => true
   }
+}
+
+// Whether the winery was made staff while a call to open an offer was on its way.
+spec fn is_too_late(db: State, tx: Tx, terms: Terms) -> Bool {
+  member = tx.members.get(terms.winery_id) else return false
+  member.role >= Role.staff.rank() and not specs.is_open(db, terms.tank.id, terms.winery_id)
 }
 
 // How many offers and approvals the winery has made that day.

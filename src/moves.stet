@@ -21,6 +21,10 @@ export mutation make_offer(
   note: Note = "",
 ) {
   deal = begin(db, user, seen, :offer)
+  if not deal.standing().is_open() and access.is_staff_now(tx, user.id) {
+    fail calls.invalid("Staff can't make an offer.")
+  }
+
   check_daily_limit(db, deal, tx.now)
   if deal.standing().is_open() and open_offer(deal).counter is some(asked) and price > asked {
     fail calls.invalid("That's more than the builder's counter.", field: "price")

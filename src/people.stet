@@ -5,9 +5,10 @@
 // Nothing here sets a password or an address, since whoever can do that can sign in as anyone, and
 // read what's private to them. People choose their own passwords, by a link that's mailed to them.
 import calls
-import server/backend { After, Staff, Tx }
+import server/backend { After, Staff, Tx, User }
 import server/members
 import server/password_reset
+import ./access
 import ./account
 import ./account { UserName }
 import ./account_mail
@@ -93,7 +94,24 @@ pub fn give_role(staff: Staff, db: State, edit tx: Tx, id: Text, role: Role) {
     every tank_id: Text { not specs.is_open(db, tank_id, id) }
   }
 
+  is_promotion = role is not :winery and not access.is_staff_now(tx, id)
+  if is_promotion and has_open_offer(db, User.of_staff(staff), id) {
+    fail calls.invalid("This winery has open offers. They have to end first.")
+  }
+
   members.set_role(edit tx, id, role.rank(), members.as_staff(staff), database)
+}
+
+fn has_open_offer(db: State, user: User, winery_id: Text) -> Bool {
+  claim if succeeds {
+    result == any tank_id: Text { specs.is_open(db, tank_id, winery_id) }
+  }
+
+  for (tank_id, _) in db.offers.all_with_key(it => it.winery, winery_id).keys() {
+    if access.deal(db, user, tank_id, winery_id).standing().is_open() { return true }
+  }
+
+  false
 }
 
 // For someone who has left. They're signed out and can't sign in, and their rows stay.

@@ -6,7 +6,7 @@ import test_tabs { css }
 import server/scenarios { wait }
 import ./account
 import ./fixtures { Market, measure, old_cellar, open_market, offer_on, winery_with_cellar }
-import ./main { play }
+import ./main { play, promote_as_before }
 import ./moves
 import ./people
 import ./roles { Role }
@@ -115,12 +115,26 @@ test "a winery that's made staff can still answer its counter from the list of o
     market = open_market()
     market.offer(market.ann, 3_000)
     market.counter(4_000)
-    promote_ann(market)
+    promote_as_before(market.ann_id)
     tab = market.ann.open_tab("/offers")
     tab.click("Slim")
     tab.click("Accept €4,000")
     tab.click("Buy it")
     expect market.standing() is :accepted
+  })
+}
+
+test "staff who already have an open offer can change rank, but can't come back once demoted" {
+  play(() => {
+    market = open_market()
+    market.offer(market.ann, 3_000)
+    promote_as_before(market.ann_id)
+    market.ann.send(Server.moves.make_offer(market.seen_by(market.ann), 3_100))
+    for role in [Role.admin, :staff, :winery] {
+      market.builder.send(Server.people.set_role(market.ann_id, role))
+    }
+
+    expect promote_ann(market) fails e and e.message == refusal
   })
 }
 
@@ -137,7 +151,7 @@ test "whoever is shown an offer in a list can open it, and has a button for each
       else => {}
     }
 
-    if each(false, true) { promote_ann(market) }
+    if each(false, true) { promote_as_before(market.ann_id) }
     person = if each(true, false) { copy market.ann } else { copy market.builder }
 
     // An email to a winery leads to the tank's page, where staff are given a list too.

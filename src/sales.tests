@@ -5,7 +5,7 @@ import server/scenarios { TestClient, kill, start }
 import ./fixtures {
   listing_of, measure, offer_on, old_cellar, open_market, slim_tank, winery_with_cellar,
 }
-import ./main { play }
+import ./main { play, promote_as_before }
 import ./moves
 import ./offers { Terms }
 import ./people
@@ -117,7 +117,7 @@ test "a winery that's made staff can't accept its own offer" {
   play(() => {
     market = open_market()
     market.offer(market.ann, 1)
-    market.builder.send(Server.people.set_role(market.ann_id, :staff))
+    promote_as_before(market.ann_id)
     expect market.accept(market.ann) fails e and e.message.contains("for the builder to answer")
   })
 }
