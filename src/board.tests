@@ -40,7 +40,7 @@ test "the board says how each tank goes in, or what stops it" with scenarios, te
       "On its side: Cellar door is just too narrow.",
       "Won't go in",
       "Upright: Gate is 50 mm too low.",
-      "On its side: The ceiling is 192 mm too low to stand it up.",
+      "On its side: The ceiling is 193 mm too low to stand it up.",
       "Won't go in",
       "Upright: Cellar door is 400 mm too narrow and 400 mm too low.",
       "On its side: Cellar door is 400 mm too narrow.",

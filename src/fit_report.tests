@@ -3,7 +3,7 @@ import test_tabs { BrowserTab, css }
 import server/scenarios
 import ../share/listing { Listing }
 import ./account { joined, signed_in }
-import ./fixtures { list_tank, listing_of, measure, old_cellar, slim_tank }
+import ./fixtures { cellar_of, door, list_tank, listing_of, measure, old_cellar, slim_tank }
 import ./main { play }
 
 fn open_report(listing: Listing, ceiling: Int = 2_900) -> BrowserTab {
@@ -24,8 +24,8 @@ test "the report opens on the way that works, and has the other too" with scenar
     expect tab.texts(css(".checkpoints .muted"))
       == ["3,000 × 2,800 mm", "1,400 × 2,100 mm", "2,900 mm high"]
     expect tab.has_text(css(".needs"), "1,200 mm wide and 1,200 mm high")
-    expect tab.has_text(css(".needs"), "diagonal of 2,683 mm")
-    expect tab.texts(css(".finding")) == ["1,600 mm to spare", "200 mm to spare", "217 mm to spare"]
+    expect tab.has_text(css(".needs"), "diagonal of 2,684 mm")
+    expect tab.texts(css(".finding")) == ["1,600 mm to spare", "200 mm to spare", "216 mm to spare"]
 
     tab.click("Upright")
     expect tab.has_text(css(".needs"), "1,200 mm wide and 2,400 mm high")
@@ -43,7 +43,7 @@ test "the openings and the tank are drawn to one scale" with scenarios, test_tab
       and drawn(tab, 2, ".opening", "height") == "2100"
     expect drawn(tab, 2, "circle.steel", "r") == "600"
     expect drawn(tab, 3, ".limit", "d") == "M -1687 -2900 H 1687"
-    expect drawn(tab, 3, ".diagonal", "d") == "M 0 0 V -2683"
+    expect drawn(tab, 3, ".diagonal", "d") == "M 0 0 V -2684"
     expect drawn(tab, 3, ".rising", "transform") == "rotate(26.6) translate(-600 0)"
 
     tab.click("Upright")
@@ -56,7 +56,7 @@ test "a squat tank is shown going through like a wheel" with scenarios, test_tab
   play(() => {
     tab = open_report(listing_of("Vat", 1_800, 1_150, 1_700, 2_600))
     expect tab.has_text(css(".needs"), "like a wheel, it's 1,150 mm wide and 1,700 mm high")
-    expect tab.texts(css(".finding")) == ["1,100 mm to spare", "250 mm to spare", "848 mm to spare"]
+    expect tab.texts(css(".finding")) == ["1,100 mm to spare", "250 mm to spare", "847 mm to spare"]
     expect drawn(tab, 2, ".scene > g", "transform") == "translate(-575 -850) rotate(90)"
   })
 }
@@ -65,15 +65,47 @@ test "a squat tank is shown going through like a wheel" with scenarios, test_tab
 test "under 50 mm is marked as tight, however little under" with scenarios, test_tabs {
   play(() => {
     (ceiling, words, marked) = each(
-      (2_684, "only 1 mm to spare", 1),
-      (2_733, "only 50 mm to spare", 1),
-      (2_734, "51 mm to spare", 0),
+      (2_684, "under 1 mm to spare", 1),
+      (2_733, "only 49 mm to spare", 1),
+      (2_734, "50 mm to spare", 0),
     )
     tab = open_report(slim_tank(), ceiling: ceiling)
     expect tab.is_visible("It has {words} at the tightest place.")
     expect tab.texts(css(".finding")) == ["1,600 mm to spare", "200 mm to spare", words]
     expect tab.count(css(".verdict.tight")) == marked
     expect tab.count(css(".checkpoints .tight")) == marked
+  })
+}
+
+test "room is rounded down, and a diagonal and a shortfall up" with scenarios, test_tabs {
+  play(() => {
+    (ann, id) = (joined("ann"), list_tank(signed_in("admin"), slim_tank()))
+    (ceiling, finding, look) = each(
+      (2_734, "50 mm to spare", "passes"),
+      (2_733, "only 49 mm to spare", "passes tight"),
+      (2_685, "only 1 mm to spare", "passes tight"),
+      (2_684, "under 1 mm to spare", "passes tight"),
+      (2_683, "1 mm too low to stand it up", "stopped"),
+    )
+    measure(ann, cellar_of([door("Gate", 1_400, 2_000)], ceiling))
+    expect ann.open_tab("/").has_text(css(".verdict"), " {finding}")
+
+    tab = ann.open_tab("/tanks/{id}")
+    expect tab.has_text(css(".verdict"), " {finding}")
+    tab.click("On its side")
+    expect tab.has_text(css(".needs"), "diagonal of 2,684 mm")
+    expect tab.texts(css(".finding")) == ["200 mm to spare", finding]
+    expect tab.attribute(css(".checkpoints > li:nth-child(2)"), "class") == look
+  })
+}
+
+test "a diagonal that's a whole number isn't rounded" with scenarios, test_tabs {
+  play(() => {
+    (ceiling, finding) = each((2_501, "only 1 mm to spare"), (2_500, "just too low to stand it up"))
+    tab = open_report(listing_of("Thin", 800, 2_400, 700, 2_000), ceiling: ceiling)
+    tab.click("On its side")
+    expect tab.has_text(css(".needs"), "diagonal of 2,500 mm")
+    expect tab.texts(css(".finding"))[2] == finding
   })
 }
 

@@ -35,7 +35,7 @@ pub fn cellar_of(take doorways: List<Doorway>, ceiling: Int) -> Cellar {
   Cellar { doorways, ceiling }
 }
 
-// The slim tank gets in on its side, with a diagonal of 2,683 mm. The wide one doesn't get in.
+// The slim tank gets in on its side, with a diagonal of 2,683.28 mm. The wide one doesn't get in.
 pub fn old_cellar(ceiling: Int = 2_900) -> Cellar {
   cellar_of([door("Gate", 3_000, 2_800), door("Cellar door", 1_400, 2_100)], ceiling)
 }

@@ -174,8 +174,8 @@ test "both sides see what was measured anew, and the winery approves it" with te
     ]
     expect changes(builder) == changes(ann)
 
-    // The new diagonal is 2,732.5 mm, which is shown rounded down, and the ceiling is 2,900 mm.
-    expect ann.is_visible("It has 168 mm to spare at the tightest place.")
+    // The new diagonal is 2,732.5 mm, which is shown rounded up, and the ceiling is 2,900 mm.
+    expect ann.is_visible("It has 167 mm to spare at the tightest place.")
     expect buttons(builder) == ["Send counter", "Decline offer"]
 
     ann.click("Approve the new measurements")
