@@ -24,7 +24,7 @@ pub fn outline(size: TankSize, pose: Pose) -> Outline {
 // This is rounded down, which never changes whether it's lower than a ceiling.
 pub fn diagonal(size: TankSize) -> Int {
   spec squared = size.height * size.height + size.diameter * size.diameter
-  claim 0 <= result and result * result <= squared < (result + 1) * (result + 1)
+  claim 0 < result and (result - 1) * (result - 1) < squared <= result * result
 
   (size.height * size.height + size.diameter * size.diameter).isqrt()
 }
@@ -44,11 +44,11 @@ pub data Room { spare: Int, is_tight: Bool }
 // The room that's left at a doorway, across it or overhead, whichever is less.
 pub fn doorway_room(size: TankSize, pose: Pose, doorway: Doorway) -> Room {
   claim every margin: Int {
-    (result.spare > margin) == gets_through_with(size, pose, doorway, margin)
+    (result.spare >= margin) == has_room_at(size, pose, doorway, margin)
   }
 
   claim result.is_tight
-    == (gets_through(size, pose, doorway) and not has_50_at(size, pose, doorway))
+    == (gets_through(size, pose, doorway) and not has_room_at(size, pose, doorway, 50))
 
   shape = outline(size, pose)
   spare = min(doorway.width - shape.width, doorway.height - shape.height)
@@ -57,11 +57,12 @@ pub fn doorway_room(size: TankSize, pose: Pose, doorway: Doorway) -> Room {
 
 pub fn ceiling_room(size: TankSize, pose: Pose, cellar: Cellar) -> Room {
   claim every margin: Int {
-    (result.spare > margin) == can_stand(size, pose, cellar.ceiling - margin)
+    (result.spare >= margin) == has_room_under(size, pose, cellar.ceiling, margin)
   }
 
   claim result.is_tight
-    == (can_stand(size, pose, cellar.ceiling) and not has_50_under(size, pose, cellar.ceiling))
+    == (can_stand(size, pose, cellar.ceiling)
+      and not has_room_under(size, pose, cellar.ceiling, 50))
 
   top = reach(size, pose)
   spare = cellar.ceiling - top
@@ -74,13 +75,13 @@ pub fn ceiling_room(size: TankSize, pose: Pose, cellar: Cellar) -> Room {
 
 // The room that's left at the tightest place on the way.
 pub fn least_room(size: TankSize, pose: Pose, cellar: Cellar) -> Room {
-  // It would still go in if every opening were smaller by less than this, and by this it wouldn't.
+  // There's truly this much room everywhere, and not a millimeter more.
   claim every margin: Int {
-    (result.spare > margin) == can_travel_with(size, pose, cellar, margin)
+    (result.spare >= margin) == has_room_all_the_way(size, pose, cellar, margin)
   }
 
   claim result.is_tight
-    == (can_travel(size, pose, cellar) and not has_50_all_the_way(size, pose, cellar))
+    == (can_travel(size, pose, cellar) and not has_room_all_the_way(size, pose, cellar, 50))
 
   // The board never says that a tank goes in with nothing to spare, or the other way around.
   claim if verdict(size, cellar) == :goes_in(pose) { result.spare > 0 }
@@ -161,30 +162,28 @@ spec fn can_stand(size: TankSize, pose: Pose, ceiling: Int) -> Bool {
 }
 
 spec fn can_travel(size: TankSize, pose: Pose, cellar: Cellar) -> Bool {
-  can_travel_with(size, pose, cellar, 0)
+  can_stand(size, pose, cellar.ceiling)
+    and every doorway in cellar.doorways { gets_through(size, pose, doorway) }
 }
 
-spec fn can_travel_with(size: TankSize, pose: Pose, cellar: Cellar, margin: Int) -> Bool {
-  can_stand(size, pose, cellar.ceiling - margin)
-    and every doorway in cellar.doorways { gets_through_with(size, pose, doorway, margin) }
+// These say whether there's truly that much room, or more. At a doorway it's a whole number, so
+// 50 mm is the same as more than 49.
+spec fn has_room_at(size: TankSize, pose: Pose, doorway: Doorway, room: Int) -> Bool {
+  gets_through_with(size, pose, doorway, room - 1)
 }
 
-// At a doorway the room is a whole number, so 50 mm is the same as more than 49.
-spec fn has_50_at(size: TankSize, pose: Pose, doorway: Doorway) -> Bool {
-  gets_through_with(size, pose, doorway, 49)
-}
-
-spec fn has_50_under(size: TankSize, pose: Pose, ceiling: Int) -> Bool {
-  limit = ceiling - 50
+spec fn has_room_under(size: TankSize, pose: Pose, ceiling: Int, room: Int) -> Bool {
+  limit = ceiling - room
   match pose {
     :upright => size.height <= limit
-    :on_side => size.height * size.height + size.diameter * size.diameter <= limit * limit
+    :on_side =>
+      limit > 0 and size.height * size.height + size.diameter * size.diameter <= limit * limit
   }
 }
 
-spec fn has_50_all_the_way(size: TankSize, pose: Pose, cellar: Cellar) -> Bool {
-  has_50_under(size, pose, cellar.ceiling)
-    and every doorway in cellar.doorways { has_50_at(size, pose, doorway) }
+spec fn has_room_all_the_way(size: TankSize, pose: Pose, cellar: Cellar, room: Int) -> Bool {
+  has_room_under(size, pose, cellar.ceiling, room)
+    and every doorway in cellar.doorways { has_room_at(size, pose, doorway, room) }
 }
 
 spec fn stops_first(obstacle: Obstacle, size: TankSize, pose: Pose, cellar: Cellar) -> Bool {
