@@ -1,11 +1,11 @@
 # Notes
 
 ## Open questions
-The brief is silent on these. Each has the answer that the app gives today.
+Each has the answer that the app gives today.
 
-- **Is the room above a diagonal rounded up or down?** Up, so that it adds up with the diagonal that's
-  shown. So 49.72 mm reads "only 50 mm to spare", and is marked as tight. Any sliver of room reads
-  as 1 mm.
+- **Does a cut in the asking price email a winery whose offer is already sent back?** No, since that
+  save doesn't send it back. It sees the new price before it can approve. A new size always emails.
+- **Is the builder warned that a cut will send offers back?** No. The form only warns of a new size.
 
 ## Rules that must always hold
 
@@ -63,8 +63,9 @@ The brief is silent on these. Each has the answer that the app gives today.
 - Measurements that were typed and not saved stay on that device for that account, even through a
   sign-out, and come back with a notice until they're saved or discarded.
 - A tank can't be listed as holding more than a cylinder of its height and diameter would.
-- A tank that passes with under 50 mm to spare is marked as tight. A diagonal is shown rounded down
-  to a millimeter, but it and the room above it are compared exactly.
+- A tank that passes with under 50 mm to spare is marked as tight. A diagonal is compared exactly.
+- The room above a diagonal is shown rounded down, and the diagonal and any shortfall rounded up.
+  Some room, but less than a millimeter, reads "under 1 mm to spare".
 - Adding or removing a doorway changes the measurements, and so does reordering doorways of
   different sizes. A new name, description or asking price doesn't.
 - A measurement that's changed and then changed back still needs approval.
@@ -99,7 +100,6 @@ The brief is silent on these. Each has the answer that the app gives today.
 - A winery is emailed when the builder counters, declines, accepts or remeasures, and when a tank
   that it has an open offer on leaves the board. Staff are emailed when an offer comes to them for
   an answer, and when a counter is accepted.
-- A save that sends an offer back brings its winery one email, without prices. A lower asking price
-  alone brings none if the offer was already sent back, and nobody is emailed when a higher one
-  returns it.
+- A save that sends an offer back brings its winery one email, without prices. Nobody is emailed
+  when a higher asking price returns it.
 - An email to staff gives the winery's name, on one line, even if it has a web address in it.

@@ -21,12 +21,12 @@ pub fn outline(size: TankSize, pose: Pose) -> Outline {
   }
 }
 
-// This is rounded down, which never changes whether it's lower than a ceiling.
+// This is rounded up to a millimeter.
 pub fn diagonal(size: TankSize) -> Int {
   spec squared = size.height * size.height + size.diameter * size.diameter
   claim 0 < result and (result - 1) * (result - 1) < squared <= result * result
 
-  (size.height * size.height + size.diameter * size.diameter).isqrt()
+  (size.height * size.height + size.diameter * size.diameter - 1).isqrt() + 1
 }
 
 // The highest that a tank reaches in the cellar. One that's being stood up turns on the edge of its
@@ -38,8 +38,12 @@ pub fn reach(size: TankSize, pose: Pose) -> Int {
 // With less room than this, a tank passes, but skates or a door's hinge could still stop it.
 const tight_room = 50
 
-// `spare` is in millimeters, and a tank needs some to pass.
-pub data Room { spare: Int, is_tight: Bool }
+// `spare` is rounded down to a millimeter, so a tank can pass when it's 0.
+pub data Room { spare: Int, passes: Bool, is_tight: Bool }
+
+fn Room.new(spare: Int, passes: Bool) -> Room {
+  Room { spare, passes, is_tight: passes and spare < tight_room }
+}
 
 // The room that's left at a doorway, across it or overhead, whichever is less.
 pub fn doorway_room(size: TankSize, pose: Pose, doorway: Doorway) -> Room {
@@ -47,12 +51,13 @@ pub fn doorway_room(size: TankSize, pose: Pose, doorway: Doorway) -> Room {
     (result.spare >= margin) == has_room_at(size, pose, doorway, margin)
   }
 
+  claim result.passes == gets_through(size, pose, doorway)
   claim result.is_tight
     == (gets_through(size, pose, doorway) and not has_room_at(size, pose, doorway, 50))
 
   shape = outline(size, pose)
   spare = min(doorway.width - shape.width, doorway.height - shape.height)
-  Room { spare, is_tight: 0 < spare < tight_room }
+  Room(spare, spare > 0)
 }
 
 pub fn ceiling_room(size: TankSize, pose: Pose, cellar: Cellar) -> Room {
@@ -60,6 +65,7 @@ pub fn ceiling_room(size: TankSize, pose: Pose, cellar: Cellar) -> Room {
     (result.spare >= margin) == has_room_under(size, pose, cellar.ceiling, margin)
   }
 
+  claim result.passes == can_stand(size, pose, cellar.ceiling)
   claim result.is_tight
     == (can_stand(size, pose, cellar.ceiling)
       and not has_room_under(size, pose, cellar.ceiling, 50))
@@ -67,10 +73,10 @@ pub fn ceiling_room(size: TankSize, pose: Pose, cellar: Cellar) -> Room {
   top = reach(size, pose)
   spare = cellar.ceiling - top
 
-  // A diagonal that was rounded down leaves a little less than `spare`.
+  // A diagonal that was rounded up leaves a little more than `spare`.
   is_rounded =
-    pose is :on_side and top * top < size.height * size.height + size.diameter * size.diameter
-  Room { spare, is_tight: 0 < spare < tight_room or (spare == tight_room and is_rounded) }
+    pose is :on_side and top * top > size.height * size.height + size.diameter * size.diameter
+  Room(spare, spare > 0 or (spare == 0 and is_rounded))
 }
 
 // The room that's left at the tightest place on the way.
@@ -80,17 +86,18 @@ pub fn least_room(size: TankSize, pose: Pose, cellar: Cellar) -> Room {
     (result.spare >= margin) == has_room_all_the_way(size, pose, cellar, margin)
   }
 
+  claim result.passes == can_travel(size, pose, cellar)
   claim result.is_tight
     == (can_travel(size, pose, cellar) and not has_room_all_the_way(size, pose, cellar, 50))
 
   // The board never says that a tank goes in with nothing to spare, or the other way around.
-  claim if verdict(size, cellar) == :goes_in(pose) { result.spare > 0 }
-  claim if verdict(size, cellar) is :blocked(_, _) { result.spare <= 0 }
+  claim if verdict(size, cellar) == :goes_in(pose) { result.passes and result.spare >= 0 }
+  claim if verdict(size, cellar) is :blocked(_, _) { not result.passes and result.spare <= 0 }
 
   var least = ceiling_room(size, pose, cellar)
   for doorway in cellar.doorways {
     room = doorway_room(size, pose, doorway)
-    if room.spare < least.spare { least = room }
+    least = Room(min(least.spare, room.spare), least.passes and room.passes)
   }
 
   least
@@ -100,11 +107,11 @@ pub fn first_obstacle(size: TankSize, pose: Pose, cellar: Cellar) -> Obstacle? {
   claim (result is none) == can_travel(size, pose, cellar)
   claim if result is some(obstacle) { stops_first(obstacle, size, pose, cellar) }
 
-  if cellar.doorways.find_where(it => doorway_room(size, pose, it).spare <= 0) is some(position) {
+  if cellar.doorways.find_where(it => not doorway_room(size, pose, it).passes) is some(position) {
     return :doorway(position)
   }
 
-  if ceiling_room(size, pose, cellar).spare <= 0 { :ceiling } else { none }
+  if ceiling_room(size, pose, cellar).passes { none } else { :ceiling }
 }
 
 pub fn verdict(size: TankSize, cellar: Cellar) -> Verdict {

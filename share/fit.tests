@@ -49,13 +49,21 @@ test "a tank isn't tipped over between a narrow door and a low one" {
 
 test "the least room is at the tightest doorway, or under the ceiling" {
   cellar = cellar_with([(2_000, 2_700), (1_830, 2_600)], 3_010)
-  expect least_room(tank(2_400, 1_800), :upright, cellar) == Room { spare: 30, is_tight: true }
-  expect least_room(tank(2_400, 1_800), :on_side, cellar) == Room { spare: 10, is_tight: true }
+  expect least_room(tank(2_400, 1_800), :upright, cellar)
+    == Room { spare: 30, passes: true, is_tight: true }
+  expect least_room(tank(2_400, 1_800), :on_side, cellar)
+    == Room { spare: 10, passes: true, is_tight: true }
 }
 
 test "a diagonal that leaves exactly 50 mm isn't tight, and one that leaves 49.72 is" {
   exact = least_room(tank(2_400, 1_800), :on_side, cellar_with([(1_850, 1_850)], 3_050))
-  expect exact == Room { spare: 50, is_tight: false }
+  expect exact == Room { spare: 50, passes: true, is_tight: false }
   rounded = least_room(tank(2_400, 1_200), :on_side, cellar_with([(1_250, 1_250)], 2_733))
-  expect rounded == Room { spare: 50, is_tight: true }
+  expect rounded == Room { spare: 49, passes: true, is_tight: true }
+}
+
+test "a sliver above the diagonal passes, and doesn't hide an exact fit at a doorway" {
+  width = each(1_200, 1_201)
+  room = least_room(tank(2_400, 1_200), :on_side, cellar_with([(width, 2_000)], 2_684))
+  expect room == Room { spare: 0, passes: width == 1_201, is_tight: width == 1_201 }
 }

@@ -63,12 +63,12 @@ pub view Checkpoints(size: TankSize, pose: Pose, cellar: Cellar) {
 }
 
 view Checkpoint(name: Str, measures: Str, room: Room, finding: Str, children: view()) {
-  <li class={if room.spare > 0 { "passes" } else { "stopped" }} class.tight={room.is_tight}>
+  <li class={if room.passes { "passes" } else { "stopped" }} class.tight={room.is_tight}>
     children()
     <h3>{name}</h3>
     <p class="muted">{measures}</p>
     <p class="finding">
-      <Icon name={if room.spare > 0 { icons.check } else { icons.x }}/><span>{finding}</span>
+      <Icon name={if room.passes { icons.check } else { icons.x }}/><span>{finding}</span>
     </p>
   </li>
 }

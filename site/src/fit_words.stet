@@ -19,6 +19,7 @@ pub fn verdict_label(verdict: Verdict) -> Str {
 }
 
 pub fn to_spare(room: Room) -> Text {
+  if room.spare == 0 { return "under 1 mm to spare" }
   if room.is_tight { "only {mm(room.spare)} to spare" } else { "{mm(room.spare)} to spare" }
 }
 
@@ -44,7 +45,7 @@ pub fn at_doorway(size: TankSize, pose: Pose, doorway: Doorway) -> Text {
 
 pub fn at_ceiling(size: TankSize, pose: Pose, cellar: Cellar) -> Text {
   room = fit.ceiling_room(size, pose, cellar)
-  if room.spare > 0 { return to_spare(room) }
+  if room.passes { return to_spare(room) }
   match pose {
     :upright => "{short_by(room.spare)} too low"
     :on_side => "{short_by(room.spare)} too low to stand it up"
