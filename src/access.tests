@@ -12,6 +12,7 @@ import ./main { play }
 import ./moves
 import ./offers
 import ./people { invited }
+import ./roles { Role }
 import ./tanks
 
 // This fails if a user can see or change what's another's, or use what's only for staff. It finds
@@ -158,6 +159,11 @@ fn set_up_users(name: Str) -> Customer {
   number = access_test.names.find(name) else 0
   ((clerk, _), (leaver, leaver_id)) =
     (invited("clerk-{number}", :staff), invited("left-{number}", :staff))
+
+  // The winery is left with an open offer, so these roles have to go to someone else.
+  (_, hired_id) = invited("hired-{number}")
+  for role in [Role.admin, :staff] { admin.send(Server.people.set_role(hired_id, role)) }
+
   _ = set_up_offers(admin, user, name)
   Customer {
     people: [user],
