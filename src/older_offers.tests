@@ -13,7 +13,7 @@ import test_tabs
 import server/scenarios
 import ./account { signed_in }
 import ./fixtures { Market, measure, roomy_cellar, slim_with }
-import ./main { play }
+import ./main { play_with_files }
 import ./offer_panel { builder_tab, changes, winery_tab }
 import ./offers
 
@@ -23,7 +23,7 @@ const first_file: [u8] = embed "older_data/state.0"
 const second_file: [u8] = embed "older_data/state.1"
 
 fn play_on_older(tank: Str, scene: fn(Market)) {
-  play(files: [("data/state.0", first_file), ("data/state.1", second_file)], () => {
+  play_with_files([("data/state.0", first_file), ("data/state.1", second_file)], () => {
     (builder, ann) = (signed_in("admin"), signed_in("ann"))
     listed = ann.send(Server.offers.list())
     offer = listed.first_where(it => it.tank == tank) else panic("it wasn't saved")
