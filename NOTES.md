@@ -3,9 +3,10 @@
 ## Open questions
 Each has the answer that the app gives today.
 
-- **Does a cut in the asking price email a winery whose offer is already sent back?** No, since that
-  save doesn't send it back. It sees the new price before it can approve. A new size always emails.
-- **Is the builder warned that a cut will send offers back?** No. The form only warns of a new size.
+- **If one save removes a corner and adds another with the same figures in its place, are offers sent
+  back?** No. As with a doorway, that counts as renaming it, since a tank meets the same figures.
+- **If one save both resizes a tank and cuts its price, which offers does the warning count?** All of
+  its open ones, even those already sent back, since each has a new size to approve and is emailed.
 
 ## Rules that must always hold
 
@@ -21,9 +22,18 @@ Each has the answer that the app gives today.
   one on a tank that has left the board doesn't.
 
 ### Whether a tank goes in
-- Upright, a tank passes if it's narrower and lower than every doorway, and lower than the ceiling.
-- A tank that has to travel on its side passes only if it gets through every doorway lying down, and
-  its diagonal clears the cellar's ceiling.
+- A tank is offered on, approved or sold only if, on its skates and in one pose, it clears every
+  doorway and corner, and can then stand under the ceiling.
+- In either pose, a tank has to be narrower and lower than every doorway, narrower than both widths
+  of every corner, and lower than any corner's headroom and than the ceiling. Skates add to its
+  height at all of these.
+- On its side, a tank's length is the greater of its height and diameter, and its width is the lesser.
+  It turns a corner only if its length is less than the wider passage, plus 1.8 times the narrower
+  rounded down, minus twice its width.
+- A tank that travels on its side comes off its skates to be stood up. Its diagonal plus the hoist's
+  room then has to clear the ceiling. The hoist doesn't count for a tank that travels upright.
+- Adding a corner, or raising the skates or the hoist's room, never lets in a tank that was stopped.
+- With no corners, skates or hoist, only the doorways and the ceiling decide a verdict or a figure.
 - An exact fit isn't a fit. A tank has to be smaller than the opening.
 - A tank travels upright all the way, or on its side all the way, since nobody has measured the room
   to tip it over between two doorways.
@@ -35,7 +45,8 @@ Each has the answer that the app gives today.
 - A winery can only offer on a tank that passes.
 - Changing any measurement, of the tank or of the cellar, sends an open offer back to the winery.
   Nobody can accept it until the winery approves, which it can only do if the tank still passes.
-  Capacity is a measurement, and a winery's own change counts too.
+  Capacity is a measurement, as are the skates, the hoist's room and a corner's figures, and a
+  winery's own change counts too.
 - A counter can't be below the winery's offer, and the winery's next offer can't be above a counter
   that stands.
 - Changing a tank's capacity, height or diameter makes every counter on its open offers lapse, even
@@ -45,6 +56,8 @@ Each has the answer that the app gives today.
 - An open offer is sent back while the asking price is both below the winery's own last offer and
   lower than when the winery last offered or approved. Nobody can accept it meanwhile. Raising the
   asking price can end that by itself.
+- A cut in the asking price doesn't email a winery whose offer is already sent back. A new size
+  always does.
 - A tank is never sold above its asking price unless the winery last offered, approved or accepted at
   an asking price that low or lower.
 - A tank is only sold at a price that one side named and the other accepted.
@@ -57,17 +70,25 @@ Each has the answer that the app gives today.
 
 ## Other rules
 - Figures are in whole millimeters, liters and euros.
-- Only doorways and the ceiling are checked. Corners, stairs and floor space aren't.
-- A length is from 300 to 30,000 mm, and a cellar has from 1 to 12 doorways.
-- A cellar in which two doorways have the same id is refused. The page never sends one.
+- Only doorways, right-angle corners and the ceiling are checked. Stairs and floor space aren't.
+- A length is from 300 to 30,000 mm. A way in has from 1 to 12 doorways and up to 8 corners, in any
+  order. A corner's headroom is left empty outdoors.
+- Skates are from 0 to 1,000 mm high, and a hoist needs from 0 to 3,000 mm. Empty means 0.
+- Cellars and approvals that were saved before corners, skates and hoists have none, and no offer is
+  sent back for that.
+- A cellar in which two doorways or corners have the same id is refused. The page never sends one.
 - Measurements that were typed and not saved stay on that device for that account, even through a
   sign-out, and come back with a notice until they're saved or discarded.
 - A tank can't be listed as holding more than a cylinder of its height and diameter would.
 - A tank that passes with under 50 mm to spare is marked as tight. A diagonal is compared exactly.
+- A corner's room is the least of what's left across, overhead and, on its side, in length. A corner
+  that stops a tank gives each shortfall, but leaves out length if it's too narrow.
+- On its side, a tank has one room under the ceiling on its skates, and another as it's stood up. The
+  lesser is shown and drawn, and only the second reads "too low to stand it up".
 - The room above a diagonal is shown rounded down, and the diagonal and any shortfall rounded up.
   Some room, but less than a millimeter, reads "under 1 mm to spare".
-- Adding or removing a doorway changes the measurements, and so does reordering doorways of
-  different sizes. A new name, description or asking price doesn't.
+- Adding or removing a doorway or a corner changes the measurements, and so does a reordering that
+  changes the figures met along the way. A new name, description or asking price doesn't.
 - A measurement that's changed and then changed back still needs approval.
 - Approving returns an offer to whoever's turn it was, or to the builder if its counter has lapsed. A
   winery can also approve by naming a new price. Until then the builder can still counter or decline.
@@ -87,7 +108,10 @@ Each has the answer that the app gives today.
 - In a sentence or an email, a name has a space in place of any line break, control character or
   change of direction. Two wineries can have the same name, so an offer's screen gives the address.
 - The page asks before it sends a price that's above the asking price, and before a winery approves
-  or accepts one. It gives both prices.
+  or accepts one. It gives both prices. It also asks before an offer is withdrawn or declined.
+- As the builder types a lower asking price, the form says how many offers it would send back, leaving
+  out those already sent back.
+- On a phone, an open offer is above the drawings.
 - Selling a tank, or taking it off the board, ends its other offers. Neither can be undone.
 - A sale keeps the measurements that it was made on. Payment and delivery happen outside the app.
 - Staff see a winery's present measurements while it has an open offer. Afterward they see only
