@@ -1,0 +1,71 @@
+// before_corners/ is a store that commit 77d7b1d saved in a scene, when a cellar had only doorways
+// and a ceiling. Ann offered €3,500 on each of four tanks of the slim one's size.
+//
+//   Sold       The builder accepted, while her ceiling was 2,900 mm.
+//   Sent back  She offered, and then changed her ceiling to 3,000 mm.
+//   Slim       She offered after that.
+//   Countered  As Slim, and the builder countered €4,000.
+import test_tabs { css }
+import server/scenarios { TestClient }
+import ./account { signed_in }
+import ./cellars
+import ./fixtures { Market, old_cellar }
+import ./main { play_with_files }
+import ./offer_panel { changes, winery_tab }
+import ./offers
+
+with scenarios
+
+const first_file: [u8] = embed "before_corners/state.0"
+const second_file: [u8] = embed "before_corners/state.1"
+
+fn play_on_older(scene: fn(TestClient)) {
+  files = [("data/state.0", first_file), ("data/state.1", second_file)]
+  play_with_files(files, () => scene(signed_in("ann")))
+}
+
+fn market_for(ann: TestClient, tank: Str) -> Market {
+  listed = ann.send(Server.offers.list())
+  offer = listed.first_where(it => it.tank == tank) else panic("it wasn't saved")
+  Market { builder: signed_in("admin"), ann, ann_id: offer.winery_id, tank_id: offer.tank_id }
+}
+
+fn outcomes(ann: TestClient) -> List<Text> {
+  ann.send(Server.offers.list()).map(it => "{it.tank}: {it.standing.name} at {it.price}").sorted()
+}
+
+const as_saved: List<Text> = [
+  "Countered: countered at 4000",
+  "Sent back: sent_back at 3500",
+  "Slim: with_builder at 3500",
+  "Sold: accepted at 3500",
+]
+
+test "older offers stand as they did, even after their cellar's form is saved untouched"
+    with test_tabs {
+  play_on_older(ann => {
+    expect outcomes(ann) == as_saved
+    tab = ann.open_tab("/cellar")
+    expect tab.count(css(".alert")) == 0
+    tab.click("Save measurements")
+    expect tab.is_visible("Your measurements are saved.")
+
+    scenarios.kill()
+    scenarios.start([])
+    expect outcomes(ann) == as_saved
+    expect ann.send(Server.cellars.mine()) == old_cellar(ceiling: 3_000)
+    market = market_for(ann, "Countered")
+    buying = winery_tab(market)
+    for button in ["Accept €4,000", "Buy it"] { buying.click(button) }
+    expect market.standing() is :accepted
+  })
+}
+
+test "an older approval has just the figures that it was saved with" with test_tabs {
+  play_on_older(ann => {
+    expect market_for(ann, "Sold").shown_to(ann).measurements?.cellar == old_cellar()
+    tab = winery_tab(market_for(ann, "Sent back"))
+    expect changes(tab) == ["Ceiling: 2,900 mm → 3,000 mm"]
+    expect tab.texts(css(".finding")) == ["1,600 mm to spare", "200 mm to spare", "316 mm to spare"]
+  })
+}
