@@ -1,49 +1,72 @@
 // A winery's cellar, and the way into it.
+import server/store
 import ./measures { Millimeters }
 
 pub const max_doorways = 12
 
-pub type DoorwayName = Text
-  where not it.is_blank() and it.char_count() <= 40, "Name the doorway, in up to 40 characters."
+pub type PlaceName = Text
+  where not it.is_blank() and it.char_count() <= 40, "Enter a name of up to 40 characters."
 
-// The id tells one doorway from another, in the form and in the list of what has changed.
-pub data Doorway { key id: Int, name: DoorwayName, width: Millimeters, height: Millimeters }
+pub data Doorway { width: Millimeters, height: Millimeters }
 
-pub type Doorways = List<Doorway> where 1 <= it.size <= max_doorways, "Enter from 1 to 12 doorways."
+// The figures that a tank meets at one place.
+pub type Opening = | doorway(Doorway)
 
-// The doorways are in the order that a tank would meet them.
-pub data Cellar { doorways: Doorways, ceiling: Millimeters }
+// The id tells one place from another, in the form and in the list of what has changed.
+pub data Place { key id: Int, name: PlaceName, opening: Opening }
+
+// The places are in the order that a tank would meet them.
+pub type WayIn = List<Place>
+  where 1 <= it.count(place => place.opening is :doorway(_)) <= max_doorways,
+    "Enter from 1 to 12 doorways."
+
+pub data Cellar { way_in: WayIn, ceiling: Millimeters }
 
 pub fn Cellar.has_distinct_ids(self) -> Bool {
-  claim result == every i in 0..@doorways.size {
-    every j in 0..i { @doorways[i].id != @doorways[j].id }
+  claim result == every i in 0..@way_in.size {
+    every j in 0..i { @way_in[i].id != @way_in[j].id }
   }
 
-  for i, doorway in @doorways {
+  for i, place in @way_in {
     for j in 0..i {
-      if @doorways[j].id == doorway.id { return false }
+      if @way_in[j].id == place.id { return false }
     }
   }
 
   true
 }
 
-// Renaming a doorway doesn't change a measurement, but adding, removing or moving one does.
+// Renaming a place doesn't change a measurement, but adding, removing or moving one does.
 pub fn Cellar.measures_same_as(self, other: Cellar) -> Bool {
   claim result
     == (@ceiling == other.ceiling
-      and @doorways.size == other.doorways.size
-      and every i in 0..@doorways.size {
-        @doorways[i].width == other.doorways[i].width
-          and @doorways[i].height == other.doorways[i].height
-      })
+      and @way_in.size == other.way_in.size
+      and every i in 0..@way_in.size { @way_in[i].opening == other.way_in[i].opening })
 
-  if @ceiling != other.ceiling or @doorways.size != other.doorways.size { return false }
-  for i, doorway in @doorways {
-    if doorway.width != other.doorways[i].width or doorway.height != other.doorways[i].height {
-      return false
-    }
+  if @ceiling != other.ceiling or @way_in.size != other.way_in.size { return false }
+  for i, place in @way_in {
+    if place.opening != other.way_in[i].opening { return false }
   }
 
   true
+}
+
+// ## Cellars that older builds saved
+
+data DoorwayV1 { key id: Int, name: PlaceName, width: Millimeters, height: Millimeters }
+type DoorwaysV1 = List<DoorwayV1> where 1 <= it.size <= 12
+data CellarV1 { doorways: DoorwaysV1, ceiling: Millimeters }
+pub CellarV1 is store.Row
+
+pub Cellar is store.Row {
+  version = 2
+
+  fn upgrade(take old: CellarV1) -> Cellar {
+    Cellar { way_in: old.doorways.map(place_of), ceiling: old.ceiling }
+  }
+}
+
+fn place_of(saved: DoorwayV1) -> Place {
+  DoorwayV1 { id, name, width, height } = saved
+  Place { id, name, opening: :doorway(Doorway { width, height }) }
 }

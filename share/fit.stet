@@ -1,12 +1,12 @@
 // Whether a tank goes into a cellar. The page shows these answers, and the server holds offers to
 // them.
-import ./cellar { Cellar, Doorway }
+import ./cellar { Cellar, Doorway, Opening }
 import ./measures { Millimeters, TankSize }
 
 pub type Pose = upright | on_side
 
-// A doorway is given by its position in the cellar's list.
-pub type Obstacle = doorway(Int) | ceiling
+// A place is given by its position on the way in.
+pub type Obstacle = place(Int) | ceiling
 
 pub type Verdict = goes_in(Pose) | blocked(upright: Obstacle, on_side: Obstacle)
 
@@ -45,18 +45,31 @@ fn Room.new(spare: Int, passes: Bool) -> Room {
   Room { spare, passes, is_tight: passes and spare < tight_room }
 }
 
-// The room that's left at a doorway, across it or overhead, whichever is less.
-pub fn doorway_room(size: TankSize, pose: Pose, doorway: Doorway) -> Room {
+// What's left at one place in each direction. A tank needs more than 0 of each.
+pub data Gaps { across: Int, overhead: Int }
+
+pub fn gaps(size: TankSize, pose: Pose, opening: Opening) -> Gaps {
+  shape = outline(size, pose)
+  match opening {
+    :doorway(doorway) => Gaps {
+      across: doorway.width - shape.width,
+      overhead: doorway.height - shape.height,
+    }
+  }
+}
+
+// The least of the gaps.
+pub fn room_at(size: TankSize, pose: Pose, opening: Opening) -> Room {
   claim every margin: Int {
-    (result.spare >= margin) == has_room_at(size, pose, doorway, margin)
+    (result.spare >= margin) == has_room_at(size, pose, opening, margin)
   }
 
-  claim result.passes == gets_through(size, pose, doorway)
+  claim result.passes == gets_through(size, pose, opening)
   claim result.is_tight
-    == (gets_through(size, pose, doorway) and not has_room_at(size, pose, doorway, 50))
+    == (gets_through(size, pose, opening) and not has_room_at(size, pose, opening, 50))
 
-  shape = outline(size, pose)
-  spare = min(doorway.width - shape.width, doorway.height - shape.height)
+  left = gaps(size, pose, opening)
+  spare = min(left.across, left.overhead)
   Room(spare, spare > 0)
 }
 
@@ -95,8 +108,8 @@ pub fn least_room(size: TankSize, pose: Pose, cellar: Cellar) -> Room {
   claim if verdict(size, cellar) is :blocked(_, _) { not result.passes and result.spare <= 0 }
 
   var least = ceiling_room(size, pose, cellar)
-  for doorway in cellar.doorways {
-    room = doorway_room(size, pose, doorway)
+  for place in cellar.way_in {
+    room = room_at(size, pose, place.opening)
     least = Room(min(least.spare, room.spare), least.passes and room.passes)
   }
 
@@ -107,8 +120,8 @@ pub fn first_obstacle(size: TankSize, pose: Pose, cellar: Cellar) -> Obstacle? {
   claim (result is none) == can_travel(size, pose, cellar)
   claim if result is some(obstacle) { stops_first(obstacle, size, pose, cellar) }
 
-  if cellar.doorways.find_where(it => not doorway_room(size, pose, it).passes) is some(position) {
-    return :doorway(position)
+  if cellar.way_in.find_where(it => not room_at(size, pose, it.opening).passes) is some(position) {
+    return :place(position)
   }
 
   if ceiling_room(size, pose, cellar).passes { none } else { :ceiling }
@@ -135,9 +148,11 @@ pub fn goes_in(size: TankSize, cellar: Cellar) -> Bool {
   // for one of their doorways whichever way it's turned.
   claim if result { size.height < cellar.ceiling }
   claim if result {
-    every doorway in cellar.doorways {
-      size.diameter < max(doorway.width, doorway.height)
-        and min(size.diameter, size.height) < min(doorway.width, doorway.height)
+    every place in cellar.way_in {
+      match place.opening {
+        :doorway(doorway) => size.diameter < max(doorway.width, doorway.height)
+          and min(size.diameter, size.height) < min(doorway.width, doorway.height)
+      }
     }
   }
 
@@ -147,12 +162,18 @@ pub fn goes_in(size: TankSize, cellar: Cellar) -> Bool {
 // ## The rules as NOTES.md gives them
 // The claims above compare the code with these, which share nothing with it.
 
-spec fn gets_through(size: TankSize, pose: Pose, doorway: Doorway) -> Bool {
-  gets_through_with(size, pose, doorway, 0)
+spec fn gets_through(size: TankSize, pose: Pose, opening: Opening) -> Bool {
+  gets_through_with(size, pose, opening, 0)
 }
 
 // A `margin` makes each opening that much smaller, both ways.
-spec fn gets_through_with(size: TankSize, pose: Pose, doorway: Doorway, margin: Int) -> Bool {
+spec fn gets_through_with(size: TankSize, pose: Pose, opening: Opening, margin: Int) -> Bool {
+  match opening {
+    :doorway(doorway) => clears_doorway(size, pose, doorway, margin)
+  }
+}
+
+spec fn clears_doorway(size: TankSize, pose: Pose, doorway: Doorway, margin: Int) -> Bool {
   (width, height) = (doorway.width - margin, doorway.height - margin)
   match pose {
     :upright => size.diameter < width and size.height < height
@@ -170,13 +191,13 @@ spec fn can_stand(size: TankSize, pose: Pose, ceiling: Int) -> Bool {
 
 spec fn can_travel(size: TankSize, pose: Pose, cellar: Cellar) -> Bool {
   can_stand(size, pose, cellar.ceiling)
-    and every doorway in cellar.doorways { gets_through(size, pose, doorway) }
+    and every place in cellar.way_in { gets_through(size, pose, place.opening) }
 }
 
 // These say whether there's truly that much room, or more. At a doorway it's a whole number, so
 // 50 mm is the same as more than 49.
-spec fn has_room_at(size: TankSize, pose: Pose, doorway: Doorway, room: Int) -> Bool {
-  gets_through_with(size, pose, doorway, room - 1)
+spec fn has_room_at(size: TankSize, pose: Pose, opening: Opening, room: Int) -> Bool {
+  gets_through_with(size, pose, opening, room - 1)
 }
 
 spec fn has_room_under(size: TankSize, pose: Pose, ceiling: Int, room: Int) -> Bool {
@@ -190,15 +211,15 @@ spec fn has_room_under(size: TankSize, pose: Pose, ceiling: Int, room: Int) -> B
 
 spec fn has_room_all_the_way(size: TankSize, pose: Pose, cellar: Cellar, room: Int) -> Bool {
   has_room_under(size, pose, cellar.ceiling, room)
-    and every doorway in cellar.doorways { has_room_at(size, pose, doorway, room) }
+    and every place in cellar.way_in { has_room_at(size, pose, place.opening, room) }
 }
 
 spec fn stops_first(obstacle: Obstacle, size: TankSize, pose: Pose, cellar: Cellar) -> Bool {
   match obstacle {
-    :doorway(position) => 0 <= position < cellar.doorways.size
-      and not gets_through(size, pose, cellar.doorways[position])
-      and every earlier in 0..position { gets_through(size, pose, cellar.doorways[earlier]) }
+    :place(position) => 0 <= position < cellar.way_in.size
+      and not gets_through(size, pose, cellar.way_in[position].opening)
+      and every earlier in 0..position { gets_through(size, pose, cellar.way_in[earlier].opening) }
     :ceiling => not can_stand(size, pose, cellar.ceiling)
-      and every doorway in cellar.doorways { gets_through(size, pose, doorway) }
+      and every place in cellar.way_in { gets_through(size, pose, place.opening) }
   }
 }

@@ -1,11 +1,15 @@
 // Each answer here was worked out by hand.
+import ./cellar { Place }
 
 fn tank(height: Int, diameter: Int) -> TankSize { TankSize { capacity: 1, height, diameter } }
 
 // Each opening is a width and a height.
 fn cellar_with(openings: [(Int, Int)], ceiling: Int) -> Cellar {
-  doorways = openings.map(((width, height)) => Doorway { id: 0, name: "Door", width, height })
-  Cellar { doorways, ceiling }
+  Cellar { way_in: openings.map(((width, height)) => door(width, height)), ceiling }
+}
+
+fn door(width: Int, height: Int) -> Place {
+  Place { id: 0, name: "Door", opening: :doorway(Doorway { width, height }) }
 }
 
 test "a tank that can go in upright does, even if it couldn't be stood up there" {
@@ -16,7 +20,7 @@ test "a tank on its side needs a ceiling that's higher than its diagonal" {
   size = tank(2_400, 1_800)
   expect diagonal(size) == 3_000
   expect verdict(size, cellar_with([(1_900, 2_000)], 3_001)) == :goes_in(:on_side)
-  expect verdict(size, cellar_with([(1_900, 2_000)], 3_000)) == :blocked(:doorway(0), :ceiling)
+  expect verdict(size, cellar_with([(1_900, 2_000)], 3_000)) == :blocked(:place(0), :ceiling)
 }
 
 test "a diagonal that isn't a whole number is compared exactly" {
@@ -28,14 +32,14 @@ test "a diagonal that isn't a whole number is compared exactly" {
 test "an exact fit doesn't pass" {
   size = tank(2_000, 1_000)
   expect verdict(size, cellar_with([(1_001, 2_001)], 2_001)) == :goes_in(:upright)
-  expect verdict(size, cellar_with([(1_000, 2_001)], 9_000)) == :blocked(:doorway(0), :doorway(0))
+  expect verdict(size, cellar_with([(1_000, 2_001)], 9_000)) == :blocked(:place(0), :place(0))
   expect verdict(size, cellar_with([(1_001, 2_000)], 9_000)) == :goes_in(:on_side)
   expect verdict(size, cellar_with([(1_001, 2_001)], 2_000)) == :blocked(:ceiling, :ceiling)
 }
 
 test "each pose names the first opening that stops it" {
   cellar = cellar_with([(3_000, 3_000), (1_500, 2_000), (1_100, 2_000), (900, 900)], 2_000)
-  expect verdict(tank(2_400, 1_200), cellar) == :blocked(:doorway(1), :doorway(2))
+  expect verdict(tank(2_400, 1_200), cellar) == :blocked(:place(1), :place(2))
 }
 
 test "a squat tank rolls through a door that's narrower than its diameter" {
@@ -44,7 +48,7 @@ test "a squat tank rolls through a door that's narrower than its diameter" {
 
 test "a tank isn't tipped over between a narrow door and a low one" {
   cellar = cellar_with([(1_100, 2_000), (2_000, 1_100)], 5_000)
-  expect verdict(tank(1_000, 1_600), cellar) == :blocked(:doorway(0), :doorway(1))
+  expect verdict(tank(1_000, 1_600), cellar) == :blocked(:place(0), :place(1))
 }
 
 test "the least room is at the tightest doorway, or under the ceiling" {

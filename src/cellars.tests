@@ -11,7 +11,9 @@ fn type_doorway(tab: BrowserTab, number: Int, name: Str, width: Int, height: Int
 }
 
 fn described(cellar: Cellar?) -> List<Text> {
-  (cellar else return []).doorways.map(it => "{it.name} {it.width} {it.height}")
+  (cellar else return []).way_in.map(place => match place.opening {
+    :doorway(it) => "{place.name} {it.width} {it.height}"
+  })
 }
 
 test "a winery enters its way in, and sees what would fit as it types" with scenarios, test_tabs {
@@ -116,7 +118,7 @@ test "a cellar in which two doorways have the same id is refused" with scenarios
     measure(ann, cellar)
     saved = copy cellar
     (first, second) = each((0, 1), (1, 2), (0, 2))
-    cellar.doorways[second].id = cellar.doorways[first].id
+    cellar.way_in[second].id = cellar.way_in[first].id
     expect measure(ann, cellar) fails e and e.message == "Each doorway needs an id of its own."
     expect ann.send(Server.cellars.mine()) == saved
   })

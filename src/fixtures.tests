@@ -2,7 +2,7 @@
 import calls { Edit, Seen }
 import server/scenarios { TestClient }
 import ../share/bargaining { Standing }
-import ../share/cellar { Cellar, Doorway }
+import ../share/cellar { Cellar, Doorway, Place }
 import ../share/listing { Listing }
 import ../share/measures { TankSize }
 import ./account { joined, signed_in }
@@ -26,13 +26,13 @@ pub fn list_tank(builder: TestClient, listing: Listing) -> Text {
   builder.send(Server.tanks.add(listing))
 }
 
-pub fn door(name: Str, width: Int, height: Int) -> Doorway {
-  Doorway { id: 0, name, width, height }
+pub fn door(name: Str, width: Int, height: Int) -> Place {
+  Place { id: 0, name, opening: :doorway(Doorway { width, height }) }
 }
 
-pub fn cellar_of(take doorways: List<Doorway>, ceiling: Int) -> Cellar {
-  for i, edit doorway in doorways { doorway.id = i }
-  Cellar { doorways, ceiling }
+pub fn cellar_of(take way_in: List<Place>, ceiling: Int) -> Cellar {
+  for i, edit place in way_in { place.id = i }
+  Cellar { way_in, ceiling }
 }
 
 // The slim tank gets in on its side, with a diagonal of 2,683.28 mm. The wide one doesn't get in.

@@ -85,7 +85,7 @@ fn said_about(name: Str) -> List<Text> {
   measure(market.ann, cellar_of([door(name, 3_000, 3_000), door(name, 3_000, 3_000)], 2_900))
   market.approve()
   var cellar = cellar_of([door(name, 2_000, 2_000), door(name, 900, 900)], 2_900)
-  cellar.doorways[1].id = 7
+  cellar.way_in[1].id = 7
   measure(market.ann, cellar)
   said + market.builder.open_tab(offer_page).texts(css(sentences))
 }

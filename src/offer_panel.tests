@@ -2,7 +2,7 @@
 import calls { Seen }
 import test_tabs { BrowserTab, css }
 import server/scenarios { becomes_true, wait }
-import ../share/cellar { Cellar, Doorway }
+import ../share/cellar { Cellar, Place }
 import ./fixtures {
   Market, cellar_of, door, listing_of, measure, offer_on, old_cellar, open_market,
   winery_with_cellar,
@@ -187,7 +187,7 @@ test "each kind of change to a cellar is put into words" with test_tabs {
   play(() => {
     market = open_market()
     market.offer(market.ann, 3_000)
-    (gate, inner) = (copy old_cellar().doorways[0], copy old_cellar().doorways[1])
+    (gate, inner) = (copy old_cellar().way_in[0], copy old_cellar().way_in[1])
 
     measure(market.ann, cellar_of([gate, door("Cellar door", 1_100, 2_000)], 3_000))
     tab = winery_tab(market)
@@ -199,10 +199,10 @@ test "each kind of change to a cellar is put into words" with test_tabs {
     expect tab.is_visible("The tank no longer goes in, so the offer can't be approved.")
     expect buttons(tab) == ["Withdraw offer"]
 
-    hatch = Doorway { ..gate, id: 7, name: "Hatch" }
-    measure(market.ann, Cellar { doorways: [hatch, inner], ceiling: 2_900 })
+    hatch = Place { ..gate, id: 7, name: "Hatch" }
+    measure(market.ann, Cellar { way_in: [hatch, inner], ceiling: 2_900 })
     expect changes(winery_tab(market)) == ["Hatch was added.", "Gate was removed."]
-    measure(market.ann, Cellar { doorways: [inner, gate], ceiling: 2_900 })
+    measure(market.ann, Cellar { way_in: [inner, gate], ceiling: 2_900 })
     expect changes(winery_tab(market)) == ["The doorways are in another order."]
     measure(market.ann, old_cellar())
     expect changes(winery_tab(market)) == ["A measurement was changed, and then changed back."]

@@ -116,7 +116,7 @@ test "a cellar's revision goes up just when a measurement changes" {
 
 test "each of a cellar's doorways has its own id" {
   var cellar = old_cellar()
-  cellar.doorways[1].id = cellar.doorways[0].id
+  cellar.way_in[1].id = cellar.way_in[0].id
   row = Private("ann", SavedCellar { cellar, revision: 1 })
   expect broken_rule(sample_state(), "ann", 0, current => current.cellars.put("ann", row))
     == "each of a cellar's doorways has its own id"

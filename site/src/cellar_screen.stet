@@ -5,7 +5,7 @@ import icons { Icon }
 import router
 import extra/sortable { Sortable }
 import widgets/toasts
-import ../../share/cellar { Cellar, Doorway, Doorways, max_doorways }
+import ../../share/cellar { Cellar, Doorway, Place, WayIn, max_doorways }
 import ../../share/fit
 import ../../src/cellars
 import ../../src/offers
@@ -18,7 +18,7 @@ view CellarScreen() at "/cellar" in Shell {
   live board = await Server.tanks.list()
   live own_offers = await Server.offers.list()
   var draft = Draft.of(@saved).preset((edit new) => {
-    if @saved is none { new.doorways.add().id.set(0) }
+    if @saved is none { new.way_in.push(blank_doorway(0)) }
   })
 
   <title>"My cellar"</title>
@@ -38,7 +38,7 @@ view CellarScreen() at "/cellar" in Shell {
   >
     <div class="stack">
       <drafts.Autosave name="cellar"/>
-      <DoorwayList doorways={edit @draft.doorways}/>
+      <PlaceList places={edit @draft.way_in}/>
       <div class="card stack">
         <hgroup>
           <h2>"The cellar"</h2>
@@ -62,8 +62,17 @@ view CellarScreen() at "/cellar" in Shell {
   </form>
 }
 
-view DoorwayList(edit doorways: Draft<Doorways>) {
-  live ids = @doorways.map(doorway => doorway.id.value() else 0)
+// Only a whole value chooses a draft's case, so this sets one and then clears its fields.
+fn blank_doorway(id: Int) -> Draft<Place> {
+  var place = Draft<Place>.blank()
+  place.id.set(id)
+  place.opening.set(:doorway(Doorway { width: 300, height: 300 }))
+  place.opening.doorway = Draft<Doorway>.blank()
+  place
+}
+
+view PlaceList(edit places: Draft<WayIn>) {
+  live ids = @places.map(place => place.id.value() else 0)
 
   fn position_of(id: Int) -> Int { @ids.find(id) else 0 }
 
@@ -79,23 +88,23 @@ view DoorwayList(edit doorways: Draft<Doorways>) {
       name={id => "doorway {position_of(id) + 1}"}
       label="Doorways"
       by_handle_only
-      on.move={@doorways.insert(value.to.index, @doorways.remove(value.from.index))}
+      on.move={@places.insert(value.to.index, @places.remove(value.from.index))}
     >
       view row(id) {
         position = @ids.find(id) else return
         <DoorwayFields
-          doorway={edit @doorways[position]}
+          place={edit @places[position]}
           number={position + 1}
           is_only={@ids.size == 1}
-          on.remove={_ = @doorways.remove(position)}
+          on.remove={_ = @places.remove(position)}
         />
       }
     </Sortable>
     <div>
       <button
         type="button"
-        disabled={@doorways.size >= max_doorways}
-        on.click={@doorways.add().id.set(Random.below(1 << 50))}
+        disabled={@places.size >= max_doorways}
+        on.click={@places.push(blank_doorway(Random.below(1 << 50)))}
       >
         <Icon name={icons.plus}/>
         "Add a doorway"
@@ -104,20 +113,20 @@ view DoorwayList(edit doorways: Draft<Doorways>) {
   </div>
 }
 
-view DoorwayFields(edit doorway: Draft<Doorway>, number: Int, is_only: Bool, on.remove) {
+view DoorwayFields(edit place: Draft<Place>, number: Int, is_only: Bool, on.remove) {
   <div class="doorway-fields">
-    <Field label="Doorway {number}" value={edit @doorway.name} placeholder="Cellar door" required/>
+    <Field label="Doorway {number}" value={edit @place.name} placeholder="Cellar door" required/>
     <NumberField
       label="Width"
       aria-label="Width of doorway {number}"
       unit="mm"
-      value={edit @doorway.width}
+      value={edit @place.opening.doorway.width}
     />
     <NumberField
       label="Height"
       aria-label="Height of doorway {number}"
       unit="mm"
-      value={edit @doorway.height}
+      value={edit @place.opening.doorway.height}
     />
     <button
       type="button"

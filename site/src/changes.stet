@@ -1,5 +1,5 @@
 // What has changed since a winery last approved its offer.
-import ../../share/cellar { Doorway }
+import ../../share/cellar { Opening, Place }
 import ../../share/measures { Euros }
 import ../../share/names
 import ../../src/offers { Negotiation, Summary }
@@ -56,33 +56,34 @@ fn differences(was: Measurements, now: Measurements) -> List<Text> {
 
   compare(edit lines, "Tank height", was.size.height, now.size.height)
   compare(edit lines, "Tank diameter", was.size.diameter, now.size.diameter)
-  compare_doorways(edit lines, was.cellar.doorways, now.cellar.doorways)
+  compare_places(edit lines, was.cellar.way_in, now.cellar.way_in)
   compare(edit lines, "Ceiling", was.cellar.ceiling, now.cellar.ceiling)
   lines
 }
 
-fn compare_doorways(edit lines: List<Text>, was: [Doorway], now: [Doorway]) {
+fn compare_places(edit lines: List<Text>, was: [Place], now: [Place]) {
   spec are_distinct = every i in 0..was.size {
     every j in 0..i { was[i].id != was[j].id }
   }
 
   claim lines.size >= old lines.size
   claim if are_distinct and lines.size == old lines.size {
-    now.size == was.size and every i in 0..now.size { is_same_size(now[i], was[i]) }
+    now.size == was.size and every i in 0..now.size { now[i].opening == was[i].opening }
   }
 
-  for at, doorway in now {
+  for at, place in now {
     invariant lines.size >= old lines.size
     invariant if lines.size == old lines.size {
       every i in 0..at {
-        any earlier in was { earlier.id == now[i].id and is_same_size(earlier, now[i]) }
+        any earlier in was {
+          earlier.id == now[i].id and earlier.opening == now[i].opening
+        }
       }
     }
 
-    name = names.plain(doorway.name)
-    if was.first_where(it => it.id == doorway.id) is some(earlier) {
-      compare(edit lines, "{name} width", earlier.width, doorway.width)
-      compare(edit lines, "{name} height", earlier.height, doorway.height)
+    name = names.plain(place.name)
+    if was.first_where(it => it.id == place.id) is some(earlier) {
+      compare_openings(edit lines, name, earlier.opening, place.opening)
     } else {
       lines.push("{name} was added.")
     }
@@ -90,16 +91,16 @@ fn compare_doorways(edit lines: List<Text>, was: [Doorway], now: [Doorway]) {
 
   (old_ids, new_ids) = (was.map(it => it.id), now.map(it => it.id))
   spec listed = lines.size
-  for at, doorway in was {
+  for at, place in was {
     invariant lines.size >= listed
     invariant if lines.size == listed {
       every i in 0..at { new_ids.has(old_ids[i]) }
     }
 
-    if not new_ids.has(doorway.id) { lines.push("{names.plain(doorway.name)} was removed.") }
+    if not new_ids.has(place.id) { lines.push("{names.plain(place.name)} was removed.") }
   }
 
-  // If nothing has been listed, no doorway was added or removed, so this compares the whole lists.
+  // If nothing has been listed, no place was added or removed, so this compares the whole lists.
   prove if lines.size == old lines.size { old_ids.filter(id => new_ids.has(id)) == old_ids }
   prove if lines.size == old lines.size { new_ids.filter(id => old_ids.has(id)) == new_ids }
   if old_ids.filter(id => new_ids.has(id)) != new_ids.filter(id => old_ids.has(id)) {
@@ -107,7 +108,14 @@ fn compare_doorways(edit lines: List<Text>, was: [Doorway], now: [Doorway]) {
   }
 }
 
-spec fn is_same_size(a: Doorway, b: Doorway) -> Bool { a.width == b.width and a.height == b.height }
+fn compare_openings(edit lines: List<Text>, name: Str, was: Opening, now: Opening) {
+  match (was, now) {
+    (:doorway(earlier), :doorway(later)) => {
+      compare(edit lines, "{name} width", earlier.width, later.width)
+      compare(edit lines, "{name} height", earlier.height, later.height)
+    }
+  }
+}
 
 fn compare(edit lines: List<Text>, what: Str, was: Int, now: Int) {
   if was != now { lines.push("{what}: {mm(was)} → {mm(now)}") }

@@ -1,10 +1,10 @@
 // Follows one tank through each doorway and into the cellar, upright and on its side.
 import icons { Icon }
 import widgets/tabs
-import ../../share/cellar { Cellar }
+import ../../share/cellar { Cellar, Opening }
 import ../../share/fit { Pose, Room }
 import ../../share/measures { TankSize }
-import ./fit_words { at_ceiling, at_doorway, pose_label, what_it_needs }
+import ./fit_words { at_ceiling, at_place, pose_label, what_it_needs }
 import ./passage_drawings { CeilingDrawing, DoorwayDrawing }
 import ./verdict { VerdictNote }
 import ./words { mm }
@@ -33,22 +33,41 @@ pub view FitReport(size: TankSize, cellar: Cellar) {
 // A huge gate is cropped, so that it doesn't shrink the tank in every picture.
 fn span_for(size: TankSize, cellar: Cellar) -> Int {
   diagonal = fit.diagonal(size)
-  openings = cellar.doorways.map(it => Int(max(it.width, it.height))) + [Int(cellar.ceiling)]
+  openings = cellar.way_in.map(it => extent(it.opening)) + [Int(cellar.ceiling)]
   (openings.max() else diagonal).clamp(diagonal, diagonal * 2) * 9 / 8
+}
+
+fn extent(opening: Opening) -> Int {
+  match opening {
+    :doorway(doorway) => max(doorway.width, doorway.height)
+  }
+}
+
+fn figures_of(opening: Opening) -> Text {
+  match opening {
+    :doorway(doorway) => "{doorway.width.with_commas()} × {mm(doorway.height)}"
+  }
 }
 
 pub view Checkpoints(size: TankSize, pose: Pose, cellar: Cellar) {
   span = span_for(size, cellar)
 
   <ol class="checkpoints">
-    for i, doorway in cellar.doorways key i {
+    for i, place in cellar.way_in key i {
       <Checkpoint
-        name={doorway.name}
-        measures="{doorway.width.with_commas()} × {mm(doorway.height)}"
-        room={fit.doorway_room(size, pose, doorway)}
-        finding={at_doorway(size, pose, doorway)}
+        name={place.name}
+        measures={figures_of(place.opening)}
+        room={fit.room_at(size, pose, place.opening)}
+        finding={at_place(size, pose, place.opening)}
       >
-        <DoorwayDrawing size={size} pose={pose} doorway={doorway} span={span}/>
+        match place.opening {
+          :doorway(doorway) => <DoorwayDrawing
+            size={size}
+            pose={pose}
+            doorway={doorway}
+            span={span}
+          />
+        }
       </Checkpoint>
     }
     <Checkpoint

@@ -1,6 +1,6 @@
 // How the answers of share/fit.stet are put to a winery.
-import ../../share/cellar { Cellar, Doorway }
-import ../../share/fit { Obstacle, Pose, Room, Verdict }
+import ../../share/cellar { Cellar, Opening }
+import ../../share/fit { Gaps, Obstacle, Pose, Room, Verdict }
 import ../../share/measures { TankSize }
 import ../../share/names
 import ./words { mm }
@@ -32,11 +32,10 @@ pub fn what_it_needs(size: TankSize, pose: Pose) -> Text {
   "{way}, {figures}. To be stood up, its diagonal of {mm(fit.diagonal(size))} has to clear the ceiling."
 }
 
-pub fn at_doorway(size: TankSize, pose: Pose, doorway: Doorway) -> Text {
-  shape = fit.outline(size, pose)
-  (across, overhead) = (doorway.width - shape.width, doorway.height - shape.height)
+pub fn at_place(size: TankSize, pose: Pose, opening: Opening) -> Text {
+  Gaps { across, overhead } = fit.gaps(size, pose, opening)
   match (across > 0, overhead > 0) {
-    (true, true) => to_spare(fit.doorway_room(size, pose, doorway))
+    (true, true) => to_spare(fit.room_at(size, pose, opening))
     (false, true) => "{short_by(across)} too narrow"
     (true, false) => "{short_by(overhead)} too low"
     (false, false) => "{short_by(across)} too narrow and {short_by(overhead)} too low"
@@ -54,9 +53,9 @@ pub fn at_ceiling(size: TankSize, pose: Pose, cellar: Cellar) -> Text {
 
 pub fn why_stopped(size: TankSize, pose: Pose, cellar: Cellar, obstacle: Obstacle) -> Text {
   match obstacle {
-    :doorway(position) => {
-      doorway = cellar.doorways[position]
-      "{names.plain(doorway.name)} is {at_doorway(size, pose, doorway)}."
+    :place(position) => {
+      place = cellar.way_in[position]
+      "{names.plain(place.name)} is {at_place(size, pose, place.opening)}."
     }
     :ceiling => "The ceiling is {at_ceiling(size, pose, cellar)}."
   }

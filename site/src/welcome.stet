@@ -1,5 +1,5 @@
 // What a visitor sees.
-import ../../share/cellar { Cellar, Doorway }
+import ../../share/cellar { Cellar, Doorway, Place }
 import ../../share/measures { TankSize }
 import ./fit_report { Checkpoints }
 import ./sign_in { SignInForm }
@@ -7,9 +7,13 @@ import ./sign_in { SignInForm }
 const example_tank = TankSize { capacity: 2_100, height: 2_450, diameter: 1_200 }
 
 const example_cellar = Cellar {
-  doorways: [
-    Doorway { id: 0, name: "Press room", width: 1_900, height: 2_600 },
-    Doorway { id: 1, name: "Cellar door", width: 1_400, height: 2_100 },
+  way_in: [
+    Place { id: 0, name: "Press room", opening: :doorway(Doorway { width: 1_900, height: 2_600 }) },
+    Place {
+      id: 1,
+      name: "Cellar door",
+      opening: :doorway(Doorway { width: 1_400, height: 2_100 }),
+    },
   ],
   ceiling: 2_900,
 }
