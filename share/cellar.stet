@@ -20,7 +20,19 @@ pub type WayIn = List<Place>
   where 1 <= it.count(place => place.opening is :doorway(_)) <= max_doorways,
     "Enter from 1 to 12 doorways."
 
-pub data Cellar { way_in: WayIn, ceiling: Millimeters }
+pub type Skates = Int where 0 <= it <= 1_000, "Enter a height in millimeters, from 0 to 1,000."
+pub type HoistRoom = Int where 0 <= it <= 3_000, "Enter the room in millimeters, from 0 to 3,000."
+
+// `skates` and `hoist` are none if they were left empty, which means 0.
+pub data Cellar {
+  way_in: WayIn,
+  ceiling: Millimeters,
+  skates: Skates? = none,
+  hoist: HoistRoom? = none,
+}
+
+pub fn Cellar.skates_height(self) -> Skates { @skates else 0 }
+pub fn Cellar.hoist_room(self) -> HoistRoom { @hoist else 0 }
 
 pub fn Cellar.has_distinct_ids(self) -> Bool {
   claim result == every i in 0..@way_in.size {
@@ -40,10 +52,16 @@ pub fn Cellar.has_distinct_ids(self) -> Bool {
 pub fn Cellar.measures_same_as(self, other: Cellar) -> Bool {
   claim result
     == (@ceiling == other.ceiling
+      and (@skates else 0) == (other.skates else 0)
+      and (@hoist else 0) == (other.hoist else 0)
       and @way_in.size == other.way_in.size
       and every i in 0..@way_in.size { @way_in[i].opening == other.way_in[i].opening })
 
   if @ceiling != other.ceiling or @way_in.size != other.way_in.size { return false }
+  if @skates_height() != other.skates_height() or @hoist_room() != other.hoist_room() {
+    return false
+  }
+
   for i, place in @way_in {
     if place.opening != other.way_in[i].opening { return false }
   }

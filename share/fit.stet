@@ -1,6 +1,6 @@
 // Whether a tank goes into a cellar. The page shows these answers, and the server holds offers to
 // them.
-import ./cellar { Cellar, Doorway, Opening }
+import ./cellar { Cellar, Doorway, Opening, Skates }
 import ./measures { Millimeters, TankSize }
 
 pub type Pose = upright | on_side
@@ -10,14 +10,14 @@ pub type Obstacle = place(Int) | ceiling
 
 pub type Verdict = goes_in(Pose) | blocked(upright: Obstacle, on_side: Obstacle)
 
-// What a tank looks like from the doorway that it's coming to.
-pub data Outline { width: Millimeters, height: Millimeters }
+// What a tank on its skates looks like from the opening that it's coming to.
+pub data Outline { width: Int, height: Int }
 
 // On its side, a tall tank goes end first, and a squat one goes through like a wheel.
-pub fn outline(size: TankSize, pose: Pose) -> Outline {
+pub fn outline(size: TankSize, pose: Pose, skates: Skates) -> Outline {
   match pose {
-    :upright => Outline { width: size.diameter, height: size.height }
-    :on_side => Outline { width: min(size.diameter, size.height), height: size.diameter }
+    :upright => Outline { width: size.diameter, height: size.height + skates }
+    :on_side => Outline { width: min(size.diameter, size.height), height: size.diameter + skates }
   }
 }
 
@@ -29,13 +29,20 @@ pub fn diagonal(size: TankSize) -> Int {
   (size.height * size.height + size.diameter * size.diameter - 1).isqrt() + 1
 }
 
-// The highest that a tank reaches in the cellar. One that's being stood up turns on the edge of its
-// base, so its top corner swings as high as its diagonal.
-pub fn reach(size: TankSize, pose: Pose) -> Int {
-  if pose is :upright { size.height } else { diagonal(size) }
+// The highest that a tank reaches in the cellar. One that's being stood up comes off its skates and
+// turns on the edge of its base, so its top corner swings as high as its diagonal.
+pub fn reach(size: TankSize, pose: Pose, cellar: Cellar) -> Int {
+  on_skates = outline(size, pose, cellar.skates_height()).height
+  if pose is :upright { on_skates } else { max(on_skates, diagonal(size) + cellar.hoist_room()) }
 }
 
-// With less room than this, a tank passes, but skates or a door's hinge could still stop it.
+// Whether a tank needs more of the cellar's height as it's stood up than it did on its skates.
+pub fn is_highest_as_it_rises(size: TankSize, pose: Pose, cellar: Cellar) -> Bool {
+  reach(size, pose, cellar) > outline(size, pose, cellar.skates_height()).height
+}
+
+// With less room than this, a tank passes, but a door's hinge or an uneven floor could still stop
+// it.
 const tight_room = 50
 
 // `spare` is rounded down to a millimeter, so a tank can pass when it's 0.
@@ -48,8 +55,8 @@ fn Room.new(spare: Int, passes: Bool) -> Room {
 // What's left at one place in each direction. A tank needs more than 0 of each.
 pub data Gaps { across: Int, overhead: Int }
 
-pub fn gaps(size: TankSize, pose: Pose, opening: Opening) -> Gaps {
-  shape = outline(size, pose)
+pub fn gaps(size: TankSize, pose: Pose, skates: Skates, opening: Opening) -> Gaps {
+  shape = outline(size, pose, skates)
   match opening {
     :doorway(doorway) => Gaps {
       across: doorway.width - shape.width,
@@ -59,36 +66,36 @@ pub fn gaps(size: TankSize, pose: Pose, opening: Opening) -> Gaps {
 }
 
 // The least of the gaps.
-pub fn room_at(size: TankSize, pose: Pose, opening: Opening) -> Room {
+pub fn room_at(size: TankSize, pose: Pose, skates: Skates, opening: Opening) -> Room {
   claim every margin: Int {
-    (result.spare >= margin) == has_room_at(size, pose, opening, margin)
+    (result.spare >= margin) == has_room_at(size, pose, skates, opening, margin)
   }
 
-  claim result.passes == gets_through(size, pose, opening)
+  claim result.passes == gets_through(size, pose, skates, opening)
   claim result.is_tight
-    == (gets_through(size, pose, opening) and not has_room_at(size, pose, opening, 50))
+    == (gets_through(size, pose, skates, opening)
+      and not has_room_at(size, pose, skates, opening, 50))
 
-  left = gaps(size, pose, opening)
+  left = gaps(size, pose, skates, opening)
   spare = min(left.across, left.overhead)
   Room(spare, spare > 0)
 }
 
 pub fn ceiling_room(size: TankSize, pose: Pose, cellar: Cellar) -> Room {
   claim every margin: Int {
-    (result.spare >= margin) == has_room_under(size, pose, cellar.ceiling, margin)
+    (result.spare >= margin) == has_room_under(size, pose, cellar, margin)
   }
 
-  claim result.passes == can_stand(size, pose, cellar.ceiling)
+  claim result.passes == can_stand(size, pose, cellar)
   claim result.is_tight
-    == (can_stand(size, pose, cellar.ceiling)
-      and not has_room_under(size, pose, cellar.ceiling, 50))
+    == (can_stand(size, pose, cellar) and not has_room_under(size, pose, cellar, 50))
 
-  top = reach(size, pose)
-  spare = cellar.ceiling - top
+  spare = cellar.ceiling - reach(size, pose, cellar)
 
   // A diagonal that was rounded up leaves a little more than `spare`.
-  is_rounded =
-    pose is :on_side and top * top > size.height * size.height + size.diameter * size.diameter
+  rounded = diagonal(size)
+  is_rounded = is_highest_as_it_rises(size, pose, cellar)
+    and rounded * rounded > size.height * size.height + size.diameter * size.diameter
   Room(spare, spare > 0 or (spare == 0 and is_rounded))
 }
 
@@ -109,7 +116,7 @@ pub fn least_room(size: TankSize, pose: Pose, cellar: Cellar) -> Room {
 
   var least = ceiling_room(size, pose, cellar)
   for place in cellar.way_in {
-    room = room_at(size, pose, place.opening)
+    room = room_at(size, pose, cellar.skates_height(), place.opening)
     least = Room(min(least.spare, room.spare), least.passes and room.passes)
   }
 
@@ -120,7 +127,9 @@ pub fn first_obstacle(size: TankSize, pose: Pose, cellar: Cellar) -> Obstacle? {
   claim (result is none) == can_travel(size, pose, cellar)
   claim if result is some(obstacle) { stops_first(obstacle, size, pose, cellar) }
 
-  if cellar.way_in.find_where(it => not room_at(size, pose, it.opening).passes) is some(position) {
+  skates = cellar.skates_height()
+  if cellar.way_in.find_where(it => not room_at(size, pose, skates, it.opening).passes)
+      is some(position) {
     return :place(position)
   }
 
@@ -148,10 +157,15 @@ pub fn goes_in(size: TankSize, cellar: Cellar) -> Bool {
   // for one of their doorways whichever way it's turned.
   claim if result { size.height < cellar.ceiling }
   claim if result {
+    min(size.height, size.diameter) + (cellar.skates else 0) < cellar.ceiling
+  }
+
+  claim if result {
     every place in cellar.way_in {
       match place.opening {
         :doorway(doorway) => size.diameter < max(doorway.width, doorway.height)
           and min(size.diameter, size.height) < min(doorway.width, doorway.height)
+          and min(size.diameter, size.height) + (cellar.skates else 0) < doorway.height
       }
     }
   }
@@ -162,64 +176,91 @@ pub fn goes_in(size: TankSize, cellar: Cellar) -> Bool {
 // ## The rules as NOTES.md gives them
 // The claims above compare the code with these, which share nothing with it.
 
-spec fn gets_through(size: TankSize, pose: Pose, opening: Opening) -> Bool {
-  gets_through_with(size, pose, opening, 0)
+spec fn gets_through(size: TankSize, pose: Pose, skates: Skates, opening: Opening) -> Bool {
+  gets_through_with(size, pose, skates, opening, 0)
 }
 
 // A `margin` makes each opening that much smaller, both ways.
-spec fn gets_through_with(size: TankSize, pose: Pose, opening: Opening, margin: Int) -> Bool {
+spec fn gets_through_with(
+  size: TankSize,
+  pose: Pose,
+  skates: Skates,
+  opening: Opening,
+  margin: Int,
+) -> Bool {
   match opening {
-    :doorway(doorway) => clears_doorway(size, pose, doorway, margin)
+    :doorway(doorway) => clears_doorway(size, pose, skates, doorway, margin)
   }
 }
 
-spec fn clears_doorway(size: TankSize, pose: Pose, doorway: Doorway, margin: Int) -> Bool {
+spec fn clears_doorway(
+  size: TankSize,
+  pose: Pose,
+  skates: Skates,
+  doorway: Doorway,
+  margin: Int,
+) -> Bool {
   (width, height) = (doorway.width - margin, doorway.height - margin)
   match pose {
-    :upright => size.diameter < width and size.height < height
-    :on_side => size.diameter < height and (size.diameter < width or size.height < width)
+    :upright => size.diameter < width and size.height + skates < height
+    :on_side => size.diameter + skates < height and (size.diameter < width or size.height < width)
   }
 }
 
-spec fn can_stand(size: TankSize, pose: Pose, ceiling: Int) -> Bool {
+spec fn can_stand(size: TankSize, pose: Pose, cellar: Cellar) -> Bool {
+  (skates, under_hoist) = (cellar.skates else 0, cellar.ceiling - (cellar.hoist else 0))
   match pose {
-    :upright => size.height < ceiling
-    :on_side =>
-      ceiling > 0 and size.height * size.height + size.diameter * size.diameter < ceiling * ceiling
+    :upright => size.height + skates < cellar.ceiling
+    :on_side => size.diameter + skates < cellar.ceiling
+      and under_hoist > 0
+      and size.height * size.height + size.diameter * size.diameter < under_hoist * under_hoist
   }
 }
 
 spec fn can_travel(size: TankSize, pose: Pose, cellar: Cellar) -> Bool {
-  can_stand(size, pose, cellar.ceiling)
-    and every place in cellar.way_in { gets_through(size, pose, place.opening) }
+  can_stand(size, pose, cellar) and every place in cellar.way_in {
+    gets_through(size, pose, cellar.skates else 0, place.opening)
+  }
 }
 
 // These say whether there's truly that much room, or more. At a doorway it's a whole number, so
 // 50 mm is the same as more than 49.
-spec fn has_room_at(size: TankSize, pose: Pose, opening: Opening, room: Int) -> Bool {
-  gets_through_with(size, pose, opening, room - 1)
+spec fn has_room_at(
+  size: TankSize,
+  pose: Pose,
+  skates: Skates,
+  opening: Opening,
+  room: Int,
+) -> Bool {
+  gets_through_with(size, pose, skates, opening, room - 1)
 }
 
-spec fn has_room_under(size: TankSize, pose: Pose, ceiling: Int, room: Int) -> Bool {
-  limit = ceiling - room
+spec fn has_room_under(size: TankSize, pose: Pose, cellar: Cellar, room: Int) -> Bool {
+  limit = cellar.ceiling - room
+  (skates, under_hoist) = (cellar.skates else 0, limit - (cellar.hoist else 0))
   match pose {
-    :upright => size.height <= limit
-    :on_side =>
-      limit > 0 and size.height * size.height + size.diameter * size.diameter <= limit * limit
+    :upright => size.height + skates <= limit
+    :on_side => size.diameter + skates <= limit
+      and under_hoist > 0
+      and size.height * size.height + size.diameter * size.diameter <= under_hoist * under_hoist
   }
 }
 
 spec fn has_room_all_the_way(size: TankSize, pose: Pose, cellar: Cellar, room: Int) -> Bool {
-  has_room_under(size, pose, cellar.ceiling, room)
-    and every place in cellar.way_in { has_room_at(size, pose, place.opening, room) }
+  has_room_under(size, pose, cellar, room) and every place in cellar.way_in {
+    has_room_at(size, pose, cellar.skates else 0, place.opening, room)
+  }
 }
 
 spec fn stops_first(obstacle: Obstacle, size: TankSize, pose: Pose, cellar: Cellar) -> Bool {
   match obstacle {
     :place(position) => 0 <= position < cellar.way_in.size
-      and not gets_through(size, pose, cellar.way_in[position].opening)
-      and every earlier in 0..position { gets_through(size, pose, cellar.way_in[earlier].opening) }
-    :ceiling => not can_stand(size, pose, cellar.ceiling)
-      and every place in cellar.way_in { gets_through(size, pose, place.opening) }
+      and not gets_through(size, pose, cellar.skates else 0, cellar.way_in[position].opening)
+      and every earlier in 0..position {
+        gets_through(size, pose, cellar.skates else 0, cellar.way_in[earlier].opening)
+      }
+    :ceiling => not can_stand(size, pose, cellar) and every place in cellar.way_in {
+      gets_through(size, pose, cellar.skates else 0, place.opening)
+    }
   }
 }

@@ -71,3 +71,30 @@ test "a sliver above the diagonal passes, and doesn't hide an exact fit at a doo
   room = least_room(tank(2_400, 1_200), :on_side, cellar_with([(width, 2_000)], 2_684))
   expect room == Room { spare: 0, passes: width == 1_201, is_tight: width == 1_201 }
 }
+
+// ## Skates and the hoist
+
+test "skates count at each doorway in either pose, and the hoist only for standing a tank up" {
+  (size, cellar) = (tank(2_400, 1_200), cellar_with([(1_400, 2_500)], 3_500))
+  expect verdict(size, Cellar { ..cellar, hoist: 3_000, skates: 99 }) == :goes_in(:upright)
+  expect verdict(size, Cellar { ..cellar, hoist: 817, skates: 100 })
+    == :blocked(:place(0), :ceiling)
+  expect verdict(size, Cellar { ..cellar, hoist: 816, skates: 1_000 }) == :goes_in(:on_side)
+
+  low = cellar_with([(1_400, 2_000)], 3_500)
+  expect goes_in(size, Cellar { ..low, skates: 799 })
+  expect verdict(size, Cellar { ..low, skates: 800 }) == :blocked(:place(0), :place(0))
+}
+
+test "a tank that can't stand upright on its skates may still be stood up off them" {
+  cellar = Cellar { ..cellar_with([(3_000, 3_000)], 2_700), skates: 300 }
+  expect verdict(tank(2_400, 1_200), cellar) == :goes_in(:on_side)
+}
+
+// The diagonal is 2,220.36 mm, so on 421 mm skates the tank is as high as that is when rounded up.
+test "a sliver above the diagonal doesn't hide an exact fit on skates" {
+  skates = each(420, 421)
+  cellar = Cellar { ..cellar_with([(3_000, 3_000)], 2_221), skates }
+  expect ceiling_room(tank(1_300, 1_800), :on_side, cellar)
+    == Room { spare: 0, passes: skates == 420, is_tight: skates == 420 }
+}

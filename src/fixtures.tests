@@ -17,6 +17,7 @@ pub fn listing_of(name: Str, capacity: Int, height: Int, diameter: Int, price: I
 
 pub fn slim_tank() -> Listing { listing_of("Slim", 2_000, 2_400, 1_200, 4_500) }
 pub fn wide_tank() -> Listing { listing_of("Wide", 5_000, 2_500, 1_800, 8_900) }
+pub fn squat_tank() -> Listing { listing_of("Squat", 2_500, 1_300, 1_800, 5_000) }
 
 pub fn slim_with(capacity: Int, price: Int) -> Listing {
   listing_of("Slim", capacity, 2_400, 1_200, price)

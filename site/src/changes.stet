@@ -58,6 +58,8 @@ fn differences(was: Measurements, now: Measurements) -> List<Text> {
   compare(edit lines, "Tank diameter", was.size.diameter, now.size.diameter)
   compare_places(edit lines, was.cellar.way_in, now.cellar.way_in)
   compare(edit lines, "Ceiling", was.cellar.ceiling, now.cellar.ceiling)
+  compare(edit lines, "Skates", was.cellar.skates_height(), now.cellar.skates_height())
+  compare(edit lines, "Room for the hoist", was.cellar.hoist_room(), now.cellar.hoist_room())
   lines
 }
 

@@ -25,7 +25,7 @@ pub view FitReport(size: TankSize, cellar: Cellar) {
     view label(pose) { "{pose_label(pose)}" }
   </tabs.Tabs>
   <tabs.Panel id="pose" class="stack">
-    <p class="muted needs">{what_it_needs(size, @shown)}</p>
+    <p class="muted needs">{what_it_needs(size, @shown, cellar)}</p>
     <Checkpoints size={size} pose={@shown} cellar={cellar}/>
   </tabs.Panel>
 }
@@ -50,15 +50,15 @@ fn figures_of(opening: Opening) -> Text {
 }
 
 pub view Checkpoints(size: TankSize, pose: Pose, cellar: Cellar) {
-  span = span_for(size, cellar)
+  (span, skates) = (span_for(size, cellar), cellar.skates_height())
 
   <ol class="checkpoints">
     for i, place in cellar.way_in key i {
       <Checkpoint
         name={place.name}
         measures={figures_of(place.opening)}
-        room={fit.room_at(size, pose, place.opening)}
-        finding={at_place(size, pose, place.opening)}
+        room={fit.room_at(size, pose, skates, place.opening)}
+        finding={at_place(size, pose, skates, place.opening)}
       >
         match place.opening {
           :doorway(doorway) => <DoorwayDrawing

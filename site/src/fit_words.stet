@@ -1,5 +1,5 @@
 // How the answers of share/fit.stet are put to a winery.
-import ../../share/cellar { Cellar, Opening }
+import ../../share/cellar { Cellar, Opening, Skates }
 import ../../share/fit { Gaps, Obstacle, Pose, Room, Verdict }
 import ../../share/measures { TankSize }
 import ../../share/names
@@ -23,19 +23,24 @@ pub fn to_spare(room: Room) -> Text {
   if room.is_tight { "only {mm(room.spare)} to spare" } else { "{mm(room.spare)} to spare" }
 }
 
-pub fn what_it_needs(size: TankSize, pose: Pose) -> Text {
-  shape = fit.outline(size, pose)
-  figures = "it's {mm(shape.width)} wide and {mm(shape.height)} high"
+pub fn what_it_needs(size: TankSize, pose: Pose, cellar: Cellar) -> Text {
+  (skates, hoist) = (cellar.skates_height(), cellar.hoist_room())
+  shape = fit.outline(size, pose, skates)
+  on_skates = if skates > 0 { " on {mm(skates)} skates" } else { "" }
+  figures = "it's {mm(shape.width)} wide and {mm(shape.height)} high{on_skates}"
   if pose is :upright { return "Upright, {figures}." }
 
   way = if size.height < size.diameter { "Rolled like a wheel" } else { "End first" }
-  "{way}, {figures}. To be stood up, its diagonal of {mm(fit.diagonal(size))} has to clear the ceiling."
+  off_skates = if skates > 0 { " off its skates" } else { "" }
+  for_hoist = if hoist > 0 { " plus {mm(hoist)} for the hoist" } else { "" }
+  rising = "its diagonal of {mm(fit.diagonal(size))}{for_hoist} has to clear the ceiling"
+  "{way}, {figures}. To be stood up{off_skates}, {rising}."
 }
 
-pub fn at_place(size: TankSize, pose: Pose, opening: Opening) -> Text {
-  Gaps { across, overhead } = fit.gaps(size, pose, opening)
+pub fn at_place(size: TankSize, pose: Pose, skates: Skates, opening: Opening) -> Text {
+  Gaps { across, overhead } = fit.gaps(size, pose, skates, opening)
   match (across > 0, overhead > 0) {
-    (true, true) => to_spare(fit.room_at(size, pose, opening))
+    (true, true) => to_spare(fit.room_at(size, pose, skates, opening))
     (false, true) => "{short_by(across)} too narrow"
     (true, false) => "{short_by(overhead)} too low"
     (false, false) => "{short_by(across)} too narrow and {short_by(overhead)} too low"
@@ -45,17 +50,15 @@ pub fn at_place(size: TankSize, pose: Pose, opening: Opening) -> Text {
 pub fn at_ceiling(size: TankSize, pose: Pose, cellar: Cellar) -> Text {
   room = fit.ceiling_room(size, pose, cellar)
   if room.passes { return to_spare(room) }
-  match pose {
-    :upright => "{short_by(room.spare)} too low"
-    :on_side => "{short_by(room.spare)} too low to stand it up"
-  }
+  too_low = "{short_by(room.spare)} too low"
+  if fit.is_highest_as_it_rises(size, pose, cellar) { "{too_low} to stand it up" } else { too_low }
 }
 
 pub fn why_stopped(size: TankSize, pose: Pose, cellar: Cellar, obstacle: Obstacle) -> Text {
   match obstacle {
     :place(position) => {
       place = cellar.way_in[position]
-      "{names.plain(place.name)} is {at_place(size, pose, place.opening)}."
+      "{names.plain(place.name)} is {at_place(size, pose, cellar.skates_height(), place.opening)}."
     }
     :ceiling => "The ceiling is {at_ceiling(size, pose, cellar)}."
   }

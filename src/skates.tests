@@ -1,0 +1,89 @@
+// What skates and a hoist do to a tank's report, and to an offer. Each figure was worked out by
+// hand.
+import test_tabs { css }
+import server/scenarios
+import ../share/cellar { Cellar }
+import ./fit_report { findings, report_on, verdict_in }
+import ./fixtures { cellar_of, door, measure, roomy_cellar, roomy_market, slim_tank, squat_tank }
+import ./main { play }
+import ./offer_panel { builder_tab, changes, winery_tab }
+
+with scenarios
+
+fn with_high_door(skates: Int?, hoist: Int?) -> Cellar {
+  Cellar { ..cellar_of([door("Door", 1_400, 2_500)], 3_500), skates, hoist }
+}
+
+test "the hoist doesn't count for a tank that travels upright" with test_tabs {
+  play(() => {
+    tab = report_on(slim_tank(), with_high_door(none, 817))
+    expect verdict_in(tab) == ["Goes in upright", "It has 100 mm to spare at the tightest place."]
+    expect findings(tab) == ["100 mm to spare", "1,100 mm to spare"]
+    expect tab.texts(css(".needs")) == ["Upright, it's 1,200 mm wide and 2,400 mm high."]
+  })
+}
+
+test "shortfalls count the skates and the hoist" with test_tabs {
+  play(() => {
+    tab = report_on(slim_tank(), with_high_door(150, 817))
+    expect verdict_in(tab) == [
+      "Won't go in",
+      "Upright: Door is 50 mm too low.",
+      "On its side: The ceiling is 1 mm too low to stand it up.",
+    ]
+    expect findings(tab) == ["50 mm too low", "950 mm to spare"]
+    expect tab.is_visible("Upright, it's 1,200 mm wide and 2,550 mm high on 150 mm skates.")
+  })
+}
+
+test "a tank comes off its skates to be stood up" with test_tabs {
+  play(() => {
+    tab = report_on(slim_tank(), with_high_door(150, 816))
+    expect verdict_in(tab)
+      == ["Goes in on its side", "It has under 1 mm to spare at the tightest place."]
+    expect tab.texts(css(".needs")) == [
+      "End first, it's 1,200 mm wide and 1,350 mm high on 150 mm skates. To be stood up off its skates, its diagonal of 2,684 mm plus 816 mm for the hoist has to clear the ceiling.",
+    ]
+  })
+}
+
+// On its side, the squat tank is 1,800 mm high. Its diagonal is 2,220.36 mm.
+test "the lesser room under the ceiling is the one that's shown" with test_tabs {
+  play(() => {
+    (skates, hoist, finding) = each(
+      (400, 0, "79 mm to spare"),
+      (440, 0, "60 mm to spare"),
+      (440, 30, "only 49 mm to spare"),
+      (500, 0, "just too low"),
+      (600, 100, "100 mm too low"),
+      (600, 200, "121 mm too low to stand it up"),
+    )
+    tab = report_on(squat_tank(), Cellar { ..roomy_cellar(ceiling: 2_300), skates, hoist })
+    tab.click("On its side")
+    expect findings(tab).last() == finding
+  })
+}
+
+test "new skates or room for the hoist send an offer back, and are listed" with test_tabs {
+  play(() => {
+    market = roomy_market()
+    market.offer(market.ann, 3_500)
+    (cellar, line) = each(
+      (Cellar { ..roomy_cellar(), skates: 100 }, "Skates: 0 mm → 100 mm"),
+      (Cellar { ..roomy_cellar(), hoist: 1_200 }, "Room for the hoist: 0 mm → 1,200 mm"),
+    )
+    measure(market.ann, cellar)
+    expect market.standing() is :sent_back
+    for tab in [winery_tab(market), builder_tab(market)] { expect changes(tab) == [line] }
+  })
+}
+
+test "0 is the same as empty, and sends nothing back" {
+  play(() => {
+    market = roomy_market()
+    market.offer(market.ann, 3_500)
+    measure(market.ann, Cellar { ..roomy_cellar(), skates: 0, hoist: 0 })
+    measure(market.ann, roomy_cellar())
+    expect market.standing() is :with_builder
+  })
+}
