@@ -101,9 +101,12 @@ select.order { width: auto }
 .scene .limit { fill: none; stroke: var(--tone); stroke-width: 2 }
 .scene .guide { fill: none; stroke: var(--muted-foreground); stroke-dasharray: 3 3 }
 .scene .diagonal { stroke: var(--primary); stroke-width: 2 }
+.scene :is(.skates, .hoist) { fill: var(--gear); fill-opacity: 0.6; stroke: var(--gear) }
 
 /* The way in, one opening at a time */
 .checkpoints { display: grid; grid-template-columns: repeat(auto-fill, minmax(9.5rem, 1fr)); gap: 1.25rem 0.9rem; padding: 0; list-style: none }
+.checkpoints { --gear: light-dark(#1f5fa8, #8ab8f0) }
+.checkpoints .added { color: var(--gear) }
 .checkpoints :is(li, p) { margin: 0 }
 .checkpoints h3 { margin: 0.5rem 0 0; overflow-wrap: anywhere }
 .checkpoints .finding { display: flex; gap: 0.25rem; margin-top: 0.2rem; color: var(--tone); font-weight: 600 }

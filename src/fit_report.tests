@@ -65,7 +65,7 @@ test "a squat tank is shown going through like a wheel" with scenarios, test_tab
     tab = open_report(listing_of("Vat", 1_800, 1_150, 1_700, 2_600))
     expect tab.has_text(css(".needs"), "like a wheel, it's 1,150 mm wide and 1,700 mm high")
     expect tab.texts(css(".finding")) == ["1,100 mm to spare", "250 mm to spare", "847 mm to spare"]
-    expect drawn(tab, 2, ".scene > g", "transform") == "translate(-575 -850) rotate(90)"
+    expect drawn(tab, 2, ".load > g", "transform") == "translate(-575 -850) rotate(90)"
   })
 }
 

@@ -3,7 +3,8 @@
 import test_tabs { css }
 import server/scenarios
 import ../share/cellar { Cellar }
-import ./fit_report { findings, report_on, verdict_in }
+import ./cellars
+import ./fit_report { drawn, findings, report_on, verdict_in }
 import ./fixtures { cellar_of, door, measure, roomy_cellar, roomy_market, slim_tank, squat_tank }
 import ./main { play }
 import ./offer_panel { builder_tab, changes, winery_tab }
@@ -61,6 +62,80 @@ test "the lesser room under the ceiling is the one that's shown" with test_tabs 
     tab = report_on(squat_tank(), Cellar { ..roomy_cellar(ceiling: 2_300), skates, hoist })
     tab.click("On its side")
     expect findings(tab).last() == finding
+  })
+}
+
+test "the drawings show what was added, to scale" with test_tabs {
+  play(() => {
+    tab = report_on(slim_tank(), with_high_door(150, 816))
+    expect tab.texts(css(".added")) == ["on 150 mm skates", "with 816 mm for the hoist"]
+    expect drawn(tab, 1, ".skates", "height") == "150"
+    expect drawn(tab, 1, ".load", "transform") == "translate(0 -150)"
+    expect drawn(tab, 2, ".hoist", "y") == "-3500" and drawn(tab, 2, ".hoist", "height") == "816"
+    expect tab.count(css(".skates")) == 1
+
+    tab.click("Upright")
+    expect tab.texts(css(".added")) == ["on 150 mm skates", "on 150 mm skates"]
+    expect tab.count(css(".skates")) == 2 and tab.count(css(".hoist")) == 0
+  })
+}
+
+test "a tank that's highest on its skates is drawn on them under the ceiling" with test_tabs {
+  play(() => {
+    tab = report_on(squat_tank(), Cellar { ..roomy_cellar(ceiling: 2_000), skates: 1_000 })
+    tab.click("On its side")
+    expect drawn(tab, 2, ".load", "transform") == "translate(0 -1000)"
+
+    // The picture has room for all 2,800 mm of it.
+    expect drawn(tab, 2, ".scene", "viewBox") == "-1687 -3375 3375 3375"
+    expect tab.count(css(".rising")) == 0
+  })
+}
+
+test "the form counts tanks as skates and a hoist are typed, and keeps them until they're saved"
+    with test_tabs {
+  play(() => {
+    market = roomy_market()
+    measure(market.ann, with_high_door(none, none))
+    market.offer(market.ann, 3_500)
+    tab = market.ann.open_tab("/cellar")
+    tab.type("Height of skates", "0")
+    expect tab.count(css(".alert.warning")) == 0
+    tab.type("Room for the hoist", "817")
+    expect tab.texts(css(".big-number")) == ["1 of 1 tank"]
+    expect tab.is_visible("Saving this sends 1 open offer back for approval.")
+    tab.type("Height of skates", "150")
+    expect tab.texts(css(".big-number")) == ["0 of 1 tank"]
+
+    tab.reload()
+    tab.click("Save measurements")
+    expect market.ann.send(Server.cellars.mine()) == with_high_door(150, 817)
+    tab.click("My cellar")
+    tab.type("Height of skates", "")
+    tab.click("Save measurements")
+    expect market.ann.send(Server.cellars.mine()) == with_high_door(none, 817)
+  })
+}
+
+test "the form explains a figure that's out of range, and saves those at the limits"
+    with test_tabs {
+  play(() => {
+    ann = roomy_market().ann
+    tab = ann.open_tab("/cellar")
+    (field, typed, message) = each(
+      ("Height of skates", "-1", "Enter a height in millimeters, from 0 to 1,000."),
+      ("Height of skates", "1001", "Enter a height in millimeters, from 0 to 1,000."),
+      ("Room for the hoist", "3001", "Enter the room in millimeters, from 0 to 3,000."),
+    )
+    tab.type(field, typed)
+    tab.click("Save measurements")
+    expect tab.is_visible(message) and ann.send(Server.cellars.mine()) == roomy_cellar()
+
+    tab.type("Height of skates", "1000")
+    tab.type("Room for the hoist", "3000")
+    tab.click("Save measurements")
+    expect ann.send(Server.cellars.mine())
+      == Cellar { ..roomy_cellar(), skates: 1_000, hoist: 3_000 }
   })
 }
 

@@ -50,6 +50,18 @@ view CellarScreen() at "/cellar" in Shell {
           <NumberField label="Ceiling height" unit="mm" value={edit @draft.ceiling}/>
         </div>
       </div>
+      <div class="card stack">
+        <hgroup>
+          <h2>"Skates and hoist"</h2>
+          <p>
+            "Give the height that your skates add, and the room that your hoist needs above a tank to stand it up. Leave either empty if you don't use it."
+          </p>
+        </hgroup>
+        <div class="field-row">
+          <NumberField label="Height of skates" unit="mm" is_optional value={edit @draft.skates}/>
+          <NumberField label="Room for the hoist" unit="mm" is_optional value={edit @draft.hoist}/>
+        </div>
+      </div>
     </div>
     <aside class="card stack">
       typed = @draft.value() else none

@@ -4,7 +4,9 @@ import widgets/tabs
 import ../../share/cellar { Cellar, Opening }
 import ../../share/fit { Pose, Room }
 import ../../share/measures { TankSize }
-import ./fit_words { at_ceiling, at_place, pose_label, what_it_needs }
+import ./fit_words {
+  added_under_ceiling, at_ceiling, at_place, on_skates, pose_label, what_it_needs,
+}
 import ./passage_drawings { CeilingDrawing, DoorwayDrawing }
 import ./verdict { VerdictNote }
 import ./words { mm }
@@ -32,9 +34,9 @@ pub view FitReport(size: TankSize, cellar: Cellar) {
 
 // A huge gate is cropped, so that it doesn't shrink the tank in every picture.
 fn span_for(size: TankSize, cellar: Cellar) -> Int {
-  diagonal = fit.diagonal(size)
+  top = max(fit.reach(size, :upright, cellar), fit.reach(size, :on_side, cellar))
   openings = cellar.way_in.map(it => extent(it.opening)) + [Int(cellar.ceiling)]
-  (openings.max() else diagonal).clamp(diagonal, diagonal * 2) * 9 / 8
+  (openings.max() else top).clamp(top, top * 2) * 9 / 8
 }
 
 fn extent(opening: Opening) -> Int {
@@ -57,6 +59,7 @@ pub view Checkpoints(size: TankSize, pose: Pose, cellar: Cellar) {
       <Checkpoint
         name={place.name}
         measures={figures_of(place.opening)}
+        added={on_skates(skates)}
         room={fit.room_at(size, pose, skates, place.opening)}
         finding={at_place(size, pose, skates, place.opening)}
       >
@@ -64,6 +67,7 @@ pub view Checkpoints(size: TankSize, pose: Pose, cellar: Cellar) {
           :doorway(doorway) => <DoorwayDrawing
             size={size}
             pose={pose}
+            skates={skates}
             doorway={doorway}
             span={span}
           />
@@ -73,19 +77,28 @@ pub view Checkpoints(size: TankSize, pose: Pose, cellar: Cellar) {
     <Checkpoint
       name="Ceiling"
       measures="{mm(cellar.ceiling)} high"
+      added={added_under_ceiling(size, pose, cellar)}
       room={fit.ceiling_room(size, pose, cellar)}
       finding={at_ceiling(size, pose, cellar)}
     >
-      <CeilingDrawing size={size} pose={pose} ceiling={cellar.ceiling} span={span}/>
+      <CeilingDrawing size={size} pose={pose} cellar={cellar} span={span}/>
     </Checkpoint>
   </ol>
 }
 
-view Checkpoint(name: Str, measures: Str, room: Room, finding: Str, children: view()) {
+view Checkpoint(
+  name: Str,
+  measures: Str,
+  added: Text?,
+  room: Room,
+  finding: Str,
+  children: view(),
+) {
   <li class={if room.passes { "passes" } else { "stopped" }} class.tight={room.is_tight}>
     children()
     <h3>{name}</h3>
     <p class="muted">{measures}</p>
+    if added is some(words) { <p class="added">{words}</p> }
     <p class="finding">
       <Icon name={if room.passes { icons.check } else { icons.x }}/><span>{finding}</span>
     </p>

@@ -23,11 +23,21 @@ pub fn to_spare(room: Room) -> Text {
   if room.is_tight { "only {mm(room.spare)} to spare" } else { "{mm(room.spare)} to spare" }
 }
 
+pub fn on_skates(skates: Skates) -> Text? {
+  if skates > 0 { "on {mm(skates)} skates" } else { none }
+}
+
+// Whichever of the skates and the hoist counts in the room that's shown.
+pub fn added_under_ceiling(size: TankSize, pose: Pose, cellar: Cellar) -> Text? {
+  if not fit.is_highest_as_it_rises(size, pose, cellar) { return on_skates(cellar.skates_height()) }
+  if cellar.hoist_room() > 0 { "with {mm(cellar.hoist_room())} for the hoist" } else { none }
+}
+
 pub fn what_it_needs(size: TankSize, pose: Pose, cellar: Cellar) -> Text {
   (skates, hoist) = (cellar.skates_height(), cellar.hoist_room())
   shape = fit.outline(size, pose, skates)
-  on_skates = if skates > 0 { " on {mm(skates)} skates" } else { "" }
-  figures = "it's {mm(shape.width)} wide and {mm(shape.height)} high{on_skates}"
+  var figures = "it's {mm(shape.width)} wide and {mm(shape.height)} high"
+  if on_skates(skates) is some(added) { figures.add(" {added}") }
   if pose is :upright { return "Upright, {figures}." }
 
   way = if size.height < size.diameter { "Rolled like a wheel" } else { "End first" }

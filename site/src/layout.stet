@@ -99,12 +99,12 @@ view AccountMenu(name: Str) {
 // the div.
 pub view Field(label: Str, ...input) {<div><label>{label} <input .../></label></div>}
 
-pub view NumberField(label: Str, unit: Str, ...input) {
+pub view NumberField(label: Str, unit: Str, is_optional: Bool = false, ...input) {
   <div>
     <label>
       {label}
       <span class="input">
-        <input inputmode="numeric" autocomplete="off" required .../>
+        <input inputmode="numeric" autocomplete="off" required={not is_optional} .../>
         <span aria-hidden="true">{unit}</span>
       </span>
     </label>

@@ -1,5 +1,5 @@
 // Draws a tank at a doorway, and under the ceiling. The units are those of tank_drawing.stet.
-import ../../share/cellar { Doorway }
+import ../../share/cellar { Cellar, Doorway, Skates }
 import ../../share/fit { Pose }
 import ../../share/measures { TankSize }
 import ./tank_drawing { TankShape }
@@ -12,17 +12,29 @@ view Scene(span: Int, children: view()) {
   </svg>
 }
 
-pub view DoorwayDrawing(size: TankSize, pose: Pose, doorway: Doorway, span: Int) {
+pub view DoorwayDrawing(size: TankSize, pose: Pose, skates: Skates, doorway: Doorway, span: Int) {
   (width, height) = (Int(doorway.width), Int(doorway.height))
 
   <Scene span={span}>
     <rect class="opening" x={-width / 2} y={-height} width={width} height={height}/>
-    if pose is :upright { <TankShape size={size}/> } else { <LyingTank size={size}/> }
+    <TravelingTank size={size} pose={pose} skates={skates}/>
     <path class="limit" d="M {-width / 2} 0 V {-height} H {width / 2} V 0"/>
   </Scene>
 }
 
-// This is what `fit.outline` measures: a tall tank's lid, or a squat tank's side.
+// This is what `fit.outline` measures.
+view TravelingTank(size: TankSize, pose: Pose, skates: Skates) {
+  width = fit.outline(size, pose, skates).width
+
+  if skates > 0 {
+    <rect class="skates" x={-width / 2} y={-skates} width={width} height={skates}/>
+  }
+  <g class="load" transform="translate(0 {-skates})">
+    if pose is :upright { <TankShape size={size}/> } else { <LyingTank size={size}/> }
+  </g>
+}
+
+// A tall tank's lid, or a squat tank's side.
 view LyingTank(size: TankSize) {
   radius = size.diameter / 2
 
@@ -36,16 +48,23 @@ view LyingTank(size: TankSize) {
   }
 }
 
-pub view CeilingDrawing(size: TankSize, pose: Pose, ceiling: Int, span: Int) {
+// Shows the tank where it comes closest to the ceiling.
+pub view CeilingDrawing(size: TankSize, pose: Pose, cellar: Cellar, span: Int) {
+  ceiling = Int(cellar.ceiling)
+
   <Scene span={span}>
     <rect class="opening" x={-span / 2} y={-ceiling} width={span} height={ceiling}/>
-    if pose is :upright { <TankShape size={size}/> } else { <RisingTank size={size}/> }
+    if fit.is_highest_as_it_rises(size, pose, cellar) {
+      <RisingTank size={size} hoist={cellar.hoist_room()}/>
+    } else {
+      <TravelingTank size={size} pose={pose} skates={cellar.skates_height()}/>
+    }
     <path class="limit" d="M {-span / 2} {-ceiling} H {span / 2}"/>
   </Scene>
 }
 
 // The tank at the top of its swing, with its diagonal straight up from the edge that it turns on.
-view RisingTank(size: TankSize) {
+view RisingTank(size: TankSize, hoist: Int) {
   (height, diameter, diagonal) = (Int(size.height), Int(size.diameter), fit.diagonal(size))
   degrees = F64(diameter).atan2(F64(height)).to_degrees()
 
@@ -58,4 +77,13 @@ view RisingTank(size: TankSize) {
     d="M {height} {-diameter} A {diagonal} {diagonal} 0 0 0 {-diameter} {-height}"
   />
   <path class="diagonal" d="M 0 0 V {-diagonal}"/>
+  if hoist > 0 {
+    <rect
+      class="hoist"
+      x={-diagonal / 16}
+      y={-diagonal - hoist}
+      width={diagonal / 8}
+      height={hoist}
+    />
+  }
 }
