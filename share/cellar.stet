@@ -3,22 +3,31 @@ import server/store
 import ./measures { Millimeters }
 
 pub const max_doorways = 12
+pub const max_corners = 8
 
 pub type PlaceName = Text
   where not it.is_blank() and it.char_count() <= 40, "Enter a name of up to 40 characters."
 
 pub data Doorway { width: Millimeters, height: Millimeters }
 
+// A right-angle turn, with the passage's width on each side of it. There's no headroom outdoors.
+pub data Corner {
+  width_before: Millimeters,
+  width_after: Millimeters,
+  headroom: Millimeters? = none,
+}
+
 // The figures that a tank meets at one place.
-pub type Opening = | doorway(Doorway)
+pub type Opening = doorway(Doorway) | corner(Corner)
 
 // The id tells one place from another, in the form and in the list of what has changed.
 pub data Place { key id: Int, name: PlaceName, opening: Opening }
 
 // The places are in the order that a tank would meet them.
 pub type WayIn = List<Place>
-  where 1 <= it.count(place => place.opening is :doorway(_)) <= max_doorways,
-    "Enter from 1 to 12 doorways."
+  where 1 <= it.count(place => place.opening is :doorway(_)) <= max_doorways
+      and it.count(place => place.opening is :corner(_)) <= max_corners,
+    "Enter from 1 to 12 doorways, and up to 8 corners."
 
 pub type Skates = Int where 0 <= it <= 1_000, "Enter a height in millimeters, from 0 to 1,000."
 pub type HoistRoom = Int where 0 <= it <= 3_000, "Enter the room in millimeters, from 0 to 3,000."

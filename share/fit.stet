@@ -1,6 +1,6 @@
 // Whether a tank goes into a cellar. The page shows these answers, and the server holds offers to
 // them.
-import ./cellar { Cellar, Doorway, Opening, Skates }
+import ./cellar { Cellar, Corner, Doorway, Opening, Skates }
 import ./measures { Millimeters, TankSize }
 
 pub type Pose = upright | on_side
@@ -52,8 +52,15 @@ fn Room.new(spare: Int, passes: Bool) -> Room {
   Room { spare, passes, is_tight: passes and spare < tight_room }
 }
 
-// What's left at one place in each direction. A tank needs more than 0 of each.
-pub data Gaps { across: Int, overhead: Int }
+// What's left at one place in each direction. A tank needs more than 0 of each. `overhead` is
+// none outdoors, and `in_length` unless a tank on its side has to turn.
+pub data Gaps { across: Int, overhead: Int?, in_length: Int? = none }
+
+// A tank has to be shorter than this to turn. It errs on the safe side, as README.md explains.
+fn length_limit(corner: Corner, width: Int) -> Int {
+  narrower = min(corner.width_before, corner.width_after)
+  max(corner.width_before, corner.width_after) + narrower * 18 / 10 - 2 * width
+}
 
 pub fn gaps(size: TankSize, pose: Pose, skates: Skates, opening: Opening) -> Gaps {
   shape = outline(size, pose, skates)
@@ -61,6 +68,13 @@ pub fn gaps(size: TankSize, pose: Pose, skates: Skates, opening: Opening) -> Gap
     :doorway(doorway) => Gaps {
       across: doorway.width - shape.width,
       overhead: doorway.height - shape.height,
+    }
+    :corner(corner) => {
+      across = min(corner.width_before, corner.width_after) - shape.width
+      overhead = corner.headroom.map(it => it - shape.height)
+      if pose is :upright { return Gaps { across, overhead } }
+      length = max(size.height, size.diameter)
+      Gaps { across, overhead, in_length: length_limit(corner, shape.width) - length }
     }
   }
 }
@@ -77,7 +91,9 @@ pub fn room_at(size: TankSize, pose: Pose, skates: Skates, opening: Opening) -> 
       and not has_room_at(size, pose, skates, opening, 50))
 
   left = gaps(size, pose, skates, opening)
-  spare = min(left.across, left.overhead)
+  var spare = left.across
+  if left.overhead is some(gap) { spare = min(spare, gap) }
+  if left.in_length is some(gap) { spare = min(spare, gap) }
   Room(spare, spare > 0)
 }
 
@@ -154,7 +170,7 @@ pub fn goes_in(size: TankSize, cellar: Cellar) -> Bool {
   claim result == (can_travel(size, :upright, cellar) or can_travel(size, :on_side, cellar))
 
   // However it travels, nobody is sold a tank that can't stand in their cellar, or that's too big
-  // for one of their doorways whichever way it's turned.
+  // for one of their doorways or corners whichever way it's turned.
   claim if result { size.height < cellar.ceiling }
   claim if result {
     min(size.height, size.diameter) + (cellar.skates else 0) < cellar.ceiling
@@ -166,6 +182,11 @@ pub fn goes_in(size: TankSize, cellar: Cellar) -> Bool {
         :doorway(doorway) => size.diameter < max(doorway.width, doorway.height)
           and min(size.diameter, size.height) < min(doorway.width, doorway.height)
           and min(size.diameter, size.height) + (cellar.skates else 0) < doorway.height
+        :corner(corner) => min(size.diameter, size.height)
+            < min(corner.width_before, corner.width_after)
+          and if corner.headroom is some(headroom) {
+            min(size.diameter, size.height) + (cellar.skates else 0) < headroom
+          }
       }
     }
   }
@@ -180,7 +201,7 @@ spec fn gets_through(size: TankSize, pose: Pose, skates: Skates, opening: Openin
   gets_through_with(size, pose, skates, opening, 0)
 }
 
-// A `margin` makes each opening that much smaller, both ways.
+// A `margin` is room that has to be left as well, in each direction.
 spec fn gets_through_with(
   size: TankSize,
   pose: Pose,
@@ -190,6 +211,7 @@ spec fn gets_through_with(
 ) -> Bool {
   match opening {
     :doorway(doorway) => clears_doorway(size, pose, skates, doorway, margin)
+    :corner(corner) => clears_corner(size, pose, skates, corner, margin)
   }
 }
 
@@ -205,6 +227,30 @@ spec fn clears_doorway(
     :upright => size.diameter < width and size.height + skates < height
     :on_side => size.diameter + skates < height and (size.diameter < width or size.height < width)
   }
+}
+
+spec fn clears_corner(
+  size: TankSize,
+  pose: Pose,
+  skates: Skates,
+  corner: Corner,
+  margin: Int,
+) -> Bool {
+  (before, after) = (corner.width_before, corner.width_after)
+  (length, lesser) = (max(size.height, size.diameter), min(size.height, size.diameter))
+  (width, height) = if pose is :upright {
+    (size.diameter, size.height)
+  } else {
+    (lesser, size.diameter)
+  }
+
+  // A whole number is below a rounded-down figure just when the next one isn't above the exact one.
+  turns = 5 * (length + margin + 2 * lesser - max(before, after) + 1) <= 9 * min(before, after)
+
+  width + margin < before
+    and width + margin < after
+    and (pose is :upright or turns)
+    and if corner.headroom is some(headroom) { height + skates + margin < headroom }
 }
 
 spec fn can_stand(size: TankSize, pose: Pose, cellar: Cellar) -> Bool {
@@ -223,7 +269,7 @@ spec fn can_travel(size: TankSize, pose: Pose, cellar: Cellar) -> Bool {
   }
 }
 
-// These say whether there's truly that much room, or more. At a doorway it's a whole number, so
+// These say whether there's truly that much room, or more. At an opening it's a whole number, so
 // 50 mm is the same as more than 49.
 spec fn has_room_at(
   size: TankSize,

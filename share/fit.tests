@@ -98,3 +98,55 @@ test "a sliver above the diagonal doesn't hide an exact fit on skates" {
   expect ceiling_room(tank(1_300, 1_800), :on_side, cellar)
     == Room { spare: 0, passes: skates == 420, is_tight: skates == 420 }
 }
+
+// ## Corners
+
+fn turn(width_before: Int, width_after: Int, headroom: Int? = none) -> Opening {
+  :corner(Corner { width_before, width_after, headroom })
+}
+
+test "the narrower passage counts 1.8 times, rounded down, whichever side it's on" {
+  (wider, narrower, spare) = each(
+    (1_500, 1_500, -600),
+    (2_100, 1_500, 0),
+    (2_101, 1_500, 1),
+    (2_100, 1_501, 1),
+    (2_100, 1_505, 9),
+  )
+  corner = each(turn(wider, narrower), turn(narrower, wider))
+  expect room_at(tank(2_400, 1_200), :on_side, 0, corner)
+    == Room { spare, passes: spare > 0, is_tight: spare > 0 }
+}
+
+test "an upright tank only has to be narrower than both passages, and lower than any headroom" {
+  size = tank(30_000, 1_200)
+  expect room_at(size, :upright, 1_000, turn(1_201, 1_201)).passes
+  expect not room_at(size, :upright, 0, each(turn(1_200, 9_000), turn(9_000, 1_200))).passes
+  expect not room_at(size, :upright, 0, turn(9_000, 9_000, headroom: 30_000)).passes
+}
+
+test "skates count against a corner's headroom in either pose" {
+  (size, corner) = (tank(2_400, 1_200), turn(3_000, 3_000, headroom: 2_000))
+  expect room_at(size, :upright, 150, corner).spare == -550
+  expect room_at(size, :on_side, 150, corner).spare == 650
+}
+
+// With its ends on the outer walls, a rectangle has to stay short of the inner corner at each
+// angle.
+test "a tank that's said to turn truly can" (
+  before: Millimeters,
+  after: Millimeters,
+  width: Millimeters,
+) {
+  (narrower, wider) = (min(before, after), max(before, after))
+  diameter = min(width, narrower - 1)
+  longest = min(30_000, wider + narrower * 9 / 5 - 2 * diameter - 1)
+  if diameter < 300 or longest < diameter { return }
+
+  expect room_at(tank(longest, diameter), :on_side, 0, turn(before, after)).passes
+  for tenths in 0..=900 {
+    angle = (F64(tenths) / 10.0).to_radians()
+    (sine, cosine) = (angle.sin(), angle.cos())
+    expect F64(longest) * sine * cosine + F64(diameter) < F64(before) * sine + F64(after) * cosine
+  }
+}

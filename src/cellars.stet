@@ -13,7 +13,9 @@ export mutation save(user: User, edit db: State, change: Edit<Cellar?>) -> Cella
   access.check_is_winery(user)
   saved = access.cellar(db, user, user.id)
   cellar = change.over(saved?.cellar) else fail calls.invalid("Enter your cellar's measurements.")
-  if not cellar.has_distinct_ids() { fail calls.invalid("Each doorway needs an id of its own.") }
+  if not cellar.has_distinct_ids() {
+    fail calls.invalid("Each doorway and corner needs an id of its own.")
+  }
 
   revision = match saved {
     some(earlier) if cellar.measures_same_as(earlier.cellar) => earlier.revision

@@ -13,6 +13,7 @@ fn type_doorway(tab: BrowserTab, number: Int, name: Str, width: Int, height: Int
 fn described(cellar: Cellar?) -> List<Text> {
   (cellar else return []).way_in.map(place => match place.opening {
     :doorway(it) => "{place.name} {it.width} {it.height}"
+    :corner(it) => "{place.name} {it.width_before} to {it.width_after} under {it.headroom else 0}"
   })
 }
 
@@ -119,7 +120,8 @@ test "a cellar in which two doorways have the same id is refused" with scenarios
     saved = copy cellar
     (first, second) = each((0, 1), (1, 2), (0, 2))
     cellar.way_in[second].id = cellar.way_in[first].id
-    expect measure(ann, cellar) fails e and e.message == "Each doorway needs an id of its own."
+    expect measure(ann, cellar) fails e
+      and e.message == "Each doorway and corner needs an id of its own."
     expect ann.send(Server.cellars.mine()) == saved
   })
 }

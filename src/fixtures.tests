@@ -2,7 +2,7 @@
 import calls { Edit, Seen }
 import server/scenarios { TestClient }
 import ../share/bargaining { Standing }
-import ../share/cellar { Cellar, Doorway, Place }
+import ../share/cellar { Cellar, Corner, Doorway, Place }
 import ../share/listing { Listing }
 import ../share/measures { TankSize }
 import ./account { joined, signed_in }
@@ -29,6 +29,10 @@ pub fn list_tank(builder: TestClient, listing: Listing) -> Text {
 
 pub fn door(name: Str, width: Int, height: Int) -> Place {
   Place { id: 0, name, opening: :doorway(Doorway { width, height }) }
+}
+
+pub fn corner(name: Str, width_before: Int, width_after: Int, headroom: Int? = none) -> Place {
+  Place { id: 0, name, opening: :corner(Corner { width_before, width_after, headroom }) }
 }
 
 pub fn cellar_of(take way_in: List<Place>, ceiling: Int) -> Cellar {

@@ -1,5 +1,5 @@
 // What has changed since a winery last approved its offer.
-import ../../share/cellar { Opening, Place }
+import ../../share/cellar { Corner, Opening, Place }
 import ../../share/measures { Euros }
 import ../../share/names
 import ../../src/offers { Negotiation, Summary }
@@ -106,8 +106,13 @@ fn compare_places(edit lines: List<Text>, was: [Place], now: [Place]) {
   prove if lines.size == old lines.size { old_ids.filter(id => new_ids.has(id)) == old_ids }
   prove if lines.size == old lines.size { new_ids.filter(id => old_ids.has(id)) == new_ids }
   if old_ids.filter(id => new_ids.has(id)) != new_ids.filter(id => old_ids.has(id)) {
-    lines.push("The doorways are in another order.")
+    lines.push(new_order(now))
   }
+}
+
+fn new_order(now: [Place]) -> Text {
+  if now.all(it => it.opening is :doorway(_)) { return "The doorways are in another order." }
+  "The way in is in another order: {now.map(it => names.plain(it.name)).join(", then ")}."
 }
 
 fn compare_openings(edit lines: List<Text>, name: Str, was: Opening, now: Opening) {
@@ -116,8 +121,19 @@ fn compare_openings(edit lines: List<Text>, name: Str, was: Opening, now: Openin
       compare(edit lines, "{name} width", earlier.width, later.width)
       compare(edit lines, "{name} height", earlier.height, later.height)
     }
+    (:corner(earlier), :corner(later)) => {
+      compare(edit lines, "{name} width before the turn", earlier.width_before, later.width_before)
+      compare(edit lines, "{name} width after the turn", earlier.width_after, later.width_after)
+      if earlier.headroom != later.headroom {
+        lines.push("{name} headroom: {headroom(earlier)} → {headroom(later)}")
+      }
+    }
+    (:doorway(_), :corner(_)) => lines.push("{name} is now a corner.")
+    (:corner(_), :doorway(_)) => lines.push("{name} is now a doorway.")
   }
 }
+
+fn headroom(corner: Corner) -> Text { corner.headroom.map(it => mm(it)) else "outdoors" }
 
 fn compare(edit lines: List<Text>, what: Str, was: Int, now: Int) {
   if was != now { lines.push("{what}: {mm(was)} → {mm(now)}") }

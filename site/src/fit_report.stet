@@ -1,4 +1,4 @@
-// Follows one tank through each doorway and into the cellar, upright and on its side.
+// Follows one tank through each doorway and corner and into the cellar, upright and on its side.
 import icons { Icon }
 import widgets/tabs
 import ../../share/cellar { Cellar, Opening }
@@ -42,12 +42,17 @@ fn span_for(size: TankSize, cellar: Cellar) -> Int {
 fn extent(opening: Opening) -> Int {
   match opening {
     :doorway(doorway) => max(doorway.width, doorway.height)
+    :corner(corner) => max(corner.width_before, corner.width_after)
   }
 }
 
 fn figures_of(opening: Opening) -> Text {
   match opening {
     :doorway(doorway) => "{doorway.width.with_commas()} × {mm(doorway.height)}"
+    :corner(corner) => {
+      widths = "{corner.width_before.with_commas()} then {mm(corner.width_after)} wide"
+      if corner.headroom is some(headroom) { "{widths}, {mm(headroom)} high" } else { widths }
+    }
   }
 }
 
@@ -56,10 +61,11 @@ pub view Checkpoints(size: TankSize, pose: Pose, cellar: Cellar) {
 
   <ol class="checkpoints">
     for i, place in cellar.way_in key i {
+      is_outdoors = place.opening is :corner(turn) and turn.headroom is none
       <Checkpoint
         name={place.name}
         measures={figures_of(place.opening)}
-        added={on_skates(skates)}
+        added={if is_outdoors { none } else { on_skates(skates) }}
         room={fit.room_at(size, pose, skates, place.opening)}
         finding={at_place(size, pose, skates, place.opening)}
       >
@@ -71,6 +77,7 @@ pub view Checkpoints(size: TankSize, pose: Pose, cellar: Cellar) {
             doorway={doorway}
             span={span}
           />
+          :corner(_) => {}
         }
       </Checkpoint>
     }

@@ -47,13 +47,27 @@ pub fn what_it_needs(size: TankSize, pose: Pose, cellar: Cellar) -> Text {
   "{way}, {figures}. To be stood up{off_skates}, {rising}."
 }
 
+// This is none if the opening is wide and high enough.
+fn too_small(gaps: Gaps) -> Text? {
+  var faults = List<Text>()
+  if gaps.across <= 0 { faults.push("{short_by(gaps.across)} too narrow") }
+  if gaps.overhead is some(gap) and gap <= 0 { faults.push("{short_by(gap)} too low") }
+  if faults.is_empty() { none } else { faults.join(" and ") }
+}
+
+// Length means nothing in a passage that the tank can't enter.
+fn too_long(gaps: Gaps) -> Text? {
+  gap = try gaps.in_length
+  if gap <= 0 and gaps.across > 0 { "{short_by(gap)} too long to turn" } else { none }
+}
+
 pub fn at_place(size: TankSize, pose: Pose, skates: Skates, opening: Opening) -> Text {
-  Gaps { across, overhead } = fit.gaps(size, pose, skates, opening)
-  match (across > 0, overhead > 0) {
-    (true, true) => to_spare(fit.room_at(size, pose, skates, opening))
-    (false, true) => "{short_by(across)} too narrow"
-    (true, false) => "{short_by(overhead)} too low"
-    (false, false) => "{short_by(across)} too narrow and {short_by(overhead)} too low"
+  gaps = fit.gaps(size, pose, skates, opening)
+  match (too_small(gaps), too_long(gaps)) {
+    (none, none) => to_spare(fit.room_at(size, pose, skates, opening))
+    (some(small), none) => small
+    (none, some(long)) => "the tank is {long}"
+    (some(small), some(long)) => "{small}, and the tank is {long}"
   }
 }
 
@@ -68,7 +82,13 @@ pub fn why_stopped(size: TankSize, pose: Pose, cellar: Cellar, obstacle: Obstacl
   match obstacle {
     :place(position) => {
       place = cellar.way_in[position]
-      "{names.plain(place.name)} is {at_place(size, pose, cellar.skates_height(), place.opening)}."
+      (name, skates) = (names.plain(place.name), cellar.skates_height())
+      gaps = fit.gaps(size, pose, skates, place.opening)
+      if too_small(gaps) is none and too_long(gaps) is some(long) {
+        return "The tank is {long} at {name}."
+      }
+
+      "{name} is {at_place(size, pose, skates, place.opening)}."
     }
     :ceiling => "The ceiling is {at_ceiling(size, pose, cellar)}."
   }

@@ -1,0 +1,126 @@
+// What a tank's report says of corners. Each figure was worked out by hand.
+import test_tabs { css }
+import server/scenarios
+import ../share/cellar { Cellar, Place }
+import ./fit_report { findings, report_on, verdict_in }
+import ./fixtures { cellar_of, corner, door, measure, roomy_market, slim_tank, squat_tank }
+import ./main { play }
+import ./offer_panel { buttons, winery_tab }
+
+with scenarios
+
+// The slim tank only gets through this on its side, with 200 mm to spare.
+pub fn low_door() -> Place { door("Door", 1_400, 2_000) }
+
+pub fn with_press_room(before: Int, after: Int, headroom: Int? = none) -> Cellar {
+  cellar_of([low_door(), corner("Press room", before, after, headroom: headroom)], 3_500)
+}
+
+test "a tank that's too long to turn can't be offered on, until the corner is wider"
+    with test_tabs {
+  play(() => {
+    market = roomy_market()
+    measure(market.ann, with_press_room(1_500, 1_500))
+    tab = winery_tab(market)
+    expect verdict_in(tab) == [
+      "Won't go in",
+      "Upright: Door is 400 mm too low.",
+      "On its side: The tank is 600 mm too long to turn at Press room.",
+    ]
+    expect buttons(tab).is_empty()
+    expect market.offer(market.ann, 3_500) fails e
+      and e.message == "This tank won't go into the cellar."
+
+    measure(market.ann, with_press_room(1_800, 1_800))
+    tab.reload()
+    expect verdict_in(tab)
+      == ["Goes in on its side", "It has 200 mm to spare at the tightest place."]
+    expect findings(tab) == ["200 mm to spare", "240 mm to spare", "816 mm to spare"]
+    market.offer(market.ann, 3_500)
+  })
+}
+
+test "a corner's room counts toward the tightest place" with test_tabs {
+  play(() => {
+    (before, after, finding, marked) = each(
+      (2_100, 1_500, "just too long to turn", 0),
+      (1_500, 2_101, "only 1 mm to spare", 1),
+      (2_100, 1_501, "only 1 mm to spare", 1),
+      (2_150, 1_500, "50 mm to spare", 0),
+    )
+    tab = report_on(slim_tank(), with_press_room(before, after))
+    expect tab.has_text(css(".verdict"), " {finding} at ")
+    expect tab.count(css(".verdict.tight")) == marked
+    tab.click("On its side")
+    expect findings(tab)[1].ends_with(finding)
+    expect tab.count(css(".checkpoints .tight")) == marked
+  })
+}
+
+test "each pose names the first thing that stops it, and a narrow corner says nothing of length"
+    with test_tabs {
+  play(() => {
+    yard = corner("Yard", 1_100, 1_800)
+    (way_in, upright) = each(
+      ([copy yard, low_door()], "Yard is 100 mm too narrow."),
+      ([low_door(), copy yard], "Door is 400 mm too low."),
+    )
+    tab = report_on(slim_tank(), cellar_of(way_in, 3_500))
+    expect verdict_in(tab)
+      == ["Won't go in", "Upright: {upright}", "On its side: Yard is 100 mm too narrow."]
+    tab.click("On its side")
+    expect not tab.screen().contains("too long")
+  })
+}
+
+test "an upright tank needs no length to turn, but does need headroom" with test_tabs {
+  play(() => {
+    headroom = each(2_600, 2_300)
+    way_in = [door("Door", 3_000, 3_000), corner("Hall", 1_250, 1_300, headroom: headroom)]
+    tab = report_on(slim_tank(), cellar_of(way_in, 3_500))
+    expect tab.texts(css(".checkpoints .muted"))[1]
+      == "1,250 then 1,300 mm wide, {headroom.with_commas()} mm high"
+    if headroom == 2_600 {
+      expect verdict_in(tab) == ["Goes in upright", "It has 50 mm to spare at the tightest place."]
+    } else {
+      expect verdict_in(tab) == [
+        "Won't go in",
+        "Upright: Hall is 100 mm too low.",
+        "On its side: The tank is 1,250 mm too long to turn at Hall.",
+      ]
+    }
+  })
+}
+
+test "a corner gives each of its shortfalls" with test_tabs {
+  play(() => {
+    (width, headroom, finding) = each(
+      (1_500, 1_100, "100 mm too low, and the tank is 600 mm too long to turn"),
+      (1_200, 1_150, "just too narrow and 50 mm too low"),
+      (1_800, 1_200, "just too low"),
+    )
+    tab = report_on(slim_tank(), with_press_room(width, width, headroom: headroom))
+    expect verdict_in(tab).last() == "On its side: Press room is {finding}."
+    tab.click("On its side")
+    expect findings(tab)[1] == finding
+  })
+}
+
+test "a squat tank turns like a wheel, and its skates can stop it under the ceiling"
+    with test_tabs {
+  play(() => {
+    way_in = [door("Door", 1_400, 2_400), corner("Hall", 1_600, 1_600, headroom: 2_400)]
+    skates = each(0, 500)
+    tab = report_on(squat_tank(), Cellar { ..cellar_of(way_in, 2_300), skates })
+    tab.click("On its side")
+    expect tab.has_text(css(".needs"), "like a wheel")
+    if skates == 0 {
+      expect verdict_in(tab)[0] == "Goes in on its side"
+      expect findings(tab) == ["100 mm to spare", "80 mm to spare", "79 mm to spare"]
+    } else {
+      expect verdict_in(tab).last() == "On its side: The ceiling is just too low."
+      expect findings(tab) == ["100 mm to spare", "80 mm to spare", "just too low"]
+      expect tab.count(css(".added", text: "on 500 mm skates")) == 3
+    }
+  })
+}
