@@ -96,6 +96,7 @@ select.order { width: auto }
 .tank .jacket { fill: #5d666e; fill-opacity: 0.14; stroke-opacity: 0.5 }
 .person { fill: var(--primary-text); opacity: 0.35 }
 .scene { border-bottom: 3px solid var(--input); border-radius: var(--radius) var(--radius) 0 0 }
+.scene:has(.plan) { border-color: transparent }
 .scene .wall { fill: light-dark(#e4dacb, #453d35) }
 .scene .opening { fill: var(--background) }
 .scene .limit { fill: none; stroke: var(--tone); stroke-width: 2 }

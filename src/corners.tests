@@ -2,7 +2,7 @@
 import test_tabs { css }
 import server/scenarios
 import ../share/cellar { Cellar, Place }
-import ./fit_report { findings, report_on, verdict_in }
+import ./fit_report { drawn, findings, report_on, verdict_in }
 import ./fixtures { cellar_of, corner, door, measure, roomy_market, slim_tank, squat_tank }
 import ./main { play }
 import ./offer_panel { buttons, winery_tab }
@@ -122,5 +122,44 @@ test "a squat tank turns like a wheel, and its skates can stop it under the ceil
       expect findings(tab) == ["100 mm to spare", "80 mm to spare", "just too low"]
       expect tab.count(css(".added", text: "on 500 mm skates")) == 3
     }
+  })
+}
+
+// ## Drawings
+
+test "a corner is drawn from above, in its place and to the scale of the rest" with test_tabs {
+  play(() => {
+    way_in = [corner("Yard", 2_100, 1_600), low_door(), corner("Hall", 1_800, 1_800)]
+    tab = report_on(slim_tank(), cellar_of(way_in, 3_200))
+    expect tab.texts(css(".checkpoints h3")) == ["Yard", "Door", "Hall", "Ceiling"]
+    expect drawn(tab, each(1, 2, 3, 4), ".scene", "viewBox") == "-1800 -3600 3600 3600"
+    expect drawn(tab, 1, ".limit", "d") == "M 0 3600 V 0 H 3600 M 2100 3600 V 1600 H 3600"
+
+    // Between equal passages, it's tightest halfway around, where 2,400 mm spans 1,697 each way.
+    expect drawn(tab, 3, ".turning", "transform") == "translate(0 1697) rotate(-45)"
+    expect drawn(tab, 3, ".guide", "width") == "2400"
+      and drawn(tab, 3, ".guide", "height") == "1200"
+
+    tab.click("Upright")
+    expect drawn(tab, 1, "circle.steel", "r") == "600"
+    expect drawn(tab, 1, "circle.steel", "cx") == "1050"
+      and drawn(tab, 1, "circle.steel", "cy") == "800"
+  })
+}
+
+test "a squat tank is drawn turning with its diameter along the way" with test_tabs {
+  play(() => {
+    tab = report_on(squat_tank(), with_press_room(1_600, 1_600))
+    expect drawn(tab, 2, ".guide", "width") == "1800"
+      and drawn(tab, 2, ".guide", "height") == "1300"
+    expect drawn(tab, 2, ".turning > g", "transform") == "translate(900 1300)"
+  })
+}
+
+test "a wide yard is cropped at its outer wall, so that the turn still shows" with test_tabs {
+  play(() => {
+    tab = report_on(slim_tank(), with_press_room(30_000, 1_800))
+    expect drawn(tab, 2, ".scene", "viewBox") == "-3019 -6039 6039 6039"
+    expect drawn(tab, 2, ".limit", "d") == "M -25169 6039 V 0 H 6039 M 4831 6039 V 1800 H 6039"
   })
 }

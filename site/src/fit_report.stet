@@ -7,7 +7,7 @@ import ../../share/measures { TankSize }
 import ./fit_words {
   added_under_ceiling, at_ceiling, at_place, on_skates, pose_label, what_it_needs,
 }
-import ./passage_drawings { CeilingDrawing, DoorwayDrawing }
+import ./passage_drawings { CeilingDrawing, CornerDrawing, DoorwayDrawing }
 import ./verdict { VerdictNote }
 import ./words { mm }
 
@@ -42,7 +42,8 @@ fn span_for(size: TankSize, cellar: Cellar) -> Int {
 fn extent(opening: Opening) -> Int {
   match opening {
     :doorway(doorway) => max(doorway.width, doorway.height)
-    :corner(corner) => max(corner.width_before, corner.width_after)
+    // This leaves room for some of the inner wall.
+    :corner(corner) => max(corner.width_before, corner.width_after) * 5 / 4
   }
 }
 
@@ -77,7 +78,7 @@ pub view Checkpoints(size: TankSize, pose: Pose, cellar: Cellar) {
             doorway={doorway}
             span={span}
           />
-          :corner(_) => {}
+          :corner(corner) => <CornerDrawing size={size} pose={pose} corner={corner} span={span}/>
         }
       </Checkpoint>
     }

@@ -1,5 +1,5 @@
-// Draws a tank at a doorway, and under the ceiling. The units are those of tank_drawing.stet.
-import ../../share/cellar { Cellar, Doorway, Skates }
+// Draws a tank at a doorway, in a corner and under the ceiling. The units are those of tank_drawing.stet.
+import ../../share/cellar { Cellar, Corner, Doorway, Skates }
 import ../../share/fit { Pose }
 import ../../share/measures { TankSize }
 import ./tank_drawing { TankShape }
@@ -41,11 +41,60 @@ view LyingTank(size: TankSize) {
   if size.height < size.diameter {
     <g transform="translate({-size.height / 2} {-radius}) rotate(90)"><TankShape size={size}/></g>
   } else {
-    <g class="tank">
-      <circle class="steel" cx="0" cy={-radius} r={radius}/>
-      <circle class="fitting" cx="0" cy={-radius} r={radius * 2 / 7}/>
-    </g>
+    <Lid radius={radius} x={0} y={-radius}/>
   }
+}
+
+view Lid(radius: Int, x: Int, y: Int) {
+  <g class="tank">
+    <circle class="steel" cx={x} cy={y} r={radius}/>
+    <circle class="fitting" cx={x} cy={y} r={radius * 2 / 7}/>
+  </g>
+}
+
+// This is seen from above. The tank comes up from the bottom and leaves to the right. The inner
+// corner is at x, y, and stays in the picture even if that crops a wide yard's outer wall.
+pub view CornerDrawing(size: TankSize, pose: Pose, corner: Corner, span: Int) {
+  (x, y) = (min(corner.width_before, span * 4 / 5), min(corner.width_after, span * 4 / 5))
+  (left, top, wall) = (x - corner.width_before, y - corner.width_after, span / 18)
+
+  <Scene span={span}>
+    <g class="plan" transform="translate({wall - span / 2} {wall - span})">
+      <path class="opening" d="M {left} {top} H {span} V {y} H {x} V {span} H {left} Z"/>
+      if pose is :upright {
+        <Lid radius={size.diameter / 2} x={x / 2} y={y / 2}/>
+      } else {
+        <TurningTank size={size} x={x} y={y}/>
+      }
+      <path class="limit" d="M {left} {span} V {top} H {span} M {x} {span} V {y} H {span}"/>
+    </g>
+  </Scene>
+}
+
+// The tank with one end on each axis, where it comes closest to an inner corner at x, y.
+view TurningTank(size: TankSize, x: Int, y: Int) {
+  (length, width) = (Int(max(size.height, size.diameter)), Int(min(size.height, size.diameter)))
+  degrees = tightest_angle(length, x, y)
+  start = F64(length) * F64(degrees).to_radians().sin()
+
+  <g class="turning" transform="translate(0 {start.to_fixed(0)}) rotate({-degrees})">
+    <rect class="guide" width={length} height={width}/>
+    if size.height < size.diameter {
+      <g transform="translate({length / 2} {width})"><TankShape size={size}/></g>
+    } else {
+      <g transform="translate(0 {width / 2}) rotate(90)"><TankShape size={size}/></g>
+    }
+  </g>
+}
+
+// From 20 to 70 degrees. Beyond those, a tank wouldn't look as if it were turning.
+fn tightest_angle(length: Int, x: Int, y: Int) -> Int {
+  tightest = List.filled_by(51, i => i + 20).min_by(degrees => {
+    (sine, cosine) = (F64(degrees).to_radians().sin(), F64(degrees).to_radians().cos())
+    F64(x) * sine + F64(y) * cosine - F64(length) * sine * cosine
+  })
+
+  tightest else panic("there are angles to choose from")
 }
 
 // Shows the tank where it comes closest to the ceiling.
