@@ -51,13 +51,16 @@ fieldset[name=code] { display: contents }
 }
 
 /* The cellar's form */
-.doorways > li { padding-block: 0.6rem }
-.doorway-fields { display: grid; flex: 1; grid-template-columns: 2fr 1fr 1fr auto; gap: 0.75rem; align-items: start }
-.doorway-fields > button { margin-top: 1.6rem }
+.places > li { padding-block: 0.6rem }
+.place-fields { display: grid; flex: 1; grid-template-columns: 2fr 1fr 1fr auto; gap: 0.75rem; align-items: start }
+.place-fields.corner { grid-template-columns: 1.4fr 1fr 1fr 1fr auto }
+.place-fields > button { margin-top: 1.6rem }
 
 @media (width < 40rem) {
-  .doorway-fields { grid-template-columns: 1fr 1fr auto }
-  .doorway-fields > :first-child { grid-column: 1 / -1 }
+  .place-fields, .place-fields.corner { grid-template-columns: 1fr 1fr auto }
+  .place-fields > :first-child { grid-column: 1 / -1 }
+  .place-fields.corner > :nth-child(4) { grid-column: 1 }
+  .place-fields > button { grid-column: -2 }
 }
 
 /* The winery's board */

@@ -1,7 +1,7 @@
 import test_tabs { BrowserTab, css }
 import server/scenarios
 import ./account { joined, signed_in }
-import ./fixtures { cellar_of, door, list_tank, measure, old_cellar, slim_tank, wide_tank }
+import ./fixtures { cellar_of, corner, door, list_tank, measure, old_cellar, slim_tank, wide_tank }
 import ./main { play }
 
 fn type_doorway(tab: BrowserTab, number: Int, name: Str, width: Int, height: Int) {
@@ -41,7 +41,7 @@ test "doorways can be put in another order, and all but one removed" with scenar
     ann = joined("ann")
     measure(ann, old_cellar())
     tab = ann.open_tab("/cellar")
-    tab.focus(css(".doorways li:first-child > button"))
+    tab.focus(css(".places li:first-child > button"))
     for key in ["space", "arrowdown", "space"] { tab.press(key) }
     tab.click("Save measurements")
     expect described(ann.send(Server.cellars.mine())) == ["Cellar door 1400 2100", "Gate 3000 2800"]
@@ -123,5 +123,96 @@ test "a cellar in which two doorways have the same id is refused" with scenarios
     expect measure(ann, cellar) fails e
       and e.message == "Each doorway and corner needs an id of its own."
     expect ann.send(Server.cellars.mine()) == saved
+  })
+}
+
+// ## Corners
+
+fn type_corner(tab: BrowserTab, number: Int, name: Str, before: Int, after: Int) {
+  tab.type("Corner {number}", name)
+  tab.type("Width before corner {number}", "{before}")
+  tab.type("Width after corner {number}", "{after}")
+}
+
+test "the count of tanks follows a corner as it's typed, and it comes back if it wasn't saved"
+    with scenarios, test_tabs {
+  play(() => {
+    _ = list_tank(signed_in("admin"), slim_tank())
+    ann = joined("ann")
+    measure(ann, cellar_of([door("Door", 1_400, 2_000)], 3_500))
+    tab = ann.open_tab("/cellar")
+    tab.click("Add a corner")
+    expect tab.value("Width before corner 1") == "" and tab.count(css(".big-number")) == 0
+    type_corner(tab, 1, "Press room", 1_500, 1_500)
+    expect tab.texts(css(".big-number")) == ["0 of 1 tank"]
+    tab.type("Width after corner 1", "2101")
+    expect tab.texts(css(".big-number")) == ["1 of 1 tank"]
+    tab.type("Headroom at corner 1", "1200")
+    expect tab.texts(css(".big-number")) == ["0 of 1 tank"]
+
+    tab.reload()
+    tab.click("Save measurements")
+    expect described(ann.send(Server.cellars.mine()))
+      == ["Door 1400 2000", "Press room 1500 to 2101 under 1200"]
+
+    tab.click("My cellar")
+    tab.type("Headroom at corner 1", "")
+    tab.reload()
+    tab.click("Save measurements")
+    expect described(ann.send(Server.cellars.mine()))[1] == "Press room 1500 to 2101 under 0"
+  })
+}
+
+test "a corner can be moved or removed, but doesn't stand in for the last doorway"
+    with scenarios, test_tabs {
+  play(() => {
+    ann = joined("ann")
+    way_in = [
+      corner("Yard", 2_000, 2_100), door("Door", 1_400, 2_000), corner("Hall", 1_800, 1_900),
+    ]
+    measure(ann, cellar_of(way_in, 3_500))
+    tab = ann.open_tab("/cellar")
+    expect tab.is_disabled("Remove doorway 1") and tab.value("Corner 2") == "Hall"
+    tab.focus(css(".places li:first-child > button"))
+    for key in ["space", "arrowdown", "space"] { tab.press(key) }
+    tab.click("Remove corner 2")
+    tab.reload()
+    tab.click("Save measurements")
+    expect described(ann.send(Server.cellars.mine()))
+      == ["Door 1400 2000", "Yard 2000 to 2100 under 0"]
+  })
+}
+
+test "the form saves twelve doorways and eight corners, and adds no more"
+    with scenarios, test_tabs {
+  play(() => {
+    ann = joined("ann")
+    way_in = List.filled(11, door("Door", 900, 900)) + List.filled(7, corner("Bend", 900, 900))
+    measure(ann, cellar_of(way_in, 3_500))
+    tab = ann.open_tab("/cellar")
+    tab.click("Add a corner")
+    expect tab.is_disabled("Add a corner")
+    tab.click("Add a doorway")
+    expect tab.is_disabled("Add a doorway")
+    type_corner(tab, 8, "Last bend", 300, 30_000)
+    type_doorway(tab, 12, "Last door", 950, 950)
+    tab.click("Save measurements")
+    expect described(ann.send(Server.cellars.mine()))[18..]
+      == ["Last bend 300 to 30000 under 0", "Last door 950 950"]
+  })
+}
+
+test "a corner's length that's out of range is explained, and isn't saved"
+    with scenarios, test_tabs {
+  play(() => {
+    ann = joined("ann")
+    measure(ann, old_cellar())
+    tab = ann.open_tab("/cellar")
+    tab.click("Add a corner")
+    type_corner(tab, 1, "Hall", 1_800, 1_800)
+    tab.type(each("Width before corner 1", "Width after corner 1", "Headroom at corner 1"), "299")
+    tab.click("Save measurements")
+    expect tab.is_visible("Enter a length in millimeters, from 300 to 30,000.")
+    expect ann.send(Server.cellars.mine()) == old_cellar()
   })
 }

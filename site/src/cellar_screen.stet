@@ -1,11 +1,11 @@
-// Where a winery enters the doorways on the way in, and its cellar's ceiling.
+// Where a winery enters its way in, its cellar's ceiling, and its skates and hoist.
 import drafts
 import editing { Draft }
 import icons { Icon }
 import router
 import extra/sortable { Sortable }
 import widgets/toasts
-import ../../share/cellar { Cellar, Doorway, Place, WayIn, max_doorways }
+import ../../share/cellar { Cellar, Corner, Doorway, Place, WayIn, max_corners, max_doorways }
 import ../../share/fit
 import ../../src/cellars
 import ../../src/offers
@@ -74,7 +74,7 @@ view CellarScreen() at "/cellar" in Shell {
   </form>
 }
 
-// Only a whole value chooses a draft's case, so this sets one and then clears its fields.
+// Only a whole value chooses a draft's case, so these two set one and then clear its fields.
 fn blank_doorway(id: Int) -> Draft<Place> {
   var place = Draft<Place>.blank()
   place.id.set(id)
@@ -83,73 +83,125 @@ fn blank_doorway(id: Int) -> Draft<Place> {
   place
 }
 
+fn blank_corner(id: Int) -> Draft<Place> {
+  var place = Draft<Place>.blank()
+  place.id.set(id)
+  place.opening.set(:corner(Corner { width_before: 300, width_after: 300 }))
+  place.opening.corner = Draft<Corner>.blank()
+  place
+}
+
+fn is_corner(place: Draft<Place>) -> Bool { place.opening.corner.is_on() }
+
 view PlaceList(edit places: Draft<WayIn>) {
   live ids = @places.map(place => place.id.value() else 0)
+  live corners = @places.count(place => is_corner(place))
+  live doorways = @places.size - @corners
 
-  fn position_of(id: Int) -> Int { @ids.find(id) else 0 }
+  // Doorways and corners are numbered apart.
+  live numbers = List.filled_by(@places.size, i => {
+    @places[..i].count(earlier => is_corner(earlier) == is_corner(@places[i])) + 1
+  })
+
+  fn name_of(id: Int) -> Text {
+    position = @ids.find(id) else return ""
+    "{if is_corner(@places[position]) { "corner" } else { "doorway" }} {@numbers[position]}"
+  }
 
   <div class="card stack">
     <hgroup>
-      <h2>"Doorways on the way in"</h2>
-      <p>"Measure the clear opening, inside the frame and with the door open."</p>
+      <h2>"Doorways and corners on the way in"</h2>
+      <p>
+        "Measure a doorway's clear opening, inside the frame and with the door open. At a right-angle corner, measure the passage on each side of the turn, and leave the headroom empty outdoors."
+      </p>
     </hgroup>
     <Sortable
-      class="doorways"
+      class="places"
       items={@ids}
       id={id => id}
-      name={id => "doorway {position_of(id) + 1}"}
-      label="Doorways"
+      name={id => name_of(id)}
+      label="The way in"
       by_handle_only
       on.move={@places.insert(value.to.index, @places.remove(value.from.index))}
     >
       view row(id) {
         position = @ids.find(id) else return
-        <DoorwayFields
-          place={edit @places[position]}
-          number={position + 1}
-          is_only={@ids.size == 1}
-          on.remove={_ = @places.remove(position)}
-        />
+        <div class="place-fields" class.corner={is_corner(@places[position])}>
+          if is_corner(@places[position]) {
+            <CornerFields place={edit @places[position]} number={@numbers[position]}/>
+          } else {
+            <DoorwayFields place={edit @places[position]} number={@numbers[position]}/>
+          }
+          <button
+            type="button"
+            class="ghost icon"
+            aria-label="Remove {name_of(id)}"
+            disabled={@doorways == 1 and not is_corner(@places[position])}
+            on.click={_ = @places.remove(position)}
+          >
+            <Icon name={icons.trash_2}/>
+          </button>
+        </div>
       }
     </Sortable>
-    <div>
+    <div class="row">
       <button
         type="button"
-        disabled={@places.size >= max_doorways}
+        disabled={@doorways >= max_doorways}
         on.click={@places.push(blank_doorway(Random.below(1 << 50)))}
       >
         <Icon name={icons.plus}/>
         "Add a doorway"
       </button>
+      <button
+        type="button"
+        disabled={@corners >= max_corners}
+        on.click={@places.push(blank_corner(Random.below(1 << 50)))}
+      >
+        <Icon name={icons.corner_up_right}/>
+        "Add a corner"
+      </button>
     </div>
   </div>
 }
 
-view DoorwayFields(edit place: Draft<Place>, number: Int, is_only: Bool, on.remove) {
-  <div class="doorway-fields">
-    <Field label="Doorway {number}" value={edit @place.name} placeholder="Cellar door" required/>
-    <NumberField
-      label="Width"
-      aria-label="Width of doorway {number}"
-      unit="mm"
-      value={edit @place.opening.doorway.width}
-    />
-    <NumberField
-      label="Height"
-      aria-label="Height of doorway {number}"
-      unit="mm"
-      value={edit @place.opening.doorway.height}
-    />
-    <button
-      type="button"
-      class="ghost icon"
-      aria-label="Remove doorway {number}"
-      disabled={is_only}
-      on.click={on.remove()}
-    >
-      <Icon name={icons.trash_2}/>
-    </button>
-  </div>
+view DoorwayFields(edit place: Draft<Place>, number: Int) {
+  <Field label="Doorway {number}" value={edit @place.name} placeholder="Cellar door" required/>
+  <NumberField
+    label="Width"
+    aria-label="Width of doorway {number}"
+    unit="mm"
+    value={edit @place.opening.doorway.width}
+  />
+  <NumberField
+    label="Height"
+    aria-label="Height of doorway {number}"
+    unit="mm"
+    value={edit @place.opening.doorway.height}
+  />
+}
+
+view CornerFields(edit place: Draft<Place>, number: Int) {
+  <Field label="Corner {number}" value={edit @place.name} placeholder="Press room" required/>
+  <NumberField
+    label="Width before"
+    aria-label="Width before corner {number}"
+    unit="mm"
+    value={edit @place.opening.corner.width_before}
+  />
+  <NumberField
+    label="Width after"
+    aria-label="Width after corner {number}"
+    unit="mm"
+    value={edit @place.opening.corner.width_after}
+  />
+  <NumberField
+    label="Headroom"
+    aria-label="Headroom at corner {number}"
+    unit="mm"
+    is_optional
+    value={edit @place.opening.corner.headroom}
+  />
 }
 
 // Follows what's typed, so a winery can try out what a wider door would let in before it saves.

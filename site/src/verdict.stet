@@ -30,7 +30,7 @@ pub view MeasurePrompt() {
     <div>
       <h2>"First, measure your way in"</h2>
       <p class="muted">
-        "Enter each doorway and your cellar's ceiling, and we'll check every tank against them."
+        "Enter each doorway and corner, and your cellar's ceiling, and we'll check every tank against them."
       </p>
     </div>
     <a class="button primary" href="/cellar">"Enter measurements"</a>
