@@ -52,15 +52,17 @@ fieldset[name=code] { display: contents }
 
 /* The cellar's form */
 .places > li { padding-block: 0.6rem }
-.place-fields { display: grid; flex: 1; grid-template-columns: 2fr 1fr 1fr auto; gap: 0.75rem; align-items: start }
-.place-fields.corner { grid-template-columns: 1.4fr 1fr 1fr 1fr auto }
+.place-fields { display: grid; flex: 1; grid-template-columns: 2fr repeat(2, minmax(6.5rem, 1fr)) auto; gap: 0.75rem; align-items: start }
+.place-fields.corner { grid-template-columns: 1fr 1fr 1fr auto }
+.place-fields.corner > :first-child { grid-column: 1 / -2 }
+.place-fields.corner > :nth-child(2) { grid-column: 1 }
 .place-fields > button { margin-top: 1.6rem }
 
 @media (width < 40rem) {
-  .place-fields, .place-fields.corner { grid-template-columns: 1fr 1fr auto }
-  .place-fields > :first-child { grid-column: 1 / -1 }
-  .place-fields.corner > :nth-child(4) { grid-column: 1 }
-  .place-fields > button { grid-column: -2 }
+  .place-fields { grid-template-columns: 1fr 1fr auto }
+  .place-fields.corner { grid-template-columns: 1fr 1fr }
+  .place-fields > :first-child, .place-fields.corner > :first-child { grid-column: 1 / -1 }
+  .place-fields > button { justify-self: end }
 }
 
 /* The winery's board */
