@@ -1,4 +1,4 @@
-// People choose the names of wineries, tanks and doorways, and the app puts them into its
+// People choose the names of wineries, tanks, doorways and corners, and the app puts them into its
 // sentences.
 
 // A line break would let a name write its own paragraph in an email, and a change of direction

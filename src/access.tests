@@ -2,10 +2,11 @@ import calls { Edit, Seen }
 import server/access_test { Customer }
 import server/scenarios { TestClient, anonymous }
 import server/two_worlds
+import ../share/cellar { Cellar }
 import ./account { joined, signed_in }
 import ./cellars
 import ./fixtures {
-  Market, cellar_of, door, list_tank, measure, offer_on, old_cellar, open_market, slim_tank,
+  Market, cellar_of, corner, door, list_tank, measure, offer_on, old_cellar, open_market, slim_tank,
   winery_with_cellar,
 }
 import ./main { play }
@@ -91,7 +92,8 @@ test "a winery can't tell how another's cellar measures" with scenarios {
   two_worlds.run(play, worlds => {
     (market, (bo, _)) = (open_market(), invited("bo"))
     market.offer(market.ann, 3_000)
-    (roomy, cramped) = (old_cellar(ceiling: 3_100), cellar_of([door("Hatch", 700, 900)], 2_000))
+    roomy = Cellar { ..old_cellar(ceiling: 3_100), skates: 100, hoist: 200 }
+    cramped = cellar_of([door("Hatch", 700, 900), corner("Bend", 800, 900, headroom: 950)], 2_000)
     saved = some(old_cellar())
     _ = worlds.secretly_either(
       owner: market.ann,

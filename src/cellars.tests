@@ -111,14 +111,19 @@ test "a cellar can't be overwritten unseen, or erased, and staff have none" with
 
 // With one id for both, a second doorway that shrank to the size of the first wouldn't be listed as
 // having changed.
-test "a cellar in which two doorways have the same id is refused" with scenarios {
+test "a cellar in which two places have the same id is refused" with scenarios {
   play(() => {
     ann = joined("ann")
-    var cellar =
-      cellar_of([door("Gate", 900, 900), door("Arch", 950, 950), door("Hall", 990, 990)], 990)
+    var cellar = cellar_of(
+      [
+        door("Gate", 900, 900), door("Arch", 950, 950), door("Hall", 990, 990),
+        corner("Bend", 990, 990),
+      ],
+      990,
+    )
     measure(ann, cellar)
     saved = copy cellar
-    (first, second) = each((0, 1), (1, 2), (0, 2))
+    (first, second) = each((0, 1), (1, 2), (0, 2), (1, 3))
     cellar.way_in[second].id = cellar.way_in[first].id
     expect measure(ann, cellar) fails e
       and e.message == "Each doorway and corner needs an id of its own."
@@ -214,5 +219,32 @@ test "a corner's length that's out of range is explained, and isn't saved"
     tab.click("Save measurements")
     expect tab.is_visible("Enter a length in millimeters, from 300 to 30,000.")
     expect ann.send(Server.cellars.mine()) == old_cellar()
+  })
+}
+
+// The page's types can't hold these, so each is a change to the text of a request that's in order.
+test "the server refuses each figure and count that's past its limit" with scenarios {
+  play(() => {
+    ann = joined("ann")
+    way_in = [door("Door", 900, 900)] + List.filled(8, corner("Bend", 901, 902, headroom: 903))
+    cellar = Cellar { ..cellar_of(way_in, 3_500), skates: 904, hoist: 905 }
+    body = ann.new_call(Server.cellars.save(Edit.of(none, some(copy cellar)))).body
+    first = `{"id":0,"name":"Door","opening":{"doorway":{"width":900,"height":900}}},`
+    ninth = `{"id":9,"name":"Bend","opening":{"corner":{"width_before":900,"width_after":900}}},`
+    (valid, invalid) = each(
+      ("{first}", "{first}{ninth}"),
+      ("{first}", ""),
+      ("901", "299"),
+      ("902", "299"),
+      ("903", "299"),
+      ("904", "-1"),
+      ("904", "1001"),
+      ("905", "3001"),
+      ("Bend", " "),
+    )
+    expect ann.post("/_calls/cellars/save", body.replace(valid, invalid)).status() == 400
+    expect ann.send(Server.cellars.mine()) is none
+    expect ann.post("/_calls/cellars/save", body).status() == 200
+    expect ann.send(Server.cellars.mine()) == cellar
   })
 }

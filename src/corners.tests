@@ -1,11 +1,14 @@
-// What a tank's report says of corners. Each figure was worked out by hand.
+// What corners do to a tank's report, and to an offer. Each figure was worked out by hand.
 import test_tabs { css }
-import server/scenarios
+import server/scenarios { wait }
 import ../share/cellar { Cellar, Place }
 import ./fit_report { drawn, findings, report_on, verdict_in }
-import ./fixtures { cellar_of, corner, door, measure, roomy_market, slim_tank, squat_tank }
+import ./fixtures {
+  cellar_of, corner, door, measure, offer_on, roomy_market, slim_tank, squat_tank,
+  winery_with_cellar,
+}
 import ./main { play }
-import ./offer_panel { buttons, winery_tab }
+import ./offer_panel { builder_tab, buttons, changes, winery_tab }
 
 with scenarios
 
@@ -161,5 +164,99 @@ test "a wide yard is cropped at its outer wall, so that the turn still shows" wi
     tab = report_on(slim_tank(), with_press_room(30_000, 1_800))
     expect drawn(tab, 2, ".scene", "viewBox") == "-3019 -6039 6039 6039"
     expect drawn(tab, 2, ".limit", "d") == "M -25169 6039 V 0 H 6039 M 4831 6039 V 1800 H 6039"
+  })
+}
+
+// ## Offers
+
+test "a corner and skates send back just their winery's offer, and a sale keeps them"
+    with test_tabs {
+  play(() => {
+    (market, bo) = (roomy_market(), winery_with_cellar("bo"))
+    plain = cellar_of([low_door()], 3_500)
+    for winery in [copy market.ann, copy bo] {
+      measure(winery, plain)
+      market.offer(winery, 3_500)
+    }
+
+    market.counter(4_000)
+    bos_tab = bo.open_tab("/tanks/{market.tank_id}")
+    (bos_offer, bos_screen) = (offer_on(bo, market.tank_id), bos_tab.screen())
+
+    var cellar = Cellar { ..with_press_room(1_800, 1_800), skates: 100 }
+    measure(market.ann, cellar)
+    expect market.standing() is :sent_back and market.shown_to(market.ann).price == 4_000
+    for tab in [winery_tab(market), builder_tab(market)] {
+      expect changes(tab) == ["Press room was added.", "Skates: 0 mm → 100 mm"]
+    }
+
+    wait(20s)
+    expect offer_on(bo, market.tank_id) == bos_offer and bos_tab.screen() == bos_screen
+
+    market.approve()
+    cellar.way_in[1].name = "Press house"
+    measure(market.ann, cellar)
+    expect market.standing() is :countered
+
+    measure(market.ann, Cellar { ..with_press_room(1_500, 1_500), skates: 100 })
+    expect market.approve() fails e and e.message == "This tank won't go into the cellar."
+    expect market.accept(market.ann) fails e and e.kind is :invalid
+    expect buttons(winery_tab(market)) == ["Withdraw offer"]
+
+    measure(market.ann, cellar)
+    market.approve()
+    market.accept(market.ann)
+    measure(market.ann, plain)
+    for tab in [winery_tab(market), builder_tab(market)] {
+      expect tab.texts(css(".big-number")) == ["€4,000"] and tab.is_visible("Agreed price")
+      expect tab.texts(css(".checkpoints h3")) == ["Door", "Press house", "Ceiling"]
+      expect tab.has_text(css(".needs"), "on 100 mm skates")
+    }
+  })
+}
+
+fn hall(before: Int, after: Int, headroom: Int? = none) -> Place {
+  Place { ..corner("Hall", before, after, headroom: headroom), id: 1 }
+}
+
+// Ann offers with the first way in, and then saves the second. This is what her screen lists.
+fn listed_after(was: List<Place>, now: List<Place>) -> List<Text> {
+  market = roomy_market()
+  measure(market.ann, Cellar { way_in: was, ceiling: 3_500 })
+  market.offer(market.ann, 3_500)
+  measure(market.ann, Cellar { way_in: now, ceiling: 3_500 })
+  changes(winery_tab(market))
+}
+
+test "each of a corner's figures is a measurement, and is listed by name" with test_tabs {
+  play(() => {
+    (later, line) = each(
+      (hall(1_900, 1_900, headroom: 2_000), "Hall width before the turn: 1,800 mm → 1,900 mm"),
+      (hall(1_800, 1_800, headroom: 2_000), "Hall width after the turn: 1,900 mm → 1,800 mm"),
+      (hall(1_800, 1_900, headroom: 2_001), "Hall headroom: 2,000 mm → 2,001 mm"),
+      (hall(1_800, 1_900), "Hall headroom: 2,000 mm → outdoors"),
+      (Place { ..door("Hall", 1_800, 1_900), id: 1 }, "Hall is now a doorway."),
+    )
+    expect listed_after([low_door(), hall(1_800, 1_900, headroom: 2_000)], [low_door(), later])
+      == [line]
+  })
+}
+
+test "removing a corner sends an offer back" with test_tabs {
+  play(() => {
+    expect listed_after([low_door(), hall(1_800, 1_900)], [low_door()]) == ["Hall was removed."]
+  })
+}
+
+test "a new order only sends an offer back if a tank would meet other figures" with test_tabs {
+  play(() => {
+    (first, twin) = (hall(1_800, 1_900), Place { ..corner("Yard", 1_800, 1_900), id: 2 })
+    was: List<Place> = [low_door(), copy first, copy twin]
+    if each(true, false) {
+      expect listed_after(was, [low_door(), twin, first]).is_empty()
+    } else {
+      expect listed_after(was, [first, low_door(), twin])
+        == ["The way in is in another order: Hall, then Door, then Yard."]
+    }
   })
 }

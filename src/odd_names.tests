@@ -4,7 +4,9 @@ import unicode
 import server/scenarios { anonymous, checkpoint, last_as_reply, wait }
 import ../share/listing { Listing }
 import ./account { mailed_code, signed_in }
-import ./fixtures { Market, cellar_of, door, list_tank, measure, offer_on, old_cellar, slim_tank }
+import ./fixtures {
+  Market, cellar_of, corner, door, list_tank, measure, offer_on, old_cellar, slim_tank,
+}
 import ./main { play }
 import ./people
 import ./reset
@@ -68,10 +70,12 @@ fn question_from(tab: BrowserTab, button: Str) -> List<Text> {
   shown
 }
 
-// Two lines of the email, three questions, three lines of history, two verdicts and four changes.
-const times_named = 14
+// Two lines of the email, three questions, three lines of history and two verdicts. Then four
+// changes to doorways, a corner that's added, and a new order.
+const times_named = 16
 
-// Gives the winery, its tank and its doorways this name, and returns all that's then said of them.
+// Gives the winery, its tank, its doorways and a corner this name, and returns all that's then said
+// of them.
 fn said_about(name: Str) -> List<Text> {
   market = market_with(name, tank: name)
   var said = mail_of_offer(market)
@@ -81,11 +85,26 @@ fn said_about(name: Str) -> List<Text> {
   market.counter(2_000)
   said += question_from(market.ann.open_tab(tank_page), "Accept €2,000")
 
-  // One doorway is resized, one is removed, and one that stops the tank is added.
-  measure(market.ann, cellar_of([door(name, 3_000, 3_000), door(name, 3_000, 3_000)], 2_900))
+  // One doorway is resized, one is removed, and one that stops the tank is added. So is a corner
+  // that it's too long for, and another changes places with a doorway.
+  measure(
+    market.ann,
+    cellar_of(
+      [door(name, 3_000, 3_000), door(name, 3_000, 3_000), corner(name, 3_000, 3_000)],
+      2_900,
+    ),
+  )
   market.approve()
-  var cellar = cellar_of([door(name, 2_000, 2_000), door(name, 900, 900)], 2_900)
-  cellar.way_in[1].id = 7
+  var cellar = cellar_of(
+    [
+      corner(name, 3_000, 3_000),
+      door(name, 2_000, 2_000),
+      corner(name, 1_500, 1_500),
+      door(name, 900, 900),
+    ],
+    2_900,
+  )
+  for i, id in [2, 0, 7, 8] { cellar.way_in[i].id = id }
   measure(market.ann, cellar)
   said + market.builder.open_tab(offer_page).texts(css(sentences))
 }

@@ -62,7 +62,7 @@ pub fn cellars_are_revised(before: State, after: State) -> Bool {
   })
 }
 
-pub fn doorways_are_distinct(before: State, after: State) -> Bool {
+pub fn places_are_distinct(before: State, after: State) -> Bool {
   after.cellars.all_changes(before.cellars, (_, _, now) => {
     saved = opened(now) else return true
     saved.cellar.has_distinct_ids()

@@ -179,11 +179,11 @@ pub State is saved_state.Stored {
     )
     proved require cellars_are_revised
 
-    doorways_are_distinct = tx.keeps_rule(
-      "each of a cellar's doorways has its own id",
-      rules.doorways_are_distinct(before, after),
+    places_are_distinct = tx.keeps_rule(
+      "each of a cellar's doorways and corners has its own id",
+      rules.places_are_distinct(before, after),
     )
-    proved require doorways_are_distinct
+    proved require places_are_distinct
 
     wineries_make_offers = tx.keeps_rule(
       "only a winery can make, approve or withdraw its offer",

@@ -114,12 +114,12 @@ test "a cellar's revision goes up just when a measurement changes" {
   expect breaks(rule, "ann", current => current.cellars.put("ann", row))
 }
 
-test "each of a cellar's doorways has its own id" {
+test "each of a cellar's doorways and corners has its own id" {
   var cellar = old_cellar()
   cellar.way_in[1].id = cellar.way_in[0].id
   row = Private("ann", SavedCellar { cellar, revision: 1 })
   expect broken_rule(sample_state(), "ann", 0, current => current.cellars.put("ann", row))
-    == "each of a cellar's doorways has its own id"
+    == "each of a cellar's doorways and corners has its own id"
 }
 
 test "only a winery can make, approve or withdraw its offer" {

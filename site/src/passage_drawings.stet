@@ -1,4 +1,5 @@
-// Draws a tank at a doorway, in a corner and under the ceiling. The units are those of tank_drawing.stet.
+// Draws a tank at a doorway, in a corner and under the ceiling. The units are those of
+// tank_drawing.stet.
 import ../../share/cellar { Cellar, Corner, Doorway, Skates }
 import ../../share/fit { Pose }
 import ../../share/measures { TankSize }

@@ -55,7 +55,9 @@ pub view Stock(stock: List<Tank>, bids: List<Summary>) {
   <header>
     <hgroup>
       <h1>"Traded-in tanks"</h1>
-      <p>"Each winery sees the ones for sale, checked against its own doorways, corners and ceiling."</p>
+      <p>
+        "Each winery sees the ones for sale, checked against its own doorways, corners and ceiling."
+      </p>
     </hgroup>
     <a class="button primary" href="/new-tank"><Icon name={icons.plus}/>"List a tank"</a>
   </header>
