@@ -70,9 +70,9 @@ fn question_from(tab: BrowserTab, button: Str) -> List<Text> {
   shown
 }
 
-// Two lines of the email, three questions, three lines of history and two verdicts. Then four
+// Two lines of the email, five questions, four lines of history and two verdicts. Then four
 // changes to doorways, a corner that's added, and a new order.
-const times_named = 16
+const times_named = 19
 
 // Gives the winery, its tank, its doorways and a corner this name, and returns all that's then said
 // of them.
@@ -82,6 +82,8 @@ fn said_about(name: Str) -> List<Text> {
   (offer_page, tank_page) = ("/offers/{market.tank_id}/{market.ann_id}", "/tanks/{market.tank_id}")
   said += question_from(market.builder.open_tab(offer_page), "Accept €1,009")
   said += question_from(market.builder.open_tab(tank_page), "Take off the board")
+  said += question_from(market.builder.open_tab(offer_page), "Decline offer")
+  said += question_from(market.ann.open_tab(tank_page), "Withdraw offer")
   market.counter(2_000)
   said += question_from(market.ann.open_tab(tank_page), "Accept €2,000")
 

@@ -77,13 +77,44 @@ test "an offer is declined, made again and withdrawn" with test_tabs {
   play(() => {
     market = open_market()
     market.offer(market.ann, 1_000)
-    builder_tab(market).click("Decline offer")
+    builder = builder_tab(market)
+    for button in ["Decline offer", "Decline it"] { builder.click(button) }
     tab = winery_tab(market)
     expect tab.is_visible("The builder declined your offer.")
     tab.type("Your price", "2000")
     tab.click("Send new offer")
-    tab.click("Withdraw offer")
+    for button in ["Withdraw offer", "Withdraw it"] { tab.click(button) }
     expect market.standing() is :withdrawn
+  })
+}
+
+test "withdrawing and declining ask first, and do nothing if that's canceled" with test_tabs {
+  play(() => {
+    market = open_market()
+    market.offer(market.ann, 3_000)
+    for (tab, button, question) in [
+      (winery_tab(market), "Withdraw offer", "Withdraw your offer on Slim?"),
+      (builder_tab(market), "Decline offer", "Decline the offer from ann?"),
+    ] {
+      tab.click(button)
+      expect tab.is_visible(question)
+      tab.click("Cancel")
+      expect market.standing() is :with_builder
+    }
+  })
+}
+
+test "an offer that changes while the question is open isn't withdrawn or declined" with test_tabs {
+  play(() => {
+    market = open_market()
+    market.offer(market.ann, 3_000)
+    verb = each("Withdraw", "Decline")
+    tab = if verb == "Withdraw" { winery_tab(market) } else { builder_tab(market) }
+    tab.click("{verb} offer")
+    if verb == "Withdraw" { market.counter(3_100) } else { market.offer(market.ann, 4_400) }
+    wait(each(0s, 20s))
+    tab.click("{verb} it")
+    expect tab.has_text(css("body"), "has changed since") and market.standing().is_open()
   })
 }
 

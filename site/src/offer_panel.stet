@@ -92,6 +92,26 @@ view Moves(deal: Negotiation) {
     }
   }
 
+  fn withdraw() {
+    is_sure = await dialog.confirm(
+      "Withdraw your offer on {names.plain(@listing.name)}?",
+      detail: "This ends it, along with any counter.",
+      accept: "Withdraw it",
+      is_destructive: true,
+    )
+    if is_sure { await Server.moves.withdraw(@decision.seen) }
+  }
+
+  fn decline() {
+    is_sure = await dialog.confirm(
+      "Decline the offer from {deal.winery}?",
+      detail: "This ends it, along with any counter.",
+      accept: "Decline it",
+      is_destructive: true,
+    )
+    if is_sure { await Server.moves.decline(@decision.seen) }
+  }
+
   // Returns whether it was sent.
   fn name_price(price: Euros, note: Note) -> Bool {
     if over_asking(price, @listing.price) is some(question) {
@@ -126,14 +146,10 @@ view Moves(deal: Negotiation) {
     </form>
   }
   if deal.moves.has(:withdraw) {
-    <button class="ghost" on.click={await Server.moves.withdraw(@decision.seen)}>
-      "Withdraw offer"
-    </button>
+    <button on.click={await withdraw()}>"Withdraw offer"</button>
   }
   if deal.moves.has(:decline) {
-    <button class="ghost" on.click={await Server.moves.decline(@decision.seen)}>
-      "Decline offer"
-    </button>
+    <button on.click={await decline()}>"Decline offer"</button>
   }
 }
 
