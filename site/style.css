@@ -119,6 +119,11 @@ select.order { width: auto }
 .checkpoints .finding svg { flex: none; margin-top: 0.15rem }
 
 /* An offer */
+@media (width < 60rem) {
+  .offer.open { order: -1 }
+  #offer-status { scroll-margin-block: 5rem }
+}
+
 .offer > button, .offer form > button { width: 100% }
 .offer { --gap: 0.9rem }
 .offer form { gap: 0.75rem }

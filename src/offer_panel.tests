@@ -176,6 +176,32 @@ test "an offer is made once, whatever the network does" with test_tabs {
   })
 }
 
+test "on a phone, an open offer is above the drawings, and stays in view as it moves there"
+    with test_tabs {
+  play(() => {
+    market = open_market()
+    measure(market.ann, cellar_of(List.filled(12, door("Door", 3_000, 3_000)), 3_500))
+    ann = winery_tab(market)
+    ann.resize(390, 800)
+    expect ann.bounding_box(css(".offer")).y > ann.bounding_box(css(".checkpoints")).y
+    ann.type("Your price", "3800")
+    ann.click("Send offer")
+    expect 0.0 <= ann.bounding_box(css(".big-number")).y < 700.0
+
+    for tab in [copy ann, builder_tab(market)] {
+      tab.resize(390, 800)
+      offer = tab.bounding_box(css(".offer"))
+      expect offer.y + offer.height < tab.bounding_box(css(".checkpoints")).y
+      tab.resize(1_200, 800)
+      expect tab.bounding_box(css(".offer")).x > tab.bounding_box(css(".checkpoints")).x
+    }
+
+    ann.resize(390, 800)
+    for button in ["Withdraw offer", "Withdraw it"] { ann.click(button) }
+    expect 0.0 <= ann.bounding_box(css(".big-number")).y < 700.0
+  })
+}
+
 test "the history gives the time of each move, with no need to hover" with test_tabs {
   play(() => {
     market = open_market()

@@ -20,13 +20,24 @@ pub view StandingBadge(side: Side, standing: Standing) {
 }
 
 pub view OfferPanel(deal: Negotiation) {
-  <aside class="card stack offer">
+  live is_open = deal.standing.is_open()
+  var was_open = deal.standing.is_open()
+
+  // On a phone, an offer moves above the drawings as it opens, and below them as it ends.
+  task keep_in_view {
+    restart on @is_open
+
+    if @was_open != @is_open { Window.scroll_into_view("offer-status") }
+    @was_open = @is_open
+  }
+
+  <aside class="card stack offer" class.open={@is_open}>
     if deal.price is some(price) {
       <div class="row">
         <h2>{price_title(deal.side, deal.standing, deal.is_counter)}</h2>
         <span class="end"><StandingBadge side={deal.side} standing={deal.standing}/></span>
       </div>
-      <div role="status">
+      <div id="offer-status" role="status">
         <strong class="big-number">{euros(price)}</strong>
         <p class="muted">
           if deal.sent_back_for is some(reason) { "{reason_text(deal.side, reason)} " }
