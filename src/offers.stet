@@ -132,6 +132,7 @@ pub data Summary {
   tank: Text,
   winery: Text,
   asking: Int,
+  asking_floor: Int,  // An asking price below this sends an open offer back.
   price: Int,
   side: Side,
   standing: Standing,
@@ -191,6 +192,7 @@ pub fn summary(db: State, user: User, tank_id: Text, winery_id: Text) -> Summary
     tank: deal.tank.listing.name,
     winery: account.name_of(db, deal.winery_id),
     asking: deal.tank.listing.price,
+    asking_floor: deal.offer?.asking_floor() else panic("each key has an offer"),
     price: deal.standing_offer()?.price() else panic("each key has an offer"),
     side: deal.side,
     standing: deal.standing(),

@@ -1,7 +1,7 @@
 // What becomes of an offer when the asking price drops below it.
-import calls { Edit }
+import calls { Edit, Seen }
 import tasks
-import test_tabs { css }
+import test_tabs { BrowserTab, css }
 import server/scenarios { wait }
 import ./fixtures {
   Market, list_tank, measure, offer_on, roomy_cellar, roomy_market, slim_with, winery_with_cellar,
@@ -206,5 +206,57 @@ test "an approval races a further cut, and the offer ends up sent back either wa
 
       expect market.standing() is :sent_back
     })
+  })
+}
+
+// ## The builder's warning
+
+fn warning_at(editor: BrowserTab, asking: Int) -> List<Text> {
+  editor.type("Asking price", "{asking}")
+  editor.texts(css(".alert"))
+}
+
+test "the form says how many offers a cut sends back, leaving out those that are back already"
+    with test_tabs {
+  play(() => {
+    (market, bo, cy) = (offered(4_000), winery_with_cellar("bo"), winery_with_cellar("cy"))
+    market.offer(bo, 3_000)
+    market.offer(cy, 4_500)
+    measure(cy, roomy_cellar(ceiling: 3_400))
+    editor = market.builder.open_tab("/tanks/{market.tank_id}/edit")
+    expect warning_at(editor, 3_500) == ["Saving this sends 1 open offer back for approval."]
+    expect warning_at(editor, 4_000) == []
+    expect warning_at(editor, 2_999) == ["Saving this sends 2 open offers back for approval."]
+
+    // Even Cy will have a new size to approve.
+    editor.type("Capacity", "2100")
+    expect warning_at(editor, 3_500) == ["Saving this sends 3 open offers back for approval."]
+
+    bos_tab = bo.open_tab("/tanks/{market.tank_id}")
+    for button in ["Withdraw offer", "Cancel"] { bos_tab.click(button) }
+    expect offer_on(bo, market.tank_id).standing is :with_builder
+  })
+}
+
+test "the warning goes by the winery's own offer and the asking price that it saw" with test_tabs {
+  play(() => {
+    (market, bo, cy) = (offered(3_000), winery_with_cellar("bo"), winery_with_cellar("cy"))
+    market.counter(4_800)
+    market.offer(bo, 5_500)
+    ask(market, 6_000)
+
+    // Neither an offer that has ended nor one on another tank counts.
+    market.offer(cy, 6_000)
+    cy.send(Server.moves.withdraw(Seen.of(offer_on(cy, market.tank_id).terms)))
+    Market { ..market, tank_id: list_tank(market.builder, slim_with(2_000, 6_000)) }.offer(
+      cy,
+      6_000,
+    )
+
+    editor = market.builder.open_tab("/tanks/{market.tank_id}/edit")
+    expect warning_at(editor, 5_000) == []
+    for asking in [4_999, 3_000] {
+      expect warning_at(editor, asking) == ["Saving this sends 1 open offer back for approval."]
+    }
   })
 }

@@ -64,10 +64,10 @@ pub fn Offer.as_it_stands(self, tank: Tank) -> Offer {
   }
 }
 
-// Whether this asking price sends the offer back.
-pub fn Offer.is_undercut_by(self, asking: Euros) -> Bool {
-  asking < min(@bid, @asking_seen else @bid)
-}
+// The lowest asking price that doesn't send the offer back.
+pub fn Offer.asking_floor(self) -> Euros { min(@bid, @asking_seen else @bid) }
+
+pub fn Offer.is_undercut_by(self, asking: Euros) -> Bool { asking < @asking_floor() }
 
 // The price that was named last, which is the only one that can be accepted.
 pub fn Offer.price(self) -> Euros { @counter else @bid }

@@ -22,7 +22,7 @@ pub view Changes(deal: Negotiation) {
   </ul>
 }
 
-// For a form in which a measurement has been changed, but not yet saved.
+// For a form in which a measurement or an asking price has been changed, but not yet saved.
 pub view SendBackWarning(affected: List<Summary>) {
   count = affected.count(offer => offer.standing.is_open())
 

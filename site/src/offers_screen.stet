@@ -62,7 +62,7 @@ OfferRow is fields.Fields
 
 // The status is in words, so that it can be searched, sorted and filtered by what's shown.
 fn OfferRow.new(offer: Summary) -> OfferRow {
-  Summary { tank_id, winery_id, tank, winery, asking, price, side, standing, moved_at } = offer
+  Summary { tank_id, winery_id, tank, winery, asking, price, side, standing, moved_at, .. } = offer
   status = standing_label(side, standing)
   OfferRow { tank_id, winery_id, tank, winery, asking, price, side, standing, status, moved_at }
 }

@@ -33,6 +33,7 @@ view NewTankScreen() at "/new-tank" in StaffOnly {
 view EditTankScreen(id: Text) at "/tanks/{id}/edit" in StaffOnly {
   live tank = await Server.tanks.one(id)
   live all_offers = await Server.offers.list()
+  live bids = @all_offers.filter(offer => offer.tank_id == id)
   var draft = Draft.of(@tank.listing)
 
   <title>"Edit {@tank.listing.name}"</title>
@@ -48,7 +49,9 @@ view EditTankScreen(id: Text) at "/tanks/{id}/edit" in StaffOnly {
   >
     <ListingFields listing={edit @draft}/>
     if @draft.size.value() is some(size) and size != @tank.listing.size {
-      <SendBackWarning affected={@all_offers.filter(offer => offer.tank_id == id)}/>
+      <SendBackWarning affected={@bids}/>
+    } else if @draft.price.value() is some(asking) {
+      <SendBackWarning affected={@bids.filter(it => it.standing is not :sent_back and asking < it.asking_floor)}/>
     }
     <footer>
       <button type="button" on.click={router.push("/tanks/{id}")}>"Cancel"</button>
