@@ -121,7 +121,7 @@ select.order { width: auto }
 /* An offer */
 @media (width < 60rem) {
   .offer.open { order: -1 }
-  #offer-status { scroll-margin-block: 5rem }
+  #offer-status { scroll-margin-block: 8rem }
 }
 
 .offer > button, .offer form > button { width: 100% }
