@@ -194,6 +194,39 @@ pub fn goes_in(size: TankSize, cellar: Cellar) -> Bool {
   verdict(size, cellar) is :goes_in(_)
 }
 
+// ## Claims that compare cellars
+
+// The harm to rule out is that a winery measures more honestly, and is then sold a tank that was
+// stopped before. `harder` may have places added anywhere, and higher skates or hoist.
+pub proof fn more_in_the_way_lets_nothing_in(size: TankSize, cellar: Cellar, harder: Cellar) {
+  require harder.ceiling == cellar.ceiling
+  require every place in cellar.way_in { harder.way_in.has(place) }
+  require (harder.skates else 0) >= (cellar.skates else 0)
+  require (harder.hoist else 0) >= (cellar.hoist else 0)
+  claim if goes_in(size, harder) { goes_in(size, cellar) }
+}
+
+// These are the rules and the figures from before there were corners, skates and hoists.
+pub proof fn plain_cellars_are_as_before(size: TankSize, cellar: Cellar, doorway: Doorway) {
+  require (cellar.skates else 0) == 0 and (cellar.hoist else 0) == 0
+
+  (height, diameter, ceiling) = (Int(size.height), Int(size.diameter), Int(cellar.ceiling))
+
+  claim gaps(size, :upright, 0, :doorway(doorway))
+    == Gaps { across: doorway.width - diameter, overhead: doorway.height - height }
+  claim gaps(size, :on_side, 0, :doorway(doorway))
+    == Gaps { across: doorway.width - min(diameter, height), overhead: doorway.height - diameter }
+
+  claim ceiling_room(size, :upright, cellar).spare == ceiling - height
+  claim ceiling_room(size, :upright, cellar).passes == (height < ceiling)
+  claim ceiling_room(size, :on_side, cellar).spare == ceiling - diagonal(size)
+  claim ceiling_room(size, :on_side, cellar).passes
+    == (height * height + diameter * diameter < ceiling * ceiling)
+  claim every pose: Pose {
+    is_highest_as_it_rises(size, pose, cellar) == (pose is :on_side)
+  }
+}
+
 // ## The rules as NOTES.md gives them
 // The claims above compare the code with these, which share nothing with it.
 

@@ -147,6 +147,16 @@ export query list(user: User, db: State) -> List<Summary> {
     }
   }
 
+  // The form that warns of a cut goes by this.
+  claim if succeeds {
+    every shown in result {
+      every asking: Int {
+        (asking < shown.asking_floor)
+          == specs.is_undercut_at(db, shown.tank_id, shown.winery_id, asking)
+      }
+    }
+  }
+
   summaries(db, user, access.offer_keys(db, user))
     .sorted_by(it => (it.standing.turn() != it.side, not it.standing.is_open(), -it.moved_at.ms()))
 }

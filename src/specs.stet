@@ -123,8 +123,12 @@ spec fn has_true_reason(before: State, after: State, tank_id: Text, winery_id: T
 }
 
 spec fn is_undercut(db: State, tank_id: Text, winery_id: Text) -> Bool {
-  offer = offer_in(db, tank_id, winery_id) else return false
   asking = db.tanks.row(tank_id)?.listing.price else return false
+  is_undercut_at(db, tank_id, winery_id, asking)
+}
+
+pub spec fn is_undercut_at(db: State, tank_id: Text, winery_id: Text, asking: Int) -> Bool {
+  offer = offer_in(db, tank_id, winery_id) else return false
   asking < offer.bid and if offer.asking_seen is some(seen) { asking < seen }
 }
 

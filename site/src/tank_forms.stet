@@ -51,7 +51,9 @@ view EditTankScreen(id: Text) at "/tanks/{id}/edit" in StaffOnly {
     if @draft.size.value() is some(size) and size != @tank.listing.size {
       <SendBackWarning affected={@bids}/>
     } else if @draft.price.value() is some(asking) {
-      <SendBackWarning affected={@bids.filter(it => it.standing is not :sent_back and asking < it.asking_floor)}/>
+      <SendBackWarning
+        affected={@bids.filter(it => it.standing is not :sent_back and asking < it.asking_floor)}
+      />
     }
     <footer>
       <button type="button" on.click={router.push("/tanks/{id}")}>"Cancel"</button>
