@@ -194,7 +194,58 @@ pub fn goes_in(size: TankSize, cellar: Cellar) -> Bool {
   verdict(size, cellar) is :goes_in(_)
 }
 
-// ## Claims that compare cellars
+// ## Claims about the rules themselves
+
+// The harm to rule out is a tank that's said to turn, and then jams. With its ends on the outer
+// walls, it stays short of the inner corner at each angle, whose sine is `rise / slope`.
+pub proof fn a_tank_that_passes_can_turn(
+  size: TankSize,
+  skates: Skates,
+  corner: Corner,
+  rise: Int,
+  run: Int,
+  slope: Int,
+) {
+  require rise >= 0 and run >= 0 and slope > 0 and rise * rise + run * run == slope * slope
+  require room_at(size, :on_side, skates, :corner(corner)).passes
+
+  (length, width) = (Int(max(size.height, size.diameter)), Int(min(size.height, size.diameter)))
+  claim length * rise * run + width * slope * slope
+    < (corner.width_before * rise + corner.width_after * run) * slope
+
+  if corner.width_before >= corner.width_after {
+    limit_is_safe(length, width, corner.width_before, corner.width_after, rise, run, slope)
+  } else {
+    limit_is_safe(length, width, corner.width_after, corner.width_before, run, rise, slope)
+  }
+}
+
+proof fn limit_is_safe(
+  length: Int,
+  width: Int,
+  wider: Int,
+  narrower: Int,
+  rise: Int,
+  run: Int,
+  slope: Int,
+) {
+  require rise >= 0 and run >= 0 and slope > 0 and rise * rise + run * run == slope * slope
+  require 0 < width < narrower <= wider and 5 * length < 5 * wider + 9 * narrower - 10 * width
+  claim length * rise * run + width * slope * slope < (wider * rise + narrower * run) * slope
+
+  // Five times the difference splits into a part for the length, the width, the wider passage and
+  // the narrower. None is below 0, and the first two are never both 0.
+  prove (5 * wider + 9 * narrower - 10 * width - 5 * length) * rise * run >= rise * run
+  prove slope * slope - 2 * rise * run == (rise - run) * (rise - run)
+  prove (narrower - width) * (slope * slope - 2 * rise * run) >= slope * slope - 2 * rise * run >= 0
+  prove run <= slope
+  prove (wider - narrower) * rise * (slope - run) >= 0
+  prove slope <= rise + run
+  prove 2 * (rise + run) <= 3 * slope
+  prove (rise + run - slope) * (3 * slope - 2 * (rise + run)) >= 0
+  prove 5 * (rise + run) * slope - 5 * slope * slope - 4 * rise * run >= 0
+  prove narrower * (5 * (rise + run) * slope - 5 * slope * slope - 4 * rise * run) >= 0
+}
 
 // The harm to rule out is that a winery measures more honestly, and is then sold a tank that was
 // stopped before. `harder` may have places added anywhere, and higher skates or hoist.
