@@ -278,8 +278,7 @@ pub State is saved_state.Stored {
     are_real = rules.approvals_are_real(before, after)
     checks.guard_rule("an approval is of real measurements", are_real)
 
-    // These two steps are for a start, where `before` is empty.
-    prove if checks.have_passed() { are_real }
+    // This step is for a start, where `before` is empty.
     prove if are_real and before.offers.size() == 0 { specs.is_valid(after) }
     proved require if specs.is_valid(before) and checks.have_passed() { specs.is_valid(after) }
   }
