@@ -78,7 +78,8 @@ Each has the answer that the app gives today.
   sent back for that.
 - A cellar in which two doorways or corners have the same id is refused. The page never sends one.
 - Measurements that were typed and not saved stay on that device for that account, even through a
-  sign-out, and come back with a notice until they're saved or discarded.
+  sign-out, and come back with a notice until they're saved or discarded. Any that were typed before
+  the form had corners are listed to copy, and aren't put back in their fields.
 - A tank can't be listed as holding more than a cylinder of its height and diameter would.
 - A tank that passes with under 50 mm to spare is marked as tight. A diagonal is compared exactly.
 - A corner's room is the least of what's left across, overhead and, on its side, in length. A corner
@@ -111,7 +112,8 @@ Each has the answer that the app gives today.
   or accepts one. It gives both prices. It also asks before an offer is withdrawn or declined.
 - As the builder types a lower asking price, the form says how many offers it would send back, leaving
   out those already sent back.
-- On a phone, an open offer is above the drawings.
+- On a phone, an open offer is above the drawings, and any other is below them. The page scrolls to
+  an offer as it opens or ends.
 - Selling a tank, or taking it off the board, ends its other offers. Neither can be undone.
 - A sale keeps the measurements that it was made on. Payment and delivery happen outside the app.
 - Staff see a winery's present measurements while it has an open offer. Afterward they see only
