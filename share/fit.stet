@@ -236,14 +236,13 @@ proof fn limit_is_safe(
   // Five times the difference splits into a part for the length, the width, the wider passage and
   // the narrower. None is below 0, and the first two are never both 0.
   prove (5 * wider + 9 * narrower - 10 * width - 5 * length) * rise * run >= rise * run
-  prove slope * slope - 2 * rise * run == (rise - run) * (rise - run)
   prove (narrower - width) * (slope * slope - 2 * rise * run) >= slope * slope - 2 * rise * run >= 0
   prove run <= slope
   prove (wider - narrower) * rise * (slope - run) >= 0
   prove slope <= rise + run
   prove 2 * (rise + run) <= 3 * slope
-  prove (rise + run - slope) * (3 * slope - 2 * (rise + run)) >= 0
-  prove 5 * (rise + run) * slope - 5 * slope * slope - 4 * rise * run >= 0
+
+  // This is the part for the narrower passage, and the reason that 1.8 is small enough.
   prove narrower * (5 * (rise + run) * slope - 5 * slope * slope - 4 * rise * run) >= 0
 }
 
