@@ -3,10 +3,12 @@
 ## Open questions
 Each has the answer that the app gives today.
 
-- **If one save removes a corner and adds another with the same figures in its place, are offers sent
-  back?** No. As with a doorway, that counts as renaming it, since a tank meets the same figures.
-- **If one save both resizes a tank and cuts its price, which offers does the warning count?** All of
-  its open ones, even those already sent back, since each has a new size to approve and is emailed.
+- **Can a tank that was sold here be put back, if the deal falls through?** No. The ticket speaks of
+  any tank that has left the board, but "each tank is sold once, and a sale is never changed or
+  undone" has to hold. So only a tank that was taken off can be put back. A sold tank's page tells
+  staff why not, and they have to list it anew.
+- **Is a winery that has since been made staff told that a tank is for sale again?** Yes. It stays on
+  the winery's side of its offer, though it can't offer again.
 
 ## Rules that must always hold
 
@@ -15,11 +17,12 @@ Each has the answer that the app gives today.
 - A winery sees the board, its own cellar and its own offers. It never learns of another winery's
   cellar or offers, or who bought a tank, or for how much.
 - Only a winery can change its cellar, put its name to a price, or approve measurements.
-- Only the builder's staff can list a tank, change it or take it off the board. They see every offer,
-  with the measurements behind it, and accept, counter or decline it. They don't make offers.
+- Only the builder's staff can list a tank, change it, take it off the board or put it back. They see
+  every offer, with the measurements behind it, and accept, counter or decline it. They don't make
+  offers.
 - An admin is one of the staff who also gives out roles.
 - A winery can't be made staff or admin while it has an open offer. One that's sent back counts, and
-  one on a tank that has left the board doesn't.
+  one that ended when its tank left the board doesn't.
 
 ### Whether a tank goes in
 - A tank is offered on, approved or sold only if, on its skates and in one pose, it clears every
@@ -62,6 +65,9 @@ Each has the answer that the app gives today.
   an asking price that low or lower.
 - A tank is only sold at a price that one side named and the other accepted.
 - Saving one listing changes no other tank, and no offer on another tank.
+- Putting a tank back opens no offer. Nobody can accept, counter or approve one that ended when it
+  left.
+- Putting a tank back changes no other tank, and no offer on another tank.
 - Each tank is sold once, and a sale is never changed or undone.
 - Each move adds one line to its offer's history, with the time, the side that made it and the price
   that then stood. Nothing else adds a line, and no line ever changes.
@@ -90,6 +96,8 @@ Each has the answer that the app gives today.
   Some room, but less than a millimeter, reads "under 1 mm to spare".
 - Adding or removing a doorway or a corner changes the measurements, and so does a reordering that
   changes the figures met along the way. A new name, description or asking price doesn't.
+- If one save removes a doorway or a corner and adds another with the same figures in its place, that
+  counts as renaming it, and sends no offer back.
 - A measurement that's changed and then changed back still needs approval.
 - Approving returns an offer to whoever's turn it was, or to the builder if its counter has lapsed. A
   winery can also approve by naming a new price. Until then the builder can still counter or decline.
@@ -97,24 +105,32 @@ Each has the answer that the app gives today.
   An offer that has ended keeps the price that stood then.
 - A counter that was saved before counters could lapse counts as made on the measurements that the
   winery last approved. If its tank leaves the board before another move, the ended offer shows that
-  counter, lapsed or not.
+  counter, lapsed or not, even once the tank is put back.
 - If the asking price sends an offer back, both sides' screens give the old and the new one, and only
   speak of measurements if those changed too. One approval settles both.
 - An offer that was saved without an asking price has no earlier one to show. It's sent back while
   it's above the asking price, until the winery next offers or approves.
 - A winery has one offer on each tank. It can change or withdraw it, and offer again after a
-  withdrawal or a decline. Offers don't expire, and don't reserve the tank.
-- Once the builder has countered, only the counter can be accepted. After a withdrawal or a decline,
-  it no longer limits what the winery offers.
+  withdrawal or a decline, or once the tank is put back. Its history then carries on. Offers don't
+  expire, and don't reserve the tank.
+- Once the builder has countered, only the counter can be accepted. Once the offer has ended, it no
+  longer limits what the winery offers.
 - In a sentence or an email, a name has a space in place of any line break, control character or
   change of direction. Two wineries can have the same name, so an offer's screen gives the address.
 - The page asks before it sends a price that's above the asking price, and before a winery approves
   or accepts one. It gives both prices. It also asks before an offer is withdrawn or declined.
 - As the builder types a lower asking price, the form says how many offers it would send back, leaving
-  out those already sent back.
-- On a phone, an open offer is above the drawings, and any other is below them. The page scrolls to
-  an offer as it opens or ends.
-- Selling a tank, or taking it off the board, ends its other offers. Neither can be undone.
+  out those already sent back. If the size has changed too, it counts all of the tank's open offers,
+  since each has a new size to approve.
+- On a phone, an open offer is below the verdict and above the drawings, and any other is below them
+  both. The page scrolls to an offer as it opens or ends.
+- Selling a tank, or taking it off the board, ends its other offers.
+- A tank that was taken off can be put back, any number of times, and the page asks first. It keeps
+  its listing, its link and its place in the board's order.
+- An offer that ended when its tank was taken off reads "Tank taken off", at the price that it showed,
+  until its winery offers again. No later edit, taking off or sale changes that, or emails the winery.
+- A screen from before a tank was last put back is out of date, even if the tank looks the same. It
+  can't take the tank off, put it back or make a move.
 - A sale keeps the measurements that it was made on. Payment and delivery happen outside the app.
 - Staff see a winery's present measurements while it has an open offer. Afterward they see only
   those that it last approved.
@@ -126,6 +142,8 @@ Each has the answer that the app gives today.
 - A winery is emailed when the builder counters, declines, accepts or remeasures, and when a tank
   that it has an open offer on leaves the board. Staff are emailed when an offer comes to them for
   an answer, and when a counter is accepted.
+- When a tank is put back, each winery whose offer ended the last time that it left gets one email,
+  without a price. Nobody else does.
 - A save that sends an offer back brings its winery one email, without prices. Nobody is emailed
   when a higher asking price returns it.
 - An email to staff gives the winery's name, on one line, even if it has a web address in it.
