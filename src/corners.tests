@@ -248,6 +248,13 @@ test "removing a corner sends an offer back" with test_tabs {
   })
 }
 
+test "a corner that's replaced by one with the same figures sends nothing back" with test_tabs {
+  play(() => {
+    twin = Place { ..corner("Yard", 1_800, 1_900), id: 2 }
+    expect listed_after([low_door(), hall(1_800, 1_900)], [low_door(), twin]).is_empty()
+  })
+}
+
 test "a new order only sends an offer back if a tank would meet other figures" with test_tabs {
   play(() => {
     (first, twin) = (hall(1_800, 1_900), Place { ..corner("Yard", 1_800, 1_900), id: 2 })
