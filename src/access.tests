@@ -117,6 +117,9 @@ test "staff can't tell that a winery has remeasured, once its offers have ended"
     // One is sold and one declined. The others are taken off the board, and withdrawn.
     gone = set_up_offers(builder, ann, "ann")
     builder.send(Server.tanks.take_off(Seen.of(gone.shown_to(builder).terms.tank)))
+    returning = Market { ..gone, tank_id: list_tank(builder, slim_tank()) }
+    returning.offer(ann, 3_000)
+    returning.take_off()
     market = Market { ..gone, tank_id: list_tank(builder, slim_tank()) }
     market.offer(ann, 3_000)
     ann.send(Server.moves.withdraw(market.seen_by(ann)))
@@ -129,6 +132,8 @@ test "staff can't tell that a winery has remeasured, once its offers have ended"
       () => ann.post_call(Server.cellars.save(lower)),
     )
     _ = builder.post_call(Server.offers.one(gone.tank_id, gone.ann_id))
+    returning.put_back()
+    _ = builder.post_call(Server.offers.one(returning.tank_id, returning.ann_id))
     _ = builder.post_call(Server.moves.counter(seen, 4_000))
     _ = builder.post_call(Server.moves.accept(seen))
   })
@@ -143,6 +148,7 @@ fn try_every_move(winery: TestClient, tank_id: Str) {
   seen = Seen.of(offer_on(winery, tank_id).terms)
   _ = winery.post_call(Server.moves.accept(seen))
   _ = winery.post_call(Server.moves.withdraw(seen))
+  _ = winery.post_call(Server.tanks.put_back(Seen.of(seen.value.tank)))
 }
 
 // List what a lower role may use after `except`, so that a route that's added later is refused too.

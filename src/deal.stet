@@ -33,7 +33,7 @@ pub fn Deal.lapsed_counter(self) -> Euros? {
 // measurement changes or the asking price drops, with no code that could forget to send it.
 pub fn Deal.sent_back_for(self) -> Reason? {
   offer = try @offer
-  if offer.status is not :open or @tank.status is not :listed { return none }
+  if not offer.is_open_on(@tank) { return none }
   is_remeasured = @current()?.revisions != offer.approved.revisions
   match (is_remeasured, offer.is_undercut_by(@tank.listing.price)) {
     (true, true) => :both
@@ -50,7 +50,7 @@ pub fn Deal.standing(self) -> Standing {
     (:declined, _) => :declined
     (:withdrawn, _) => :withdrawn
     (:open, :sold_to(_)) => :sold_elsewhere
-    (:open, :taken_off) => :taken_off
+    (:taken_off, _) | (:open, :taken_off) => :taken_off
     (:open, :listed) if @sent_back_for() is not none => :sent_back
     (:open, :listed) => if offer.counter is none { :with_builder } else { :countered }
   }
@@ -63,7 +63,7 @@ pub fn Deal.refusal(self, move: Move) -> Str? {
   claim if move is :offer and @offer?.status != :accepted {
     (result is none)
       == (@side is :winery
-        and (not @is_staff or @offer?.status == :open)
+        and (not @is_staff or @standing_offer()?.status == :open)
         and @tank.status is :listed
         and @cellar is some(saved)
         and fit.goes_in(@tank.listing.size, saved.cellar))

@@ -99,6 +99,10 @@ pub fn Market.relist(self, listing: Listing) {
   _ = @builder.send(Server.tanks.update(@tank_id, Edit.of(saved, listing)))
 }
 
+pub fn Market.tank(self) -> tanks.Tank { @builder.send(Server.tanks.one(@tank_id)) }
+pub fn Market.take_off(self) { @builder.send(Server.tanks.take_off(Seen.of(@tank()))) }
+pub fn Market.put_back(self) { @builder.send(Server.tanks.put_back(Seen.of(@tank()))) }
+
 pub fn Market.counter(self, price: Int) {
   @builder.send(Server.moves.counter(@seen_by(@builder), price))
 }

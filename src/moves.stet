@@ -31,8 +31,9 @@ export mutation make_offer(
   }
 
   approved = deal.current() else panic("an offer needs a cellar")
-  asking_seen = deal.tank.listing.price
-  save(edit db, edit tx, deal, :offer, Offer { bid: price, approved, asking_seen }, note: note)
+  (asking_seen, round) = (deal.tank.listing.price, deal.tank.round())
+  offer = Offer { bid: price, approved, asking_seen, round }
+  save(edit db, edit tx, deal, :offer, offer, note: note)
 }
 
 export mutation approve(user: User, edit db: State, edit tx: Tx, seen: Seen<Terms>) {

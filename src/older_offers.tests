@@ -77,3 +77,12 @@ test "older offers that had ended are as they were" {
   (tank, ending) = each(("Declined", "declined"), ("Sold", "accepted"), ("Gone", "taken_off"))
   play_on_older(tank, market => { expect outcome(market) == "{ending} at 4000" })
 }
+
+test "an older offer still shows its counter once its tank is put back" {
+  play_on_older("Gone", market => {
+    market.put_back()
+    expect outcome(market) == "taken_off at 4000"
+    market.relist(slim_with(2_700, 5_000))
+    expect outcome(market) == "taken_off at 4000"
+  })
+}

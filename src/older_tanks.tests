@@ -44,3 +44,14 @@ test "older offers stand as they did, and an open one can be accepted" {
     expect market.standing() is :accepted
   })
 }
+
+test "a tank that left before today is put back, and its offer stays ended through a restart" {
+  play_on_older(each("Offered", "Lapsed"), market => {
+    market.put_back()
+    scenarios.kill()
+    scenarios.start([])
+    expect market.tank().availability is :for_sale and outcomes(market) == as_saved
+    market.offer(market.ann, 3_900)
+    expect market.standing() is :with_builder and market.shown_to(market.builder).price == 3_900
+  })
+}

@@ -33,10 +33,27 @@ pub fn staff_keep_tanks(before: State, after: State, tx: Tx) -> Bool {
   })
 }
 
-pub fn leaving_is_final(before: State, after: State) -> Bool {
+pub fn tanks_stay_as_they_left(before: State, after: State) -> Bool {
   after.tanks.all_changes(before.tanks, (_, was, now) => {
     earlier = was else return true
-    now is not none and (earlier.status is :listed or now == was)
+    later = now else return false
+    match earlier.status {
+      :listed => true
+      :sold_to(_) => later == earlier
+      :taken_off => later.status is not :sold_to(_) and later.listing == earlier.listing
+    }
+  })
+}
+
+// The new round is what keeps the offers that ended from opening again.
+pub fn rounds_are_counted(before: State, after: State) -> Bool {
+  after.tanks.all_changes(before.tanks, (_, was, now) => {
+    (some(earlier), some(later)) = (was, now) else return true
+    if earlier.status is :taken_off and later.status is :listed {
+      later.left_with == earlier.left_with + [earlier.revision]
+    } else {
+      later.left_with == earlier.left_with
+    }
   })
 }
 
@@ -71,7 +88,8 @@ pub fn places_are_distinct(before: State, after: State) -> Bool {
 
 // ## Offers
 
-// The offer as it stood before a change. A counter that had lapsed is no part of it.
+// The offer as it stood before a change. A counter that had lapsed is no part of it, and it had
+// ended if its tank had been taken off since it was made.
 fn stood(before: State, tank_id: Str, was: Private<Offer>?) -> Offer? {
   offer = try opened(was)
   offer.as_it_stands(try before.tanks.get(tank_id))
@@ -83,6 +101,7 @@ fn commits_winery(was: Offer?, now: Offer) -> Bool {
   now.bid != earlier.bid
     or now.approved != earlier.approved
     or now.asking_seen != earlier.asking_seen
+    or now.round != earlier.round
     or (now.counter is none and earlier.counter is not none)
     or (now.status is :open and earlier.status is not :open)
 }
@@ -103,7 +122,10 @@ pub fn wineries_make_offers(before: State, after: State, tx: Tx) -> Bool {
 
 // Staff see every winery's price. One who was a winery may only finish the offers that were open.
 pub fn staff_are_not_buyers(before: State, after: State, tx: Tx) -> Bool {
-  opens_none = after.offers.all_changes(before.offers, (_, was, _) => opened(was)?.status == :open)
+  opens_none = after.offers.all_changes(before.offers, ((tank_id, _), was, _) => {
+    stood(before, tank_id, was)?.status == :open
+  })
+
   if is_staff(tx) {
     return opens_none and after.cellars.all_changes(before.cellars, (_, _, _) => false)
   }
@@ -128,14 +150,17 @@ pub fn offered_tanks_go_in(before: State, after: State) -> Bool {
   after.offers.all_changes(before.offers, ((tank_id, winery_id), was, now) => {
     offer = opened(now) else return true
     if not commits_winery(stood(before, tank_id, was), offer) { return true }
-    after.tanks.get(tank_id)?.status == :listed
+    tank = after.tanks.get(tank_id) else return false
+    tank.status is :listed
+      and offer.round == tank.round()
       and measured(after, tank_id, winery_id) == offer.approved
       and fit.goes_in(offer.approved.size, offer.approved.cellar)
   })
 }
 
 // An approval is of the tank and the cellar as they are, or as they were at an earlier revision. A
-// counter was named on the tank that was approved, or on a later revision of it.
+// counter was named on the tank that was approved, or on a later revision of it. An offer's round
+// has begun, so that putting its tank back can't open it.
 pub fn approvals_are_real(before: State, after: State) -> Bool {
   // At a start, `before` is empty.
   if before.offers.size() == 0 { return all_approvals_are_real(after) }
@@ -166,6 +191,8 @@ fn is_approval_real(db: State, tank_id: Text, winery_id: Text) -> Bool {
     and (then.cellar < latest.cellar
       or (then.cellar == latest.cellar and approved.cellar.measures_same_as(current.cellar)))
     and then.tank <= (offer.countered_on else then.tank) <= latest.tank
+    and db.tanks.get(tank_id) is some(tank)
+    and offer.round <= tank.round()
 }
 
 pub fn counters_cover_bids(before: State, after: State) -> Bool {
@@ -176,7 +203,7 @@ pub fn counters_cover_bids(before: State, after: State) -> Bool {
   })
 }
 
-// A counter stops being a limit once it has lapsed, or its offer has been withdrawn or declined.
+// A counter stops being a limit once it has lapsed, or its offer has ended.
 pub fn bids_stay_under_counters(before: State, after: State) -> Bool {
   after.offers.all_changes(before.offers, ((tank_id, _), was, now) => {
     (some(earlier), some(later)) = (stood(before, tank_id, was), opened(now)) else return true
@@ -221,7 +248,7 @@ pub fn nobody_overpays(before: State, after: State, tx: Tx) -> Bool {
 }
 
 // An offer is accepted just when its tank goes from listed to sold to that winery. The offer then
-// never changes, and by `leaving_is_final`, nor does the tank.
+// never changes, and by `tanks_stay_as_they_left`, nor does the tank.
 pub fn tanks_sell_once(before: State, after: State) -> Bool {
   offers_sell_tanks = after.offers.all_changes(before.offers, ((tank_id, winery_id), was, now) => {
     if accepted(was) is not none { return now == was }

@@ -20,7 +20,17 @@ pub type UserName = Text
 pub type TankStatus = listed | sold_to(winery_id: Text) | taken_off
 
 // `revision` goes up just when the tank's size changes.
-pub data Tank { listing: Listing, revision: Int = 1, status: TankStatus = :listed }
+pub data Tank {
+  listing: Listing,
+  revision: Int = 1,
+  status: TankStatus = :listed,
+
+  // For each time that it has been put back, the revision with which it had left the board.
+  left_with: List<Int> = [],
+}
+
+// A round is one stay on the board. The first is 0, and putting a tank back starts the next.
+pub fn Tank.round(self) -> Size { @left_with.size }
 
 // `revision` goes up just when a measurement changes.
 pub data SavedCellar { cellar: Cellar, revision: Int }
@@ -30,11 +40,12 @@ pub data Revisions { tank: Int, cellar: Int }
 // A tank and a cellar, as they were measured at one time.
 pub data Measurements { size: TankSize, cellar: Cellar, revisions: Revisions }
 
-pub type OfferStatus = open | accepted | declined | withdrawn
+// `taken_off` is never saved. Only `Offer.as_it_stands` gives it.
+pub type OfferStatus = open | accepted | declined | withdrawn | taken_off
 
 // `bid` is the winery's price, and `counter` is the builder's answer to it. `approved` is what the
-// winery last agreed to, and `revision` counts the steps so far. A counter that has lapsed stays in
-// the row until the next move, so read it through `as_it_stands`.
+// winery last agreed to, and `revision` counts the steps so far. The row doesn't change when its
+// counter lapses or its tank is taken off, so read it through `as_it_stands`.
 pub data Offer {
   bid: Euros,
   counter: Euros? = none,
@@ -47,21 +58,29 @@ pub data Offer {
 
   // The asking price when the winery last offered or approved. Older rows don't have it.
   asking_seen: Euros? = none,
+
+  // The tank's round when the winery last offered. The offer ends with that round.
+  round: Size = 0,
 }
 
-// Leaves out a counter that was named before the tank last changed size.
+pub fn Offer.is_open_on(self, tank: Tank) -> Bool {
+  @status is :open and tank.status is :listed and @round == tank.round()
+}
+
+// Ends an offer whose tank was taken off, even if that's back now. Leaves out a counter that was
+// named before the tank last changed size in the offer's round.
 pub fn Offer.as_it_stands(self, tank: Tank) -> Offer {
+  if @status is not :open { return self }
+
   has_lapsed = match @countered_on {
-    some(revision) => revision < tank.revision
+    some(revision) => revision < (tank.left_with.get(@round) else tank.revision)
     // If its tank has left the board, an older offer may have ended with its counter standing.
-    none => tank.status is :listed and @approved.revisions.tank < tank.revision
+    none => @is_open_on(tank) and @approved.revisions.tank < tank.revision
   }
 
-  if @status is :open and has_lapsed {
-    Offer { ..self, counter: none, countered_on: none }
-  } else {
-    self
-  }
+  var offer = if has_lapsed { Offer { ..self, counter: none, countered_on: none } } else { self }
+  if tank.status is :taken_off or @round != tank.round() { offer.status = :taken_off }
+  offer
 }
 
 // The lowest asking price that doesn't send the offer back.
@@ -73,13 +92,17 @@ pub fn Offer.is_undercut_by(self, asking: Euros) -> Bool { asking < @asking_floo
 pub fn Offer.price(self) -> Euros { @counter else @bid }
 
 // The key is the tank and the winery, so a winery has only one offer on each tank.
-pub data OfferIndexes { winery: store.Index<Text>, open_on_tank: store.Index<Text> }
+pub data OfferIndexes {
+  winery: store.Index<Text>,
+  open_in_round: store.Index<(Text, Int)>,  // by tank and round
+}
 
 pub OfferIndexes is store.Indexes<(Text, Text), Private<Offer>> {
-  fn add_keys(edit self, key: (Text, Text), offer: Private<Offer>) {
+  fn add_keys(edit self, key: (Text, Text), row: Private<Offer>) {
     (tank_id, winery_id) = key
     @winery.add(winery_id)
-    if offer.read_for_index(@open_on_tank).status is :open { @open_on_tank.add(tank_id) }
+    offer = row.read_for_index(@open_in_round)
+    if offer.status is :open { @open_in_round.add((tank_id, offer.round)) }
   }
 }
 
@@ -157,11 +180,17 @@ pub State is saved_state.Stored {
     )
     proved require staff_keep_tanks
 
-    leaving_is_final = tx.keeps_rule(
-      "a tank that has left the board never changes",
-      rules.leaving_is_final(before, after),
+    tanks_stay_as_they_left = tx.keeps_rule(
+      "a tank that has left the board never changes, unless it was taken off and is put back",
+      rules.tanks_stay_as_they_left(before, after),
     )
-    proved require leaving_is_final
+    proved require tanks_stay_as_they_left
+
+    rounds_are_counted = tx.keeps_rule(
+      "a tank starts a new round just when it's put back",
+      rules.rounds_are_counted(before, after),
+    )
+    proved require rounds_are_counted
 
     tanks_are_revised = tx.keeps_rule(
       "a tank's revision goes up just when its size changes",

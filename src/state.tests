@@ -79,11 +79,44 @@ test "only staff can list or change a tank" {
   expect breaks(rule, "ann", current => current.tanks.put(each("1", "2"), tank))
 }
 
-test "a tank that has left the board never changes" {
-  rule = "a tank that has left the board never changes"
-  relisted = Tank { listing: slim_tank() }
-  expect breaks(rule, "sam", staff, current => current.tanks.put("gone", relisted))
-  expect breaks(rule, "sam", staff, current => current.tanks.remove(each("1", "gone")))
+fn back_on_board() -> Tank { Tank { listing: slim_tank(), left_with: [1] } }
+
+test "only staff can put a tank back" {
+  put_back = back_on_board()
+  expect is_allowed("sam", staff, current => current.tanks.put("gone", put_back))
+  expect breaks("only staff can list or change a tank", "ann", it => it.tanks.put("gone", put_back))
+}
+
+const stays_as_it_left =
+  "a tank that has left the board never changes, unless it was taken off and is put back"
+
+test "a tank that has left the board never changes, unless it was taken off and is put back" {
+  repriced = Listing { ..slim_tank(), price: 4_000 }
+  changed = each(
+    Tank { listing: repriced, status: :taken_off },
+    Tank { ..back_on_board(), listing: repriced },
+    Tank { listing: slim_tank(), status: :sold_to("ann") },
+  )
+  expect breaks(stays_as_it_left, "sam", staff, current => current.tanks.put("gone", changed))
+  expect breaks(stays_as_it_left, "sam", staff, current => current.tanks.remove(each("1", "gone")))
+}
+
+test "a tank that was sold can't be put back, or taken off first" {
+  var before = sample_state()
+  force_sale(edit before, "ann", anns_offer())
+  tank = each(back_on_board(), Tank { listing: slim_tank(), status: each(:listed, :taken_off) })
+  expect broken_rule(before, "sam", staff, it => it.tanks.put("1", tank)) == stays_as_it_left
+}
+
+test "a tank starts a new round just when it's put back" {
+  (id, tank) = each(
+    ("gone", Tank { listing: slim_tank() }),
+    ("gone", Tank { listing: slim_tank(), left_with: [2] }),
+    ("gone", Tank { ..back_on_board(), status: :taken_off }),
+    ("1", back_on_board()),
+  )
+  rule = "a tank starts a new round just when it's put back"
+  expect breaks(rule, "sam", staff, current => current.tanks.put(id, tank))
 }
 
 test "a tank's revision goes up just when its size changes" {
@@ -323,9 +356,66 @@ test "each tank is sold once" {
 
   force_sale(edit before, "ann", anns_offer())
   expect broken_rule(before, "sam", staff, current => force_sale(edit current, "bo", anns_offer()))
-    == "a tank that has left the board never changes"
+    == stays_as_it_left
   undone = Offer { ..anns_offer(), status: :withdrawn }
   expect broken_rule(before, "ann", 0, current => put_offer(edit current, undone)) == rule
+}
+
+// ## Offers that ended when their tank left
+
+fn after_put_back() -> State {
+  var before = sample_state()
+  before.tanks.put("1", back_on_board())
+  before
+}
+
+test "an offer that ended when its tank left can't be accepted, countered or approved" {
+  before = after_put_back()
+  expect broken_rule(before, "sam", staff, it => force_sale(edit it, "ann", anns_offer()))
+    == "staff don't open an offer or keep a cellar"
+
+  offer = Offer { ..anns_offer(), round: each(0, 1) }
+  countered = Offer { ..offer, counter: 4_000 }
+  expect broken_rule(before, "sam", staff, it => make_move(edit it, :builder, :counter, countered))
+    == "only a winery can make, approve or withdraw its offer"
+  expect broken_rule(before, "ann", 0, it => make_move(edit it, :winery, :approve, offer))
+    == if offer.round == 0 {
+      "a winery only offers on a tank that's for sale and goes in"
+    } else {
+      "each move adds a true line to its offer's history"
+    }
+}
+
+test "a winery can't accept a counter that ended when its tank left" {
+  var before = after_put_back()
+  offer = Offer { ..anns_offer(), counter: 4_000 }
+  put_offer(edit before, offer)
+  expect broken_rule(before, "ann", 0, it => force_sale(edit it, "ann", offer, side: :winery))
+    == "only the builder can counter or decline"
+}
+
+test "a new offer is for the tank's present round, and isn't made by staff" {
+  offer = Offer { ..anns_offer(), round: each(0..3) }
+  expect broken_rule(after_put_back(), "ann", 0, it => make_move(edit it, :winery, :offer, offer))
+    == if offer.round == 1 {
+      none
+    } else {
+      "a winery only offers on a tank that's for sale and goes in"
+    }
+
+  expect broken_rule(
+    after_put_back(),
+    "ann",
+    staff,
+    it => make_move(edit it, :winery, :offer, offer),
+  ) == "staff don't open an offer or keep a cellar"
+}
+
+test "no offer is saved for a round that hasn't begun" {
+  var after = after_put_back()
+  round = each(0..3)
+  put_offer(edit after, Offer { ..anns_offer(), round })
+  expect rules.approvals_are_real(each(State {}, sample_state()), after) == (round <= 1)
 }
 
 // ## History

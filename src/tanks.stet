@@ -10,7 +10,8 @@ import ./state { State }
 // This leaves out who bought a tank.
 pub type Availability = for_sale | sold | taken_off
 
-pub data Tank { key id: Text, listing: Listing, availability: Availability }
+// Without `round`, a screen would seem up to date after its tank had gone off and on again.
+pub data Tank { key id: Text, listing: Listing, availability: Availability, round: Int }
 
 pub fn shown(id: Str, saved: state.Tank) -> Tank {
   availability: Availability = match saved.status {
@@ -19,7 +20,7 @@ pub fn shown(id: Str, saved: state.Tank) -> Tank {
     :taken_off => :taken_off
   }
 
-  Tank { id, listing: saved.listing, availability }
+  Tank { id, listing: saved.listing, availability, round: saved.round() }
 }
 
 export query list(user: User, db: State) -> List<Tank> {
@@ -67,6 +68,21 @@ export mutation take_off(_: Staff, edit db: State, edit tx: Tx, seen: Seen<Tank>
   seen.check_unchanged(shown(id, tank))
   db.tanks.put(id, state.Tank { ..tank, status: :taken_off })
   notices.tell_bidders(db, edit tx, id, :gone)
+}
+
+// The offers that ended when it left belong to the last round, so they stay ended.
+export mutation put_back(_: Staff, edit db: State, seen: Seen<Tank>) {
+  id = seen.value.id
+  var tank = access.tank(db, id)
+  match tank.status {
+    :listed => fail calls.invalid("This tank is already on the board.")
+    :sold_to(_) => fail calls.invalid("This tank has been sold, and a sale can't be undone.")
+    :taken_off => seen.check_unchanged(shown(id, tank))
+  }
+
+  tank.status = :listed
+  tank.left_with.push(tank.revision)
+  db.tanks.put(id, tank)
 }
 
 fn still_listed(db: State, id: Str) -> state.Tank {

@@ -1,0 +1,207 @@
+// Putting a tank back on the board, and what becomes of the offers that ended when it left.
+import calls { Seen }
+import server/scenarios { TestClient, anonymous }
+import ./account { joined }
+import ./fixtures {
+  Market, list_tank, listing_of, measure, offer_on, roomy_cellar, roomy_market, slim_with,
+}
+import ./main { play }
+import ./moves
+import ./notices { after_mail, mail_to }
+import ./offers
+import ./people
+import ./tanks
+
+with scenarios
+
+// The same market, as another winery sees it.
+fn rival(market: Market, name: Str) -> Market {
+  winery = joined(name)
+  measure(winery, roomy_cellar())
+  Market { ..market, ann: copy winery, ann_id: offer_on(winery, market.tank_id).terms.winery_id }
+}
+
+fn bid(market: Market, price: Int) { market.offer(market.ann, price) }
+
+fn outcome(market: Market) -> Text {
+  shown = market.shown_to(market.ann)
+  "{shown.standing.name} at {shown.price else 0}"
+}
+
+fn off_and_back(market: Market) {
+  market.take_off()
+  market.put_back()
+}
+
+data Bidders { ann: Market, bo: Market, cy: Market, di: Market }
+
+// Ann has offered, Bo has been countered, Cy has withdrawn and Di has been declined.
+fn four_bidders() -> Bidders {
+  ann = roomy_market()
+  (bo, cy, di) = (rival(ann, "bo"), rival(ann, "cy"), rival(ann, "di"))
+  bid(ann, 4_000)
+  bid(bo, 3_000)
+  bo.counter(4_500)
+  bid(cy, 3_100)
+  cy.ann.send(Server.moves.withdraw(cy.seen_by(cy.ann)))
+  bid(di, 3_200)
+  di.builder.send(Server.moves.decline(di.seen_by(di.builder)))
+  Bidders { ann, bo, cy, di }
+}
+
+fn Bidders.all(self) -> List<Market> { [@ann, @bo, @cy, @di] }
+
+const as_they_ended: List<Text> = [
+  "taken_off at 4000",
+  "taken_off at 4500",
+  "withdrawn at 3100",
+  "declined at 3200",
+]
+
+test "the offers that ended when a tank left stay ended, and nobody can answer one" {
+  play(() => {
+    bidders = four_bidders()
+    Bidders { ann, bo, .. } = bidders
+    histories = bidders.all().map(it => it.shown_to(it.ann).steps)
+    off_and_back(ann)
+    expect ann.tank().availability is :for_sale
+    expect bidders.all().map(outcome) == as_they_ended
+
+    refusal = "There's no open offer."
+    expect ann.accept(ann.builder) fails e and e.message == refusal
+    expect bo.accept(bo.ann) fails e and e.message == refusal
+    expect ann.counter(4_200) fails e and e.message == refusal
+    measure(ann.ann, roomy_cellar(ceiling: 3_400))
+    expect ann.approve() fails e and e.message == refusal
+    expect bidders.all().map(it => it.shown_to(it.ann).steps) == histories
+
+    // Staff don't start to follow her cellar again.
+    expect ann.shown_to(ann.builder).measurements?.cellar == roomy_cellar()
+    expect ann.builder.send(Server.offers.waiting_count()) == 0
+  })
+}
+
+test "a winery offers again, above the old counter, and its history carries on" {
+  play(() => {
+    Bidders { ann, bo, .. } = four_bidders()
+    off_and_back(ann)
+    since = after_mail()
+    bid(bo, 4_600)
+    expect outcome(bo) == "with_builder at 4600" and outcome(ann) == "taken_off at 4000"
+    expect mail_to("admin", since)[0] == "An offer needs your answer."
+    expect bo.shown_to(bo.ann).steps.map(it => it.price) == [3_000, 4_500, 4_600]
+
+    // Ann's offer didn't end with this sale, so she hears nothing of it.
+    bo.accept(bo.builder)
+    expect outcome(bo) == "accepted at 4600" and outcome(ann) == "taken_off at 4000"
+    expect mail_to("ann", since).is_empty()
+  })
+}
+
+test "an edit leaves the ended offers alone, and they don't stop a promotion" {
+  play(() => {
+    bidders = four_bidders()
+    market = bidders.ann
+    off_and_back(market)
+    since = after_mail()
+    market.relist(listing_of("Slim", 2_000, each(2_450, 2_400), 1_200, 2_500))
+    expect bidders.all().map(outcome) == as_they_ended
+    for name in ["admin", "ann", "bo", "cy", "di"] { expect mail_to(name, since).is_empty() }
+
+    market.builder.send(Server.people.set_role(market.ann_id, :staff))
+    expect market.ann.send(Server.moves.make_offer(market.seen_by(market.ann), 2_000)) fails e
+      and e.message == "Staff can't make an offer."
+  })
+}
+
+test "an offer keeps the price that stood when its own round ended" {
+  play(() => {
+    ann = roomy_market()
+    (bo, cy) = (rival(ann, "bo"), rival(ann, "cy"))
+
+    // Ann's counter lapses in the first round, and Bo's doesn't.
+    bid(ann, 3_000)
+    ann.counter(4_000)
+    ann.relist(slim_with(2_100, 5_000))
+    bid(bo, 3_100)
+    bo.counter(4_100)
+    off_and_back(ann)
+
+    // Cy's lapses in the second.
+    bid(cy, 3_200)
+    cy.counter(4_200)
+    ann.relist(slim_with(2_200, 5_000))
+    expect outcome(cy) == "sent_back at 3200"
+    off_and_back(ann)
+    ann.relist(slim_with(2_300, 5_000))
+    expect [ann, bo, cy].map(outcome)
+      == ["taken_off at 3000", "taken_off at 4100", "taken_off at 3200"]
+  })
+}
+
+test "putting a tank back leaves its twins and their offers alone" {
+  play(() => {
+    market = roomy_market()
+    twins = [0, 1].map(_ => {
+      Market { ..market, tank_id: list_tank(market.builder, slim_with(2_000, 5_000)) }
+    })
+
+    for twin in twins { bid(twin, 3_000) }
+    twins[0].take_off()
+    were = twins.map(it => it.shown_to(it.ann))
+    off_and_back(market)
+    expect twins.map(it => it.shown_to(it.ann)) == were
+  })
+}
+
+// ## Refusals
+
+fn try_put_back(person: TestClient, tank: tanks.Tank) {
+  person.send(Server.tanks.put_back(Seen.of(tank)))
+}
+
+test "only staff can put a tank back" {
+  play(() => {
+    market = roomy_market()
+    market.take_off()
+    gone = market.tank()
+    expect try_put_back(market.ann, gone) fails e and e.kind is :forbidden
+    expect try_put_back(anonymous(), gone) fails e and e.kind is :signed_out
+    expect market.tank() == gone
+  })
+}
+
+test "a tank that's for sale, or was sold, can't be put back" {
+  play(() => {
+    market = roomy_market()
+    bid(market, 4_000)
+    expect market.put_back() fails e and e.message == "This tank is already on the board."
+    expect outcome(market) == "with_builder at 4000"
+
+    market.accept(market.builder)
+    sale = market.shown_to(market.ann)
+    claimed = tanks.Tank { ..market.tank(), availability: each(:sold, :taken_off) }
+    expect try_put_back(market.builder, claimed) fails e
+      and e.message == "This tank has been sold, and a sale can't be undone."
+    expect market.shown_to(market.ann) == sale
+  })
+}
+
+test "a screen from an earlier round is out of date, though the tank looks the same" {
+  play(() => {
+    market = roomy_market()
+    bid(market, 4_000)
+    (listed, terms) = (market.tank(), market.seen_by(market.ann))
+    market.take_off()
+    gone = market.tank()
+    market.put_back()
+    expect market.builder.send(Server.tanks.take_off(Seen.of(listed))) fails e
+      and e.code == "changed_elsewhere"
+    expect market.ann.send(Server.moves.make_offer(terms, 4_100)) fails e
+      and e.code == "changed_elsewhere"
+
+    market.take_off()
+    expect try_put_back(market.builder, gone) fails e and e.code == "changed_elsewhere"
+    expect market.tank().availability is :taken_off
+  })
+}
