@@ -26,6 +26,7 @@ pub table News | subject: Str {
   bought       | "The tank is yours"
   sold         | "A winery has accepted your counter"
   gone         | "A tank that you offered on is no longer for sale"
+  back         | "A tank that you offered on is for sale again"
 }
 
 // `winery_id` is there if the notice is for the builder's staff.

@@ -8,6 +8,7 @@ import server/scenarios
 import ./account { signed_in }
 import ./fixtures { Market }
 import ./main { play_with_files }
+import ./notices { after_mail, mail_to }
 import ./offers
 
 with scenarios
@@ -47,7 +48,9 @@ test "older offers stand as they did, and an open one can be accepted" {
 
 test "a tank that left before today is put back, and its offer stays ended through a restart" {
   play_on_older(each("Offered", "Lapsed"), market => {
+    since = after_mail()
     market.put_back()
+    expect mail_to("ann", since)[0] == "A tank that you offered on is for sale again."
     scenarios.kill()
     scenarios.start([])
     expect market.tank().availability is :for_sale and outcomes(market) == as_saved

@@ -1,6 +1,7 @@
 // Putting a tank back on the board, and what becomes of the offers that ended when it left.
 import calls { Seen }
-import server/scenarios { TestClient, anonymous }
+import tasks
+import server/scenarios { Checkpoint, TestClient, anonymous, last_as_reply, wait }
 import ./account { joined }
 import ./fixtures {
   Market, list_tank, listing_of, measure, offer_on, roomy_cellar, roomy_market, slim_with,
@@ -9,7 +10,7 @@ import ./main { play }
 import ./moves
 import ./notices { after_mail, mail_to }
 import ./offers
-import ./people
+import ./people { invited }
 import ./tanks
 
 with scenarios
@@ -151,6 +152,103 @@ test "putting a tank back leaves its twins and their offers alone" {
     were = twins.map(it => it.shown_to(it.ann))
     off_and_back(market)
     expect twins.map(it => it.shown_to(it.ann)) == were
+  })
+}
+
+// ## Emails
+
+const gone_news = "A tank that you offered on is no longer for sale."
+const back_news = "A tank that you offered on is for sale again."
+
+fn all_news(name: Str, since: Checkpoint) -> List<Text> {
+  wait(10s)
+  since.outgoing_calls("MAIL {name}@example.com")
+    .map(it => Text(last_as_reply([it]).body.lines()[0]))
+}
+
+test "just the wineries whose offers ended when it left are told that it's back" {
+  play(() => {
+    market = four_bidders().ann
+    _ = rival(market, "ed")
+    market.take_off()
+    since = after_mail()
+    market.put_back()
+    for name in ["ann", "bo"] {
+      expect mail_to(name, since)
+        == [back_news, "Tank: Slim", "https://app.example/tanks/{market.tank_id}"]
+    }
+
+    expect since.outgoing_calls("MAIL").size == 2
+  })
+}
+
+test "only the latest time that it left counts" {
+  play(() => {
+    (ann, since) = (roomy_market(), after_mail())
+    bid(ann, 4_000)
+    off_and_back(ann)
+    bo = rival(ann, "bo")
+    since_bo_joined = after_mail()
+    bid(bo, 4_000)
+    off_and_back(ann)
+    expect all_news("ann", since) == [gone_news, back_news]
+    expect all_news("bo", since_bo_joined) == [gone_news, back_news]
+
+    // Once she has offered again, she hears again.
+    later = after_mail()
+    bid(ann, 3_900)
+    off_and_back(ann)
+    expect all_news("ann", later) == [gone_news, back_news] and all_news("bo", later) == []
+  })
+}
+
+test "a winery is told even if its offer was sent back, or it has since been made staff" {
+  play(() => {
+    market = roomy_market()
+    bid(market, 4_000)
+    market.relist(slim_with(2_100, 5_000))
+    market.take_off()
+    market.builder.send(Server.people.set_role(market.ann_id, each(:winery, :staff)))
+    since = after_mail()
+    market.put_back()
+    expect all_news("ann", since) == [back_news]
+  })
+}
+
+test "two of the staff put a tank back at once, and a winery that it no longer fits is told once" {
+  play(() => {
+    simulate(only: [], () => {
+      market = roomy_market()
+      staff = [copy market.builder, invited("sam", :staff).0]
+      bid(market, 4_000)
+      market.take_off()
+      measure(market.ann, roomy_cellar(ceiling: 2_400))
+      (putting_back, since) = (Server.tanks.put_back(Seen.of(market.tank())), after_mail())
+      expect market.ann.send(putting_back) fails e and e.kind is :forbidden
+
+      replies = tasks.map_index(2, i => staff[i].post_call(putting_back))
+      expect replies.count(reply => reply.status() == 200) == 1
+      expect replies.count(reply => reply.contains("This tank is already on the board.")) == 1
+      expect all_news("ann", since) == [back_news]
+      expect bid(market, 4_000) fails e and e.message == "This tank won't go into the cellar."
+    })
+  })
+}
+
+test "a tank is put back once, and its winery is told, even if the server crashes or its disk fails" {
+  play(() => {
+    market = roomy_market()
+    bid(market, 4_000)
+    market.take_off()
+    (putting_back, since) = (Server.tanks.put_back(Seen.of(market.tank())), after_mail())
+    same_call = market.builder.with_header("idempotency-key", "putting-back")
+    _ = simulate(() => same_call.post_call(putting_back))
+    same_call.send(putting_back)
+    expect market.tank().round == 1 and outcome(market) == "taken_off at 4000"
+
+    // A crash just as a mail is handed over can have it sent twice.
+    wait(10m)
+    expect all_news("ann", since).has(back_news)
   })
 }
 

@@ -71,7 +71,7 @@ export mutation take_off(_: Staff, edit db: State, edit tx: Tx, seen: Seen<Tank>
 }
 
 // The offers that ended when it left belong to the last round, so they stay ended.
-export mutation put_back(_: Staff, edit db: State, seen: Seen<Tank>) {
+export mutation put_back(_: Staff, edit db: State, edit tx: Tx, seen: Seen<Tank>) {
   id = seen.value.id
   var tank = access.tank(db, id)
   match tank.status {
@@ -80,6 +80,8 @@ export mutation put_back(_: Staff, edit db: State, seen: Seen<Tank>) {
     :taken_off => seen.check_unchanged(shown(id, tank))
   }
 
+  // This goes first, while their round is still the latest.
+  notices.tell_bidders(db, edit tx, id, :back)
   tank.status = :listed
   tank.left_with.push(tank.revision)
   db.tanks.put(id, tank)
