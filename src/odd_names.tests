@@ -70,9 +70,9 @@ fn question_from(tab: BrowserTab, button: Str) -> List<Text> {
   shown
 }
 
-// Two lines of the email, five questions, four lines of history and two verdicts. Then four
+// Two lines of the email, six questions, four lines of history and two verdicts. Then four
 // changes to doorways, a corner that's added, and a new order.
-const times_named = 19
+const times_named = 20
 
 // Gives the winery, its tank, its doorways and a corner this name, and returns all that's then said
 // of them.
@@ -108,7 +108,9 @@ fn said_about(name: Str) -> List<Text> {
   )
   for i, id in [2, 0, 7, 8] { cellar.way_in[i].id = id }
   measure(market.ann, cellar)
-  said + market.builder.open_tab(offer_page).texts(css(sentences))
+  said += market.builder.open_tab(offer_page).texts(css(sentences))
+  market.take_off()
+  said + question_from(market.builder.open_tab(tank_page), "Put back on the board")
 }
 
 test "no name brings a control, a line break or a change of direction into a sentence"

@@ -1,7 +1,9 @@
 // Putting a tank back on the board, and what becomes of the offers that ended when it left.
 import calls { Seen }
 import tasks
+import test_tabs { BrowserTab, css }
 import server/scenarios { Checkpoint, TestClient, anonymous, last_as_reply, wait }
+import ../share/listing { Listing }
 import ./account { joined }
 import ./fixtures {
   Market, list_tank, listing_of, measure, offer_on, roomy_cellar, roomy_market, slim_with,
@@ -9,6 +11,7 @@ import ./fixtures {
 import ./main { play }
 import ./moves
 import ./notices { after_mail, mail_to }
+import ./offer_panel { builder_tab, buttons, winery_tab }
 import ./offers
 import ./people { invited }
 import ./tanks
@@ -301,5 +304,140 @@ test "a screen from an earlier round is out of date, though the tank looks the s
     market.take_off()
     expect try_put_back(market.builder, gone) fails e and e.code == "changed_elsewhere"
     expect market.tank().availability is :taken_off
+  })
+}
+
+// ## The page
+
+fn staff_tab(person: TestClient, market: Market) -> BrowserTab {
+  person.open_tab("/tanks/{market.tank_id}")
+}
+
+test "the builder is asked first, and the tank returns to its place as it was" with test_tabs {
+  play(() => {
+    a = roomy_market()
+    a.relist(listing_of("A", 2_000, 2_400, 1_200, 5_000))
+    listing = Listing { ..listing_of("B", 2_000, 2_400, 1_200, 5_000), description: "Dented" }
+    b = Market { ..a, tank_id: list_tank(a.builder, listing) }
+    _ = list_tank(a.builder, listing_of("C", 2_000, 2_400, 1_200, 5_000))
+    (tab, since) = (staff_tab(b.builder, b), after_mail())
+    expect not tab.is_visible("Put back on the board")
+    tab.click("Take off the board")
+    expect tab.is_visible("Its open offers end, and stay ended if you put it back.")
+    tab.click("Take it off")
+    expect not winery_tab(b).is_visible("Put back on the board")
+
+    tab.click("Put back on the board")
+    expect tab.is_visible("Put B back on the board?")
+    tab.click("Cancel")
+    expect b.tank().availability is :taken_off
+    for button in ["Put back on the board", "Put it back"] { tab.click(button) }
+    expect tab.is_visible("Edit") and not tab.is_visible("Put back on the board")
+
+    board = b.ann.open_tab("/")
+    expect board.value("Order") == "newest" and board.texts(css(".tank-card h3")) == ["C", "B", "A"]
+    board.click("B")
+    expect board.address() == "/tanks/{b.tank_id}" and board.is_visible("Dented")
+    expect board.texts(css(".stats dd")) == ["2,000 L", "2,400 mm", "1,200 mm", "€5,000"]
+    expect board.texts(css(".verdict > *"))
+      == ["Goes in upright", "It has 600 mm to spare at the tightest place."]
+    wait(10s)
+    expect since.outgoing_calls("MAIL").is_empty()
+
+    for button in ["Take off the board", "Take it off", "Put back on the board", "Put it back"] {
+      tab.click(button)
+    }
+
+    expect b.tank().availability is :for_sale and b.tank().round == 2
+  })
+}
+
+fn offer_reads(market: Market) -> List<Text> {
+  winery_tab(market).texts(css(".offer :is(.badge, .big-number)"))
+}
+
+// The sixth column is "Open offers".
+fn open_offers(market: Market) -> Text { market.builder.open_tab("/").texts(css("tbody td"))[5] }
+
+test "both sides see the offers as ended, until a winery offers again" with test_tabs {
+  play(() => {
+    bidders = four_bidders()
+    Bidders { ann, bo, .. } = bidders
+    off_and_back(ann)
+    expect bidders.all().map(offer_reads) == [
+      ["Tank taken off", "€4,000"],
+      ["Tank taken off", "€4,500"],
+      ["Withdrawn", "€3,100"],
+      ["Declined", "€3,200"],
+    ]
+    expect open_offers(ann) == "0" and buttons(builder_tab(ann)).is_empty()
+
+    editor = ann.builder.open_tab("/tanks/{ann.tank_id}/edit")
+    for (field, figure) in [("Asking price", "2500"), ("Overall height", "2450")] {
+      editor.type(field, figure)
+      expect editor.count(css(".alert")) == 0
+    }
+
+    tab = winery_tab(bo)
+    expect tab.is_visible("It's for sale again, but this offer has ended.")
+    expect buttons(tab) == ["Send new offer"]
+    tab.type("Your price", "4600")
+    tab.click("Send new offer")
+    expect tab.is_visible("With the builder") and tab.count(css(".history li")) == 3
+    expect open_offers(ann) == "1" and offer_reads(ann) == ["Tank taken off", "€4,000"]
+  })
+}
+
+test "a winery that the tank no longer fits is told so, and has no form" with test_tabs {
+  play(() => {
+    market = roomy_market()
+    bid(market, 4_000)
+    market.take_off()
+    measure(market.ann, roomy_cellar(ceiling: 2_400))
+    market.put_back()
+    tab = winery_tab(market)
+    expect tab.texts(css(".verdict strong")) == ["Won't go in"] and buttons(tab).is_empty()
+  })
+}
+
+test "whoever answers the question second is told why nothing happened" with test_tabs {
+  play(() => {
+    market = roomy_market()
+    market.take_off()
+    tab = staff_tab(invited("sam", :staff).0, market)
+    tab.click("Put back on the board")
+    tab.set_network(:late_request(2s))
+    tab.click("Put it back")
+    market.put_back()
+    is_off_again = each(false, true)
+    if is_off_again { market.take_off() }
+    wait(3s)
+    reason = if is_off_again { "has changed since" } else { "This tank is already on the board." }
+    expect tab.has_text(css("body"), reason) and market.tank().round == 1
+  })
+}
+
+test "the question closes, and says why, if someone else puts the tank back meanwhile"
+    with test_tabs {
+  play(() => {
+    market = roomy_market()
+    market.take_off()
+    tab = staff_tab(invited("sam", :staff).0, market)
+    tab.click("Put back on the board")
+    market.put_back()
+    wait(20s)
+    expect tab.has_text(css("body"), "This page changed before you could answer")
+    expect not tab.is_visible("Put it back") and tab.is_visible("Edit")
+  })
+}
+
+test "a sold tank's page tells staff why it can't be put back" with test_tabs {
+  play(() => {
+    market = roomy_market()
+    bid(market, 4_000)
+    market.accept(market.builder)
+    tab = staff_tab(market.builder, market)
+    expect tab.is_visible("A sale can't be undone, so this tank can't be put back.")
+    expect not tab.is_visible("Put back on the board")
   })
 }

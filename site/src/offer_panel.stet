@@ -43,6 +43,9 @@ pub view OfferPanel(deal: Negotiation) {
           if deal.sent_back_for is some(reason) { "{reason_text(deal.side, reason)} " }
           {standing_detail(deal.side, deal.standing)}
         </p>
+        if deal.standing is :taken_off and deal.terms.tank.availability is :for_sale {
+          <p class="muted">"It's for sale again, but this offer has ended."</p>
+        }
       </div>
     } else {
       <h2>"Make an offer"</h2>

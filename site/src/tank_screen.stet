@@ -20,7 +20,7 @@ view TankScreen(id: Text) at "/tanks/{id}" in Shell {
   live all_offers = await Server.offers.list()
 
   <Heading tank={@tank}>
-    if @own is none and @tank.availability is :for_sale { <StaffButtons tank={@tank}/> }
+    if @own is none { <StaffButtons tank={@tank}/> }
   </Heading>
   if @own is some(deal) {
     <DealView deal={deal}/>
@@ -105,15 +105,30 @@ view StaffButtons(tank: Tank) {
   fn take_off() {
     is_sure = await dialog.confirm(
       "Take {names.plain(tank.listing.name)} off the board?",
-      detail: "Its open offers end, and this can't be undone.",
+      detail: "Its open offers end, and stay ended if you put it back.",
       accept: "Take it off",
       is_destructive: true,
     )
     if is_sure { await Server.tanks.take_off(@decision.seen) }
   }
 
+  fn put_back() {
+    is_sure = await dialog.confirm(
+      "Put {names.plain(tank.listing.name)} back on the board?",
+      detail: "The offers that ended when it left stay ended. Their wineries are emailed, and can offer again.",
+      accept: "Put it back",
+    )
+    if is_sure { await Server.tanks.put_back(@decision.seen) }
+  }
+
   <div class="row">
-    <button class="ghost" on.click={await take_off()}>"Take off the board"</button>
-    <a class="button" href="/tanks/{tank.id}/edit"><Icon name={icons.pencil}/>"Edit"</a>
+    match tank.availability {
+      :for_sale => {
+        <button class="ghost" on.click={await take_off()}>"Take off the board"</button>
+        <a class="button" href="/tanks/{tank.id}/edit"><Icon name={icons.pencil}/>"Edit"</a>
+      }
+      :taken_off => <button on.click={await put_back()}>"Put back on the board"</button>
+      :sold => <p class="muted">"A sale can't be undone, so this tank can't be put back."</p>
+    }
   </div>
 }
