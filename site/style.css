@@ -120,7 +120,10 @@ select.order { width: auto }
 
 /* An offer */
 @media (width < 60rem) {
-  .offer.open { order: -1 }
+  /* An open offer goes between the verdict and the drawings, so the report's parts join the grid. */
+  .with-aside:has(> .offer.open) { gap: 1rem }
+  .with-aside:has(> .offer.open) > .report { display: contents }
+  .with-aside:has(> .offer.open) .verdict, .offer.open { order: -1 }
   #offer-status { scroll-margin-block: 8rem }
 }
 

@@ -4,8 +4,8 @@ import test_tabs { BrowserTab, css }
 import server/scenarios { becomes_true, wait }
 import ../share/cellar { Cellar, Place }
 import ./fixtures {
-  Market, cellar_of, door, listing_of, measure, offer_on, old_cellar, open_market,
-  winery_with_cellar,
+  Market, cellar_of, door, listing_of, measure, offer_on, old_cellar, open_market, roomy_cellar,
+  roomy_market, winery_with_cellar,
 }
 import ./main { play }
 import ./moves
@@ -199,6 +199,29 @@ test "on a phone, an open offer is above the drawings, and stays in view as it m
     ann.resize(390, 800)
     for button in ["Withdraw offer", "Withdraw it"] { ann.click(button) }
     expect 0.0 <= ann.bounding_box(css(".big-number")).y < 700.0
+  })
+}
+
+test "on a phone, the verdict comes before an open offer, and the drawings after it"
+    with test_tabs {
+  play(() => {
+    market = roomy_market()
+    market.offer(market.ann, 4_000)
+    measure(market.ann, roomy_cellar(ceiling: 2_403))
+    expect buttons(winery_tab(market))[0] == "Approve the new measurements"
+    for tab in [winery_tab(market), builder_tab(market)] {
+      expect tab.has_text(css(".verdict"), "only 3 mm to spare")
+      tab.resize(390, 800)
+      parts = [css(".verdict"), css(".offer"), css("[role=tablist]"), css(".checkpoints")]
+      boxes = parts.map(part => tab.bounding_box(part))
+      for i in 1..boxes.size { expect boxes[i - 1].y + boxes[i - 1].height < boxes[i].y }
+
+      // On a wide screen, the offer is beside them both.
+      tab.resize(1_200, 800)
+      (verdict, offer) = (tab.bounding_box(css(".verdict")), tab.bounding_box(css(".offer")))
+      expect offer.y == verdict.y and offer.x > verdict.x + verdict.width
+      expect tab.bounding_box(css(".checkpoints")).x == verdict.x
+    }
   })
 }
 

@@ -64,7 +64,7 @@ view Heading(tank: Tank, winery: Text? = none, children: view()) {
 view DealView(deal: Negotiation) {
   if deal.measurements is some(measured) {
     <div class="with-aside">
-      <div class="stack">
+      <div class="stack report">
         if not deal.are_current {
           <p class="muted">
             "This check uses the measurements that were last approved for this offer."
