@@ -43,11 +43,18 @@ pub fn MoveCall.send(self, user: User, edit db: State, edit tx: Tx) {
   }
 }
 
+pub fn a_sale_leaves_ended_offers(user: User, edit db: State, edit tx: Tx, seen: Seen<Terms>) {
+  claim if succeeds and specs.is_valid(old db) { specs.ended_offers_keep_prices(old db, db) }
+
+  moves.accept(user, edit db, edit tx, seen)
+}
+
 spec fn has_fair_price(db: State, call: MoveCall) -> Bool {
   (tank_id, winery_id) = (call.seen.value.tank.id, call.seen.value.winery_id)
   offer = offer_in(db, tank_id, winery_id) else return true
-  match (call.move, offer.status, specs.counter_in(db, tank_id, winery_id)) {
-    (:offer, :open, some(counter)) => call.price <= counter
+  is_open = specs.is_open(db, tank_id, winery_id)
+  match (call.move, is_open, specs.counter_in(db, tank_id, winery_id)) {
+    (:offer, true, some(counter)) => call.price <= counter
     (:counter, _, _) => call.price >= offer.bid
     else => true
   }
@@ -154,6 +161,7 @@ pub fn a_tank_is_saved_alone(
   claim has_same_tanks_but(old db, db, id)
   claim identical(db.offers, (old db).offers) and identical(db.steps, (old db).steps)
   claim identical(db.cellars, (old db).cellars)
+  claim if specs.is_valid(old db) { specs.ended_offers_keep_prices(old db, db) }
 
   _ = tanks.update(staff, edit db, edit tx, id, change)
 }
@@ -167,5 +175,22 @@ pub fn a_tank_is_taken_off(staff: Staff, edit db: State, edit tx: Tx, seen: Seen
       and has_same_tanks_but(old db, db, id)
   }
 
+  claim if specs.is_valid(old db) { specs.ended_offers_keep_prices(old db, db) }
+
   tanks.take_off(staff, edit db, edit tx, seen)
+}
+
+pub fn a_tank_is_put_back(staff: Staff, edit db: State, edit tx: Tx, seen: Seen<tanks.Tank>) {
+  spec id = seen.value.id
+  claim succeeds == (specs.shows_tank(old db, seen.value) and seen.value.availability is :taken_off)
+  claim if succeeds {
+    db.tanks.row(id) is some(tank) and tank.status is :listed and tank.listing == seen.value.listing
+  }
+
+  claim has_same_tanks_but(old db, db, id)
+  claim identical(db.offers, (old db).offers) and identical(db.steps, (old db).steps)
+  claim identical(db.cellars, (old db).cellars)
+  claim if specs.is_valid(old db) { specs.ended_offers_keep_prices(old db, db) }
+
+  tanks.put_back(staff, edit db, edit tx, seen)
 }

@@ -83,7 +83,7 @@ export mutation accept(user: User, edit db: State, edit tx: Tx, seen: Seen<Terms
 
   db.tanks.put(deal.tank_id, Tank { ..deal.tank, status: :sold_to(deal.winery_id) })
   save(edit db, edit tx, deal, :accept, Offer { ..open_offer(deal), status: :accepted })
-  notices.tell_bidders(db, edit tx, deal.tank_id, :gone)
+  notices.tell_bidders(db, edit tx, deal.tank_id, deal.tank.round(), :gone)
 }
 
 // The move is checked before the screen is, since "It's been sold" says more than "It's changed".

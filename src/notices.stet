@@ -56,19 +56,23 @@ pub fn tell_of_move(edit tx: Tx, deal: Deal, move: Move) {
   }
 }
 
-// The offers of the tank's latest round that haven't been accepted, declined or withdrawn.
-fn bids_on(db: State, tank_id: Str) -> List<(Text, Text)> {
-  tank = db.tanks.get(tank_id) else panic("a tank is never removed")
-  db.offers.all_with_key(it => it.open_in_round, (tank_id, tank.round())).keys()
-}
-
-pub fn tell_bidders(db: State, edit tx: Tx, tank_id: Str, news: News) {
-  for (_, winery_id) in bids_on(db, tank_id) { tell_winery(edit tx, tank_id, winery_id, news) }
+// Tells each winery whose offer in this round hasn't been accepted, declined or withdrawn.
+pub fn tell_bidders(db: State, edit tx: Tx, tank_id: Str, round: Int, news: News) {
+  for (_, winery_id) in db.offers.all_with_key(it => it.open_in_round, (tank_id, round)).keys() {
+    tell_winery(edit tx, tank_id, winery_id, news)
+  }
 }
 
 // Tells each winery whose offer a new asking price is about to send back.
-pub fn tell_undercut(db: State, edit tx: Tx, staff: Staff, tank_id: Str, asking: Euros) {
-  for (_, winery_id) in bids_on(db, tank_id) {
+pub fn tell_undercut(
+  db: State,
+  edit tx: Tx,
+  staff: Staff,
+  tank_id: Str,
+  round: Int,
+  asking: Euros,
+) {
+  for (_, winery_id) in db.offers.all_with_key(it => it.open_in_round, (tank_id, round)).keys() {
     deal = access.deal(db, User.of_staff(staff), tank_id, winery_id) catch _ {
       panic("staff can see every offer")
     }

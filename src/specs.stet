@@ -29,6 +29,7 @@ pub spec fn cellar_in(db: State, winery_id: Text) -> SavedCellar? {
 pub spec fn shows_tank(db: State, shown: tanks.Tank) -> Bool {
   saved = db.tanks.row(shown.id) else return false
   shown.listing == saved.listing
+    and shown.round == saved.left_with.size
     and (shown.availability is :for_sale) == (saved.status is :listed)
     and (shown.availability is :taken_off) == (saved.status is :taken_off)
 }
@@ -95,6 +96,7 @@ pub spec fn has_real_approval(db: State, tank_id: Text, winery_id: Text) -> Bool
     and (approved.revisions.tank < tank.revision or approved.size == tank.listing.size)
     and (approved.revisions.cellar < saved.revision
       or approved.cellar.measures_same_as(saved.cellar))
+    and offer.round <= tank.left_with.size
     and if offer.countered_on is some(named) { approved.revisions.tank <= named <= tank.revision }
 }
 
@@ -133,7 +135,9 @@ pub spec fn is_undercut_at(db: State, tank_id: Text, winery_id: Text, asking: In
 }
 
 pub spec fn is_open(db: State, tank_id: Text, winery_id: Text) -> Bool {
-  offer_in(db, tank_id, winery_id)?.status == :open and db.tanks.row(tank_id)?.status == :listed
+  offer = offer_in(db, tank_id, winery_id) else return false
+  tank = db.tanks.row(tank_id) else return false
+  offer.status is :open and tank.status is :listed and offer.round == tank.left_with.size
 }
 
 // A winery approves by saying so, or by naming a price.
@@ -208,6 +212,71 @@ pub spec fn sells_at_no_old_counter(before: State, after: State) -> Bool {
   }
 }
 
+// ## Putting a tank back
+
+spec fn is_taken_off(db: State, tank_id: Text, winery_id: Text) -> Bool {
+  offer = offer_in(db, tank_id, winery_id) else return false
+  tank = db.tanks.row(tank_id) else return false
+  is_round_over = tank.status is :taken_off or offer.round != tank.left_with.size
+  offer.status is :taken_off or (offer.status is :open and is_round_over)
+}
+
+// So what follows is also about the standing that each side is shown.
+pub proof fn endings_are_shown(db: State, tank_id: Text, winery_id: Text) {
+  spec standing = standing_in(db, tank_id, winery_id)
+  claim standing.is_open() == is_open(db, tank_id, winery_id)
+  claim (standing is :taken_off) == is_taken_off(db, tank_id, winery_id)
+}
+
+// Every change keeps to this. So an offer ends as its tank is taken off, and stays ended until its
+// winery names a new price.
+pub spec fn ended_offers_stay_ended(before: State, after: State) -> Bool {
+  every tank_id: Text {
+    every winery_id: Text {
+      is_taken_off(after, tank_id, winery_id) == is_due_to_be_off(before, after, tank_id, winery_id)
+    }
+  }
+}
+
+spec fn is_due_to_be_off(before: State, after: State, tank_id: Text, winery_id: Text) -> Bool {
+  if is_taken_off(before, tank_id, winery_id) {
+    new_step(before, after, tank_id, winery_id)?.move != :offer
+  } else {
+    is_open(before, tank_id, winery_id) and after.tanks.row(tank_id)?.status == :taken_off
+  }
+}
+
+// fair_calls.stet claims this of each call that changes a tank.
+pub spec fn ended_offers_keep_prices(before: State, after: State) -> Bool {
+  every tank_id: Text {
+    every winery_id: Text {
+      if is_taken_off(before, tank_id, winery_id) {
+        offer_in(after, tank_id, winery_id)?.bid == offer_in(before, tank_id, winery_id)?.bid
+          and counter_in(after, tank_id, winery_id) == counter_in(before, tank_id, winery_id)
+      }
+    }
+  }
+}
+
+// The harm to rule out is holding a winery to an offer after it may have bought elsewhere. So a
+// tank returns with no offer open, only a winery's new price opens one, and only an open one buys.
+pub spec fn holds_nobody_to_an_ended_offer(before: State, after: State) -> Bool {
+  every tank_id: Text {
+    every winery_id: Text { is_not_held(before, after, tank_id, winery_id) }
+  }
+}
+
+spec fn is_not_held(before: State, after: State, tank_id: Text, winery_id: Text) -> Bool {
+  if is_open(before, tank_id, winery_id) { return true }
+  step = new_step(before, after, tank_id, winery_id)
+  offers_anew = step is some(line)
+    and (line.side, line.move) == (:winery, :offer)
+    and before.tanks.row(tank_id)?.status == :listed
+
+  not gets_sold(before, after, tank_id, winery_id)
+    and (offers_anew or (step is none and not is_open(after, tank_id, winery_id)))
+}
+
 // ## Moves
 
 pub spec fn may_move(db: State, user: User, tank_id: Text, winery_id: Text, move: Move) -> Bool {
@@ -242,6 +311,7 @@ pub spec fn is_up_to_date(db: State, terms: Terms) -> Bool {
     cellar_in(db, terms.winery_id).map(it => Revisions { tank: tank.revision, cellar: it.revision })
   terms.tank.listing == tank.listing
     and terms.tank.availability is :for_sale
+    and terms.tank.round == tank.left_with.size
     and terms.revisions == revisions
     and terms.offer_revision == offer_in(db, terms.tank.id, terms.winery_id)?.revision
 }

@@ -78,9 +78,13 @@ pub fn Offer.as_it_stands(self, tank: Tank) -> Offer {
     none => @is_open_on(tank) and @approved.revisions.tank < tank.revision
   }
 
-  var offer = if has_lapsed { Offer { ..self, counter: none, countered_on: none } } else { self }
-  if tank.status is :taken_off or @round != tank.round() { offer.status = :taken_off }
-  offer
+  is_round_over = tank.status is :taken_off or @round != tank.round()
+  Offer {
+    ..self,
+    status: if is_round_over { :taken_off } else { :open },
+    counter: if has_lapsed { none } else { @counter },
+    countered_on: if has_lapsed { none } else { @countered_on },
+  }
 }
 
 // The lowest asking price that doesn't send the offer back.
@@ -299,6 +303,11 @@ pub State is saved_state.Stored {
       proved require if specs.is_valid(before) { specs.sells_only_what_was_approved(before, after) }
       proved require if specs.is_valid(before) { specs.counters_last_until_resized(before, after) }
       proved require if specs.is_valid(before) { specs.sells_at_no_old_counter(before, after) }
+
+      proved require if specs.is_valid(before) { specs.ended_offers_stay_ended(before, after) }
+      proved require if specs.is_valid(before) {
+        specs.holds_nobody_to_an_ended_offer(before, after)
+      }
     }
   }
 

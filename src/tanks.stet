@@ -51,9 +51,9 @@ export mutation update(
   listing = change.over(tank.listing)
   if listing.size != tank.listing.size {
     tank.revision += 1
-    notices.tell_bidders(db, edit tx, id, :sent_back)
+    notices.tell_bidders(db, edit tx, id, tank.round(), :sent_back)
   } else if listing.price < tank.listing.price {
-    notices.tell_undercut(db, edit tx, staff, id, listing.price)
+    notices.tell_undercut(db, edit tx, staff, id, tank.round(), listing.price)
   }
 
   tank.listing = copy listing
@@ -67,7 +67,7 @@ export mutation take_off(_: Staff, edit db: State, edit tx: Tx, seen: Seen<Tank>
   tank = still_listed(db, id)
   seen.check_unchanged(shown(id, tank))
   db.tanks.put(id, state.Tank { ..tank, status: :taken_off })
-  notices.tell_bidders(db, edit tx, id, :gone)
+  notices.tell_bidders(db, edit tx, id, tank.round(), :gone)
 }
 
 // The offers that ended when it left belong to the last round, so they stay ended.
@@ -80,8 +80,7 @@ export mutation put_back(_: Staff, edit db: State, edit tx: Tx, seen: Seen<Tank>
     :taken_off => seen.check_unchanged(shown(id, tank))
   }
 
-  // This goes first, while their round is still the latest.
-  notices.tell_bidders(db, edit tx, id, :back)
+  notices.tell_bidders(db, edit tx, id, tank.round(), :back)
   tank.status = :listed
   tank.left_with.push(tank.revision)
   db.tanks.put(id, tank)
