@@ -58,3 +58,58 @@ README.md or NOTES.md allows each of these. Each was seen, and could hurt someon
 
 One blemish: a tank's name that's a single word of 80 letters doesn't wrap in its page's heading, so the
 page scrolls sideways on a phone. Real words of up to 34 letters didn't do that.
+
+## 2027-01-09, a second review, at e1cca0b
+
+### What was tried
+This looked where the review above didn't.
+
+- **The built server against a separate model of NOTES.md:** 6,000 random moves, edits, remeasurings,
+  takings off and puttings back, by three wineries and the builder. Every refusal, standing, price and
+  email agreed. No counter happened to be accepted in those runs.
+- **The built page in Chromium:** double clicks on People and in the cellar's form, a held Enter key at
+  "Accept", nine tabs at once, widths from 320 to 1,024 pixels, dark mode, and 2,000 tanks with 10,000
+  offers, where the slowest screen took 1.3 seconds.
+- **A question left open while the price changes:** for three days, in a hidden tab, offline, across a
+  restart, and across the end of a session. Nothing was sold at the new price.
+- **An upgrade from the first finished build (c3ea746) straight to this one,** with mail waiting and old
+  pages open, and then a rollback. The mail went, the old pages asked for a reload and erased no corner,
+  and the old build refused the newer data.
+- **Mail and accounts:** one full mailbox among good ones, addresses with accents, apostrophes and
+  capitals, joining with an address that's invited or taken, being disabled or demoted with a page
+  open, and a rival signing in on that page.
+- **Forms, in scenes:** prices typed in German and French browsers, a new listing whose reply is lost,
+  old typing over a newer listing, a first cellar entered on two devices, the tables' search, and
+  random steps.
+
+Backing up and restoring weren't tried, since `stet deploy` needs a tool that wasn't installed.
+
+### Bugs
+No new one was found. The one above, about the order of emails, hasn't been fixed.
+
+### For the owner to decide
+No rule forbids these. Each was seen, and could hurt someone. The worst is first.
+
+- **A winery can type a lower price, press the main button, and buy at its old one.** Ann offered
+  €4,000, and the builder corrected the capacity from 2,000 L to 1,500 L. She typed 3000 in "Your price"
+  with a note, and pressed "Approve the new measurements", the highlighted button just above that
+  field. Nothing asked about what she had typed. Her offer went back to the builder at €4,000 without
+  the note, and was accepted. The page did show €4,000, and only the gray "Approve at this price" sends
+  a new one.
+- **A tank can be sold under a description that its buyer never saw.** With Ann's offer of €4,000 open,
+  the builder renamed the tank "Scrap", described it as "Jacket leaks. Sold for scrap.", and accepted at
+  once. NOTES.md says that only a measurement or a cut in the price sends an offer back, and a sale
+  can't be undone.
+- **One click makes a winery an admin, with no question.** "Make admin" is next to "Disable" on People.
+  After that click Bo could read Ann's offer, and he then disabled the admin who had made the slip.
+  Smaller steps, such as declining an offer, do ask first.
+- **A note that's typed before "Decline offer" or "Accept" isn't sent.** The field is just above
+  "Decline offer", but it only goes with a price. Ann never got "Sorry, lowest is 4800". The builder is
+  told afterward that the text may not have been saved, and by then the offer has ended.
+- **An offer's history tells each of the staff that they made every move of the builder's.** Sam read
+  "You countered with €4,500", though the admin had. No screen says which of them named or accepted a
+  price.
+
+One line of NOTES.md says more than the app does: "A save that sends an offer back brings its winery one
+email". That's so when the builder saves a listing. A winery that saves its own cellar gets none, though
+the form warns it.
