@@ -1,0 +1,83 @@
+// What becomes of a price and a note that are typed before some other button is pressed.
+import test_tabs { BrowserTab, css }
+import server/scenarios { wait }
+import ./fixtures { Market, roomy_market, slim_with }
+import ./main { play }
+import ./offer_panel { builder_tab, winery_tab }
+
+with scenarios
+
+fn offered() -> Market {
+  market = roomy_market()
+  market.offer(market.ann, 4_000)
+  market
+}
+
+// Ann has offered €4,000, and types this once the tank has turned out smaller.
+fn retyped(price: Str) -> (Market, BrowserTab) {
+  market = offered()
+  market.relist(slim_with(1_500, 5_000))
+  tab = winery_tab(market)
+  tab.type("Your price", price)
+  tab.type("Note (optional)", "Smaller, so less.")
+  (market, tab)
+}
+
+// The heading and the text of the question that's open.
+pub fn question(tab: BrowserTab) -> List<Text> { tab.texts(css("dialog :is(h2, p)")) }
+
+// The newest line comes first, with its note.
+fn history(tab: BrowserTab) -> List<Text> { tab.texts(css(".history :is(p, blockquote)")) }
+
+test "approving asks about a typed price, and canceling keeps it to send" with test_tabs {
+  play(() => {
+    (market, tab) = retyped("3000")
+    tab.click("Approve the new measurements")
+    expect question(tab) == [
+      "Approve the offer at €4,000?",
+      "You typed “3000”, which won't be sent. The price that stands is €4,000.",
+    ]
+    tab.click("Cancel")
+    expect market.standing() is :sent_back and history(tab) == ["You offered €4,000"]
+    expect tab.value("Your price") == "3000" and tab.value("Note (optional)") == "Smaller, so less."
+
+    tab.click("Approve at this price")
+    expect market.standing() is :with_builder
+    expect history(tab) == ["You offered €3,000", "Smaller, so less.", "You offered €4,000"]
+  })
+}
+
+test "an approval takes the note, and doesn't ask about the price that stands" with test_tabs {
+  play(() => {
+    typed = each("3000", "", "4000")
+    (market, tab) = retyped(typed)
+    tab.click("Approve the new measurements")
+    if typed == "3000" { tab.click("Approve it anyway") }
+    expect market.standing() is :with_builder and market.shown_to(market.builder).price == 4_000
+    expect history(tab)
+      == ["You approved the new measurements", "Smaller, so less.", "You offered €4,000"]
+  })
+}
+
+test "the builder is asked once about a typed counter, and a note goes with a decline"
+    with test_tabs {
+  play(() => {
+    market = offered()
+    tab = builder_tab(market)
+    tab.type("Your counter", "4800")
+    tab.click("Accept €4,000")
+    expect question(tab) == [
+      "Sell Slim to ann for €4,000?",
+      "You typed “4800”, which won't be sent. The price that stands is €4,000. A sale can't be undone.",
+    ]
+    tab.click("Cancel")
+
+    tab.type("Your counter", "")
+    tab.type("Note (optional)", "Sorry, lowest is 4800")
+    for button in ["Decline offer", "Decline it"] { tab.click(button) }
+    expect history(winery_tab(market))
+      == ["The builder declined", "Sorry, lowest is 4800", "You offered €4,000"]
+    wait(20s)
+    expect not tab.screen().contains("saved")
+  })
+}
