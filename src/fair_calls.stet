@@ -18,7 +18,7 @@ import ./tanks
 
 // ## Moves
 
-// Only an offer and a counter use the price and the note.
+// Only an offer and a counter use the price.
 pub data MoveCall { move: Move, seen: Seen<Terms>, price: Euros, note: Note }
 
 pub fn MoveCall.send(self, user: User, edit db: State, edit tx: Tx) {
@@ -79,7 +79,8 @@ spec fn was_made(before: State, after: State, call: MoveCall) -> Bool {
   step = inside(after.steps.row((tank_id, winery_id, offer.revision))) else return false
   offer.revision == (offer_in(before, tank_id, winery_id)?.revision else 0) + 1
     and step.move == call.move
-    and if call.move is :offer | :counter { step.price == call.price and step.note == call.note }
+    and step.note == call.note
+    and if call.move is :offer | :counter { step.price == call.price }
 }
 
 // The rules let staff change any tank or answer any offer, so they wouldn't stop a counter that

@@ -3,7 +3,7 @@ import test_tabs { BrowserTab, css }
 import server/scenarios { wait }
 import ./fixtures { Market, roomy_market, slim_with }
 import ./main { play }
-import ./offer_panel { builder_tab, winery_tab }
+import ./offer_panel { builder_tab, buttons, winery_tab }
 
 with scenarios
 
@@ -79,5 +79,61 @@ test "the builder is asked once about a typed counter, and a note goes with a de
       == ["The builder declined", "Sorry, lowest is 4800", "You offered €4,000"]
     wait(20s)
     expect not tab.screen().contains("saved")
+  })
+}
+
+// ## Every button
+
+// The tab of one side of an open offer, in each state that gives it other buttons or questions.
+fn any_open_offer() -> (Market, BrowserTab) {
+  market = offered()
+  if each(false, true) { market.counter(4_400) }
+  match each("as it was", "smaller", "cheaper") {
+    "smaller" => market.relist(slim_with(1_500, 5_000))
+    "cheaper" => market.relist(slim_with(2_000, 3_500))
+    else => {}
+  }
+
+  (market, if each(true, false) { winery_tab(market) } else { builder_tab(market) })
+}
+
+// It finds the buttons by itself, so it covers one that's added later.
+test "no button drops what was typed, without one question that says so" with test_tabs {
+  set_time_limit(5m)
+  play(() => {
+    (market, tab) = any_open_offer()
+    before = market.shown_to(market.ann)
+    stands = before.price else panic("it's open")
+    typed = each("4200", "42OO")
+    button = buttons(tab).get(each(0..3)) else return
+    expect buttons(tab).size <= 3
+    tab.type(css(".offer input"), typed)
+    tab.type("Note (optional)", "By Friday.")
+    tab.click(button)
+    if tab.is_visible("Enter a whole number.") {
+      expect typed == "42OO" and market.shown_to(market.ann) == before
+      return
+    }
+
+    asked = question(tab).join(" ")
+    if not asked.is_empty() {
+      tab.click("Cancel")
+      expect market.shown_to(market.ann) == before
+      expect tab.value(css(".offer input")) == typed
+        and tab.value("Note (optional)") == "By Friday."
+      for target in [button, css("dialog button:last-of-type")] { tab.click(target) }
+    }
+
+    wait(20s)
+    steps = market.shown_to(market.ann).steps
+    expect steps.size == before.steps.size + 1 and steps.last()?.note == "By Friday."
+    if "{steps.last()?.price else 0}" != typed {
+      expect steps.last()?.price == stands
+      expect asked.contains("“{typed}”, which won't be sent")
+      expect asked.contains("The price that stands is €{stands.with_commas()}.")
+    }
+
+    expect question(tab).is_empty() and not tab.screen().contains("saved")
+    if tab.count(css(".offer textarea")) > 0 { expect tab.value("Note (optional)") == "" }
   })
 }
