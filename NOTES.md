@@ -71,6 +71,8 @@ Each has the answer that the app gives today.
 - Each tank is sold once, and a sale is never changed or undone.
 - Each move adds one line to its offer's history, with the time, the side that made it and the price
   that then stood. Nothing else adds a line, and no line ever changes.
+- No move on an offer silently drops a price or a note that was typed for it. A note goes with
+  whichever move is made, in that move's line of the history.
 - Each winery's account gets 200 offers and approvals in all a day, by the day in UTC. Accepting and
   withdrawing aren't limited, and nor is the builder.
 
@@ -119,6 +121,10 @@ Each has the answer that the app gives today.
   change of direction. Two wineries can have the same name, so an offer's screen gives the address.
 - The page asks before it sends a price that's above the asking price, and before a winery approves
   or accepts one. It gives both prices. It also asks before an offer is withdrawn or declined.
+- If the price field holds anything but the price that stands, the page asks before an approval, an
+  acceptance, a decline or a withdrawal. The question gives what was typed, says that it won't be
+  sent, and gives the price that stands. A move never has more than one question. Canceling sends
+  nothing and keeps the typing, and going on empties both fields.
 - As the builder types a lower asking price, the form says how many offers it would send back, leaving
   out those already sent back. If the size has changed too, it counts all of the tank's open offers,
   since each has a new size to approve.

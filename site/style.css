@@ -127,7 +127,7 @@ select.order { width: auto }
   #offer-status { scroll-margin-block: 8rem }
 }
 
-.offer > button, .offer form > button { width: 100% }
+.offer form > button { width: 100% }
 .offer { --gap: 0.9rem }
 .offer form { gap: 0.75rem }
 .offer textarea { min-height: 2.25rem }

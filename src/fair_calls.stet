@@ -35,18 +35,18 @@ pub fn MoveCall.send(self, user: User, edit db: State, edit tx: Tx) {
 
   match @move {
     :offer => moves.make_offer(user, edit db, edit tx, @seen, @price, note: @note)
-    :approve => moves.approve(user, edit db, edit tx, @seen)
-    :withdraw => moves.withdraw(user, edit db, edit tx, @seen)
+    :approve => moves.approve(user, edit db, edit tx, @seen, note: @note)
+    :withdraw => moves.withdraw(user, edit db, edit tx, @seen, note: @note)
     :counter => moves.counter(user, edit db, edit tx, @seen, @price, note: @note)
-    :decline => moves.decline(user, edit db, edit tx, @seen)
-    :accept => moves.accept(user, edit db, edit tx, @seen)
+    :decline => moves.decline(user, edit db, edit tx, @seen, note: @note)
+    :accept => moves.accept(user, edit db, edit tx, @seen, note: @note)
   }
 }
 
-pub fn a_sale_leaves_ended_offers(user: User, edit db: State, edit tx: Tx, seen: Seen<Terms>) {
+pub fn a_sale_leaves_ended_offers(user: User, edit db: State, edit tx: Tx, seen: Seen<Terms>, note: Note) {
   claim if succeeds and specs.is_valid(old db) { specs.ended_offers_keep_prices(old db, db) }
 
-  moves.accept(user, edit db, edit tx, seen)
+  moves.accept(user, edit db, edit tx, seen, note: note)
 }
 
 spec fn has_fair_price(db: State, call: MoveCall) -> Bool {

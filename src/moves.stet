@@ -33,20 +33,32 @@ export mutation make_offer(
   approved = deal.current() else panic("an offer needs a cellar")
   (asking_seen, round) = (deal.tank.listing.price, deal.tank.round())
   offer = Offer { bid: price, approved, asking_seen, round }
-  save(edit db, edit tx, deal, :offer, offer, note: note)
+  save(edit db, edit tx, deal, :offer, offer, note)
 }
 
-export mutation approve(user: User, edit db: State, edit tx: Tx, seen: Seen<Terms>) {
+export mutation approve(
+  user: User,
+  edit db: State,
+  edit tx: Tx,
+  seen: Seen<Terms>,
+  note: Note = "",
+) {
   deal = begin(db, user, seen, :approve)
   check_daily_limit(db, deal, tx.now)
   approved = deal.current() else panic("an offer needs a cellar")
   asking_seen = deal.tank.listing.price
-  save(edit db, edit tx, deal, :approve, Offer { ..open_offer(deal), approved, asking_seen })
+  save(edit db, edit tx, deal, :approve, Offer { ..open_offer(deal), approved, asking_seen }, note)
 }
 
-export mutation withdraw(user: User, edit db: State, edit tx: Tx, seen: Seen<Terms>) {
+export mutation withdraw(
+  user: User,
+  edit db: State,
+  edit tx: Tx,
+  seen: Seen<Terms>,
+  note: Note = "",
+) {
   deal = begin(db, user, seen, :withdraw)
-  save(edit db, edit tx, deal, :withdraw, Offer { ..open_offer(deal), status: :withdrawn })
+  save(edit db, edit tx, deal, :withdraw, Offer { ..open_offer(deal), status: :withdrawn }, note)
 }
 
 export mutation counter(
@@ -66,23 +78,35 @@ export mutation counter(
   }
 
   countered = Offer { ..offer, counter: price, countered_on: deal.tank.revision }
-  save(edit db, edit tx, deal, :counter, countered, note: note)
+  save(edit db, edit tx, deal, :counter, countered, note)
 }
 
-export mutation decline(user: User, edit db: State, edit tx: Tx, seen: Seen<Terms>) {
+export mutation decline(
+  user: User,
+  edit db: State,
+  edit tx: Tx,
+  seen: Seen<Terms>,
+  note: Note = "",
+) {
   deal = begin(db, user, seen, :decline)
-  save(edit db, edit tx, deal, :decline, Offer { ..open_offer(deal), status: :declined })
+  save(edit db, edit tx, deal, :decline, Offer { ..open_offer(deal), status: :declined }, note)
 }
 
 // The builder accepts an offer, or the winery a counter. Either sells the tank.
-export mutation accept(user: User, edit db: State, edit tx: Tx, seen: Seen<Terms>) {
+export mutation accept(
+  user: User,
+  edit db: State,
+  edit tx: Tx,
+  seen: Seen<Terms>,
+  note: Note = "",
+) {
   deal = begin(db, user, seen, :accept)
   if tx.members.get(deal.winery_id)?.disabled == true {
     fail calls.invalid("This winery's account has been disabled. Enable it first, or decline.")
   }
 
   db.tanks.put(deal.tank_id, Tank { ..deal.tank, status: :sold_to(deal.winery_id) })
-  save(edit db, edit tx, deal, :accept, Offer { ..open_offer(deal), status: :accepted })
+  save(edit db, edit tx, deal, :accept, Offer { ..open_offer(deal), status: :accepted }, note)
   notices.tell_bidders(db, edit tx, deal.tank_id, deal.tank.round(), :gone)
 }
 
@@ -104,7 +128,7 @@ fn open_offer(deal: Deal) -> Offer {
   deal.standing_offer() else panic("this move needs an open offer")
 }
 
-fn save(edit db: State, edit tx: Tx, deal: Deal, move: Move, take offer: Offer, note: Note = "") {
+fn save(edit db: State, edit tx: Tx, deal: Deal, move: Move, take offer: Offer, note: Note) {
   offer.revision = (deal.offer?.revision else 0) + 1
   is_for_price = move is :approve and deal.sent_back_for() == :price
   step = Step { at: tx.now, side: deal.side, move, price: offer.price(), note, is_for_price }

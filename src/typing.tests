@@ -1,7 +1,7 @@
 // What becomes of a price and a note that are typed before some other button is pressed.
 import test_tabs { BrowserTab, css }
 import server/scenarios { wait }
-import ./fixtures { Market, roomy_market, slim_with }
+import ./fixtures { Market, measure, roomy_cellar, roomy_market, slim_with }
 import ./main { play }
 import ./offer_panel { builder_tab, buttons, winery_tab }
 
@@ -49,7 +49,7 @@ test "approving asks about a typed price, and canceling keeps it to send" with t
 
 test "an approval takes the note, and doesn't ask about the price that stands" with test_tabs {
   play(() => {
-    typed = each("3000", "", "4000")
+    typed = each("3000", "", "4000", " 4,000 ")
     (market, tab) = retyped(typed)
     tab.click("Approve the new measurements")
     if typed == "3000" { tab.click("Approve it anyway") }
@@ -79,6 +79,34 @@ test "the builder is asked once about a typed counter, and a note goes with a de
       == ["The builder declined", "Sorry, lowest is 4800", "You offered €4,000"]
     wait(20s)
     expect not tab.screen().contains("saved")
+  })
+}
+
+test "Enter sends the typed price, and a note that's too long stops any move" with test_tabs {
+  play(() => {
+    (market, tab) = retyped("3000")
+    tab.type("Note (optional)", "x".repeat(501))
+    tab.click(each("Approve the new measurements", "Withdraw offer"))
+    expect tab.is_visible("Keep the note to 500 characters.") and market.standing() is :sent_back
+
+    tab.type("Note (optional)", "")
+    tab.press_in("Your price", "enter")
+    expect history(tab) == ["You offered €3,000", "You offered €4,000"]
+  })
+}
+
+test "a note stays, and goes with a withdrawal, if the tank stops going in" with test_tabs {
+  play(() => {
+    (market, tab) = retyped("")
+    measure(market.ann, roomy_cellar(ceiling: 2_400))
+    wait(20s)
+    expect buttons(tab) == ["Withdraw offer"]
+
+    // The first press after a change is stopped, in case she hasn't noticed it.
+    for button in ["Withdraw offer", "Withdraw it"] { tab.click(button) }
+    expect tab.has_text(css("body"), "has changed since")
+    for button in ["Withdraw offer", "Withdraw it"] { tab.click(button) }
+    expect history(tab) == ["You withdrew", "Smaller, so less.", "You offered €4,000"]
   })
 }
 

@@ -5,11 +5,11 @@ import widgets/dialog
 import ../../share/bargaining { Note, Side, Standing }
 import ../../share/fit
 import ../../share/measures { Euros }
-import ../../share/names
 import ../../src/moves
 import ../../src/offers { Negotiation }
 import ./changes { Changes }
 import ./layout { NumberField }
+import ./offer_questions { Answer, over_asking, question_before }
 import ./offer_words { price_title, reason_text, standing_detail, standing_label, step_text }
 import ./words { euros }
 
@@ -68,67 +68,13 @@ fn why_no_offer(deal: Negotiation) -> Str {
   "You can only offer on a tank that will go into your cellar."
 }
 
-// This is none unless the price is above the asking price.
-fn over_asking(price: Int?, asking: Int) -> Text? {
-  named = try price
-  if named <= asking { return none }
-  "{euros(named)} is more than the asking price of {euros(asking)}."
-}
-
 view Moves(deal: Negotiation) {
   live decision = calls.deciding_on(deal.terms)
-  live listing = deal.terms.tank.listing
-  live standing_price = euros(deal.price else 0)
+  live names_price = deal.moves.has(:offer) or deal.moves.has(:counter)
 
-  fn approve() {
-    if over_asking(deal.price, @listing.price) is some(question) {
-      if not await dialog.confirm(question, accept: "Approve it anyway") { return }
-    }
-
-    await Server.moves.approve(@decision.seen)
-  }
-
-  fn accept() {
-    tank = names.plain(@listing.name)
-    question = match deal.side {
-      :builder => "Sell {tank} to {deal.winery} for {@standing_price}?"
-      :winery => "Buy {tank} for {@standing_price}?"
-    }
-
-    verb = if deal.side is :builder { "Sell it" } else { "Buy it" }
-    var detail = "A sale can't be undone."
-    if deal.side is :winery and over_asking(deal.price, @listing.price) is some(warning) {
-      detail = "{warning} {detail}"
-    }
-
-    if await dialog.confirm(question, detail: detail, accept: verb) {
-      await Server.moves.accept(@decision.seen)
-    }
-  }
-
-  fn withdraw() {
-    is_sure = await dialog.confirm(
-      "Withdraw your offer on {names.plain(@listing.name)}?",
-      detail: "This ends it, along with any counter.",
-      accept: "Withdraw it",
-      is_destructive: true,
-    )
-    if is_sure { await Server.moves.withdraw(@decision.seen) }
-  }
-
-  fn decline() {
-    is_sure = await dialog.confirm(
-      "Decline the offer from {deal.winery}?",
-      detail: "This ends it, along with any counter.",
-      accept: "Decline it",
-      is_destructive: true,
-    )
-    if is_sure { await Server.moves.decline(@decision.seen) }
-  }
-
-  // Returns whether it was sent.
+  // This and the next are given the form's fields, and return whether the move was sent.
   fn name_price(price: Euros, note: Note) -> Bool {
-    if over_asking(price, @listing.price) is some(question) {
+    if over_asking(price, deal.terms.tank.listing.price) is some(question) {
       if not await dialog.confirm(question, accept: "Send it anyway") { return false }
     }
 
@@ -140,31 +86,73 @@ view Moves(deal: Negotiation) {
     true
   }
 
-  if deal.moves.has(:approve) {
-    <button class="primary" on.click={await approve()}>
-      if deal.sent_back_for == :price {
-        "Approve the offer as it stands"
-      } else {
-        "Approve the new measurements"
-      }
-    </button>
+  fn answer(move: Answer, price: Text?, note: Note) -> Bool {
+    if question_before(move, deal, price) is some(question) {
+      is_sure = await dialog.confirm(
+        question.title,
+        detail: question.detail,
+        accept: question.accept,
+        is_destructive: move is :withdraw | :decline,
+      )
+      if not is_sure { return false }
+    }
+
+    match move {
+      :approve => await Server.moves.approve(@decision.seen, note)
+      :accept => await Server.moves.accept(@decision.seen, note)
+      :withdraw => await Server.moves.withdraw(@decision.seen, note)
+      :decline => await Server.moves.decline(@decision.seen, note)
+    }
+
+    true
   }
-  if deal.moves.has(:accept) {
-    <button class="primary" on.click={await accept()}>"Accept {@standing_price}"</button>
-  }
-  if deal.moves.has(:offer) or deal.moves.has(:counter) {
-    <form on.submit={if await name_price(form) { form.reset() }}>
-      <NumberField label={price_label(deal)} unit="€" name="price"/>
-      <div><label>"Note (optional)" <textarea name="note" rows="2"></textarea></label></div>
+
+  if deal.moves.is_empty() { return }
+
+  // Every button is in the form, so that each move is given what was typed. Only naming a price
+  // submits it, since Enter in the price field presses the first button that does.
+  <form on.submit={if await name_price(form) { form.reset() }}>
+    if deal.moves.has(:approve) {
+      <button
+        type="button"
+        class="primary"
+        on.click={if await answer(:approve, form) { form.reset() }}
+      >
+        if deal.sent_back_for == :price {
+          "Approve the offer as it stands"
+        } else {
+          "Approve the new measurements"
+        }
+      </button>
+    }
+    if deal.moves.has(:accept) {
+      <button
+        type="button"
+        class="primary"
+        on.click={if await answer(:accept, form) { form.reset() }}
+      >
+        "Accept {euros(deal.price else 0)}"
+      </button>
+    }
+    if @names_price {
+      // Only `name_price` requires it.
+      <NumberField label={price_label(deal)} unit="€" name="price" is_optional={true}/>
+    }
+    <div><label>"Note (optional)" <textarea name="note" rows="2"></textarea></label></div>
+    if @names_price {
       <button class.primary={not deal.standing.is_open()}>{send_label(deal)}</button>
-    </form>
-  }
-  if deal.moves.has(:withdraw) {
-    <button on.click={await withdraw()}>"Withdraw offer"</button>
-  }
-  if deal.moves.has(:decline) {
-    <button on.click={await decline()}>"Decline offer"</button>
-  }
+    }
+    if deal.moves.has(:withdraw) {
+      <button type="button" on.click={if await answer(:withdraw, form) { form.reset() }}>
+        "Withdraw offer"
+      </button>
+    }
+    if deal.moves.has(:decline) {
+      <button type="button" on.click={if await answer(:decline, form) { form.reset() }}>
+        "Decline offer"
+      </button>
+    }
+  </form>
 }
 
 fn price_label(deal: Negotiation) -> Str {

@@ -1,0 +1,45 @@
+// What each side is asked before a move.
+import locale
+import ../../share/names
+import ../../src/offers { Negotiation }
+import ./words { euros }
+
+// The moves that name no price.
+pub type Answer = approve | accept | withdraw | decline
+
+pub data Question { title: Text, detail: Text, accept: Text }
+
+// `typed` is what the price field holds. However much there is to say, it's one question.
+pub fn question_before(answer: Answer, deal: Negotiation, typed: Text?) -> Question? {
+  listing = deal.terms.tank.listing
+  standing_price = deal.price else panic("only an open offer can be answered")
+  (unsent, too_high) = (not_sent(typed, standing_price), over_asking(standing_price, listing.price))
+  if answer is :approve and unsent is none and too_high is none { return none }
+
+  (tank, price) = (names.plain(listing.name), euros(standing_price))
+  (title, details, accept): (Text, List<Text?>, Text) = match (answer, deal.side) {
+    (:approve, _) => (too_high else "Approve the offer at {price}?", [], "Approve it anyway")
+    (:accept, :builder) => ("Sell {tank} to {deal.winery} for {price}?", [no_undoing], "Sell it")
+    (:accept, :winery) => ("Buy {tank} for {price}?", [too_high, no_undoing], "Buy it")
+    (:withdraw, _) => ("Withdraw your offer on {tank}?", [ends_it], "Withdraw it")
+    (:decline, _) => ("Decline the offer from {deal.winery}?", [ends_it], "Decline it")
+  }
+
+  Question { title, detail: ([unsent] + details).filter_map(it => it).join(" "), accept }
+}
+
+const no_undoing = "A sale can't be undone."
+const ends_it = "This ends it, along with any counter."
+
+// This is none unless the price is above the asking price.
+pub fn over_asking(price: Int, asking: Int) -> Text? {
+  if price <= asking { return none }
+  "{euros(price)} is more than the asking price of {euros(asking)}."
+}
+
+// This is none if the field is empty, or holds the price that stands.
+fn not_sent(typed: Text?, price: Int) -> Text? {
+  entry = names.plain((try typed).trim())
+  if entry == "{price}" or entry == locale.number(price) { return none }
+  "You typed “{entry}”, which won't be sent. The price that stands is {euros(price)}."
+}
