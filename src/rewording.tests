@@ -1,0 +1,118 @@
+// What becomes of an offer when its tank gets a new name or description.
+import test_tabs { BrowserTab, css }
+import server/scenarios
+import ../share/listing { Listing }
+import ./fixtures { Market, roomy_market, slim_with }
+import ./main { play }
+import ./moves
+import ./notices { after_mail, mail_to }
+import ./offer_panel { builder_tab, buttons, changes, winery_tab }
+
+with scenarios
+
+fn offered() -> Market {
+  market = roomy_market()
+  market.offer(market.ann, 4_000)
+  market
+}
+
+fn with_gasket(capacity: Int = 2_000, price: Int = 5_000) -> Listing {
+  Listing { ..slim_with(capacity, price), description: "New lid gasket." }
+}
+
+fn outcome(market: Market) -> Text {
+  shown = market.shown_to(market.ann)
+  "{shown.standing.name} at {shown.price else 0}"
+}
+
+fn editor_tab(market: Market) -> BrowserTab {
+  market.builder.open_tab("/tanks/{market.tank_id}/edit")
+}
+
+const warning = "Saving this sends 1 open offer back for approval."
+const refusal = "This offer has been sent back, and the winery has to approve first."
+
+test "a renamed tank isn't sold until the winery approves, even if it's changed back"
+    with test_tabs {
+  play(() => {
+    market = offered()
+    (old_screen, editor, since) = (market.seen_by(market.builder), editor_tab(market), after_mail())
+    editor.type("Name", "Scrap")
+    editor.type("Condition and fittings", "Jacket leaks. Sold for scrap.")
+    warnings = editor.texts(css(".alert"))
+    editor.click("Save")
+    expect market.accept(market.builder) fails e and e.message == refusal
+    expect market.builder.send(Server.moves.accept(old_screen)) fails e and e.message == refusal
+    expect warnings == [warning]
+    expect mail_to("ann", since) == [
+      "The name or description has changed, so your offer needs your approval.",
+      "Tank: Scrap",
+      "https://app.example/tanks/{market.tank_id}",
+    ]
+
+    market.relist(slim_with(2_000, 5_000))
+    expect market.accept(market.builder) fails e and e.message == refusal
+    expect market.builder.send(Server.moves.accept(old_screen)) fails e and e.message == refusal
+    (ann, builder) = (winery_tab(market), builder_tab(market))
+    expect buttons(builder) == ["Send counter", "Decline offer"]
+    for tab in [copy ann, copy builder] {
+      expect tab.has_text(css("#offer-status"), "The name or description has changed.")
+      expect not tab.screen().lower_ascii().contains("measure")
+    }
+
+    ann.click("Approve the new name or description")
+    expect ann.texts(css(".history p"))[0] == "You approved the new name or description"
+    market.accept(market.builder)
+    expect outcome(market) == "accepted at 4000"
+  })
+}
+
+test "a new description sends a counter back, and it doesn't lapse" {
+  play(() => {
+    market = offered()
+    market.counter(4_500)
+    market.relist(with_gasket())
+    expect outcome(market) == "sent_back at 4500"
+    expect market.accept(market.ann) fails e and e.message == refusal
+    market.approve()
+    market.accept(market.ann)
+    expect outcome(market) == "accepted at 4500"
+  })
+}
+
+test "a new description and size bring one email, and one approval settles both" with test_tabs {
+  play(() => {
+    market = offered()
+    market.counter(4_500)
+    since = after_mail()
+    market.relist(with_gasket(capacity: 2_100))
+    expect mail_to("ann", since)[0]
+      == "A measurement and the name or description have changed, so your offer needs your approval."
+    tab = winery_tab(market)
+    expect changes(tab) == [
+      "Tank capacity: 2,000 L → 2,100 L",
+      "The name or description was edited. Both are at the top of this page.",
+      "The counter of €4,500 has lapsed, because the tank's measurements changed.",
+    ]
+    tab.click("Approve all the changes")
+    expect outcome(market) == "with_builder at 4000"
+    expect tab.texts(css(".history p"))[0]
+      == "You approved the new measurements, and the new name or description"
+  })
+}
+
+test "a higher asking price sends nothing back, whatever the wording has in it" with test_tabs {
+  play(() => {
+    market = roomy_market()
+    (name, description) = each(("Slim", ""), (" Slim\ntank ", "Dented.\r\n\r\n No lid. \n"))
+    market.relist(Listing { ..slim_with(2_000, 5_000), name, description })
+    market.offer(market.ann, 4_000)
+    market.counter(4_500)
+    (editor, since) = (editor_tab(market), after_mail())
+    editor.type("Asking price", "5200")
+    expect editor.count(css(".alert")) == 0
+    editor.click("Save")
+    expect market.tank().listing.price == 5_200 and outcome(market) == "countered at 4500"
+    expect mail_to("ann", since).is_empty()
+  })
+}
