@@ -43,7 +43,13 @@ pub fn MoveCall.send(self, user: User, edit db: State, edit tx: Tx) {
   }
 }
 
-pub fn a_sale_leaves_ended_offers(user: User, edit db: State, edit tx: Tx, seen: Seen<Terms>, note: Note) {
+pub fn a_sale_leaves_ended_offers(
+  user: User,
+  edit db: State,
+  edit tx: Tx,
+  seen: Seen<Terms>,
+  note: Note,
+) {
   claim if succeeds and specs.is_valid(old db) { specs.ended_offers_keep_prices(old db, db) }
 
   moves.accept(user, edit db, edit tx, seen, note: note)

@@ -4,6 +4,7 @@ import server/backend { User }
 import server/private_rows { Private }
 import ../share/bargaining { Move, Reason, Standing }
 import ../share/fit
+import ../share/listing { Listing }
 import ../share/measures { Euros }
 import ./deal { Deal }
 import ./offers { Terms }
@@ -172,6 +173,27 @@ pub spec fn sells_only_what_was_approved(before: State, after: State) -> Bool {
           and saved.cellar.measures_same_as(offer.approved.cellar)
       }
     }
+  }
+}
+
+// The harm to rule out is a sale under a listing that its buyer never saw. So whatever changes in
+// one, apart from the asking price, sends its open offers back, and no such offer buys the tank.
+// This names no other field, so it covers any that's added.
+pub spec fn sells_only_as_listed(before: State, after: State) -> Bool {
+  every tank_id: Text {
+    every winery_id: Text { is_held_to_listing(before, after, tank_id, winery_id) }
+  }
+}
+
+spec fn is_held_to_listing(before: State, after: State, tank_id: Text, winery_id: Text) -> Bool {
+  (some(was), some(now)) = (before.tanks.row(tank_id), after.tanks.row(tank_id)) else return true
+  is_relisted = Listing { ..was.listing, price: now.listing.price } != now.listing
+  if gets_sold(before, after, tank_id, winery_id) {
+    return not is_relisted and standing_in(before, tank_id, winery_id) is not :sent_back
+  }
+
+  if is_relisted and is_open(after, tank_id, winery_id) {
+    standing_in(after, tank_id, winery_id) is :sent_back
   }
 }
 

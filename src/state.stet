@@ -301,6 +301,7 @@ pub State is saved_state.Stored {
       proved require if specs.is_valid(before) { specs.sends_back_just_when_due(before, after) }
 
       proved require if specs.is_valid(before) { specs.sells_only_what_was_approved(before, after) }
+      proved require if specs.is_valid(before) { specs.sells_only_as_listed(before, after) }
       proved require if specs.is_valid(before) { specs.counters_last_until_resized(before, after) }
       proved require if specs.is_valid(before) { specs.sells_at_no_old_counter(before, after) }
 
