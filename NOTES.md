@@ -50,6 +50,10 @@ Each has the answer that the app gives today.
   Nobody can accept it until the winery approves, which it can only do if the tank still passes.
   Capacity is a measurement, as are the skates, the hoist's room and a corner's figures, and a
   winery's own change counts too.
+- A new name or description sends the tank's open offers back as a new size does, even if it's
+  changed back. One approval settles everything that an offer was sent back for.
+- A tank is never sold if its name or description has changed since its buyer last offered or
+  approved.
 - A counter can't be below the winery's offer, and the winery's next offer can't be above a counter
   that stands.
 - Changing a tank's capacity, height or diameter makes every counter on its open offers lapse, even
@@ -59,8 +63,8 @@ Each has the answer that the app gives today.
 - An open offer is sent back while the asking price is both below the winery's own last offer and
   lower than when the winery last offered or approved. Nobody can accept it meanwhile. Raising the
   asking price can end that by itself.
-- A cut in the asking price doesn't email a winery whose offer is already sent back. A new size
-  always does.
+- A cut in the asking price doesn't email a winery whose offer is already sent back. A new size,
+  name or description always does.
 - A tank is never sold above its asking price unless the winery last offered, approved or accepted at
   an asking price that low or lower.
 - A tank is only sold at a price that one side named and the other accepted.
@@ -109,7 +113,12 @@ Each has the answer that the app gives today.
   winery last approved. If its tank leaves the board before another move, the ended offer shows that
   counter, lapsed or not, even once the tank is put back.
 - If the asking price sends an offer back, both sides' screens give the old and the new one, and only
-  speak of measurements if those changed too. One approval settles both.
+  speak of measurements if those changed too.
+- If a name or description sends an offer back, the screens, the email and the approval's line in the
+  history say that one of the two changed, and only speak of measurements if those changed too. Any
+  difference counts, even in spaces or capitals. The earlier wording isn't kept.
+- An offer that was saved before that rule counts as made on the wording that its tank had at the
+  upgrade.
 - An offer that was saved without an asking price has no earlier one to show. It's sent back while
   it's above the asking price, until the winery next offers or approves.
 - A winery has one offer on each tank. It can change or withdraw it, and offer again after a
@@ -126,8 +135,8 @@ Each has the answer that the app gives today.
   sent, and gives the price that stands. A move never has more than one question. Canceling sends
   nothing and keeps the typing, and going on empties both fields.
 - As the builder types a lower asking price, the form says how many offers it would send back, leaving
-  out those already sent back. If the size has changed too, it counts all of the tank's open offers,
-  since each has a new size to approve.
+  out those already sent back. If the size, the name or the description has changed, it counts all of
+  the tank's open offers, since each has that to approve.
 - On a phone, an open offer is below the verdict and above the drawings, and any other is below them
   both. The page scrolls to an offer as it opens or ends.
 - Selling a tank, or taking it off the board, ends its other offers.
@@ -145,11 +154,11 @@ Each has the answer that the app gives today.
   an offer that was on its way at the time is refused.
 - Anyone who was made staff with open offers, before that was refused, can still finish them, and can
   be moved between staff and admin.
-- A winery is emailed when the builder counters, declines, accepts or remeasures, and when a tank
-  that it has an open offer on leaves the board. Staff are emailed when an offer comes to them for
-  an answer, and when a counter is accepted.
+- A winery is emailed when the builder counters, declines or accepts, and when a tank that it has an
+  open offer on leaves the board. Staff are emailed when an offer comes to them for an answer, and
+  when a counter is accepted.
 - When a tank is put back, each winery whose offer ended the last time that it left gets one email,
   without a price. Nobody else does.
-- A save that sends an offer back brings its winery one email, without prices. Nobody is emailed
-  when a higher asking price returns it.
+- Saving a listing that sends an offer back brings its winery one email, without prices. Nobody is
+  emailed when a higher asking price returns it, or when a winery saves its own cellar.
 - An email to staff gives the winery's name, on one line, even if it has a web address in it.

@@ -15,8 +15,8 @@ pub type Standing =
   | sold_elsewhere
   | taken_off
 
-// Why an offer is sent back.
-pub type Reason = measurements | price | both
+// Why an offer is sent back. A tank's wording is its name and its description.
+pub data Reason { is_remeasured: Bool, is_reworded: Bool, is_undercut: Bool }
 
 // The side that has to move next, or none if there's no open offer.
 pub table Standing.turn(self) -> Side? {

@@ -18,7 +18,7 @@ pub data Deal {
 
 pub fn Deal.current(self) -> Measurements? {
   saved = try @cellar
-  revisions = Revisions { tank: @tank.revision, cellar: saved.revision }
+  revisions = Revisions { tank: @tank.revision, cellar: saved.revision, wording: @tank.wording }
   Measurements { size: @tank.listing.size, cellar: saved.cellar, revisions }
 }
 
@@ -30,17 +30,19 @@ pub fn Deal.lapsed_counter(self) -> Euros? {
 }
 
 // This is worked out each time and never saved. So an offer goes back to its winery as soon as a
-// measurement changes or the asking price drops, with no code that could forget to send it.
+// measurement or the wording changes or the asking price drops, with no code that could forget to
+// send it.
 pub fn Deal.sent_back_for(self) -> Reason? {
   offer = try @offer
   if not offer.is_open_on(@tank) { return none }
-  is_remeasured = @current()?.revisions != offer.approved.revisions
-  match (is_remeasured, offer.is_undercut_by(@tank.listing.price)) {
-    (true, true) => :both
-    (true, false) => :measurements
-    (false, true) => :price
-    (false, false) => none
+  approved = offer.approved.revisions
+  reason = Reason {
+    is_remeasured: @tank.revision != approved.tank or @cellar?.revision != approved.cellar,
+    is_reworded: @tank.wording != approved.wording,
+    is_undercut: offer.is_undercut_by(@tank.listing.price),
   }
+
+  if reason.is_remeasured or reason.is_reworded or reason.is_undercut { reason } else { none }
 }
 
 pub fn Deal.standing(self) -> Standing {

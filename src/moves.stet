@@ -130,8 +130,17 @@ fn open_offer(deal: Deal) -> Offer {
 
 fn save(edit db: State, edit tx: Tx, deal: Deal, move: Move, take offer: Offer, note: Note) {
   offer.revision = (deal.offer?.revision else 0) + 1
-  is_for_price = move is :approve and deal.sent_back_for() == :price
-  step = Step { at: tx.now, side: deal.side, move, price: offer.price(), note, is_for_price }
+  settled = if move is :approve { deal.sent_back_for() } else { none }
+  step = Step {
+    at: tx.now,
+    side: deal.side,
+    move,
+    price: offer.price(),
+    note,
+    has_same_measurements: settled?.is_remeasured == false,
+    has_new_wording: settled?.is_reworded == true,
+  }
+
   db.steps.insert((deal.tank_id, deal.winery_id, offer.revision), Private(deal.winery_id, step))
   db.offers.put((deal.tank_id, deal.winery_id), Private(deal.winery_id, offer))
   notices.tell_of_move(edit tx, deal, move)

@@ -75,11 +75,11 @@ test "a change to any of the cellar's measurements sends an offer back" {
   })
 }
 
-test "a new name or price isn't a measurement, and nor is another winery's cellar" {
+test "a new price or doorway name isn't a measurement, and nor is another winery's cellar" {
   play(() => {
     market = open_market()
     market.offer(market.ann, 3_000)
-    market.relist(Listing { ..slim_tank(), name: "Slender", price: 4_000, description: "Dented" })
+    market.relist(Listing { ..slim_tank(), price: 4_000 })
     measure(market.ann, cellar_of([door("Yard", 3_000, 2_800), door("Hall", 1_400, 2_100)], 2_900))
     measure(joined("bo"), old_cellar(ceiling: 4_000))
     expect market.standing() is :with_builder

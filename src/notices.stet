@@ -17,16 +17,18 @@ import ./mail_settings { Mailer }
 import ./roles { Role }
 import ./state { database, State }
 
-pub table News | subject: Str {
-  offered      | "An offer needs your answer"
-  countered    | "The builder has countered your offer"
-  sent_back    | "A measurement has changed, so your offer needs your approval"
-  undercut     | "The asking price has dropped, so your offer needs your approval"
-  declined     | "The builder has declined your offer"
-  bought       | "The tank is yours"
-  sold         | "A winery has accepted your counter"
-  gone         | "A tank that you offered on is no longer for sale"
-  back         | "A tank that you offered on is for sale again"
+pub table News         | subject: Str {
+  offered              | "An offer needs your answer"
+  countered            | "The builder has countered your offer"
+  sent_back            | "A measurement has changed, so your offer needs your approval"
+  undercut             | "The asking price has dropped, so your offer needs your approval"
+  declined             | "The builder has declined your offer"
+  bought               | "The tank is yours"
+  sold                 | "A winery has accepted your counter"
+  gone                 | "A tank that you offered on is no longer for sale"
+  back                 | "A tank that you offered on is for sale again"
+  reworded             | "The name or description has changed, so your offer needs your approval"
+  resized_and_reworded | "A measurement and the name or description have changed, so your offer needs your approval"
 }
 
 // `winery_id` is there if the notice is for the builder's staff.

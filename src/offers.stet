@@ -13,7 +13,15 @@ import ./tanks { Tank }
 // All that a decision rests on. A move is refused if any of it has changed since it was shown.
 pub data Terms { tank: Tank, winery_id: Text, offer_revision: Int?, revisions: Revisions? }
 
-pub data Step { at: Moment, side: Side, move: Move, price: Int, note: Text, is_for_price: Bool }
+pub data Step {
+  at: Moment,
+  side: Side,
+  move: Move,
+  price: Int,
+  note: Text,
+  has_same_measurements: Bool,
+  has_new_wording: Bool,
+}
 
 pub data Negotiation {
   terms: Terms,
@@ -53,8 +61,8 @@ pub fn terms_of(deal: Deal) -> Terms {
 }
 
 fn shown_step(saved: state.Step) -> Step {
-  state.Step { at, side, move, price, note, is_for_price } = saved
-  Step { at, side, move, price, note, is_for_price }
+  state.Step { at, side, move, price, note, has_same_measurements, has_new_wording } = saved
+  Step { at, side, move, price, note, has_same_measurements, has_new_wording }
 }
 
 export query one(user: User, db: State, tank_id: Text, winery_id: Text) -> Negotiation {

@@ -11,6 +11,7 @@
 //   Sold, Gone      As Declined, but bought, or taken off the board.
 import test_tabs
 import server/scenarios
+import ../share/listing { Listing }
 import ./account { signed_in }
 import ./fixtures { Market, measure, roomy_cellar, slim_with }
 import ./main { play_with_files }
@@ -63,9 +64,9 @@ test "an older offer is sent back while it's above the asking price, until the w
       expect changes(tab) == ["Asking price: €{asking.with_commas()}"]
     }
 
-    market.relist(slim_with(2_000, bid))
+    market.relist(Listing { ..slim_with(2_000, bid), name: tank })
     expect market.standing() is :with_builder
-    market.relist(slim_with(2_000, bid - 1))
+    market.relist(Listing { ..slim_with(2_000, bid - 1), name: tank })
     expect market.standing() is :sent_back
     if each(true, false) { market.approve() } else { market.offer(market.ann, bid) }
     market.accept(market.builder)

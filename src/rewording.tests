@@ -1,4 +1,6 @@
 // What becomes of an offer when its tank gets a new name or description.
+import calls { Edit }
+import tasks
 import test_tabs { BrowserTab, css }
 import server/scenarios
 import ../share/listing { Listing }
@@ -7,6 +9,7 @@ import ./main { play }
 import ./moves
 import ./notices { after_mail, mail_to }
 import ./offer_panel { builder_tab, buttons, changes, winery_tab }
+import ./tanks
 
 with scenarios
 
@@ -98,6 +101,61 @@ test "a new description and size bring one email, and one approval settles both"
     expect outcome(market) == "with_builder at 4000"
     expect tab.texts(css(".history p"))[0]
       == "You approved the new measurements, and the new name or description"
+  })
+}
+
+test "either field warns, even if it's emptied, and each save emails once, cut or no cut"
+    with test_tabs {
+  play(() => {
+    market = offered()
+    market.relist(with_gasket())
+    if each(true, false) { market.approve() }
+    (editor, since) = (editor_tab(market), after_mail())
+    (field, text) = each(("Name", "Slim II"), ("Condition and fittings", ""))
+    editor.type(field, text)
+    expect editor.texts(css(".alert")) == [warning]
+    editor.type("Asking price", "3500")
+    editor.click("Save")
+    expect mail_to("ann", since)[0].starts_with("The name or description has changed")
+
+    tab = winery_tab(market)
+    reasons = "The name or description has changed, and the asking price is now below your offer."
+    expect tab.has_text(css("#offer-status"), reasons) and changes(tab).size == 2
+    for button in ["Approve the new name or description", "Approve it anyway"] { tab.click(button) }
+    expect outcome(market) == "with_builder at 4000"
+  })
+}
+
+test "a winery can't offer or approve from a screen that missed a new description" {
+  play(() => {
+    market = offered()
+    market.relist(with_gasket())
+    seen = market.seen_by(market.ann)
+    market.relist(slim_with(2_000, 5_000))
+    if each(true, false) { market.relist(with_gasket()) }
+    for call in [Server.moves.approve(seen), Server.moves.make_offer(seen, 3_900)] {
+      expect market.ann.send(call) fails e and e.code == "changed_elsewhere"
+    }
+
+    market.offer(market.ann, 3_900)
+    expect outcome(market) == "with_builder at 3900"
+  })
+}
+
+test "a sale races a new description, and only one of them is saved" {
+  play(() => {
+    simulate(only: [], () => {
+      market = offered()
+      seen = market.seen_by(market.builder)
+      change = Edit.of(slim_with(2_000, 5_000), with_gasket())
+      _ = tasks.map_index(2, i => match i {
+        0 => market.builder.post_call(Server.moves.accept(seen))
+        else => market.builder.post_call(Server.tanks.update(market.tank_id, change))
+      })
+
+      is_reworded = market.tank().listing == with_gasket()
+      expect market.standing() == if is_reworded { :sent_back } else { :accepted }
+    })
   })
 }
 

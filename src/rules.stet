@@ -65,6 +65,15 @@ pub fn tanks_are_revised(before: State, after: State) -> Bool {
   })
 }
 
+pub fn wordings_are_counted(before: State, after: State) -> Bool {
+  after.tanks.all_changes(before.tanks, (_, was, now) => {
+    (some(earlier), some(later)) = (was, now) else return true
+    is_same = later.listing.name == earlier.listing.name
+      and later.listing.description == earlier.listing.description
+    if is_same { later.wording == earlier.wording } else { later.wording > earlier.wording }
+  })
+}
+
 // ## Cellars
 
 pub fn cellars_are_own(before: State, after: State, tx: Tx) -> Bool {
@@ -108,7 +117,7 @@ fn commits_winery(was: Offer?, now: Offer) -> Bool {
 
 fn measured(db: State, tank_id: Str, winery_id: Str) -> Measurements? {
   (tank, saved) = (try db.tanks.get(tank_id), try opened(db.cellars.get(winery_id)))
-  revisions = Revisions { tank: tank.revision, cellar: saved.revision }
+  revisions = Revisions { tank: tank.revision, cellar: saved.revision, wording: tank.wording }
   Measurements { size: tank.listing.size, cellar: saved.cellar, revisions }
 }
 
@@ -190,6 +199,7 @@ fn is_approval_real(db: State, tank_id: Text, winery_id: Text) -> Bool {
   (then.tank < latest.tank or (then.tank == latest.tank and approved.size == current.size))
     and (then.cellar < latest.cellar
       or (then.cellar == latest.cellar and approved.cellar.measures_same_as(current.cellar)))
+    and then.wording <= latest.wording
     and then.tank <= (offer.countered_on else then.tank) <= latest.tank
     and db.tanks.get(tank_id) is some(tank)
     and offer.round <= tank.round()
@@ -293,8 +303,7 @@ pub fn moves_are_recorded(before: State, after: State, tx: Tx) -> Bool {
 
 // Whether the line's move is its side's to make, and is all that happened to the offer.
 fn describes(step: Step, was: Offer?, now: Offer, current: Measurements?, asking: Euros?) -> Bool {
-  is_for_price = step.move is :approve and was?.approved.revisions == now.approved.revisions
-  if step.is_for_price != is_for_price { return false }
+  if not says_what_was_approved(step, was, now) { return false }
   if step.move is :offer {
     return step.side is :winery
       and now.status is :open
@@ -322,6 +331,16 @@ fn describes(step: Step, was: Offer?, now: Offer, current: Measurements?, asking
   }
 
   now == expected
+}
+
+fn says_what_was_approved(step: Step, was: Offer?, now: Offer) -> Bool {
+  if step.move is not :approve {
+    return not step.has_same_measurements and not step.has_new_wording
+  }
+
+  (then, latest) = (was?.approved.revisions else return false, now.approved.revisions)
+  step.has_same_measurements == (then.tank == latest.tank and then.cellar == latest.cellar)
+    and step.has_new_wording == (then.wording != latest.wording)
 }
 
 // A new line is the one for its offer's move, and by `wineries_make_offers`, only that winery and

@@ -70,7 +70,7 @@ pub spec fn measurements_shown(
   }
 
   (tank, saved) = (try db.tanks.row(tank_id), try cellar_in(db, winery_id))
-  revisions = Revisions { tank: tank.revision, cellar: saved.revision }
+  revisions = Revisions { tank: tank.revision, cellar: saved.revision, wording: tank.wording }
   Measurements { size: tank.listing.size, cellar: saved.cellar, revisions }
 }
 
@@ -94,6 +94,7 @@ pub spec fn has_real_approval(db: State, tank_id: Text, winery_id: Text) -> Bool
   saved = cellar_in(db, winery_id) else return false
   approved.revisions.tank <= tank.revision
     and approved.revisions.cellar <= saved.revision
+    and approved.revisions.wording <= tank.wording
     and (approved.revisions.tank < tank.revision or approved.size == tank.listing.size)
     and (approved.revisions.cellar < saved.revision
       or approved.cellar.measures_same_as(saved.cellar))
@@ -106,8 +107,9 @@ pub proof fn new_state_is_valid() { claim is_valid(State {}) }
 // ## Sending an offer back
 
 // Every change keeps to this. So an open offer is shown as sent back for its measurements just when
-// one has changed since its winery last approved it, even if that was then changed back. It's shown
-// as sent back for the price just while it's undercut, and never for anything else.
+// one has changed since its winery last approved it, even if that was then changed back, and
+// likewise for its tank's name or description. It's shown as sent back for the price just while
+// it's undercut, and never for anything else.
 pub spec fn sends_back_just_when_due(before: State, after: State) -> Bool {
   every tank_id: Text {
     every winery_id: Text { has_true_reason(before, after, tank_id, winery_id) }
@@ -116,13 +118,19 @@ pub spec fn sends_back_just_when_due(before: State, after: State) -> Bool {
 
 spec fn has_true_reason(before: State, after: State, tank_id: Text, winery_id: Text) -> Bool {
   (reason, open) = (reason_in(after, tank_id, winery_id), is_open(after, tank_id, winery_id))
-  is_remeasured = not gets_approved(before, after, tank_id, winery_id)
-    and (reason_in(before, tank_id, winery_id) is some(:measurements | :both)
-      or gets_remeasured(before, after, tank_id, winery_id))
+  earlier = reason_in(before, tank_id, winery_id)
+  is_unanswered = open and not gets_approved(before, after, tank_id, winery_id)
+  due = Reason {
+    is_remeasured: is_unanswered
+      and (earlier?.is_remeasured == true or gets_remeasured(before, after, tank_id, winery_id)),
+    is_reworded: is_unanswered
+      and (earlier?.is_reworded == true or gets_reworded(before, after, tank_id)),
+    is_undercut: open and is_undercut(after, tank_id, winery_id),
+  }
 
   (standing_in(after, tank_id, winery_id) is :sent_back) == (reason is not none)
-    and (reason is some(:measurements | :both)) == (open and is_remeasured)
-    and (reason is some(:price | :both)) == (open and is_undercut(after, tank_id, winery_id))
+    and reason
+      == if due.is_remeasured or due.is_reworded or due.is_undercut { some(due) } else { none }
 }
 
 spec fn is_undercut(db: State, tank_id: Text, winery_id: Text) -> Bool {
@@ -154,6 +162,11 @@ spec fn new_step(before: State, after: State, tank_id: Text, winery_id: Text) ->
 
 spec fn gets_resized(before: State, after: State, tank_id: Text) -> Bool {
   before.tanks.row(tank_id)?.listing.size != after.tanks.row(tank_id)?.listing.size
+}
+
+spec fn gets_reworded(before: State, after: State, tank_id: Text) -> Bool {
+  (was, now) = (before.tanks.row(tank_id)?.listing, after.tanks.row(tank_id)?.listing)
+  was?.name != now?.name or was?.description != now?.description
 }
 
 spec fn gets_remeasured(before: State, after: State, tank_id: Text, winery_id: Text) -> Bool {
@@ -329,8 +342,8 @@ pub spec fn may_move(db: State, user: User, tank_id: Text, winery_id: Text, move
 // Whether a screen shows the listing, the measurements and the offer as they are now.
 pub spec fn is_up_to_date(db: State, terms: Terms) -> Bool {
   tank = db.tanks.row(terms.tank.id) else return false
-  revisions =
-    cellar_in(db, terms.winery_id).map(it => Revisions { tank: tank.revision, cellar: it.revision })
+  revisions = cellar_in(db, terms.winery_id)
+    .map(it => Revisions { tank: tank.revision, cellar: it.revision, wording: tank.wording })
   terms.tank.listing == tank.listing
     and terms.tank.availability is :for_sale
     and terms.tank.round == tank.left_with.size

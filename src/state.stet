@@ -19,7 +19,8 @@ pub type UserName = Text
 
 pub type TankStatus = listed | sold_to(winery_id: Text) | taken_off
 
-// `revision` goes up just when the tank's size changes.
+// `revision` goes up just when the tank's size changes, and `wording` just when its name or its
+// description does.
 pub data Tank {
   listing: Listing,
   revision: Int = 1,
@@ -27,6 +28,7 @@ pub data Tank {
 
   // For each time that it has been put back, the revision with which it had left the board.
   left_with: List<Int> = [],
+  wording: Int = 1,
 }
 
 // A round is one stay on the board. The first is 0, and putting a tank back starts the next.
@@ -35,9 +37,11 @@ pub fn Tank.round(self) -> Size { @left_with.size }
 // `revision` goes up just when a measurement changes.
 pub data SavedCellar { cellar: Cellar, revision: Int }
 
-pub data Revisions { tank: Int, cellar: Int }
+// Older tanks and offers both read as wording 1, so those offers count as made on the wording that
+// the tank had at the upgrade.
+pub data Revisions { tank: Int, cellar: Int, wording: Int = 1 }
 
-// A tank and a cellar, as they were measured at one time.
+// A tank and a cellar, as they were measured at one time. `revisions` also has the tank's wording.
 pub data Measurements { size: TankSize, cellar: Cellar, revisions: Revisions }
 
 // `taken_off` is never saved. Only `Offer.as_it_stands` gives it.
@@ -110,16 +114,19 @@ pub OfferIndexes is store.Indexes<(Text, Text), Private<Offer>> {
   }
 }
 
-// One line of an offer's history. `price` is the one that stood after it. `is_for_price` marks an
-// approval that only the asking price called for.
+// One line of an offer's history. `price` is the one that stood after it. The last two say what an
+// approval was for, and are false for any other move.
 pub data Step {
   at: Moment,
   side: Side,
   move: Move,
   price: Euros,
   note: Note,
-  is_for_price: Bool = false,
+  has_same_measurements: Bool = false,
+  has_new_wording: Bool = false,
 }
+
+pub Step is store.Row { has_same_measurements as "is_for_price" }
 
 // A winery's offers and approvals, by the winery and the day in UTC. Each of its other moves needs
 // one of these first.
@@ -202,6 +209,12 @@ pub State is saved_state.Stored {
     )
     proved require tanks_are_revised
 
+    wordings_are_counted = tx.keeps_rule(
+      "a tank's wording goes up just when its name or description changes",
+      rules.wordings_are_counted(before, after),
+    )
+    proved require wordings_are_counted
+
     cellars_are_own =
       tx.keeps_rule("only a winery can change its cellar", rules.cellars_are_own(before, after, tx))
     proved require cellars_are_own
@@ -261,7 +274,7 @@ pub State is saved_state.Stored {
     proved require sales_are_agreed
 
     sales_are_approved = tx.keeps_rule(
-      "a tank is only sold on measurements that pass, and that the winery approved",
+      "a tank is only sold on measurements that pass, and as the winery approved it",
       rules.sales_are_approved(before, after),
     )
     proved require sales_are_approved

@@ -51,8 +51,8 @@ fn put_offer(edit current: State, offer: Offer) {
 }
 
 fn line_for(side: Side, move: Move, offer: Offer) -> Step {
-  is_for_price = move is :approve and offer.approved == anns_offer().approved
-  Step { at: Moment.epoch(), side, move, price: offer.price(), note: "", is_for_price }
+  has_same_measurements = move is :approve and offer.approved == anns_offer().approved
+  Step { at: Moment.epoch(), side, move, price: offer.price(), note: "", has_same_measurements }
 }
 
 // Saves the second state of Ann's offer, with a line of history.
@@ -74,7 +74,7 @@ test "only staff can set someone else's name" {
 
 test "only staff can list or change a tank" {
   rule = "only staff can list or change a tank"
-  tank = Tank { listing: wide_tank(), revision: 2 }
+  tank = Tank { listing: wide_tank(), revision: 2, wording: 2 }
   expect is_allowed("sam", staff, current => current.tanks.put(each("1", "2"), tank))
   expect breaks(rule, "ann", current => current.tanks.put(each("1", "2"), tank))
 }
@@ -122,7 +122,7 @@ test "a tank starts a new round just when it's put back" {
 test "a tank's revision goes up just when its size changes" {
   rule = "a tank's revision goes up just when its size changes"
   repriced = Listing { ..slim_tank(), name: "Slender", price: 4_000 }
-  expect is_allowed("sam", staff, current => current.tanks.put("1", Tank { listing: repriced }))
+  expect is_allowed("sam", staff, it => it.tanks.put("1", Tank { listing: repriced, wording: 2 }))
 
   tank = each(
     Tank { listing: wide_tank() },
@@ -130,6 +130,20 @@ test "a tank's revision goes up just when its size changes" {
     Tank { listing: repriced, revision: 2 },
   )
   expect breaks(rule, "sam", staff, current => current.tanks.put("1", tank))
+}
+
+test "a tank's wording goes up just when its name or description changes" {
+  (listing, is_reworded) = each(
+    (Listing { ..slim_tank(), name: "Scrap" }, true),
+    (Listing { ..slim_tank(), description: "Leaks" }, true),
+    (Listing { ..slim_tank(), price: 4_000 }, false),
+  )
+  wording = each(0..3)
+  rule = "a tank's wording goes up just when its name or description changes"
+  expect broken_rule(sample_state(), "sam", staff, it => it.tanks.put("1", Tank {
+    listing,
+    wording,
+  })) == if wording == (if is_reworded { 2 } else { 1 }) { none } else { rule }
 }
 
 test "only a winery can change its cellar" {
@@ -249,8 +263,11 @@ test "a winery's next offer isn't above the counter" {
 test "an approval is of real measurements" {
   var approved = anns_offer().approved
   match each("ahead", "another tank", "another cellar", "earlier") {
-    "ahead" =>
-      approved.revisions = each(Revisions { tank: 2, cellar: 1 }, Revisions { tank: 1, cellar: 2 })
+    "ahead" => approved.revisions = each(
+      Revisions { tank: 2, cellar: 1 },
+      Revisions { tank: 1, cellar: 2 },
+      Revisions { tank: 1, cellar: 1, wording: 2 },
+    )
     "another tank" => approved.size = wide_tank().size
     "another cellar" => approved.cellar.ceiling = 3_000
     else => approved = Measurements {
@@ -301,16 +318,17 @@ test "a price is only accepted by the side that didn't name it" {
   expect breaks(rule, "sam", staff, current => force_sale(edit current, "ann", dearer))
 }
 
-test "a tank is only sold on measurements that pass, and that the winery approved" {
+test "a tank is only sold on measurements that pass, and as the winery approved it" {
   var before = sample_state()
-  match each("tank", "cellar", "too low") {
+  match each("tank", "wording", "cellar", "too low") {
+    "wording" => before.tanks.put("1", Tank { listing: slim_tank(), wording: 2 })
     "tank" => before.tanks.put("1", Tank { listing: slim_tank(), revision: 2 })
     "cellar" => before.cellars.put("ann", cellar_row("ann", 3_000, 2))
     else => before.cellars.put("ann", cellar_row("ann", 2_500, 1))
   }
 
   expect broken_rule(before, "sam", staff, current => force_sale(edit current, "ann", anns_offer()))
-    == "a tank is only sold on measurements that pass, and that the winery approved"
+    == "a tank is only sold on measurements that pass, and as the winery approved it"
 }
 
 test "a counter that has lapsed can't be kept or accepted, and limits nothing" {
@@ -435,11 +453,28 @@ test "each move adds a true line to its offer's history" {
   false_line = each(
     Step { ..line, price: 3_000 },
     Step { ..line, side: :winery },
-    Step { ..line, is_for_price: true },
+    Step { ..line, has_same_measurements: true },
+    Step { ..line, has_new_wording: true },
     Step { ..line, at: Moment.epoch() + 1s },
     Step { ..line, move: each(Move.offer, :approve, :withdraw, :decline, :accept) },
   )
   expect breaks(rule, "sam", staff, current => record(edit current, false_line, offer))
+}
+
+test "an approval's line says whether the measurements and the wording were new" {
+  var before = sample_state(), offer = anns_offer()
+  (revision, wording) = (each(1, 2), each(1, 2))
+  before.tanks.put("1", Tank { listing: slim_tank(), revision, wording })
+  offer.approved.revisions = Revisions { tank: revision, cellar: 1, wording }
+  line = Step {
+    ..line_for(:winery, :approve, offer),
+    has_same_measurements: each(true, false),
+    has_new_wording: each(true, false),
+  }
+
+  is_true = (line.has_same_measurements, line.has_new_wording) == (revision == 1, wording == 2)
+  expect broken_rule(before, "ann", 0, it => record(edit it, line, offer))
+    == if is_true { none } else { "each move adds a true line to its offer's history" }
 }
 
 test "the asking price that a winery saw is the tank's, and only its offer or approval sets it" {

@@ -3,7 +3,7 @@ import calls { Edit, Seen }
 import server/backend { Staff, Tx, User }
 import ../share/listing { Listing }
 import ./access
-import ./notices
+import ./notices { News }
 import ./specs
 import ./state { State }
 
@@ -49,9 +49,12 @@ export mutation update(
 ) -> Listing {
   var tank = still_listed(db, id)
   listing = change.over(tank.listing)
-  if listing.size != tank.listing.size {
-    tank.revision += 1
-    notices.tell_bidders(db, edit tx, id, tank.round(), :sent_back)
+  is_resized = listing.size != tank.listing.size
+  is_reworded = listing.name != tank.listing.name or listing.description != tank.listing.description
+  if is_resized { tank.revision += 1 }
+  if is_reworded { tank.wording += 1 }
+  if news_of_edit(is_resized, is_reworded) is some(news) {
+    notices.tell_bidders(db, edit tx, id, tank.round(), news)
   } else if listing.price < tank.listing.price {
     notices.tell_undercut(db, edit tx, staff, id, tank.round(), listing.price)
   }
@@ -59,6 +62,13 @@ export mutation update(
   tank.listing = copy listing
   db.tanks.put(id, tank)
   listing
+}
+
+table news_of_edit(is_resized: Bool, is_reworded: Bool) -> News? {
+  true  | false => :sent_back
+  false | true  => :reworded
+  true  | true  => :resized_and_reworded
+  false | false => none
 }
 
 // For a tank that was scrapped, or sold some other way.

@@ -1,4 +1,5 @@
 // What has changed since a winery last approved its offer.
+import ../../share/bargaining { Reason }
 import ../../share/cellar { Corner, Opening, Place }
 import ../../share/measures { Euros }
 import ../../share/names
@@ -7,13 +8,15 @@ import ../../src/state { Measurements }
 import ./words { euros, liters, mm }
 
 // For an offer that's sent back.
-pub view Changes(deal: Negotiation) {
+pub view Changes(deal: Negotiation, reason: Reason) {
   <ul class="changes" aria-label="What has changed">
-    if deal.sent_back_for != :price
-        and (deal.approved, deal.measurements) is (some(was), some(now)) {
+    if reason.is_remeasured and (deal.approved, deal.measurements) is (some(was), some(now)) {
       for i, line in changes(was, now) key i { <li>{line}</li> }
     }
-    if deal.sent_back_for != :measurements {
+    if reason.is_reworded {
+      <li>"The name or description was edited. Both are at the top of this page."</li>
+    }
+    if reason.is_undercut {
       <li>{price_change(deal.asking_seen, deal.terms.tank.listing.price)}</li>
     }
     if deal.lapsed_counter is some(price) {
@@ -22,7 +25,7 @@ pub view Changes(deal: Negotiation) {
   </ul>
 }
 
-// For a form in which a measurement or an asking price has been changed, but not yet saved.
+// For a form in which a cellar or a listing has been changed, but not yet saved.
 pub view SendBackWarning(affected: List<Summary>) {
   count = affected.count(offer => offer.standing.is_open())
 

@@ -51,8 +51,8 @@ pub view OfferPanel(deal: Negotiation) {
       <h2>"Make an offer"</h2>
       <p class="muted">{why_no_offer(deal)}</p>
     }
-    if deal.standing is :sent_back and deal.measurements is some(now) {
-      <Changes deal={deal}/>
+    if deal.sent_back_for is some(reason) and deal.measurements is some(now) {
+      <Changes deal={deal} reason={reason}/>
       if not fit.goes_in(now.size, now.cellar) {
         <p class="danger">"The tank no longer goes in, so the offer can't be approved."</p>
       }
@@ -112,17 +112,13 @@ view Moves(deal: Negotiation) {
   // Every button is in the form, so that each move is given what was typed. Only naming a price
   // submits it, since Enter in the price field presses the first button that does.
   <form on.submit={if await name_price(form) { form.reset() }}>
-    if deal.moves.has(:approve) {
+    if deal.moves.has(:approve) and deal.sent_back_for is some(reason) {
       <button
         type="button"
         class="primary"
         on.click={if await answer(:approve, form) { form.reset() }}
       >
-        if deal.sent_back_for == :price {
-          "Approve the offer as it stands"
-        } else {
-          "Approve the new measurements"
-        }
+        {approve_label(reason.is_remeasured, reason.is_reworded)}
       </button>
     }
     if deal.moves.has(:accept) {
@@ -153,6 +149,13 @@ view Moves(deal: Negotiation) {
       </button>
     }
   </form>
+}
+
+table approve_label(is_remeasured: Bool, is_reworded: Bool) -> Str {
+  true  | false => "Approve the new measurements"
+  false | true  => "Approve the new name or description"
+  true  | true  => "Approve all the changes"
+  false | false => "Approve the offer as it stands"
 }
 
 fn price_label(deal: Negotiation) -> Str {

@@ -37,12 +37,17 @@ pub table standing_detail(side: Side, standing: Standing) -> Str {
   _        | :taken_off      => "The tank was taken off the board."
 }
 
-pub table reason_text(side: Side, reason: Reason) -> Str {
-  _        | :measurements => "A measurement has changed."
-  :winery  | :price        => "The asking price is now below your offer."
-  :builder | :price        => "The asking price is now below their offer."
-  :winery  | :both         => "A measurement has changed, and the asking price is now below your offer."
-  :builder | :both         => "A measurement has changed, and the asking price is now below their offer."
+pub fn reason_text(side: Side, reason: Reason) -> Text {
+  below = "asking price is now below {if side is :winery { "your" } else { "their" }} offer"
+  changed = what_changed(reason.is_remeasured, reason.is_reworded) else return "The {below}."
+  if reason.is_undercut { "{changed}, and the {below}." } else { "{changed}." }
+}
+
+table what_changed(is_remeasured: Bool, is_reworded: Bool) -> Str? {
+  true  | false => "A measurement has changed"
+  false | true  => "The name or description has changed"
+  true  | true  => "A measurement and the name or description have changed"
+  false | false => none
 }
 
 // Says whose price is showing.
@@ -64,9 +69,16 @@ pub fn step_text(step: Step, viewer: Side, winery: Str) -> Text {
     :offer => "{who} offered {euros(step.price)}"
     :counter => "{who} countered with {euros(step.price)}"
     :accept => "{who} accepted {euros(step.price)}"
-    :approve if step.is_for_price => "{who} approved the offer as it stood"
-    :approve => "{who} approved the new measurements"
+    :approve =>
+      "{who} approved {what_was_approved(step.has_same_measurements, step.has_new_wording)}"
     :decline => "{who} declined"
     :withdraw => "{who} withdrew"
   }
+}
+
+table what_was_approved(has_same_measurements: Bool, has_new_wording: Bool) -> Str {
+  false | false => "the new measurements"
+  true  | true  => "the new name or description"
+  false | true  => "the new measurements, and the new name or description"
+  true  | false => "the offer as it stood"
 }

@@ -35,6 +35,9 @@ view EditTankScreen(id: Text) at "/tanks/{id}/edit" in StaffOnly {
   live all_offers = await Server.offers.list()
   live bids = @all_offers.filter(offer => offer.tank_id == id)
   var draft = Draft.of(@tank.listing)
+  live is_resized = @draft.size.value() is some(size) and size != @tank.listing.size
+  live is_reworded = @draft.name.text() != @tank.listing.name
+    or @draft.description.text() != @tank.listing.description
 
   <title>"Edit {@tank.listing.name}"</title>
   <h1>"Edit {@tank.listing.name}"</h1>
@@ -48,7 +51,7 @@ view EditTankScreen(id: Text) at "/tanks/{id}/edit" in StaffOnly {
     }
   >
     <ListingFields listing={edit @draft}/>
-    if @draft.size.value() is some(size) and size != @tank.listing.size {
+    if @is_resized or @is_reworded {
       <SendBackWarning affected={@bids}/>
     } else if @draft.price.value() is some(asking) {
       <SendBackWarning
