@@ -1,6 +1,7 @@
 // What an admin is asked before someone's role is raised.
-import test_tabs
-import server/scenarios
+import test_tabs { BrowserTab }
+import server/scenarios { TestClient, wait }
+import ./account { signed_in }
 import ./fixtures { roomy_market, winery_with_cellar }
 import ./main { play }
 import ./people
@@ -9,7 +10,7 @@ import ./typing { question }
 
 with scenarios
 
-fn role_of(admin: scenarios.TestClient, name: Str) -> Role? {
+fn role_of(admin: TestClient, name: Str) -> Role? {
   admin.send(Server.people.list()).first_where(it => it.email == "{name}@example.com")?.role
 }
 
@@ -40,4 +41,47 @@ test "making a winery staff or admin asks first, and demoting doesn't" with test
     tab.click("Make bo@example.com winery")
     expect question(tab).is_empty() and role_of(market.builder, "bo") == :winery
   })
+}
+
+// A role can be given by a button, or by inviting someone again before they've accepted. The screen
+// may show an earlier role, so what looks like a demotion needn't be one.
+test "however a role is given, it only goes up after a question" with test_tabs {
+  play(() => {
+    admin = signed_in("admin")
+    (shown, wanted) = (Role.all[each(0..Role.all.size)], Role.all[each(0..Role.all.size)])
+    (actual, way) = (each(shown, Role.winery), each("button", "invitation"))
+    if way == "button" and wanted == shown { return }
+
+    admin.send(Server.people.invite("bo", "bo@example.com", shown))
+    tab = admin.open_tab("/people")
+    tab.set_network(:late_request(2s), optional: true)
+    give(tab, way, wanted)
+    admin.send(Server.people.invite("bo", "bo@example.com", actual))
+    tab.set_network(:ok)
+    wait(10s)
+    if wanted.rank() <= actual.rank() {
+      expect question(tab).is_empty() and role_of(admin, "bo") == wanted
+      return
+    }
+
+    expect role_of(admin, "bo") == actual
+    if not question(tab).is_empty() { tab.click("Cancel") }
+    expect role_of(admin, "bo") == actual
+
+    give(tab, way, wanted)
+    asked = question(tab).join(" ")
+    expect asked.contains("bo (") and asked.lower_ascii().contains("bo@example.com")
+    expect asked.contains("see every winery's offers")
+    expect asked.contains("can disable you") == (wanted is :admin)
+    tab.click("Make them {wanted.name}")
+    expect role_of(admin, "bo") == wanted
+  })
+}
+
+fn give(tab: BrowserTab, way: Str, role: Role) {
+  if way == "button" { return tab.click("Make bo@example.com {role.name}") }
+  tab.type("Their name", "bo")
+  tab.type("Their email", "Bo@Example.com")
+  tab.type("Their role", role.name)
+  tab.click("Invite")
 }
