@@ -3,6 +3,8 @@
 ## Open questions
 Each has the answer that the app gives today.
 
+- **Should inviting someone new as staff or admin ask first?** It doesn't. They have no role to
+  raise, and the admin has just typed their address and picked the role.
 - **Can a tank that was sold here be put back, if the deal falls through?** No. The ticket speaks of
   any tank that has left the board, but "each tank is sold once, and a sale is never changed or
   undone" has to hold. So only a tank that was taken off can be put back. A sold tank's page tells
@@ -21,6 +23,9 @@ Each has the answer that the app gives today.
   every offer, with the measurements behind it, and accept, counter or decline it. They don't make
   offers.
 - An admin is one of the staff who also gives out roles.
+- The page asks before it raises anyone's role. The question gives their name and address, and says
+  that they'll see every winery's offers and, for an admin, that they can disable you. Canceling
+  changes nothing. Demoting and disabling don't ask.
 - A winery can't be made staff or admin while it has an open offer. One that's sent back counts, and
   one that ended when its tank left the board doesn't.
 
@@ -152,6 +157,8 @@ Each has the answer that the app gives today.
 - A tank isn't sold to a disabled account. A winery that's made staff stays on the winery's side of
   the offers that it had made. It can't offer again on one that has ended, or change its cellar, and
   an offer that was on its way at the time is refused.
+- Inviting someone again with a higher role is raising it, so the page asks. A button that demotes
+  is refused if the person's role has meanwhile dropped so far that it would raise it.
 - Anyone who was made staff with open offers, before that was refused, can still finish them, and can
   be moved between staff and admin.
 - A winery is emailed when the builder counters, declines or accepts, and when a tank that it has an

@@ -60,18 +60,25 @@ export query email_of(_: Staff, id: Text) -> Text {
 // Adds a member, and mails them a link. Until they've used it, inviting them again sends a new one.
 // Checking the mail settings needs a port, which a transaction can't use. So this returns `After`,
 // and Invitation's `save` is the transaction.
-export mutation invite(_: Staff, name: UserName, email: Text, role: Role) -> After<Invitation, ()> {
+export mutation invite(
+  _: Staff,
+  name: UserName,
+  email: Text,
+  role: Role,
+  may_raise: Bool = true,
+) -> After<Invitation, ()> {
   account_mail.check_can_send()
-  After(Invitation { name, email, role })
+  After(Invitation { name, email, role, may_raise })
 }
 
-data Invitation { name: UserName, email: Text, role: Role }
+data Invitation { name: UserName, email: Text, role: Role, may_raise: Bool }
 
 Invitation is backend.Change {
   fn save(self, staff: Staff, edit db: State, edit tx: Tx) {
     if @role is not :winery { roles.check_at_least(staff.role, :admin) }
     member = password_reset.invite(edit tx, @email, members.as_staff(staff), database)
-    give_role(staff, db, edit tx, member.id, @role)
+    is_new = not db.names.has(member.id)
+    give_role(staff, db, edit tx, member.id, @role, @may_raise or is_new)
     db.names.put(member.id, @name)
   }
 }
@@ -82,16 +89,33 @@ export mutation withdraw(staff: Staff, edit db: State, edit tx: Tx, id: Text) {
   db.names.remove(id)
 }
 
-export mutation set_role(staff: Staff, edit db: State, edit tx: Tx, id: Text, role: Role) {
+export mutation set_role(
+  staff: Staff,
+  edit db: State,
+  edit tx: Tx,
+  id: Text,
+  role: Role,
+  may_raise: Bool = true,
+) {
   roles.check_at_least(staff.role, :admin)
-  give_role(staff, db, edit tx, id, role)
+  give_role(staff, db, edit tx, id, role, may_raise)
 }
 
-pub fn give_role(staff: Staff, db: State, edit tx: Tx, id: Text, role: Role) {
+// `may_raise` is false if the page hasn't asked. It can't always tell that a role would go up,
+// since its list may be out of date, and an address can be spelled in several ways.
+pub fn give_role(staff: Staff, db: State, edit tx: Tx, id: Text, role: Role, may_raise: Bool) {
   // Staff see every offer, so nobody becomes one of them while they're bidding.
   spec was_winery = (old tx).members.get(id) is some(member) and member.role < Role.staff.rank()
   claim if succeeds and was_winery and role is not :winery {
     every tank_id: Text { not specs.is_open(db, tank_id, id) }
+  }
+
+  claim if succeeds and not may_raise and (old tx).members.get(id) is some(earlier) {
+    role.rank() <= earlier.role
+  }
+
+  if not may_raise and tx.members.get(id) is some(current) and current.role < role.rank() {
+    fail calls.invalid("That would raise their role, so it wasn't saved.").with_code("raises_role")
   }
 
   is_promotion = role is not :winery and not access.is_staff_now(tx, id)

@@ -29,11 +29,19 @@ test "a winery can't be made staff or admin until its offers have ended" with te
     market.offer(bo, 3_500)
     measure(market.ann, old_cellar(ceiling: 3_400))
     (tab, role) = (market.builder.open_tab("/people"), each(Role.staff, :admin))
-    tab.click("Make ann@example.com {role.name}")
+    for button in ["Make ann@example.com {role.name}", "Make them {role.name}"] {
+      tab.click(button)
+    }
+
     expect tab.is_visible(refusal) and not market.ann.send(Server.account.is_staff())
 
     Market { ..market, ann_id: bo_id }.accept(market.builder)
-    for name in ["ann", "bo"] { tab.click("Make {name}@example.com {role.name}") }
+    for name in ["ann", "bo"] {
+      for button in ["Make {name}@example.com {role.name}", "Make them {role.name}"] {
+        tab.click(button)
+      }
+    }
+
     expect market.ann.send(Server.account.is_staff()) and bo.send(Server.account.is_staff())
   })
 }

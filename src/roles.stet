@@ -2,7 +2,7 @@
 // in place of `User` refuses anyone whose rank is below the staff's.
 import calls
 
-// Whoever joins is a winery. Staff and admins work for the tank builder.
+// Whoever joins is a winery. Staff and admins work for the tank builder. The lowest comes first.
 pub type Role = winery | staff | admin
 
 // The gap is for roles that you add later, since a saved rank can't change its meaning.

@@ -1,5 +1,7 @@
 // The staff's list of accounts. For anyone else the query is refused, and they get the error page.
-import ../../src/account
+import widgets/dialog
+import ../../share/names
+import ../../src/account { UserName }
 import ../../src/people { Person }
 import ../../src/roles { Role }
 import ./layout { Field, Shell }
@@ -7,6 +9,17 @@ import ./layout { Field, Shell }
 view PeopleScreen() at "/people" in Shell {
   live everyone = await Server.people.list()
   live is_admin = await Server.account.is_admin()
+
+  // Returns whether it was sent. Inviting someone again can raise the role that they were given.
+  fn invite(name: UserName, email: Text, role: Role) -> Bool {
+    await Server.people.invite(name, email, role, may_raise: false) catch e {
+      if e.code != "raises_role" { fail e }
+      if not await confirm_raise(name, email, role) { return false }
+      await Server.people.invite(name, email, role, may_raise: true)
+    }
+
+    true
+  }
 
   <title>"People"</title>
   <h1>"People"</h1>
@@ -16,10 +29,7 @@ view PeopleScreen() at "/people" in Shell {
   <h2>"Invite someone"</h2>
   <form
     class="card form-page"
-    on.submit={
-      await Server.people.invite(form)
-      form.reset()
-    }
+    on.submit={if await invite(form) { form.reset() }}
   >
     <Field label="Their name" name="name" required autocomplete="off"/>
     <Field label="Their email" name="email" type="email" required autocomplete="off"/>
@@ -38,7 +48,27 @@ view PeopleScreen() at "/people" in Shell {
   </form>
 }
 
+fn confirm_raise(name: Str, email: Str, role: Role) -> Bool {
+  (title, powers) = match role {
+    :admin => ("an admin", "They'll see every winery's offers, and can disable you.")
+    else => ("one of the staff", "They'll see every winery's offers.")
+  }
+
+  await dialog.confirm(
+    "Make {names.plain(name)} ({email}) {title}?",
+    detail: powers,
+    accept: "Make them {role.name}",
+    is_destructive: true,
+  )
+}
+
 view PersonRow(person: Person, is_admin: Bool) {
+  fn set_role(role: Role) {
+    is_raise = Int(role) > Int(person.role)
+    if is_raise and not await confirm_raise(person.name, person.email, role) { return }
+    await Server.people.set_role(person.id, role, may_raise: is_raise)
+  }
+
   <li tabindex="-1">
     <div>
       "{person.name} ({person.email})"
@@ -51,7 +81,7 @@ view PersonRow(person: Person, is_admin: Bool) {
       for role in Role.all.filter(it => is_admin and it != person.role) key role {
         <button
           aria-label="Make {person.email} {role.name}"
-          on.click={await Server.people.set_role(person.id, role)}
+          on.click={await set_role(role)}
         >
           "Make {role.name}"
         </button>
