@@ -19,7 +19,7 @@ import ./tanks
 with scenarios
 
 // The same market, as another winery sees it.
-fn rival(market: Market, name: Str) -> Market {
+pub fn rival(market: Market, name: Str) -> Market {
   winery = joined(name)
   measure(winery, roomy_cellar())
   Market { ..market, ann: copy winery, ann_id: offer_on(winery, market.tank_id).terms.winery_id }
