@@ -1,7 +1,9 @@
 // The order in which a winery's emails about one tank reach the relay.
-import server/scenarios { Checkpoint, kill, set_peer, start, wait }
-import ./fixtures { Market, roomy_market }
+import server/scenarios { Checkpoint, PeerResponse, kill, set_peer, start, wait }
+import ../share/listing { Listing }
+import ./fixtures { Market, roomy_market, slim_with }
 import ./main { play }
+import ./moves
 import ./notices { News, after_mail }
 import ./putting_back { rival }
 
@@ -42,5 +44,112 @@ test "a winery's last email is the newest, though the relay refused an earlier o
       expect news_to("ann", since) == [:gone, :back]
       expect news_to("bo", since) == [:gone, :back, :bought]
     }
+  })
+}
+
+// ## Any news, and any trouble
+
+// Each kind of news comes once, so its place in this list is its age.
+const story: List<News> = [
+  :countered,
+  :undercut,
+  :reworded,
+  :sent_back,
+  :resized_and_reworded,
+  :declined,
+  :gone,
+  :back,
+  :bought,
+]
+
+expect News.all.all(news => story.has(news) or news is :offered | :sold)
+
+fn cause(market: Market, news: News) {
+  if news is :countered | :gone | :bought { market.offer(market.ann, 4_000) }
+  match news {
+    :countered => market.counter(4_500)
+    :undercut => market.relist(slim_with(2_000, 3_000))
+    :reworded => market.relist(Listing { ..slim_with(2_000, 3_000), name: "Scrap" })
+    :sent_back => market.relist(Listing { ..slim_with(2_100, 3_000), name: "Scrap" })
+    :resized_and_reworded => market.relist(slim_with(2_000, 5_000))
+    :declined => market.builder.send(Server.moves.decline(market.seen_by(market.builder)))
+    :gone => market.take_off()
+    :back => market.put_back()
+    :bought => market.accept(market.builder)
+    :offered | :sold => panic("that's for staff")
+  }
+}
+
+// A crash can have the same email sent twice in a row, and this counts it once.
+fn without_repeats(all: [News]) -> List<News> {
+  var kept = List<News>()
+  for news in all {
+    if kept.last() != news { kept.push(news) }
+  }
+
+  kept
+}
+
+fn is_in_order(heard: [News]) -> Bool {
+  without_repeats(heard) == story.filter(it => heard.has(it))
+}
+
+type Relay = well | slow | defers | rejects | hangs | hangs_up | down
+type Gap = instant | seconds | minutes | crash | deploy
+
+fn set_relay(relay: Relay) {
+  response: PeerResponse = match relay {
+    :well => :ok
+    :slow => :slow(3s)
+    :defers => :status(451)
+    :rejects => :status(550)
+    :hangs => :stall
+    :hangs_up => :drop
+    :down => :down
+  }
+
+  set_peer("smtp", response, optional: true)
+}
+
+// Each step has the relay's state as some news breaks, and what comes before the next.
+test "news never arrives after newer news, and the newest always does" (steps: List<(Relay, Gap)>) {
+  set_time_limit(5m)
+  play(() => {
+    (market, count) = (roomy_market(), min(steps.size, story.size))
+    since = after_mail()
+    for i, (relay, gap) in steps[..count] {
+      set_relay(relay)
+      cause(market, story[i])
+      match gap {
+        :instant => {}
+        :seconds => wait(2s)
+        :minutes => wait(6m)
+        :crash => {
+          kill()
+          start([])
+        }
+        :deploy => start([])
+      }
+    }
+
+    set_relay(:well)
+    wait(1h)
+    heard = news_to("ann", since)
+    expect is_in_order(heard) and heard.last() == story[..count].last()
+    if steps.all(it => it.0 is :well | :slow) { expect without_repeats(heard) == story[..count] }
+  })
+}
+
+test "news stays in order whatever fails while it's being sent" {
+  set_time_limit(5m)
+  play(() => {
+    market = roomy_market()
+    since = after_mail()
+    set_relay(:slow)
+    for news in story[..3] { cause(market, news) }
+    simulate(() => wait(12s))
+    wait(1h)
+    heard = news_to("ann", since)
+    expect is_in_order(heard) and heard.last() == story[2]
   })
 }
