@@ -85,6 +85,12 @@ Each has the answer that the app gives today.
 - Each winery's account gets 200 offers and approvals in all a day, by the day in UTC. Accepting and
   withdrawing aren't limited, and nor is the builder.
 
+### Emails
+- A winery is never sent older news of a tank after newer news of it, even across a restart.
+- While the relay is well, every email goes. One that fails there may be left out once newer news of
+  that tank is waiting for that winery, but the newest never is.
+- One winery's stuck mail doesn't hold up another's.
+
 ## Other rules
 - Figures are in whole millimeters, liters and euros.
 - Only doorways, right-angle corners and the ceiling are checked. Stairs and floor space aren't.
@@ -168,4 +174,10 @@ Each has the answer that the app gives today.
   without a price. Nobody else does.
 - Saving a listing that sends an offer back brings its winery one email, without prices. Nobody is
   emailed when a higher asking price returns it, or when a winery saves its own cellar.
+- A winery's newest email about a tank is tried until the relay takes it or the account is disabled,
+  even if the relay rejects the address. Newer news has a waiting email tried again at once, ahead of
+  it. A crash can have an email sent twice in a row.
+- A winery's email that an older build left waiting is dropped if it's no longer true, or if newer news
+  has gone ahead of it.
+- Emails to staff have no order, and are given up after three days.
 - An email to staff gives the winery's name, on one line, even if it has a web address in it.

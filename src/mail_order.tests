@@ -1,7 +1,7 @@
 // The order in which a winery's emails about one tank reach the relay.
-import server/scenarios { Checkpoint, PeerResponse, kill, set_peer, start, wait }
+import server/scenarios { Checkpoint, PeerResponse, checkpoint, kill, set_peer, start, wait }
 import ../share/listing { Listing }
-import ./fixtures { Market, roomy_market, slim_with }
+import ./fixtures { Market, list_tank, roomy_market, slim_with }
 import ./main { play }
 import ./moves
 import ./notices { News, after_mail }
@@ -44,6 +44,47 @@ test "a winery's last email is the newest, though the relay refused an earlier o
       expect news_to("ann", since) == [:gone, :back]
       expect news_to("bo", since) == [:gone, :back, :bought]
     }
+  })
+}
+
+test "a stuck email holds up no other winery's, nor newer news once the relay is well" {
+  play(() => {
+    ann = roomy_market()
+    bo = rival(ann, "bo")
+    others = List.filled_by(10, _ => Market {
+      ..ann,
+      tank_id: list_tank(ann.builder, slim_with(2_000, 5_000)),
+    })
+
+    for market in others + [ann, bo] { market.offer(market.ann, 4_000) }
+    wait(1m)
+    relay = each(Relay.defers, :rejects, :hangs)
+    set_relay(relay)
+    for market in others + [ann] { market.counter(4_500) }
+    wait(30s)
+
+    set_relay(:well)
+    since = checkpoint()
+    bo.counter(4_500)
+    if relay is not :hangs { ann.take_off() }
+    wait(2s)
+    expect news_to("bo", since).first() == :countered
+    expect news_to("ann", since) == if relay is :hangs { [] } else { [:countered, :gone] }
+  })
+}
+
+test "the newest email outlasts a week of failures" {
+  play(() => {
+    market = roomy_market()
+    market.offer(market.ann, 4_000)
+    since = after_mail()
+    set_relay(each(Relay.defers, :rejects, :down))
+    market.take_off()
+    market.put_back()
+    wait(168h)
+    set_relay(:well)
+    wait(1h)
+    expect news_to("ann", since) == [:back]
   })
 }
 

@@ -107,7 +107,7 @@ export mutation accept(
 
   db.tanks.put(deal.tank_id, Tank { ..deal.tank, status: :sold_to(deal.winery_id) })
   save(edit db, edit tx, deal, :accept, Offer { ..open_offer(deal), status: :accepted }, note)
-  notices.tell_bidders(db, edit tx, deal.tank_id, deal.tank.round(), :gone)
+  notices.tell_bidders(edit db, edit tx, deal.tank_id, deal.tank.round(), :gone)
 }
 
 // The move is checked before the screen is, since "It's been sold" says more than "It's changed".
@@ -143,5 +143,5 @@ fn save(edit db: State, edit tx: Tx, deal: Deal, move: Move, take offer: Offer, 
 
   db.steps.insert((deal.tank_id, deal.winery_id, offer.revision), Private(deal.winery_id, step))
   db.offers.put((deal.tank_id, deal.winery_id), Private(deal.winery_id, offer))
-  notices.tell_of_move(edit tx, deal, move)
+  notices.tell_of_move(edit db, edit tx, deal, move)
 }

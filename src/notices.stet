@@ -14,6 +14,7 @@ import ./access
 import ./account
 import ./deal { Deal }
 import ./mail_settings { Mailer }
+import ./outbox
 import ./roles { Role }
 import ./state { database, State }
 
@@ -32,9 +33,10 @@ pub table News         | subject: Str {
 }
 
 // `winery_id` is there if the notice is for the builder's staff.
-data Notice { to: Text, news: News, tank_id: Text, winery_id: Text? }
-Notice is Json { is_saved = true }
+pub data Notice { to: Text, news: News, tank_id: Text, winery_id: Text? }
+pub Notice is Json { is_saved = true }
 
+// This queue is for the staff. A winery's news has to stay in order, so it goes by outbox.stet.
 data Notices {}
 
 Notices is jobs.Queue {
@@ -45,48 +47,48 @@ Notices is jobs.Queue {
 // ## Queuing
 
 // Tells the other side. `deal` is as it was before the move.
-pub fn tell_of_move(edit tx: Tx, deal: Deal, move: Move) {
+pub fn tell_of_move(edit db: State, edit tx: Tx, deal: Deal, move: Move) {
   match (deal.side, move) {
     (:winery, :offer) if deal.standing() is not :with_builder => tell_staff(edit tx, deal, :offered)
     (:winery, :approve) if deal.standing_offer()?.counter is none =>
       tell_staff(edit tx, deal, :offered)
     (:winery, :accept) => tell_staff(edit tx, deal, :sold)
-    (:builder, :counter) => tell_winery(edit tx, deal.tank_id, deal.winery_id, :countered)
-    (:builder, :decline) => tell_winery(edit tx, deal.tank_id, deal.winery_id, :declined)
-    (:builder, :accept) => tell_winery(edit tx, deal.tank_id, deal.winery_id, :bought)
+    (:builder, :counter) => outbox.add(edit db, edit tx, deal.tank_id, deal.winery_id, :countered)
+    (:builder, :decline) => outbox.add(edit db, edit tx, deal.tank_id, deal.winery_id, :declined)
+    (:builder, :accept) => outbox.add(edit db, edit tx, deal.tank_id, deal.winery_id, :bought)
     else => {}
   }
 }
 
-// Tells each winery whose offer in this round hasn't been accepted, declined or withdrawn.
-pub fn tell_bidders(db: State, edit tx: Tx, tank_id: Str, round: Int, news: News) {
-  for (_, winery_id) in db.offers.all_with_key(it => it.open_in_round, (tank_id, round)).keys() {
-    tell_winery(edit tx, tank_id, winery_id, news)
+// The wineries whose offers in this round haven't been accepted, declined or withdrawn.
+pub fn bidders(db: State, tank_id: Str, round: Int) -> List<Text> {
+  db.offers.all_with_key(it => it.open_in_round, (tank_id, round)).keys().map(key => key.1)
+}
+
+pub fn tell_bidders(edit db: State, edit tx: Tx, tank_id: Str, round: Int, news: News) {
+  for winery_id in bidders(db, tank_id, round) {
+    outbox.add(edit db, edit tx, tank_id, winery_id, news)
   }
 }
 
 // Tells each winery whose offer a new asking price is about to send back.
 pub fn tell_undercut(
-  db: State,
+  edit db: State,
   edit tx: Tx,
   staff: Staff,
   tank_id: Str,
   round: Int,
   asking: Euros,
 ) {
-  for (_, winery_id) in db.offers.all_with_key(it => it.open_in_round, (tank_id, round)).keys() {
+  for winery_id in bidders(db, tank_id, round) {
     deal = access.deal(db, User.of_staff(staff), tank_id, winery_id) catch _ {
       panic("staff can see every offer")
     }
 
     if deal.standing() is not :sent_back and deal.offer?.is_undercut_by(asking) == true {
-      tell_winery(edit tx, tank_id, winery_id, :undercut)
+      outbox.add(edit db, edit tx, tank_id, winery_id, :undercut)
     }
   }
-}
-
-fn tell_winery(edit tx: Tx, tank_id: Str, winery_id: Str, news: News) {
-  Notices {}.add(edit tx, winery_id, Notice { to: winery_id, news, tank_id, winery_id: none })
 }
 
 fn tell_staff(edit tx: Tx, deal: Deal, news: News) {
@@ -101,10 +103,21 @@ fn tell_staff(edit tx: Tx, deal: Deal, news: News) {
 // Runs until the server stops. `account_mail.send_links` logs what's wrong with the settings.
 pub fn send_all() {
   (mailer, site_url) = (mail_settings.mailer(), mail_settings.site_url()) catch _ { return }
-  Notices {}.run_calls(database, :one_peer, job => send(mailer, site_url, job.value))
+  Notices {}.run(
+    database,
+    :one_peer,
+    // A winery's notice is only here if an older build queued it.
+    job => {
+      if job.value.winery_id is not none { send(mailer, site_url, job.value) }
+      job.added_at
+    },
+    (db, tx, notice, added_at) => {
+      if notice.winery_id is none { outbox.adopt(edit db, edit tx, notice, added_at) }
+    },
+  )
 }
 
-fn send(mailer: Mailer, site_url: Href, notice: Notice) {
+pub fn send(mailer: Mailer, site_url: Href, notice: Notice) {
   // They may have left or been demoted while the notice waited.
   member = database.members().get(notice.to) else return
   if member.disabled or member.invited { return }

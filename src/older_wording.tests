@@ -1,27 +1,39 @@
 // before_wording/ is a store that commit 894e7aa saved in a scene, when a new name or description
 // sent nothing back. Ann offered €4,000 on a tank, approved a cut in its price and then a new
 // capacity. After that it was renamed "Renamed", and described as "Dented".
+//
+// She also offered on five more, and an email about each is waiting, since the relay put it off.
+// The first three were taken off, and the last two countered. Then:
+//
+//   Gone      Nothing more happened.
+//   Back      It was put back, and she was told.
+//   Bought    It was put back, she bought it, and she was told.
+//   Declined  Her offer was declined, and she was told.
+//   Twice     Its capacity was changed, and that email is waiting too.
+import calls { Edit }
 import test_tabs { css }
-import server/scenarios
+import server/scenarios { Checkpoint, checkpoint, wait }
 import ../share/listing { Listing }
 import ./account { signed_in }
 import ./fixtures { Market }
 import ./main { play_with_files }
+import ./notices { News }
 import ./offer_panel { winery_tab }
 import ./offers
+import ./tanks
 
 with scenarios
 
 const first_file: [u8] = embed "before_wording/state.0"
 const second_file: [u8] = embed "before_wording/state.1"
 
-pub fn play_on_older(scene: fn()) {
+fn play_on_older(scene: fn()) {
   play_with_files([("data/state.0", first_file), ("data/state.1", second_file)], scene)
 }
 
-pub fn older_market(tank: Str) -> Market {
+fn older_market(tank: Str) -> Market {
   // Every scene gives its calls the same keys, and the store remembers those for a day.
-  scenarios.wait(48h)
+  wait(48h)
   (builder, ann) = (signed_in("admin"), signed_in("ann"))
   listed = ann.send(Server.offers.list())
   offer = listed.first_where(it => it.tank == tank) else panic("it wasn't saved")
@@ -49,5 +61,34 @@ test "an older offer counts as made on the wording that its tank had at the upgr
 
     market.accept(market.builder)
     expect market.standing() is :accepted
+  })
+}
+
+fn subjects_about(tank: Str, since: Checkpoint) -> List<Text> {
+  sent = since.outgoing_calls("MAIL ann@example.com").filter(it => it.contains("Tank: {tank}"))
+  sent.map(it => it.header("subject"))
+}
+
+test "an email that was waiting at the upgrade is sent, unless newer news went ahead of it" {
+  play_on_older(() => {
+    since = checkpoint()
+    wait(1h)
+    expect subjects_about("Gone", since) == [News.gone.subject]
+    for tank in ["Back", "Bought", "Declined"] { expect subjects_about(tank, since).is_empty() }
+    expect subjects_about("Twice", since).last() == News.sent_back.subject
+  })
+}
+
+test "an email that was waiting at the upgrade doesn't follow news from after it" {
+  play_on_older(() => {
+    since = checkpoint()
+    builder = signed_in("admin")
+    tank = builder.send(Server.tanks.list()).first_where(it => it.listing.name == "Twice")
+      else panic("it wasn't saved")
+    change = Edit.of(tank.listing, Listing { ..tank.listing, description: "Dented" })
+    _ = builder.with_header("idempotency-key", "rewording")
+      .send(Server.tanks.update(tank.id, change))
+    wait(1h)
+    expect subjects_about("Twice", since) == [News.reworded.subject]
   })
 }

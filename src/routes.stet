@@ -7,6 +7,7 @@ import ./cellars
 import ./moves
 import ./notices
 import ./offers
+import ./outbox
 import ./people
 import ./reset
 import ./state { database }
@@ -31,6 +32,7 @@ pub fn add(edit router: backend.Router) {
   router.background(() => account_mail.send_codes(database))
   router.background(() => account_mail.send_links(database))
   router.background(() => notices.send_all())
+  router.background(() => outbox.send_all())
 }
 
 // Says who sent each request.

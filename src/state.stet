@@ -9,6 +9,7 @@ import ../share/bargaining { Move, Note, Side }
 import ../share/cellar { Cellar }
 import ../share/listing { Listing }
 import ../share/measures { Euros, TankSize }
+import ./notices { News }
 import ./roles { Role }
 import ./rules
 import ./specs
@@ -143,6 +144,10 @@ pub StepIndexes is store.Indexes<(Text, Text, Int), Private<Step>> {
 // Anyone can join, and each offer or approval is kept for good and may email all of the staff.
 pub const daily_limit = 200
 
+// The news of one tank that one winery has yet to be emailed, with the oldest first. `count` is how
+// much has ever been added. If an older build queued the latest, `from_older_build` is when.
+pub data Outbox { waiting: List<News> = [], count: Int = 0, from_older_build: Moment? = none }
+
 // Each private row is owned by its winery.
 pub type State {
   // By user id. A winery's account goes by the winery's name.
@@ -155,6 +160,7 @@ pub type State {
   // By tank, winery and the offer's revision.
   pub steps: store.Table<(Text, Text, Int), Private<Step>, store.InMemory, StepIndexes> =
     store.Table(),
+  pub outboxes: store.Table<(Text, Text), Outbox> = store.Table(),  // by tank and winery
 }
 
 pub State is store.Tables
@@ -181,7 +187,7 @@ pub State is saved_state.Stored {
   // nothing is saved. `stet prove` also shows that no mutation can break a rule that's kept.
   fn rules(before: State, after: State, edit tx: saved_state.Tx) {
     // A new table won't compile until it's listed here, as a reminder to give it a rule.
-    State { names: _, tanks: _, cellars: _, offers: _, steps: _ } = after
+    State { names: _, tanks: _, cellars: _, offers: _, steps: _, outboxes: _ } = after
 
     tx.guard_rule("only staff can set someone else's name", rules.names_are_own(before, after, tx))
 

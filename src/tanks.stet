@@ -54,9 +54,9 @@ export mutation update(
   if is_resized { tank.revision += 1 }
   if is_reworded { tank.wording += 1 }
   if news_of_edit(is_resized, is_reworded) is some(news) {
-    notices.tell_bidders(db, edit tx, id, tank.round(), news)
+    notices.tell_bidders(edit db, edit tx, id, tank.round(), news)
   } else if listing.price < tank.listing.price {
-    notices.tell_undercut(db, edit tx, staff, id, tank.round(), listing.price)
+    notices.tell_undercut(edit db, edit tx, staff, id, tank.round(), listing.price)
   }
 
   tank.listing = copy listing
@@ -77,7 +77,7 @@ export mutation take_off(_: Staff, edit db: State, edit tx: Tx, seen: Seen<Tank>
   tank = still_listed(db, id)
   seen.check_unchanged(shown(id, tank))
   db.tanks.put(id, state.Tank { ..tank, status: :taken_off })
-  notices.tell_bidders(db, edit tx, id, tank.round(), :gone)
+  notices.tell_bidders(edit db, edit tx, id, tank.round(), :gone)
 }
 
 // The offers that ended when it left belong to the last round, so they stay ended.
@@ -90,7 +90,7 @@ export mutation put_back(_: Staff, edit db: State, edit tx: Tx, seen: Seen<Tank>
     :taken_off => seen.check_unchanged(shown(id, tank))
   }
 
-  notices.tell_bidders(db, edit tx, id, tank.round(), :back)
+  notices.tell_bidders(edit db, edit tx, id, tank.round(), :back)
   tank.status = :listed
   tank.left_with.push(tank.revision)
   db.tanks.put(id, tank)
