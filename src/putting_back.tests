@@ -388,6 +388,28 @@ test "both sides see the offers as ended, until a winery offers again" with test
   })
 }
 
+fn card_labels(market: Market) -> List<Text> {
+  market.ann.open_tab("/").texts(css(".tank-card .badge"))
+}
+
+test "a winery's card says that a tank is for sale again, until it offers" with test_tabs {
+  play(() => {
+    ann = roomy_market()
+    bo = rival(ann, "bo")
+    bid(ann, 4_000)
+    off_and_back(ann)
+    expect card_labels(ann) == ["For sale again"] and card_labels(bo) == []
+    expect offer_reads(ann) == ["Tank taken off", "€4,000"]
+    for person in [copy ann.ann, copy ann.builder] {
+      cells = person.open_tab("/offers").texts(css("tbody td"))
+      expect cells.has("Tank taken off") and cells.has("€4,000")
+    }
+
+    bid(ann, 4_100)
+    expect card_labels(ann) == ["With the builder"]
+  })
+}
+
 test "a winery that the tank no longer fits is told so, and has no form" with test_tabs {
   play(() => {
     market = roomy_market()
