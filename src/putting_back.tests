@@ -410,6 +410,29 @@ test "a winery's card says that a tank is for sale again, until it offers" with 
   })
 }
 
+test "however an offer stood when its tank left, the card doesn't say that the tank is gone"
+    with test_tabs {
+  play(() => {
+    bidders = four_bidders()
+    market = bidders.ann
+    if each(false, true) { market.relist(slim_with(2_100, 5_000)) }
+    if each(false, true) { measure(market.ann, roomy_cellar(ceiling: 2_400)) }
+    for _ in 0..each(1, 2) { off_and_back(market) }
+    expect bidders.all().flat_map(card_labels)
+      == ["For sale again", "For sale again", "Withdrawn", "Declined"]
+
+    // A tank that really is gone has no card.
+    if each(false, true) {
+      bid(bidders.bo, 4_000)
+      bidders.bo.accept(market.builder)
+    } else {
+      market.take_off()
+    }
+
+    expect bidders.all().flat_map(card_labels) == []
+  })
+}
+
 test "a winery that the tank no longer fits is told so, and has no form" with test_tabs {
   play(() => {
     market = roomy_market()
