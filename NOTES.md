@@ -155,6 +155,8 @@ Each has the answer that the app gives today.
   its listing, its link and its place in the board's order.
 - An offer that ended when its tank was taken off reads "Tank taken off", at the price that it showed,
   until its winery offers again. No later edit, taking off or sale changes that, or emails the winery.
+  That's on the tank's page and in the lists of offers. While the tank is back, its card on that
+  winery's board reads "For sale again".
 - A screen from before a tank was last put back is out of date, even if the tank looks the same. It
   can't take the tank off, put it back or make a move.
 - A sale keeps the measurements that it was made on. Payment and delivery happen outside the app.

@@ -73,7 +73,12 @@ view Card(tank: Tank, cellar: Cellar?, bid: Summary?) {
 
   <li class="card tank-card">
     <Portrait size={size}/>
-    if bid is some(own) { <StandingBadge side={own.side} standing={own.standing}/> }
+    // Every tank here is for sale, so if it was taken off, it's back.
+    if bid?.standing == :taken_off {
+      <span class="badge">"For sale again"</span>
+    } else if bid is some(own) {
+      <StandingBadge side={own.side} standing={own.standing}/>
+    }
     <div class="facts">
       <h3><a href="/tanks/{tank.id}">{tank.listing.name}</a></h3>
       <p class="headline">
