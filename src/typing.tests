@@ -110,6 +110,18 @@ test "a note stays, and goes with a withdrawal, if the tank stops going in" with
   })
 }
 
+test "the form comes to an open page once there's a move to make" with test_tabs {
+  play(() => {
+    market = offered()
+    market.take_off()
+    tab = winery_tab(market)
+    expect tab.count(css(".offer form")) == 0
+    market.put_back()
+    wait(20s)
+    expect buttons(tab) == ["Send new offer"]
+  })
+}
+
 // ## Every button
 
 // The tab of one side of an open offer, in each state that gives it other buttons or questions.
