@@ -5,12 +5,6 @@ Each has the answer that the app gives today.
 
 - **Should inviting someone new as staff or admin ask first?** It doesn't. They have no role to
   raise, and the admin has just typed their address and picked the role.
-- **Can a tank that was sold here be put back, if the deal falls through?** No. The ticket speaks of
-  any tank that has left the board, but "each tank is sold once, and a sale is never changed or
-  undone" has to hold. So only a tank that was taken off can be put back. A sold tank's page tells
-  staff why not, and they have to list it anew.
-- **Is a winery that has since been made staff told that a tank is for sale again?** Yes. It stays on
-  the winery's side of its offer, though it can't offer again.
 
 ## Rules that must always hold
 
@@ -77,7 +71,7 @@ Each has the answer that the app gives today.
 - Putting a tank back opens no offer. Nobody can accept, counter or approve one that ended when it
   left.
 - Putting a tank back changes no other tank, and no offer on another tank.
-- Each tank is sold once, and a sale is never changed or undone.
+- Each tank is sold once, and a sale is never changed or undone. So a sold tank can't be put back.
 - Each move adds one line to its offer's history, with the time, the side that made it and the price
   that then stood. Nothing else adds a line, and no line ever changes.
 - No move on an offer silently drops a price or a note that was typed for it. A note goes with
@@ -152,7 +146,8 @@ Each has the answer that the app gives today.
   both. The page scrolls to an offer as it opens or ends.
 - Selling a tank, or taking it off the board, ends its other offers.
 - A tank that was taken off can be put back, any number of times, and the page asks first. It keeps
-  its listing, its link and its place in the board's order.
+  its listing, its link and its place in the board's order. A sold tank's page tells staff why it
+  can't be.
 - An offer that ended when its tank was taken off reads "Tank taken off", at the price that it showed,
   until its winery offers again. No later edit, taking off or sale changes that, or emails the winery.
   That's on the tank's page and in the lists of offers. While the tank is back, its card on that
@@ -173,7 +168,7 @@ Each has the answer that the app gives today.
   open offer on leaves the board. Staff are emailed when an offer comes to them for an answer, and
   when a counter is accepted.
 - When a tank is put back, each winery whose offer ended the last time that it left gets one email,
-  without a price. Nobody else does.
+  without a price, even if it has since been made staff. Nobody else does.
 - Saving a listing that sends an offer back brings its winery one email, without prices. Nobody is
   emailed when a higher asking price returns it, or when a winery saves its own cellar.
 - A winery's newest email about a tank is tried until the relay takes it or the account is disabled,
