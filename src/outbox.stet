@@ -19,7 +19,14 @@ Turns is jobs.Queue {
   Value = Turn
 }
 
-pub fn add(edit db: State, edit tx: Tx, tank_id: Str, winery_id: Str, news: News, from_older_build: Moment? = none) {
+pub fn add(
+  edit db: State,
+  edit tx: Tx,
+  tank_id: Str,
+  winery_id: Str,
+  news: News,
+  from_older_build: Moment? = none,
+) {
   var outbox = db.outboxes.get((tank_id, winery_id)) else Outbox {}
   outbox.waiting.push(news)
   outbox.count += 1

@@ -27,10 +27,7 @@ view PeopleScreen() at "/people" in Shell {
     for person in @everyone { <PersonRow person={person} is_admin={@is_admin}/> }
   </ul>
   <h2>"Invite someone"</h2>
-  <form
-    class="card form-page"
-    on.submit={if await invite(form) { form.reset() }}
-  >
+  <form class="card form-page" on.submit={if await invite(form) { form.reset() }}>
     <Field label="Their name" name="name" required autocomplete="off"/>
     <Field label="Their email" name="email" type="email" required autocomplete="off"/>
     <label>
@@ -79,10 +76,7 @@ view PersonRow(person: Person, is_admin: Bool) {
     </div>
     if person.may_change {
       for role in Role.all.filter(it => is_admin and it != person.role) key role {
-        <button
-          aria-label="Make {person.email} {role.name}"
-          on.click={await set_role(role)}
-        >
+        <button aria-label="Make {person.email} {role.name}" on.click={await set_role(role)}>
           "Make {role.name}"
         </button>
       }
