@@ -9,6 +9,7 @@ import ./access
 import ./deal { Deal }
 import ./notices
 import ./offers { Terms }
+import ./specs
 import ./state { Offer, State, Step, Tank, daily_limit }
 
 // This also replaces an earlier offer on the tank, and approves whatever has changed.
@@ -115,6 +116,12 @@ fn begin(db: State, user: User, seen: Seen<Terms>, move: Move) -> Deal {
   deal = access.deal(db, user, seen.value.tank.id, seen.value.winery_id)
   deal.check_allows(move)
   seen.check_unchanged(offers.terms_of(deal))
+
+  // The proofs of `State.rules` need these steps, and those in `save`.
+  prove identical(db.tanks.row(deal.tank_id), some(deal.tank))
+  prove identical(specs.cellar_in(db, deal.winery_id), deal.cellar)
+  prove identical(specs.offer_in(db, deal.tank_id, deal.winery_id), deal.offer)
+  prove move is :offer or specs.is_open(db, deal.tank_id, deal.winery_id)
   deal
 }
 
@@ -141,7 +148,14 @@ fn save(edit db: State, edit tx: Tx, deal: Deal, move: Move, take offer: Offer, 
     has_new_wording: settled?.is_reworded == true,
   }
 
+  spec moved = offer
+  spec line = step
   db.steps.insert((deal.tank_id, deal.winery_id, offer.revision), Private(deal.winery_id, step))
   db.offers.put((deal.tank_id, deal.winery_id), Private(deal.winery_id, offer))
+  prove identical(specs.offer_in(db, deal.tank_id, deal.winery_id), some(moved))
+  prove identical(
+    specs.inside(db.steps.row((deal.tank_id, deal.winery_id, moved.revision))),
+    some(line),
+  )
   notices.tell_of_move(edit db, edit tx, deal, move)
 }
