@@ -412,6 +412,7 @@ test "a winery's card says that a tank is for sale again, until it offers" with 
 
 test "however an offer stood when its tank left, the card doesn't say that the tank is gone"
     with test_tabs {
+  set_time_limit(5m)
   play(() => {
     bidders = four_bidders()
     market = bidders.ann
