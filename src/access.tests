@@ -6,8 +6,8 @@ import ../share/cellar { Cellar }
 import ./account { joined, signed_in }
 import ./cellars
 import ./fixtures {
-  Market, cellar_of, corner, door, list_tank, measure, offer_on, old_cellar, open_market, slim_tank,
-  winery_with_cellar,
+  Market, cellar_of, corner, door, list_tank, measure, offer_on, narrow_cellar, open_market,
+  slim_tank, winery_with_cellar,
 }
 import ./main { play }
 import ./moves
@@ -54,14 +54,14 @@ test "a winery can't tell that another has made an offer, or been countered" wit
   set_time_limit(5m)
   two_worlds.run(play, worlds => {
     (market, (bo, _)) = (open_market(), invited("bo"))
-    _ = worlds.secretly(owner: market.ann, outsiders: [bo, anonymous()], () => {
-      market.offer(market.ann, 3_000)
+    _ = worlds.secretly(owner: market.winery, outsiders: [bo, anonymous()], () => {
+      market.bid(3_000)
       market.builder.post_call(Server.moves.counter(market.seen_by(market.builder), 4_000))
     })
 
     // If ids were counted, the next tank's would give the offer away.
     _ = list_tank(market.builder, slim_tank())
-    _ = bo.post_call(Server.offers.one(market.tank_id, market.ann_id))
+    _ = bo.post_call(Server.offers.one(market.tank_id, market.winery_id))
     try_every_move(bo, market.tank_id)
   })
 }
@@ -70,8 +70,8 @@ test "a winery can't tell who bought a tank, or for how much" with scenarios {
   set_time_limit(5m)
   two_worlds.run(play, worlds => {
     (market, (bo, _), cy) = (open_market(), invited("bo"), winery_with_cellar("cy"))
-    measure(bo, old_cellar())
-    for (winery, price) in [(copy market.ann, 3_000), (copy bo, 3_100), (copy cy, 3_200)] {
+    measure(bo, narrow_cellar())
+    for (winery, price) in [(copy market.winery, 3_000), (copy bo, 3_100), (copy cy, 3_200)] {
       market.offer(winery, price)
     }
 
@@ -91,20 +91,20 @@ test "a winery can't tell how another's cellar measures" with scenarios {
   set_time_limit(5m)
   two_worlds.run(play, worlds => {
     (market, (bo, _)) = (open_market(), invited("bo"))
-    market.offer(market.ann, 3_000)
-    roomy = Cellar { ..old_cellar(ceiling: 3_100), skates: 100, hoist: 200 }
+    market.bid(3_000)
+    roomy = Cellar { ..narrow_cellar(ceiling: 3_100), skates: 100, hoist: 200 }
     cramped = cellar_of([door("Hatch", 700, 900), corner("Bend", 800, 900, headroom: 950)], 2_000)
-    saved = some(old_cellar())
+    saved = some(narrow_cellar())
     _ = worlds.secretly_either(
-      owner: market.ann,
+      owner: market.winery,
       outsiders: [bo, anonymous()],
-      () => market.ann.post_call(Server.cellars.save(Edit.of(saved, some(copy roomy)))),
-      () => market.ann.post_call(Server.cellars.save(Edit.of(saved, some(copy cramped)))),
+      () => market.winery.post_call(Server.cellars.save(Edit.of(saved, some(copy roomy)))),
+      () => market.winery.post_call(Server.cellars.save(Edit.of(saved, some(copy cramped)))),
     )
 
     // Bo guesses her measurements, in case a refusal confirms them.
     _ = bo.post_call(Server.cellars.save(Edit.of(some(cramped), saved)))
-    _ = bo.post_call(Server.offers.one(market.tank_id, market.ann_id))
+    _ = bo.post_call(Server.offers.one(market.tank_id, market.winery_id))
     try_every_move(bo, market.tank_id)
   })
 }
@@ -125,15 +125,15 @@ test "staff can't tell that a winery has remeasured, once its offers have ended"
     ann.send(Server.moves.withdraw(market.seen_by(ann)))
 
     seen = market.seen_by(builder)
-    lower = Edit.of(ann.send(Server.cellars.mine()), some(old_cellar(ceiling: 2_000)))
+    lower = Edit.of(ann.send(Server.cellars.mine()), some(narrow_cellar(ceiling: 2_000)))
     _ = worlds.secretly(
       owner: ann,
       outsiders: [builder],
       () => ann.post_call(Server.cellars.save(lower)),
     )
-    _ = builder.post_call(Server.offers.one(gone.tank_id, gone.ann_id))
+    _ = builder.post_call(Server.offers.one(gone.tank_id, gone.winery_id))
     returning.put_back()
-    _ = builder.post_call(Server.offers.one(returning.tank_id, returning.ann_id))
+    _ = builder.post_call(Server.offers.one(returning.tank_id, returning.winery_id))
     _ = builder.post_call(Server.moves.counter(seen, 4_000))
     _ = builder.post_call(Server.moves.accept(seen))
   })
@@ -141,9 +141,9 @@ test "staff can't tell that a winery has remeasured, once its offers have ended"
 
 // two_worlds can't make up these calls, since each has to match what the winery was shown.
 fn try_every_move(winery: TestClient, tank_id: Str) {
-  measure(winery, old_cellar())
+  measure(winery, narrow_cellar())
   _ = winery.post_call(Server.moves.make_offer(Seen.of(offer_on(winery, tank_id).terms), 2_000))
-  measure(winery, old_cellar(ceiling: 3_000))
+  measure(winery, narrow_cellar(ceiling: 3_000))
   _ = winery.post_call(Server.moves.approve(Seen.of(offer_on(winery, tank_id).terms)))
   seen = Seen.of(offer_on(winery, tank_id).terms)
   _ = winery.post_call(Server.moves.accept(seen))
@@ -192,8 +192,8 @@ fn set_up_offers(builder: TestClient, winery: TestClient, name: Str) -> Market {
   measure(winery, cellar_of([door("{name}'s gate", 3_000, 3_000)], 4_000))
   first = Market {
     builder,
-    ann: winery,
-    ann_id: offer_on(winery, tank_id).terms.winery_id,
+    winery: winery,
+    winery_id: offer_on(winery, tank_id).terms.winery_id,
     tank_id,
   }
 

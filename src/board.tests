@@ -2,10 +2,10 @@
 import test_tabs { BrowserTab, css }
 import server/scenarios { TestClient, becomes_true }
 import ./account { joined, signed_in }
-import ./fixtures { list_tank, listing_of, measure, old_cellar, slim_tank, wide_tank }
+import ./fixtures { list_tank, listing_of, measure, narrow_cellar, slim_tank, wide_tank }
 import ./main { play }
 
-// The old cellar has a gate of 3,000 by 2,800, a door of 1,400 by 2,100 and a ceiling of 2,900.
+// The narrow cellar has a gate of 3,000 by 2,800, a door of 1,400 by 2,100 and a ceiling of 2,900.
 fn stock_board(builder: TestClient) {
   listings = [
     listing_of("Small", 1_000, 1_800, 1_000, 5_000),
@@ -24,7 +24,7 @@ test "the board says how each tank goes in, or what stops it" with scenarios, te
   play(() => {
     stock_board(signed_in("admin"))
     ann = joined("ann")
-    measure(ann, old_cellar())
+    measure(ann, narrow_cellar())
     tab = ann.open_tab("/")
     expect tab.is_visible("3 of 6 tanks will go into your cellar.")
     expect names(tab) == ["Snug", "Slim", "Small", "Exact", "Long", "Wide"]

@@ -1,7 +1,9 @@
 import test_tabs { BrowserTab, css }
 import server/scenarios
 import ./account { joined, signed_in }
-import ./fixtures { cellar_of, corner, door, list_tank, measure, old_cellar, slim_tank, wide_tank }
+import ./fixtures {
+  cellar_of, corner, door, list_tank, measure, narrow_cellar, slim_tank, wide_tank,
+}
 import ./main { play }
 
 fn type_doorway(tab: BrowserTab, number: Int, name: Str, width: Int, height: Int) {
@@ -39,7 +41,7 @@ test "a winery enters its way in, and sees what would fit as it types" with scen
 test "doorways can be put in another order, and all but one removed" with scenarios, test_tabs {
   play(() => {
     ann = joined("ann")
-    measure(ann, old_cellar())
+    measure(ann, narrow_cellar())
     tab = ann.open_tab("/cellar")
     tab.focus(css(".places li:first-child > button"))
     for key in ["space", "arrowdown", "space"] { tab.press(key) }
@@ -101,10 +103,10 @@ test "a length in centimeters is explained, and isn't saved" with scenarios, tes
 test "a cellar can't be overwritten unseen, or erased, and staff have none" with scenarios {
   play(() => {
     (ann, barn) = (joined("ann"), cellar_of([door("Barn door", 4_000, 4_000)], 6_000))
-    measure(ann, old_cellar())
+    measure(ann, narrow_cellar())
     expect ann.send(Server.cellars.save(Edit.of(none, some(barn)))) fails _
-    expect ann.send(Server.cellars.save(Edit.of(some(old_cellar()), none))) fails _
-    expect ann.send(Server.cellars.mine()) == old_cellar()
+    expect ann.send(Server.cellars.save(Edit.of(some(narrow_cellar()), none))) fails _
+    expect ann.send(Server.cellars.mine()) == narrow_cellar()
     expect measure(signed_in("admin"), barn) fails e and e.kind is :forbidden
   })
 }
@@ -211,14 +213,14 @@ test "a corner's length that's out of range is explained, and isn't saved"
     with scenarios, test_tabs {
   play(() => {
     ann = joined("ann")
-    measure(ann, old_cellar())
+    measure(ann, narrow_cellar())
     tab = ann.open_tab("/cellar")
     tab.click("Add a corner")
     type_corner(tab, 1, "Hall", 1_800, 1_800)
     tab.type(each("Width before corner 1", "Width after corner 1", "Headroom at corner 1"), "299")
     tab.click("Save measurements")
     expect tab.is_visible("Enter a length in millimeters, from 300 to 30,000.")
-    expect ann.send(Server.cellars.mine()) == old_cellar()
+    expect ann.send(Server.cellars.mine()) == narrow_cellar()
   })
 }
 

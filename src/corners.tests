@@ -23,7 +23,7 @@ test "a tank that's too long to turn can't be offered on, until the corner is wi
     with test_tabs {
   play(() => {
     market = roomy_market()
-    measure(market.ann, with_press_room(1_500, 1_500))
+    measure(market.winery, with_press_room(1_500, 1_500))
     tab = winery_tab(market)
     expect verdict_in(tab) == [
       "Won't go in",
@@ -31,15 +31,14 @@ test "a tank that's too long to turn can't be offered on, until the corner is wi
       "On its side: The tank is 600 mm too long to turn at Press room.",
     ]
     expect buttons(tab).is_empty()
-    expect market.offer(market.ann, 3_500) fails e
-      and e.message == "This tank won't go into the cellar."
+    expect market.bid(3_500) fails e and e.message == "This tank won't go into the cellar."
 
-    measure(market.ann, with_press_room(1_800, 1_800))
+    measure(market.winery, with_press_room(1_800, 1_800))
     tab.reload()
     expect verdict_in(tab)
       == ["Goes in on its side", "It has 200 mm to spare at the tightest place."]
     expect findings(tab) == ["200 mm to spare", "240 mm to spare", "816 mm to spare"]
-    market.offer(market.ann, 3_500)
+    market.bid(3_500)
   })
 }
 
@@ -174,7 +173,7 @@ test "a corner and skates send back just their winery's offer, and a sale keeps 
   play(() => {
     (market, bo) = (roomy_market(), winery_with_cellar("bo"))
     plain = cellar_of([low_door()], 3_500)
-    for winery in [copy market.ann, copy bo] {
+    for winery in [copy market.winery, copy bo] {
       measure(winery, plain)
       market.offer(winery, 3_500)
     }
@@ -184,8 +183,8 @@ test "a corner and skates send back just their winery's offer, and a sale keeps 
     (bos_offer, bos_screen) = (offer_on(bo, market.tank_id), bos_tab.screen())
 
     var cellar = Cellar { ..with_press_room(1_800, 1_800), skates: 100 }
-    measure(market.ann, cellar)
-    expect market.standing() is :sent_back and market.shown_to(market.ann).price == 4_000
+    measure(market.winery, cellar)
+    expect market.standing() is :sent_back and market.shown_to(market.winery).price == 4_000
     for tab in [winery_tab(market), builder_tab(market)] {
       expect changes(tab) == ["Press room was added.", "Skates: 0 mm → 100 mm"]
     }
@@ -195,18 +194,18 @@ test "a corner and skates send back just their winery's offer, and a sale keeps 
 
     market.approve()
     cellar.way_in[1].name = "Press house"
-    measure(market.ann, cellar)
+    measure(market.winery, cellar)
     expect market.standing() is :countered
 
-    measure(market.ann, Cellar { ..with_press_room(1_500, 1_500), skates: 100 })
+    measure(market.winery, Cellar { ..with_press_room(1_500, 1_500), skates: 100 })
     expect market.approve() fails e and e.message == "This tank won't go into the cellar."
-    expect market.accept(market.ann) fails e and e.kind is :invalid
+    expect market.accept(market.winery) fails e and e.kind is :invalid
     expect buttons(winery_tab(market)) == ["Withdraw offer"]
 
-    measure(market.ann, cellar)
+    measure(market.winery, cellar)
     market.approve()
-    market.accept(market.ann)
-    measure(market.ann, plain)
+    market.accept(market.winery)
+    measure(market.winery, plain)
     for tab in [winery_tab(market), builder_tab(market)] {
       expect tab.texts(css(".big-number")) == ["€4,000"] and tab.is_visible("Agreed price")
       expect tab.texts(css(".checkpoints h3")) == ["Door", "Press house", "Ceiling"]
@@ -222,9 +221,9 @@ fn hall(before: Int, after: Int, headroom: Int? = none) -> Place {
 // Ann offers with the first way in, and then saves the second. This is what her screen lists.
 fn listed_after(was: List<Place>, now: List<Place>) -> List<Text> {
   market = roomy_market()
-  measure(market.ann, Cellar { way_in: was, ceiling: 3_500 })
-  market.offer(market.ann, 3_500)
-  measure(market.ann, Cellar { way_in: now, ceiling: 3_500 })
+  measure(market.winery, Cellar { way_in: was, ceiling: 3_500 })
+  market.bid(3_500)
+  measure(market.winery, Cellar { way_in: now, ceiling: 3_500 })
   changes(winery_tab(market))
 }
 

@@ -4,11 +4,11 @@ import server/scenarios
 import ../share/cellar { Cellar }
 import ../share/listing { Listing }
 import ./account { joined, signed_in }
-import ./fixtures { cellar_of, door, list_tank, listing_of, measure, old_cellar, slim_tank }
+import ./fixtures { cellar_of, door, list_tank, listing_of, measure, narrow_cellar, slim_tank }
 import ./main { play }
 
 fn open_report(listing: Listing, ceiling: Int = 2_900) -> BrowserTab {
-  report_on(listing, old_cellar(ceiling: ceiling))
+  report_on(listing, narrow_cellar(ceiling: ceiling))
 }
 
 pub fn report_on(listing: Listing, cellar: Cellar) -> BrowserTab {

@@ -41,7 +41,7 @@ pub fn cellar_of(take way_in: List<Place>, ceiling: Int) -> Cellar {
 }
 
 // The slim tank gets in on its side, with a diagonal of 2,683.28 mm. The wide one doesn't get in.
-pub fn old_cellar(ceiling: Int = 2_900) -> Cellar {
+pub fn narrow_cellar(ceiling: Int = 2_900) -> Cellar {
   cellar_of([door("Gate", 3_000, 2_800), door("Cellar door", 1_400, 2_100)], ceiling)
 }
 
@@ -53,19 +53,20 @@ pub fn offer_on(winery: TestClient, tank_id: Str) -> Negotiation {
   winery.send(Server.offers.mine(tank_id)) else panic("they aren't a winery")
 }
 
-// The builder has listed the slim tank, and Ann has the old cellar.
-pub data Market { builder: TestClient, ann: TestClient, ann_id: Text, tank_id: Text }
+// One tank, the builder, and one winery that may offer on it.
+pub data Market { builder: TestClient, winery: TestClient, winery_id: Text, tank_id: Text }
 
+// The builder has listed the slim tank, and Ann has the narrow cellar.
 pub fn open_market() -> Market {
   (builder, ann) = (signed_in("admin"), winery_with_cellar("ann"))
   tank_id = list_tank(builder, slim_tank())
-  ann_id = offer_on(ann, tank_id).terms.winery_id
-  Market { builder, ann, ann_id, tank_id }
+  winery_id = offer_on(ann, tank_id).terms.winery_id
+  Market { builder, winery: ann, winery_id, tank_id }
 }
 
 pub fn winery_with_cellar(name: Str) -> TestClient {
   winery = joined(name)
-  measure(winery, old_cellar())
+  measure(winery, narrow_cellar())
   winery
 }
 
@@ -73,7 +74,7 @@ pub fn winery_with_cellar(name: Str) -> TestClient {
 pub fn roomy_market() -> Market {
   market = open_market()
   market.relist(slim_with(2_000, 5_000))
-  measure(market.ann, roomy_cellar())
+  measure(market.winery, roomy_cellar())
   market
 }
 
@@ -81,15 +82,18 @@ pub fn roomy_cellar(ceiling: Int = 3_500) -> Cellar {
   cellar_of([door("Gate", 3_000, 3_000)], ceiling)
 }
 
-// Ann's offer, as someone is shown it.
+// The winery's offer, as someone is shown it.
 pub fn Market.shown_to(self, person: TestClient) -> Negotiation {
-  person.send(Server.offers.one(@tank_id, @ann_id))
+  person.send(Server.offers.one(@tank_id, @winery_id))
 }
 
 pub fn Market.seen_by(self, person: TestClient) -> Seen<Terms> { Seen.of(@shown_to(person).terms) }
-pub fn Market.standing(self) -> Standing { @shown_to(@ann).standing }
-pub fn Market.approve(self) { @ann.send(Server.moves.approve(@seen_by(@ann))) }
+pub fn Market.standing(self) -> Standing { @shown_to(@winery).standing }
+pub fn Market.approve(self) { @winery.send(Server.moves.approve(@seen_by(@winery))) }
 
+pub fn Market.bid(self, price: Int) { @offer(@winery, price) }
+
+// An offer on the same tank from any winery.
 pub fn Market.offer(self, winery: TestClient, price: Int) {
   winery.send(Server.moves.make_offer(Seen.of(offer_on(winery, @tank_id).terms), price))
 }

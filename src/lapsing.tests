@@ -15,7 +15,7 @@ with scenarios
 
 fn countered_market() -> Market {
   market = roomy_market()
-  market.offer(market.ann, 3_500)
+  market.bid(3_500)
   market.counter(4_000)
   market
 }
@@ -25,7 +25,7 @@ test "a new size makes a counter lapse, and approving passes the winery's offer 
   play(() => {
     market = countered_market()
     market.relist(slim_with(2_600, 6_000))
-    expect market.standing() is :sent_back and market.shown_to(market.ann).price == 3_500
+    expect market.standing() is :sent_back and market.shown_to(market.winery).price == 3_500
     expect market.builder.send(Server.offers.list()).map(it => it.price) == [3_500]
 
     (ann, builder) = (winery_tab(market), builder_tab(market))
@@ -40,12 +40,12 @@ test "a new size makes a counter lapse, and approving passes the winery's offer 
 
     since = after_mail()
     ann.click("Approve the new measurements")
-    expect market.standing() is :with_builder and market.shown_to(market.ann).price == 3_500
+    expect market.standing() is :with_builder and market.shown_to(market.winery).price == 3_500
     expect mail_to("admin", since)[0] == "An offer needs your answer."
     expect buttons(ann) == ["Send new offer", "Withdraw offer"]
-    expect market.accept(market.ann) fails e and e.message.contains("for the builder to answer")
-    market.offer(market.ann, 4_500)
-    expect market.shown_to(market.ann).steps.map(it => it.price) == [3_500, 4_000, 3_500, 4_500]
+    expect market.accept(market.winery) fails e and e.message.contains("for the builder to answer")
+    market.bid(4_500)
+    expect market.shown_to(market.winery).steps.map(it => it.price) == [3_500, 4_000, 3_500, 4_500]
   })
 }
 
@@ -56,14 +56,14 @@ test "a counter stays lapsed if the size is changed back, and a later one stands
       each((2_600, 2_400, 1_200), (2_000, 2_399, 1_200), (2_000, 2_400, 1_201))
     market.relist(listing_of("Slim", capacity, height, diameter, 5_000))
     market.relist(slim_with(2_000, 5_000))
-    expect market.standing() is :sent_back and market.shown_to(market.ann).price == 3_500
+    expect market.standing() is :sent_back and market.shown_to(market.winery).price == 3_500
 
     price = each(4_200, 4_000)
     market.counter(price)
-    measure(market.ann, roomy_cellar(ceiling: 3_400))
+    measure(market.winery, roomy_cellar(ceiling: 3_400))
     market.approve()
-    market.accept(market.ann)
-    expect market.standing() is :accepted and market.shown_to(market.ann).price == price
+    market.accept(market.winery)
+    expect market.standing() is :accepted and market.shown_to(market.winery).price == price
   })
 }
 
@@ -71,8 +71,8 @@ test "a counter that has lapsed doesn't limit the winery's next offer" {
   play(() => {
     market = countered_market()
     market.relist(slim_with(2_600, 6_000))
-    market.offer(market.ann, 4_500)
-    expect market.standing() is :with_builder and market.shown_to(market.ann).price == 4_500
+    market.bid(4_500)
+    expect market.standing() is :with_builder and market.shown_to(market.winery).price == 4_500
   })
 }
 
@@ -85,10 +85,10 @@ test "a counter outlasts a new name, description, asking price and cellar" {
       description: "Dented",
     })
 
-    measure(market.ann, roomy_cellar(ceiling: 3_400))
+    measure(market.winery, roomy_cellar(ceiling: 3_400))
     since = after_mail()
     market.approve()
-    expect market.standing() is :countered and market.shown_to(market.ann).price == 4_000
+    expect market.standing() is :countered and market.shown_to(market.winery).price == 4_000
     expect mail_to("admin", since).is_empty()
   })
 }
@@ -97,15 +97,15 @@ test "an offer keeps the price that stood when it ended" {
   play(() => {
     (market, has_lapsed) = (countered_market(), each(false, true))
     if has_lapsed { market.relist(slim_with(2_600, 5_000)) }
-    (seen, ending) = (market.seen_by(market.ann), each("withdrawn", "declined", "taken_off"))
+    (seen, ending) = (market.seen_by(market.winery), each("withdrawn", "declined", "taken_off"))
     match ending {
-      "withdrawn" => market.ann.send(Server.moves.withdraw(seen))
+      "withdrawn" => market.winery.send(Server.moves.withdraw(seen))
       "declined" => market.builder.send(Server.moves.decline(seen))
       else => market.builder.send(Server.tanks.take_off(Seen.of(seen.value.tank)))
     }
 
     if ending != "taken_off" { market.relist(slim_with(2_700, 1_000)) }
-    shown = market.shown_to(market.ann)
+    shown = market.shown_to(market.winery)
     expect shown.standing.name == ending and shown.price == if has_lapsed { 3_500 } else { 4_000 }
   })
 }

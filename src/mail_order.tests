@@ -20,8 +20,8 @@ test "a winery's last email is the newest, though the relay refused an earlier o
   play(() => {
     ann = roomy_market()
     bo = rival(ann, "bo")
-    ann.offer(ann.ann, 4_000)
-    bo.offer(bo.ann, 3_000)
+    ann.bid(4_000)
+    bo.bid(3_000)
     (since, trouble) = (after_mail(), each("refuses", "refuses, and a restart", "none"))
     if trouble != "none" { set_peer("smtp", :status(451)) }
     ann.take_off()
@@ -35,7 +35,7 @@ test "a winery's last email is the newest, though the relay refused an earlier o
     set_peer("smtp", :ok, optional: true)
     wait(1s)
     ann.put_back()
-    bo.offer(bo.ann, 4_200)
+    bo.bid(4_200)
     wait(1m)
     bo.accept(bo.builder)
     wait(3h)
@@ -56,7 +56,7 @@ test "a stuck email holds up no other winery's, nor newer news once the relay is
       tank_id: list_tank(ann.builder, slim_with(2_000, 5_000)),
     })
 
-    for market in others + [ann, bo] { market.offer(market.ann, 4_000) }
+    for market in others + [ann, bo] { market.bid(4_000) }
     wait(1m)
     relay = each(Relay.defers, :rejects, :hangs)
     set_relay(relay)
@@ -76,7 +76,7 @@ test "a stuck email holds up no other winery's, nor newer news once the relay is
 test "the newest email outlasts a week of failures" {
   play(() => {
     market = roomy_market()
-    market.offer(market.ann, 4_000)
+    market.bid(4_000)
     since = after_mail()
     set_relay(each(Relay.defers, :rejects, :down))
     market.take_off()
@@ -106,7 +106,7 @@ const story: List<News> = [
 expect News.all.all(news => story.has(news) or news is :offered | :sold)
 
 fn cause(market: Market, news: News) {
-  if news is :countered | :gone | :bought { market.offer(market.ann, 4_000) }
+  if news is :countered | :gone | :bought { market.bid(4_000) }
   match news {
     :countered => market.counter(4_500)
     :undercut => market.relist(slim_with(2_000, 3_000))

@@ -28,13 +28,13 @@ test "staff hear of an offer once, unless they've left" {
     (market, _, (_, leaver_id)) = (open_market(), invited("sam", :staff), invited("lee", :staff))
     market.builder.send(Server.people.set_disabled(leaver_id, true))
     since = checkpoint()
-    market.offer(market.ann, 3_000)
-    market.offer(market.ann, 3_100)
+    market.bid(3_000)
+    market.bid(3_100)
     expect mail_to("sam", since) == [
       "An offer needs your answer.",
       "Tank: Slim",
       "Winery: ann",
-      "https://app.example/offers/{market.tank_id}/{market.ann_id}",
+      "https://app.example/offers/{market.tank_id}/{market.winery_id}",
     ]
     expect mail_to("admin", since) == mail_to("sam", since)
     expect mail_to("lee", since).is_empty() and mail_to("ann", since).is_empty()
@@ -44,7 +44,7 @@ test "staff hear of an offer once, unless they've left" {
 test "a winery hears of whatever the builder does to its offer" {
   play(() => {
     market = open_market()
-    market.offer(market.ann, 3_000)
+    market.bid(3_000)
     (since, seen) = (checkpoint(), market.seen_by(market.builder))
     news = each(News.countered, News.declined, News.bought, News.sent_back, News.gone)
     match news {
@@ -63,13 +63,13 @@ test "a winery hears of whatever the builder does to its offer" {
 test "when a counter is accepted, the builder and the other open offers hear of it" {
   play(() => {
     (market, bo, cy) = (open_market(), winery_with_cellar("bo"), winery_with_cellar("cy"))
-    for winery in [copy market.ann, copy bo, copy cy] { market.offer(winery, 3_000) }
+    for winery in [copy market.winery, copy bo, copy cy] { market.offer(winery, 3_000) }
     cy.send(Server.moves.withdraw(Seen.of(offer_on(cy, market.tank_id).terms)))
     market.counter(4_000)
     wait(10s)
 
     since = checkpoint()
-    market.accept(market.ann)
+    market.accept(market.winery)
     expect mail_to("admin", since)[0] == "A winery has accepted your counter."
     expect mail_to("bo", since)[0] == "A tank that you offered on is no longer for sale."
     expect mail_to("ann", since).is_empty() and mail_to("cy", since).is_empty()

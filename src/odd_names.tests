@@ -5,7 +5,7 @@ import server/scenarios { anonymous, checkpoint, last_as_reply, wait }
 import ../share/listing { Listing }
 import ./account { mailed_code, signed_in }
 import ./fixtures {
-  Market, cellar_of, corner, door, list_tank, measure, offer_on, old_cellar, slim_tank,
+  Market, cellar_of, corner, door, list_tank, measure, offer_on, narrow_cellar, slim_tank,
 }
 import ./main { play }
 import ./people
@@ -18,14 +18,14 @@ fn market_with(winery: Str, tank: Str = "Slim") -> Market {
   builder.send(Server.people.invite(winery, "eve@example.com", :winery))
   anonymous().send(Server.reset.set_password(mailed_code("eve", since), "a-password"))
   (eve, tank_id) = (signed_in("eve"), list_tank(builder, Listing { ..slim_tank(), name: tank }))
-  measure(eve, old_cellar())
-  Market { builder, ann: eve, ann_id: offer_on(eve, tank_id).terms.winery_id, tank_id }
+  measure(eve, narrow_cellar())
+  Market { builder, winery: eve, winery_id: offer_on(eve, tank_id).terms.winery_id, tank_id }
 }
 
 // Makes an offer, and returns the lines of the email that the builder is sent.
 fn mail_of_offer(market: Market) -> List<Text> {
   since = checkpoint()
-  market.offer(market.ann, 1_009)
+  market.bid(1_009)
   wait(10s)
   last_as_reply(since.outgoing_calls("MAIL admin@example.com")).body.lines().map(line => Text(line))
 }
@@ -41,8 +41,8 @@ test "a winery's name can't add a paragraph to the staff's email" {
 test "a winery's name can't turn the price around in the question before a sale" with test_tabs {
   play(() => {
     market = market_with("Eve\u{202e}")
-    market.offer(market.ann, 1_009)
-    tab = market.builder.open_tab("/offers/{market.tank_id}/{market.ann_id}")
+    market.bid(1_009)
+    tab = market.builder.open_tab("/offers/{market.tank_id}/{market.winery_id}")
     tab.click("Accept €1,009")
     expect tab.is_visible("Sell Slim to Eve for €1,009?")
   })
@@ -79,18 +79,19 @@ const times_named = 20
 fn said_about(name: Str) -> List<Text> {
   market = market_with(name, tank: name)
   var said = mail_of_offer(market)
-  (offer_page, tank_page) = ("/offers/{market.tank_id}/{market.ann_id}", "/tanks/{market.tank_id}")
+  (offer_page, tank_page) =
+    ("/offers/{market.tank_id}/{market.winery_id}", "/tanks/{market.tank_id}")
   said += question_from(market.builder.open_tab(offer_page), "Accept €1,009")
   said += question_from(market.builder.open_tab(tank_page), "Take off the board")
   said += question_from(market.builder.open_tab(offer_page), "Decline offer")
-  said += question_from(market.ann.open_tab(tank_page), "Withdraw offer")
+  said += question_from(market.winery.open_tab(tank_page), "Withdraw offer")
   market.counter(2_000)
-  said += question_from(market.ann.open_tab(tank_page), "Accept €2,000")
+  said += question_from(market.winery.open_tab(tank_page), "Accept €2,000")
 
   // One doorway is resized, one is removed, and one that stops the tank is added. So is a corner
   // that it's too long for, and another changes places with a doorway.
   measure(
-    market.ann,
+    market.winery,
     cellar_of(
       [door(name, 3_000, 3_000), door(name, 3_000, 3_000), corner(name, 3_000, 3_000)],
       2_900,
@@ -107,7 +108,7 @@ fn said_about(name: Str) -> List<Text> {
     2_900,
   )
   for i, id in [2, 0, 7, 8] { cellar.way_in[i].id = id }
-  measure(market.ann, cellar)
+  measure(market.winery, cellar)
   said += market.builder.open_tab(offer_page).texts(css(sentences))
   market.take_off()
   said + question_from(market.builder.open_tab(tank_page), "Put back on the board")

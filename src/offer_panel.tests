@@ -4,7 +4,7 @@ import test_tabs { BrowserTab, css }
 import server/scenarios { becomes_true, wait }
 import ../share/cellar { Cellar, Place }
 import ./fixtures {
-  Market, cellar_of, door, listing_of, measure, offer_on, old_cellar, open_market, roomy_cellar,
+  Market, cellar_of, door, listing_of, measure, offer_on, narrow_cellar, open_market, roomy_cellar,
   roomy_market, winery_with_cellar,
 }
 import ./main { play }
@@ -12,10 +12,12 @@ import ./moves
 
 with scenarios
 
-pub fn winery_tab(market: Market) -> BrowserTab { market.ann.open_tab("/tanks/{market.tank_id}") }
+pub fn winery_tab(market: Market) -> BrowserTab {
+  market.winery.open_tab("/tanks/{market.tank_id}")
+}
 
 pub fn builder_tab(market: Market) -> BrowserTab {
-  market.builder.open_tab("/offers/{market.tank_id}/{market.ann_id}")
+  market.builder.open_tab("/offers/{market.tank_id}/{market.winery_id}")
 }
 
 pub fn buttons(tab: BrowserTab) -> List<Text> { tab.texts(css(".offer button")) }
@@ -66,7 +68,7 @@ test "a price above the asking price is questioned before it's sent" with test_t
 test "a tank that won't go in has no form for an offer" with test_tabs {
   play(() => {
     market = open_market()
-    measure(market.ann, old_cellar(ceiling: 2_600))
+    measure(market.winery, narrow_cellar(ceiling: 2_600))
     tab = winery_tab(market)
     expect buttons(tab).is_empty()
     expect tab.is_visible("You can only offer on a tank that will go into your cellar.")
@@ -76,7 +78,7 @@ test "a tank that won't go in has no form for an offer" with test_tabs {
 test "an offer is declined, made again and withdrawn" with test_tabs {
   play(() => {
     market = open_market()
-    market.offer(market.ann, 1_000)
+    market.bid(1_000)
     builder = builder_tab(market)
     for button in ["Decline offer", "Decline it"] { builder.click(button) }
     tab = winery_tab(market)
@@ -91,7 +93,7 @@ test "an offer is declined, made again and withdrawn" with test_tabs {
 test "withdrawing and declining ask first, and do nothing if that's canceled" with test_tabs {
   play(() => {
     market = open_market()
-    market.offer(market.ann, 3_000)
+    market.bid(3_000)
     for (tab, button, question) in [
       (winery_tab(market), "Withdraw offer", "Withdraw your offer on Slim?"),
       (builder_tab(market), "Decline offer", "Decline the offer from ann?"),
@@ -107,11 +109,11 @@ test "withdrawing and declining ask first, and do nothing if that's canceled" wi
 test "an offer that changes while the question is open isn't withdrawn or declined" with test_tabs {
   play(() => {
     market = open_market()
-    market.offer(market.ann, 3_000)
+    market.bid(3_000)
     verb = each("Withdraw", "Decline")
     tab = if verb == "Withdraw" { winery_tab(market) } else { builder_tab(market) }
     tab.click("{verb} offer")
-    if verb == "Withdraw" { market.counter(3_100) } else { market.offer(market.ann, 4_400) }
+    if verb == "Withdraw" { market.counter(3_100) } else { market.bid(4_400) }
     wait(each(0s, 20s))
     tab.click("{verb} it")
     expect tab.has_text(css("body"), "has changed since") and market.standing().is_open()
@@ -121,11 +123,11 @@ test "an offer that changes while the question is open isn't withdrawn or declin
 test "an offer that drops while the builder is confirming isn't accepted" with test_tabs {
   play(() => {
     market = open_market()
-    market.offer(market.ann, 4_000)
+    market.bid(4_000)
     tab = builder_tab(market)
     tab.click("Accept €4,000")
     expect tab.is_visible("Sell Slim to ann for €4,000?")
-    market.offer(market.ann, 40)
+    market.bid(40)
     wait(each(0s, 20s))
     tab.click("Sell it")
     expect tab.has_text(css("body"), "has changed since") and market.standing() is :with_builder
@@ -135,12 +137,12 @@ test "an offer that drops while the builder is confirming isn't accepted" with t
 test "the builder's question closes if the offer is sent back meanwhile" with test_tabs {
   play(() => {
     market = open_market()
-    market.offer(market.ann, 4_000)
+    market.bid(4_000)
     tab = builder_tab(market)
     tab.click("Accept €4,000")
-    measure(market.ann, old_cellar(ceiling: 3_000))
+    measure(market.winery, narrow_cellar(ceiling: 3_000))
     wait(20s)
-    market.offer(market.ann, 40)
+    market.bid(40)
     wait(20s)
     expect not tab.is_visible("Sell it") and tab.is_visible("Accept €40")
   })
@@ -149,7 +151,7 @@ test "the builder's question closes if the offer is sent back meanwhile" with te
 test "a winery whose acceptance arrives second is told that the tank is sold" with test_tabs {
   play(() => {
     (market, bo) = (open_market(), winery_with_cellar("bo"))
-    market.offer(market.ann, 3_000)
+    market.bid(3_000)
     market.offer(bo, 3_000)
     bos_terms = offer_on(bo, market.tank_id).terms
     market.builder.send(Server.moves.counter(Seen.of(bos_terms), 4_000))
@@ -180,7 +182,7 @@ test "on a phone, an open offer is above the drawings, and stays in view as it m
     with test_tabs {
   play(() => {
     market = open_market()
-    measure(market.ann, cellar_of(List.filled(12, door("Door", 3_000, 3_000)), 3_500))
+    measure(market.winery, cellar_of(List.filled(12, door("Door", 3_000, 3_000)), 3_500))
     ann = winery_tab(market)
     ann.resize(390, 800)
     expect ann.bounding_box(css(".offer")).y > ann.bounding_box(css(".checkpoints")).y
@@ -206,8 +208,8 @@ test "on a phone, the verdict comes before an open offer, and the drawings after
     with test_tabs {
   play(() => {
     market = roomy_market()
-    market.offer(market.ann, 4_000)
-    measure(market.ann, roomy_cellar(ceiling: 2_403))
+    market.bid(4_000)
+    measure(market.winery, roomy_cellar(ceiling: 2_403))
     expect buttons(winery_tab(market))[0] == "Approve the new measurements"
     for tab in [winery_tab(market), builder_tab(market)] {
       expect tab.has_text(css(".verdict"), "only 3 mm to spare")
@@ -228,7 +230,7 @@ test "on a phone, the verdict comes before an open offer, and the drawings after
 test "the history gives the time of each move, with no need to hover" with test_tabs {
   play(() => {
     market = open_market()
-    market.offer(market.ann, 3_000)
+    market.bid(3_000)
     wait(26h)
     market.counter(4_000)
     expect winery_tab(market).texts(css(".history time"))
@@ -243,7 +245,7 @@ pub fn changes(tab: BrowserTab) -> List<Text> { tab.texts(css(".changes li")) }
 test "both sides see what was measured anew, and the winery approves it" with test_tabs {
   play(() => {
     market = open_market()
-    market.offer(market.ann, 3_000)
+    market.bid(3_000)
     (ann, builder) = (winery_tab(market), builder_tab(market))
     market.relist(listing_of("Slim", 2_100, 2_450, 1_210, 4_500))
     expect soon_shows(ann, "Needs your approval") and soon_shows(builder, "Sent back")
@@ -266,10 +268,10 @@ test "both sides see what was measured anew, and the winery approves it" with te
 test "each kind of change to a cellar is put into words" with test_tabs {
   play(() => {
     market = open_market()
-    market.offer(market.ann, 3_000)
-    (gate, inner) = (copy old_cellar().way_in[0], copy old_cellar().way_in[1])
+    market.bid(3_000)
+    (gate, inner) = (copy narrow_cellar().way_in[0], copy narrow_cellar().way_in[1])
 
-    measure(market.ann, cellar_of([gate, door("Cellar door", 1_100, 2_000)], 3_000))
+    measure(market.winery, cellar_of([gate, door("Cellar door", 1_100, 2_000)], 3_000))
     tab = winery_tab(market)
     expect changes(tab) == [
       "Cellar door width: 1,400 mm → 1,100 mm",
@@ -280,11 +282,11 @@ test "each kind of change to a cellar is put into words" with test_tabs {
     expect buttons(tab) == ["Withdraw offer"]
 
     hatch = Place { ..gate, id: 7, name: "Hatch" }
-    measure(market.ann, Cellar { way_in: [hatch, inner], ceiling: 2_900 })
+    measure(market.winery, Cellar { way_in: [hatch, inner], ceiling: 2_900 })
     expect changes(winery_tab(market)) == ["Hatch was added.", "Gate was removed."]
-    measure(market.ann, Cellar { way_in: [inner, gate], ceiling: 2_900 })
+    measure(market.winery, Cellar { way_in: [inner, gate], ceiling: 2_900 })
     expect changes(winery_tab(market)) == ["The doorways are in another order."]
-    measure(market.ann, old_cellar())
+    measure(market.winery, narrow_cellar())
     expect changes(winery_tab(market)) == ["A measurement was changed, and then changed back."]
   })
 }

@@ -15,17 +15,17 @@ fn busy_market() -> (Market, TestClient) {
   (slim, bo, cy) = (open_market(), winery_with_cellar("bo"), winery_with_cellar("cy"))
   slim.offer(bo, 3_500)
   wait(1m)
-  slim.offer(slim.ann, 3_000)
+  slim.bid(3_000)
   slim.counter(4_200)
 
   tank_id = list_tank(slim.builder, listing_of("Small", 1_000, 1_800, 1_000, 2_000))
   small = Market { ..slim, tank_id }
   wait(1m)
   small.offer(bo, 1_500)
-  small.offer(small.ann, 1_700)
+  small.bid(1_700)
   small.counter(1_900)
   wait(1m)
-  small.accept(small.ann)
+  small.accept(small.winery)
 
   wait(1m)
   slim.offer(cy, 4_400)
@@ -58,7 +58,7 @@ test "the builder sees every offer, with those that need an answer first" with t
 test "a winery sees just its own offers" with test_tabs {
   play(() => {
     (market, bo) = busy_market()
-    tab = market.ann.open_tab("/offers")
+    tab = market.winery.open_tab("/offers")
     expect tab.texts(css(".stats dd")) == ["1", "1", "1", "€1,900"]
     expect column(tab, 3) == ["€4,200", "€1,900"]
       and column(tab, 4) == ["Needs your answer", "Bought"]
@@ -87,7 +87,7 @@ test "the stock counts open offers and gives sale prices, and the board marks a 
     expect column(stock, 7) == ["€1,900", ""] and column(stock, 8) == ["Sold", "For sale"]
 
     _ = list_tank(market.builder, listing_of("New", 500, 1_000, 900, 700))
-    board = market.ann.open_tab("/")
+    board = market.winery.open_tab("/")
     expect board.texts(css(".tank-card:has(.badge) h3")) == ["Slim"]
     expect board.texts(css(".tank-card .badge")) == ["Needs your answer"]
   })
@@ -102,7 +102,7 @@ test "a form warns before a new measurement sends offers back" with test_tabs {
     editor.type("Diameter", "1250")
     expect editor.is_visible("Saving this sends 2 open offers back for approval.")
 
-    cellar = market.ann.open_tab("/cellar")
+    cellar = market.winery.open_tab("/cellar")
     cellar.type("Doorway 1", "Yard gate")
     expect cellar.count(css(".alert")) == 0
     cellar.type("Ceiling height", "3000")

@@ -9,7 +9,7 @@ import test_tabs { css }
 import server/scenarios { TestClient }
 import ./account { signed_in }
 import ./cellars
-import ./fixtures { Market, old_cellar }
+import ./fixtures { Market, narrow_cellar }
 import ./main { play_with_files }
 import ./offer_panel { changes, winery_tab }
 import ./offers
@@ -27,7 +27,12 @@ fn play_on_older(scene: fn(TestClient)) {
 fn market_for(ann: TestClient, tank: Str) -> Market {
   listed = ann.send(Server.offers.list())
   offer = listed.first_where(it => it.tank == tank) else panic("it wasn't saved")
-  Market { builder: signed_in("admin"), ann, ann_id: offer.winery_id, tank_id: offer.tank_id }
+  Market {
+    builder: signed_in("admin"),
+    winery: ann,
+    winery_id: offer.winery_id,
+    tank_id: offer.tank_id,
+  }
 }
 
 fn outcomes(ann: TestClient) -> List<Text> {
@@ -53,7 +58,7 @@ test "older offers stand as they did, even after their cellar's form is saved un
     scenarios.kill()
     scenarios.start([])
     expect outcomes(ann) == as_saved
-    expect ann.send(Server.cellars.mine()) == old_cellar(ceiling: 3_000)
+    expect ann.send(Server.cellars.mine()) == narrow_cellar(ceiling: 3_000)
     market = market_for(ann, "Countered")
     buying = winery_tab(market)
     for button in ["Accept €4,000", "Buy it"] { buying.click(button) }
@@ -63,7 +68,7 @@ test "older offers stand as they did, even after their cellar's form is saved un
 
 test "an older approval has just the figures that it was saved with" with test_tabs {
   play_on_older(ann => {
-    expect market_for(ann, "Sold").shown_to(ann).measurements?.cellar == old_cellar()
+    expect market_for(ann, "Sold").shown_to(ann).measurements?.cellar == narrow_cellar()
     tab = winery_tab(market_for(ann, "Sent back"))
     expect changes(tab) == ["Ceiling: 2,900 mm → 3,000 mm"]
     expect tab.texts(css(".finding")) == ["1,600 mm to spare", "200 mm to spare", "316 mm to spare"]

@@ -28,12 +28,12 @@ fn play_on_older(tank: Str, scene: fn(Market)) {
     (builder, ann) = (signed_in("admin"), signed_in("ann"))
     listed = ann.send(Server.offers.list())
     offer = listed.first_where(it => it.tank == tank) else panic("it wasn't saved")
-    scene(Market { builder, ann, ann_id: offer.winery_id, tank_id: offer.tank_id })
+    scene(Market { builder, winery: ann, winery_id: offer.winery_id, tank_id: offer.tank_id })
   })
 }
 
 fn outcome(market: Market) -> Text {
-  shown = market.shown_to(market.ann)
+  shown = market.shown_to(market.winery)
   "{shown.standing.name} at {shown.price else 0}"
 }
 
@@ -47,7 +47,7 @@ test "an older counter has lapsed if the tank isn't as the winery last approved 
 
 test "any other older counter stands until the tank next changes size" {
   play_on_older(each("Countered", "Approved"), market => {
-    measure(market.ann, roomy_cellar(ceiling: 3_400))
+    measure(market.winery, roomy_cellar(ceiling: 3_400))
     market.approve()
     expect outcome(market) == "countered at 4000"
     market.relist(slim_with(2_700, 5_000))
@@ -68,7 +68,7 @@ test "an older offer is sent back while it's above the asking price, until the w
     expect market.standing() is :with_builder
     market.relist(Listing { ..slim_with(2_000, bid - 1), name: tank })
     expect market.standing() is :sent_back
-    if each(true, false) { market.approve() } else { market.offer(market.ann, bid) }
+    if each(true, false) { market.approve() } else { market.bid(bid) }
     market.accept(market.builder)
     expect outcome(market) == "accepted at {bid}"
   })

@@ -23,12 +23,12 @@ fn play_on_older(tank: Str, scene: fn(Market)) {
     (builder, ann) = (signed_in("admin"), signed_in("ann"))
     listed = ann.send(Server.offers.list())
     offer = listed.first_where(it => it.tank == tank) else panic("it wasn't saved")
-    scene(Market { builder, ann, ann_id: offer.winery_id, tank_id: offer.tank_id })
+    scene(Market { builder, winery: ann, winery_id: offer.winery_id, tank_id: offer.tank_id })
   })
 }
 
 fn outcomes(market: Market) -> List<Text> {
-  listed = market.ann.send(Server.offers.list())
+  listed = market.winery.send(Server.offers.list())
   listed.map(it => "{it.tank}: {it.standing.name} at {it.price}").sorted()
 }
 
@@ -54,7 +54,7 @@ test "a tank that left before today is put back, and its offer stays ended throu
     scenarios.kill()
     scenarios.start([])
     expect market.tank().availability is :for_sale and outcomes(market) == as_saved
-    market.offer(market.ann, 3_900)
+    market.bid(3_900)
     expect market.standing() is :with_builder and market.shown_to(market.builder).price == 3_900
   })
 }

@@ -37,7 +37,7 @@ fn older_market(tank: Str) -> Market {
   (builder, ann) = (signed_in("admin"), signed_in("ann"))
   listed = ann.send(Server.offers.list())
   offer = listed.first_where(it => it.tank == tank) else panic("it wasn't saved")
-  Market { builder, ann, ann_id: offer.winery_id, tank_id: offer.tank_id }
+  Market { builder, winery: ann, winery_id: offer.winery_id, tank_id: offer.tank_id }
 }
 
 test "an older offer counts as made on the wording that its tank had at the upgrade"

@@ -18,7 +18,7 @@ fn ask(market: Market, price: Int) { market.relist(slim_with(2_000, price)) }
 
 fn offered(price: Int) -> Market {
   market = roomy_market()
-  market.offer(market.ann, price)
+  market.bid(price)
   market
 }
 
@@ -43,7 +43,7 @@ test "a cut sends back just the offers that are above it, with one email each" {
     market.approve()
     expect mail_to("admin", since)[0] == "An offer needs your answer."
     market.accept(market.builder)
-    expect market.standing() is :accepted and market.shown_to(market.ann).price == 4_000
+    expect market.standing() is :accepted and market.shown_to(market.winery).price == 4_000
   })
 }
 
@@ -80,7 +80,7 @@ test "raising the asking price again returns the offer, with no move and no emai
     expect market.standing() is :sent_back
     since = after_mail()
     ask(market, 4_000)
-    expect market.standing() is :with_builder and market.shown_to(market.ann).steps.size == 1
+    expect market.standing() is :with_builder and market.shown_to(market.winery).steps.size == 1
     expect mail_to("ann", since).is_empty() and mail_to("admin", since).is_empty()
 
     // Bo knowingly offers more than is asked.
@@ -100,7 +100,7 @@ test "an offer that's already back brings an email for a new size, and none for 
     if each(true, false) {
       ask(market, 3_000)
     } else {
-      measure(market.ann, roomy_cellar(ceiling: 3_400))
+      measure(market.winery, roomy_cellar(ceiling: 3_400))
     }
 
     (since, capacity) = (after_mail(), each(2_000, 2_600))
@@ -121,7 +121,7 @@ test "a winery is given both prices before it accepts a counter above the asking
     warning = if asking == 4_200 { "€4,400 is more than the asking price of €4,200. " } else { "" }
     expect tab.is_visible("{warning}A sale can't be undone.")
     tab.click("Buy it")
-    expect market.standing() is :accepted and market.shown_to(market.ann).price == 4_400
+    expect market.standing() is :accepted and market.shown_to(market.winery).price == 4_400
   })
 }
 
@@ -133,7 +133,7 @@ test "the question before an approval is about the price that stands, whatever s
     (asking, button) =
       each((2_000, "Approve the offer as it stands"), (4_200, "Approve the new measurements"))
     ask(market, asking)
-    if asking == 4_200 { measure(market.ann, roomy_cellar(ceiling: 3_400)) }
+    if asking == 4_200 { measure(market.winery, roomy_cellar(ceiling: 3_400)) }
     tab = winery_tab(market)
     tab.click(button)
     expect tab.is_visible("€4,400 is more than the asking price of €{asking.with_commas()}.")
@@ -157,7 +157,7 @@ test "an answer doesn't count if the asking price drops while the question is op
     wait(each(0s, 20s))
     tab.click(answer)
     expect tab.has_text(css("body"), "has changed since")
-    expect market.shown_to(market.ann).steps.size == 2
+    expect market.shown_to(market.winery).steps.size == 2
   })
 }
 
@@ -167,14 +167,14 @@ test "a save with a new size and a cut sends one email, gives both reasons, and 
     first = roomy_market()
     twin = Market { ..first, tank_id: list_tank(first.builder, slim_with(2_000, 5_000)) }
     for market in [copy first, copy twin] {
-      market.offer(market.ann, 3_500)
+      market.bid(3_500)
       market.counter(4_000)
     }
 
     since = after_mail()
     first.relist(slim_with(2_600, 3_000))
     expect mail_to("ann", since).last() == "https://app.example/tanks/{first.tank_id}"
-    expect first.standing() is :sent_back and first.shown_to(first.ann).price == 3_500
+    expect first.standing() is :sent_back and first.shown_to(first.winery).price == 3_500
     tab = winery_tab(first)
     expect changes(tab) == [
       "Tank capacity: 2,000 L → 2,600 L",
@@ -186,9 +186,9 @@ test "a save with a new size and a cut sends one email, gives both reasons, and 
     tab.click("Approve it anyway")
     expect first.standing() is :with_builder and tab.is_visible("You approved the new measurements")
 
-    expect twin.shown_to(twin.ann).terms.tank.listing == slim_with(2_000, 5_000)
-    twin.accept(twin.ann)
-    expect twin.standing() is :accepted and twin.shown_to(twin.ann).price == 4_000
+    expect twin.shown_to(twin.winery).terms.tank.listing == slim_with(2_000, 5_000)
+    twin.accept(twin.winery)
+    expect twin.standing() is :accepted and twin.shown_to(twin.winery).price == 4_000
   })
 }
 
@@ -197,10 +197,10 @@ test "an approval races a further cut, and the offer ends up sent back either wa
     simulate(only: [], () => {
       market = offered(4_000)
       ask(market, 3_000)
-      seen = market.seen_by(market.ann)
+      seen = market.seen_by(market.winery)
       change = Edit.of(slim_with(2_000, 3_000), slim_with(2_000, 2_000))
       _ = tasks.map_index(2, i => match i {
-        0 => market.ann.post_call(Server.moves.approve(seen))
+        0 => market.winery.post_call(Server.moves.approve(seen))
         else => market.builder.post_call(Server.tanks.update(market.tank_id, change))
       })
 

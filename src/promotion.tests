@@ -5,7 +5,7 @@ import test_tabs
 import test_tabs { css }
 import server/scenarios { wait }
 import ./account
-import ./fixtures { Market, measure, old_cellar, open_market, offer_on, winery_with_cellar }
+import ./fixtures { Market, measure, narrow_cellar, open_market, offer_on, winery_with_cellar }
 import ./main { play, promote_as_before }
 import ./moves
 import ./people
@@ -16,7 +16,7 @@ import ./offers
 with scenarios
 
 fn promote_ann(market: Market) {
-  market.builder.send(Server.people.set_role(market.ann_id, :staff))
+  market.builder.send(Server.people.set_role(market.winery_id, :staff))
 }
 
 const refusal = "This winery has open offers. They have to end first."
@@ -25,24 +25,24 @@ test "a winery can't be made staff or admin until its offers have ended" with te
   play(() => {
     (market, bo) = (open_market(), winery_with_cellar("bo"))
     bo_id = offer_on(bo, market.tank_id).terms.winery_id
-    market.offer(market.ann, 3_500)
+    market.bid(3_500)
     market.offer(bo, 3_500)
-    measure(market.ann, old_cellar(ceiling: 3_400))
+    measure(market.winery, narrow_cellar(ceiling: 3_400))
     (tab, role) = (market.builder.open_tab("/people"), each(Role.staff, :admin))
     for button in ["Make ann@example.com {role.name}", "Make them {role.name}"] {
       tab.click(button)
     }
 
-    expect tab.is_visible(refusal) and not market.ann.send(Server.account.is_staff())
+    expect tab.is_visible(refusal) and not market.winery.send(Server.account.is_staff())
 
-    Market { ..market, ann_id: bo_id }.accept(market.builder)
+    Market { ..market, winery_id: bo_id }.accept(market.builder)
     for name in ["ann", "bo"] {
       for button in ["Make {name}@example.com {role.name}", "Make them {role.name}"] {
         tab.click(button)
       }
     }
 
-    expect market.ann.send(Server.account.is_staff()) and bo.send(Server.account.is_staff())
+    expect market.winery.send(Server.account.is_staff()) and bo.send(Server.account.is_staff())
   })
 }
 
@@ -51,17 +51,17 @@ test "only a winery's own open offers stand in the way" {
     market = open_market()
     market.offer(winery_with_cellar("bo"), 3_000)
     standing = each("no_offer", "with_builder", "countered", "withdrawn", "declined", "taken_off")
-    if standing != "no_offer" { market.offer(market.ann, 3_000) }
-    seen = market.seen_by(market.ann)
+    if standing != "no_offer" { market.bid(3_000) }
+    seen = market.seen_by(market.winery)
     match standing {
       "countered" => market.counter(4_000)
-      "withdrawn" => market.ann.send(Server.moves.withdraw(seen))
+      "withdrawn" => market.winery.send(Server.moves.withdraw(seen))
       "declined" => market.builder.send(Server.moves.decline(seen))
       "taken_off" => market.builder.send(Server.tanks.take_off(Seen.of(seen.value.tank)))
       else => {}
     }
 
-    market.builder.send(Server.people.set_role(market.ann_id, :winery))
+    market.builder.send(Server.people.set_role(market.winery_id, :winery))
     if standing is "with_builder" | "countered" {
       expect promote_ann(market) fails e and e.message == refusal
     } else {
@@ -74,10 +74,10 @@ test "an offer races a promotion, and just one of them is saved" {
   play(() => {
     simulate(only: [], () => {
       market = open_market()
-      offering = Server.moves.make_offer(market.seen_by(market.ann), 3_000)
+      offering = Server.moves.make_offer(market.seen_by(market.winery), 3_000)
       replies = tasks.map_index(2, i => match i {
-        0 => market.builder.post_call(Server.people.set_role(market.ann_id, :staff))
-        else => market.ann.post_call(offering)
+        0 => market.builder.post_call(Server.people.set_role(market.winery_id, :staff))
+        else => market.winery.post_call(offering)
       })
 
       expect replies.count(reply => reply.status() == 200) == 1
@@ -88,11 +88,11 @@ test "an offer races a promotion, and just one of them is saved" {
 test "an offer that was on its way when the winery was made staff is refused" {
   play(() => {
     market = open_market()
-    offering = Server.moves.make_offer(market.seen_by(market.ann), 3_000)
+    offering = Server.moves.make_offer(market.seen_by(market.winery), 3_000)
     replies = tasks.map_index(2, i => {
-      if i == 0 { return market.ann.with_slow_body(2s).post_call(offering) }
+      if i == 0 { return market.winery.with_slow_body(2s).post_call(offering) }
       wait(1s)
-      market.builder.post_call(Server.people.set_role(market.ann_id, :staff))
+      market.builder.post_call(Server.people.set_role(market.winery_id, :staff))
     })
 
     expect replies[1].status() == 200 and market.builder.send(Server.offers.list()).is_empty()
@@ -103,17 +103,17 @@ test "an offer that was on its way when the winery was made staff is refused" {
 test "a winery that's made staff can't offer again once its offer has ended" {
   play(() => {
     market = open_market()
-    market.offer(market.ann, 3_000)
+    market.bid(3_000)
     if each(true, false) {
-      market.ann.send(Server.moves.withdraw(market.seen_by(market.ann)))
+      market.winery.send(Server.moves.withdraw(market.seen_by(market.winery)))
     } else {
       market.builder.send(Server.moves.decline(market.seen_by(market.builder)))
     }
 
     promote_ann(market)
-    offering = Server.moves.make_offer(market.seen_by(market.ann), 3_001)
-    expect market.ann.send(offering) fails e and e.message == "Staff can't make an offer."
-    expect market.shown_to(market.ann).moves.is_empty()
+    offering = Server.moves.make_offer(market.seen_by(market.winery), 3_001)
+    expect market.winery.send(offering) fails e and e.message == "Staff can't make an offer."
+    expect market.shown_to(market.winery).moves.is_empty()
   })
 }
 
@@ -121,10 +121,10 @@ test "a winery that's made staff can still answer its counter from the list of o
     with test_tabs {
   play(() => {
     market = open_market()
-    market.offer(market.ann, 3_000)
+    market.bid(3_000)
     market.counter(4_000)
-    promote_as_before(market.ann_id)
-    tab = market.ann.open_tab("/offers")
+    promote_as_before(market.winery_id)
+    tab = market.winery.open_tab("/offers")
     tab.click("Slim")
     tab.click("Accept €4,000")
     tab.click("Buy it")
@@ -135,11 +135,11 @@ test "a winery that's made staff can still answer its counter from the list of o
 test "staff who already have an open offer can change rank, but can't come back once demoted" {
   play(() => {
     market = open_market()
-    market.offer(market.ann, 3_000)
-    promote_as_before(market.ann_id)
-    market.ann.send(Server.moves.make_offer(market.seen_by(market.ann), 3_100))
+    market.bid(3_000)
+    promote_as_before(market.winery_id)
+    market.winery.send(Server.moves.make_offer(market.seen_by(market.winery), 3_100))
     for role in [Role.admin, :staff, :winery] {
-      market.builder.send(Server.people.set_role(market.ann_id, role))
+      market.builder.send(Server.people.set_role(market.winery_id, role))
     }
 
     expect promote_ann(market) fails e and e.message == refusal
@@ -150,17 +150,17 @@ test "whoever is shown an offer in a list can open it, and has a button for each
     with test_tabs {
   play(() => {
     market = open_market()
-    market.offer(market.ann, 3_000)
+    market.bid(3_000)
     match each("with the builder", "countered", "sent back", "withdrawn", "sold") {
       "countered" => market.counter(4_000)
-      "sent back" => measure(market.ann, old_cellar(ceiling: 3_000))
-      "withdrawn" => market.ann.send(Server.moves.withdraw(market.seen_by(market.ann)))
+      "sent back" => measure(market.winery, narrow_cellar(ceiling: 3_000))
+      "withdrawn" => market.winery.send(Server.moves.withdraw(market.seen_by(market.winery)))
       "sold" => market.accept(market.builder)
       else => {}
     }
 
-    if each(false, true) { promote_as_before(market.ann_id) }
-    person = if each(true, false) { copy market.ann } else { copy market.builder }
+    if each(false, true) { promote_as_before(market.winery_id) }
+    person = if each(true, false) { copy market.winery } else { copy market.builder }
 
     // An email to a winery leads to the tank's page, where staff are given a list too.
     tab = person.open_tab(each("/offers", "/tanks/{market.tank_id}"))

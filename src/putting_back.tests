@@ -22,13 +22,15 @@ with scenarios
 pub fn rival(market: Market, name: Str) -> Market {
   winery = joined(name)
   measure(winery, roomy_cellar())
-  Market { ..market, ann: copy winery, ann_id: offer_on(winery, market.tank_id).terms.winery_id }
+  Market {
+    ..market,
+    winery: copy winery,
+    winery_id: offer_on(winery, market.tank_id).terms.winery_id,
+  }
 }
 
-fn bid(market: Market, price: Int) { market.offer(market.ann, price) }
-
 fn outcome(market: Market) -> Text {
-  shown = market.shown_to(market.ann)
+  shown = market.shown_to(market.winery)
   "{shown.standing.name} at {shown.price else 0}"
 }
 
@@ -43,12 +45,12 @@ data Bidders { ann: Market, bo: Market, cy: Market, di: Market }
 fn four_bidders() -> Bidders {
   ann = roomy_market()
   (bo, cy, di) = (rival(ann, "bo"), rival(ann, "cy"), rival(ann, "di"))
-  bid(ann, 4_000)
-  bid(bo, 3_000)
+  ann.bid(4_000)
+  bo.bid(3_000)
   bo.counter(4_500)
-  bid(cy, 3_100)
-  cy.ann.send(Server.moves.withdraw(cy.seen_by(cy.ann)))
-  bid(di, 3_200)
+  cy.bid(3_100)
+  cy.winery.send(Server.moves.withdraw(cy.seen_by(cy.winery)))
+  di.bid(3_200)
   di.builder.send(Server.moves.decline(di.seen_by(di.builder)))
   Bidders { ann, bo, cy, di }
 }
@@ -66,18 +68,18 @@ test "the offers that ended when a tank left stay ended, and nobody can answer o
   play(() => {
     bidders = four_bidders()
     Bidders { ann, bo, .. } = bidders
-    histories = bidders.all().map(it => it.shown_to(it.ann).steps)
+    histories = bidders.all().map(it => it.shown_to(it.winery).steps)
     off_and_back(ann)
     expect ann.tank().availability is :for_sale
     expect bidders.all().map(outcome) == as_they_ended
 
     refusal = "There's no open offer."
     expect ann.accept(ann.builder) fails e and e.message == refusal
-    expect bo.accept(bo.ann) fails e and e.message == refusal
+    expect bo.accept(bo.winery) fails e and e.message == refusal
     expect ann.counter(4_200) fails e and e.message == refusal
-    measure(ann.ann, roomy_cellar(ceiling: 3_400))
+    measure(ann.winery, roomy_cellar(ceiling: 3_400))
     expect ann.approve() fails e and e.message == refusal
-    expect bidders.all().map(it => it.shown_to(it.ann).steps) == histories
+    expect bidders.all().map(it => it.shown_to(it.winery).steps) == histories
 
     // Staff don't start to follow her cellar again.
     expect ann.shown_to(ann.builder).measurements?.cellar == roomy_cellar()
@@ -90,10 +92,10 @@ test "a winery offers again, above the old counter, and its history carries on" 
     Bidders { ann, bo, .. } = four_bidders()
     off_and_back(ann)
     since = after_mail()
-    bid(bo, 4_600)
+    bo.bid(4_600)
     expect outcome(bo) == "with_builder at 4600" and outcome(ann) == "taken_off at 4000"
     expect mail_to("admin", since)[0] == "An offer needs your answer."
-    expect bo.shown_to(bo.ann).steps.map(it => it.price) == [3_000, 4_500, 4_600]
+    expect bo.shown_to(bo.winery).steps.map(it => it.price) == [3_000, 4_500, 4_600]
 
     // Ann's offer didn't end with this sale, so she hears nothing of it.
     bo.accept(bo.builder)
@@ -112,8 +114,8 @@ test "an edit leaves the ended offers alone, and they don't stop a promotion" {
     expect bidders.all().map(outcome) == as_they_ended
     for name in ["admin", "ann", "bo", "cy", "di"] { expect mail_to(name, since).is_empty() }
 
-    market.builder.send(Server.people.set_role(market.ann_id, :staff))
-    expect market.ann.send(Server.moves.make_offer(market.seen_by(market.ann), 2_000)) fails e
+    market.builder.send(Server.people.set_role(market.winery_id, :staff))
+    expect market.winery.send(Server.moves.make_offer(market.seen_by(market.winery), 2_000)) fails e
       and e.message == "Staff can't make an offer."
   })
 }
@@ -124,15 +126,15 @@ test "an offer keeps the price that stood when its own round ended" {
     (bo, cy) = (rival(ann, "bo"), rival(ann, "cy"))
 
     // Ann's counter lapses in the first round, and Bo's doesn't.
-    bid(ann, 3_000)
+    ann.bid(3_000)
     ann.counter(4_000)
     ann.relist(slim_with(2_100, 5_000))
-    bid(bo, 3_100)
+    bo.bid(3_100)
     bo.counter(4_100)
     off_and_back(ann)
 
     // Cy's lapses in the second.
-    bid(cy, 3_200)
+    cy.bid(3_200)
     cy.counter(4_200)
     ann.relist(slim_with(2_200, 5_000))
     expect outcome(cy) == "sent_back at 3200"
@@ -150,11 +152,11 @@ test "putting a tank back leaves its twins and their offers alone" {
       Market { ..market, tank_id: list_tank(market.builder, slim_with(2_000, 5_000)) }
     })
 
-    for twin in twins { bid(twin, 3_000) }
+    for twin in twins { twin.bid(3_000) }
     twins[0].take_off()
-    were = twins.map(it => it.shown_to(it.ann))
+    were = twins.map(it => it.shown_to(it.winery))
     off_and_back(market)
-    expect twins.map(it => it.shown_to(it.ann)) == were
+    expect twins.map(it => it.shown_to(it.winery)) == were
   })
 }
 
@@ -188,18 +190,18 @@ test "just the wineries whose offers ended when it left are told that it's back"
 test "only the latest time that it left counts" {
   play(() => {
     (ann, since) = (roomy_market(), after_mail())
-    bid(ann, 4_000)
+    ann.bid(4_000)
     off_and_back(ann)
     bo = rival(ann, "bo")
     since_bo_joined = after_mail()
-    bid(bo, 4_000)
+    bo.bid(4_000)
     off_and_back(ann)
     expect all_news("ann", since) == [gone_news, back_news]
     expect all_news("bo", since_bo_joined) == [gone_news, back_news]
 
     // Once she has offered again, she hears again.
     later = after_mail()
-    bid(ann, 3_900)
+    ann.bid(3_900)
     off_and_back(ann)
     expect all_news("ann", later) == [gone_news, back_news] and all_news("bo", later) == []
   })
@@ -208,10 +210,10 @@ test "only the latest time that it left counts" {
 test "a winery is told even if its offer was sent back, or it has since been made staff" {
   play(() => {
     market = roomy_market()
-    bid(market, 4_000)
+    market.bid(4_000)
     market.relist(slim_with(2_100, 5_000))
     market.take_off()
-    market.builder.send(Server.people.set_role(market.ann_id, each(:winery, :staff)))
+    market.builder.send(Server.people.set_role(market.winery_id, each(:winery, :staff)))
     since = after_mail()
     market.put_back()
     expect all_news("ann", since) == [back_news]
@@ -223,17 +225,17 @@ test "two of the staff put a tank back at once, and a winery that it no longer f
     simulate(only: [], () => {
       market = roomy_market()
       staff = [copy market.builder, invited("sam", :staff).0]
-      bid(market, 4_000)
+      market.bid(4_000)
       market.take_off()
-      measure(market.ann, roomy_cellar(ceiling: 2_400))
+      measure(market.winery, roomy_cellar(ceiling: 2_400))
       (putting_back, since) = (Server.tanks.put_back(Seen.of(market.tank())), after_mail())
-      expect market.ann.send(putting_back) fails e and e.kind is :forbidden
+      expect market.winery.send(putting_back) fails e and e.kind is :forbidden
 
       replies = tasks.map_index(2, i => staff[i].post_call(putting_back))
       expect replies.count(reply => reply.status() == 200) == 1
       expect replies.count(reply => reply.contains("This tank is already on the board.")) == 1
       expect all_news("ann", since) == [back_news]
-      expect bid(market, 4_000) fails e and e.message == "This tank won't go into the cellar."
+      expect market.bid(4_000) fails e and e.message == "This tank won't go into the cellar."
     })
   })
 }
@@ -241,7 +243,7 @@ test "two of the staff put a tank back at once, and a winery that it no longer f
 test "a tank is put back once, and its winery is told, even if the server crashes or its disk fails" {
   play(() => {
     market = roomy_market()
-    bid(market, 4_000)
+    market.bid(4_000)
     market.take_off()
     (putting_back, since) = (Server.tanks.put_back(Seen.of(market.tank())), after_mail())
     same_call = market.builder.with_header("idempotency-key", "putting-back")
@@ -266,7 +268,7 @@ test "only staff can put a tank back" {
     market = roomy_market()
     market.take_off()
     gone = market.tank()
-    expect try_put_back(market.ann, gone) fails e and e.kind is :forbidden
+    expect try_put_back(market.winery, gone) fails e and e.kind is :forbidden
     expect try_put_back(anonymous(), gone) fails e and e.kind is :signed_out
     expect market.tank() == gone
   })
@@ -275,30 +277,30 @@ test "only staff can put a tank back" {
 test "a tank that's for sale, or was sold, can't be put back" {
   play(() => {
     market = roomy_market()
-    bid(market, 4_000)
+    market.bid(4_000)
     expect market.put_back() fails e and e.message == "This tank is already on the board."
     expect outcome(market) == "with_builder at 4000"
 
     market.accept(market.builder)
-    sale = market.shown_to(market.ann)
+    sale = market.shown_to(market.winery)
     claimed = tanks.Tank { ..market.tank(), availability: each(:sold, :taken_off) }
     expect try_put_back(market.builder, claimed) fails e
       and e.message == "This tank has been sold, and a sale can't be undone."
-    expect market.shown_to(market.ann) == sale
+    expect market.shown_to(market.winery) == sale
   })
 }
 
 test "a screen from an earlier round is out of date, though the tank looks the same" {
   play(() => {
     market = roomy_market()
-    bid(market, 4_000)
-    (listed, terms) = (market.tank(), market.seen_by(market.ann))
+    market.bid(4_000)
+    (listed, terms) = (market.tank(), market.seen_by(market.winery))
     market.take_off()
     gone = market.tank()
     market.put_back()
     expect market.builder.send(Server.tanks.take_off(Seen.of(listed))) fails e
       and e.code == "changed_elsewhere"
-    expect market.ann.send(Server.moves.make_offer(terms, 4_100)) fails e
+    expect market.winery.send(Server.moves.make_offer(terms, 4_100)) fails e
       and e.code == "changed_elsewhere"
 
     market.take_off()
@@ -334,7 +336,7 @@ test "the builder is asked first, and the tank returns to its place as it was" w
     for button in ["Put back on the board", "Put it back"] { tab.click(button) }
     expect tab.is_visible("Edit") and not tab.is_visible("Put back on the board")
 
-    board = b.ann.open_tab("/")
+    board = b.winery.open_tab("/")
     expect board.value("Order") == "newest" and board.texts(css(".tank-card h3")) == ["C", "B", "A"]
     board.click("B")
     expect board.address() == "/tanks/{b.tank_id}" and board.is_visible("Dented")
@@ -389,23 +391,23 @@ test "both sides see the offers as ended, until a winery offers again" with test
 }
 
 fn card_labels(market: Market) -> List<Text> {
-  market.ann.open_tab("/").texts(css(".tank-card .badge"))
+  market.winery.open_tab("/").texts(css(".tank-card .badge"))
 }
 
 test "a winery's card says that a tank is for sale again, until it offers" with test_tabs {
   play(() => {
     ann = roomy_market()
     bo = rival(ann, "bo")
-    bid(ann, 4_000)
+    ann.bid(4_000)
     off_and_back(ann)
     expect card_labels(ann) == ["For sale again"] and card_labels(bo) == []
     expect offer_reads(ann) == ["Tank taken off", "€4,000"]
-    for person in [copy ann.ann, copy ann.builder] {
+    for person in [copy ann.winery, copy ann.builder] {
       cells = person.open_tab("/offers").texts(css("tbody td"))
       expect cells.has("Tank taken off") and cells.has("€4,000")
     }
 
-    bid(ann, 4_100)
+    ann.bid(4_100)
     expect card_labels(ann) == ["With the builder"]
   })
 }
@@ -417,14 +419,14 @@ test "however an offer stood when its tank left, the card doesn't say that the t
     bidders = four_bidders()
     market = bidders.ann
     if each(false, true) { market.relist(slim_with(2_100, 5_000)) }
-    if each(false, true) { measure(market.ann, roomy_cellar(ceiling: 2_400)) }
+    if each(false, true) { measure(market.winery, roomy_cellar(ceiling: 2_400)) }
     for _ in 0..each(1, 2) { off_and_back(market) }
     expect bidders.all().flat_map(card_labels)
       == ["For sale again", "For sale again", "Withdrawn", "Declined"]
 
     // A tank that really is gone has no card.
     if each(false, true) {
-      bid(bidders.bo, 4_000)
+      bidders.bo.bid(4_000)
       bidders.bo.accept(market.builder)
     } else {
       market.take_off()
@@ -437,9 +439,9 @@ test "however an offer stood when its tank left, the card doesn't say that the t
 test "a winery that the tank no longer fits is told so, and has no form" with test_tabs {
   play(() => {
     market = roomy_market()
-    bid(market, 4_000)
+    market.bid(4_000)
     market.take_off()
-    measure(market.ann, roomy_cellar(ceiling: 2_400))
+    measure(market.winery, roomy_cellar(ceiling: 2_400))
     market.put_back()
     tab = winery_tab(market)
     expect tab.texts(css(".verdict strong")) == ["Won't go in"] and buttons(tab).is_empty()
@@ -480,7 +482,7 @@ test "the question closes, and says why, if someone else puts the tank back mean
 test "a sold tank's page tells staff why it can't be put back" with test_tabs {
   play(() => {
     market = roomy_market()
-    bid(market, 4_000)
+    market.bid(4_000)
     market.accept(market.builder)
     tab = staff_tab(market.builder, market)
     expect tab.is_visible("A sale can't be undone, so this tank can't be put back.")

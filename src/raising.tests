@@ -17,7 +17,7 @@ fn role_of(admin: TestClient, name: Str) -> Role? {
 test "making a winery staff or admin asks first, and demoting doesn't" with test_tabs {
   play(() => {
     (market, bo) = (roomy_market(), winery_with_cellar("bo"))
-    market.offer(market.ann, 4_000)
+    market.bid(4_000)
     tab = market.builder.open_tab("/people")
     tab.click("Make bo@example.com admin")
     as_admin: List<Text> = [

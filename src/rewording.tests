@@ -15,7 +15,7 @@ with scenarios
 
 fn offered() -> Market {
   market = roomy_market()
-  market.offer(market.ann, 4_000)
+  market.bid(4_000)
   market
 }
 
@@ -24,7 +24,7 @@ fn with_gasket(capacity: Int = 2_000, price: Int = 5_000) -> Listing {
 }
 
 fn outcome(market: Market) -> Text {
-  shown = market.shown_to(market.ann)
+  shown = market.shown_to(market.winery)
   "{shown.standing.name} at {shown.price else 0}"
 }
 
@@ -76,9 +76,9 @@ test "a new description sends a counter back, and it doesn't lapse" {
     market.counter(4_500)
     market.relist(with_gasket())
     expect outcome(market) == "sent_back at 4500"
-    expect market.accept(market.ann) fails e and e.message == refusal
+    expect market.accept(market.winery) fails e and e.message == refusal
     market.approve()
-    market.accept(market.ann)
+    market.accept(market.winery)
     expect outcome(market) == "accepted at 4500"
   })
 }
@@ -130,14 +130,14 @@ test "a winery can't offer or approve from a screen that missed a new descriptio
   play(() => {
     market = offered()
     market.relist(with_gasket())
-    seen = market.seen_by(market.ann)
+    seen = market.seen_by(market.winery)
     market.relist(slim_with(2_000, 5_000))
     if each(true, false) { market.relist(with_gasket()) }
     for call in [Server.moves.approve(seen), Server.moves.make_offer(seen, 3_900)] {
-      expect market.ann.send(call) fails e and e.code == "changed_elsewhere"
+      expect market.winery.send(call) fails e and e.code == "changed_elsewhere"
     }
 
-    market.offer(market.ann, 3_900)
+    market.bid(3_900)
     expect outcome(market) == "with_builder at 3900"
   })
 }
@@ -164,7 +164,7 @@ test "a higher asking price sends nothing back, whatever the wording has in it" 
     market = roomy_market()
     (name, description) = each(("Slim", ""), (" Slim\ntank ", "Dented.\r\n\r\n No lid. \n"))
     market.relist(Listing { ..slim_with(2_000, 5_000), name, description })
-    market.offer(market.ann, 4_000)
+    market.bid(4_000)
     market.counter(4_500)
     (editor, since) = (editor_tab(market), after_mail())
     editor.type("Asking price", "5200")

@@ -3,7 +3,7 @@ import calls { Edit, Seen }
 import tasks
 import server/scenarios { TestClient, kill, start }
 import ./fixtures {
-  listing_of, measure, offer_on, old_cellar, open_market, slim_tank, winery_with_cellar,
+  listing_of, measure, offer_on, narrow_cellar, open_market, slim_tank, winery_with_cellar,
 }
 import ./main { play, promote_as_before }
 import ./moves
@@ -16,10 +16,10 @@ with scenarios
 test "the builder accepts an offer, which ends the others" {
   play(() => {
     (market, bo) = (open_market(), winery_with_cellar("bo"))
-    market.offer(market.ann, 3_000)
+    market.bid(3_000)
     market.offer(bo, 4_000)
     market.accept(market.builder)
-    expect market.standing() is :accepted and market.shown_to(market.ann).price == 3_000
+    expect market.standing() is :accepted and market.shown_to(market.winery).price == 3_000
     expect offer_on(bo, market.tank_id).standing is :sold_elsewhere
     expect bo.send(Server.tanks.list()).is_empty()
     expect market.offer(bo, 9_000) fails e and e.message == "This tank has already been sold."
@@ -29,15 +29,15 @@ test "the builder accepts an offer, which ends the others" {
 test "the sides take turns, and neither can accept its own price" {
   play(() => {
     market = open_market()
-    market.offer(market.ann, 3_000)
-    expect market.accept(market.ann) fails e and e.message.contains("for the builder to answer")
+    market.bid(3_000)
+    expect market.accept(market.winery) fails e and e.message.contains("for the builder to answer")
     expect market.counter(2_999) fails e and e.message == "That's less than they've offered."
     market.counter(4_200)
     expect market.accept(market.builder) fails e and e.message.contains("for the winery to answer")
-    expect market.offer(market.ann, 4_201) fails e and e.message.contains("more than the builder's")
-    market.offer(market.ann, 3_600)
+    expect market.bid(4_201) fails e and e.message.contains("more than the builder's")
+    market.bid(3_600)
     market.counter(3_900)
-    market.accept(market.ann)
+    market.accept(market.winery)
     expect market.standing() is :accepted and market.shown_to(market.builder).price == 3_900
   })
 }
@@ -45,16 +45,16 @@ test "the sides take turns, and neither can accept its own price" {
 test "only the builder counters or declines, and a declined counter can't be accepted" {
   play(() => {
     market = open_market()
-    market.offer(market.ann, 3_000)
-    seen = market.seen_by(market.ann)
+    market.bid(3_000)
+    seen = market.seen_by(market.winery)
     for call in [Server.moves.counter(seen, 3_000), Server.moves.decline(seen)] {
-      expect market.ann.send(call) fails e and e.kind is :forbidden
+      expect market.winery.send(call) fails e and e.kind is :forbidden
     }
 
     market.counter(4_000)
     market.builder.send(Server.moves.decline(market.seen_by(market.builder)))
-    expect market.accept(market.ann) fails e and e.message == "There's no open offer."
-    market.offer(market.ann, 4_400)
+    expect market.accept(market.winery) fails e and e.message == "There's no open offer."
+    market.bid(4_400)
     expect market.standing() is :with_builder
   })
 }
@@ -62,36 +62,36 @@ test "only the builder counters or declines, and a declined counter can't be acc
 test "an offer that was sent back can't be accepted until the winery approves" {
   play(() => {
     (market, is_countered) = (open_market(), each(false, true))
-    market.offer(market.ann, 3_000)
+    market.bid(3_000)
     if is_countered { market.counter(4_000) }
     if each(true, false) {
       market.relist(listing_of("Slim", 2_000, 2_450, 1_200, 4_500))
       if is_countered { market.counter(4_000) }  // The first has lapsed.
     } else {
-      measure(market.ann, old_cellar(ceiling: 2_950))
+      measure(market.winery, narrow_cellar(ceiling: 2_950))
     }
 
-    accepter = if is_countered { copy market.ann } else { copy market.builder }
+    accepter = if is_countered { copy market.winery } else { copy market.builder }
     expect market.accept(accepter) fails e and e.message.contains("has to approve first")
     market.approve()
     market.accept(accepter)
-    expect market.shown_to(market.ann).price == if is_countered { 4_000 } else { 3_000 }
+    expect market.shown_to(market.winery).price == if is_countered { 4_000 } else { 3_000 }
   })
 }
 
 test "nobody accepts a price that they haven't seen" {
   play(() => {
     market = open_market()
-    market.offer(market.ann, 3_000)
+    market.bid(3_000)
     seen_offer = market.seen_by(market.builder)
-    market.offer(market.ann, 30)
+    market.bid(30)
     expect market.builder.send(Server.moves.accept(seen_offer)) fails e
       and e.code == "changed_elsewhere"
 
     market.counter(4_000)
-    seen_counter = market.seen_by(market.ann)
+    seen_counter = market.seen_by(market.winery)
     market.counter(40_000)
-    expect market.ann.send(Server.moves.accept(seen_counter)) fails e
+    expect market.winery.send(Server.moves.accept(seen_counter)) fails e
       and e.code == "changed_elsewhere"
   })
 }
@@ -99,34 +99,34 @@ test "nobody accepts a price that they haven't seen" {
 test "a sale stands, as it was made, through later changes and a restart" {
   play(() => {
     market = open_market()
-    market.offer(market.ann, 3_000)
+    market.bid(3_000)
     market.accept(market.builder)
-    sale = market.shown_to(market.ann)
+    sale = market.shown_to(market.winery)
 
-    measure(market.ann, old_cellar(ceiling: 2_000))
+    measure(market.winery, narrow_cellar(ceiling: 2_000))
     expect market.relist(slim_tank()) fails e and e.message == "This tank has been sold."
     expect market.builder.send(Server.tanks.take_off(Seen.of(sale.terms.tank))) fails _
-    expect market.ann.send(Server.moves.withdraw(market.seen_by(market.ann))) fails _
+    expect market.winery.send(Server.moves.withdraw(market.seen_by(market.winery))) fails _
     kill()
     start([])
-    expect market.shown_to(market.ann) == sale
+    expect market.shown_to(market.winery) == sale
   })
 }
 
 test "a winery that's made staff can't accept its own offer" {
   play(() => {
     market = open_market()
-    market.offer(market.ann, 1)
-    promote_as_before(market.ann_id)
-    expect market.accept(market.ann) fails e and e.message.contains("for the builder to answer")
+    market.bid(1)
+    promote_as_before(market.winery_id)
+    expect market.accept(market.winery) fails e and e.message.contains("for the builder to answer")
   })
 }
 
 test "a tank isn't sold to a winery whose account has been disabled" {
   play(() => {
     market = open_market()
-    market.offer(market.ann, 3_000)
-    market.builder.send(Server.people.set_disabled(market.ann_id, true))
+    market.bid(3_000)
+    market.builder.send(Server.people.set_disabled(market.winery_id, true))
     expect market.accept(market.builder) fails e and e.message.contains("has been disabled")
   })
 }
@@ -135,7 +135,7 @@ test "three wineries accept counters as the builder accepts a fourth's offer, an
   play(() => {
     simulate(only: [], () => {
       market = open_market()
-      market.offer(market.ann, 3_000)
+      market.bid(3_000)
       var racers: List<(TestClient, Seen<Terms>)> = [
         (copy market.builder, market.seen_by(market.builder)),
       ]
@@ -159,7 +159,7 @@ test "a sale races a new measurement, and just one of them is saved" {
   play(() => {
     simulate(only: [], () => {
       market = open_market()
-      market.offer(market.ann, 3_000)
+      market.bid(3_000)
       seen = market.seen_by(market.builder)
       change = Edit.of(slim_tank(), listing_of("Slim", 2_000, 2_800, 1_200, 4_500))
       replies = tasks.map_index(2, i => match i {
@@ -176,11 +176,11 @@ test "a sale races a new measurement, and just one of them is saved" {
 test "a sale is saved once, even if the server crashes or its disk fails" {
   play(() => {
     market = open_market()
-    market.offer(market.ann, 3_000)
+    market.bid(3_000)
     accepting = Server.moves.accept(market.seen_by(market.builder))
     same_call = market.builder.with_header("idempotency-key", "the-sale")
     _ = simulate(() => same_call.post_call(accepting))
     same_call.send(accepting)
-    expect market.shown_to(market.ann).steps.map(step => step.move) == [:offer, :accept]
+    expect market.shown_to(market.winery).steps.map(step => step.move) == [:offer, :accept]
   })
 }

@@ -96,9 +96,9 @@ test "the form counts tanks as skates and a hoist are typed, and keeps them unti
     with test_tabs {
   play(() => {
     market = roomy_market()
-    measure(market.ann, with_high_door(none, none))
-    market.offer(market.ann, 3_500)
-    tab = market.ann.open_tab("/cellar")
+    measure(market.winery, with_high_door(none, none))
+    market.bid(3_500)
+    tab = market.winery.open_tab("/cellar")
     tab.type("Height of skates", "0")
     expect tab.count(css(".alert.warning")) == 0
     tab.type("Room for the hoist", "817")
@@ -109,18 +109,18 @@ test "the form counts tanks as skates and a hoist are typed, and keeps them unti
 
     tab.reload()
     tab.click("Save measurements")
-    expect market.ann.send(Server.cellars.mine()) == with_high_door(150, 817)
+    expect market.winery.send(Server.cellars.mine()) == with_high_door(150, 817)
     tab.click("My cellar")
     tab.type("Height of skates", "")
     tab.click("Save measurements")
-    expect market.ann.send(Server.cellars.mine()) == with_high_door(none, 817)
+    expect market.winery.send(Server.cellars.mine()) == with_high_door(none, 817)
   })
 }
 
 test "the form explains a figure that's out of range, and saves those at the limits"
     with test_tabs {
   play(() => {
-    ann = roomy_market().ann
+    ann = roomy_market().winery
     tab = ann.open_tab("/cellar")
     (field, typed, message) = each(
       ("Height of skates", "-1", "Enter a height in millimeters, from 0 to 1,000."),
@@ -142,12 +142,12 @@ test "the form explains a figure that's out of range, and saves those at the lim
 test "new skates or room for the hoist send an offer back, and are listed" with test_tabs {
   play(() => {
     market = roomy_market()
-    market.offer(market.ann, 3_500)
+    market.bid(3_500)
     (cellar, line) = each(
       (Cellar { ..roomy_cellar(), skates: 100 }, "Skates: 0 mm → 100 mm"),
       (Cellar { ..roomy_cellar(), hoist: 1_200 }, "Room for the hoist: 0 mm → 1,200 mm"),
     )
-    measure(market.ann, cellar)
+    measure(market.winery, cellar)
     expect market.standing() is :sent_back
     for tab in [winery_tab(market), builder_tab(market)] { expect changes(tab) == [line] }
   })
@@ -156,9 +156,9 @@ test "new skates or room for the hoist send an offer back, and are listed" with 
 test "0 is the same as empty, and sends nothing back" {
   play(() => {
     market = roomy_market()
-    market.offer(market.ann, 3_500)
-    measure(market.ann, Cellar { ..roomy_cellar(), skates: 0, hoist: 0 })
-    measure(market.ann, roomy_cellar())
+    market.bid(3_500)
+    measure(market.winery, Cellar { ..roomy_cellar(), skates: 0, hoist: 0 })
+    measure(market.winery, roomy_cellar())
     expect market.standing() is :with_builder
   })
 }

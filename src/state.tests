@@ -1,6 +1,6 @@
 // These tests break each rule in `State.rules` on purpose. The mutations never do, so nothing else
 // would notice if a rule were weakened or removed.
-import ./fixtures { old_cellar, slim_tank, wide_tank }
+import ./fixtures { narrow_cellar, slim_tank, wide_tank }
 
 const staff = Role.staff.rank()
 
@@ -33,12 +33,12 @@ fn sample_state() -> State {
 }
 
 fn cellar_row(owner: Str, ceiling: Int, revision: Int) -> Private<SavedCellar> {
-  Private(owner, SavedCellar { cellar: old_cellar(ceiling: ceiling), revision })
+  Private(owner, SavedCellar { cellar: narrow_cellar(ceiling: ceiling), revision })
 }
 
 fn anns_offer() -> Offer {
   revisions = Revisions { tank: 1, cellar: 1 }
-  approved = Measurements { size: slim_tank().size, cellar: old_cellar(), revisions }
+  approved = Measurements { size: slim_tank().size, cellar: narrow_cellar(), revisions }
   Offer { bid: 3_000, approved, revision: 1, asking_seen: 4_500 }
 }
 
@@ -162,7 +162,7 @@ test "a cellar's revision goes up just when a measurement changes" {
 }
 
 test "each of a cellar's doorways and corners has its own id" {
-  var cellar = old_cellar()
+  var cellar = narrow_cellar()
   cellar.way_in[1].id = cellar.way_in[0].id
   row = Private("ann", SavedCellar { cellar, revision: 1 })
   expect broken_rule(sample_state(), "ann", 0, current => current.cellars.put("ann", row))
@@ -272,7 +272,7 @@ test "an approval is of real measurements" {
     "another cellar" => approved.cellar.ceiling = 3_000
     else => approved = Measurements {
       size: wide_tank().size,
-      cellar: old_cellar(ceiling: 3_000),
+      cellar: narrow_cellar(ceiling: 3_000),
       revisions: Revisions { tank: 0, cellar: 0 },
     }
   }

@@ -9,7 +9,7 @@ with scenarios
 
 fn offered() -> Market {
   market = roomy_market()
-  market.offer(market.ann, 4_000)
+  market.bid(4_000)
   market
 }
 
@@ -98,7 +98,7 @@ test "Enter sends the typed price, and a note that's too long stops any move" wi
 test "a note stays, and goes with a withdrawal, if the tank stops going in" with test_tabs {
   play(() => {
     (market, tab) = retyped("")
-    measure(market.ann, roomy_cellar(ceiling: 2_400))
+    measure(market.winery, roomy_cellar(ceiling: 2_400))
     wait(20s)
     expect buttons(tab) == ["Withdraw offer"]
 
@@ -142,7 +142,7 @@ test "no button drops what was typed, without one question that says so" with te
   set_time_limit(5m)
   play(() => {
     (market, tab) = any_open_offer()
-    before = market.shown_to(market.ann)
+    before = market.shown_to(market.winery)
     stands = before.price else panic("it's open")
     typed = each("4200", "42OO")
     button = buttons(tab).get(each(0..3)) else return
@@ -151,21 +151,21 @@ test "no button drops what was typed, without one question that says so" with te
     tab.type("Note (optional)", "By Friday.")
     tab.click(button)
     if tab.is_visible("Enter a whole number.") {
-      expect typed == "42OO" and market.shown_to(market.ann) == before
+      expect typed == "42OO" and market.shown_to(market.winery) == before
       return
     }
 
     asked = question(tab).join(" ")
     if not asked.is_empty() {
       tab.click("Cancel")
-      expect market.shown_to(market.ann) == before
+      expect market.shown_to(market.winery) == before
       expect tab.value(css(".offer input")) == typed
         and tab.value("Note (optional)") == "By Friday."
       for target in [button, css("dialog button:last-of-type")] { tab.click(target) }
     }
 
     wait(20s)
-    steps = market.shown_to(market.ann).steps
+    steps = market.shown_to(market.winery).steps
     expect steps.size == before.steps.size + 1 and steps.last()?.note == "By Friday."
     if "{steps.last()?.price else 0}" != typed {
       expect steps.last()?.price == stands
