@@ -6,10 +6,11 @@ import ../share/cellar { Cellar }
 import ./account { joined, signed_in }
 import ./cellars
 import ./fixtures {
-  Market, cellar_of, corner, door, list_tank, measure, offer_on, narrow_cellar, open_market,
-  slim_tank, winery_with_cellar,
+  cellar_of, corner, door, list_tank, measure, narrow_cellar, offer_on, slim_tank,
+  winery_with_cellar,
 }
 import ./main { play }
+import ./markets { Market, market_of, open_market }
 import ./moves
 import ./offers
 import ./people { invited }
@@ -190,13 +191,7 @@ fn set_up_users(name: Str) -> Customer {
 fn set_up_offers(builder: TestClient, winery: TestClient, name: Str) -> Market {
   tank_id = list_tank(builder, slim_tank())
   measure(winery, cellar_of([door("{name}'s gate", 3_000, 3_000)], 4_000))
-  first = Market {
-    builder,
-    winery: winery,
-    winery_id: offer_on(winery, tank_id).terms.winery_id,
-    tank_id,
-  }
-
+  first = market_of(builder, winery, tank_id)
   first.offer(winery, 2_000)
   winery.send(Server.moves.withdraw(first.seen_by(winery)))
   first.offer(winery, 3_000)

@@ -4,10 +4,10 @@ import server/scenarios { wait }
 import ../share/cellar { Cellar, Place }
 import ./fit_report { drawn, findings, report_on, verdict_in }
 import ./fixtures {
-  cellar_of, corner, door, measure, offer_on, roomy_market, slim_tank, squat_tank,
-  winery_with_cellar,
+  cellar_of, corner, door, measure, offer_on, slim_tank, squat_tank, winery_with_cellar,
 }
 import ./main { play }
+import ./markets { roomy_market }
 import ./offer_panel { builder_tab, buttons, changes, winery_tab }
 
 with scenarios

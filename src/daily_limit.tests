@@ -2,10 +2,9 @@
 import calls { Seen }
 import tasks
 import server/scenarios { checkpoint, wait }
-import ./fixtures {
-  Market, list_tank, measure, narrow_cellar, open_market, slim_tank, winery_with_cellar,
-}
+import ./fixtures { list_tank, measure, narrow_cellar, slim_tank, winery_with_cellar }
 import ./main { play }
+import ./markets { Market, open_market }
 import ./moves
 
 with scenarios

@@ -1,14 +1,12 @@
-// The tanks, cellars and people that the tests share.
-import calls { Edit, Seen }
+// The tanks, cellars and wineries that the tests share.
+import calls { Edit }
 import server/scenarios { TestClient }
-import ../share/bargaining { Standing }
 import ../share/cellar { Cellar, Corner, Doorway, Place }
 import ../share/listing { Listing }
 import ../share/measures { TankSize }
-import ./account { joined, signed_in }
+import ./account { joined }
 import ./cellars
-import ./moves
-import ./offers { Negotiation, Terms }
+import ./offers { Negotiation }
 import ./tanks
 
 pub fn listing_of(name: Str, capacity: Int, height: Int, diameter: Int, price: Int) -> Listing {
@@ -45,23 +43,12 @@ pub fn narrow_cellar(ceiling: Int = 2_900) -> Cellar {
   cellar_of([door("Gate", 3_000, 2_800), door("Cellar door", 1_400, 2_100)], ceiling)
 }
 
+pub fn roomy_cellar(ceiling: Int = 3_500) -> Cellar {
+  cellar_of([door("Gate", 3_000, 3_000)], ceiling)
+}
+
 pub fn measure(winery: TestClient, cellar: Cellar) {
   _ = winery.send(Server.cellars.save(Edit.of(winery.send(Server.cellars.mine()), some(cellar))))
-}
-
-pub fn offer_on(winery: TestClient, tank_id: Str) -> Negotiation {
-  winery.send(Server.offers.mine(tank_id)) else panic("they aren't a winery")
-}
-
-// One tank, the builder, and one winery that may offer on it.
-pub data Market { builder: TestClient, winery: TestClient, winery_id: Text, tank_id: Text }
-
-// The builder has listed the slim tank, and Ann has the narrow cellar.
-pub fn open_market() -> Market {
-  (builder, ann) = (signed_in("admin"), winery_with_cellar("ann"))
-  tank_id = list_tank(builder, slim_tank())
-  winery_id = offer_on(ann, tank_id).terms.winery_id
-  Market { builder, winery: ann, winery_id, tank_id }
 }
 
 pub fn winery_with_cellar(name: Str) -> TestClient {
@@ -70,47 +57,6 @@ pub fn winery_with_cellar(name: Str) -> TestClient {
   winery
 }
 
-// For tests of prices. The slim tank asks €5,000, and goes into Ann's cellar with room to spare.
-pub fn roomy_market() -> Market {
-  market = open_market()
-  market.relist(slim_with(2_000, 5_000))
-  measure(market.winery, roomy_cellar())
-  market
-}
-
-pub fn roomy_cellar(ceiling: Int = 3_500) -> Cellar {
-  cellar_of([door("Gate", 3_000, 3_000)], ceiling)
-}
-
-// The winery's offer, as someone is shown it.
-pub fn Market.shown_to(self, person: TestClient) -> Negotiation {
-  person.send(Server.offers.one(@tank_id, @winery_id))
-}
-
-pub fn Market.seen_by(self, person: TestClient) -> Seen<Terms> { Seen.of(@shown_to(person).terms) }
-pub fn Market.standing(self) -> Standing { @shown_to(@winery).standing }
-pub fn Market.approve(self) { @winery.send(Server.moves.approve(@seen_by(@winery))) }
-
-pub fn Market.bid(self, price: Int) { @offer(@winery, price) }
-
-// An offer on the same tank from any winery.
-pub fn Market.offer(self, winery: TestClient, price: Int) {
-  winery.send(Server.moves.make_offer(Seen.of(offer_on(winery, @tank_id).terms), price))
-}
-
-pub fn Market.relist(self, listing: Listing) {
-  saved = @builder.send(Server.tanks.one(@tank_id)).listing
-  _ = @builder.send(Server.tanks.update(@tank_id, Edit.of(saved, listing)))
-}
-
-pub fn Market.tank(self) -> tanks.Tank { @builder.send(Server.tanks.one(@tank_id)) }
-pub fn Market.take_off(self) { @builder.send(Server.tanks.take_off(Seen.of(@tank()))) }
-pub fn Market.put_back(self) { @builder.send(Server.tanks.put_back(Seen.of(@tank()))) }
-
-pub fn Market.counter(self, price: Int) {
-  @builder.send(Server.moves.counter(@seen_by(@builder), price))
-}
-
-pub fn Market.accept(self, person: TestClient) {
-  person.send(Server.moves.accept(@seen_by(person)))
+pub fn offer_on(winery: TestClient, tank_id: Str) -> Negotiation {
+  winery.send(Server.offers.mine(tank_id)) else panic("they aren't a winery")
 }

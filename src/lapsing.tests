@@ -3,8 +3,9 @@ import calls { Seen }
 import test_tabs { css }
 import server/scenarios
 import ../share/listing { Listing }
-import ./fixtures { Market, listing_of, measure, roomy_cellar, roomy_market, slim_with }
+import ./fixtures { listing_of, measure, roomy_cellar, slim_with }
 import ./main { play }
+import ./markets { Market, roomy_market }
 import ./moves
 import ./notices { after_mail, mail_to }
 import ./offer_panel { builder_tab, buttons, changes, winery_tab }

@@ -1,11 +1,10 @@
 // The order in which a winery's emails about one tank reach the relay.
 import server/scenarios { Checkpoint, PeerResponse, checkpoint, kill, set_peer, start, wait }
 import ../share/listing { Listing }
-import ./fixtures { Market, list_tank, roomy_market, slim_with }
+import ./fixtures { list_tank, slim_with }
 import ./main { play }
-import ./moves
+import ./markets { Market, rival, roomy_market }
 import ./notices { News, after_mail }
-import ./putting_back { rival }
 
 with scenarios
 
@@ -113,7 +112,7 @@ fn cause(market: Market, news: News) {
     :reworded => market.relist(Listing { ..slim_with(2_000, 3_000), name: "Scrap" })
     :sent_back => market.relist(Listing { ..slim_with(2_100, 3_000), name: "Scrap" })
     :resized_and_reworded => market.relist(slim_with(2_000, 5_000))
-    :declined => market.builder.send(Server.moves.decline(market.seen_by(market.builder)))
+    :declined => market.decline()
     :gone => market.take_off()
     :back => market.put_back()
     :bought => market.accept(market.builder)

@@ -2,10 +2,9 @@
 import server/scenarios { anonymous }
 import ../share/listing { Listing }
 import ./account { joined }
-import ./fixtures {
-  cellar_of, door, listing_of, measure, narrow_cellar, open_market, slim_tank, wide_tank,
-}
+import ./fixtures { cellar_of, door, listing_of, measure, narrow_cellar, slim_tank, wide_tank }
 import ./main { play }
+import ./markets { open_market }
 import ./tanks
 
 with scenarios

@@ -1,7 +1,8 @@
 import calls { Seen }
 import server/scenarios { Checkpoint, checkpoint, last_as_reply, wait }
-import ./fixtures { listing_of, offer_on, open_market, winery_with_cellar }
+import ./fixtures { listing_of, offer_on, winery_with_cellar }
 import ./main { play }
+import ./markets { open_market }
 import ./moves
 import ./people { invited }
 import ./tanks

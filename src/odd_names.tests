@@ -4,10 +4,9 @@ import unicode
 import server/scenarios { anonymous, checkpoint, last_as_reply, wait }
 import ../share/listing { Listing }
 import ./account { mailed_code, signed_in }
-import ./fixtures {
-  Market, cellar_of, corner, door, list_tank, measure, offer_on, narrow_cellar, slim_tank,
-}
+import ./fixtures { cellar_of, corner, door, list_tank, measure, narrow_cellar, slim_tank }
 import ./main { play }
+import ./markets { Market, market_of }
 import ./people
 import ./reset
 
@@ -19,7 +18,7 @@ fn market_with(winery: Str, tank: Str = "Slim") -> Market {
   anonymous().send(Server.reset.set_password(mailed_code("eve", since), "a-password"))
   (eve, tank_id) = (signed_in("eve"), list_tank(builder, Listing { ..slim_tank(), name: tank }))
   measure(eve, narrow_cellar())
-  Market { builder, winery: eve, winery_id: offer_on(eve, tank_id).terms.winery_id, tank_id }
+  market_of(builder, eve, tank_id)
 }
 
 // Makes an offer, and returns the lines of the email that the builder is sent.

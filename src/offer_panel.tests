@@ -4,10 +4,10 @@ import test_tabs { BrowserTab, css }
 import server/scenarios { becomes_true, wait }
 import ../share/cellar { Cellar, Place }
 import ./fixtures {
-  Market, cellar_of, door, listing_of, measure, offer_on, narrow_cellar, open_market, roomy_cellar,
-  roomy_market, winery_with_cellar,
+  cellar_of, door, listing_of, measure, narrow_cellar, offer_on, roomy_cellar, winery_with_cellar,
 }
 import ./main { play }
+import ./markets { Market, open_market, roomy_market }
 import ./moves
 
 with scenarios

@@ -3,8 +3,9 @@ import calls { Seen }
 import test_tabs { BrowserTab, css }
 import server/scenarios { TestClient, wait }
 import ./account { joined, signed_in }
-import ./fixtures { Market, list_tank, listing_of, offer_on, open_market, winery_with_cellar }
+import ./fixtures { list_tank, listing_of, offer_on, winery_with_cellar }
 import ./main { play }
+import ./markets { Market, open_market }
 import ./moves
 
 with scenarios

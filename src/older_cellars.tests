@@ -9,8 +9,9 @@ import test_tabs { css }
 import server/scenarios { TestClient }
 import ./account { signed_in }
 import ./cellars
-import ./fixtures { Market, narrow_cellar }
+import ./fixtures { narrow_cellar }
 import ./main { play_with_files }
+import ./markets { Market, outcomes }
 import ./offer_panel { changes, winery_tab }
 import ./offers
 
@@ -33,10 +34,6 @@ fn market_for(ann: TestClient, tank: Str) -> Market {
     winery_id: offer.winery_id,
     tank_id: offer.tank_id,
   }
-}
-
-fn outcomes(ann: TestClient) -> List<Text> {
-  ann.send(Server.offers.list()).map(it => "{it.tank}: {it.standing.name} at {it.price}").sorted()
 }
 
 const as_saved: List<Text> = [

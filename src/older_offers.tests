@@ -13,8 +13,9 @@ import test_tabs
 import server/scenarios
 import ../share/listing { Listing }
 import ./account { signed_in }
-import ./fixtures { Market, measure, roomy_cellar, slim_with }
+import ./fixtures { measure, roomy_cellar, slim_with }
 import ./main { play_with_files }
+import ./markets { Market, outcome }
 import ./offer_panel { builder_tab, changes, winery_tab }
 import ./offers
 
@@ -30,11 +31,6 @@ fn play_on_older(tank: Str, scene: fn(Market)) {
     offer = listed.first_where(it => it.tank == tank) else panic("it wasn't saved")
     scene(Market { builder, winery: ann, winery_id: offer.winery_id, tank_id: offer.tank_id })
   })
-}
-
-fn outcome(market: Market) -> Text {
-  shown = market.shown_to(market.winery)
-  "{shown.standing.name} at {shown.price else 0}"
 }
 
 test "an older counter has lapsed if the tank isn't as the winery last approved it" {

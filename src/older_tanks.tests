@@ -6,8 +6,8 @@
 //   Open     Nothing more happened.
 import server/scenarios
 import ./account { signed_in }
-import ./fixtures { Market }
 import ./main { play_with_files }
+import ./markets { Market, outcomes }
 import ./notices { after_mail, mail_to }
 import ./offers
 
@@ -27,11 +27,6 @@ fn play_on_older(tank: Str, scene: fn(Market)) {
   })
 }
 
-fn outcomes(market: Market) -> List<Text> {
-  listed = market.winery.send(Server.offers.list())
-  listed.map(it => "{it.tank}: {it.standing.name} at {it.price}").sorted()
-}
-
 const as_saved: List<Text> = [
   "Lapsed: taken_off at 4000",
   "Offered: taken_off at 4000",
@@ -40,7 +35,7 @@ const as_saved: List<Text> = [
 
 test "older offers stand as they did, and an open one can be accepted" {
   play_on_older("Open", market => {
-    expect outcomes(market) == as_saved
+    expect outcomes(market.winery) == as_saved
     market.accept(market.builder)
     expect market.standing() is :accepted
   })
@@ -53,7 +48,7 @@ test "a tank that left before today is put back, and its offer stays ended throu
     expect mail_to("ann", since)[0] == "A tank that you offered on is for sale again."
     scenarios.kill()
     scenarios.start([])
-    expect market.tank().availability is :for_sale and outcomes(market) == as_saved
+    expect market.tank().availability is :for_sale and outcomes(market.winery) == as_saved
     market.bid(3_900)
     expect market.standing() is :with_builder and market.shown_to(market.builder).price == 3_900
   })

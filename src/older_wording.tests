@@ -15,8 +15,8 @@ import test_tabs { css }
 import server/scenarios { Checkpoint, checkpoint, wait }
 import ../share/listing { Listing }
 import ./account { signed_in }
-import ./fixtures { Market }
 import ./main { play_with_files }
+import ./markets { Market }
 import ./notices { News }
 import ./offer_panel { winery_tab }
 import ./offers

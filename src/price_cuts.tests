@@ -3,10 +3,9 @@ import calls { Edit, Seen }
 import tasks
 import test_tabs { BrowserTab, css }
 import server/scenarios { wait }
-import ./fixtures {
-  Market, list_tank, measure, offer_on, roomy_cellar, roomy_market, slim_with, winery_with_cellar,
-}
+import ./fixtures { list_tank, measure, offer_on, roomy_cellar, slim_with, winery_with_cellar }
 import ./main { play }
+import ./markets { Market, offered, roomy_market }
 import ./moves
 import ./notices { after_mail, mail_to }
 import ./offer_panel { builder_tab, buttons, changes, winery_tab }
@@ -15,12 +14,6 @@ import ./tanks
 with scenarios
 
 fn ask(market: Market, price: Int) { market.relist(slim_with(2_000, price)) }
-
-fn offered(price: Int) -> Market {
-  market = roomy_market()
-  market.bid(price)
-  market
-}
 
 test "a cut sends back just the offers that are above it, with one email each" {
   play(() => {

@@ -5,8 +5,9 @@ import test_tabs
 import test_tabs { css }
 import server/scenarios { wait }
 import ./account
-import ./fixtures { Market, measure, narrow_cellar, open_market, offer_on, winery_with_cellar }
+import ./fixtures { measure, narrow_cellar, offer_on, winery_with_cellar }
 import ./main { play, promote_as_before }
+import ./markets { Market, open_market }
 import ./moves
 import ./people
 import ./roles { Role }
@@ -107,7 +108,7 @@ test "a winery that's made staff can't offer again once its offer has ended" {
     if each(true, false) {
       market.winery.send(Server.moves.withdraw(market.seen_by(market.winery)))
     } else {
-      market.builder.send(Server.moves.decline(market.seen_by(market.builder)))
+      market.decline()
     }
 
     promote_ann(market)

@@ -4,11 +4,9 @@ import tasks
 import test_tabs { BrowserTab, css }
 import server/scenarios { Checkpoint, TestClient, anonymous, last_as_reply, wait }
 import ../share/listing { Listing }
-import ./account { joined }
-import ./fixtures {
-  Market, list_tank, listing_of, measure, offer_on, roomy_cellar, roomy_market, slim_with,
-}
+import ./fixtures { list_tank, listing_of, measure, roomy_cellar, slim_with }
 import ./main { play }
+import ./markets { Market, outcome, rival, roomy_market }
 import ./moves
 import ./notices { after_mail, mail_to }
 import ./offer_panel { builder_tab, buttons, winery_tab }
@@ -17,22 +15,6 @@ import ./people { invited }
 import ./tanks
 
 with scenarios
-
-// The same market, as another winery sees it.
-pub fn rival(market: Market, name: Str) -> Market {
-  winery = joined(name)
-  measure(winery, roomy_cellar())
-  Market {
-    ..market,
-    winery: copy winery,
-    winery_id: offer_on(winery, market.tank_id).terms.winery_id,
-  }
-}
-
-fn outcome(market: Market) -> Text {
-  shown = market.shown_to(market.winery)
-  "{shown.standing.name} at {shown.price else 0}"
-}
 
 fn off_and_back(market: Market) {
   market.take_off()
@@ -51,7 +33,7 @@ fn four_bidders() -> Bidders {
   cy.bid(3_100)
   cy.winery.send(Server.moves.withdraw(cy.seen_by(cy.winery)))
   di.bid(3_200)
-  di.builder.send(Server.moves.decline(di.seen_by(di.builder)))
+  di.decline()
   Bidders { ann, bo, cy, di }
 }
 

@@ -2,8 +2,9 @@
 import test_tabs { BrowserTab }
 import server/scenarios { TestClient, wait }
 import ./account { signed_in }
-import ./fixtures { roomy_market, winery_with_cellar }
+import ./fixtures { winery_with_cellar }
 import ./main { play }
+import ./markets { roomy_market }
 import ./people
 import ./roles { Role }
 import ./typing { question }

@@ -4,8 +4,9 @@ import tasks
 import test_tabs { BrowserTab, css }
 import server/scenarios
 import ../share/listing { Listing }
-import ./fixtures { Market, roomy_market, slim_with }
+import ./fixtures { slim_with }
 import ./main { play }
+import ./markets { Market, offered, outcome, roomy_market }
 import ./moves
 import ./notices { after_mail, mail_to }
 import ./offer_panel { builder_tab, buttons, changes, winery_tab }
@@ -13,19 +14,8 @@ import ./tanks
 
 with scenarios
 
-fn offered() -> Market {
-  market = roomy_market()
-  market.bid(4_000)
-  market
-}
-
 fn with_gasket(capacity: Int = 2_000, price: Int = 5_000) -> Listing {
   Listing { ..slim_with(capacity, price), description: "New lid gasket." }
-}
-
-fn outcome(market: Market) -> Text {
-  shown = market.shown_to(market.winery)
-  "{shown.standing.name} at {shown.price else 0}"
 }
 
 fn editor_tab(market: Market) -> BrowserTab {
@@ -38,7 +28,7 @@ const refusal = "This offer has been sent back, and the winery has to approve fi
 test "a renamed tank isn't sold until the winery approves, even if it's changed back"
     with test_tabs {
   play(() => {
-    market = offered()
+    market = offered(4_000)
     (old_screen, editor, since) = (market.seen_by(market.builder), editor_tab(market), after_mail())
     editor.type("Name", "Scrap")
     editor.type("Condition and fittings", "Jacket leaks. Sold for scrap.")
@@ -72,7 +62,7 @@ test "a renamed tank isn't sold until the winery approves, even if it's changed 
 
 test "a new description sends a counter back, and it doesn't lapse" {
   play(() => {
-    market = offered()
+    market = offered(4_000)
     market.counter(4_500)
     market.relist(with_gasket())
     expect outcome(market) == "sent_back at 4500"
@@ -85,7 +75,7 @@ test "a new description sends a counter back, and it doesn't lapse" {
 
 test "a new description and size bring one email, and one approval settles both" with test_tabs {
   play(() => {
-    market = offered()
+    market = offered(4_000)
     market.counter(4_500)
     since = after_mail()
     market.relist(with_gasket(capacity: 2_100))
@@ -107,7 +97,7 @@ test "a new description and size bring one email, and one approval settles both"
 test "either field warns, even if it's emptied, and each save emails once, cut or no cut"
     with test_tabs {
   play(() => {
-    market = offered()
+    market = offered(4_000)
     market.relist(with_gasket())
     if each(true, false) { market.approve() }
     (editor, since) = (editor_tab(market), after_mail())
@@ -128,7 +118,7 @@ test "either field warns, even if it's emptied, and each save emails once, cut o
 
 test "a winery can't offer or approve from a screen that missed a new description" {
   play(() => {
-    market = offered()
+    market = offered(4_000)
     market.relist(with_gasket())
     seen = market.seen_by(market.winery)
     market.relist(slim_with(2_000, 5_000))
@@ -145,7 +135,7 @@ test "a winery can't offer or approve from a screen that missed a new descriptio
 test "a sale races a new description, and only one of them is saved" {
   play(() => {
     simulate(only: [], () => {
-      market = offered()
+      market = offered(4_000)
       seen = market.seen_by(market.builder)
       change = Edit.of(slim_with(2_000, 5_000), with_gasket())
       _ = tasks.map_index(2, i => match i {

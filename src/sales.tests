@@ -2,10 +2,9 @@
 import calls { Edit, Seen }
 import tasks
 import server/scenarios { TestClient, kill, start }
-import ./fixtures {
-  listing_of, measure, offer_on, narrow_cellar, open_market, slim_tank, winery_with_cellar,
-}
+import ./fixtures { listing_of, measure, narrow_cellar, offer_on, slim_tank, winery_with_cellar }
 import ./main { play, promote_as_before }
+import ./markets { open_market }
 import ./moves
 import ./offers { Terms }
 import ./people
@@ -52,7 +51,7 @@ test "only the builder counters or declines, and a declined counter can't be acc
     }
 
     market.counter(4_000)
-    market.builder.send(Server.moves.decline(market.seen_by(market.builder)))
+    market.decline()
     expect market.accept(market.winery) fails e and e.message == "There's no open offer."
     market.bid(4_400)
     expect market.standing() is :with_builder
@@ -140,12 +139,12 @@ test "three wineries accept counters as the builder accepts a fourth's offer, an
         (copy market.builder, market.seen_by(market.builder)),
       ]
       for name in ["bo", "cy", "di"] {
-        rival = winery_with_cellar(name)
-        market.offer(rival, 3_000)
+        other = winery_with_cellar(name)
+        market.offer(other, 3_000)
         market.builder.send(
-          Server.moves.counter(Seen.of(offer_on(rival, market.tank_id).terms), 4_000)
+          Server.moves.counter(Seen.of(offer_on(other, market.tank_id).terms), 4_000)
         )
-        racers.push((copy rival, Seen.of(offer_on(rival, market.tank_id).terms)))
+        racers.push((copy other, Seen.of(offer_on(other, market.tank_id).terms)))
       }
 
       replies = tasks.map_index(4, i => racers[i].0.post_call(Server.moves.accept(racers[i].1)))

@@ -1,21 +1,16 @@
 // What becomes of a price and a note that are typed before some other button is pressed.
 import test_tabs { BrowserTab, css }
 import server/scenarios { wait }
-import ./fixtures { Market, measure, roomy_cellar, roomy_market, slim_with }
+import ./fixtures { measure, roomy_cellar, slim_with }
 import ./main { play }
+import ./markets { Market, offered }
 import ./offer_panel { builder_tab, buttons, winery_tab }
 
 with scenarios
 
-fn offered() -> Market {
-  market = roomy_market()
-  market.bid(4_000)
-  market
-}
-
 // Ann has offered €4,000, and types this once the tank has turned out smaller.
 fn retyped(price: Str) -> (Market, BrowserTab) {
-  market = offered()
+  market = offered(4_000)
   market.relist(slim_with(1_500, 5_000))
   tab = winery_tab(market)
   tab.type("Your price", price)
@@ -62,7 +57,7 @@ test "an approval takes the note, and doesn't ask about the price that stands" w
 test "the builder is asked once about a typed counter, and a note goes with a decline"
     with test_tabs {
   play(() => {
-    market = offered()
+    market = offered(4_000)
     tab = builder_tab(market)
     tab.type("Your counter", "4800")
     tab.click("Accept €4,000")
@@ -112,7 +107,7 @@ test "a note stays, and goes with a withdrawal, if the tank stops going in" with
 
 test "the form comes to an open page once there's a move to make" with test_tabs {
   play(() => {
-    market = offered()
+    market = offered(4_000)
     market.take_off()
     tab = winery_tab(market)
     expect tab.count(css(".offer form")) == 0
@@ -126,7 +121,7 @@ test "the form comes to an open page once there's a move to make" with test_tabs
 
 // The tab of one side of an open offer, in each state that gives it other buttons or questions.
 fn any_open_offer() -> (Market, BrowserTab) {
-  market = offered()
+  market = offered(4_000)
   if each(false, true) { market.counter(4_400) }
   match each("as it was", "smaller", "cheaper") {
     "smaller" => market.relist(slim_with(1_500, 5_000))
