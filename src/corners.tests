@@ -2,20 +2,21 @@
 import test_tabs { css }
 import server/scenarios { wait }
 import ../share/cellar { Cellar, Place }
-import ./fit_report { drawn, findings, report_on, verdict_in }
 import ./fixtures {
   cellar_of, corner, door, measure, offer_on, slim_tank, squat_tank, winery_with_cellar,
 }
 import ./main { play }
 import ./markets { roomy_market }
-import ./offer_panel { builder_tab, buttons, changes, winery_tab }
+import ./screens {
+  builder_tab, buttons, changes, drawn, findings, report_on, verdict_in, winery_tab,
+}
 
 with scenarios
 
 // The slim tank only gets through this on its side, with 200 mm to spare.
-pub fn low_door() -> Place { door("Door", 1_400, 2_000) }
+fn low_door() -> Place { door("Door", 1_400, 2_000) }
 
-pub fn with_press_room(before: Int, after: Int, headroom: Int? = none) -> Cellar {
+fn with_press_room(before: Int, after: Int, headroom: Int? = none) -> Cellar {
   cellar_of([low_door(), corner("Press room", before, after, headroom: headroom)], 3_500)
 }
 

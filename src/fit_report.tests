@@ -1,28 +1,14 @@
 // The figures and the drawings on a tank's page. Each was worked out by hand.
 import test_tabs { BrowserTab, css }
 import server/scenarios
-import ../share/cellar { Cellar }
 import ../share/listing { Listing }
 import ./account { joined, signed_in }
 import ./fixtures { cellar_of, door, list_tank, listing_of, measure, narrow_cellar, slim_tank }
 import ./main { play }
+import ./screens { drawn, report_on }
 
 fn open_report(listing: Listing, ceiling: Int = 2_900) -> BrowserTab {
   report_on(listing, narrow_cellar(ceiling: ceiling))
-}
-
-pub fn report_on(listing: Listing, cellar: Cellar) -> BrowserTab {
-  (ann, id) = (joined("ann"), list_tank(signed_in("admin"), listing))
-  measure(ann, cellar)
-  ann.open_tab("/tanks/{id}")
-}
-
-pub fn verdict_in(tab: BrowserTab) -> List<Text> { tab.texts(css(".verdict > *")) }
-pub fn findings(tab: BrowserTab) -> List<Text> { tab.texts(css(".finding")) }
-
-// Reads an attribute of a shape in the first, second or third picture.
-pub fn drawn(tab: BrowserTab, picture: Int, shape: Str, attribute: Str) -> Text? {
-  tab.attribute(css(".checkpoints > li:nth-child({picture}) {shape}"), attribute)
 }
 
 test "the report opens on the way that works, and has the other too" with scenarios, test_tabs {

@@ -8,8 +8,8 @@ import ./main { play }
 import ./markets { Market, roomy_market }
 import ./moves
 import ./notices { after_mail, mail_to }
-import ./offer_panel { builder_tab, buttons, changes, winery_tab }
 import ./offers
+import ./screens { builder_tab, buttons, changes, winery_tab }
 import ./tanks
 
 with scenarios

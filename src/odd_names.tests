@@ -9,6 +9,7 @@ import ./main { play }
 import ./markets { Market, market_of }
 import ./people
 import ./reset
+import ./screens { builder_tab }
 
 with scenarios
 
@@ -41,7 +42,7 @@ test "a winery's name can't turn the price around in the question before a sale"
   play(() => {
     market = market_with("Eve\u{202e}")
     market.bid(1_009)
-    tab = market.builder.open_tab("/offers/{market.tank_id}/{market.winery_id}")
+    tab = builder_tab(market)
     tab.click("Accept €1,009")
     expect tab.is_visible("Sell Slim to Eve for €1,009?")
   })

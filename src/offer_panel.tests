@@ -7,20 +7,12 @@ import ./fixtures {
   cellar_of, door, listing_of, measure, narrow_cellar, offer_on, roomy_cellar, winery_with_cellar,
 }
 import ./main { play }
-import ./markets { Market, open_market, roomy_market }
+import ./markets { open_market, roomy_market }
 import ./moves
+import ./screens { builder_tab, buttons, changes, question, winery_tab }
 
 with scenarios
 
-pub fn winery_tab(market: Market) -> BrowserTab {
-  market.winery.open_tab("/tanks/{market.tank_id}")
-}
-
-pub fn builder_tab(market: Market) -> BrowserTab {
-  market.builder.open_tab("/offers/{market.tank_id}/{market.winery_id}")
-}
-
-pub fn buttons(tab: BrowserTab) -> List<Text> { tab.texts(css(".offer button")) }
 fn soon_shows(tab: BrowserTab, text: Str) -> Bool { becomes_true(15s, () => tab.is_visible(text)) }
 
 test "a winery offers, the builder counters, and the winery buys" with test_tabs {
@@ -239,8 +231,6 @@ test "the history gives the time of each move, with no need to hover" with test_
 }
 
 // ## Sending an offer back
-
-pub fn changes(tab: BrowserTab) -> List<Text> { tab.texts(css(".changes li")) }
 
 test "both sides see what was measured anew, and the winery approves it" with test_tabs {
   play(() => {

@@ -7,6 +7,7 @@ import ./fixtures { list_tank, listing_of, offer_on, winery_with_cellar }
 import ./main { play }
 import ./markets { Market, open_market }
 import ./moves
+import ./screens { editor_tab }
 
 with scenarios
 
@@ -97,7 +98,7 @@ test "the stock counts open offers and gives sale prices, and the board marks a 
 test "a form warns before a new measurement sends offers back" with test_tabs {
   play(() => {
     (market, _) = busy_market()
-    editor = market.builder.open_tab("/tanks/{market.tank_id}/edit")
+    editor = editor_tab(market)
     editor.type("Asking price", "4000")
     expect editor.count(css(".alert")) == 0
     editor.type("Diameter", "1250")

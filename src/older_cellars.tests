@@ -12,8 +12,8 @@ import ./cellars
 import ./fixtures { narrow_cellar }
 import ./main { play_with_files }
 import ./markets { Market, outcomes }
-import ./offer_panel { changes, winery_tab }
 import ./offers
+import ./screens { changes, winery_tab }
 
 with scenarios
 

@@ -16,8 +16,8 @@ import ./account { signed_in }
 import ./fixtures { measure, roomy_cellar, slim_with }
 import ./main { play_with_files }
 import ./markets { Market, outcome }
-import ./offer_panel { builder_tab, changes, winery_tab }
 import ./offers
+import ./screens { builder_tab, changes, winery_tab }
 
 with scenarios
 

@@ -18,8 +18,8 @@ import ./account { signed_in }
 import ./main { play_with_files }
 import ./markets { Market }
 import ./notices { News }
-import ./offer_panel { winery_tab }
 import ./offers
+import ./screens { winery_tab }
 import ./tanks
 
 with scenarios

@@ -8,7 +8,7 @@ import ./main { play }
 import ./markets { Market, offered, roomy_market }
 import ./moves
 import ./notices { after_mail, mail_to }
-import ./offer_panel { builder_tab, buttons, changes, winery_tab }
+import ./screens { builder_tab, buttons, changes, editor_tab, winery_tab }
 import ./tanks
 
 with scenarios
@@ -216,7 +216,7 @@ test "the form says how many offers a cut sends back, leaving out those that are
     market.offer(bo, 3_000)
     market.offer(cy, 4_500)
     measure(cy, roomy_cellar(ceiling: 3_400))
-    editor = market.builder.open_tab("/tanks/{market.tank_id}/edit")
+    editor = editor_tab(market)
     expect warning_at(editor, 3_500) == ["Saving this sends 1 open offer back for approval."]
     expect warning_at(editor, 4_000) == []
     expect warning_at(editor, 2_999) == ["Saving this sends 2 open offers back for approval."]
@@ -246,7 +246,7 @@ test "the warning goes by the winery's own offer and the asking price that it sa
       6_000,
     )
 
-    editor = market.builder.open_tab("/tanks/{market.tank_id}/edit")
+    editor = editor_tab(market)
     expect warning_at(editor, 5_000) == []
     for asking in [4_999, 3_000] {
       expect warning_at(editor, asking) == ["Saving this sends 1 open offer back for approval."]

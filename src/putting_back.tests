@@ -9,9 +9,9 @@ import ./main { play }
 import ./markets { Market, outcome, rival, roomy_market }
 import ./moves
 import ./notices { after_mail, mail_to }
-import ./offer_panel { builder_tab, buttons, winery_tab }
 import ./offers
 import ./people { invited }
+import ./screens { builder_tab, buttons, editor_tab, winery_tab }
 import ./tanks
 
 with scenarios
@@ -356,7 +356,7 @@ test "both sides see the offers as ended, until a winery offers again" with test
     ]
     expect open_offers(ann) == "0" and buttons(builder_tab(ann)).is_empty()
 
-    editor = ann.builder.open_tab("/tanks/{ann.tank_id}/edit")
+    editor = editor_tab(ann)
     for (field, figure) in [("Asking price", "2500"), ("Overall height", "2450")] {
       editor.type(field, figure)
       expect editor.count(css(".alert")) == 0

@@ -7,7 +7,7 @@ import ./main { play }
 import ./markets { roomy_market }
 import ./people
 import ./roles { Role }
-import ./typing { question }
+import ./screens { question }
 
 with scenarios
 

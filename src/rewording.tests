@@ -6,20 +6,16 @@ import server/scenarios
 import ../share/listing { Listing }
 import ./fixtures { slim_with }
 import ./main { play }
-import ./markets { Market, offered, outcome, roomy_market }
+import ./markets { offered, outcome, roomy_market }
 import ./moves
 import ./notices { after_mail, mail_to }
-import ./offer_panel { builder_tab, buttons, changes, winery_tab }
+import ./screens { builder_tab, buttons, changes, editor_tab, winery_tab }
 import ./tanks
 
 with scenarios
 
 fn with_gasket(capacity: Int = 2_000, price: Int = 5_000) -> Listing {
   Listing { ..slim_with(capacity, price), description: "New lid gasket." }
-}
-
-fn editor_tab(market: Market) -> BrowserTab {
-  market.builder.open_tab("/tanks/{market.tank_id}/edit")
 }
 
 const warning = "Saving this sends 1 open offer back for approval."

@@ -4,11 +4,10 @@ import test_tabs { css }
 import server/scenarios
 import ../share/cellar { Cellar }
 import ./cellars
-import ./fit_report { drawn, findings, report_on, verdict_in }
 import ./fixtures { cellar_of, door, measure, roomy_cellar, slim_tank, squat_tank }
 import ./main { play }
 import ./markets { roomy_market }
-import ./offer_panel { builder_tab, changes, winery_tab }
+import ./screens { builder_tab, changes, drawn, findings, report_on, verdict_in, winery_tab }
 
 with scenarios
 

@@ -4,7 +4,7 @@ import server/scenarios { wait }
 import ./fixtures { measure, roomy_cellar, slim_with }
 import ./main { play }
 import ./markets { Market, offered }
-import ./offer_panel { builder_tab, buttons, winery_tab }
+import ./screens { builder_tab, buttons, history, question, winery_tab }
 
 with scenarios
 
@@ -17,12 +17,6 @@ fn retyped(price: Str) -> (Market, BrowserTab) {
   tab.type("Note (optional)", "Smaller, so less.")
   (market, tab)
 }
-
-// The heading and the text of the question that's open.
-pub fn question(tab: BrowserTab) -> List<Text> { tab.texts(css("dialog :is(h2, p)")) }
-
-// The newest line comes first, with its note.
-fn history(tab: BrowserTab) -> List<Text> { tab.texts(css(".history :is(p, blockquote)")) }
 
 test "approving asks about a typed price, and canceling keeps it to send" with test_tabs {
   play(() => {
