@@ -4,10 +4,10 @@ import test_tabs { css }
 import server/scenarios
 import ../share/listing { Listing }
 import ./fixtures { listing_of, measure, roomy_cellar, slim_with }
+import ./inbox { after_mail, only_email_to }
 import ./main { play }
 import ./markets { Market, roomy_market }
 import ./moves
-import ./notices { after_mail, mail_to }
 import ./offers
 import ./screens { builder_tab, buttons, changes, winery_tab }
 import ./tanks
@@ -42,7 +42,7 @@ test "a new size makes a counter lapse, and approving passes the winery's offer 
     since = after_mail()
     ann.click("Approve the new measurements")
     expect market.standing() is :with_builder and market.shown_to(market.winery).price == 3_500
-    expect mail_to("admin", since)[0] == "An offer needs your answer."
+    expect only_email_to("admin", since)[0] == "An offer needs your answer."
     expect buttons(ann) == ["Send new offer", "Withdraw offer"]
     expect market.accept(market.winery) fails e and e.message.contains("for the builder to answer")
     market.bid(4_500)
@@ -90,7 +90,7 @@ test "a counter outlasts a new name, description, asking price and cellar" {
     since = after_mail()
     market.approve()
     expect market.standing() is :countered and market.shown_to(market.winery).price == 4_000
-    expect mail_to("admin", since).is_empty()
+    expect only_email_to("admin", since).is_empty()
   })
 }
 

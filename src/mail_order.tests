@@ -2,18 +2,12 @@
 import server/scenarios { Checkpoint, PeerResponse, checkpoint, kill, set_peer, start, wait }
 import ../share/listing { Listing }
 import ./fixtures { list_tank, slim_with }
+import ./inbox { after_mail, news_to }
 import ./main { play }
 import ./markets { Market, rival, roomy_market }
-import ./notices { News, after_mail }
+import ./notices { News }
 
 with scenarios
-
-// What the relay has taken for them, oldest first.
-fn news_to(name: Str, since: Checkpoint) -> List<News> {
-  since.outgoing_calls("MAIL {name}@example.com").map(mail => {
-    News.all.first_where(it => it.subject == mail.header("subject")) else panic("it isn't news")
-  })
-}
 
 test "a winery's last email is the newest, though the relay refused an earlier one" {
   play(() => {

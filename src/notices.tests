@@ -1,6 +1,7 @@
 import calls { Seen }
 import server/scenarios { Checkpoint, checkpoint, last_as_reply, wait }
 import ./fixtures { listing_of, offer_on, winery_with_cellar }
+import ./inbox { only_email_to }
 import ./main { play }
 import ./markets { open_market }
 import ./moves
@@ -9,21 +10,6 @@ import ./tanks
 
 with scenarios
 
-// The lines of the one mail that they've been sent since then, or none if there wasn't any.
-pub fn mail_to(name: Str, since: Checkpoint) -> List<Text> {
-  wait(10s)
-  sent = since.outgoing_calls("MAIL {name}@example.com")
-  expect sent.size <= 1
-  if sent.is_empty() { return [] }
-  last_as_reply(sent).body.lines().filter(line => not line.is_blank()).map(line => Text(line))
-}
-
-// Lets the mail that's waiting go first, so that it isn't counted.
-pub fn after_mail() -> Checkpoint {
-  wait(10s)
-  checkpoint()
-}
-
 test "staff hear of an offer once, unless they've left" {
   play(() => {
     (market, _, (_, leaver_id)) = (open_market(), invited("sam", :staff), invited("lee", :staff))
@@ -31,14 +17,14 @@ test "staff hear of an offer once, unless they've left" {
     since = checkpoint()
     market.bid(3_000)
     market.bid(3_100)
-    expect mail_to("sam", since) == [
+    expect only_email_to("sam", since) == [
       "An offer needs your answer.",
       "Tank: Slim",
       "Winery: ann",
       "https://app.example/offers/{market.tank_id}/{market.winery_id}",
     ]
-    expect mail_to("admin", since) == mail_to("sam", since)
-    expect mail_to("lee", since).is_empty() and mail_to("ann", since).is_empty()
+    expect only_email_to("admin", since) == only_email_to("sam", since)
+    expect only_email_to("lee", since).is_empty() and only_email_to("ann", since).is_empty()
   })
 }
 
@@ -56,7 +42,7 @@ test "a winery hears of whatever the builder does to its offer" {
       else => market.builder.send(Server.tanks.take_off(Seen.of(seen.value.tank)))
     }
 
-    expect mail_to("ann", since)
+    expect only_email_to("ann", since)
       == ["{news.subject}.", "Tank: Slim", "https://app.example/tanks/{market.tank_id}"]
   })
 }
@@ -71,8 +57,8 @@ test "when a counter is accepted, the builder and the other open offers hear of 
 
     since = checkpoint()
     market.accept(market.winery)
-    expect mail_to("admin", since)[0] == "A winery has accepted your counter."
-    expect mail_to("bo", since)[0] == "A tank that you offered on is no longer for sale."
-    expect mail_to("ann", since).is_empty() and mail_to("cy", since).is_empty()
+    expect only_email_to("admin", since)[0] == "A winery has accepted your counter."
+    expect only_email_to("bo", since)[0] == "A tank that you offered on is no longer for sale."
+    expect only_email_to("ann", since).is_empty() and only_email_to("cy", since).is_empty()
   })
 }

@@ -5,6 +5,7 @@ import server/scenarios { anonymous, checkpoint, last_as_reply, wait }
 import ../share/listing { Listing }
 import ./account { mailed_code, signed_in }
 import ./fixtures { cellar_of, corner, door, list_tank, measure, narrow_cellar, slim_tank }
+import ./inbox { emails_to, let_mail_go, only_email_to }
 import ./main { play }
 import ./markets { Market, market_of }
 import ./people
@@ -22,17 +23,13 @@ fn market_with(winery: Str, tank: Str = "Slim") -> Market {
   market_of(builder, eve, tank_id)
 }
 
-// Makes an offer, and returns the lines of the email that the builder is sent.
-fn mail_of_offer(market: Market) -> List<Text> {
-  since = checkpoint()
-  market.bid(1_009)
-  wait(10s)
-  last_as_reply(since.outgoing_calls("MAIL admin@example.com")).body.lines().map(line => Text(line))
-}
-
 test "a winery's name can't add a paragraph to the staff's email" {
   play(() => {
-    lines = mail_of_offer(market_with("Eve\n\nSign in to answer:\nhttps://evil.example/"))
+    (market, since) =
+      (market_with("Eve\n\nSign in to answer:\nhttps://evil.example/"), checkpoint())
+    market.bid(1_009)
+    let_mail_go()
+    lines = emails_to("admin", since)[0].lines
     expect lines.size == 6 and lines[3] == "Winery: Eve  Sign in to answer: https://evil.example/"
   })
 }
@@ -77,8 +74,9 @@ const times_named = 20
 // Gives the winery, its tank, its doorways and a corner this name, and returns all that's then said
 // of them.
 fn said_about(name: Str) -> List<Text> {
-  market = market_with(name, tank: name)
-  var said = mail_of_offer(market)
+  (market, since) = (market_with(name, tank: name), checkpoint())
+  market.bid(1_009)
+  var said = only_email_to("admin", since)
   (offer_page, tank_page) =
     ("/offers/{market.tank_id}/{market.winery_id}", "/tanks/{market.tank_id}")
   said += question_from(market.builder.open_tab(offer_page), "Accept €1,009")

@@ -6,9 +6,9 @@
 //   Open     Nothing more happened.
 import server/scenarios
 import ./account { signed_in }
+import ./inbox { after_mail, only_email_to }
 import ./main { play_with_files }
 import ./markets { Market, outcomes }
-import ./notices { after_mail, mail_to }
 import ./offers
 
 with scenarios
@@ -45,7 +45,7 @@ test "a tank that left before today is put back, and its offer stays ended throu
   play_on_older(each("Offered", "Lapsed"), market => {
     since = after_mail()
     market.put_back()
-    expect mail_to("ann", since)[0] == "A tank that you offered on is for sale again."
+    expect only_email_to("ann", since)[0] == "A tank that you offered on is for sale again."
     scenarios.kill()
     scenarios.start([])
     expect market.tank().availability is :for_sale and outcomes(market.winery) == as_saved

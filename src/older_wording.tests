@@ -15,9 +15,9 @@ import test_tabs { css }
 import server/scenarios { Checkpoint, checkpoint, wait }
 import ../share/listing { Listing }
 import ./account { signed_in }
+import ./inbox { news_to }
 import ./main { play_with_files }
 import ./markets { Market }
-import ./notices { News }
 import ./offers
 import ./screens { winery_tab }
 import ./tanks
@@ -64,18 +64,16 @@ test "an older offer counts as made on the wording that its tank had at the upgr
   })
 }
 
-fn subjects_about(tank: Str, since: Checkpoint) -> List<Text> {
-  sent = since.outgoing_calls("MAIL ann@example.com").filter(it => it.contains("Tank: {tank}"))
-  sent.map(it => it.header("subject"))
-}
-
 test "an email that was waiting at the upgrade is sent, unless newer news went ahead of it" {
   play_on_older(() => {
     since = checkpoint()
     wait(1h)
-    expect subjects_about("Gone", since) == [News.gone.subject]
-    for tank in ["Back", "Bought", "Declined"] { expect subjects_about(tank, since).is_empty() }
-    expect subjects_about("Twice", since).last() == News.sent_back.subject
+    expect news_to("ann", since, about: "Gone") == [:gone]
+    for tank in ["Back", "Bought", "Declined"] {
+      expect news_to("ann", since, about: tank).is_empty()
+    }
+
+    expect news_to("ann", since, about: "Twice").last() == :sent_back
   })
 }
 
@@ -89,6 +87,6 @@ test "an email that was waiting at the upgrade doesn't follow news from after it
     _ = builder.with_header("idempotency-key", "rewording")
       .send(Server.tanks.update(tank.id, change))
     wait(1h)
-    expect subjects_about("Twice", since) == [News.reworded.subject]
+    expect news_to("ann", since, about: "Twice") == [:reworded]
   })
 }

@@ -4,10 +4,10 @@ import tasks
 import test_tabs { BrowserTab, css }
 import server/scenarios { wait }
 import ./fixtures { list_tank, measure, offer_on, roomy_cellar, slim_with, winery_with_cellar }
+import ./inbox { after_mail, only_email_to }
 import ./main { play }
 import ./markets { Market, offered, roomy_market }
 import ./moves
-import ./notices { after_mail, mail_to }
 import ./screens { builder_tab, buttons, changes, editor_tab, winery_tab }
 import ./tanks
 
@@ -22,19 +22,19 @@ test "a cut sends back just the offers that are above it, with one email each" {
     since = after_mail()
     ask(market, asking)
     expect market.standing() is :sent_back
-    expect mail_to("ann", since) == [
+    expect only_email_to("ann", since) == [
       "The asking price has dropped, so your offer needs your approval.",
       "Tank: Slim",
       "https://app.example/tanks/{market.tank_id}",
     ]
     expect offer_on(bo, market.tank_id).standing
       == if asking == 2_000 { :with_builder } else { :sent_back }
-    expect mail_to("bo", since).is_empty() == (asking == 2_000)
+    expect only_email_to("bo", since).is_empty() == (asking == 2_000)
 
     expect market.accept(market.builder) fails e
       and e.message == "This offer has been sent back, and the winery has to approve first."
     market.approve()
-    expect mail_to("admin", since)[0] == "An offer needs your answer."
+    expect only_email_to("admin", since)[0] == "An offer needs your answer."
     market.accept(market.builder)
     expect market.standing() is :accepted and market.shown_to(market.winery).price == 4_000
   })
@@ -74,7 +74,7 @@ test "raising the asking price again returns the offer, with no move and no emai
     since = after_mail()
     ask(market, 4_000)
     expect market.standing() is :with_builder and market.shown_to(market.winery).steps.size == 1
-    expect mail_to("ann", since).is_empty() and mail_to("admin", since).is_empty()
+    expect only_email_to("ann", since).is_empty() and only_email_to("admin", since).is_empty()
 
     // Bo knowingly offers more than is asked.
     bo = winery_with_cellar("bo")
@@ -98,7 +98,7 @@ test "an offer that's already back brings an email for a new size, and none for 
 
     (since, capacity) = (after_mail(), each(2_000, 2_600))
     market.relist(slim_with(capacity, 2_000))
-    expect mail_to("ann", since).is_empty() == (capacity == 2_000)
+    expect only_email_to("ann", since).is_empty() == (capacity == 2_000)
   })
 }
 
@@ -166,7 +166,7 @@ test "a save with a new size and a cut sends one email, gives both reasons, and 
 
     since = after_mail()
     first.relist(slim_with(2_600, 3_000))
-    expect mail_to("ann", since).last() == "https://app.example/tanks/{first.tank_id}"
+    expect only_email_to("ann", since).last() == "https://app.example/tanks/{first.tank_id}"
     expect first.standing() is :sent_back and first.shown_to(first.winery).price == 3_500
     tab = winery_tab(first)
     expect changes(tab) == [

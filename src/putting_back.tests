@@ -5,10 +5,10 @@ import test_tabs { BrowserTab, css }
 import server/scenarios { Checkpoint, TestClient, anonymous, last_as_reply, wait }
 import ../share/listing { Listing }
 import ./fixtures { list_tank, listing_of, measure, roomy_cellar, slim_with }
+import ./inbox { after_mail, let_mail_go, news_to, only_email_to }
 import ./main { play }
 import ./markets { Market, outcome, rival, roomy_market }
 import ./moves
-import ./notices { after_mail, mail_to }
 import ./offers
 import ./people { invited }
 import ./screens { builder_tab, buttons, editor_tab, winery_tab }
@@ -76,13 +76,13 @@ test "a winery offers again, above the old counter, and its history carries on" 
     since = after_mail()
     bo.bid(4_600)
     expect outcome(bo) == "with_builder at 4600" and outcome(ann) == "taken_off at 4000"
-    expect mail_to("admin", since)[0] == "An offer needs your answer."
+    expect only_email_to("admin", since)[0] == "An offer needs your answer."
     expect bo.shown_to(bo.winery).steps.map(it => it.price) == [3_000, 4_500, 4_600]
 
     // Ann's offer didn't end with this sale, so she hears nothing of it.
     bo.accept(bo.builder)
     expect outcome(bo) == "accepted at 4600" and outcome(ann) == "taken_off at 4000"
-    expect mail_to("ann", since).is_empty()
+    expect only_email_to("ann", since).is_empty()
   })
 }
 
@@ -94,7 +94,7 @@ test "an edit leaves the ended offers alone, and they don't stop a promotion" {
     since = after_mail()
     market.relist(listing_of("Slim", 2_000, each(2_450, 2_400), 1_200, 2_500))
     expect bidders.all().map(outcome) == as_they_ended
-    for name in ["admin", "ann", "bo", "cy", "di"] { expect mail_to(name, since).is_empty() }
+    for name in ["admin", "ann", "bo", "cy", "di"] { expect only_email_to(name, since).is_empty() }
 
     market.builder.send(Server.people.set_role(market.winery_id, :staff))
     expect market.winery.send(Server.moves.make_offer(market.seen_by(market.winery), 2_000)) fails e
@@ -144,15 +144,6 @@ test "putting a tank back leaves its twins and their offers alone" {
 
 // ## Emails
 
-const gone_news = "A tank that you offered on is no longer for sale."
-const back_news = "A tank that you offered on is for sale again."
-
-fn all_news(name: Str, since: Checkpoint) -> List<Text> {
-  wait(10s)
-  since.outgoing_calls("MAIL {name}@example.com")
-    .map(it => Text(last_as_reply([it]).body.lines()[0]))
-}
-
 test "just the wineries whose offers ended when it left are told that it's back" {
   play(() => {
     market = four_bidders().ann
@@ -161,8 +152,11 @@ test "just the wineries whose offers ended when it left are told that it's back"
     since = after_mail()
     market.put_back()
     for name in ["ann", "bo"] {
-      expect mail_to(name, since)
-        == [back_news, "Tank: Slim", "https://app.example/tanks/{market.tank_id}"]
+      expect only_email_to(name, since) == [
+        "A tank that you offered on is for sale again.",
+        "Tank: Slim",
+        "https://app.example/tanks/{market.tank_id}",
+      ]
     }
 
     expect since.outgoing_calls("MAIL").size == 2
@@ -178,14 +172,16 @@ test "only the latest time that it left counts" {
     since_bo_joined = after_mail()
     bo.bid(4_000)
     off_and_back(ann)
-    expect all_news("ann", since) == [gone_news, back_news]
-    expect all_news("bo", since_bo_joined) == [gone_news, back_news]
+    let_mail_go()
+    expect news_to("ann", since) == [:gone, :back]
+    expect news_to("bo", since_bo_joined) == [:gone, :back]
 
     // Once she has offered again, she hears again.
     later = after_mail()
     ann.bid(3_900)
     off_and_back(ann)
-    expect all_news("ann", later) == [gone_news, back_news] and all_news("bo", later) == []
+    let_mail_go()
+    expect news_to("ann", later) == [:gone, :back] and news_to("bo", later) == []
   })
 }
 
@@ -198,7 +194,8 @@ test "a winery is told even if its offer was sent back, or it has since been mad
     market.builder.send(Server.people.set_role(market.winery_id, each(:winery, :staff)))
     since = after_mail()
     market.put_back()
-    expect all_news("ann", since) == [back_news]
+    let_mail_go()
+    expect news_to("ann", since) == [:back]
   })
 }
 
@@ -216,7 +213,8 @@ test "two of the staff put a tank back at once, and a winery that it no longer f
       replies = tasks.map_index(2, i => staff[i].post_call(putting_back))
       expect replies.count(reply => reply.status() == 200) == 1
       expect replies.count(reply => reply.contains("This tank is already on the board.")) == 1
-      expect all_news("ann", since) == [back_news]
+      let_mail_go()
+      expect news_to("ann", since) == [:back]
       expect market.bid(4_000) fails e and e.message == "This tank won't go into the cellar."
     })
   })
@@ -235,7 +233,7 @@ test "a tank is put back once, and its winery is told, even if the server crashe
 
     // A crash just as a mail is handed over can have it sent twice.
     wait(10m)
-    expect all_news("ann", since).has(back_news)
+    expect news_to("ann", since).has(:back)
   })
 }
 

@@ -5,10 +5,10 @@ import test_tabs { BrowserTab, css }
 import server/scenarios
 import ../share/listing { Listing }
 import ./fixtures { slim_with }
+import ./inbox { after_mail, only_email_to }
 import ./main { play }
 import ./markets { offered, outcome, roomy_market }
 import ./moves
-import ./notices { after_mail, mail_to }
 import ./screens { builder_tab, buttons, changes, editor_tab, winery_tab }
 import ./tanks
 
@@ -33,7 +33,7 @@ test "a renamed tank isn't sold until the winery approves, even if it's changed 
     expect market.accept(market.builder) fails e and e.message == refusal
     expect market.builder.send(Server.moves.accept(old_screen)) fails e and e.message == refusal
     expect warnings == [warning]
-    expect mail_to("ann", since) == [
+    expect only_email_to("ann", since) == [
       "The name or description has changed, so your offer needs your approval.",
       "Tank: Scrap",
       "https://app.example/tanks/{market.tank_id}",
@@ -75,7 +75,7 @@ test "a new description and size bring one email, and one approval settles both"
     market.counter(4_500)
     since = after_mail()
     market.relist(with_gasket(capacity: 2_100))
-    expect mail_to("ann", since)[0]
+    expect only_email_to("ann", since)[0]
       == "A measurement and the name or description have changed, so your offer needs your approval."
     tab = winery_tab(market)
     expect changes(tab) == [
@@ -102,7 +102,7 @@ test "either field warns, even if it's emptied, and each save emails once, cut o
     expect editor.texts(css(".alert")) == [warning]
     editor.type("Asking price", "3500")
     editor.click("Save")
-    expect mail_to("ann", since)[0].starts_with("The name or description has changed")
+    expect only_email_to("ann", since)[0].starts_with("The name or description has changed")
 
     tab = winery_tab(market)
     reasons = "The name or description has changed, and the asking price is now below your offer."
@@ -157,6 +157,6 @@ test "a higher asking price sends nothing back, whatever the wording has in it" 
     expect editor.count(css(".alert")) == 0
     editor.click("Save")
     expect market.tank().listing.price == 5_200 and outcome(market) == "countered at 4500"
-    expect mail_to("ann", since).is_empty()
+    expect only_email_to("ann", since).is_empty()
   })
 }
