@@ -1,5 +1,5 @@
 // The order in which a winery's emails about one tank reach the relay.
-import server/scenarios { Checkpoint, PeerResponse, checkpoint, kill, set_peer, start, wait }
+import server/scenarios { PeerResponse, checkpoint, kill, set_peer, start, wait }
 import ../share/listing { Listing }
 import ./fixtures { list_tank, slim_with }
 import ./inbox { after_mail, news_to }

@@ -1,5 +1,5 @@
 import calls { Seen }
-import server/scenarios { Checkpoint, checkpoint, last_as_reply, wait }
+import server/scenarios { checkpoint, wait }
 import ./fixtures { listing_of, offer_on, winery_with_cellar }
 import ./inbox { only_email_to }
 import ./main { play }

@@ -1,7 +1,7 @@
 // Names are put into the app's own sentences and emails, and anyone can choose a winery's.
 import test_tabs { BrowserTab, css }
 import unicode
-import server/scenarios { anonymous, checkpoint, last_as_reply, wait }
+import server/scenarios { anonymous, checkpoint }
 import ../share/listing { Listing }
 import ./account { mailed_code, signed_in }
 import ./fixtures { cellar_of, corner, door, list_tank, measure, narrow_cellar, slim_tank }

@@ -6,35 +6,14 @@
 //   Slim       She offered after that.
 //   Countered  As Slim, and the builder countered €4,000.
 import test_tabs { css }
-import server/scenarios { TestClient }
-import ./account { signed_in }
+import server/scenarios
 import ./cellars
 import ./fixtures { narrow_cellar }
-import ./main { play_with_files }
-import ./markets { Market, outcomes }
-import ./offers
+import ./markets { outcomes }
+import ./older_stores { play_on, saved_market }
 import ./screens { changes, winery_tab }
 
 with scenarios
-
-const first_file: [u8] = embed "before_corners/state.0"
-const second_file: [u8] = embed "before_corners/state.1"
-
-fn play_on_older(scene: fn(TestClient)) {
-  files = [("data/state.0", first_file), ("data/state.1", second_file)]
-  play_with_files(files, () => scene(signed_in("ann")))
-}
-
-fn market_for(ann: TestClient, tank: Str) -> Market {
-  listed = ann.send(Server.offers.list())
-  offer = listed.first_where(it => it.tank == tank) else panic("it wasn't saved")
-  Market {
-    builder: signed_in("admin"),
-    winery: ann,
-    winery_id: offer.winery_id,
-    tank_id: offer.tank_id,
-  }
-}
 
 const as_saved: List<Text> = [
   "Countered: countered at 4000",
@@ -45,7 +24,9 @@ const as_saved: List<Text> = [
 
 test "older offers stand as they did, even after their cellar's form is saved untouched"
     with test_tabs {
-  play_on_older(ann => {
+  play_on(:before_corners, () => {
+    market = saved_market("Countered")
+    ann = market.winery
     expect outcomes(ann) == as_saved
     tab = ann.open_tab("/cellar")
     expect tab.count(css(".alert")) == 0
@@ -56,7 +37,6 @@ test "older offers stand as they did, even after their cellar's form is saved un
     scenarios.start([])
     expect outcomes(ann) == as_saved
     expect ann.send(Server.cellars.mine()) == narrow_cellar(ceiling: 3_000)
-    market = market_for(ann, "Countered")
     buying = winery_tab(market)
     for button in ["Accept €4,000", "Buy it"] { buying.click(button) }
     expect market.standing() is :accepted
@@ -64,9 +44,10 @@ test "older offers stand as they did, even after their cellar's form is saved un
 }
 
 test "an older approval has just the figures that it was saved with" with test_tabs {
-  play_on_older(ann => {
-    expect market_for(ann, "Sold").shown_to(ann).measurements?.cellar == narrow_cellar()
-    tab = winery_tab(market_for(ann, "Sent back"))
+  play_on(:before_corners, () => {
+    sale = saved_market("Sold")
+    expect sale.shown_to(sale.winery).measurements?.cellar == narrow_cellar()
+    tab = winery_tab(saved_market("Sent back"))
     expect changes(tab) == ["Ceiling: 2,900 mm → 3,000 mm"]
     expect tab.texts(css(".finding")) == ["1,600 mm to spare", "200 mm to spare", "316 mm to spare"]
   })

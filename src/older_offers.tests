@@ -1,5 +1,5 @@
-// older_data/ is a store that commit 853955f saved in a scene, so its offers have only the fields
-// of that time. Each tank was listed at 2,000 L and €5,000, and is named for what came next.
+// before_lapsing/ is a store that commit 853955f saved in a scene, so its offers have only the
+// fields of that time. Each tank was listed at 2,000 L and €5,000, and is named for what came next.
 //
 //   Countered       Ann offered €3,500, and the builder countered €4,000.
 //   Resized         As Countered, and then saved as 2,600 L and €6,000.
@@ -12,29 +12,16 @@
 import test_tabs
 import server/scenarios
 import ../share/listing { Listing }
-import ./account { signed_in }
 import ./fixtures { measure, roomy_cellar, slim_with }
-import ./main { play_with_files }
-import ./markets { Market, outcome }
-import ./offers
+import ./markets { outcome }
+import ./older_stores { play_on, saved_market }
 import ./screens { builder_tab, changes, winery_tab }
 
 with scenarios
 
-const first_file: [u8] = embed "older_data/state.0"
-const second_file: [u8] = embed "older_data/state.1"
-
-fn play_on_older(tank: Str, scene: fn(Market)) {
-  play_with_files([("data/state.0", first_file), ("data/state.1", second_file)], () => {
-    (builder, ann) = (signed_in("admin"), signed_in("ann"))
-    listed = ann.send(Server.offers.list())
-    offer = listed.first_where(it => it.tank == tank) else panic("it wasn't saved")
-    scene(Market { builder, winery: ann, winery_id: offer.winery_id, tank_id: offer.tank_id })
-  })
-}
-
 test "an older counter has lapsed if the tank isn't as the winery last approved it" {
-  play_on_older(each("Resized", "Countered late"), market => {
+  play_on(:before_lapsing, () => {
+    market = saved_market(each("Resized", "Countered late"))
     expect outcome(market) == "sent_back at 3500"
     market.approve()
     expect outcome(market) == "with_builder at 3500"
@@ -42,7 +29,8 @@ test "an older counter has lapsed if the tank isn't as the winery last approved 
 }
 
 test "any other older counter stands until the tank next changes size" {
-  play_on_older(each("Countered", "Approved"), market => {
+  play_on(:before_lapsing, () => {
+    market = saved_market(each("Countered", "Approved"))
     measure(market.winery, roomy_cellar(ceiling: 3_400))
     market.approve()
     expect outcome(market) == "countered at 4000"
@@ -54,7 +42,8 @@ test "any other older counter stands until the tank next changes size" {
 test "an older offer is sent back while it's above the asking price, until the winery answers"
     with test_tabs {
   (tank, bid, asking) = each(("Cut", 4_000, 2_000), ("Overbid", 5_500, 5_000))
-  play_on_older(tank, market => {
+  play_on(:before_lapsing, () => {
+    market = saved_market(tank)
     expect outcome(market) == "sent_back at {bid}"
     for tab in [winery_tab(market), builder_tab(market)] {
       expect changes(tab) == ["Asking price: €{asking.with_commas()}"]
@@ -72,11 +61,15 @@ test "an older offer is sent back while it's above the asking price, until the w
 
 test "older offers that had ended are as they were" {
   (tank, ending) = each(("Declined", "declined"), ("Sold", "accepted"), ("Gone", "taken_off"))
-  play_on_older(tank, market => { expect outcome(market) == "{ending} at 4000" })
+  play_on(:before_lapsing, () => {
+    market = saved_market(tank)
+    expect outcome(market) == "{ending} at 4000"
+  })
 }
 
 test "an older offer still shows its counter once its tank is put back" {
-  play_on_older("Gone", market => {
+  play_on(:before_lapsing, () => {
+    market = saved_market("Gone")
     market.put_back()
     expect outcome(market) == "taken_off at 4000"
     market.relist(slim_with(2_700, 5_000))

@@ -5,27 +5,11 @@
 //   Lapsed   The builder countered €4,500, changed its capacity and took it off.
 //   Open     Nothing more happened.
 import server/scenarios
-import ./account { signed_in }
 import ./inbox { after_mail, only_email_to }
-import ./main { play_with_files }
-import ./markets { Market, outcomes }
-import ./offers
+import ./markets { outcomes }
+import ./older_stores { play_on, saved_market }
 
 with scenarios
-
-const first_file: [u8] = embed "before_put_back/state.0"
-const second_file: [u8] = embed "before_put_back/state.1"
-
-fn play_on_older(tank: Str, scene: fn(Market)) {
-  play_with_files([("data/state.0", first_file), ("data/state.1", second_file)], () => {
-    // Every scene gives its calls the same keys, and the store remembers those for a day.
-    scenarios.wait(48h)
-    (builder, ann) = (signed_in("admin"), signed_in("ann"))
-    listed = ann.send(Server.offers.list())
-    offer = listed.first_where(it => it.tank == tank) else panic("it wasn't saved")
-    scene(Market { builder, winery: ann, winery_id: offer.winery_id, tank_id: offer.tank_id })
-  })
-}
 
 const as_saved: List<Text> = [
   "Lapsed: taken_off at 4000",
@@ -34,7 +18,8 @@ const as_saved: List<Text> = [
 ]
 
 test "older offers stand as they did, and an open one can be accepted" {
-  play_on_older("Open", market => {
+  play_on(:before_put_back, () => {
+    market = saved_market("Open")
     expect outcomes(market.winery) == as_saved
     market.accept(market.builder)
     expect market.standing() is :accepted
@@ -42,7 +27,8 @@ test "older offers stand as they did, and an open one can be accepted" {
 }
 
 test "a tank that left before today is put back, and its offer stays ended through a restart" {
-  play_on_older(each("Offered", "Lapsed"), market => {
+  play_on(:before_put_back, () => {
+    market = saved_market(each("Offered", "Lapsed"))
     since = after_mail()
     market.put_back()
     expect only_email_to("ann", since)[0] == "A tank that you offered on is for sale again."

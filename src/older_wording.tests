@@ -12,38 +12,20 @@
 //   Twice     Its capacity was changed, and that email is waiting too.
 import calls { Edit }
 import test_tabs { css }
-import server/scenarios { Checkpoint, checkpoint, wait }
+import server/scenarios { checkpoint, wait }
 import ../share/listing { Listing }
 import ./account { signed_in }
 import ./inbox { news_to }
-import ./main { play_with_files }
-import ./markets { Market }
-import ./offers
+import ./older_stores { play_on, saved_market }
 import ./screens { winery_tab }
 import ./tanks
 
 with scenarios
 
-const first_file: [u8] = embed "before_wording/state.0"
-const second_file: [u8] = embed "before_wording/state.1"
-
-fn play_on_older(scene: fn()) {
-  play_with_files([("data/state.0", first_file), ("data/state.1", second_file)], scene)
-}
-
-fn older_market(tank: Str) -> Market {
-  // Every scene gives its calls the same keys, and the store remembers those for a day.
-  wait(48h)
-  (builder, ann) = (signed_in("admin"), signed_in("ann"))
-  listed = ann.send(Server.offers.list())
-  offer = listed.first_where(it => it.tank == tank) else panic("it wasn't saved")
-  Market { builder, winery: ann, winery_id: offer.winery_id, tank_id: offer.tank_id }
-}
-
 test "an older offer counts as made on the wording that its tank had at the upgrade"
     with test_tabs {
-  play_on_older(() => {
-    market = older_market("Renamed")
+  play_on(:before_wording, () => {
+    market = saved_market("Renamed")
     expect market.standing() is :with_builder
     expect winery_tab(market).texts(css(".history p")) == [
       "You approved the new measurements",
@@ -65,7 +47,7 @@ test "an older offer counts as made on the wording that its tank had at the upgr
 }
 
 test "an email that was waiting at the upgrade is sent, unless newer news went ahead of it" {
-  play_on_older(() => {
+  play_on(:before_wording, () => {
     since = checkpoint()
     wait(1h)
     expect news_to("ann", since, about: "Gone") == [:gone]
@@ -78,7 +60,7 @@ test "an email that was waiting at the upgrade is sent, unless newer news went a
 }
 
 test "an email that was waiting at the upgrade doesn't follow news from after it" {
-  play_on_older(() => {
+  play_on(:before_wording, () => {
     since = checkpoint()
     builder = signed_in("admin")
     tank = builder.send(Server.tanks.list()).first_where(it => it.listing.name == "Twice")

@@ -2,7 +2,7 @@
 import calls { Seen }
 import tasks
 import test_tabs { BrowserTab, css }
-import server/scenarios { Checkpoint, TestClient, anonymous, last_as_reply, wait }
+import server/scenarios { TestClient, anonymous, wait }
 import ../share/listing { Listing }
 import ./fixtures { list_tank, listing_of, measure, roomy_cellar, slim_with }
 import ./inbox { after_mail, let_mail_go, news_to, only_email_to }

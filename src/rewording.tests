@@ -1,7 +1,7 @@
 // What becomes of an offer when its tank gets a new name or description.
 import calls { Edit }
 import tasks
-import test_tabs { BrowserTab, css }
+import test_tabs { css }
 import server/scenarios
 import ../share/listing { Listing }
 import ./fixtures { slim_with }
