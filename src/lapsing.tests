@@ -6,10 +6,10 @@ import ../share/listing { Listing }
 import ./fixtures { listing_of, measure, roomy_cellar, slim_with }
 import ./inbox { after_mail, only_email_to }
 import ./main { play }
-import ./markets { Market, roomy_market }
+import ./markets { Market, offered, outcome, roomy_market }
 import ./moves
 import ./offers
-import ./screens { builder_tab, buttons, changes, winery_tab }
+import ./screens { builder_tab, buttons, changes, editor_tab, winery_tab }
 import ./tanks
 
 with scenarios
@@ -108,5 +108,21 @@ test "an offer keeps the price that stood when it ended" {
     if ending != "taken_off" { market.relist(slim_with(2_700, 1_000)) }
     shown = market.shown_to(market.winery)
     expect shown.standing.name == ending and shown.price == if has_lapsed { 3_500 } else { 4_000 }
+  })
+}
+
+test "a counter outlasts a rise in the asking price, with no warning or email" with test_tabs {
+  play(() => {
+    market = offered(4_000)
+    market.counter(4_500)
+    (editor, since) = (editor_tab(market), after_mail())
+    editor.type("Asking price", "9000")
+    expect editor.count(css(".alert")) == 0
+    editor.click("Save")
+    expect market.tank().listing.price == 9_000 and only_email_to("ann", since).is_empty()
+
+    tab = winery_tab(market)
+    for button in ["Accept €4,500", "Buy it"] { tab.click(button) }
+    expect outcome(market) == "accepted at 4500"
   })
 }

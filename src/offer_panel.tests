@@ -7,9 +7,9 @@ import ./fixtures {
   cellar_of, door, listing_of, measure, narrow_cellar, offer_on, roomy_cellar, winery_with_cellar,
 }
 import ./main { play }
-import ./markets { open_market, roomy_market }
+import ./markets { offered, open_market, roomy_market }
 import ./moves
-import ./screens { builder_tab, buttons, changes, question, winery_tab }
+import ./screens { builder_tab, buttons, changes, verdict_in, winery_tab }
 
 with scenarios
 
@@ -278,5 +278,23 @@ test "each kind of change to a cellar is put into words" with test_tabs {
     expect changes(winery_tab(market)) == ["The doorways are in another order."]
     measure(market.winery, narrow_cellar())
     expect changes(winery_tab(market)) == ["A measurement was changed, and then changed back."]
+  })
+}
+
+test "once an offer has ended, only its winery's screen follows a new measurement" with test_tabs {
+  play(() => {
+    market = offered(4_000)
+    market.decline()
+    measure(market.winery, roomy_cellar(ceiling: 2_000))
+    (ann, builder) = (winery_tab(market), builder_tab(market))
+    notice = "This check uses the measurements that were last approved for this offer."
+    expect builder.is_visible(notice) and not ann.is_visible(notice)
+    expect verdict_in(builder)
+      == ["Goes in upright", "It has 600 mm to spare at the tightest place."]
+    expect verdict_in(ann) == [
+      "Won't go in",
+      "Upright: The ceiling is 400 mm too low.",
+      "On its side: The ceiling is 684 mm too low to stand it up.",
+    ]
   })
 }

@@ -1,10 +1,12 @@
-import test_tabs { open_tab }
+import test_tabs { css }
 import server/scenarios { TestClient, anonymous, checkpoint }
-import ./account { mailed_code, signed_in }
+import ./account { joined, mailed_code, signed_in }
 import ./main { play }
+import ./markets { offered }
 import ./people
 import ./reset
 import ./roles { Role }
+import ./screens { builder_tab, question }
 
 // Returns someone whom the admin has invited, and their account's id.
 pub fn invited(name: Str, role: Role = :winery) -> (TestClient, Text) {
@@ -56,5 +58,43 @@ test "an admin can disable another, even the first, but not themselves" with sce
     ann.send(Server.people.set_disabled(id_of(ann, "admin"), true))
     expect first.send(Server.people.list()) fails e and e.kind is :signed_out
     expect ann.send(Server.people.set_disabled(ann_id, true)) fails e and e.kind is :forbidden
+  })
+}
+
+test "a winery that's disabled isn't sold a tank until it's enabled again"
+    with scenarios, test_tabs {
+  play(() => {
+    market = offered(4_000)
+    (office, tab) = (market.builder.open_tab("/people"), builder_tab(market))
+    office.click("Disable ann@example.com")
+    for button in ["Accept €4,000", "Sell it"] { tab.click(button) }
+    expect tab.is_visible("This winery's account has been disabled. Enable it first, or decline.")
+
+    office.click("Enable ann@example.com")
+    for button in ["Accept €4,000", "Sell it"] { tab.click(button) }
+    sale = market.shown_to(market.builder)
+    expect sale.standing is :accepted
+      and sale.price == 4_000
+      and market.tank().availability is :sold
+  })
+}
+
+test "an invitation is sent and deleted with no question, and its link and role go with it"
+    with scenarios, test_tabs {
+  play(() => {
+    (office, since) = (signed_in("admin").open_tab("/people"), checkpoint())
+    office.type("Their name", "cy")
+    office.type("Their email", "cy@example.com")
+    office.type("Their role", "admin")
+    office.click("Invite")
+    expect question(office).is_empty()
+    expect office.texts(css(".list small")).sorted() == ["admin", "admin, invited"]
+    code = mailed_code("cy", since)
+
+    office.click("Delete cy@example.com")
+    expect question(office).is_empty() and office.texts(css(".list small")) == ["admin"]
+    expect anonymous().send(Server.reset.set_password(code, "a-password")) fails e
+      and e.message == "This link has been used or has expired."
+    expect not joined("cy").send(Server.account.is_staff())
   })
 }

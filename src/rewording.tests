@@ -9,7 +9,7 @@ import ./inbox { after_mail, only_email_to }
 import ./main { play }
 import ./markets { offered, outcome, roomy_market }
 import ./moves
-import ./screens { builder_tab, buttons, changes, editor_tab, winery_tab }
+import ./screens { builder_tab, buttons, changes, editor_tab, history, question, winery_tab }
 import ./tanks
 
 with scenarios
@@ -158,5 +158,34 @@ test "a higher asking price sends nothing back, whatever the wording has in it" 
     editor.click("Save")
     expect market.tank().listing.price == 5_200 and outcome(market) == "countered at 4500"
     expect only_email_to("ann", since).is_empty()
+  })
+}
+
+test "one save that changes the size, the description and the price gives every reason"
+    with test_tabs {
+  play(() => {
+    market = offered(4_000)
+    market.counter(4_500)
+    since = after_mail()
+    market.relist(with_gasket(capacity: 2_100, price: 3_000))
+    expect only_email_to("ann", since)[0]
+      == "A measurement and the name or description have changed, so your offer needs your approval."
+
+    tab = winery_tab(market)
+    reasons = "A measurement and the name or description have changed, and the asking price is now below your offer."
+    expect tab.texts(css(".big-number")) == ["€4,000"]
+      and tab.has_text(css("#offer-status"), reasons)
+    expect changes(tab) == [
+      "Tank capacity: 2,000 L → 2,100 L",
+      "The name or description was edited. Both are at the top of this page.",
+      "Asking price: €5,000 → €3,000",
+      "The counter of €4,500 has lapsed, because the tank's measurements changed.",
+    ]
+
+    tab.click("Approve all the changes")
+    expect question(tab) == ["€4,000 is more than the asking price of €3,000."]
+    tab.click("Approve it anyway")
+    expect outcome(market) == "with_builder at 4000"
+    expect history(tab)[0] == "You approved the new measurements, and the new name or description"
   })
 }
