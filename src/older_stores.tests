@@ -6,7 +6,7 @@ import ./main { play_with_files }
 import ./markets { Market }
 import ./offers
 
-pub type OlderStore = before_lapsing | before_corners | before_put_back | before_wording
+pub type OlderStore = before_lapsing | before_corners | before_put_back | before_wording | before_tidying
 
 const lapsing_0: [u8] = embed "older_stores/before_lapsing/state.0"
 const lapsing_1: [u8] = embed "older_stores/before_lapsing/state.1"
@@ -16,6 +16,8 @@ const put_back_0: [u8] = embed "older_stores/before_put_back/state.0"
 const put_back_1: [u8] = embed "older_stores/before_put_back/state.1"
 const wording_0: [u8] = embed "older_stores/before_wording/state.0"
 const wording_1: [u8] = embed "older_stores/before_wording/state.1"
+const tidying_0: [u8] = embed "older_stores/before_tidying/state.0"
+const tidying_1: [u8] = embed "older_stores/before_tidying/state.1"
 
 pub fn play_on(store: OlderStore, scene: fn()) {
   (first, second) = match store {
@@ -23,6 +25,7 @@ pub fn play_on(store: OlderStore, scene: fn()) {
     :before_corners => (corners_0, corners_1)
     :before_put_back => (put_back_0, put_back_1)
     :before_wording => (wording_0, wording_1)
+    :before_tidying => (tidying_0, tidying_1)
   }
 
   play_with_files([("data/state.0", first), ("data/state.1", second)], scene)
