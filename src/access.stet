@@ -6,7 +6,8 @@ import server/private_rows { Private }
 import ../share/bargaining { Side }
 import ./deal { Deal }
 import ./roles { Role }
-import ./state { SavedCellar, State, Step, Tank }
+import ./rows { SavedCellar, Step, Tank }
+import ./state { State }
 
 pub fn is_staff(user: User) -> Bool { user.role >= Role.staff.rank() }
 

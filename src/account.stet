@@ -5,9 +5,10 @@ import ../share/joining { anyone_may_join }
 import ../share/names
 import ./account_mail
 import ./roles { Role }
+import ./rows
 import ./state { database, State }
 
-pub type UserName = state.UserName
+pub type UserName = rows.UserName
 
 pub fn name_of(db: State, user_id: Str) -> Text { names.plain(db.names.get(user_id) else "") }
 

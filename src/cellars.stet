@@ -4,7 +4,8 @@ import server/backend { User }
 import server/private_rows { Private }
 import ../share/cellar { Cellar }
 import ./access
-import ./state { SavedCellar, State }
+import ./rows { SavedCellar }
+import ./state { State }
 
 // This is none until they've entered it.
 export query mine(user: User, db: State) -> Cellar? { access.cellar(db, user, user.id)?.cellar }

@@ -3,7 +3,7 @@ import calls
 import ../share/bargaining { Move, Reason, Side, Standing }
 import ../share/fit
 import ../share/measures { Euros }
-import ./state { Measurements, Offer, Revisions, SavedCellar, Tank }
+import ./rows { Measurements, Offer, Revisions, SavedCellar, Tank }
 
 // `side` and `is_staff` are the caller's. A winery that's made staff stays on its side.
 pub data Deal {

@@ -12,8 +12,9 @@ import ./cellars
 import ./moves
 import ./offers { Terms }
 import ./roles { Role }
+import ./rows { Tank, TankStatus }
 import ./specs { cellar_in, inside, is_up_to_date, may_move, offer_in }
-import ./state { State, Tank, TankStatus }
+import ./state { State }
 import ./tanks
 
 // ## Moves

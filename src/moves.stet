@@ -9,8 +9,9 @@ import ./access
 import ./deal { Deal }
 import ./notices
 import ./offers { Terms }
+import ./rows { Offer, Step, Tank }
 import ./specs
-import ./state { Offer, State, Step, Tank, daily_limit }
+import ./state { State, daily_limit }
 
 // This also replaces an earlier offer on the tank, and approves whatever has changed.
 export mutation make_offer(

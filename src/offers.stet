@@ -6,8 +6,9 @@ import ./access
 import ./account
 import ./deal { Deal }
 import ./roles { Role }
+import ./rows { Measurements, Revisions }
 import ./specs
-import ./state { Measurements, Revisions, State }
+import ./state { State }
 import ./tanks { Tank }
 
 // All that a decision rests on. A move is refused if any of it has changed since it was shown.
@@ -60,8 +61,8 @@ pub fn terms_of(deal: Deal) -> Terms {
   }
 }
 
-fn shown_step(saved: state.Step) -> Step {
-  state.Step { at, side, move, price, note, has_same_measurements, has_new_wording } = saved
+fn shown_step(saved: rows.Step) -> Step {
+  rows.Step { at, side, move, price, note, has_same_measurements, has_new_wording } = saved
   Step { at, side, move, price, note, has_same_measurements, has_new_wording }
 }
 

@@ -6,7 +6,12 @@ import ./main { play_with_files }
 import ./markets { Market }
 import ./offers
 
-pub type OlderStore = before_lapsing | before_corners | before_put_back | before_wording | before_tidying
+pub type OlderStore =
+  | before_lapsing
+  | before_corners
+  | before_put_back
+  | before_wording
+  | before_tidying
 
 const lapsing_0: [u8] = embed "older_stores/before_lapsing/state.0"
 const lapsing_1: [u8] = embed "older_stores/before_lapsing/state.1"

@@ -6,7 +6,8 @@ import server/jobs
 import server/saved_state { Tx }
 import ./mail_settings { Mailer }
 import ./notices { News, Notice }
-import ./state { database, Outbox, State }
+import ./rows { Outbox }
+import ./state { database, State }
 
 // Only the job with the outbox's present `count` does anything, so failing ones don't pile up.
 data Turn { tank_id: Text, winery_id: Text, count: Int }

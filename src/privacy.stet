@@ -12,8 +12,9 @@ import ./cellars
 import ./fair_calls { MoveCall }
 import ./offers
 import ./roles { Role }
+import ./rows { Step, Tank }
 import ./specs
-import ./state { State, Step, Tank }
+import ./state { State }
 import ./tanks
 
 // The user is a winery, and the stores agree on its own rows and on the tanks, apart from who

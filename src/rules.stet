@@ -7,8 +7,9 @@ import ../share/bargaining { Side }
 import ../share/fit
 import ../share/measures { Euros }
 import ./roles { Role }
+import ./rows { Measurements, Offer, Revisions, Step, Tank }
 import ./specs
-import ./state { Measurements, Offer, Revisions, State, Step, Tank, daily_limit }
+import ./state { State, daily_limit }
 
 fn is_staff(tx: Tx) -> Bool { tx.role >= Role.staff.rank() }
 

@@ -9,7 +9,8 @@ import ../share/measures { Euros }
 import ./deal { Deal }
 import ./offers { Terms }
 import ./roles { Role }
-import ./state { Measurements, Offer, Revisions, SavedCellar, State, Step }
+import ./rows { Measurements, Offer, Revisions, SavedCellar, Step }
+import ./state { State }
 import ./tanks
 
 pub spec fn inside<T: Copy + Owned>(row: Private<T>?) -> T? {

@@ -1,152 +1,17 @@
-// What the server saves, and the rules that it follows. Rows are held in memory, and each change is
-// synced to a log on disk before the reply is sent.
-import time
+// The server's tables, and the check that each change to them has to pass. Rows are held in memory,
+// and each change is synced to a log on disk before the reply is sent.
 import server/members
 import server/private_rows { Private }
 import server/saved_state
 import server/store
-import ../share/bargaining { Move, Note, Side }
-import ../share/cellar { Cellar }
-import ../share/listing { Listing }
-import ../share/measures { Euros, TankSize }
-import ./notices { News }
+import ./indexes { OfferIndexes, StepIndexes }
 import ./roles { Role }
+import ./rows { Offer, Outbox, SavedCellar, Step, Tank, UserName }
 import ./rules
 import ./specs
 
-// A form shows the message that follows each `where`.
-pub type UserName = Text
-  where not it.is_blank() and it.char_count() <= 100, "Enter a name of up to 100 characters."
-
-pub type TankStatus = listed | sold_to(winery_id: Text) | taken_off
-
-// `revision` goes up just when the tank's size changes, and `wording` just when its name or its
-// description does.
-pub data Tank {
-  listing: Listing,
-  revision: Int = 1,
-  status: TankStatus = :listed,
-
-  // For each time that it has been put back, the revision with which it had left the board.
-  left_with: List<Int> = [],
-  wording: Int = 1,
-}
-
-// A round is one stay on the board. The first is 0, and putting a tank back starts the next.
-pub fn Tank.round(self) -> Size { @left_with.size }
-
-// `revision` goes up just when a measurement changes.
-pub data SavedCellar { cellar: Cellar, revision: Int }
-
-// Older tanks and offers both read as wording 1, so those offers count as made on the wording that
-// the tank had at the upgrade.
-pub data Revisions { tank: Int, cellar: Int, wording: Int = 1 }
-
-// A tank and a cellar, as they were measured at one time. `revisions` also has the tank's wording.
-pub data Measurements { size: TankSize, cellar: Cellar, revisions: Revisions }
-
-// `taken_off` is never saved. Only `Offer.as_it_stands` gives it.
-pub type OfferStatus = open | accepted | declined | withdrawn | taken_off
-
-// `bid` is the winery's price, and `counter` is the builder's answer to it. `approved` is what the
-// winery last agreed to, and `revision` counts the steps so far. The row doesn't change when its
-// counter lapses or its tank is taken off, so read it through `as_it_stands`.
-pub data Offer {
-  bid: Euros,
-  counter: Euros? = none,
-  approved: Measurements,
-  status: OfferStatus = :open,
-  revision: Int = 0,
-
-  // The tank's revision when the counter was named. Older rows have a counter without it.
-  countered_on: Int? = none,
-
-  // The asking price when the winery last offered or approved. Older rows don't have it.
-  asking_seen: Euros? = none,
-
-  // The tank's round when the winery last offered. The offer ends with that round.
-  round: Size = 0,
-}
-
-pub fn Offer.is_open_on(self, tank: Tank) -> Bool {
-  @status is :open and tank.status is :listed and @round == tank.round()
-}
-
-// Ends an offer whose tank was taken off, even if that's back now. Leaves out a counter that was
-// named before the tank last changed size in the offer's round.
-pub fn Offer.as_it_stands(self, tank: Tank) -> Offer {
-  if @status is not :open { return self }
-
-  has_lapsed = match @countered_on {
-    some(revision) => revision < (tank.left_with.get(@round) else tank.revision)
-    // If its tank has left the board, an older offer may have ended with its counter standing.
-    none => @is_open_on(tank) and @approved.revisions.tank < tank.revision
-  }
-
-  is_round_over = tank.status is :taken_off or @round != tank.round()
-  Offer {
-    ..self,
-    status: if is_round_over { :taken_off } else { :open },
-    counter: if has_lapsed { none } else { @counter },
-    countered_on: if has_lapsed { none } else { @countered_on },
-  }
-}
-
-// The lowest asking price that doesn't send the offer back.
-pub fn Offer.asking_floor(self) -> Euros { min(@bid, @asking_seen else @bid) }
-
-pub fn Offer.is_undercut_by(self, asking: Euros) -> Bool { asking < @asking_floor() }
-
-// The price that was named last, which is the only one that can be accepted.
-pub fn Offer.price(self) -> Euros { @counter else @bid }
-
-// The key is the tank and the winery, so a winery has only one offer on each tank.
-pub data OfferIndexes {
-  winery: store.Index<Text>,
-  open_in_round: store.Index<(Text, Int)>,  // by tank and round
-}
-
-pub OfferIndexes is store.Indexes<(Text, Text), Private<Offer>> {
-  fn add_keys(edit self, key: (Text, Text), row: Private<Offer>) {
-    (tank_id, winery_id) = key
-    @winery.add(winery_id)
-    offer = row.read_for_index(@open_in_round)
-    if offer.status is :open { @open_in_round.add((tank_id, offer.round)) }
-  }
-}
-
-// One line of an offer's history. `price` is the one that stood after it. The last two say what an
-// approval was for, and are false for any other move.
-pub data Step {
-  at: Moment,
-  side: Side,
-  move: Move,
-  price: Euros,
-  note: Note,
-  has_same_measurements: Bool = false,
-  has_new_wording: Bool = false,
-}
-
-pub Step is store.Row { has_same_measurements as "is_for_price" }
-
-// A winery's offers and approvals, by the winery and the day in UTC. Each of its other moves needs
-// one of these first.
-pub data StepIndexes { daily: store.Index<(Text, time.Date)> }
-
-pub StepIndexes is store.Indexes<(Text, Text, Int), Private<Step>> {
-  fn add_keys(edit self, key: (Text, Text, Int), row: Private<Step>) {
-    (_, winery_id, _) = key
-    step = row.read_for_index(@daily)
-    if step.move is :offer | :approve { @daily.add((winery_id, time.date(step.at))) }
-  }
-}
-
 // Anyone can join, and each offer or approval is kept for good and may email all of the staff.
 pub const daily_limit = 200
-
-// The news of one tank that one winery has yet to be emailed, with the oldest first. `count` is how
-// much has ever been added. If an older build queued the latest, `from_older_build` is when.
-pub data Outbox { waiting: List<News> = [], count: Int = 0, from_older_build: Moment? = none }
 
 // Each private row is owned by its winery.
 pub type State {

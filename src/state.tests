@@ -1,6 +1,10 @@
 // These tests break each rule in `State.rules` on purpose. The mutations never do, so nothing else
 // would notice if a rule were weakened or removed.
+import ../share/bargaining { Move, Side }
+import ../share/listing { Listing }
+import ../share/measures { Euros }
 import ./fixtures { narrow_cellar, slim_tank, wide_tank }
+import ./rows { Measurements, OfferStatus, Revisions }
 
 const staff = Role.staff.rank()
 

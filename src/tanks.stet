@@ -4,6 +4,7 @@ import server/backend { Staff, Tx, User }
 import ../share/listing { Listing }
 import ./access
 import ./notices { News }
+import ./rows
 import ./specs
 import ./state { State }
 
@@ -13,7 +14,7 @@ pub type Availability = for_sale | sold | taken_off
 // Without `round`, a screen would seem up to date after its tank had gone off and on again.
 pub data Tank { key id: Text, listing: Listing, availability: Availability, round: Int }
 
-pub fn shown(id: Str, saved: state.Tank) -> Tank {
+pub fn shown(id: Str, saved: rows.Tank) -> Tank {
   availability: Availability = match saved.status {
     :listed => :for_sale
     :sold_to(_) => :sold
@@ -36,7 +37,7 @@ export query one(_: User, db: State, id: Text) -> Tank {
 
 export mutation add(_: Staff, edit db: State, edit tx: Tx, listing: Listing) -> Text {
   id = tx.new_id()
-  db.tanks.insert(id, state.Tank { listing })
+  db.tanks.insert(id, rows.Tank { listing })
   id
 }
 
@@ -76,7 +77,7 @@ export mutation take_off(_: Staff, edit db: State, edit tx: Tx, seen: Seen<Tank>
   id = seen.value.id
   tank = still_listed(db, id)
   seen.check_unchanged(shown(id, tank))
-  db.tanks.put(id, state.Tank { ..tank, status: :taken_off })
+  db.tanks.put(id, rows.Tank { ..tank, status: :taken_off })
   notices.tell_bidders(edit db, edit tx, id, tank.round(), :gone)
 }
 
@@ -96,7 +97,7 @@ export mutation put_back(_: Staff, edit db: State, edit tx: Tx, seen: Seen<Tank>
   db.tanks.put(id, tank)
 }
 
-fn still_listed(db: State, id: Str) -> state.Tank {
+fn still_listed(db: State, id: Str) -> rows.Tank {
   tank = access.tank(db, id)
   match tank.status {
     :listed => tank

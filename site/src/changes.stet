@@ -4,7 +4,7 @@ import ../../share/cellar { Corner, Opening, Place }
 import ../../share/measures { Euros }
 import ../../share/names
 import ../../src/offers { Negotiation, Summary }
-import ../../src/state { Measurements }
+import ../../src/rows { Measurements }
 import ./words { euros, liters, mm }
 
 // For an offer that's sent back.
