@@ -15,8 +15,26 @@ pub type Standing =
   | sold_elsewhere
   | taken_off
 
-// Why an offer is sent back. A tank's wording is its name and its description.
-pub data Reason { is_remeasured: Bool, is_reworded: Bool, is_undercut: Bool }
+// What an edit changes, what a winery has yet to approve, or what it approved. A tank's wording is
+// its name and its description.
+pub table Changed | has_measurements: Bool | has_wording: Bool {
+  neither         | false                  | false
+  measurements    | true                   | false
+  wording         | false                  | true
+  both            | true                   | true
+}
+
+pub fn Changed.new(measurements: Bool = false, wording: Bool = false) -> Changed {
+  match (measurements, wording) {
+    (false, false) => :neither
+    (true, false) => :measurements
+    (false, true) => :wording
+    (true, true) => :both
+  }
+}
+
+// Why an offer is sent back. It's undercut if the asking price has dropped below it.
+pub data Reason { changed: Changed, is_undercut: Bool }
 
 // The side that has to move next, or none if there's no open offer.
 pub table Standing.turn(self) -> Side? {

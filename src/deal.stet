@@ -1,6 +1,6 @@
 // Where things stand between one winery and the builder over one tank, and what either may do next.
 import calls
-import ../share/bargaining { Move, Reason, Side, Standing }
+import ../share/bargaining { Changed, Move, Reason, Side, Standing }
 import ../share/fit
 import ../share/measures { Euros }
 import ./rows { Measurements, Offer, Revisions, SavedCellar, Tank }
@@ -36,13 +36,13 @@ pub fn Deal.sent_back_for(self) -> Reason? {
   offer = try @offer
   if not offer.is_open_on(@tank) { return none }
   approved = offer.approved.revisions
-  reason = Reason {
-    is_remeasured: @tank.revision != approved.tank or @cellar?.revision != approved.cellar,
-    is_reworded: @tank.wording != approved.wording,
-    is_undercut: offer.is_undercut_by(@tank.listing.price),
-  }
+  changed = Changed(
+    measurements: @tank.revision != approved.tank or @cellar?.revision != approved.cellar,
+    wording: @tank.wording != approved.wording,
+  )
 
-  if reason.is_remeasured or reason.is_reworded or reason.is_undercut { reason } else { none }
+  is_undercut = offer.is_undercut_by(@tank.listing.price)
+  if changed is :neither and not is_undercut { none } else { Reason { changed, is_undercut } }
 }
 
 pub fn Deal.standing(self) -> Standing {

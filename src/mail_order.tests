@@ -88,7 +88,7 @@ const story: List<News> = [
   :countered,
   :undercut,
   :reworded,
-  :sent_back,
+  :resized,
   :resized_and_reworded,
   :declined,
   :gone,
@@ -104,7 +104,7 @@ fn cause(market: Market, news: News) {
     :countered => market.counter(4_500)
     :undercut => market.relist(slim_with(2_000, 3_000))
     :reworded => market.relist(Listing { ..slim_with(2_000, 3_000), name: "Scrap" })
-    :sent_back => market.relist(Listing { ..slim_with(2_100, 3_000), name: "Scrap" })
+    :resized => market.relist(Listing { ..slim_with(2_100, 3_000), name: "Scrap" })
     :resized_and_reworded => market.relist(slim_with(2_000, 5_000))
     :declined => market.decline()
     :gone => market.take_off()

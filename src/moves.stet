@@ -139,15 +139,8 @@ fn open_offer(deal: Deal) -> Offer {
 fn save(edit db: State, edit tx: Tx, deal: Deal, move: Move, take offer: Offer, note: Note) {
   offer.revision = (deal.offer?.revision else 0) + 1
   settled = if move is :approve { deal.sent_back_for() } else { none }
-  step = Step {
-    at: tx.now,
-    side: deal.side,
-    move,
-    price: offer.price(),
-    note,
-    has_same_measurements: settled?.is_remeasured == false,
-    has_new_wording: settled?.is_reworded == true,
-  }
+  changed = settled?.changed else :neither
+  step = Step { at: tx.now, side: deal.side, move, price: offer.price(), note, changed }
 
   spec moved = offer
   spec line = step

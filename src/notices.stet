@@ -7,6 +7,7 @@ import server/backend { Staff, User }
 import server/jobs
 import server/mail
 import server/saved_state { Tx }
+import server/store
 import ../share/bargaining { Move }
 import ../share/measures { Euros }
 import ../share/names
@@ -21,7 +22,7 @@ import ./state { database, State }
 pub table News         | subject: Str {
   offered              | "An offer needs your answer"
   countered            | "The builder has countered your offer"
-  sent_back            | "A measurement has changed, so your offer needs your approval"
+  resized              | "A measurement has changed, so your offer needs your approval"
   undercut             | "The asking price has dropped, so your offer needs your approval"
   declined             | "The builder has declined your offer"
   bought               | "The tank is yours"
@@ -31,6 +32,8 @@ pub table News         | subject: Str {
   reworded             | "The name or description has changed, so your offer needs your approval"
   resized_and_reworded | "A measurement and the name or description have changed, so your offer needs your approval"
 }
+
+pub News is Json, store.Row { resized as "sent_back" }
 
 // `winery_id` is there if the notice is for the builder's staff.
 pub data Notice { to: Text, news: News, tank_id: Text, winery_id: Text? }

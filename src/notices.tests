@@ -33,12 +33,12 @@ test "a winery hears of whatever the builder does to its offer" {
     market = open_market()
     market.bid(3_000)
     (since, seen) = (checkpoint(), market.seen_by(market.builder))
-    news = each(News.countered, News.declined, News.bought, News.sent_back, News.gone)
+    news = each(News.countered, News.declined, News.bought, News.resized, News.gone)
     match news {
       :countered => market.counter(4_000)
       :declined => market.builder.send(Server.moves.decline(seen))
       :bought => market.accept(market.builder)
-      :sent_back => market.relist(listing_of("Slim", 2_000, 2_450, 1_200, 4_500))
+      :resized => market.relist(listing_of("Slim", 2_000, 2_450, 1_200, 4_500))
       else => market.builder.send(Server.tanks.take_off(Seen.of(seen.value.tank)))
     }
 

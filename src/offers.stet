@@ -1,6 +1,6 @@
 // What each side is shown of an offer. moves.stet has what they can do about it.
 import server/backend { User }
-import ../share/bargaining { Move, Reason, Side, Standing }
+import ../share/bargaining { Changed, Move, Reason, Side, Standing }
 import ../share/measures { Euros }
 import ./access
 import ./account
@@ -14,15 +14,7 @@ import ./tanks { Tank }
 // All that a decision rests on. A move is refused if any of it has changed since it was shown.
 pub data Terms { tank: Tank, winery_id: Text, offer_revision: Int?, revisions: Revisions? }
 
-pub data Step {
-  at: Moment,
-  side: Side,
-  move: Move,
-  price: Int,
-  note: Text,
-  has_same_measurements: Bool,
-  has_new_wording: Bool,
-}
+pub data Step { at: Moment, side: Side, move: Move, price: Int, note: Text, changed: Changed }
 
 pub data Negotiation {
   terms: Terms,
@@ -62,8 +54,8 @@ pub fn terms_of(deal: Deal) -> Terms {
 }
 
 fn shown_step(saved: rows.Step) -> Step {
-  rows.Step { at, side, move, price, note, has_same_measurements, has_new_wording } = saved
-  Step { at, side, move, price, note, has_same_measurements, has_new_wording }
+  rows.Step { at, side, move, price, note, changed } = saved
+  Step { at, side, move, price, note, changed }
 }
 
 export query one(user: User, db: State, tank_id: Text, winery_id: Text) -> Negotiation {

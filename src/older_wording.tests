@@ -55,7 +55,7 @@ test "an email that was waiting at the upgrade is sent, unless newer news went a
       expect news_to("ann", since, about: tank).is_empty()
     }
 
-    expect news_to("ann", since, about: "Twice").last() == :sent_back
+    expect news_to("ann", since, about: "Twice").last() == :resized
   })
 }
 

@@ -1,6 +1,6 @@
 // The rows that the server saves. Run `stet accept` after changing one.
 import server/store
-import ../share/bargaining { Move, Note, Side }
+import ../share/bargaining { Changed, Move, Note, Side }
 import ../share/cellar { Cellar }
 import ../share/listing { Listing }
 import ../share/measures { Euros, TankSize }
@@ -92,20 +92,42 @@ pub fn Offer.is_undercut_by(self, asking: Euros) -> Bool { asking < @asking_floo
 // The price that was named last, which is the only one that can be accepted.
 pub fn Offer.price(self) -> Euros { @counter else @bid }
 
-// One line of an offer's history. `price` is the one that stood after it. The last two say what an
-// approval was for, and are false for any other move.
+// One line of an offer's history. `price` is the one that stood after it. `changed` is what an
+// approval was for, and is `neither` for any other move.
 pub data Step {
   at: Moment,
   side: Side,
   move: Move,
   price: Euros,
   note: Note,
-  has_same_measurements: Bool = false,
-  has_new_wording: Bool = false,
+  changed: Changed = :neither,
 }
-
-pub Step is store.Row { has_same_measurements as "is_for_price" }
 
 // The news of one tank that one winery has yet to be emailed, with the oldest first. `count` is how
 // much has ever been added. If an older build queued the latest, `from_older_build` is when.
 pub data Outbox { waiting: List<News> = [], count: Int = 0, from_older_build: Moment? = none }
+
+// ## Steps that older builds saved
+
+// `is_for_price` marks an approval with no new measurement.
+data StepV1 {
+  at: Moment,
+  side: Side,
+  move: Move,
+  price: Euros,
+  note: Note,
+  is_for_price: Bool = false,
+  has_new_wording: Bool = false,
+}
+
+pub StepV1 is store.Row
+
+pub Step is store.Row {
+  version = 2
+
+  fn upgrade(take old: StepV1) -> Step {
+    StepV1 { at, side, move, price, note, is_for_price, has_new_wording } = take old
+    changed = Changed(measurements: move is :approve and not is_for_price, wording: has_new_wording)
+    Step { at, side, move, price, note, changed }
+  }
+}

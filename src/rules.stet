@@ -335,13 +335,12 @@ fn describes(step: Step, was: Offer?, now: Offer, current: Measurements?, asking
 }
 
 fn says_what_was_approved(step: Step, was: Offer?, now: Offer) -> Bool {
-  if step.move is not :approve {
-    return not step.has_same_measurements and not step.has_new_wording
-  }
+  if step.move is not :approve { return step.changed is :neither }
 
   (then, latest) = (was?.approved.revisions else return false, now.approved.revisions)
-  step.has_same_measurements == (then.tank == latest.tank and then.cellar == latest.cellar)
-    and step.has_new_wording == (then.wording != latest.wording)
+  (step.changed is :measurements | :both)
+      == (then.tank != latest.tank or then.cellar != latest.cellar)
+    and (step.changed is :wording | :both) == (then.wording != latest.wording)
 }
 
 // A new line is the one for its offer's move, and by `wineries_make_offers`, only that winery and

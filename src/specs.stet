@@ -121,18 +121,23 @@ spec fn has_true_reason(before: State, after: State, tank_id: Text, winery_id: T
   (reason, open) = (reason_in(after, tank_id, winery_id), is_open(after, tank_id, winery_id))
   earlier = reason_in(before, tank_id, winery_id)
   is_unanswered = open and not gets_approved(before, after, tank_id, winery_id)
-  due = Reason {
-    is_remeasured: is_unanswered
-      and (earlier?.is_remeasured == true or gets_remeasured(before, after, tank_id, winery_id)),
-    is_reworded: is_unanswered
-      and (earlier?.is_reworded == true or gets_reworded(before, after, tank_id)),
-    is_undercut: open and is_undercut(after, tank_id, winery_id),
-  }
+  for_measurements = is_unanswered
+    and (is_for_measurements(earlier) or gets_remeasured(before, after, tank_id, winery_id))
+  for_wording = is_unanswered and (is_for_wording(earlier) or gets_reworded(before, after, tank_id))
+  for_price = open and is_undercut(after, tank_id, winery_id)
 
   (standing_in(after, tank_id, winery_id) is :sent_back) == (reason is not none)
-    and reason
-      == if due.is_remeasured or due.is_reworded or due.is_undercut { some(due) } else { none }
+    and (reason is not none) == (for_measurements or for_wording or for_price)
+    and is_for_measurements(reason) == for_measurements
+    and is_for_wording(reason) == for_wording
+    and (reason?.is_undercut == true) == for_price
 }
+
+spec fn is_for_measurements(reason: Reason?) -> Bool {
+  reason?.changed is some(:measurements | :both)
+}
+
+spec fn is_for_wording(reason: Reason?) -> Bool { reason?.changed is some(:wording | :both) }
 
 spec fn is_undercut(db: State, tank_id: Text, winery_id: Text) -> Bool {
   asking = db.tanks.row(tank_id)?.listing.price else return false

@@ -1,6 +1,6 @@
 // These tests break each rule in `State.rules` on purpose. The mutations never do, so nothing else
 // would notice if a rule were weakened or removed.
-import ../share/bargaining { Move, Side }
+import ../share/bargaining { Changed, Move, Side }
 import ../share/listing { Listing }
 import ../share/measures { Euros }
 import ./fixtures { narrow_cellar, slim_tank, wide_tank }
@@ -55,8 +55,8 @@ fn put_offer(edit current: State, offer: Offer) {
 }
 
 fn line_for(side: Side, move: Move, offer: Offer) -> Step {
-  has_same_measurements = move is :approve and offer.approved == anns_offer().approved
-  Step { at: Moment.epoch(), side, move, price: offer.price(), note: "", has_same_measurements }
+  changed = Changed(measurements: move is :approve and offer.approved != anns_offer().approved)
+  Step { at: Moment.epoch(), side, move, price: offer.price(), note: "", changed }
 }
 
 // Saves the second state of Ann's offer, with a line of history.
@@ -457,8 +457,7 @@ test "each move adds a true line to its offer's history" {
   false_line = each(
     Step { ..line, price: 3_000 },
     Step { ..line, side: :winery },
-    Step { ..line, has_same_measurements: true },
-    Step { ..line, has_new_wording: true },
+    Step { ..line, changed: each(Changed.measurements, :wording, :both) },
     Step { ..line, at: Moment.epoch() + 1s },
     Step { ..line, move: each(Move.offer, :approve, :withdraw, :decline, :accept) },
   )
@@ -470,13 +469,14 @@ test "an approval's line says whether the measurements and the wording were new"
   (revision, wording) = (each(1, 2), each(1, 2))
   before.tanks.put("1", Tank { listing: slim_tank(), revision, wording })
   offer.approved.revisions = Revisions { tank: revision, cellar: 1, wording }
-  line = Step {
-    ..line_for(:winery, :approve, offer),
-    has_same_measurements: each(true, false),
-    has_new_wording: each(true, false),
-  }
-
-  is_true = (line.has_same_measurements, line.has_new_wording) == (revision == 1, wording == 2)
+  (changed, true_of) = each(
+    (Changed.neither, (1, 1)),
+    (Changed.measurements, (2, 1)),
+    (Changed.wording, (1, 2)),
+    (Changed.both, (2, 2)),
+  )
+  line = Step { ..line_for(:winery, :approve, offer), changed }
+  is_true = (revision, wording) == true_of
   expect broken_rule(before, "ann", 0, it => record(edit it, line, offer))
     == if is_true { none } else { "each move adds a true line to its offer's history" }
 }

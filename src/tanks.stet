@@ -1,6 +1,7 @@
 // The board of tanks, which the builder's staff keep.
 import calls { Edit, Seen }
 import server/backend { Staff, Tx, User }
+import ../share/bargaining { Changed }
 import ../share/listing { Listing }
 import ./access
 import ./notices { News }
@@ -50,11 +51,10 @@ export mutation update(
 ) -> Listing {
   var tank = still_listed(db, id)
   listing = change.over(tank.listing)
-  is_resized = listing.size != tank.listing.size
-  is_reworded = listing.name != tank.listing.name or listing.description != tank.listing.description
-  if is_resized { tank.revision += 1 }
-  if is_reworded { tank.wording += 1 }
-  if news_of_edit(is_resized, is_reworded) is some(news) {
+  changed = changed_between(tank.listing, listing)
+  if changed.has_measurements { tank.revision += 1 }
+  if changed.has_wording { tank.wording += 1 }
+  if news_of_edit(changed) is some(news) {
     notices.tell_bidders(edit db, edit tx, id, tank.round(), news)
   } else if listing.price < tank.listing.price {
     notices.tell_undercut(edit db, edit tx, staff, id, tank.round(), listing.price)
@@ -65,11 +65,18 @@ export mutation update(
   listing
 }
 
-table news_of_edit(is_resized: Bool, is_reworded: Bool) -> News? {
-  true  | false => :sent_back
-  false | true  => :reworded
-  true  | true  => :resized_and_reworded
-  false | false => none
+fn changed_between(was: Listing, now: Listing) -> Changed {
+  Changed(
+    measurements: now.size != was.size,
+    wording: now.name != was.name or now.description != was.description,
+  )
+}
+
+table news_of_edit(changed: Changed) -> News? {
+  :neither      => none
+  :measurements => :resized
+  :wording      => :reworded
+  :both         => :resized_and_reworded
 }
 
 // For a tank that was scrapped, or sold some other way.

@@ -10,10 +10,11 @@ import ./words { euros, liters, mm }
 // For an offer that's sent back.
 pub view Changes(deal: Negotiation, reason: Reason) {
   <ul class="changes" aria-label="What has changed">
-    if reason.is_remeasured and (deal.approved, deal.measurements) is (some(was), some(now)) {
+    if reason.changed.has_measurements
+        and (deal.approved, deal.measurements) is (some(was), some(now)) {
       for i, line in changes(was, now) key i { <li>{line}</li> }
     }
-    if reason.is_reworded {
+    if reason.changed.has_wording {
       <li>"The name or description was edited. Both are at the top of this page."</li>
     }
     if reason.is_undercut {

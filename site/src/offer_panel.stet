@@ -2,7 +2,7 @@
 import calls
 import locale
 import widgets/dialog
-import ../../share/bargaining { Note, Side, Standing }
+import ../../share/bargaining { Changed, Note, Side, Standing }
 import ../../share/fit
 import ../../share/measures { Euros }
 import ../../src/moves
@@ -118,7 +118,7 @@ view Moves(deal: Negotiation) {
         class="primary"
         on.click={if await answer(:approve, form) { form.reset() }}
       >
-        {approve_label(reason.is_remeasured, reason.is_reworded)}
+        {approve_label(reason.changed)}
       </button>
     }
     if deal.moves.has(:accept) {
@@ -151,11 +151,11 @@ view Moves(deal: Negotiation) {
   </form>
 }
 
-table approve_label(is_remeasured: Bool, is_reworded: Bool) -> Str {
-  true  | false => "Approve the new measurements"
-  false | true  => "Approve the new name or description"
-  true  | true  => "Approve all the changes"
-  false | false => "Approve the offer as it stands"
+table approve_label(changed: Changed) -> Str {
+  :neither      => "Approve the offer as it stands"
+  :measurements => "Approve the new measurements"
+  :wording      => "Approve the new name or description"
+  :both         => "Approve all the changes"
 }
 
 fn price_label(deal: Negotiation) -> Str {

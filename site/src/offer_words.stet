@@ -1,5 +1,5 @@
 // How an offer's state and history are put to each side.
-import ../../share/bargaining { Reason, Side, Standing }
+import ../../share/bargaining { Changed, Reason, Side, Standing }
 import ../../src/offers { Step }
 import ./words { euros }
 
@@ -39,15 +39,15 @@ pub table standing_detail(side: Side, standing: Standing) -> Str {
 
 pub fn reason_text(side: Side, reason: Reason) -> Text {
   below = "asking price is now below {if side is :winery { "your" } else { "their" }} offer"
-  changed = what_changed(reason.is_remeasured, reason.is_reworded) else return "The {below}."
+  changed = what_changed(reason.changed) else return "The {below}."
   if reason.is_undercut { "{changed}, and the {below}." } else { "{changed}." }
 }
 
-table what_changed(is_remeasured: Bool, is_reworded: Bool) -> Str? {
-  true  | false => "A measurement has changed"
-  false | true  => "The name or description has changed"
-  true  | true  => "A measurement and the name or description have changed"
-  false | false => none
+table what_changed(changed: Changed) -> Str? {
+  :neither      => none
+  :measurements => "A measurement has changed"
+  :wording      => "The name or description has changed"
+  :both         => "A measurement and the name or description have changed"
 }
 
 // Says whose price is showing.
@@ -69,16 +69,15 @@ pub fn step_text(step: Step, viewer: Side, winery: Str) -> Text {
     :offer => "{who} offered {euros(step.price)}"
     :counter => "{who} countered with {euros(step.price)}"
     :accept => "{who} accepted {euros(step.price)}"
-    :approve =>
-      "{who} approved {what_was_approved(step.has_same_measurements, step.has_new_wording)}"
+    :approve => "{who} approved {what_was_approved(step.changed)}"
     :decline => "{who} declined"
     :withdraw => "{who} withdrew"
   }
 }
 
-table what_was_approved(has_same_measurements: Bool, has_new_wording: Bool) -> Str {
-  false | false => "the new measurements"
-  true  | true  => "the new name or description"
-  false | true  => "the new measurements, and the new name or description"
-  true  | false => "the offer as it stood"
+table what_was_approved(changed: Changed) -> Str {
+  :neither      => "the offer as it stood"
+  :measurements => "the new measurements"
+  :wording      => "the new name or description"
+  :both         => "the new measurements, and the new name or description"
 }
