@@ -93,5 +93,5 @@ pub fn steps(db: State, user: User, about: Deal) -> List<Step> {
 }
 
 pub fn last_step(db: State, user: User, about: Deal) -> Step? {
-  open(user, try db.steps.get((about.tank_id, about.winery_id, try about.offer?.revision)))
+  open(user, try db.steps.get((about.tank_id, about.winery_id, try about.offer?.step_count)))
 }

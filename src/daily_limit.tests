@@ -19,9 +19,9 @@ test "a winery that offers and withdraws without end can't flood the staff or th
         break
       }
 
-      terms.offer_revision = 2 * round + 1
+      terms.step_count = 2 * round + 1
       market.winery.send(Server.moves.withdraw(Seen.of(terms)))
-      terms.offer_revision = 2 * round + 2
+      terms.step_count = 2 * round + 2
     }
 
     wait(1m)

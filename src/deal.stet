@@ -3,7 +3,7 @@ import calls
 import ../share/bargaining { Changed, Move, Reason, Side, Standing }
 import ../share/fit
 import ../share/measures { Euros }
-import ./rows { Measurements, Offer, Revisions, SavedCellar, Tank }
+import ./rows { Offer, Revisions, SavedCellar, Snapshot, Tank }
 
 // `side` and `is_staff` are the caller's. A winery that's made staff stays on its side.
 pub data Deal {
@@ -16,10 +16,15 @@ pub data Deal {
   offer: Offer?,
 }
 
-pub fn Deal.current(self) -> Measurements? {
+pub fn Deal.current(self) -> Snapshot? {
   saved = try @cellar
-  revisions = Revisions { tank: @tank.revision, cellar: saved.revision, wording: @tank.wording }
-  Measurements { size: @tank.listing.size, cellar: saved.cellar, revisions }
+  revisions = Revisions {
+    size: @tank.size_revision,
+    cellar: saved.revision,
+    wording: @tank.wording_revision,
+  }
+
+  Snapshot { size: @tank.listing.size, cellar: saved.cellar, revisions }
 }
 
 // The offer that's shown, and that the next move starts from.
@@ -37,8 +42,8 @@ pub fn Deal.sent_back_for(self) -> Reason? {
   if not offer.is_open_on(@tank) { return none }
   approved = offer.approved.revisions
   changed = Changed(
-    measurements: @tank.revision != approved.tank or @cellar?.revision != approved.cellar,
-    wording: @tank.wording != approved.wording,
+    measurements: @tank.size_revision != approved.size or @cellar?.revision != approved.cellar,
+    wording: @tank.wording_revision != approved.wording,
   )
 
   is_undercut = offer.is_undercut_by(@tank.listing.price)

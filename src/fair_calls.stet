@@ -83,8 +83,8 @@ spec fn made_on(db: State, winery_id: Text, now: Moment) -> Int {
 spec fn was_made(before: State, after: State, call: MoveCall) -> Bool {
   (tank_id, winery_id) = (call.seen.value.tank.id, call.seen.value.winery_id)
   offer = offer_in(after, tank_id, winery_id) else return false
-  step = inside(after.steps.row((tank_id, winery_id, offer.revision))) else return false
-  offer.revision == (offer_in(before, tank_id, winery_id)?.revision else 0) + 1
+  step = inside(after.steps.row((tank_id, winery_id, offer.step_count))) else return false
+  offer.step_count == (offer_in(before, tank_id, winery_id)?.step_count else 0) + 1
     and step.move == call.move
     and step.note == call.note
     and if call.move is :offer | :counter { step.price == call.price }

@@ -79,7 +79,7 @@ export mutation counter(
     fail calls.invalid("That's less than they've offered.", field: "price")
   }
 
-  countered = Offer { ..offer, counter: price, countered_on: deal.tank.revision }
+  countered = Offer { ..offer, counter: price, countered_on: deal.tank.size_revision }
   save(edit db, edit tx, deal, :counter, countered, note)
 }
 
@@ -137,18 +137,18 @@ fn open_offer(deal: Deal) -> Offer {
 }
 
 fn save(edit db: State, edit tx: Tx, deal: Deal, move: Move, take offer: Offer, note: Note) {
-  offer.revision = (deal.offer?.revision else 0) + 1
+  offer.step_count = (deal.offer?.step_count else 0) + 1
   settled = if move is :approve { deal.sent_back_for() } else { none }
   changed = settled?.changed else :neither
   step = Step { at: tx.now, side: deal.side, move, price: offer.price(), note, changed }
 
   spec moved = offer
   spec line = step
-  db.steps.insert((deal.tank_id, deal.winery_id, offer.revision), Private(deal.winery_id, step))
+  db.steps.insert((deal.tank_id, deal.winery_id, offer.step_count), Private(deal.winery_id, step))
   db.offers.put((deal.tank_id, deal.winery_id), Private(deal.winery_id, offer))
   prove identical(specs.offer_in(db, deal.tank_id, deal.winery_id), some(moved))
   prove identical(
-    specs.inside(db.steps.row((deal.tank_id, deal.winery_id, moved.revision))),
+    specs.inside(db.steps.row((deal.tank_id, deal.winery_id, moved.step_count))),
     some(line),
   )
   notices.tell_of_move(edit db, edit tx, deal, move)

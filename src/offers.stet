@@ -6,13 +6,13 @@ import ./access
 import ./account
 import ./deal { Deal }
 import ./roles { Role }
-import ./rows { Measurements, Revisions }
+import ./rows { Revisions, Snapshot }
 import ./specs
 import ./state { State }
 import ./tanks { Tank }
 
 // All that a decision rests on. A move is refused if any of it has changed since it was shown.
-pub data Terms { tank: Tank, winery_id: Text, offer_revision: Int?, revisions: Revisions? }
+pub data Terms { tank: Tank, winery_id: Text, step_count: Int?, revisions: Revisions? }
 
 pub data Step { at: Moment, side: Side, move: Move, price: Int, note: Text, changed: Changed }
 
@@ -25,9 +25,9 @@ pub data Negotiation {
   price: Int?,
   is_counter: Bool,
   lapsed_counter: Euros?,
-  measurements: Measurements?,
+  measurements: Snapshot?,
   are_current: Bool,
-  approved: Measurements?,
+  approved: Snapshot?,
   asking_seen: Euros?,
   moves: List<Move>,
   steps: List<Step>,
@@ -40,7 +40,7 @@ fn shows_current(deal: Deal) -> Bool {
   standing.is_open() or (deal.side is :winery and standing is not :accepted)
 }
 
-fn measurements_for(deal: Deal) -> Measurements? {
+fn measurements_for(deal: Deal) -> Snapshot? {
   if shows_current(deal) { deal.current() } else { deal.offer?.approved }
 }
 
@@ -48,7 +48,7 @@ pub fn terms_of(deal: Deal) -> Terms {
   Terms {
     tank: tanks.shown(deal.tank_id, deal.tank),
     winery_id: deal.winery_id,
-    offer_revision: deal.offer?.revision,
+    step_count: deal.offer?.step_count,
     revisions: measurements_for(deal)?.revisions,
   }
 }

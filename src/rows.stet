@@ -12,45 +12,51 @@ pub type UserName = Text
 
 pub type TankStatus = listed | sold_to(winery_id: Text) | taken_off
 
-// `revision` goes up just when the tank's size changes, and `wording` just when its name or its
-// description does.
 pub data Tank {
   listing: Listing,
-  revision: Int = 1,
+  size_revision: Int = 1,  // This goes up just when its capacity, height or diameter changes.
   status: TankStatus = :listed,
 
-  // For each time that it has been put back, the revision with which it had left the board.
-  left_with: List<Int> = [],
-  wording: Int = 1,
+  // The size revision with which each earlier round ended.
+  size_revision_by_round: List<Int> = [],
+  wording_revision: Int = 1,  // This goes up just when its name or description changes.
+}
+
+pub Tank is store.Row {
+  size_revision as "revision"
+  size_revision_by_round as "left_with"
+  wording_revision as "wording"
 }
 
 // A round is one stay on the board. The first is 0, and putting a tank back starts the next.
-pub fn Tank.round(self) -> Size { @left_with.size }
+pub fn Tank.round(self) -> Size { @size_revision_by_round.size }
 
 // `revision` goes up just when a measurement changes.
 pub data SavedCellar { cellar: Cellar, revision: Int }
 
-// Older tanks and offers both read as wording 1, so those offers count as made on the wording that
-// the tank had at the upgrade.
-pub data Revisions { tank: Int, cellar: Int, wording: Int = 1 }
+// A tank's two revisions, and a cellar's. Older tanks and offers both read as wording 1, so those
+// offers count as made on the wording that the tank had at the upgrade.
+pub data Revisions { size: Int, cellar: Int, wording: Int = 1 }
 
-// A tank and a cellar, as they were measured at one time. `revisions` also has the tank's wording.
-pub data Measurements { size: TankSize, cellar: Cellar, revisions: Revisions }
+pub Revisions is store.Row { size as "tank" }
+
+// A tank and a cellar as they were at one time. Of the tank's wording, only the revision is kept.
+pub data Snapshot { size: TankSize, cellar: Cellar, revisions: Revisions }
 
 // `taken_off` is never saved. Only `Offer.as_it_stands` gives it.
 pub type OfferStatus = open | accepted | declined | withdrawn | taken_off
 
 // `bid` is the winery's price, and `counter` is the builder's answer to it. `approved` is what the
-// winery last agreed to, and `revision` counts the steps so far. The row doesn't change when its
-// counter lapses or its tank is taken off, so read it through `as_it_stands`.
+// winery last agreed to, and `step_count` is the length of its history. The row doesn't change when
+// its counter lapses or its tank is taken off, so read it through `as_it_stands`.
 pub data Offer {
   bid: Euros,
   counter: Euros? = none,
-  approved: Measurements,
+  approved: Snapshot,
   status: OfferStatus = :open,
-  revision: Int = 0,
+  step_count: Int = 0,
 
-  // The tank's revision when the counter was named. Older rows have a counter without it.
+  // The tank's size revision when the counter was named. Older rows have a counter without it.
   countered_on: Int? = none,
 
   // The asking price when the winery last offered or approved. Older rows don't have it.
@@ -59,6 +65,8 @@ pub data Offer {
   // The tank's round when the winery last offered. The offer ends with that round.
   round: Size = 0,
 }
+
+pub Offer is store.Row { step_count as "revision" }
 
 pub fn Offer.is_open_on(self, tank: Tank) -> Bool {
   @status is :open and tank.status is :listed and @round == tank.round()
@@ -70,9 +78,9 @@ pub fn Offer.as_it_stands(self, tank: Tank) -> Offer {
   if @status is not :open { return self }
 
   has_lapsed = match @countered_on {
-    some(revision) => revision < (tank.left_with.get(@round) else tank.revision)
+    some(revision) => revision < (tank.size_revision_by_round.get(@round) else tank.size_revision)
     // If its tank has left the board, an older offer may have ended with its counter standing.
-    none => @is_open_on(tank) and @approved.revisions.tank < tank.revision
+    none => @is_open_on(tank) and @approved.revisions.size < tank.size_revision
   }
 
   is_round_over = tank.status is :taken_off or @round != tank.round()

@@ -7,7 +7,7 @@ import ../share/bargaining { Side }
 import ../share/fit
 import ../share/measures { Euros }
 import ./roles { Role }
-import ./rows { Measurements, Offer, Revisions, Step, Tank }
+import ./rows { Offer, Revisions, Snapshot, Step, Tank }
 import ./specs
 import ./state { State, daily_limit }
 
@@ -51,9 +51,9 @@ pub fn rounds_are_counted(before: State, after: State) -> Bool {
   after.tanks.all_changes(before.tanks, (_, was, now) => {
     (some(earlier), some(later)) = (was, now) else return true
     if earlier.status is :taken_off and later.status is :listed {
-      later.left_with == earlier.left_with + [earlier.revision]
+      later.size_revision_by_round == earlier.size_revision_by_round + [earlier.size_revision]
     } else {
-      later.left_with == earlier.left_with
+      later.size_revision_by_round == earlier.size_revision_by_round
     }
   })
 }
@@ -62,7 +62,11 @@ pub fn tanks_are_revised(before: State, after: State) -> Bool {
   after.tanks.all_changes(before.tanks, (_, was, now) => {
     (some(earlier), some(later)) = (was, now) else return true
     is_same = later.listing.size == earlier.listing.size
-    if is_same { later.revision == earlier.revision } else { later.revision > earlier.revision }
+    if is_same {
+      later.size_revision == earlier.size_revision
+    } else {
+      later.size_revision > earlier.size_revision
+    }
   })
 }
 
@@ -71,7 +75,11 @@ pub fn wordings_are_counted(before: State, after: State) -> Bool {
     (some(earlier), some(later)) = (was, now) else return true
     is_same = later.listing.name == earlier.listing.name
       and later.listing.description == earlier.listing.description
-    if is_same { later.wording == earlier.wording } else { later.wording > earlier.wording }
+    if is_same {
+      later.wording_revision == earlier.wording_revision
+    } else {
+      later.wording_revision > earlier.wording_revision
+    }
   })
 }
 
@@ -116,10 +124,15 @@ fn commits_winery(was: Offer?, now: Offer) -> Bool {
     or (now.status is :open and earlier.status is not :open)
 }
 
-fn measured(db: State, tank_id: Str, winery_id: Str) -> Measurements? {
+fn measured(db: State, tank_id: Str, winery_id: Str) -> Snapshot? {
   (tank, saved) = (try db.tanks.get(tank_id), try opened(db.cellars.get(winery_id)))
-  revisions = Revisions { tank: tank.revision, cellar: saved.revision, wording: tank.wording }
-  Measurements { size: tank.listing.size, cellar: saved.cellar, revisions }
+  revisions = Revisions {
+    size: tank.size_revision,
+    cellar: saved.revision,
+    wording: tank.wording_revision,
+  }
+
+  Snapshot { size: tank.listing.size, cellar: saved.cellar, revisions }
 }
 
 pub fn wineries_make_offers(before: State, after: State, tx: Tx) -> Bool {
@@ -197,11 +210,11 @@ fn is_approval_real(db: State, tank_id: Text, winery_id: Text) -> Bool {
   approved = offer.approved
   current = measured(db, tank_id, winery_id) else return false
   (then, latest) = (approved.revisions, current.revisions)
-  (then.tank < latest.tank or (then.tank == latest.tank and approved.size == current.size))
+  (then.size < latest.size or (then.size == latest.size and approved.size == current.size))
     and (then.cellar < latest.cellar
       or (then.cellar == latest.cellar and approved.cellar.measures_same_as(current.cellar)))
     and then.wording <= latest.wording
-    and then.tank <= (offer.countered_on else then.tank) <= latest.tank
+    and then.size <= (offer.countered_on else then.size) <= latest.size
     and db.tanks.get(tank_id) is some(tank)
     and offer.round <= tank.round()
 }
@@ -290,12 +303,12 @@ pub fn history_is_fixed(before: State, after: State) -> Bool {
 pub fn moves_are_recorded(before: State, after: State, tx: Tx) -> Bool {
   after.offers.all_changes(before.offers, ((tank_id, winery_id), was, now) => {
     offer = opened(now) else return true
-    key = (tank_id, winery_id, offer.revision)
+    key = (tank_id, winery_id, offer.step_count)
     step = opened(after.steps.get(key)) else return false
     current = measured(after, tank_id, winery_id)
     asking = after.tanks.get(tank_id)?.listing.price
     side: Side = if tx.user_id == winery_id { :winery } else { :builder }
-    offer.revision == (opened(was)?.revision else 0) + 1
+    offer.step_count == (opened(was)?.step_count else 0) + 1
       and not before.steps.has(key)
       and (step.at, step.side, step.price) == (tx.now, side, offer.counter else offer.bid)
       and describes(step, stood(before, tank_id, was), offer, current, asking)
@@ -303,7 +316,7 @@ pub fn moves_are_recorded(before: State, after: State, tx: Tx) -> Bool {
 }
 
 // Whether the line's move is its side's to make, and is all that happened to the offer.
-fn describes(step: Step, was: Offer?, now: Offer, current: Measurements?, asking: Euros?) -> Bool {
+fn describes(step: Step, was: Offer?, now: Offer, current: Snapshot?, asking: Euros?) -> Bool {
   if not says_what_was_approved(step, was, now) { return false }
   if step.move is :offer {
     return step.side is :winery
@@ -315,7 +328,7 @@ fn describes(step: Step, was: Offer?, now: Offer, current: Measurements?, asking
 
   var expected = was else return false
   if expected.status is not :open { return false }
-  expected.revision = now.revision
+  expected.step_count = now.step_count
   match (step.side, step.move) {
     (:winery, :approve) => {
       expected.approved = current else return false
@@ -339,18 +352,18 @@ fn says_what_was_approved(step: Step, was: Offer?, now: Offer) -> Bool {
 
   (then, latest) = (was?.approved.revisions else return false, now.approved.revisions)
   (step.changed is :measurements | :both)
-      == (then.tank != latest.tank or then.cellar != latest.cellar)
+      == (then.size != latest.size or then.cellar != latest.cellar)
     and (step.changed is :wording | :both) == (then.wording != latest.wording)
 }
 
 // A new line is the one for its offer's move, and by `wineries_make_offers`, only that winery and
 // staff can move.
 pub fn lines_are_moves(before: State, after: State) -> Bool {
-  after.steps.all_changes(before.steps, ((tank_id, winery_id, revision), _, now) => {
+  after.steps.all_changes(before.steps, ((tank_id, winery_id, number), _, now) => {
     key = (tank_id, winery_id)
     now?.owner == winery_id
-      and opened(after.offers.get(key))?.revision == revision
-      and opened(before.offers.get(key))?.revision != revision
+      and opened(after.offers.get(key))?.step_count == number
+      and opened(before.offers.get(key))?.step_count != number
   })
 }
 

@@ -9,7 +9,7 @@ import ../share/measures { Euros }
 import ./deal { Deal }
 import ./offers { Terms }
 import ./roles { Role }
-import ./rows { Measurements, Offer, Revisions, SavedCellar, Step }
+import ./rows { Offer, Revisions, SavedCellar, Snapshot, Step }
 import ./state { State }
 import ./tanks
 
@@ -31,7 +31,7 @@ pub spec fn cellar_in(db: State, winery_id: Text) -> SavedCellar? {
 pub spec fn shows_tank(db: State, shown: tanks.Tank) -> Bool {
   saved = db.tanks.row(shown.id) else return false
   shown.listing == saved.listing
-    and shown.round == saved.left_with.size
+    and shown.round == saved.size_revision_by_round.size
     and (shown.availability is :for_sale) == (saved.status is :listed)
     and (shown.availability is :taken_off) == (saved.status is :taken_off)
 }
@@ -59,20 +59,20 @@ pub spec fn counter_in(db: State, tank_id: Text, winery_id: Text) -> Euros? {
 
 // A sale keeps the measurements that it was made on, and staff only follow a cellar while its offer
 // is open.
-pub spec fn measurements_shown(
-  db: State,
-  user: User,
-  tank_id: Text,
-  winery_id: Text,
-) -> Measurements? {
+pub spec fn measurements_shown(db: State, user: User, tank_id: Text, winery_id: Text) -> Snapshot? {
   offer = offer_in(db, tank_id, winery_id)
   if offer?.status == :accepted or (user.id != winery_id and not is_open(db, tank_id, winery_id)) {
     return offer?.approved
   }
 
   (tank, saved) = (try db.tanks.row(tank_id), try cellar_in(db, winery_id))
-  revisions = Revisions { tank: tank.revision, cellar: saved.revision, wording: tank.wording }
-  Measurements { size: tank.listing.size, cellar: saved.cellar, revisions }
+  revisions = Revisions {
+    size: tank.size_revision,
+    cellar: saved.revision,
+    wording: tank.wording_revision,
+  }
+
+  Snapshot { size: tank.listing.size, cellar: saved.cellar, revisions }
 }
 
 pub spec fn waits_for(db: State, user: User, tank_id: Text, winery_id: Text) -> Bool {
@@ -93,14 +93,16 @@ pub spec fn has_real_approval(db: State, tank_id: Text, winery_id: Text) -> Bool
   approved = offer.approved
   tank = db.tanks.row(tank_id) else return false
   saved = cellar_in(db, winery_id) else return false
-  approved.revisions.tank <= tank.revision
+  approved.revisions.size <= tank.size_revision
     and approved.revisions.cellar <= saved.revision
-    and approved.revisions.wording <= tank.wording
-    and (approved.revisions.tank < tank.revision or approved.size == tank.listing.size)
+    and approved.revisions.wording <= tank.wording_revision
+    and (approved.revisions.size < tank.size_revision or approved.size == tank.listing.size)
     and (approved.revisions.cellar < saved.revision
       or approved.cellar.measures_same_as(saved.cellar))
-    and offer.round <= tank.left_with.size
-    and if offer.countered_on is some(named) { approved.revisions.tank <= named <= tank.revision }
+    and offer.round <= tank.size_revision_by_round.size
+    and if offer.countered_on is some(named) {
+      approved.revisions.size <= named <= tank.size_revision
+    }
 }
 
 pub proof fn new_state_is_valid() { claim is_valid(State {}) }
@@ -152,7 +154,9 @@ pub spec fn is_undercut_at(db: State, tank_id: Text, winery_id: Text, asking: In
 pub spec fn is_open(db: State, tank_id: Text, winery_id: Text) -> Bool {
   offer = offer_in(db, tank_id, winery_id) else return false
   tank = db.tanks.row(tank_id) else return false
-  offer.status is :open and tank.status is :listed and offer.round == tank.left_with.size
+  offer.status is :open
+    and tank.status is :listed
+    and offer.round == tank.size_revision_by_round.size
 }
 
 // A winery approves by saying so, or by naming a price.
@@ -162,8 +166,8 @@ spec fn gets_approved(before: State, after: State, tank_id: Text, winery_id: Tex
 
 spec fn new_step(before: State, after: State, tank_id: Text, winery_id: Text) -> Step? {
   offer = try offer_in(after, tank_id, winery_id)
-  if offer_in(before, tank_id, winery_id)?.revision == offer.revision { return none }
-  inside(after.steps.row((tank_id, winery_id, offer.revision)))
+  if offer_in(before, tank_id, winery_id)?.step_count == offer.step_count { return none }
+  inside(after.steps.row((tank_id, winery_id, offer.step_count)))
 }
 
 spec fn gets_resized(before: State, after: State, tank_id: Text) -> Bool {
@@ -258,7 +262,7 @@ pub spec fn sells_at_no_old_counter(before: State, after: State) -> Bool {
 spec fn is_taken_off(db: State, tank_id: Text, winery_id: Text) -> Bool {
   offer = offer_in(db, tank_id, winery_id) else return false
   tank = db.tanks.row(tank_id) else return false
-  is_round_over = tank.status is :taken_off or offer.round != tank.left_with.size
+  is_round_over = tank.status is :taken_off or offer.round != tank.size_revision_by_round.size
   offer.status is :taken_off or (offer.status is :open and is_round_over)
 }
 
@@ -348,11 +352,15 @@ pub spec fn may_move(db: State, user: User, tank_id: Text, winery_id: Text, move
 // Whether a screen shows the listing, the measurements and the offer as they are now.
 pub spec fn is_up_to_date(db: State, terms: Terms) -> Bool {
   tank = db.tanks.row(terms.tank.id) else return false
-  revisions = cellar_in(db, terms.winery_id)
-    .map(it => Revisions { tank: tank.revision, cellar: it.revision, wording: tank.wording })
+  revisions = cellar_in(db, terms.winery_id).map(it => Revisions {
+    size: tank.size_revision,
+    cellar: it.revision,
+    wording: tank.wording_revision,
+  })
+
   terms.tank.listing == tank.listing
     and terms.tank.availability is :for_sale
-    and terms.tank.round == tank.left_with.size
+    and terms.tank.round == tank.size_revision_by_round.size
     and terms.revisions == revisions
-    and terms.offer_revision == offer_in(db, terms.tank.id, terms.winery_id)?.revision
+    and terms.step_count == offer_in(db, terms.tank.id, terms.winery_id)?.step_count
 }

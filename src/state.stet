@@ -22,7 +22,7 @@ pub type State {
   pub offers: store.Table<(Text, Text), Private<Offer>, store.InMemory, OfferIndexes> =
     store.Table(),
 
-  // By tank, winery and the offer's revision.
+  // By tank, winery and the step's number, which starts at 1.
   pub steps: store.Table<(Text, Text, Int), Private<Step>, store.InMemory, StepIndexes> =
     store.Table(),
   pub outboxes: store.Table<(Text, Text), Outbox> = store.Table(),  // by tank and winery

@@ -4,7 +4,7 @@ import ../share/bargaining { Changed, Move, Side }
 import ../share/listing { Listing }
 import ../share/measures { Euros }
 import ./fixtures { narrow_cellar, slim_tank, wide_tank }
-import ./rows { Measurements, OfferStatus, Revisions }
+import ./rows { OfferStatus, Revisions, Snapshot }
 
 const staff = Role.staff.rank()
 
@@ -41,9 +41,9 @@ fn cellar_row(owner: Str, ceiling: Int, revision: Int) -> Private<SavedCellar> {
 }
 
 fn anns_offer() -> Offer {
-  revisions = Revisions { tank: 1, cellar: 1 }
-  approved = Measurements { size: slim_tank().size, cellar: narrow_cellar(), revisions }
-  Offer { bid: 3_000, approved, revision: 1, asking_seen: 4_500 }
+  revisions = Revisions { size: 1, cellar: 1 }
+  approved = Snapshot { size: slim_tank().size, cellar: narrow_cellar(), revisions }
+  Offer { bid: 3_000, approved, step_count: 1, asking_seen: 4_500 }
 }
 
 fn first_step(price: Euros) -> Private<Step> {
@@ -61,7 +61,7 @@ fn line_for(side: Side, move: Move, offer: Offer) -> Step {
 
 // Saves the second state of Ann's offer, with a line of history.
 fn record(edit current: State, step: Step, offer: Offer) {
-  put_offer(edit current, Offer { ..offer, revision: 2 })
+  put_offer(edit current, Offer { ..offer, step_count: 2 })
   current.steps.put(("1", "ann", 2), Private("ann", step))
 }
 
@@ -78,12 +78,12 @@ test "only staff can set someone else's name" {
 
 test "only staff can list or change a tank" {
   rule = "only staff can list or change a tank"
-  tank = Tank { listing: wide_tank(), revision: 2, wording: 2 }
+  tank = Tank { listing: wide_tank(), size_revision: 2, wording_revision: 2 }
   expect is_allowed("sam", staff, current => current.tanks.put(each("1", "2"), tank))
   expect breaks(rule, "ann", current => current.tanks.put(each("1", "2"), tank))
 }
 
-fn back_on_board() -> Tank { Tank { listing: slim_tank(), left_with: [1] } }
+fn back_on_board() -> Tank { Tank { listing: slim_tank(), size_revision_by_round: [1] } }
 
 test "only staff can put a tank back" {
   put_back = back_on_board()
@@ -115,7 +115,7 @@ test "a tank that was sold can't be put back, or taken off first" {
 test "a tank starts a new round just when it's put back" {
   (id, tank) = each(
     ("gone", Tank { listing: slim_tank() }),
-    ("gone", Tank { listing: slim_tank(), left_with: [2] }),
+    ("gone", Tank { listing: slim_tank(), size_revision_by_round: [2] }),
     ("gone", Tank { ..back_on_board(), status: :taken_off }),
     ("1", back_on_board()),
   )
@@ -126,12 +126,15 @@ test "a tank starts a new round just when it's put back" {
 test "a tank's revision goes up just when its size changes" {
   rule = "a tank's revision goes up just when its size changes"
   repriced = Listing { ..slim_tank(), name: "Slender", price: 4_000 }
-  expect is_allowed("sam", staff, it => it.tanks.put("1", Tank { listing: repriced, wording: 2 }))
+  expect is_allowed("sam", staff, it => it.tanks.put("1", Tank {
+    listing: repriced,
+    wording_revision: 2,
+  }))
 
   tank = each(
     Tank { listing: wide_tank() },
-    Tank { listing: slim_tank(), revision: 0 },
-    Tank { listing: repriced, revision: 2 },
+    Tank { listing: slim_tank(), size_revision: 0 },
+    Tank { listing: repriced, size_revision: 2 },
   )
   expect breaks(rule, "sam", staff, current => current.tanks.put("1", tank))
 }
@@ -146,7 +149,7 @@ test "a tank's wording goes up just when its name or description changes" {
   rule = "a tank's wording goes up just when its name or description changes"
   expect broken_rule(sample_state(), "sam", staff, it => it.tanks.put("1", Tank {
     listing,
-    wording,
+    wording_revision: wording,
   })) == if wording == (if is_reworded { 2 } else { 1 }) { none } else { rule }
 }
 
@@ -268,28 +271,28 @@ test "an approval is of real measurements" {
   var approved = anns_offer().approved
   match each("ahead", "another tank", "another cellar", "earlier") {
     "ahead" => approved.revisions = each(
-      Revisions { tank: 2, cellar: 1 },
-      Revisions { tank: 1, cellar: 2 },
-      Revisions { tank: 1, cellar: 1, wording: 2 },
+      Revisions { size: 2, cellar: 1 },
+      Revisions { size: 1, cellar: 2 },
+      Revisions { size: 1, cellar: 1, wording: 2 },
     )
     "another tank" => approved.size = wide_tank().size
     "another cellar" => approved.cellar.ceiling = 3_000
-    else => approved = Measurements {
+    else => approved = Snapshot {
       size: wide_tank().size,
       cellar: narrow_cellar(ceiling: 3_000),
-      revisions: Revisions { tank: 0, cellar: 0 },
+      revisions: Revisions { size: 0, cellar: 0 },
     }
   }
 
   before = each(State {}, sample_state())  // A start, or a change.
   var after = sample_state()
   put_offer(edit after, Offer { ..anns_offer(), approved })
-  expect rules.approvals_are_real(before, after) == (approved.revisions.tank == 0)
+  expect rules.approvals_are_real(before, after) == (approved.revisions.size == 0)
 }
 
 test "a counter was named on the tank that was approved, or a later one that's real" {
   var after = sample_state()
-  after.tanks.put("1", Tank { listing: slim_tank(), revision: 2 })
+  after.tanks.put("1", Tank { listing: slim_tank(), size_revision: 2 })
   countered_on = each(0..4)
   put_offer(edit after, Offer { ..anns_offer(), counter: 4_000, countered_on })
   expect rules.approvals_are_real(each(State {}, sample_state()), after) == (1 <= countered_on <= 2)
@@ -300,7 +303,7 @@ test "a counter was named on the tank that was approved, or a later one that's r
 // Sells tank 1 without any of the mutation's checks.
 fn force_sale(edit current: State, winery_id: Str, offer: Offer, side: Side = :builder) {
   _ = current.tanks.update("1", tank => { tank.status = :sold_to(winery_id) })
-  sale = Offer { ..offer, status: :accepted, revision: 2 }
+  sale = Offer { ..offer, status: :accepted, step_count: 2 }
   current.offers.put(("1", winery_id), Private(winery_id, sale))
   current.steps.put(("1", winery_id, 2), Private(winery_id, line_for(side, :accept, offer)))
 }
@@ -325,8 +328,8 @@ test "a price is only accepted by the side that didn't name it" {
 test "a tank is only sold on measurements that pass, and as the winery approved it" {
   var before = sample_state()
   match each("tank", "wording", "cellar", "too low") {
-    "wording" => before.tanks.put("1", Tank { listing: slim_tank(), wording: 2 })
-    "tank" => before.tanks.put("1", Tank { listing: slim_tank(), revision: 2 })
+    "wording" => before.tanks.put("1", Tank { listing: slim_tank(), wording_revision: 2 })
+    "tank" => before.tanks.put("1", Tank { listing: slim_tank(), size_revision: 2 })
     "cellar" => before.cellars.put("ann", cellar_row("ann", 3_000, 2))
     else => before.cellars.put("ann", cellar_row("ann", 2_500, 1))
   }
@@ -339,11 +342,11 @@ test "a counter that has lapsed can't be kept or accepted, and limits nothing" {
   var before = sample_state(), offer = Offer { ..anns_offer(), counter: 4_000 }
   offer.countered_on = each(none, some(1))
   put_offer(edit before, offer)
-  before.tanks.put("1", Tank { listing: slim_tank(), revision: 2 })
+  before.tanks.put("1", Tank { listing: slim_tank(), size_revision: 2 })
   expect broken_rule(before, "ann", 0, it => force_sale(edit it, "ann", offer, side: :winery))
     == "only the builder can counter or decline"
 
-  offer.approved.revisions.tank = 2
+  offer.approved.revisions.size = 2
   expect broken_rule(before, "ann", 0, it => make_move(edit it, :winery, :approve, offer))
     == "only the builder can counter or decline"
 
@@ -467,8 +470,13 @@ test "each move adds a true line to its offer's history" {
 test "an approval's line says whether the measurements and the wording were new" {
   var before = sample_state(), offer = anns_offer()
   (revision, wording) = (each(1, 2), each(1, 2))
-  before.tanks.put("1", Tank { listing: slim_tank(), revision, wording })
-  offer.approved.revisions = Revisions { tank: revision, cellar: 1, wording }
+  before.tanks.put("1", Tank {
+    listing: slim_tank(),
+    size_revision: revision,
+    wording_revision: wording,
+  })
+
+  offer.approved.revisions = Revisions { size: revision, cellar: 1, wording }
   (changed, true_of) = each(
     (Changed.neither, (1, 1)),
     (Changed.measurements, (2, 1)),
@@ -494,7 +502,7 @@ test "the asking price that a winery saw is the tank's, and only its offer or ap
 
 test "a move can't go without a line, or skip one" {
   rule = "each move adds a true line to its offer's history"
-  offer = Offer { ..anns_offer(), counter: 4_000, revision: each(1, 2, 3) }
+  offer = Offer { ..anns_offer(), counter: 4_000, step_count: each(1, 2, 3) }
   expect breaks(rule, "sam", staff, current => {
     put_offer(edit current, offer)
     current.steps.put(("1", "ann", 3), Private("ann", line_for(:builder, :counter, offer)))

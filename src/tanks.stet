@@ -52,8 +52,8 @@ export mutation update(
   var tank = still_listed(db, id)
   listing = change.over(tank.listing)
   changed = changed_between(tank.listing, listing)
-  if changed.has_measurements { tank.revision += 1 }
-  if changed.has_wording { tank.wording += 1 }
+  if changed.has_measurements { tank.size_revision += 1 }
+  if changed.has_wording { tank.wording_revision += 1 }
   if news_of_edit(changed) is some(news) {
     notices.tell_bidders(edit db, edit tx, id, tank.round(), news)
   } else if listing.price < tank.listing.price {
@@ -100,7 +100,7 @@ export mutation put_back(_: Staff, edit db: State, edit tx: Tx, seen: Seen<Tank>
 
   notices.tell_bidders(edit db, edit tx, id, tank.round(), :back)
   tank.status = :listed
-  tank.left_with.push(tank.revision)
+  tank.size_revision_by_round.push(tank.size_revision)
   db.tanks.put(id, tank)
 }
 

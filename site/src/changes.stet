@@ -4,7 +4,7 @@ import ../../share/cellar { Corner, Opening, Place }
 import ../../share/measures { Euros }
 import ../../share/names
 import ../../src/offers { Negotiation, Summary }
-import ../../src/rows { Measurements }
+import ../../src/rows { Snapshot }
 import ./words { euros, liters, mm }
 
 // For an offer that's sent back.
@@ -42,12 +42,12 @@ fn price_change(was: Euros?, now: Euros) -> Text {
   "Asking price: {euros(earlier)} → {euros(now)}"
 }
 
-fn changes(was: Measurements, now: Measurements) -> List<Text> {
+fn changes(was: Snapshot, now: Snapshot) -> List<Text> {
   lines = differences(was, now)
   if lines.is_empty() { ["A measurement was changed, and then changed back."] } else { lines }
 }
 
-fn differences(was: Measurements, now: Measurements) -> List<Text> {
+fn differences(was: Snapshot, now: Snapshot) -> List<Text> {
   // Nobody is told that a measurement was changed back when it wasn't.
   claim if result.is_empty() and was.cellar.has_distinct_ids() {
     now.size == was.size and now.cellar.measures_same_as(was.cellar)
