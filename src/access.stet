@@ -59,12 +59,12 @@ fn side_of(user: User, winery_id: Str) -> Side? {
 
 pub fn deal(db: State, user: User, tank_id: Str, winery_id: Str) -> Deal {
   side = side_of(user, winery_id) else fail calls.not_found("There's no such offer.")
-  offer = db.offers.get((tank_id, winery_id)).map(row => {
+  saved_offer = db.offers.get((tank_id, winery_id)).map(row => {
     copy (open(user, row) else panic("an offer belongs to the winery in its key"))
   })
 
   // Staff make no offers, and don't see a winery's cellar unless it has made one.
-  if offer is none and is_staff(user) { fail calls.not_found("There's no such offer.") }
+  if saved_offer is none and is_staff(user) { fail calls.not_found("There's no such offer.") }
 
   Deal {
     tank_id,
@@ -73,7 +73,7 @@ pub fn deal(db: State, user: User, tank_id: Str, winery_id: Str) -> Deal {
     is_staff: is_staff(user),
     tank: tank(db, tank_id),
     cellar: cellar(db, user, winery_id),
-    offer,
+    saved_offer,
   }
 }
 
@@ -93,5 +93,5 @@ pub fn steps(db: State, user: User, about: Deal) -> List<Step> {
 }
 
 pub fn last_step(db: State, user: User, about: Deal) -> Step? {
-  open(user, try db.steps.get((about.tank_id, about.winery_id, try about.offer?.step_count)))
+  open(user, try db.steps.get((about.tank_id, about.winery_id, try about.saved_offer?.step_count)))
 }

@@ -13,7 +13,9 @@ pub data Deal {
   is_staff: Bool,
   tank: Tank,
   cellar: SavedCellar?,
-  offer: Offer?,
+
+  // The row doesn't say how things stand now. For that, use `standing`, `price` and `counter`.
+  saved_offer: Offer?,
 }
 
 pub fn Deal.current(self) -> Snapshot? {
@@ -27,18 +29,21 @@ pub fn Deal.current(self) -> Snapshot? {
   Snapshot { size: @tank.listing.size, cellar: saved.cellar, revisions }
 }
 
-// The offer that's shown, and that the next move starts from.
-pub fn Deal.standing_offer(self) -> Offer? { @offer?.as_it_stands(@tank) }
+// The builder's counter, if one is in force.
+pub fn Deal.counter(self) -> Euros? { @saved_offer?.counter_on(@tank) }
 
 pub fn Deal.lapsed_counter(self) -> Euros? {
-  if @standing_offer()?.counter is none { @offer?.counter } else { none }
+  if @counter() is none { @saved_offer?.counter } else { none }
 }
+
+// The price that stands, which is the only one that can be accepted.
+pub fn Deal.price(self) -> Euros? { @saved_offer.map(offer => @counter() else offer.bid) }
 
 // This is worked out each time and never saved. So an offer goes back to its winery as soon as a
 // measurement or the wording changes or the asking price drops, with no code that could forget to
 // send it.
 pub fn Deal.sent_back_for(self) -> Reason? {
-  offer = try @offer
+  offer = try @saved_offer
   if not offer.is_open_on(@tank) { return none }
   approved = offer.approved.revisions
   changed = Changed(
@@ -51,31 +56,21 @@ pub fn Deal.sent_back_for(self) -> Reason? {
 }
 
 pub fn Deal.standing(self) -> Standing {
-  offer = @standing_offer() else return :no_offer
-  match (offer.status, @tank.status) {
-    (:accepted, _) => :accepted
-    (:declined, _) => :declined
-    (:withdrawn, _) => :withdrawn
-    (:open, :sold_to(_)) => :sold_elsewhere
-    (:taken_off, _) | (:open, :taken_off) => :taken_off
-    (:open, :listed) if @sent_back_for() is not none => :sent_back
-    (:open, :listed) => if offer.counter is none { :with_builder } else { :countered }
+  offer = @saved_offer else return :no_offer
+  match offer.status {
+    :accepted => :accepted
+    :declined => :declined
+    :withdrawn => :withdrawn
+    :open if offer.was_taken_off_with(@tank) => :taken_off
+    :open if @tank.status is :sold_to(_) => :sold_elsewhere
+    :open if @sent_back_for() is not none => :sent_back
+    :open => if @counter() is none { :with_builder } else { :countered }
   }
 }
 
 // Returns why the caller can't make this move, or none if they can. The page offers just the moves
 // that this allows.
 pub fn Deal.refusal(self, move: Move) -> Str? {
-  // `State.rules` would hold if every move were refused, so this says that a passing tank isn't.
-  claim if move is :offer and @offer?.status != :accepted {
-    (result is none)
-      == (@side is :winery
-        and (not @is_staff or @standing_offer()?.status == :open)
-        and @tank.status is :listed
-        and @cellar is some(saved)
-        and fit.goes_in(@tank.listing.size, saved.cellar))
-  }
-
   if wrong_side(@side, move) is some(reason) { return reason }
   if @tank.status is :taken_off { return "This tank has been taken off the board." }
   if @tank.status is :sold_to(_) or @standing() is :accepted {

@@ -28,7 +28,7 @@ export mutation make_offer(
   }
 
   check_daily_limit(db, deal, tx.now)
-  if deal.standing().is_open() and open_offer(deal).counter is some(asked) and price > asked {
+  if deal.standing().is_open() and deal.counter() is some(asked) and price > asked {
     fail calls.invalid("That's more than the builder's counter.", field: "price")
   }
 
@@ -121,7 +121,7 @@ fn begin(db: State, user: User, seen: Seen<Terms>, move: Move) -> Deal {
   // The proofs of `State.rules` need these steps, and those in `save`.
   prove identical(db.tanks.row(deal.tank_id), some(deal.tank))
   prove identical(specs.cellar_in(db, deal.winery_id), deal.cellar)
-  prove identical(specs.offer_in(db, deal.tank_id, deal.winery_id), deal.offer)
+  prove identical(specs.offer_in(db, deal.tank_id, deal.winery_id), deal.saved_offer)
   prove move is :offer or specs.is_open(db, deal.tank_id, deal.winery_id)
   deal
 }
@@ -133,14 +133,21 @@ fn check_daily_limit(db: State, deal: Deal, now: Moment) {
 }
 
 fn open_offer(deal: Deal) -> Offer {
-  deal.standing_offer() else panic("this move needs an open offer")
+  deal.saved_offer?.without_lapsed_counter(deal.tank) else panic("this move needs an open offer")
 }
 
 fn save(edit db: State, edit tx: Tx, deal: Deal, move: Move, take offer: Offer, note: Note) {
-  offer.step_count = (deal.offer?.step_count else 0) + 1
+  offer.step_count = (deal.saved_offer?.step_count else 0) + 1
   settled = if move is :approve { deal.sent_back_for() } else { none }
   changed = settled?.changed else :neither
-  step = Step { at: tx.now, side: deal.side, move, price: offer.price(), note, changed }
+  step = Step {
+    at: tx.now,
+    side: deal.side,
+    move,
+    price: offer.counter else offer.bid,
+    note,
+    changed,
+  }
 
   spec moved = offer
   spec line = step

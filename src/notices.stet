@@ -53,8 +53,7 @@ Notices is jobs.Queue {
 pub fn tell_of_move(edit db: State, edit tx: Tx, deal: Deal, move: Move) {
   match (deal.side, move) {
     (:winery, :offer) if deal.standing() is not :with_builder => tell_staff(edit tx, deal, :offered)
-    (:winery, :approve) if deal.standing_offer()?.counter is none =>
-      tell_staff(edit tx, deal, :offered)
+    (:winery, :approve) if deal.counter() is none => tell_staff(edit tx, deal, :offered)
     (:winery, :accept) => tell_staff(edit tx, deal, :sold)
     (:builder, :counter) => outbox.add(edit db, edit tx, deal.tank_id, deal.winery_id, :countered)
     (:builder, :decline) => outbox.add(edit db, edit tx, deal.tank_id, deal.winery_id, :declined)
@@ -88,7 +87,7 @@ pub fn tell_undercut(
       panic("staff can see every offer")
     }
 
-    if deal.standing() is not :sent_back and deal.offer?.is_undercut_by(asking) == true {
+    if deal.standing() is not :sent_back and deal.saved_offer?.is_undercut_by(asking) == true {
       outbox.add(edit db, edit tx, tank_id, winery_id, :undercut)
     }
   }

@@ -41,14 +41,14 @@ fn shows_current(deal: Deal) -> Bool {
 }
 
 fn measurements_for(deal: Deal) -> Snapshot? {
-  if shows_current(deal) { deal.current() } else { deal.offer?.approved }
+  if shows_current(deal) { deal.current() } else { deal.saved_offer?.approved }
 }
 
 pub fn terms_of(deal: Deal) -> Terms {
   Terms {
     tank: tanks.shown(deal.tank_id, deal.tank),
     winery_id: deal.winery_id,
-    step_count: deal.offer?.step_count,
+    step_count: deal.saved_offer?.step_count,
     revisions: measurements_for(deal)?.revisions,
   }
 }
@@ -113,13 +113,13 @@ fn negotiation(db: State, user: User, tank_id: Str, winery_id: Str) -> Negotiati
     side: deal.side,
     standing: deal.standing(),
     sent_back_for: deal.sent_back_for(),
-    price: deal.standing_offer()?.price(),
-    is_counter: deal.standing_offer()?.counter is not none,
+    price: deal.price(),
+    is_counter: deal.counter() is not none,
     lapsed_counter: deal.lapsed_counter(),
     measurements: measurements_for(deal),
     are_current: shows_current(deal),
-    approved: deal.offer?.approved,
-    asking_seen: deal.offer?.asking_seen,
+    approved: deal.saved_offer?.approved,
+    asking_seen: deal.saved_offer?.asking_seen,
     moves: deal.moves(),
     steps: access.steps(db, user, deal).map(shown_step),
   }
@@ -203,8 +203,8 @@ pub fn summary(db: State, user: User, tank_id: Text, winery_id: Text) -> Summary
     tank: deal.tank.listing.name,
     winery: account.name_of(db, deal.winery_id),
     asking: deal.tank.listing.price,
-    asking_floor: deal.offer?.asking_floor() else panic("each key has an offer"),
-    price: deal.standing_offer()?.price() else panic("each key has an offer"),
+    asking_floor: deal.saved_offer?.asking_floor() else panic("each key has an offer"),
+    price: deal.price() else panic("each key has an offer"),
     side: deal.side,
     standing: deal.standing(),
     moved_at: access.last_step(db, user, deal)?.at else panic("each move has a line"),

@@ -6,6 +6,8 @@ import ../share/listing { Listing }
 import ../share/measures { Euros, TankSize }
 import ./notices { News }
 
+part offer_on_tank
+
 // A form shows the message that follows each `where`.
 pub type UserName = Text
   where not it.is_blank() and it.char_count() <= 100, "Enter a name of up to 100 characters."
@@ -31,6 +33,11 @@ pub Tank is store.Row {
 // A round is one stay on the board. The first is 0, and putting a tank back starts the next.
 pub fn Tank.round(self) -> Size { @size_revision_by_round.size }
 
+// The size revision with which a round ended, or else the present one.
+fn Tank.last_size_revision_in(self, round: Size) -> Int {
+  @size_revision_by_round.get(round) else @size_revision
+}
+
 // `revision` goes up just when a measurement changes.
 pub data SavedCellar { cellar: Cellar, revision: Int }
 
@@ -43,12 +50,14 @@ pub Revisions is store.Row { size as "tank" }
 // A tank and a cellar as they were at one time. Of the tank's wording, only the revision is kept.
 pub data Snapshot { size: TankSize, cellar: Cellar, revisions: Revisions }
 
-// `taken_off` is never saved. Only `Offer.as_it_stands` gives it.
-pub type OfferStatus = open | accepted | declined | withdrawn | taken_off
+pub type OfferStatus = open | accepted | declined | withdrawn
+
+// Older builds declared this case, but never saved it.
+pub OfferStatus is store.Row { removed = ["taken_off"] }
 
 // `bid` is the winery's price, and `counter` is the builder's answer to it. `approved` is what the
 // winery last agreed to, and `step_count` is the length of its history. The row doesn't change when
-// its counter lapses or its tank is taken off, so read it through `as_it_stands`.
+// its counter lapses or its tank is taken off, so read it through offer_on_tank.stet.
 pub data Offer {
   bid: Euros,
   counter: Euros? = none,
@@ -67,38 +76,6 @@ pub data Offer {
 }
 
 pub Offer is store.Row { step_count as "revision" }
-
-pub fn Offer.is_open_on(self, tank: Tank) -> Bool {
-  @status is :open and tank.status is :listed and @round == tank.round()
-}
-
-// Ends an offer whose tank was taken off, even if that's back now. Leaves out a counter that was
-// named before the tank last changed size in the offer's round.
-pub fn Offer.as_it_stands(self, tank: Tank) -> Offer {
-  if @status is not :open { return self }
-
-  has_lapsed = match @countered_on {
-    some(revision) => revision < (tank.size_revision_by_round.get(@round) else tank.size_revision)
-    // If its tank has left the board, an older offer may have ended with its counter standing.
-    none => @is_open_on(tank) and @approved.revisions.size < tank.size_revision
-  }
-
-  is_round_over = tank.status is :taken_off or @round != tank.round()
-  Offer {
-    ..self,
-    status: if is_round_over { :taken_off } else { :open },
-    counter: if has_lapsed { none } else { @counter },
-    countered_on: if has_lapsed { none } else { @countered_on },
-  }
-}
-
-// The lowest asking price that doesn't send the offer back.
-pub fn Offer.asking_floor(self) -> Euros { min(@bid, @asking_seen else @bid) }
-
-pub fn Offer.is_undercut_by(self, asking: Euros) -> Bool { asking < @asking_floor() }
-
-// The price that was named last, which is the only one that can be accepted.
-pub fn Offer.price(self) -> Euros { @counter else @bid }
 
 // One line of an offer's history. `price` is the one that stood after it. `changed` is what an
 // approval was for, and is `neither` for any other move.

@@ -106,22 +106,25 @@ pub fn places_are_distinct(before: State, after: State) -> Bool {
 
 // ## Offers
 
-// The offer as it stood before a change. A counter that had lapsed is no part of it, and it had
-// ended if its tank had been taken off since it was made.
-fn stood(before: State, tank_id: Str, was: Private<Offer>?) -> Offer? {
-  offer = try opened(was)
-  offer.as_it_stands(try before.tanks.get(tank_id))
+// An offer as it stood before a change. A counter that had lapsed is no part of it, and it wasn't
+// open if its tank had been taken off since it was made.
+data Stood { offer: Offer, was_open: Bool }
+
+fn stood(before: State, tank_id: Str, was: Private<Offer>?) -> Stood? {
+  (offer, tank) = (try opened(was), try before.tanks.get(tank_id))
+  was_open = offer.status is :open and not offer.was_taken_off_with(tank)
+  Stood { offer: offer.without_lapsed_counter(tank), was_open }
 }
 
 // Whether a change puts the winery's name to a price or to measurements.
-fn commits_winery(was: Offer?, now: Offer) -> Bool {
-  earlier = was else return true
+fn commits_winery(was: Stood?, now: Offer) -> Bool {
+  Stood { offer: earlier, was_open } = was else return true
   now.bid != earlier.bid
     or now.approved != earlier.approved
     or now.asking_seen != earlier.asking_seen
     or now.round != earlier.round
     or (now.counter is none and earlier.counter is not none)
-    or (now.status is :open and earlier.status is not :open)
+    or (now.status is :open and not was_open)
 }
 
 fn measured(db: State, tank_id: Str, winery_id: Str) -> Snapshot? {
@@ -146,7 +149,7 @@ pub fn wineries_make_offers(before: State, after: State, tx: Tx) -> Bool {
 // Staff see every winery's price. One who was a winery may only finish the offers that were open.
 pub fn staff_are_not_buyers(before: State, after: State, tx: Tx) -> Bool {
   opens_none = after.offers.all_changes(before.offers, ((tank_id, _), was, _) => {
-    stood(before, tank_id, was)?.status == :open
+    stood(before, tank_id, was)?.was_open == true
   })
 
   if is_staff(tx) {
@@ -163,7 +166,7 @@ pub fn builder_answers(before: State, after: State, tx: Tx) -> Bool {
   after.offers.all_changes(before.offers, ((tank_id, winery_id), was, now) => {
     offer = opened(now) else return true
     earlier = stood(before, tank_id, was)
-    standing_counter = if earlier?.status == :open { earlier?.counter } else { none }
+    standing_counter = if earlier?.was_open == true { earlier?.offer.counter } else { none }
     is_countering = offer.counter is not none and offer.counter != standing_counter
     is_builder(tx, winery_id) or not (is_countering or offer.status is :declined)
   })
@@ -230,10 +233,11 @@ pub fn counters_cover_bids(before: State, after: State) -> Bool {
 // A counter stops being a limit once it has lapsed, or its offer has ended.
 pub fn bids_stay_under_counters(before: State, after: State) -> Bool {
   after.offers.all_changes(before.offers, ((tank_id, _), was, now) => {
-    (some(earlier), some(later)) = (stood(before, tank_id, was), opened(now)) else return true
+    Stood { offer: earlier, was_open } = stood(before, tank_id, was) else return true
+    later = opened(now) else return true
     counter = earlier.counter else return true
     is_new_bid = later.bid != earlier.bid or later.counter is none
-    earlier.status is not :open or not is_new_bid or later.bid <= counter
+    not was_open or not is_new_bid or later.bid <= counter
   })
 }
 
@@ -242,8 +246,8 @@ pub fn bids_stay_under_counters(before: State, after: State) -> Bool {
 pub fn sales_are_agreed(before: State, after: State, tx: Tx) -> Bool {
   after.offers.all_changes(before.offers, ((tank_id, winery_id), was, now) => {
     sale = accepted(now) else return true
-    offer = stood(before, tank_id, was) else return false
-    offer.status is :open
+    Stood { offer, was_open } = stood(before, tank_id, was) else return false
+    was_open
       and (sale.bid, sale.counter) == (offer.bid, offer.counter)
       and if offer.counter is none { is_builder(tx, winery_id) } else { tx.user_id == winery_id }
   })
@@ -316,8 +320,8 @@ pub fn moves_are_recorded(before: State, after: State, tx: Tx) -> Bool {
 }
 
 // Whether the line's move is its side's to make, and is all that happened to the offer.
-fn describes(step: Step, was: Offer?, now: Offer, current: Snapshot?, asking: Euros?) -> Bool {
-  if not says_what_was_approved(step, was, now) { return false }
+fn describes(step: Step, was: Stood?, now: Offer, current: Snapshot?, asking: Euros?) -> Bool {
+  if not says_what_was_approved(step, was?.offer, now) { return false }
   if step.move is :offer {
     return step.side is :winery
       and now.status is :open
@@ -326,8 +330,9 @@ fn describes(step: Step, was: Offer?, now: Offer, current: Snapshot?, asking: Eu
       and now.asking_seen == asking
   }
 
-  var expected = was else return false
-  if expected.status is not :open { return false }
+  Stood { offer: earlier, was_open } = was else return false
+  if not was_open { return false }
+  var expected = copy earlier
   expected.step_count = now.step_count
   match (step.side, step.move) {
     (:winery, :approve) => {

@@ -38,8 +38,8 @@ pub spec fn shows_tank(db: State, shown: tanks.Tank) -> Bool {
 
 spec fn deal_in(db: State, tank_id: Text, winery_id: Text) -> Deal? {
   tank = try db.tanks.row(tank_id)
-  (cellar, offer) = (cellar_in(db, winery_id), offer_in(db, tank_id, winery_id))
-  Deal { tank_id, winery_id, side: :winery, is_staff: false, tank, cellar, offer }
+  (cellar, saved_offer) = (cellar_in(db, winery_id), offer_in(db, tank_id, winery_id))
+  Deal { tank_id, winery_id, side: :winery, is_staff: false, tank, cellar, saved_offer }
 }
 
 // These two are the code's own answers, which `sends_back_just_when_due` checks.
@@ -54,7 +54,7 @@ pub spec fn reason_in(db: State, tank_id: Text, winery_id: Text) -> Reason? {
 // The counter that stands. This is the code's own answer, which `counters_last_until_resized`
 // checks.
 pub spec fn counter_in(db: State, tank_id: Text, winery_id: Text) -> Euros? {
-  deal_in(db, tank_id, winery_id)?.standing_offer()?.counter
+  deal_in(db, tank_id, winery_id)?.counter()
 }
 
 // A sale keeps the measurements that it was made on, and staff only follow a cellar while its offer
@@ -263,7 +263,7 @@ spec fn is_taken_off(db: State, tank_id: Text, winery_id: Text) -> Bool {
   offer = offer_in(db, tank_id, winery_id) else return false
   tank = db.tanks.row(tank_id) else return false
   is_round_over = tank.status is :taken_off or offer.round != tank.size_revision_by_round.size
-  offer.status is :taken_off or (offer.status is :open and is_round_over)
+  offer.status is :open and is_round_over
 }
 
 // So what follows is also about the standing that each side is shown.

@@ -56,7 +56,7 @@ fn put_offer(edit current: State, offer: Offer) {
 
 fn line_for(side: Side, move: Move, offer: Offer) -> Step {
   changed = Changed(measurements: move is :approve and offer.approved != anns_offer().approved)
-  Step { at: Moment.epoch(), side, move, price: offer.price(), note: "", changed }
+  Step { at: Moment.epoch(), side, move, price: offer.counter else offer.bid, note: "", changed }
 }
 
 // Saves the second state of Ann's offer, with a line of history.
