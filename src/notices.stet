@@ -5,7 +5,6 @@ import json { Json }
 import smtp
 import server/backend { Staff, User }
 import server/jobs
-import server/mail
 import server/saved_state { Tx }
 import server/store
 import ../share/bargaining { Move }
@@ -14,7 +13,7 @@ import ../share/names
 import ./access
 import ./account
 import ./deal { Deal }
-import ./mail_settings { Mailer }
+import ./mailing { Mailer }
 import ./outbox
 import ./roles { Role }
 import ./state { database, State }
@@ -102,15 +101,15 @@ fn tell_staff(edit tx: Tx, deal: Deal, news: News) {
 
 // ## Sending
 
-// Runs until the server stops. `account_mail.send_links` logs what's wrong with the settings.
+// Runs until the server stops.
 pub fn send_all() {
-  (mailer, site_url) = (mail_settings.mailer(), mail_settings.site_url()) catch _ { return }
+  mailer = mailing.from_settings() catch _ { return }
   Notices {}.run(
     database,
     :one_peer,
     // A winery's notice is only here if an older build queued it.
     job => {
-      if job.value.winery_id is not none { send(mailer, site_url, job.value) }
+      if job.value.winery_id is not none { send(mailer, job.value) }
       job.added_at
     },
     (db, tx, notice, added_at) => {
@@ -119,7 +118,7 @@ pub fn send_all() {
   )
 }
 
-pub fn send(mailer: Mailer, site_url: Href, notice: Notice) {
+pub fn send(mailer: Mailer, notice: Notice) {
   // They may have left or been demoted while the notice waited.
   member = database.members().get(notice.to) else return
   if member.disabled or member.invited { return }
@@ -127,14 +126,7 @@ pub fn send(mailer: Mailer, site_url: Href, notice: Notice) {
 
   address =
     smtp.Address.parse_international(member.name) else fail jobs.give_up(error.other("bad address"))
-  message = smtp.Mail {
-    sender: smtp.Mailbox { name: "", address: mailer.sender },
-    to: [smtp.Mailbox { name: "", address }],
-    subject: notice.news.subject,
-    text: body(database.state(), site_url, notice),
-  }
-
-  with mail.Transport = mailer.relay { jobs.require_sent(mail.try_send("", message)) }
+  mailer.send(address, notice.news.subject, body(database.state(), mailer.site_url, notice))
 }
 
 fn body(db: State, site_url: Href, notice: Notice) -> Text {

@@ -4,7 +4,7 @@ import json { Json }
 import logging
 import server/jobs
 import server/saved_state { Tx }
-import ./mail_settings { Mailer }
+import ./mailing { Mailer }
 import ./notices { News, Notice }
 import ./rows { Outbox }
 import ./state { database, State }
@@ -36,13 +36,13 @@ pub fn add(
   db.outboxes.put((tank_id, winery_id), outbox)
 }
 
-// Runs until the server stops. `account_mail.send_links` logs what's wrong with the settings.
+// Runs until the server stops.
 pub fn send_all() {
-  (mailer, site_url) = (mail_settings.mailer(), mail_settings.site_url()) catch _ { return }
+  mailer = mailing.from_settings() catch _ { return }
   Turns {}.run(
     database,
     :one_peer,
-    job => send_oldest(mailer, site_url, job.value),
+    job => send_oldest(mailer, job.value),
     move_on,
     options: jobs.Options {
       // A try keeps its place until `move_on` is saved, so two of a winery's emails never race. Nor
@@ -54,13 +54,13 @@ pub fn send_all() {
 }
 
 // Returns whether the oldest is done with. One that fails doesn't hold up newer news.
-fn send_oldest(mailer: Mailer, site_url: Href, turn: Turn) -> Bool {
+fn send_oldest(mailer: Mailer, turn: Turn) -> Bool {
   Turn { tank_id, winery_id, count } = turn
   outbox = database.state().outboxes.get((tank_id, winery_id)) else panic("a job has its outbox")
   if count != outbox.count { return false }
 
   notice = Notice { to: winery_id, news: outbox.waiting[0], tank_id, winery_id: none }
-  notices.send(mailer, site_url, notice) catch e {
+  notices.send(mailer, notice) catch e {
     if outbox.waiting.size == 1 { fail e }
     logging.warn("an email failed, and is left out since newer news has overtaken it: {e}")
   }
