@@ -1,6 +1,6 @@
 // Reads the news that the relay has taken. account.tests reads codes and invitations.
 import server/scenarios { Checkpoint, checkpoint, last_as_reply, wait }
-import ./notices { News }
+import ./news { News }
 
 pub data Email { news: News, lines: List<Text> }
 

@@ -5,7 +5,7 @@ import ./fixtures { list_tank, slim_with }
 import ./inbox { after_mail, news_to }
 import ./main { play }
 import ./markets { Market, rival, roomy_market }
-import ./notices { News }
+import ./news { News }
 
 with scenarios
 

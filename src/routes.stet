@@ -5,11 +5,12 @@ import ./account
 import ./account_mail
 import ./cellars
 import ./moves
-import ./notices
 import ./offers
+import ./older_mail
 import ./outbox
 import ./people
 import ./reset
+import ./staff_mail
 import ./state { database }
 import ./tanks
 
@@ -31,8 +32,9 @@ pub fn add(edit router: backend.Router) {
   backend.add_sign_out(edit router, database)
   router.background(() => account_mail.send_codes(database))
   router.background(() => account_mail.send_links(database))
-  router.background(() => notices.send_all())
+  router.background(() => staff_mail.send_all())
   router.background(() => outbox.send_all())
+  router.background(() => older_mail.take_over())
 }
 
 // Says who sent each request.

@@ -4,7 +4,7 @@ import ../share/bargaining { Changed, Move, Note, Side }
 import ../share/cellar { Cellar }
 import ../share/listing { Listing }
 import ../share/measures { Euros, TankSize }
-import ./notices { News }
+import ./news { News }
 
 part offer_on_tank
 
@@ -88,9 +88,14 @@ pub data Step {
   changed: Changed = :neither,
 }
 
-// The news of one tank that one winery has yet to be emailed, with the oldest first. `count` is how
-// much has ever been added. If an older build queued the latest, `from_older_build` is when.
-pub data Outbox { waiting: List<News> = [], count: Int = 0, from_older_build: Moment? = none }
+// The news of one tank that one winery has yet to be emailed.
+pub data Outbox {
+  waiting: List<News> = [],  // The oldest comes first.
+  count: Int = 0,            // How much has ever been added.
+
+  // If an older build queued the latest news, this is when. Only older_mail.stet uses it.
+  from_older_build: Moment? = none,
+}
 
 // ## Steps that older builds saved
 

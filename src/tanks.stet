@@ -4,7 +4,8 @@ import server/backend { Staff, Tx, User }
 import ../share/bargaining { Changed }
 import ../share/listing { Listing }
 import ./access
-import ./notices { News }
+import ./news { News }
+import ./notices
 import ./rows
 import ./specs
 import ./state { State }
