@@ -1,24 +1,46 @@
 // Who may see and do what. Queries and mutations get their rows from these functions, and don't
 // test the user themselves.
 import calls
-import server/backend { Tx, User }
+import server/backend { Staff, Tx, User }
+import server/members { Member }
 import server/private_rows { Private }
 import ../share/bargaining { Side }
+import ../share/roles { Role }
 import ./deal { Deal }
-import ./roles { Role }
 import ./rows { SavedCellar, Step, Tank }
 import ./state { State }
 
+// ## Roles
+
 pub fn is_staff(user: User) -> Bool { user.role >= Role.staff.rank() }
+pub fn is_admin(user: User) -> Bool { user.role >= Role.admin.rank() }
+pub fn is_on_staff(member: Member) -> Bool { member.role >= Role.staff.rank() }
 
 // A caller's own role is from when their call arrived, and they may have been made staff since.
 pub fn is_staff_now(tx: Tx, id: Str) -> Bool {
-  tx.members.get(id) is some(member) and member.role >= Role.staff.rank()
+  tx.members.get(id) is some(member) and is_on_staff(member)
 }
 
 pub fn check_is_winery(user: User) {
   if is_staff(user) { fail calls.forbidden("Only a winery can do that.") }
 }
+
+pub fn check_is_admin(staff: Staff) {
+  if not is_admin(User.of_staff(staff)) { fail calls.forbidden("You aren't allowed to do that.") }
+}
+
+// Staff can change those of a lower rank, and admins can also demote or disable each other. Nobody
+// can change their own account, so an admin is always left. server/members enforces this.
+pub fn may_change(staff: Staff, member: Member) -> Bool {
+  member.role < staff.role
+    or (member.role == staff.role and is_admin(User.of_staff(staff)) and member.id != staff.id)
+}
+
+pub fn would_raise(tx: Tx, id: Str, role: Role) -> Bool {
+  tx.members.get(id) is some(member) and role.rank() > member.role
+}
+
+// ## Private rows
 
 // Returns none if the row is another winery's.
 pub fn open<T>(user: User, row: Private<T>) -> read T? {

@@ -3,6 +3,7 @@ import server/access_test { Customer }
 import server/scenarios { TestClient, anonymous }
 import server/two_worlds
 import ../share/cellar { Cellar }
+import ../share/roles { Role }
 import ./account { joined, signed_in }
 import ./cellars
 import ./fixtures {
@@ -14,7 +15,6 @@ import ./markets { Market, market_of, open_market }
 import ./moves
 import ./offers
 import ./people { invited }
-import ./roles { Role }
 import ./tanks
 
 // This fails if a user can see or change what's another's, or use what's only for staff. It finds
@@ -154,8 +154,8 @@ fn try_every_move(winery: TestClient, tank_id: Str) {
 
 // List what a lower role may use after `except`, so that a route that's added later is refused too.
 const only_for_admins = """
-  /_calls/people/* except /_calls/people/list /_calls/people/invite /_calls/people/withdraw
-  /_calls/people/set_disabled /_calls/people/email_of
+  /_calls/people/* except /_calls/people/list /_calls/people/invite
+  /_calls/people/delete_invitation /_calls/people/set_disabled /_calls/people/email_of
   """
 
 // This is called for each of two users, on one server. If the test can't make an export work, it
@@ -171,7 +171,9 @@ fn set_up_users(name: Str) -> Customer {
 
   // The winery is left with an open offer, so these roles have to go to someone else.
   (_, hired_id) = invited("hired-{number}")
-  for role in [Role.admin, :staff] { admin.send(Server.people.set_role(hired_id, role)) }
+  for role in [Role.admin, :staff] {
+    admin.send(Server.people.set_role(hired_id, role, may_raise: true))
+  }
 
   _ = set_up_offers(admin, user, name)
   Customer {

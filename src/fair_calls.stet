@@ -8,10 +8,10 @@ import ../share/bargaining { Move, Note }
 import ../share/cellar { Cellar }
 import ../share/listing { Listing }
 import ../share/measures { Euros }
+import ../share/roles { Role }
 import ./cellars
 import ./moves
 import ./offers { Terms }
-import ./roles { Role }
 import ./rows { Tank, TankStatus }
 import ./specs { cellar_in, inside, is_up_to_date, may_move, offer_in }
 import ./state { State }

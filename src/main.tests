@@ -1,8 +1,8 @@
 // Scenes run the real main on a simulated network, disk and clock.
 import server/rules
 import server/scenarios
+import ../share/roles { Role }
 import ./account { joined }  // so that stet eval has it
-import ./roles { Role }
 
 // Starts the server and runs a scene.
 pub fn play(scene: fn()) { play_with_files([], scene) }

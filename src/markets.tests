@@ -3,12 +3,14 @@ import calls { Edit, Seen }
 import server/scenarios { TestClient }
 import ../share/bargaining { Standing }
 import ../share/listing { Listing }
+import ../share/roles { Role }
 import ./account { joined, signed_in }
 import ./fixtures {
   list_tank, measure, offer_on, roomy_cellar, slim_tank, slim_with, winery_with_cellar,
 }
 import ./moves
 import ./offers { Negotiation, Terms }
+import ./people
 import ./tanks
 
 // One tank, the builder, and one winery that may offer on it.
@@ -46,6 +48,11 @@ pub fn rival(market: Market, name: Str) -> Market {
   winery = joined(name)
   measure(winery, roomy_cellar())
   market_of(market.builder, winery, market.tank_id)
+}
+
+// Changes the winery's role, as an admin who has been asked.
+pub fn Market.give_role(self, role: Role) {
+  @builder.send(Server.people.set_role(@winery_id, role, may_raise: true))
 }
 
 // ## Reading

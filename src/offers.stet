@@ -2,10 +2,10 @@
 import server/backend { User }
 import ../share/bargaining { Changed, Move, Reason, Side, Standing }
 import ../share/measures { Euros }
+import ../share/roles { Role }
 import ./access
 import ./account
 import ./deal { Deal }
-import ./roles { Role }
 import ./rows { Revisions, Snapshot }
 import ./specs
 import ./state { State }

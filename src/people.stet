@@ -1,6 +1,4 @@
-// What staff and admins do to other people's accounts. Each can change those of a lower rank, and
-// admins can also demote or disable each other. Nobody can change their own, so an admin is always
-// left.
+// What staff and admins do to other people's accounts. `access.may_change` says whose.
 //
 // Nothing here sets a password or an address, since whoever can do that can sign in as anyone, and
 // read what's private to them. People choose their own passwords, by a link that's mailed to them.
@@ -8,12 +6,10 @@ import calls
 import server/backend { After, Staff, Tx, User }
 import server/members
 import server/password_reset
+import ../share/roles { Role }
 import ./access
-import ./account
 import ./account { UserName }
 import ./account_mail
-import ./roles
-import ./roles { Role }
 import ./specs
 import ./state { database, State }
 
@@ -47,8 +43,7 @@ export query list(staff: Staff) -> List<Person> {
     role: roles.with_rank(member.role),
     is_invited: member.invited,
     is_disabled: member.disabled,
-    may_change: member.role < staff.role
-      or (member.role == staff.role and staff.role >= Role.admin.rank() and member.id != staff.id),
+    may_change: access.may_change(staff, member),
   })
 }
 
@@ -65,7 +60,7 @@ export mutation invite(
   name: UserName,
   email: Text,
   role: Role,
-  may_raise: Bool = true,
+  may_raise: Bool = false,
 ) -> After<Invitation, ()> {
   account_mail.check_can_send()
   After(Invitation { name, email, role, may_raise })
@@ -75,7 +70,7 @@ data Invitation { name: UserName, email: Text, role: Role, may_raise: Bool }
 
 Invitation is backend.Change {
   fn save(self, staff: Staff, edit db: State, edit tx: Tx) {
-    if @role is not :winery { roles.check_at_least(staff.role, :admin) }
+    if @role is not :winery { access.check_is_admin(staff) }
     member = password_reset.invite(edit tx, @email, members.as_staff(staff), database)
     is_new = not db.names.has(member.id)
     give_role(staff, db, edit tx, member.id, @role, @may_raise or is_new)
@@ -84,7 +79,7 @@ Invitation is backend.Change {
 }
 
 // Removes someone who hasn't accepted, which ends their link and frees their address.
-export mutation withdraw(staff: Staff, edit db: State, edit tx: Tx, id: Text) {
+export mutation delete_invitation(staff: Staff, edit db: State, edit tx: Tx, id: Text) {
   members.withdraw_invitation(edit tx, id, members.as_staff(staff), database)
   db.names.remove(id)
 }
@@ -95,14 +90,14 @@ export mutation set_role(
   edit tx: Tx,
   id: Text,
   role: Role,
-  may_raise: Bool = true,
+  may_raise: Bool = false,
 ) {
-  roles.check_at_least(staff.role, :admin)
+  access.check_is_admin(staff)
   give_role(staff, db, edit tx, id, role, may_raise)
 }
 
-// `may_raise` is false if the page hasn't asked. It can't always tell that a role would go up,
-// since its list may be out of date, and an address can be spelled in several ways.
+// `may_raise` is false unless the page says that it has asked. It can't always tell that a role
+// would go up, since its list may be out of date, and an address can be spelled in several ways.
 pub fn give_role(staff: Staff, db: State, edit tx: Tx, id: Text, role: Role, may_raise: Bool) {
   // Staff see every offer, so nobody becomes one of them while they're bidding.
   spec was_winery = (old tx).members.get(id) is some(member) and member.role < Role.staff.rank()
@@ -114,7 +109,7 @@ pub fn give_role(staff: Staff, db: State, edit tx: Tx, id: Text, role: Role, may
     role.rank() <= earlier.role
   }
 
-  if not may_raise and tx.members.get(id) is some(current) and current.role < role.rank() {
+  if not may_raise and access.would_raise(tx, id, role) {
     fail calls.invalid("That would raise their role, so it wasn't saved.").with_code("raises_role")
   }
 

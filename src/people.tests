@@ -1,11 +1,11 @@
 import test_tabs { css }
 import server/scenarios { TestClient, anonymous, checkpoint }
+import ../share/roles { Role }
 import ./account { joined, mailed_code, signed_in }
 import ./main { play }
 import ./markets { offered }
 import ./people
 import ./reset
-import ./roles { Role }
 import ./screens { builder_tab, question }
 
 // Returns someone whom the admin has invited, and their account's id.

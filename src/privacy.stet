@@ -6,12 +6,12 @@ import time
 import server/backend { Tx, User }
 import server/private_rows { Private }
 import ../share/cellar { Cellar }
+import ../share/roles { Role }
 import ./access
 import ./account
 import ./cellars
 import ./fair_calls { MoveCall }
 import ./offers
-import ./roles { Role }
 import ./rows { Step, Tank }
 import ./specs
 import ./state { State }

@@ -4,21 +4,17 @@ import tasks
 import test_tabs
 import test_tabs { css }
 import server/scenarios { wait }
+import ../share/roles { Role }
 import ./account
 import ./fixtures { measure, narrow_cellar, offer_on, winery_with_cellar }
 import ./main { play, promote_as_before }
 import ./markets { Market, open_market }
 import ./moves
 import ./people
-import ./roles { Role }
 import ./tanks
 import ./offers
 
 with scenarios
-
-fn promote_ann(market: Market) {
-  market.builder.send(Server.people.set_role(market.winery_id, :staff))
-}
 
 const refusal = "This winery has open offers. They have to end first."
 
@@ -62,11 +58,11 @@ test "only a winery's own open offers stand in the way" {
       else => {}
     }
 
-    market.builder.send(Server.people.set_role(market.winery_id, :winery))
+    market.give_role(:winery)
     if standing is "with_builder" | "countered" {
-      expect promote_ann(market) fails e and e.message == refusal
+      expect market.give_role(:staff) fails e and e.message == refusal
     } else {
-      expect promote_ann(market) succeeds
+      expect market.give_role(:staff) succeeds
     }
   })
 }
@@ -77,7 +73,9 @@ test "an offer races a promotion, and just one of them is saved" {
       market = open_market()
       offering = Server.moves.make_offer(market.seen_by(market.winery), 3_000)
       replies = tasks.map_index(2, i => match i {
-        0 => market.builder.post_call(Server.people.set_role(market.winery_id, :staff))
+        0 => market.builder.post_call(
+          Server.people.set_role(market.winery_id, :staff, may_raise: true)
+        )
         else => market.winery.post_call(offering)
       })
 
@@ -93,7 +91,7 @@ test "an offer that was on its way when the winery was made staff is refused" {
     replies = tasks.map_index(2, i => {
       if i == 0 { return market.winery.with_slow_body(2s).post_call(offering) }
       wait(1s)
-      market.builder.post_call(Server.people.set_role(market.winery_id, :staff))
+      market.builder.post_call(Server.people.set_role(market.winery_id, :staff, may_raise: true))
     })
 
     expect replies[1].status() == 200 and market.builder.send(Server.offers.list()).is_empty()
@@ -111,7 +109,7 @@ test "a winery that's made staff can't offer again once its offer has ended" {
       market.decline()
     }
 
-    promote_ann(market)
+    market.give_role(:staff)
     offering = Server.moves.make_offer(market.seen_by(market.winery), 3_001)
     expect market.winery.send(offering) fails e and e.message == "Staff can't make an offer."
     expect market.shown_to(market.winery).moves.is_empty()
@@ -139,11 +137,9 @@ test "staff who already have an open offer can change rank, but can't come back 
     market.bid(3_000)
     promote_as_before(market.winery_id)
     market.winery.send(Server.moves.make_offer(market.seen_by(market.winery), 3_100))
-    for role in [Role.admin, :staff, :winery] {
-      market.builder.send(Server.people.set_role(market.winery_id, role))
-    }
+    for role in [Role.admin, :staff, :winery] { market.give_role(role) }
 
-    expect promote_ann(market) fails e and e.message == refusal
+    expect market.give_role(:staff) fails e and e.message == refusal
   })
 }
 

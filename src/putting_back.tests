@@ -96,7 +96,7 @@ test "an edit leaves the ended offers alone, and they don't stop a promotion" {
     expect bidders.all().map(outcome) == as_they_ended
     for name in ["admin", "ann", "bo", "cy", "di"] { expect only_email_to(name, since).is_empty() }
 
-    market.builder.send(Server.people.set_role(market.winery_id, :staff))
+    market.give_role(:staff)
     expect market.winery.send(Server.moves.make_offer(market.seen_by(market.winery), 2_000)) fails e
       and e.message == "Staff can't make an offer."
   })
@@ -191,7 +191,7 @@ test "a winery is told even if its offer was sent back, or it has since been mad
     market.bid(4_000)
     market.relist(slim_with(2_100, 5_000))
     market.take_off()
-    market.builder.send(Server.people.set_role(market.winery_id, each(:winery, :staff)))
+    market.give_role(each(:winery, :staff))
     since = after_mail()
     market.put_back()
     let_mail_go()

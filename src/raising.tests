@@ -1,12 +1,12 @@
 // What an admin is asked before someone's role is raised.
 import test_tabs { BrowserTab }
 import server/scenarios { TestClient, wait }
+import ../share/roles { Role }
 import ./account { signed_in }
 import ./fixtures { winery_with_cellar }
 import ./main { play }
 import ./markets { roomy_market }
 import ./people
-import ./roles { Role }
 import ./screens { question }
 
 with scenarios
@@ -41,6 +41,20 @@ test "making a winery staff or admin asks first, and demoting doesn't" with test
     tab.click("Cancel")
     tab.click("Make bo@example.com winery")
     expect question(tab).is_empty() and role_of(market.builder, "bo") == :winery
+  })
+}
+
+test "a call that doesn't say that the admin was asked raises nobody" {
+  play(() => {
+    admin = signed_in("admin")
+    admin.send(Server.people.invite("bo", "bo@example.com", :winery))
+    bo = admin.send(Server.people.list()).first_where(it => it.name == "bo") else panic("invited")
+    call = each(
+      Server.people.set_role(bo.id, :staff),
+      Server.people.invite("bo", "bo@example.com", :staff),
+    )
+    expect admin.send(call) fails e and e.code == "raises_role"
+    expect role_of(admin, "bo") == :winery
   })
 }
 

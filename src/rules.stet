@@ -6,7 +6,7 @@ import server/saved_state { Tx }
 import ../share/bargaining { Side }
 import ../share/fit
 import ../share/measures { Euros }
-import ./roles { Role }
+import ../share/roles { Role }
 import ./rows { Offer, Revisions, Snapshot, Step, Tank }
 import ./specs
 import ./state { State, daily_limit }

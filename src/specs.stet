@@ -6,9 +6,9 @@ import ../share/bargaining { Move, Reason, Standing }
 import ../share/fit
 import ../share/listing { Listing }
 import ../share/measures { Euros }
+import ../share/roles { Role }
 import ./deal { Deal }
 import ./offers { Terms }
-import ./roles { Role }
 import ./rows { Offer, Revisions, SavedCellar, Snapshot, Step }
 import ./state { State }
 import ./tanks

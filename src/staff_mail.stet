@@ -2,11 +2,11 @@
 import json { Json }
 import server/jobs
 import server/saved_state { Tx }
+import ./access
 import ./account
 import ./letters { Letter }
 import ./mailing { Mailer }
 import ./news { News }
-import ./roles { Role }
 import ./state { database }
 
 // Tells one of the staff about a winery's offer.
@@ -22,7 +22,7 @@ StaffNotices is jobs.Queue {
 
 // Tells all of the staff.
 pub fn add(edit tx: Tx, tank_id: Str, winery_id: Str, news: News) {
-  for member in tx.members.list().items.filter(it => it.role >= Role.staff.rank()) {
+  for member in tx.members.list().items.filter(access.is_on_staff) {
     StaffNotices {}.add(edit tx, winery_id, StaffNotice { to: member.id, news, tank_id, winery_id })
   }
 }
@@ -38,7 +38,7 @@ pub fn send(mailer: Mailer, notice: StaffNotice) {
 
   // They may have left or been demoted while the notice waited.
   member = database.members().get(to) else return
-  if member.role < Role.staff.rank() { return }
+  if not access.is_on_staff(member) { return }
 
   link: Href = "{mailer.site_url}/offers/{tank_id}/{winery_id}"
   winery = account.name_of(database.state(), winery_id)

@@ -4,8 +4,8 @@ import server/members
 import server/private_rows { Private }
 import server/saved_state
 import server/store
+import ../share/roles { Role }
 import ./indexes { OfferIndexes, StepIndexes }
-import ./roles { Role }
 import ./rows { Offer, Outbox, SavedCellar, Step, Tank, UserName }
 import ./rulebook
 import ./rules

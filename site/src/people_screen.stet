@@ -1,9 +1,9 @@
 // The staff's list of accounts. For anyone else the query is refused, and they get the error page.
 import widgets/dialog
 import ../../share/names
+import ../../share/roles { Role }
 import ../../src/account { UserName }
 import ../../src/people { Person }
-import ../../src/roles { Role }
 import ./layout { Field, Shell }
 
 view PeopleScreen() at "/people" in Shell {
@@ -61,7 +61,7 @@ fn confirm_raise(name: Str, email: Str, role: Role) -> Bool {
 
 view PersonRow(person: Person, is_admin: Bool) {
   fn set_role(role: Role) {
-    is_raise = Int(role) > Int(person.role)
+    is_raise = role.rank() > person.role.rank()
     if is_raise and not await confirm_raise(person.name, person.email, role) { return }
     await Server.people.set_role(person.id, role, may_raise: is_raise)
   }
@@ -90,7 +90,7 @@ view PersonRow(person: Person, is_admin: Bool) {
       if person.is_invited {
         <button
           aria-label="Delete {person.email}"
-          on.click={await Server.people.withdraw(person.id)}
+          on.click={await Server.people.delete_invitation(person.id)}
         >
           "Delete"
         </button>
