@@ -1,16 +1,18 @@
 // One offer: where it stands, what this side can do about it, and its history.
 import calls
 import locale
-import widgets/dialog
-import ../../share/bargaining { Changed, Note, Side, Standing }
+import ../../share/bargaining { Note, Side, Standing }
 import ../../share/fit
 import ../../share/measures { Euros }
 import ../../src/moves
 import ../../src/offers { Negotiation }
 import ./changes { Changes }
 import ./layout { NumberField }
-import ./offer_questions { Answer, over_asking, question_before }
-import ./offer_words { price_title, reason_text, standing_detail, standing_label, step_text }
+import ./offer_questions { Answer, Choice, confirm, question_before }
+import ./offer_words {
+  answer_label, price_label, price_title, reason_text, send_label, standing_detail, standing_label,
+  step_text, why_no_offer,
+}
 import ./words { euros }
 
 pub view StandingBadge(side: Side, standing: Standing) {
@@ -62,49 +64,40 @@ pub view OfferPanel(deal: Negotiation) {
   </aside>
 }
 
-fn why_no_offer(deal: Negotiation) -> Str {
-  if deal.moves.has(:offer) { return standing_detail(deal.side, deal.standing) }
-  if deal.terms.tank.availability is not :for_sale { return "This tank is no longer for sale." }
-  "You can only offer on a tank that will go into your cellar."
-}
+type FormPart = button(Answer) | fields
+
+// From top to bottom.
+const form_parts: List<FormPart> = [
+  :button(:approve), :button(:accept), :fields, :button(:withdraw), :button(:decline),
+]
 
 view Moves(deal: Negotiation) {
   live decision = calls.deciding_on(deal.terms)
   live names_price = deal.moves.has(:offer) or deal.moves.has(:counter)
 
-  // This and the next are given the form's fields, and return whether the move was sent.
-  fn name_price(price: Euros, note: Note) -> Bool {
-    if over_asking(price, deal.terms.tank.listing.price) is some(question) {
-      if not await dialog.confirm(question, accept: "Send it anyway") { return false }
+  // Asks first if there's a question, and returns whether the move was sent.
+  fn send(choice: Choice, note: Note) -> Bool {
+    if question_before(choice, deal) is some(question) and not await confirm(question) {
+      return false
     }
 
-    match deal.side {
-      :builder => await Server.moves.counter(@decision.seen, price, note)
-      :winery => await Server.moves.make_offer(@decision.seen, price, note)
+    match choice {
+      :price(price) if deal.side is :builder =>
+        await Server.moves.counter(@decision.seen, price, note)
+      :price(price) => await Server.moves.make_offer(@decision.seen, price, note)
+      :answer(:approve, _) => await Server.moves.approve(@decision.seen, note)
+      :answer(:accept, _) => await Server.moves.accept(@decision.seen, note)
+      :answer(:withdraw, _) => await Server.moves.withdraw(@decision.seen, note)
+      :answer(:decline, _) => await Server.moves.decline(@decision.seen, note)
     }
 
     true
   }
 
-  fn answer(move: Answer, price: Text?, note: Note) -> Bool {
-    if question_before(move, deal, price) is some(question) {
-      is_sure = await dialog.confirm(
-        question.title,
-        detail: question.detail,
-        accept: question.accept,
-        is_destructive: move is :withdraw | :decline,
-      )
-      if not is_sure { return false }
-    }
-
-    match move {
-      :approve => await Server.moves.approve(@decision.seen, note)
-      :accept => await Server.moves.accept(@decision.seen, note)
-      :withdraw => await Server.moves.withdraw(@decision.seen, note)
-      :decline => await Server.moves.decline(@decision.seen, note)
-    }
-
-    true
+  // These two are given the form's fields, and only the first needs a price that's valid.
+  fn name_price(price: Euros, note: Note) -> Bool { await send(:price(price), note) }
+  fn give(answer: Answer, price: Text?, note: Note) -> Bool {
+    await send(:answer(answer, price), note)
   }
 
   if deal.moves.is_empty() { return }
@@ -112,63 +105,29 @@ view Moves(deal: Negotiation) {
   // Every button is in the form, so that each move is given what was typed. Only naming a price
   // submits it, since Enter in the price field presses the first button that does.
   <form on.submit={if await name_price(form) { form.reset() }}>
-    if deal.moves.has(:approve) and deal.sent_back_for is some(reason) {
-      <button
-        type="button"
-        class="primary"
-        on.click={if await answer(:approve, form) { form.reset() }}
-      >
-        {approve_label(reason.changed)}
-      </button>
-    }
-    if deal.moves.has(:accept) {
-      <button
-        type="button"
-        class="primary"
-        on.click={if await answer(:accept, form) { form.reset() }}
-      >
-        "Accept {euros(deal.price else 0)}"
-      </button>
-    }
-    if @names_price {
-      // Only `name_price` requires it.
-      <NumberField label={price_label(deal)} unit="€" name="price" is_optional={true}/>
-    }
-    <div><label>"Note (optional)" <textarea name="note" rows="2"></textarea></label></div>
-    if @names_price {
-      <button class.primary={not deal.standing.is_open()}>{send_label(deal)}</button>
-    }
-    if deal.moves.has(:withdraw) {
-      <button type="button" on.click={if await answer(:withdraw, form) { form.reset() }}>
-        "Withdraw offer"
-      </button>
-    }
-    if deal.moves.has(:decline) {
-      <button type="button" on.click={if await answer(:decline, form) { form.reset() }}>
-        "Decline offer"
-      </button>
+    for i, part in form_parts key i {
+      match part {
+        :button(answer) => if deal.moves.has(answer.move) {
+          <button
+            type="button"
+            class.primary={answer is :approve | :accept}
+            on.click={if await give(answer, form) { form.reset() }}
+          >
+            {answer_label(answer, deal)}
+          </button>
+        }
+        :fields => {
+          if @names_price {
+            <NumberField label={price_label(deal)} unit="€" name="price" is_optional={true}/>
+          }
+          <div><label>"Note (optional)" <textarea name="note" rows="2"></textarea></label></div>
+          if @names_price {
+            <button class.primary={not deal.standing.is_open()}>{send_label(deal)}</button>
+          }
+        }
+      }
     }
   </form>
-}
-
-table approve_label(changed: Changed) -> Str {
-  :neither      => "Approve the offer as it stands"
-  :measurements => "Approve the new measurements"
-  :wording      => "Approve the new name or description"
-  :both         => "Approve all the changes"
-}
-
-fn price_label(deal: Negotiation) -> Str {
-  if deal.side is :builder { "Your counter" } else { "Your price" }
-}
-
-fn send_label(deal: Negotiation) -> Str {
-  match (deal.side, deal.standing) {
-    (:builder, _) => "Send counter"
-    (:winery, :no_offer) => "Send offer"
-    (:winery, :sent_back) => "Approve at this price"
-    else => "Send new offer"
-  }
 }
 
 view History(deal: Negotiation) {

@@ -1,16 +1,42 @@
 // What each side is asked before a move.
 import locale
+import widgets/dialog
+import ../../share/bargaining { Move }
+import ../../share/measures { Euros }
 import ../../share/names
 import ../../src/offers { Negotiation }
 import ./words { euros }
 
 // The moves that name no price.
-pub type Answer = approve | accept | withdraw | decline
+pub table Answer | move: Move {
+  approve        | :approve
+  accept         | :accept
+  withdraw       | :withdraw
+  decline        | :decline
+}
 
-pub data Question { title: Text, detail: Text, accept: Text }
+// What someone has chosen to do. `typed` is what the price field holds, which an answer won't send.
+pub type Choice = price(Euros) | answer(Answer, typed: Text?)
 
-// `typed` is what the price field holds. However much there is to say, it's one question.
-pub fn question_before(answer: Answer, deal: Negotiation, typed: Text?) -> Question? {
+pub data Question { title: Text, detail: Text = "", accept: Text, is_destructive: Bool = false }
+
+// However much there is to say, it's one question.
+pub fn question_before(choice: Choice, deal: Negotiation) -> Question? {
+  match choice {
+    :price(price) => {
+      title = try over_asking(price, deal.terms.tank.listing.price)
+      Question { title, accept: "Send it anyway" }
+    }
+    :answer(answer, typed) => question_before_answer(answer, deal, typed)
+  }
+}
+
+pub fn confirm(question: Question) -> Bool {
+  Question { title, detail, accept, is_destructive } = question
+  await dialog.confirm(title, detail: detail, accept: accept, is_destructive: is_destructive)
+}
+
+fn question_before_answer(answer: Answer, deal: Negotiation, typed: Text?) -> Question? {
   listing = deal.terms.tank.listing
   standing_price = deal.price else panic("only an open offer can be answered")
   (unsent, too_high) = (not_sent(typed, standing_price), over_asking(standing_price, listing.price))
@@ -25,14 +51,15 @@ pub fn question_before(answer: Answer, deal: Negotiation, typed: Text?) -> Quest
     (:decline, _) => ("Decline the offer from {deal.winery}?", [ends_it], "Decline it")
   }
 
-  Question { title, detail: ([unsent] + details).filter_map(it => it).join(" "), accept }
+  detail = ([unsent] + details).filter_map(it => it).join(" ")
+  Question { title, detail, accept, is_destructive: answer is :withdraw | :decline }
 }
 
 const no_undoing = "A sale can't be undone."
 const ends_it = "This ends it, along with any counter."
 
 // This is none unless the price is above the asking price.
-pub fn over_asking(price: Int, asking: Int) -> Text? {
+fn over_asking(price: Int, asking: Int) -> Text? {
   if price <= asking { return none }
   "{euros(price)} is more than the asking price of {euros(asking)}."
 }

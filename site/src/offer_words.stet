@@ -1,7 +1,10 @@
-// How an offer's state and history are put to each side.
+// How an offer's state, its buttons and its history are put to each side.
 import ../../share/bargaining { Changed, Reason, Side, Standing }
-import ../../src/offers { Step }
+import ../../src/offers { Negotiation, Step }
+import ./offer_questions { Answer }
 import ./words { euros }
+
+// ## How it stands
 
 pub table standing_label(side: Side, standing: Standing) -> Str {
   _        | :no_offer       => "No offer"
@@ -58,6 +61,45 @@ pub table price_title(side: Side, standing: Standing, is_counter: Bool) -> Str {
   :builder | _         | false => "Their offer"
   :builder | _         | true  => "Your last counter"
 }
+
+pub fn why_no_offer(deal: Negotiation) -> Str {
+  if deal.moves.has(:offer) { return standing_detail(deal.side, deal.standing) }
+  if deal.terms.tank.availability is not :for_sale { return "This tank is no longer for sale." }
+  "You can only offer on a tank that will go into your cellar."
+}
+
+// ## The form
+
+pub fn answer_label(answer: Answer, deal: Negotiation) -> Text {
+  match answer {
+    :approve => approve_label(deal.sent_back_for?.changed else :neither)
+    :accept => "Accept {euros(deal.price else 0)}"
+    :withdraw => "Withdraw offer"
+    :decline => "Decline offer"
+  }
+}
+
+table approve_label(changed: Changed) -> Str {
+  :neither      => "Approve the offer as it stands"
+  :measurements => "Approve the new measurements"
+  :wording      => "Approve the new name or description"
+  :both         => "Approve all the changes"
+}
+
+pub fn price_label(deal: Negotiation) -> Str {
+  if deal.side is :builder { "Your counter" } else { "Your price" }
+}
+
+pub fn send_label(deal: Negotiation) -> Str {
+  match (deal.side, deal.standing) {
+    (:builder, _) => "Send counter"
+    (:winery, :no_offer) => "Send offer"
+    (:winery, :sent_back) => "Approve at this price"
+    else => "Send new offer"
+  }
+}
+
+// ## The history
 
 pub fn step_text(step: Step, viewer: Side, winery: Str) -> Text {
   who = match step.side {
