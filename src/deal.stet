@@ -37,7 +37,10 @@ pub fn Deal.lapsed_counter(self) -> Euros? {
 }
 
 // The price that stands, which is the only one that can be accepted.
-pub fn Deal.price(self) -> Euros? { @saved_offer.map(offer => @counter() else offer.bid) }
+pub fn Deal.price(self) -> Euros? {
+  offer = try @saved_offer
+  offer.counter_on(@tank) else offer.bid
+}
 
 // This is worked out each time and never saved. So an offer goes back to its winery as soon as a
 // measurement or the wording changes or the asking price drops, with no code that could forget to

@@ -182,7 +182,7 @@ pub fn summaries(db: State, user: User, keys: [(Text, Text)]) -> List<Summary> {
   claim if succeeds { result.size == keys.size }
   claim if succeeds {
     every i in 0..keys.size {
-      summary(db, user, keys[i].0, keys[i].1) returns shown and identical(result[i], shown)
+      identical(some(result[i]), summary_in(db, user, keys[i].0, keys[i].1))
     }
   }
 
@@ -196,6 +196,10 @@ pub fn summaries(db: State, user: User, keys: [(Text, Text)]) -> List<Summary> {
 }
 
 pub fn summary(db: State, user: User, tank_id: Text, winery_id: Text) -> Summary {
+  claim if succeeds {
+    identical(some(result), summary_in(db, user, tank_id, winery_id))
+  }
+
   deal = access.deal(db, user, tank_id, winery_id)
   Summary {
     tank_id,
@@ -208,5 +212,23 @@ pub fn summary(db: State, user: User, tank_id: Text, winery_id: Text) -> Summary
     side: deal.side,
     standing: deal.standing(),
     moved_at: access.last_step(db, user, deal)?.at else panic("each move has a line"),
+  }
+}
+
+// The proofs about lists go by this, since they can't rest on a call that may panic.
+spec fn summary_in(db: State, user: User, tank_id: Text, winery_id: Text) -> Summary? {
+  (tank, offer) = (try db.tanks.row(tank_id), try specs.offer_in(db, tank_id, winery_id))
+  last_step = try specs.inside(db.steps.row((tank_id, winery_id, offer.step_count)))
+  Summary {
+    tank_id,
+    winery_id,
+    tank: tank.listing.name,
+    winery: account.name_of(db, winery_id),
+    asking: tank.listing.price,
+    asking_floor: offer.asking_floor(),
+    price: specs.counter_in(db, tank_id, winery_id) else offer.bid,
+    side: if user.id == winery_id { :winery } else { :builder },
+    standing: specs.standing_in(db, tank_id, winery_id),
+    moved_at: last_step.at,
   }
 }
